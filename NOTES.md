@@ -1,0 +1,14 @@
+# Notes
+
+## Open questions
+SPEC.md is a brief, so these were decided here. The owner may want them otherwise.
+- **What does the ring really send?** SPEC.md gives no layout language and no wire format, so the program has its own. Sizes are whole bytes, alignment counts from the start of the message, and every choice, optional part and list starts with its own tag or count. A format that packs bits, or keeps its presence flags in a shared header, can't be written exactly.
+- **Which limits are "the" limits for a buffer?** With several lists there are many answers. The program gives the highest limit for each list if it alone changes, and one set of limits for all of them together.
+
+## Rules that must always hold
+1. No valid message is longer than the reported maximum.
+2. The example is a valid message, and is exactly as long as the reported maximum.
+3. If I use a suggested list limit, every message fits my buffer.
+4. A suggested limit wastes nothing: one more item wouldn't fit, or couldn't be counted.
+5. A layout is called unbounded if its messages can grow without bound, and only then.
+6. A list of a billion items doesn't keep me waiting, and never gives a wrapped or rounded size.
