@@ -1,0 +1,219 @@
+// Reads a layout from its text. README.md describes the language.
+import scan
+import ./layout { Id, Items, Layout, Member, Part, Place }
+import ./prefix { Prefix }
+import ./profile { Count, Cycle, ceiling, common_cycle, max_cycle }
+
+// Examples are built by recursion, so this keeps them within the stack.
+pub const max_nesting = 1000
+
+const word_bytes = ascii_set_where(c => c is 'a'..='z' | 'A'..='Z' | '0'..='9' | '_')
+const keywords: List<Text> = ["align", "array", "bytes", "choice", "list", "optional"]
+
+table number_size(word: Str) -> Int? {
+  "u8" or "i8"            => 1
+  "u16" or "i16"          => 2
+  "u24" or "i24"          => 3
+  "u32" or "i32" or "f32" => 4
+  "u64" or "i64" or "f64" => 8
+  else                    => none
+}
+
+// What has to be known of a part to check the parts that hold it.
+data Outline {
+  nesting: Int,
+  can_end: Bool,  // false if every instance of it has to hold its own definition again
+}
+
+type Parser {
+  input: scan.Scanner,
+  lines: scan.LineIndex,
+  layout: Layout = Layout.new(),
+  outlines: List<Outline> = [],
+  defined: Map<Text, Id> = Map(),
+  defining: Text = "",
+  cycle: Cycle = 1,
+}
+
+// The layout that this returns has at least one definition.
+pub fn parse(text: Str) -> Layout {
+  var parser = Parser {
+    input: scan.new(text, scan.Comments { line: "#" }),
+    lines: scan.LineIndex.new(text),
+  }
+
+  loop {
+    parser.definition() catch TooDeep(_) { fail parser.too_deep() }
+    if parser.input.skip_to_token() is none { return take parser.layout }
+  }
+}
+
+fn Parser.definition(edit self) {
+  start = @next_offset()
+  name = @name("a definition, such as Message = u8")
+  if keywords.has(name) or number_size(name) is not none {
+    fail @input.error_at(start, "{name} is a built-in word")
+  }
+
+  if @defined.has(name) { fail @input.error_at(start, "{name} is already defined") }
+  @input.expect_token("=")
+  @defining = name
+  id = @part(name)
+  if not @outlines[id].can_end {
+    fail @input.error_at(start, "{name} always holds another {name}, so no message can end")
+  }
+
+  @defined[name] = id
+  @layout.define(name, id)
+}
+
+fn Parser.part(edit self, path: Str) -> Id {
+  max_depth max_nesting
+
+  if @input.eat_token("\{") { return @add(:record(@members(path, is_choice: false))) }
+  start = @next_offset()
+  word = @name("a type")
+  match word {
+    "bytes" => @add(:field(@number(0, ceiling)))
+    "choice" => @choice(path, start)
+    "optional" => {
+      absent = Member { name: "absent", part: @add(:record([])) }
+      present = Member { name: "present", part: @part(path) }
+      @add(:choice(:one_byte, [absent, present]))
+    }
+    "array" => {
+      count = @number(1, ceiling)
+      @expect_word("of")
+      @add(:array(count, @part("{path}[]")))
+    }
+    "list" => @list(@place(path, start))
+    else => @named(word, path, start)
+  }
+}
+
+fn Parser.named(edit self, name: Str, path: Str, start: Size) -> Id {
+  if number_size(name) is some(size) { return @add(:field(size)) }
+  if name == @defining {
+    return @add(:again(@place(path, start), @layout.definitions.size))
+  }
+
+  if name == "align" {
+    fail @input.error_at(start, "align goes among a record's fields")
+  }
+
+  @defined.get(name) else fail @input.error_at(start, "{name} isn't defined above")
+}
+
+fn Parser.choice(edit self, path: Str, start: Size) -> Id {
+  prefix = @prefix()
+  @input.expect_token("\{")
+  members = @members(path, is_choice: true)
+  if members.is_empty() { fail @input.error_at(start, "a choice needs an alternative") }
+  if members.size > prefix.capacity + 1 {
+    fail @input.error_at(start, "a {prefix.word} can't tell {members.size} alternatives apart")
+  }
+
+  @add(:choice(prefix, members))
+}
+
+fn Parser.list(edit self, take place: Place) -> Id {
+  prefix = @prefix()
+  var limit: Count? = if prefix is :varint { none } else { prefix.capacity }
+  if @input.eat_keyword("up", word_bytes) {
+    @expect_word("to")
+    limit = @number(0, prefix.capacity)
+  }
+
+  @expect_word("of")
+  item = @part("{place.path}[]")
+  @add(:list(Items { place, prefix, limit, item }))
+}
+
+// Reads a record's fields or a choice's alternatives, and the closing brace.
+fn Parser.members(edit self, path: Str, is_choice: Bool) -> List<Member> {
+  var members = List<Member>(), names = Set<Text>()
+  while not @input.eat_token("}") {
+    start = @next_offset()
+    name = @name("a name or }")
+    has_type = @input.eat_token(":")
+    if name == "align" and not has_type and not is_choice {
+      members.push(@padding())
+    } else {
+      if not has_type and not is_choice { fail @input.error("expected : and a type") }
+      if names.has(name) { fail @input.error_at(start, "{path} already has {name}") }
+      names.add(name)
+      part = if has_type { @part("{path}.{name}") } else { @add(:record([])) }
+      members.push(Member { name, part })
+    }
+
+    _ = @input.eat_token(",")
+  }
+
+  members
+}
+
+fn Parser.padding(edit self) -> Member {
+  start = @next_offset()
+  alignment = @number(1, max_cycle)
+  @cycle = common_cycle(@cycle, alignment)
+    else fail @input.error_at(start, "the alignments have no common multiple up to {max_cycle}")
+  Member { name: "align {alignment}", part: @add(:padding(alignment)) }
+}
+
+fn Parser.prefix(edit self) -> Prefix {
+  if not @input.eat_token("(") { return :varint }
+  start = @next_offset()
+  word = @input.eat_word(word_bytes)
+  prefix = Prefix.all.first_where(each => each.word == word)
+    else fail @input.error_at(start, "expected u8, u16, u32 or varint")
+  @input.expect_token(")")
+  prefix
+}
+
+fn Parser.add(edit self, take part: Part) -> Id {
+  inner = part.inner_parts()
+  nesting = 1 + (inner.map(id => @outlines[id].nesting).max() else 0)
+  if nesting > max_nesting { fail @too_deep() }
+  can_end = match part {
+    :field(_) | :padding(_) | :list(_) => true
+    :record(_) | :array(_, _) => inner.all(id => @outlines[id].can_end)
+    :choice(_, _) => inner.any(id => @outlines[id].can_end)
+    :again(_, _) => false
+  }
+
+  @outlines.push(Outline { nesting, can_end })
+  @layout.add(part)
+}
+
+fn Parser.name(edit self, expected: Str) -> Text {
+  start = @next_offset()
+  word = @input.eat_word(word_bytes)
+  if word.is_empty() or word[0].is_digit() { fail @input.error_at(start, "expected {expected}") }
+  word
+}
+
+fn Parser.number(edit self, low: Count, high: Count) -> Count {
+  start = @next_offset()
+  if @input.eat_word(word_bytes).parse_digits(10) is some(number) and low <= number <= high {
+    return number
+  }
+
+  fail @input.error_at(start, "expected a number from {low} to {high}")
+}
+
+fn Parser.expect_word(edit self, word: Str) {
+  if not @input.eat_keyword(word, word_bytes) { fail @input.error("expected {word}") }
+}
+
+fn Parser.next_offset(edit self) -> Size {
+  _ = @input.skip_to_token()
+  @input.offset()
+}
+
+fn Parser.place(self, path: Str, start: Size) -> Place {
+  Place { path, line: @lines.line_at(start) }
+}
+
+fn Parser.too_deep(self) -> scan.ParseError {
+  @input.error("parts are nested more than {max_nesting} deep")
+}

@@ -1,0 +1,91 @@
+import ./layout { Definition }
+
+fn problem(text: Str) -> Text {
+  _ = parse(text) catch e { return "{e.line}:{e.column}: {e.message}" }
+  "none"
+}
+
+fn member(name: Str, part: Id) -> Member { Member { name, part } }
+
+test "each part comes after the parts that it holds, and a definition is shared" {
+  layout = parse(`
+    Point = bytes 6  # x, y and z
+    Move = { from: Point, align 4, path: array 3 of Point, how: choice(u16) { still, by: i24 } }
+    `)
+  expect layout.definitions
+    == [Definition { name: "Point", part: 0 }, Definition { name: "Move", part: 6 }]
+  expect layout.parts == [
+    Part.field(6),
+    :padding(4),
+    :array(3, 0),
+    :record([]),
+    :field(3),
+    :choice(:two_bytes, [member("still", 3), member("by", 4)]),
+    :record([member("from", 0), member("align 4", 1), member("path", 2), member("how", 5)]),
+  ]
+}
+
+test "an optional part is a choice with a one-byte tag" {
+  expect parse("M = optional f64").parts[2]
+    == :choice(:one_byte, [member("absent", 0), member("present", 1)])
+}
+
+test "a list with no limit of its own has that of its count" {
+  expect parse("M = list(u8) of u8").parts[1] is :list(Items { limit: 255, .. })
+  expect parse("M = list(u32) up to 0 of u8").parts[1] is :list(Items { limit: 0, .. })
+  expect parse("M = list of u8").parts[1] is :list(Items { prefix: :varint, limit: none, .. })
+}
+
+test "a list knows where it was written" {
+  parts = parse("M = \{\n rows: optional array 2 of\n list of u8 }").parts
+  expect parts[2] is :list(items) and "{items.place}" == "M.rows[] (line 3)"
+}
+
+test "a definition may hold itself, if a message can end" {
+  expect parse("A = u8 B = list of B").parts[1] is :again(_, 1)
+  expect problem("A = optional A") == "none"
+  expect problem(`A = { x: u8, a: array 1 of A }`)
+    == "1:1: A always holds another A, so no message can end"
+  expect problem(`A = choice { a: A, b: A }`)
+    == "1:1: A always holds another A, so no message can end"
+}
+
+test "a built-in word can name a field" { expect problem(`M = { align: u8, list: u8 }`) == "none" }
+
+test "a mistake is reported where it is" {
+  expect problem("# nothing\n") == "2:1: expected a definition, such as Message = u8"
+  expect problem("M =") == "1:4: expected a type"
+  expect problem("u8 = u16") == "1:1: u8 is a built-in word"
+  expect problem("M = u8\nM = u8") == "2:1: M is already defined"
+  expect problem("M = N\nN = u8") == "1:5: N isn't defined above"
+  expect problem("M = align 4") == "1:5: align goes among a record's fields"
+  expect problem(`M = { a: u8`) == "1:12: expected a name or }"
+  expect problem(`M = { a u8 }`) == "1:9: expected : and a type"
+  expect problem(`M = { a: u8, a: u8 }`) == "1:14: M already has a"
+  expect problem(`M = choice {}`) == "1:5: a choice needs an alternative"
+  expect problem("M = list(u64) of u8") == "1:10: expected u8, u16, u32 or varint"
+  expect problem("M = list up 3 of u8") == "1:13: expected to"
+}
+
+test "numbers are checked against their ranges" {
+  expect problem("M = list(u8) up to 256 of u8") == "1:20: expected a number from 0 to 255"
+  expect problem("M = array 0 of u8") == "1:11: expected a number from 1 to {ceiling}"
+  expect problem("M = bytes 99999999999999999999") == "1:11: expected a number from 0 to {ceiling}"
+  expect problem(`M = { align 0 }`) == "1:13: expected a number from 1 to 65536"
+  expect problem(`M = { align 65536, align 3 }`)
+    == "1:26: the alignments have no common multiple up to 65536"
+}
+
+test "a tag has to tell the alternatives apart" {
+  names = List.filled_by(256, i => "a{i}").join(" ")
+  expect problem("M = choice(u8) \{ {names} }") == "none"
+  expect problem("M = choice(u8) \{ {names} b }") == "1:5: a u8 can't tell 257 alternatives apart"
+}
+
+test "nesting is limited, within a definition and through them" {
+  too_deep = "parts are nested more than 1000 deep"
+  expect problem("M = " + "optional ".repeat(999) + "u8") == "none"
+  expect problem("M = " + "optional ".repeat(1000) + "u8").ends_with(too_deep)
+  half = "optional ".repeat(500)
+  expect problem("A = {half} u8 B = {half} A").ends_with(too_deep)
+}

@@ -1,0 +1,37 @@
+// The number in front of a choice or a list, which is its tag or its count.
+import ./profile { Count, ceiling }
+
+// The fixed widths are little-endian. A varint is LEB128, in as few bytes as it takes.
+pub table Prefix | word: Str | capacity: Count {
+  one_byte       | "u8"      | 255
+  two_bytes      | "u16"     | 65_535
+  four_bytes     | "u32"     | 4_294_967_295
+  varint         | "varint"  | ceiling
+}
+
+pub type Width = Int where 1 <= it <= 9
+
+// Returns how many bytes the number takes.
+pub fn Prefix.width(self, number: Count) -> Width {
+  match self {
+    :one_byte => 1
+    :two_bytes => 2
+    :four_bytes => 4
+    :varint => varint_width(number)
+  }
+}
+
+fn varint_width(number: Count) -> Width {
+  var width = 1, rest = number
+  while rest >= 128 {
+    width += 1
+    rest /= 128
+  }
+
+  width
+}
+
+test "a varint takes another byte for each seven bits" {
+  expect [0, 127, 128, 16_383, 16_384, ceiling].map(n => Prefix.varint.width(n))
+    == [1, 1, 2, 2, 3, 9]
+}
