@@ -1,0 +1,133 @@
+// Random layouts, and a slow model of them that's written from README.md and shares no code with
+// the program. It follows every valid message, and doesn't assume that the furthest end is the
+// best.
+import random
+
+// A prefix is given by its width in bytes, with 0 for a varint.
+pub type Sketch =
+  | field(Int)
+  | align(Int)
+  | record(List<Sketch>)
+  | choice(width: Int, List<Sketch>)
+  | optional(Sketch)
+  | array(Int, Sketch)
+  | list(width: Int, limit: Int?, Sketch)
+  | named(Int)
+
+// The last definition is the message.
+pub data Model { definitions: List<Sketch> }
+
+// With `may_be_endless`, a list may have no limit and a definition may hold itself.
+pub fn Model.random(seed: u64, may_be_endless: Bool = false) -> Model {
+  var rng = random.new(seed), definitions = List<Sketch>()
+  for index in 0..1 + rng.below(3) {
+    definitions.push(:record(List.filled_by(3, _ => draw(edit rng, 2, index, may_be_endless))))
+  }
+
+  Model { definitions }
+}
+
+fn draw(edit rng: random.Rng, depth: Int, index: Int, may_be_endless: Bool) -> Sketch {
+  width = [0, 1, 2, 4][rng.below(4)]
+  kind = rng.below(if depth == 0 { 3 } else { 10 })
+  is_endless = may_be_endless and rng.below(6) == 0
+  if kind == 0 { return :align([1, 2, 3, 4, 4, 6, 8, 16][rng.below(8)]) }
+  if kind == 1 and index > 0 and depth > 0 { return :named(rng.below(index)) }
+  if kind <= 2 { return :field(rng.below(8)) }
+  inner = List.filled_by(1 + rng.below(3), _ => draw(edit rng, depth - 1, index, may_be_endless))
+  match kind {
+    3 => :record(inner)
+    4 | 5 => :choice(width, inner)
+    6 => :optional(if is_endless { :named(index) } else { :record(inner) })
+    7 => :array(1 + rng.below(3), :record(inner))
+    _ if is_endless => :list(0, none, :record(inner))
+    else => :list(width, rng.below(5), :record(inner))
+  }
+}
+
+pub fn Model.source(self) -> Text {
+  var text = ""
+  for index, definition in @definitions { text.add("D{index} = {source(definition)}\n") }
+  text
+}
+
+fn source(sketch: Sketch) -> Text {
+  match sketch {
+    :field(size) => "bytes {size}"
+    :align(alignment) => "\{ align {alignment} }"
+    :record(inner) => members_source(inner)
+    :choice(width, inner) => "choice{prefix_source(width)} {members_source(inner)}"
+    :optional(inner) => "optional {source(inner)}"
+    :array(count, item) => "array {count} of {source(item)}"
+    :list(width, some(limit), item) => "list{prefix_source(width)} up to {limit} of {source(item)}"
+    :list(_, none, item) => "list of {source(item)}"
+    :named(index) => "D{index}"
+  }
+}
+
+fn members_source(inner: [Sketch]) -> Text {
+  members = List.filled_by(inner.size, i => "m{i}: {source(inner[i])}").join(", ")
+  "\{ {members} }"
+}
+
+fn prefix_source(width: Int) -> Text {
+  if width == 0 { "" } else { "(u{8 * width})" }
+}
+
+// Some message has reached a list with no limit, or a definition inside itself.
+type Endless {}
+
+// Returns the size of the longest message, or none if there's always a longer one.
+pub fn Model.longest(self) -> Int? {
+  last = @definitions.size - 1
+  sizes = @ends(@definitions[last], last, Set.of([0])) catch Endless(_) { return none }
+  sizes.keys().max()
+}
+
+// Returns each offset at which the sketch can end, from any of the starts.
+fn Model.ends(self, sketch: Sketch, inside: Int, starts: Set<Int>) -> Set<Int> {
+  var all = Set<Int>()
+  match sketch {
+    :field(size) => all = moved(starts, size)
+    :align(alignment) => all = Set.of(starts.map(at => aligned(at, alignment)))
+    :record(inner) => {
+      all = starts
+      for each in inner { all = @ends(each, inside, all) }
+    }
+    :choice(width, inner) => for tag, each in inner {
+      all.add_all(@ends(each, inside, moved(starts, number_width(width, tag))))
+    }
+    :optional(inner) => all = moved(starts, 1).union(@ends(inner, inside, moved(starts, 1)))
+    :array(count, item) => {
+      all = starts
+      for _ in 0..count { all = @ends(item, inside, all) }
+    }
+    :list(width, some(limit), item) => {
+      var after = Set<Int>()
+      for count in 0..=limit {
+        if count == 0 or number_width(width, count) != number_width(width, count - 1) {
+          after = @ends(:array(count, item), inside, moved(starts, number_width(width, count)))
+        } else {
+          after = @ends(item, inside, after)
+        }
+
+        all.add_all(after)
+      }
+    }
+    :list(_, none, _) => fail Endless {}
+    :named(index) if index == inside => fail Endless {}
+    :named(index) => all = @ends(@definitions[index], index, starts)
+  }
+
+  all
+}
+
+fn moved(starts: Set<Int>, size: Int) -> Set<Int> { Set.of(starts.map(at => at + size)) }
+
+fn aligned(at: Int, alignment: Int) -> Int {
+  if at % alignment == 0 { at } else { aligned(at + 1, alignment) }
+}
+
+fn number_width(width: Int, number: Int) -> Int {
+  if width > 0 { width } else if number < 128 { 1 } else { 1 + number_width(0, number / 128) }
+}

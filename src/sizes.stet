@@ -1,0 +1,52 @@
+// Measures every part of a layout.
+import ./layout { Id, Layout, Member, Part }
+import ./prefix { Prefix }
+import ./profile { Offset, Profile, ceiling }
+
+// A layout, with a profile for each of its parts.
+pub type Sizes { pub readonly layout: Layout, profiles: List<Profile> }
+
+pub fn Sizes.new(take layout: Layout) -> Sizes {
+  var profiles = List<Profile>()
+  for part in layout.parts { profiles.push(measure(part, profiles)) }
+  Sizes { layout, profiles }
+}
+
+// Returns the furthest offset at which a part ends, if it starts at `at`.
+pub fn Sizes.end(self, id: Id, at: Offset) -> Offset { @profiles[id].end(at) }
+
+// Returns the size of the longest message of this kind, or `ceiling` if one is at least that long.
+pub fn Sizes.largest(self, root: Id) -> Offset { @end(root, 0) }
+
+// Works out a part's profile from those of the parts that it holds.
+fn measure(part: Part, profiles: [Profile]) -> Profile {
+  match part {
+    :field(size) => Profile.fixed(size)
+    :padding(alignment) => Profile.padding(alignment)
+    :record(members) => measure_record(members, profiles)
+    :choice(prefix, members) => measure_choice(prefix, members, profiles)
+    :array(count, item) => profiles[item].repeated(count)
+    :list(items) => {
+      // One more item never shortens a list or its count, so a full list reaches furthest.
+      limit = items.limit else return Profile.fixed(ceiling)
+      Profile.fixed(items.prefix.width(limit)).then(profiles[items.item].repeated(limit))
+    }
+    // Each time around there's at least a tag or a count, or no message could end.
+    :again(_, _) => Profile.fixed(ceiling)
+  }
+}
+
+fn measure_record(members: [Member], profiles: [Profile]) -> Profile {
+  var whole = Profile.fixed(0)
+  for member in members { whole = whole.then(profiles[member.part]) }
+  whole
+}
+
+fn measure_choice(prefix: Prefix, members: [Member], profiles: [Profile]) -> Profile {
+  var best = Profile.fixed(0)
+  for tag, member in members {
+    best = best.either(Profile.fixed(prefix.width(tag)).then(profiles[member.part]))
+  }
+
+  best
+}

@@ -1,0 +1,48 @@
+import ./model { Model }
+import ./parser
+
+fn largest(text: Str) -> Int {
+  sizes = Sizes.new(parser.parse(text))
+  message = sizes.layout.definitions.last() else panic("a layout has a definition")
+  sizes.largest(message.part)
+}
+
+test "the maximum is that of all the valid messages" (seed: u64, may_be_endless: Bool) {
+  model = Model.random(seed, may_be_endless)
+  expect largest(model.source()) == (model.longest() else ceiling)
+}
+
+test "the longest alternative doesn't always give the longest message" {
+  body = `Body = choice { plain: bytes 6, padded: { align 4, value: u32 } }`
+  expect largest(body) == 8
+  expect largest(body + ` M = { header: bytes 3, body: Body }`) == 10
+}
+
+test "a full list is counted in as many bytes as its limit needs" {
+  expect largest("M = list up to 127 of u8") == 128
+  expect largest("M = list up to 128 of u8") == 130
+  expect largest("M = list(u16) of u8") == 65_537
+}
+
+test "a varint tag is longer for the later alternatives" {
+  names = List.filled_by(127, i => "a{i}").join(" ")
+  expect largest("M = choice \{ {names} last: u8 }") == 2
+  expect largest("M = choice \{ first {names} last: u8 }") == 3
+}
+
+test "long lists are exact, and never wrap" {
+  expect largest(`M = list(u32) of { align 8, x: u8 }`) == 8 * 4_294_967_295 + 1
+  expect largest(`M = list up to 1000000000000000000 of { align 4 }`) == 12
+  expect largest("M = bytes 999999999999999999") == ceiling - 1
+  expect largest("M = list(u32) of list(u32) of list(u32) of u64") == ceiling
+}
+
+test "a list of no items hides whatever it would hold" {
+  expect largest("M = list up to 0 of list of M") == 1
+}
+
+test "a definition that's used 2^59 times is measured once" {
+  var text = "D0 = u8\n"
+  for i in 1..60 { text.add("D{i} = \{ a: D{i - 1}, b: D{i - 1} }\n") }
+  expect largest(text) == 1 << 59
+}
