@@ -48,6 +48,21 @@ pub fn Layout.define(edit self, name: Str, part: Id) {
   @definitions.push(Definition { name, part })
 }
 
+// Returns the parts that some message of this kind has. That leaves out other definitions, and the
+// items of a list whose limit is 0.
+pub fn Layout.parts_in_use(self, root: Id) -> List<Id> {
+  var is_used = List.filled(root + 1, false), used = List<Id>()
+  is_used[root] = true
+  for id in reverse 0..=root {
+    if not is_used[id] { continue }
+    used.push(id)
+    if @parts[id] is :list(Items { limit: 0, .. }) { continue }
+    for inner in @parts[id].inner_parts() { is_used[inner] = true }
+  }
+
+  used.reversed()
+}
+
 // Whether the part holds only earlier parts, and its prefix can hold each of its numbers.
 pub fn Part.can_be_at(self, id: Id) -> Bool {
   match self {
