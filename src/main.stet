@@ -2,7 +2,8 @@
 import cli
 import io
 import system
-import ./bound
+import ./bound { Bound }
+import ./example
 import ./layout { Definition, Layout }
 import ./parser
 import ./report
@@ -12,9 +13,15 @@ import ./sizes { Sizes }
 data Options {
   layout: cli.FileOrDash,  // the layout's file, or - for standard input
   message: Text?,          // the definition to measure, if it isn't the last one
+  save: cli.File?,         // write a longest message's bytes to this file
 }
 
-Options is cli.Cli { layout as "LAYOUT", message as "-m --message NAME" }
+Options is cli.Cli {
+  layout as "LAYOUT", message as "-m --message NAME", save as "-s --save FILE"
+}
+
+// A message is built in memory before it's saved.
+const max_saved_bytes = 1 << 30
 
 table Exit  | code: u8 {
   fits      | 0
@@ -39,6 +46,7 @@ fn run(options: Options) -> Exit {
   message = choose_message(sizes.layout, options.message)
   maximum = bound.find(sizes, message.part)
   print(report.describe_bound(message.name, maximum))
+  if options.save is some(file) { save_example(file, options.layout, sizes, message, maximum) }
   if maximum is :at_most(_) { :fits } else { :too_long }
 }
 
@@ -56,6 +64,29 @@ fn choose_message(layout: Layout, name: Str?) -> Definition {
     else fail bad_input("the layout doesn't define {wanted}")
 }
 
+fn save_example(
+  file: cli.File,
+  input: cli.FileOrDash,
+  sizes: Sizes,
+  message: Definition,
+  maximum: Bound,
+) {
+  :at_most(size) = maximum else fail unsaved(file, "there's no longest message to build")
+  if size > max_saved_bytes {
+    fail unsaved(file, "the message is over {max_saved_bytes} bytes")
+  }
+
+  {
+    if input.path() is some(path) and io.is_same_file(path, file.path()) {
+      fail unsaved(file, "that file is the layout")
+    }
+
+    io.save_or_print(file.path(), add => add(example.build(sizes, message.part)))
+  } catch io.Error(e) {
+    fail unsaved(file, "{e.reason}")
+  }
+}
+
 fn print(text: Str) {
   io.with_stdout(add => add(text)) catch e {
     fail Failure { exit: :unwritten, message: "the output is incomplete: {e.text()}" }
@@ -63,3 +94,7 @@ fn print(text: Str) {
 }
 
 fn bad_input(message: Str) -> Failure { Failure { exit: :bad_input, message } }
+
+fn unsaved(file: cli.File, reason: Str) -> Failure {
+  Failure { exit: :unwritten, message: "{file.text()} wasn't saved: {reason}" }
+}

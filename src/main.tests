@@ -1,5 +1,7 @@
 // These tests run the real main on a simulated machine.
-import server/scenarios { CommandResult, run_command, start_command, write_file }
+import server/scenarios {
+  CommandResult, read_file, read_file_bytes, run_command, start_command, write_file,
+}
 
 const ring = `
   Beat = { gap: u16, quality: u8 }  # one heartbeat
@@ -44,6 +46,32 @@ test "it gives no size that it couldn't work out" with scenarios {
   with_tool(() => {
     expect run_command("-", input: "M = list(u32) of list(u32) of u8")
       == CommandResult { exit_code: 1, stdout }
+  })
+}
+
+test "--save writes the example's bytes" with scenarios {
+  with_tool(() => {
+    expect run_command("ring --save out").exit_code == 0
+    expect read_file_bytes("out") == concat([[0, 1, 0, 0, 5], [u8(0); 20], [2, 0, 0, 0, 0]])
+  })
+}
+
+test "--save says why it wrote nothing, and leaves the file alone" with scenarios {
+  with_tool(() => {
+    write_file("endless", "M = list of u8")
+    write_file("huge", "M = bytes 1073741825")
+    for (layout, reason) in [
+      ("endless", "there's no longest message to build"),
+      ("huge", "the message is over 1073741824 bytes"),
+      ("./ring", "that file is the layout"),
+    ] {
+      outcome = run_command("{layout} --save ring")
+      expect outcome.exit_code == 3 and outcome.stderr == "largest: ring wasn't saved: {reason}\n"
+      expect read_file("ring") == ring
+    }
+
+    expect run_command("ring --save absent/out").stderr
+      == "largest: absent/out wasn't saved: no such file or folder\n"
   })
 }
 

@@ -122,6 +122,43 @@ fn Model.ends(self, sketch: Sketch, inside: Int, starts: Set<Int>) -> Set<Int> {
   all
 }
 
+// Whether the bytes are one whole message.
+pub fn Model.accepts(self, bytes: [u8]) -> Bool {
+  @read(:named(@definitions.size - 1), bytes, 0) == bytes.size
+}
+
+// Returns the offset at which the sketch ends, or none if it has a tag or a count that's wrong.
+fn Model.read(self, sketch: Sketch, bytes: [u8], at: Int) -> Int? {
+  match sketch {
+    :field(size) => at + size
+    :align(alignment) => aligned(at, alignment)
+    :record(inner) => {
+      var end = at
+      for each in inner { end = try @read(each, bytes, end) }
+      end
+    }
+    :choice(width, inner) => {
+      tag = try read_number(width, bytes, at)
+      @read(try inner.get(tag), bytes, at + number_width(width, tag))
+    }
+    :optional(inner) => @read(:choice(1, [:field(0), inner]), bytes, at)
+    :array(count, item) => @read(:record(List.filled(count, item)), bytes, at)
+    :list(width, limit, item) => {
+      count = try read_number(width, bytes, at)
+      if limit is some(most) and count > most { return none }
+      @read(:array(count, item), bytes, at + number_width(width, count))
+    }
+    :named(index) => @read(@definitions[index], bytes, at)
+  }
+}
+
+fn read_number(width: Int, bytes: [u8], at: Int) -> Int? {
+  first = Int(try bytes.get(at))
+  if width == 1 or (width == 0 and first < 128) { return first }
+  if width == 0 { return first - 128 + 128 * try read_number(0, bytes, at + 1) }
+  first + 256 * try read_number(width - 1, bytes, at + 1)
+}
+
 fn moved(starts: Set<Int>, size: Int) -> Set<Int> { Set.of(starts.map(at => at + size)) }
 
 fn aligned(at: Int, alignment: Int) -> Int {

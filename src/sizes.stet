@@ -18,6 +18,17 @@ pub fn Sizes.end(self, id: Id, at: Offset) -> Offset { @profiles[id].end(at) }
 // Returns the size of the longest message of this kind, or `ceiling` if one is at least that long.
 pub fn Sizes.largest(self, root: Id) -> Offset { @end(root, 0) }
 
+// Returns the tag of the first alternative that reaches furthest, for a choice that starts at `at`.
+pub fn Sizes.best_tag(self, prefix: Prefix, members: [Member], at: Offset) -> Size {
+  var best = 0, best_end = 0
+  for tag, member in members {
+    end = @end(member.part, min(at + prefix.width(tag), ceiling))
+    if end > best_end { (best, best_end) = (tag, end) }
+  }
+
+  best
+}
+
 // Works out a part's profile from those of the parts that it holds.
 fn measure(part: Part, profiles: [Profile]) -> Profile {
   match part {

@@ -1,0 +1,39 @@
+import ./model { Model }
+import ./parser
+
+fn example_of(text: Str) -> List<u8> {
+  sizes = Sizes.new(parser.parse(text))
+  message = sizes.layout.definitions.last() else panic("a layout has a definition")
+  build(sizes, message.part)
+}
+
+test "the example is valid, and as long as any message" (seed: u64, may_be_endless: Bool) {
+  model = Model.random(seed, may_be_endless)
+  longest = model.longest() else return
+  bytes = example_of(model.source())
+  expect model.accepts(bytes) and bytes.size == longest
+}
+
+test "the model refuses a wrong tag, count or size" {
+  model = Model { definitions: [:list(1, 1, :optional(:field(1)))] }
+  expect model.accepts([1, 1, 9]) and model.accepts([0])
+  expect not model.accepts([1, 2, 9]) and not model.accepts([2, 0, 0])
+  expect not model.accepts([1, 1]) and not model.accepts([0, 0])
+}
+
+test "the best alternative changes from item to item" {
+  expect example_of(`M = array 3 of choice { a: bytes 4, b: { align 4, x: u16 } }`)
+    == [1, 0, 0, 0, 0, 0, 0, 0, 0, 0, 0, 0, 0, 0, 0, 0]
+}
+
+test "counts are little-endian, or varints" {
+  expect example_of(`M = list(u16) up to 258 of {}`) == [2, 1]
+  expect example_of(`M = list(u32) up to 16909060 of {}`) == [4, 3, 2, 1]
+  expect example_of(`M = list up to 300 of {}`) == [0xac, 0x02]
+}
+
+test "parts that take no room take no time" {
+  var text = "D0 = array {ceiling} of \{ align 2 }\n"
+  for i in 1..100 { text.add("D{i} = \{ a: D{i - 1}, b: D{i - 1} }\n") }
+  expect example_of(text + "M = list up to {ceiling} of D99").size == 10
+}
