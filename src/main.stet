@@ -5,6 +5,7 @@ import system
 import ./bound { Bound }
 import ./example
 import ./layout { Definition, Layout }
+import ./listing
 import ./parser
 import ./report
 import ./sizes { Sizes }
@@ -46,6 +47,10 @@ fn run(options: Options) -> Exit {
   message = choose_message(sizes.layout, options.message)
   maximum = bound.find(sizes, message.part)
   print(report.describe_bound(message.name, maximum))
+  if maximum is :at_most(_) {
+    print(report.describe_example(listing.rows(sizes, message.part, message.name)))
+  }
+
   if options.save is some(file) { save_example(file, options.layout, sizes, message, maximum) }
   if maximum is :at_most(_) { :fits } else { :too_long }
 }

@@ -21,10 +21,55 @@ fn refusal(message: Str) -> CommandResult {
   CommandResult { exit_code: 2, stderr: "largest: {message}\n" }
 }
 
+const ring_report = `
+  Report is at most 30 bytes.
+
+  A message of that size:
+  offset  size  part
+       0    30  Report
+       0     1    kind
+       1     3    note
+       1     1      tag = 1
+       2     2      present
+       4    21    beats
+       4     1      count = 5
+       5     4      [0]
+       5     1        align 2
+       6     3        beat
+       6     2          gap
+       8     1          quality
+       9    16      [1] to [4]: repeating the 4 bytes at offset 5
+      25     5    event
+      25     1      tag = 2
+      26     4      step
+      26     2        align 4
+      28     2        count
+
+  `
+
 test "it prints the maximum of the last definition, or of the one that's named" with scenarios {
   with_tool(() => {
-    expect run_command("ring") == CommandResult { stdout: "Report is at most 30 bytes.\n" }
-    expect run_command("ring -m Beat") == CommandResult { stdout: "Beat is at most 3 bytes.\n" }
+    expect run_command("ring") == CommandResult { stdout: ring_report }
+    expect run_command("ring -m Beat").stdout.starts_with("Beat is at most 3 bytes.\n")
+  })
+}
+
+test "a definition is spelled out once for each position in its cycle" with scenarios {
+  stdout = `
+    M is at most 6 bytes.
+
+    A message of that size:
+    offset  size  part
+         0     6  M
+         0     2    a
+         0     2      x
+         2     2    b: as at offset 0
+         4     2    c: as at offset 0
+
+    `
+  with_tool(() => {
+    expect run_command("-", input: `P = { x: u16 } M = { a: P, b: P, c: P }`)
+      == CommandResult { stdout }
   })
 }
 

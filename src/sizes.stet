@@ -1,7 +1,7 @@
 // Measures every part of a layout.
 import ./layout { Id, Layout, Member, Part }
 import ./prefix { Prefix }
-import ./profile { Offset, Profile, ceiling }
+import ./profile { Cycle, Offset, Profile, ceiling }
 
 // A layout, with a profile for each of its parts.
 pub type Sizes { pub readonly layout: Layout, profiles: List<Profile> }
@@ -14,6 +14,9 @@ pub fn Sizes.new(take layout: Layout) -> Sizes {
 
 // Returns the furthest offset at which a part ends, if it starts at `at`.
 pub fn Sizes.end(self, id: Id, at: Offset) -> Offset { @profiles[id].end(at) }
+
+// Returns the distance after which a part's padding repeats.
+pub fn Sizes.cycle(self, id: Id) -> Cycle { @profiles[id].cycle() }
 
 // Returns the size of the longest message of this kind, or `ceiling` if one is at least that long.
 pub fn Sizes.largest(self, root: Id) -> Offset { @end(root, 0) }

@@ -1,0 +1,55 @@
+import ./example
+import ./model { Model }
+import ./parser
+
+fn measured(text: Str) -> (Sizes, Id) {
+  layout = parser.parse(text)
+  message = layout.definitions.last() else panic("a layout has a definition")
+  (Sizes.new(layout), message.part)
+}
+
+// Follows the rows as a reader would, and checks that each starts where the last one ended.
+fn spell_out(listing: [Row]) -> List<u8> {
+  var out = List<u8>()
+  for row in listing {
+    expect row.offset == out.size
+    match row.content {
+      :zeros => out.grow_by(row.size, 0)
+      :number(prefix, number) => prefix.put(edit out, number)
+      :group => {}
+      :same_as(from) | :repeats(from) => for i in 0..row.size { out.push(out[from + i]) }
+    }
+  }
+
+  out
+}
+
+test "the listing spells out the example" (seed: u64) {
+  (sizes, root) = measured(Model.random(seed).source())
+  expect spell_out(rows(sizes, root, "M")) == example.build(sizes, root)
+}
+
+test "a group is as long as the rows in it" (seed: u64) {
+  (sizes, root) = measured(Model.random(seed).source())
+  listing = rows(sizes, root, "M")
+  for index, group in listing {
+    if group.content is not :group { continue }
+    after = listing[index + 1..]
+    inside = after[..after.find_where(row => row.depth <= group.depth) else after.size]
+    expect inside.filter(row => row.depth == group.depth + 1).sum(row => row.size) == group.size
+  }
+}
+
+test "items may repeat in a loop of several, and stop partway around it" {
+  (sizes, root) = measured(`M = list up to 201 of choice { a: { align 8 }, b: { align 7 } }`)
+  listing = rows(sizes, root, "M")
+  expect listing.count(row => row.depth == 1) > 4 and listing.last()?.content is some(:repeats(_))
+  expect spell_out(listing) == example.build(sizes, root)
+}
+
+test "a huge message has a short listing" {
+  var text = "D0 = list(u16) of u8\n"
+  for i in 1..40 { text.add("D{i} = \{ a: D{i - 1}, b: D{i - 1} }\n") }
+  (sizes, root) = measured(text)
+  expect rows(sizes, root, "M").size == 2 * 39 + 4
+}
