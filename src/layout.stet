@@ -48,6 +48,17 @@ pub fn Layout.define(edit self, name: Str, part: Id) {
   @definitions.push(Definition { name, part })
 }
 
+pub fn Layout.list(self, id: Id) -> read Items {
+  :list(items) = @parts[id] else panic("the part is a list")
+  items
+}
+
+pub fn Layout.set_limit(edit self, id: Id, limit: Count?) {
+  require (limit else 0) <= @list(id).prefix.capacity
+
+  @parts[id] = :list(Items { ..@list(id), limit })
+}
+
 // Returns the parts that some message of this kind has. That leaves out other definitions, and the
 // items of a list whose limit is 0.
 pub fn Layout.parts_in_use(self, root: Id) -> List<Id> {
@@ -73,6 +84,16 @@ pub fn Part.can_be_at(self, id: Id) -> Bool {
     }
     :array(count, item) => count >= 1 and item < id
     :list(items) => items.item < id and (items.limit else 0) <= items.prefix.capacity
+  }
+}
+
+// Whether one of the parts that this one holds directly is marked.
+pub fn Part.holds_any(self, is_marked: [Bool]) -> Bool {
+  match self {
+    :field(_) | :padding(_) | :again(_, _) => false
+    :record(members) | :choice(_, members) => members.any(member => is_marked[member.part])
+    :array(_, item) => is_marked[item]
+    :list(items) => is_marked[items.item]
   }
 }
 

@@ -74,6 +74,28 @@ fn prefix_source(width: Int) -> Text {
   if width == 0 { "" } else { "(u{8 * width})" }
 }
 
+// Returns the layout with other limits. They're in the order in which the lists end in the source.
+pub fn Model.with_limits(self, limits: [Int?]) -> Model {
+  var changed = copy self, next = 0
+  for edit definition in changed.definitions { set_limits(edit definition, limits, edit next) }
+  changed
+}
+
+fn set_limits(edit sketch: Sketch, limits: [Int?], edit next: Int) {
+  match edit sketch {
+    :field(_) | :align(_) | :named(_) => {}
+    :record(inner) | :choice(_, inner) => for edit each in inner {
+      set_limits(edit each, limits, edit next)
+    }
+    :optional(inner) | :array(_, inner) => set_limits(edit inner, limits, edit next)
+    :list(_, limit, item) => {
+      set_limits(edit item, limits, edit next)
+      limit = limits[next]
+      next += 1
+    }
+  }
+}
+
 // Some message has reached a list with no limit, or a definition inside itself.
 type Endless {}
 

@@ -1,7 +1,7 @@
 // Measures every part of a layout.
 import ./layout { Id, Layout, Member, Part }
 import ./prefix { Prefix }
-import ./profile { Cycle, Offset, Profile, ceiling }
+import ./profile { Count, Cycle, Offset, Profile, ceiling }
 
 // A layout, with a profile for each of its parts.
 pub type Sizes { pub readonly layout: Layout, profiles: List<Profile> }
@@ -10,6 +10,18 @@ pub fn Sizes.new(take layout: Layout) -> Sizes {
   var profiles = List<Profile>()
   for part in layout.parts { profiles.push(measure(part, profiles)) }
   Sizes { layout, profiles }
+}
+
+// Changes a list's limit, and measures just that list and the parts that hold it again.
+pub fn Sizes.set_limit(edit self, list: Id, limit: Count?) {
+  @layout.set_limit(list, limit)
+  var has_changed = List.filled(@profiles.size, false)
+  for id in list..@profiles.size {
+    if id == list or @layout.parts[id].holds_any(has_changed) {
+      @profiles[id] = measure(@layout.parts[id], @profiles)
+      has_changed[id] = true
+    }
+  }
 }
 
 // Returns the furthest offset at which a part ends, if it starts at `at`.

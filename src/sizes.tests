@@ -46,3 +46,15 @@ test "a definition that's used 2^59 times is measured once" {
   for i in 1..60 { text.add("D{i} = \{ a: D{i - 1}, b: D{i - 1} }\n") }
   expect largest(text) == 1 << 59
 }
+
+test "changing limits gives what measuring afresh does" (seed: u64, changes: List<(u8, u8)>) {
+  var sizes = Sizes.new(parser.parse(Model.random(seed, may_be_endless: true).source()))
+  ids = List.filled_by(sizes.layout.parts.size, id => id)
+  lists = ids.filter(id => sizes.layout.parts[id] is :list(_))
+  if lists.is_empty() { return }
+  for (pick, limit) in changes { sizes.set_limit(lists[Int(pick) % lists.size], Int(limit)) }
+  afresh = Sizes.new(sizes.layout)
+  for id in ids {
+    for at in 0..48 { expect sizes.end(id, at) == afresh.end(id, at) }
+  }
+}

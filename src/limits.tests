@@ -1,0 +1,71 @@
+import ./model { Model }
+import ./parser
+
+fn measured(text: Str) -> (Sizes, Id) {
+  layout = parser.parse(text)
+  message = layout.definitions.last() else panic("a layout has a definition")
+  (Sizes.new(layout), message.part)
+}
+
+fn alone(text: Str, buffer: Buffer) -> List<Fit?> {
+  (sizes, root) = measured(text)
+  each_alone(sizes, root, lists_in_use(sizes.layout, root), buffer)
+}
+
+// Returns the model's longest message, once these lists have these limits.
+fn longest_with(model: Model, layout: Layout, changes: [(Id, Int)]) -> Int {
+  changed = Map.of_pairs(changes)
+  var limits = List<Int?>()
+  for id, part in layout.parts {
+    if part is :list(items) { limits.push(changed.get(id) else items.limit) }
+  }
+
+  model.with_limits(limits).longest() else ceiling
+}
+
+// The model follows every count, so it can't try the limits of a list whose items take no room.
+const max_modeled_limit = 200
+
+type SmallBuffer = Int where 0 <= it <= 120
+
+test "a list's own limit fits, and one more doesn't" (seed: u64, buffer: SmallBuffer) {
+  model = Model.random(seed, may_be_endless: true)
+  (sizes, root) = measured(model.source())
+  lists = lists_in_use(sizes.layout, root)
+  for index, found in each_alone(sizes, root, lists, buffer) {
+    list = lists[index]
+    if found is none {
+      expect longest_with(model, sizes.layout, [(list, 0)]) > buffer
+    }
+
+    fit = found else continue
+    expect fit.largest <= buffer
+    if fit.limit > max_modeled_limit {
+      expect longest_with(model, sizes.layout, [(list, max_modeled_limit)]) <= fit.largest
+    } else {
+      expect longest_with(model, sizes.layout, [(list, fit.limit)]) == fit.largest
+      expect longest_with(model, sizes.layout, [(list, fit.limit + 1)]) > buffer
+    }
+  }
+}
+
+test "a limit allows for the width of its own count" {
+  expect alone("M = list of u8", 129) == [Fit { limit: 127, largest: 128 }]
+  expect alone("M = list of u8", 130) == [Fit { limit: 128, largest: 130 }]
+  expect alone(`M = list of {}`, 2) == [Fit { limit: 16_383, largest: 2 }]
+  expect alone("M = list of u8", 0) == [none]
+}
+
+test "a limit is never more than its count can hold" {
+  expect alone("M = list(u8) up to 3 of u8", 1000) == [Fit { limit: 255, largest: 256 }]
+  expect alone(`M = list of {}`, 9) == [Fit { limit: ceiling, largest: 9 }]
+  expect alone("M = list of u8", ceiling - 1) == [Fit { limit: ceiling - 10, largest: ceiling - 1 }]
+}
+
+test "a list in a definition has one limit wherever that's used" {
+  expect alone(`L = list(u8) of u16 M = { a: L, b: L }`, 21) == [Fit { limit: 4, largest: 18 }]
+}
+
+test "a list of its own definition fits only if it's empty" {
+  expect alone("M = list(u8) up to 2 of M", 1000) == [Fit { limit: 0, largest: 1 }]
+}
