@@ -8,6 +8,9 @@ pub type Buffer = Int where 0 <= it < ceiling
 // A limit, and the size of the longest message once it's set.
 pub data Fit { limit: Count, largest: Offset }
 
+// A limit for each of several lists, and the size of the longest message once they're all set.
+pub data Plan { limits: List<Count>, largest: Offset }
+
 // Returns the lists that a message of this kind can have.
 pub fn lists_in_use(layout: Layout, root: Id) -> List<Id> {
   layout.parts_in_use(root).filter(id => layout.parts[id] is :list(_))
@@ -24,6 +27,34 @@ pub fn each_alone(sizes: Sizes, root: Id, lists: [Id], buffer: Buffer) -> List<F
   }
 
   fits
+}
+
+// Lowers the lists' limits until they fit together, or returns none if even empty lists don't. The
+// longest lists are cut to one length, and then each in turn gets back what there's still room for.
+pub fn together(layout: Layout, root: Id, lists: [Id], buffer: Buffer) -> Plan? {
+  cap = highest(ceiling, tried => capped(layout, lists, tried).largest(root) <= buffer)
+  var trial = capped(layout, lists, cap), limits = List<Count>()
+  if trial.largest(root) > buffer { return none }
+  for list in lists {
+    own = layout.list(list).limit else ceiling
+    if own <= cap {
+      limits.push(own)
+    } else {
+      fit = set_highest(edit trial, root, list, own, buffer) else panic("it fits at the cap")
+      limits.push(fit.limit)
+    }
+  }
+
+  Plan { limits, largest: trial.largest(root) }
+}
+
+fn capped(layout: Layout, lists: [Id], cap: Count) -> Sizes {
+  var changed = copy layout
+  for list in lists {
+    changed.set_limit(list, min(layout.list(list).limit else ceiling, cap))
+  }
+
+  Sizes.new(changed)
 }
 
 // Gives a list the highest limit up to `most` that fits. If none does, it leaves it at 0.

@@ -12,6 +12,11 @@ fn alone(text: Str, buffer: Buffer) -> List<Fit?> {
   each_alone(sizes, root, lists_in_use(sizes.layout, root), buffer)
 }
 
+fn plan(text: Str, buffer: Buffer) -> Plan? {
+  (sizes, root) = measured(text)
+  together(sizes.layout, root, lists_in_use(sizes.layout, root), buffer)
+}
+
 // Returns the model's longest message, once these lists have these limits.
 fn longest_with(model: Model, layout: Layout, changes: [(Id, Int)]) -> Int {
   changed = Map.of_pairs(changes)
@@ -68,4 +73,48 @@ test "a list in a definition has one limit wherever that's used" {
 
 test "a list of its own definition fits only if it's empty" {
   expect alone("M = list(u8) up to 2 of M", 1000) == [Fit { limit: 0, largest: 1 }]
+}
+
+test "limits fit together, and none that was lowered could be higher" (
+  seed: u64,
+  buffer: SmallBuffer,
+) {
+  model = Model.random(seed, may_be_endless: true)
+  (sizes, root) = measured(model.source())
+  layout = sizes.layout
+  lists = lists_in_use(layout, root)
+  found = together(layout, root, lists, buffer) else {
+    expect longest_with(model, layout, lists.map(list => (list, 0))) > buffer
+    return
+  }
+
+  expect found.largest <= buffer
+  changes =
+    List.filled_by(lists.size, i => (lists[i], min(Int(found.limits[i]), max_modeled_limit)))
+  if found.limits.any(limit => limit > max_modeled_limit) {
+    expect longest_with(model, layout, changes) <= found.largest
+    return
+  }
+
+  expect longest_with(model, layout, changes) == found.largest
+  for (list, limit) in changes {
+    own = layout.list(list).limit else ceiling
+    expect limit <= own
+    if limit < own {
+      expect longest_with(model, layout, changes + [(list, limit + 1)]) > buffer
+    }
+  }
+}
+
+test "lists share the room, and a short one keeps its limit" {
+  text = `M = { a: list of u8, b: list of u8, c: list up to 2 of u8 }`
+  expect alone(text, 26) == [none, none, none]
+  expect plan(text, 26) == Plan { limits: [11, 10, 2], largest: 26 }
+  expect plan(text, 3) == Plan { limits: [0, 0, 0], largest: 3 }
+  expect plan(text, 2) is none
+}
+
+test "alternatives each get the whole buffer" {
+  expect plan(`M = choice { a: list of u8, b: list of u32 }`, 42)
+    == Plan { limits: [40, 10], largest: 42 }
 }
