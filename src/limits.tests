@@ -91,12 +91,11 @@ test "limits fit together, and none that was lowered could be higher" (
   expect found.largest <= buffer
   changes =
     List.filled_by(lists.size, i => (lists[i], min(Int(found.limits[i]), max_modeled_limit)))
-  if found.limits.any(limit => limit > max_modeled_limit) {
-    expect longest_with(model, layout, changes) <= found.largest
-    return
-  }
+  longest = longest_with(model, layout, changes)
+  expect longest <= found.largest
+  if found.limits.any(limit => limit > max_modeled_limit) { return }
 
-  expect longest_with(model, layout, changes) == found.largest
+  expect longest == found.largest
   for (list, limit) in changes {
     own = layout.list(list).limit else ceiling
     expect limit <= own

@@ -4,7 +4,8 @@ import io
 import system
 import ./bound { Bound }
 import ./example
-import ./layout { Definition, Layout }
+import ./layout { Definition, Id, Items, Layout }
+import ./limits { Buffer }
 import ./listing
 import ./parser
 import ./report
@@ -14,11 +15,15 @@ import ./sizes { Sizes }
 data Options {
   layout: cli.FileOrDash,  // the layout's file, or - for standard input
   message: Text?,          // the definition to measure, if it isn't the last one
+  buffer: Buffer?,         // suggest list limits that fit this many bytes
   save: cli.File?,         // write a longest message's bytes to this file
 }
 
 Options is cli.Cli {
-  layout as "LAYOUT", message as "-m --message NAME", save as "-s --save FILE"
+  layout as "LAYOUT",
+  message as "-m --message NAME",
+  buffer as "-b --buffer BYTES",
+  save as "-s --save FILE"
 }
 
 // A message is built in memory before it's saved.
@@ -51,8 +56,26 @@ fn run(options: Options) -> Exit {
     print(report.describe_example(listing.rows(sizes, message.part, message.name)))
   }
 
+  if options.buffer is some(buffer) {
+    print(report.describe_fit(maximum, buffer))
+    print(suggest_limits(sizes, message.part, buffer))
+  }
+
   if options.save is some(file) { save_example(file, options.layout, sizes, message, maximum) }
-  if maximum is :at_most(_) { :fits } else { :too_long }
+  if maximum is :at_most(size) and size <= (options.buffer else size) { :fits } else { :too_long }
+}
+
+fn suggest_limits(sizes: Sizes, root: Id, buffer: Buffer) -> Text {
+  ids = limits.lists_in_use(sizes.layout, root)
+  lists: List<Items> = ids.map(id => sizes.layout.list(id))
+  var text = ""
+  if sizes.largest(root) > buffer {
+    plan = limits.together(sizes.layout, root, ids, buffer) else return report.no_plan
+    if ids.size > 1 { text = report.describe_plan(lists, plan) }
+  }
+
+  if ids.is_empty() { return text }
+  report.describe_each_alone(lists, limits.each_alone(sizes, root, ids, buffer)) + text
 }
 
 fn read_layout(file: cli.FileOrDash) -> Layout {

@@ -94,6 +94,65 @@ test "it gives no size that it couldn't work out" with scenarios {
   })
 }
 
+test "a message that fits is told how far its lists could grow" with scenarios {
+  advice = `
+
+    It fits in 30 bytes, with 0 to spare.
+
+    The highest limit that fits, if only that list changes:
+    now  limit  message  list
+      5      5       30  Report.beats (line 5)
+
+    `
+  with_tool(() => {
+    expect run_command("ring --buffer 30") == CommandResult { stdout: ring_report + advice }
+    expect run_command("ring -b 100").stdout.ends_with("5     22       98  Report.beats (line 5)\n")
+    expect run_command("ring -b 4 -m Beat").stdout.ends_with("with 1 to spare.\n")
+  })
+}
+
+test "a message that doesn't fit ends with 1, and is given limits that do" with scenarios {
+  advice = `
+
+    It doesn't fit in 29 bytes: it's 1 over.
+
+    The highest limit that fits, if only that list changes:
+    now  limit  message  list
+      5      4       26  Report.beats (line 5)
+
+    `
+  hopeless = "\nIt doesn't fit in 9 bytes: it's 21 over.\nNo list limits would make it fit.\n"
+  with_tool(() => {
+    expect run_command("ring -b 29") == CommandResult { exit_code: 1, stdout: ring_report + advice }
+    expect run_command("ring -b 9")
+      == CommandResult { exit_code: 1, stdout: ring_report + hopeless }
+  })
+}
+
+test "an unbounded layout is given limits for its lists together" with scenarios {
+  stdout = `
+    M can grow without bound:
+      M.log (line 1) is a list with no limit.
+
+    It doesn't fit in 20 bytes.
+
+    The highest limit that fits, if only that list changes:
+     now  limit  message  list
+    none      2       20  M.log (line 1)
+       8      -        -  M.steps (line 1): not even 0 fits
+
+    With all of these limits together, it's at most 20 bytes:
+     now  limit  list
+    none      6  M.log (line 1)
+       8      6  M.steps (line 1)
+
+    `
+  with_tool(() => {
+    expect run_command("- -b 20", input: `M = { log: list of u8, steps: list up to 8 of u16 }`)
+      == CommandResult { exit_code: 1, stdout }
+  })
+}
+
 test "--save writes the example's bytes" with scenarios {
   with_tool(() => {
     expect run_command("ring --save out").exit_code == 0
@@ -128,6 +187,8 @@ test "bad input ends with 2" with scenarios {
     expect run_command("-", input: "M = u7") == refusal("-:1:5: u7 isn't defined above")
     expect run_command("ring -m Other") == refusal("the layout doesn't define Other")
     expect run_command("").exit_code == 2
+    expect run_command("ring --buffer=-1").exit_code == 2
+    expect run_command("ring --buffer 1000000000000000000").exit_code == 2
   })
 }
 

@@ -1,6 +1,8 @@
 // Puts the results into words.
 import unicode
 import ./bound { Bound, Cause }
+import ./layout { Items }
+import ./limits { Buffer, Fit, Plan }
 import ./listing { Row }
 import ./profile { ceiling }
 
@@ -37,6 +39,45 @@ fn describe_row(row: Row) -> Text {
     }
     :zeros | :group | :same_as(_) | :repeats(_) => row.name
   }
+}
+
+pub fn describe_fit(bound: Bound, buffer: Buffer) -> Text {
+  match bound {
+    :at_most(size) if size <= buffer =>
+      "\nIt fits in {bytes(buffer)}, with {buffer - size} to spare.\n"
+    :at_most(size) => "\nIt doesn't fit in {bytes(buffer)}: it's {size - buffer} over.\n"
+    :too_large | :unbounded(_) => "\nIt doesn't fit in {bytes(buffer)}.\n"
+  }
+}
+
+pub fn describe_each_alone(lists: [Items], fits: [Fit?]) -> Text {
+  var cells: List<List<Text>> = [["now", "limit", "message", "list"]]
+  for index, list in lists {
+    if fits[index] is some(fit) {
+      cells.push([own_limit(list), "{fit.limit}", "{fit.largest}", "{list.place}"])
+    } else {
+      cells.push([own_limit(list), "-", "-", "{list.place}: not even 0 fits"])
+    }
+  }
+
+  "\nThe highest limit that fits, if only that list changes:\n"
+    + unicode.format_table(cells, [:right, :right, :right])
+}
+
+pub fn describe_plan(lists: [Items], plan: Plan) -> Text {
+  var cells: List<List<Text>> = [["now", "limit", "list"]]
+  for index, list in lists {
+    cells.push([own_limit(list), "{plan.limits[index]}", "{list.place}"])
+  }
+
+  "\nWith all of these limits together, it's at most {bytes(plan.largest)}:\n"
+    + unicode.format_table(cells, [:right, :right])
+}
+
+pub const no_plan = "No list limits would make it fit.\n"
+
+fn own_limit(list: Items) -> Text {
+  if list.limit is some(limit) { "{limit}" } else { "none" }
 }
 
 // There are no commas, so that a number can be pasted into a layout or a program.
