@@ -17,24 +17,57 @@ pub type Cycle = Int where 1 <= it <= max_cycle
 // For each position in the cycle, the most bytes that the part adds if it starts there.
 pub type Profile { growth: List<Offset> } where 1 <= growth.size <= max_cycle
 
+// What a profile means: the offset that the part reaches from `at`.
+pub spec fn Profile.reach(self, at: Int) -> Int {
+  claim result <= ceiling
+  claim if at <= ceiling { at <= result }
+
+  min(at + @growth[at.floor_mod(@growth.size)], ceiling)
+}
+
+// The offset that `count` of the part reach, taken one at a time.
+pub spec fn Profile.reach_after(self, count: Int, at: Int) -> Int {
+  claim if at <= ceiling { at <= result <= ceiling }
+
+  if count <= 0 { at } else { @reach(@reach_after(count - 1, at)) }
+}
+
 // Returns the least common multiple, or none if it's too long for a cycle.
-pub fn common_cycle(a: Cycle, b: Cycle) -> Cycle? { Cycle.of(a / a.gcd(b) * b) }
+pub fn common_cycle(a: Cycle, b: Cycle) -> Cycle? {
+  claim if result is some(cycle) { cycle % a == 0 and cycle % b == 0 }
+
+  Cycle.of(a / a.gcd(b) * b)
+}
 
 // A part that has the same size everywhere.
-pub fn Profile.fixed(size: Offset) -> Profile { Profile { growth: [size] } }
+pub fn Profile.fixed(size: Offset) -> Profile {
+  claim every at in 0..=ceiling { result.reach(at) == min(at + size, ceiling) }
+
+  Profile { growth: [size] }
+}
 
 // Padding up to the next multiple of `alignment`.
 pub fn Profile.padding(alignment: Cycle) -> Profile {
+  claim every at in 0..=ceiling {
+    result.reach(at) == min(at + (-at).floor_mod(alignment), ceiling)
+  }
+
   Profile { growth: List.filled_by(alignment, at => Offset(at.round_up(alignment) - at)) }
 }
 
 pub fn Profile.cycle(self) -> Cycle { @growth.size }
 
 // Returns the furthest offset at which the part ends, if it starts at `at`.
-pub fn Profile.end(self, at: Offset) -> Offset { min(at + @growth_at(at), ceiling) }
+pub fn Profile.end(self, at: Offset) -> Offset {
+  claim result == @reach(at)
+
+  min(at + @growth_at(at), ceiling)
+}
 
 // This part, followed by `next`.
 pub fn Profile.then(self, next: Profile) -> Profile {
+  claim every at in 0..=ceiling { result.reach(at) == next.reach(@reach(at)) }
+
   growth = List.filled_by(@cycle_with(next), at => {
     first = @growth_at(at)
     Offset(min(first + next.growth_at(at + first), ceiling))
@@ -45,6 +78,8 @@ pub fn Profile.then(self, next: Profile) -> Profile {
 
 // This part or `other`, whichever reaches further from each position.
 pub fn Profile.either(self, other: Profile) -> Profile {
+  claim every at in 0..=ceiling { result.reach(at) == max(@reach(at), other.reach(at)) }
+
   growth =
     List.filled_by(@cycle_with(other), at => Offset(max(@growth_at(at), other.growth_at(at))))
   Profile { growth }
@@ -52,14 +87,21 @@ pub fn Profile.either(self, other: Profile) -> Profile {
 
 // This part `count` times in a row. Doubling takes a step or two for each bit of the count.
 pub fn Profile.repeated(self, count: Count) -> Profile {
+  claim every at in 0..=ceiling { result.reach(at) == @reach_after(count, at) }
+
   if count == 0 { return Profile.fixed(0) }
   half = @repeated(count / 2)
   doubled = half.then(half)
+  prove every at in 0..=ceiling { doubled.reach(at) == @reach_after(count / 2 * 2, at) } by {
+    counts_add(self, count / 2, count / 2, at)
+  }
+
   if count % 2 == 0 { doubled } else { doubled.then(self) }
 }
 
 fn Profile.growth_at(self, at: Int) -> Offset {
   require at >= 0
+  claim result == @growth[at % @growth.size]
 
   // Nearly every cycle is a power of two, and a mask is much quicker than a division.
   cycle = @growth.size
@@ -68,4 +110,9 @@ fn Profile.growth_at(self, at: Int) -> Offset {
 
 fn Profile.cycle_with(self, other: Profile) -> Cycle {
   common_cycle(@cycle(), other.cycle()) else panic("all of a layout's alignments fit in one cycle")
+}
+
+proof fn counts_add(item: Profile, first: Int, more: Int, at: Int) {
+  require first >= 0, more >= 0
+  claim item.reach_after(first + more, at) == item.reach_after(more, item.reach_after(first, at))
 }
