@@ -2,6 +2,7 @@
 //
 // Its parts are in one list, where each comes after the parts that it holds. So a definition is
 // stored once however often it's used, and one pass from the front can measure everything.
+import ./message { Rules }
 import ./prefix { Prefix }
 import ./profile { Count, Cycle, Offset }
 
@@ -32,6 +33,9 @@ Place is Shown {
 pub data Definition { name: Text, part: Id }
 
 pub type Layout { pub readonly parts: List<Part>, pub readonly definitions: List<Definition> }
+  claim every id in 0..@parts.size { @parts[id].can_be_at(id) }
+
+pub spec fn Layout.rules(self) -> Rules { Rules { parts: @parts, definitions: @definitions } }
 
 pub fn Layout.new() -> Layout { Layout { parts: [], definitions: [] } }
 

@@ -12,8 +12,52 @@ pub table Prefix | word: Str | capacity: Count {
 
 pub type Width = Int where 1 <= it <= 9
 
+// The number at an offset, or none if the message ends first or a varint is longer than it need be.
+pub spec fn Prefix.number_at(self, message: [u8], at: Int) -> Int? {
+  claim if result is some(number) { number >= 0 }
+
+  match self {
+    :one_byte => Int(try message.get(at))
+    :two_bytes => Int(try message.le16(at))
+    :four_bytes => Int(try message.le32(at))
+    :varint => varint_at(message, at)
+  }
+}
+
+spec fn varint_at(message: [u8], at: Int) -> Int? {
+  decreases message.size - at
+  claim if result is some(number) { number >= 0 }
+
+  first = Int(try message.get(at))
+  if first < 128 { return first }
+  rest = try varint_at(message, at + 1)
+  if rest == 0 { none } else { first - 128 + 128 * rest }
+}
+
+// How many bytes a number takes, however large it is.
+pub spec fn Prefix.size_of(self, number: Int) -> Int {
+  decreases number
+  claim result >= 1
+
+  match self {
+    :one_byte => 1
+    :two_bytes => 2
+    :four_bytes => 4
+    :varint => if number < 128 { 1 } else { 1 + @size_of(number / 128) }
+  }
+}
+
+pub proof fn size_grows(prefix: Prefix, low: Int, high: Int) {
+  require low <= high
+  claim prefix.size_of(low) <= prefix.size_of(high)
+
+  if low >= 128 { size_grows(prefix, low / 128, high / 128) }
+}
+
 // Returns how many bytes the number takes.
 pub fn Prefix.width(self, number: Count) -> Width {
+  claim result == @size_of(number)
+
   match self {
     :one_byte => 1
     :two_bytes => 2
@@ -34,8 +78,12 @@ pub fn Prefix.put(self, edit out: List<u8>, number: Count) {
 }
 
 fn varint_width(number: Count) -> Width {
+  claim result == Prefix.varint.size_of(number)
+
   var width = 1, rest = number
   while rest >= 128 {
+    invariant width - 1 + Prefix.varint.size_of(rest) == Prefix.varint.size_of(number)
+
     width += 1
     rest /= 128
   }

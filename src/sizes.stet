@@ -1,14 +1,33 @@
 // Measures every part of a layout.
+part proofs/sizes
+
 import ./layout { Id, Layout, Member, Part }
-import ./prefix { Prefix }
+import ./prefix { Prefix, size_grows }
 import ./profile { Count, Cycle, Offset, Profile, ceiling }
+import ./reach {
+  after_number, choice_reach, is_measured, items_reach, part_reach, reach_of, record_reach,
+}
 
 // A layout, with a profile for each of its parts.
-pub type Sizes { pub readonly layout: Layout, profiles: List<Profile> }
+pub type Sizes { pub readonly layout: Layout, pub readonly profiles: List<Profile> }
+  claim @profiles.size == @layout.parts.size
+  claim every id in 0..@profiles.size { is_measured(@layout.parts, @profiles, id) }
 
 pub fn Sizes.new(take layout: Layout) -> Sizes {
+  claim result.layout == old layout
+
   var profiles = List<Profile>()
-  for part in layout.parts { profiles.push(measure(part, profiles)) }
+  for id, part in layout.parts {
+    invariant profiles.size == id
+    invariant every done in 0..id { is_measured(layout.parts, profiles, done) }
+
+    spec before = profiles
+    profiles.push(measure(part, profiles))
+    prove every done in 0..=id { is_measured(layout.parts, profiles, done) } by {
+      same_reach(layout.parts[done], before, profiles)
+    }
+  }
+
   Sizes { layout, profiles }
 }
 
@@ -17,9 +36,23 @@ pub fn Sizes.set_limit(edit self, list: Id, limit: Count?) {
   @layout.set_limit(list, limit)
   var has_changed = List.filled(@profiles.size, false)
   for id in list..@profiles.size {
+    invariant @profiles.size == (old @profiles).size and has_changed.size == @profiles.size
+    invariant every each in 0..@profiles.size {
+      has_changed[each] or @profiles[each] == (old @profiles)[each]
+    }
+
+    invariant every later in id..@profiles.size { not has_changed[later] }
+    invariant every done in 0..id { is_measured(@layout.parts, @profiles, done) }
+
     if id == list or @layout.parts[id].holds_any(has_changed) {
+      spec before = @profiles
       @profiles[id] = measure(@layout.parts[id], @profiles)
       has_changed[id] = true
+      prove every done in 0..=id { is_measured(@layout.parts, @profiles, done) } by {
+        same_reach(@layout.parts[done], before, @profiles)
+      }
+    } else {
+      proof same_reach(@layout.parts[id], old @profiles, @profiles)
     }
   }
 }
@@ -31,7 +64,14 @@ pub fn Sizes.end(self, id: Id, at: Offset) -> Offset { @profiles[id].end(at) }
 pub fn Sizes.cycle(self, id: Id) -> Cycle { @profiles[id].cycle() }
 
 // Returns the size of the longest message of this kind, or `ceiling` if one is at least that long.
-pub fn Sizes.largest(self, root: Id) -> Offset { @end(root, 0) }
+pub fn Sizes.largest(self, root: Id) -> Offset {
+  // No valid message is longer.
+  claim if result < ceiling { @layout.rules().all_fit(root, result) } by {
+    largest_is_bound(self, root)
+  }
+
+  @end(root, 0)
+}
 
 // Returns the tag of the first alternative that reaches furthest, for a choice that starts at `at`.
 pub fn Sizes.best_tag(self, prefix: Prefix, members: [Member], at: Offset) -> Size {
@@ -46,6 +86,8 @@ pub fn Sizes.best_tag(self, prefix: Prefix, members: [Member], at: Offset) -> Si
 
 // Works out a part's profile from those of the parts that it holds.
 fn measure(part: Part, profiles: [Profile]) -> Profile {
+  claim every at in 0..=ceiling { result.reach(at) == part_reach(part, profiles, at) }
+
   match part {
     :field(size) => Profile.fixed(size)
     :padding(alignment) => Profile.padding(alignment)
@@ -63,14 +105,33 @@ fn measure(part: Part, profiles: [Profile]) -> Profile {
 }
 
 fn measure_record(members: [Member], profiles: [Profile]) -> Profile {
+  claim every at in 0..=ceiling {
+    result.reach(at) == record_reach(members, members.size, profiles, at)
+  }
+
   var whole = Profile.fixed(0)
-  for member in members { whole = whole.then(profiles[member.part]) }
+  for done, member in members {
+    invariant every at in 0..=ceiling {
+      whole.reach(at) == record_reach(members, done, profiles, at)
+    }
+
+    whole = whole.then(profiles[member.part])
+  }
+
   whole
 }
 
 fn measure_choice(prefix: Prefix, members: [Member], profiles: [Profile]) -> Profile {
+  claim every at in 0..=ceiling {
+    result.reach(at) == choice_reach(prefix, members, members.size, profiles, at)
+  }
+
   var best = Profile.fixed(0)
   for tag, member in members {
+    invariant every at in 0..=ceiling {
+      best.reach(at) == choice_reach(prefix, members, tag, profiles, at)
+    }
+
     best = best.either(Profile.fixed(prefix.width(tag)).then(profiles[member.part]))
   }
 

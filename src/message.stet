@@ -1,0 +1,84 @@
+// Defines a valid message, for the claims. It's a plain reader that knows nothing of profiles, and
+// none of it is built.
+import ./layout { Definition, Id, Items, Member, Part }
+import ./prefix { Prefix }
+
+// A layout's parts and definitions.
+pub spec data Rules { parts: List<Part>, definitions: List<Definition> }
+
+// Whether the bytes are one whole message. A definition may be inside itself to any depth.
+pub spec fn Rules.allow(self, root: Id, message: [u8]) -> Bool {
+  any depth: Int { @part_end(root, message, 0, depth) == message.size }
+}
+
+// Whether no valid message is longer than `size`.
+pub spec fn Rules.all_fit(self, root: Id, size: Int) -> Bool {
+  every message: [u8] {
+    if @allow(root, message) { message.size <= size }
+  }
+}
+
+// Returns the offset at which a part ends, or none if it has a tag or a count that isn't allowed.
+pub spec fn Rules.part_end(self, id: Int, message: [u8], at: Int, depth: Int) -> Int? {
+  decreases (depth, id, 1, 0)
+  claim if result is some(end) { end >= at }
+
+  if depth < 0 { return none }
+  match try @parts.get(id) {
+    :field(size) => at + size
+    :padding(alignment) => at + (-at).floor_mod(alignment)
+    :record(members) => @members_end(id, members, members.size, message, at, depth)
+    :choice(prefix, members) => {
+      tag = try prefix.number_at(message, at)
+      member = try members.get(tag)
+      if member.part >= id { return none }
+      @part_end(member.part, message, at + prefix.size_of(tag), depth)
+    }
+    :array(count, item) => @items_end(id, item, count, message, at, depth)
+    :list(items) => {
+      count = try items.prefix.number_at(message, at)
+      if items.limit is some(limit) and count > limit { return none }
+      @items_end(id, items.item, count, message, at + items.prefix.size_of(count), depth)
+    }
+    :again(_, index) if depth > 0 =>
+      @part_end((try @definitions.get(index)).part, message, at, depth - 1)
+    :again(_, _) => none
+  }
+}
+
+// Where the first `count` members of the record `id` end.
+pub spec fn Rules.members_end(
+  self,
+  id: Int,
+  members: [Member],
+  count: Int,
+  message: [u8],
+  at: Int,
+  depth: Int,
+) -> Int? {
+  decreases (depth, id, 0, count)
+  claim if result is some(end) { end >= at }
+
+  if count <= 0 { return at }
+  last = try members.get(count - 1)
+  if depth < 0 or last.part >= id { return none }
+  @part_end(last.part, message, try @members_end(id, members, count - 1, message, at, depth), depth)
+}
+
+// Where the first `count` items of the list or array `id` end.
+pub spec fn Rules.items_end(
+  self,
+  id: Int,
+  item: Id,
+  count: Int,
+  message: [u8],
+  at: Int,
+  depth: Int,
+) -> Int? {
+  decreases (depth, id, 0, count)
+  claim if result is some(end) { end >= at }
+
+  if count <= 0 { return at }
+  if depth < 0 or item >= id { return none }
+  @part_end(item, message, try @items_end(id, item, count - 1, message, at, depth), depth)
+}

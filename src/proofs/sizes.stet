@@ -1,0 +1,196 @@
+// Why no valid message passes the ends that the profiles give.
+part of sizes
+
+spec fn agree(a: [Profile], b: [Profile], id: Id) -> Bool {
+  id < a.size and id < b.size and a[id] == b[id]
+}
+
+// A part's reach depends only on the profiles of the parts that it holds.
+proof fn same_reach(part: Part, a: [Profile], b: [Profile]) {
+  require match part {
+    :field(_) | :padding(_) | :again(_, _) => true
+    :record(members) | :choice(_, members) => every member in members { agree(a, b, member.part) }
+    :array(_, item) => agree(a, b, item)
+    :list(items) => agree(a, b, items.item)
+  }
+
+  claim every at in 0..=ceiling { part_reach(part, a, at) == part_reach(part, b, at) } by {
+    if part is :record(members) { same_members_reach(:varint, members, members.size, a, b, at) }
+    if part is :choice(prefix, members) {
+      same_members_reach(prefix, members, members.size, a, b, at)
+    }
+  }
+}
+
+proof fn same_members_reach(
+  prefix: Prefix,
+  members: [Member],
+  count: Int,
+  a: [Profile],
+  b: [Profile],
+  at: Int,
+) {
+  require every member in members { agree(a, b, member.part) }
+  claim record_reach(members, count, a, at) == record_reach(members, count, b, at)
+  claim choice_reach(prefix, members, count, a, at) == choice_reach(prefix, members, count, b, at)
+
+  if count > 0 { same_members_reach(prefix, members, count - 1, a, b, at) }
+}
+
+// Whether an offset is at or before a bound, which holds for any offset if that's the ceiling.
+spec fn is_within(offset: Int?, bound: Int) -> Bool {
+  offset is none or (offset is some(at) and min(at, ceiling) <= bound)
+}
+
+// A part that starts no later than `from` ends no later than its reach from there.
+proof fn part_is_within(sizes: Sizes, id: Id, message: [u8], at: Int, depth: Int, from: Int) {
+  require id < sizes.profiles.size, 0 <= at, min(at, ceiling) <= from <= ceiling
+  decreases (id, 1, 0)
+  claim is_within(
+    sizes.layout.rules().part_end(id, message, at, depth),
+    reach_of(sizes.profiles, id, from),
+  )
+
+  prove is_measured(sizes.layout.parts, sizes.profiles, id)
+  prove sizes.layout.parts[id].can_be_at(id)
+  prove reach_of(sizes.profiles, id, from)
+    == part_reach(sizes.layout.parts[id], sizes.profiles, from)
+
+  match sizes.layout.parts[id] {
+    :field(_) | :again(_, _) => {}
+    :padding(alignment) => if at <= from { padding_keeps_order(alignment, at, from) }
+    :record(members) =>
+      members_are_within(sizes, id, members, members.size, message, at, depth, from)
+    :choice(prefix, members) => if prefix.number_at(message, at) is some(tag)
+        and tag < members.size {
+      part_is_within(
+        sizes,
+        members[tag].part,
+        message,
+        at + prefix.size_of(tag),
+        depth,
+        after_number(prefix, tag, from),
+      )
+      choice_covers(prefix, members, members.size, sizes.profiles, from, tag)
+    }
+    :array(count, item) => items_are_within(sizes, id, item, count, count, message, at, depth, from)
+    :list(items) => if items.limit is some(limit)
+        and items.prefix.number_at(message, at) is some(count)
+        and count <= limit {
+      size_grows(items.prefix, count, limit)
+      items_are_within(
+        sizes,
+        id,
+        items.item,
+        count,
+        limit,
+        message,
+        at + items.prefix.size_of(count),
+        depth,
+        after_number(items.prefix, limit, from),
+      )
+    }
+  }
+}
+
+proof fn members_are_within(
+  sizes: Sizes,
+  id: Id,
+  members: [Member],
+  count: Int,
+  message: [u8],
+  at: Int,
+  depth: Int,
+  from: Int,
+) {
+  require id < sizes.profiles.size, 0 <= at, min(at, ceiling) <= from <= ceiling
+  require 0 <= count <= members.size
+  decreases (id, 0, count)
+  claim is_within(
+    sizes.layout.rules().members_end(id, members, count, message, at, depth),
+    record_reach(members, count, sizes.profiles, from),
+  )
+
+  if count > 0 and members[count - 1].part < id {
+    members_are_within(sizes, id, members, count - 1, message, at, depth, from)
+    if sizes.layout.rules().members_end(id, members, count - 1, message, at, depth)
+        is some(middle) {
+      part_is_within(
+        sizes,
+        members[count - 1].part,
+        message,
+        middle,
+        depth,
+        record_reach(members, count - 1, sizes.profiles, from),
+      )
+    }
+  }
+}
+
+proof fn items_are_within(
+  sizes: Sizes,
+  id: Id,
+  item: Id,
+  count: Int,
+  limit: Int,
+  message: [u8],
+  at: Int,
+  depth: Int,
+  from: Int,
+) {
+  require item < id < sizes.profiles.size, 0 <= at, min(at, ceiling) <= from <= ceiling
+  require 0 <= count <= limit
+  decreases (id, 0, limit)
+  claim is_within(
+    sizes.layout.rules().items_end(id, item, count, message, at, depth),
+    items_reach(item, limit, sizes.profiles, from),
+  )
+
+  if count > 0 {
+    items_are_within(sizes, id, item, count - 1, limit - 1, message, at, depth, from)
+    if sizes.layout.rules().items_end(id, item, count - 1, message, at, depth) is some(middle) {
+      part_is_within(
+        sizes,
+        item,
+        message,
+        middle,
+        depth,
+        items_reach(item, limit - 1, sizes.profiles, from),
+      )
+    }
+  }
+}
+
+proof fn choice_covers(
+  prefix: Prefix,
+  members: [Member],
+  count: Int,
+  profiles: [Profile],
+  at: Int,
+  tag: Int,
+) {
+  require 0 <= tag < count <= members.size
+  claim reach_of(profiles, members[tag].part, after_number(prefix, tag, at))
+    <= choice_reach(prefix, members, count, profiles, at)
+
+  if tag < count - 1 { choice_covers(prefix, members, count - 1, profiles, at, tag) }
+}
+
+proof fn padding_keeps_order(alignment: Cycle, early: Int, late: Int) {
+  require early <= late
+  claim early + (-early).floor_mod(alignment) <= late + (-late).floor_mod(alignment)
+}
+
+proof fn largest_is_bound(sizes: Sizes, root: Id) {
+  require root < sizes.profiles.size, reach_of(sizes.profiles, root, 0) < ceiling
+  claim sizes.layout.rules().all_fit(root, reach_of(sizes.profiles, root, 0))
+
+  prove every message: [u8], depth: Int {
+    is_within(
+      sizes.layout.rules().part_end(root, message, 0, depth),
+      reach_of(sizes.profiles, root, 0),
+    )
+  } by {
+    part_is_within(sizes, root, message, 0, depth, 0)
+  }
+}

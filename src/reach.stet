@@ -1,0 +1,66 @@
+// Says what measuring a part has to come to, one offset at a time. It's for the proofs, and isn't
+// built.
+import ./layout { Id, Member, Part }
+import ./prefix { Prefix }
+import ./profile { Profile, ceiling }
+
+// Whether a part's profile follows from those of the parts that it holds.
+pub spec fn is_measured(parts: [Part], profiles: [Profile], id: Int) -> Bool {
+  0 <= id < parts.size and every at in 0..=ceiling {
+    reach_of(profiles, id, at) == part_reach(parts[id], profiles, at)
+  }
+}
+
+pub spec fn reach_of(profiles: [Profile], id: Int, at: Int) -> Int {
+  claim if at <= ceiling { at <= result <= ceiling }
+
+  if 0 <= id < profiles.size { profiles[id].reach(at) } else { at }
+}
+
+pub spec fn part_reach(part: Part, profiles: [Profile], at: Int) -> Int {
+  match part {
+    :field(size) => min(at + size, ceiling)
+    :padding(alignment) => min(at + (-at).floor_mod(alignment), ceiling)
+    :record(members) => record_reach(members, members.size, profiles, at)
+    :choice(prefix, members) => choice_reach(prefix, members, members.size, profiles, at)
+    :array(count, item) => items_reach(item, count, profiles, at)
+    :list(items) => {
+      limit = items.limit else return ceiling
+      items_reach(items.item, limit, profiles, after_number(items.prefix, limit, at))
+    }
+    :again(_, _) => ceiling
+  }
+}
+
+pub spec fn after_number(prefix: Prefix, number: Int, at: Int) -> Int {
+  min(at + prefix.size_of(number), ceiling)
+}
+
+// The reach of a record's first `count` members.
+pub spec fn record_reach(members: [Member], count: Int, profiles: [Profile], at: Int) -> Int {
+  claim if at <= ceiling { at <= result <= ceiling }
+
+  if not 0 < count <= members.size { return at }
+  reach_of(profiles, members[count - 1].part, record_reach(members, count - 1, profiles, at))
+}
+
+// The best reach among a choice's first `count` alternatives.
+pub spec fn choice_reach(
+  prefix: Prefix,
+  members: [Member],
+  count: Int,
+  profiles: [Profile],
+  at: Int,
+) -> Int {
+  claim if at <= ceiling { at <= result <= ceiling }
+
+  if not 0 < count <= members.size { return at }
+  last = reach_of(profiles, members[count - 1].part, after_number(prefix, count - 1, at))
+  max(choice_reach(prefix, members, count - 1, profiles, at), last)
+}
+
+pub spec fn items_reach(item: Id, count: Int, profiles: [Profile], at: Int) -> Int {
+  claim if at <= ceiling { at <= result <= ceiling }
+
+  if item < profiles.size { profiles[item].reach_after(count, at) } else { at }
+}
