@@ -1,23 +1,38 @@
 // Builds the bytes of a longest message. Fields and padding are zeros, every list is full, and each
 // choice takes the alternative that reaches furthest from where it stands.
-import ./layout { Id, Layout }
+part proofs/example
+
+import ./layout { Id, Layout, Member, Part }
 import ./profile { Count, ceiling }
+import ./reach { after_number, is_measured, items_reach, part_reach, reach_of, record_reach }
 import ./sizes { Sizes }
 
 pub fn build(sizes: Sizes, root: Id) -> List<u8> {
   require sizes.largest(root) < ceiling
 
+  // The example is valid, and exactly as long as the maximum.
+  claim sizes.layout.rules().allow(root, result)
+  claim result.size == sizes.largest(root)
+
   var out = List<u8>()
   out.reserve(sizes.largest(root))
   write(sizes, find_blanks(sizes.layout), root, edit out)
+  prove sizes.layout.rules().part_end(root, out, 0, 0) == out.size
   out
 }
 
 // Says of each part whether it's blank, which means that it has no tag or count anywhere in it.
 // Such a part is all zeros, so it's written in one step, however many fields it has.
 fn find_blanks(layout: Layout) -> List<Bool> {
+  claim marks_blanks(layout.parts, result)
+
   var is_blank = List<Bool>()
-  for part in layout.parts {
+  for done, part in layout.parts {
+    invariant is_blank.size == done
+    invariant every id in 0..done {
+      if is_blank[id] { holds_only_blanks(layout.parts[id], id, is_blank) }
+    }
+
     is_blank.push(match part {
       :field(_) | :padding(_) => true
       :record(members) => members.all(member => is_blank[member.part])
@@ -30,10 +45,30 @@ fn find_blanks(layout: Layout) -> List<Bool> {
 }
 
 fn write(sizes: Sizes, is_blank: [Bool], id: Id, edit out: List<u8>) {
+  proved require marks_blanks(sizes.layout.parts, is_blank)
+  claim (old out).is_prefix_of(out) and out.size == reach_of(sizes.profiles, id, old out.size)
+  claim every message: [u8] {
+    if out.is_prefix_of(message) {
+      sizes.layout.rules().part_end(id, message, old out.size, 0) == out.size
+    }
+  }
+
+  spec start = out.size
   end = sizes.end(id, out.size)
-  if is_blank[id] { return out.grow_to(end, 0) }
+  prove is_measured(sizes.layout.parts, sizes.profiles, id)
+  prove sizes.layout.parts[id].can_be_at(id)
+  prove end == part_reach(sizes.layout.parts[id], sizes.profiles, start)
+  if is_blank[id] {
+    out.grow_to(end, 0)
+    prove every message: [u8] { sizes.layout.rules().part_end(id, message, start, 0) == end } by {
+      blank_is_exact(sizes, is_blank, id, message, start)
+    }
+
+    return
+  }
+
   match sizes.layout.parts[id] {
-    :record(members) => for member in members { write(sizes, is_blank, member.part, edit out) }
+    :record(members) => write_members(sizes, is_blank, members, edit out)
     :choice(prefix, members) => {
       tag = sizes.best_tag(prefix, members, out.size)
       prefix.put(edit out, tag)
@@ -43,14 +78,66 @@ fn write(sizes: Sizes, is_blank: [Bool], id: Id, edit out: List<u8>) {
     :list(items) => {
       count = items.limit else panic("a message with a maximum has no list without a limit")
       items.prefix.put(edit out, count)
-      if is_blank[items.item] { return out.grow_to(end, 0) }
-      write_items(sizes, is_blank, items.item, count, edit out)
+      if is_blank[items.item] {
+        spec first = out.size
+        out.grow_to(end, 0)
+        prove every message: [u8] {
+          sizes.layout.rules().items_end(id, items.item, count, message, first, 0) == end
+        } by {
+          blank_items_are_exact(sizes, is_blank, id, items.item, count, message, first)
+        }
+      } else {
+        write_items(sizes, is_blank, items.item, count, edit out)
+      }
     }
     :field(_) | :padding(_) => panic("fields and padding are blank")
     :again(_, _) => panic("a message with a maximum doesn't hold itself")
   }
 }
 
+fn write_members(sizes: Sizes, is_blank: [Bool], members: [Member], edit out: List<u8>) {
+  proved require marks_blanks(sizes.layout.parts, is_blank)
+  claim (old out).is_prefix_of(out)
+  claim out.size == record_reach(members, members.size, sizes.profiles, old out.size)
+  claim every message: [u8], id: Id {
+    if out.is_prefix_of(message) and members.all(member => member.part < id) {
+      sizes.layout.rules().members_end(id, members, members.size, message, old out.size, 0)
+        == out.size
+    }
+  }
+
+  for done, member in members {
+    invariant (old out).is_prefix_of(out)
+    invariant out.size == record_reach(members, done, sizes.profiles, old out.size)
+    invariant every message: [u8], id: Id {
+      if out.is_prefix_of(message) and members.all(each => each.part < id) {
+        sizes.layout.rules().members_end(id, members, done, message, old out.size, 0) == out.size
+      }
+    }
+
+    write(sizes, is_blank, member.part, edit out)
+  }
+}
+
 fn write_items(sizes: Sizes, is_blank: [Bool], item: Id, count: Count, edit out: List<u8>) {
-  for _ in 0..count { write(sizes, is_blank, item, edit out) }
+  proved require marks_blanks(sizes.layout.parts, is_blank)
+  claim (old out).is_prefix_of(out)
+  claim out.size == items_reach(item, count, sizes.profiles, old out.size)
+  claim every message: [u8], id: Id {
+    if out.is_prefix_of(message) and item < id {
+      sizes.layout.rules().items_end(id, item, count, message, old out.size, 0) == out.size
+    }
+  }
+
+  for done in 0..count {
+    invariant (old out).is_prefix_of(out)
+    invariant out.size == items_reach(item, done, sizes.profiles, old out.size)
+    invariant every message: [u8], id: Id {
+      if out.is_prefix_of(message) and item < id {
+        sizes.layout.rules().items_end(id, item, done, message, old out.size, 0) == out.size
+      }
+    }
+
+    write(sizes, is_blank, item, edit out)
+  }
 }

@@ -68,7 +68,14 @@ pub fn Prefix.width(self, number: Count) -> Width {
 
 pub fn Prefix.put(self, edit out: List<u8>, number: Count) {
   require number <= @capacity
+  claim (old out).is_prefix_of(out) and out.size == old out.size + @size_of(number)
+  claim every message: [u8] {
+    if out.is_prefix_of(message) { @number_at(message, old out.size) == number }
+  } by {
+    if self is :varint { varint_reads_back(number, message, old out.size) }
+  }
 
+  proof varint_size(number)
   match self {
     :one_byte => out.push(u8(number))
     :two_bytes => out.put_le16(u16(number))
@@ -89,6 +96,28 @@ fn varint_width(number: Count) -> Width {
   }
 
   width
+}
+
+proof fn varint_size(number: Int) {
+  require number >= 0
+  claim leb128.encoding(number).size == Prefix.varint.size_of(number)
+
+  if number >= 128 { varint_size(number / 128) }
+}
+
+proof fn varint_reads_back(number: Int, message: [u8], at: Int) {
+  require number >= 0, appears_at(message, leb128.encoding(number), at)
+  claim varint_at(message, at) == number
+
+  prove message[at] == leb128.encoding(number)[0]
+
+  if number >= 128 {
+    prove every i in 0..leb128.encoding(number / 128).size {
+      leb128.encoding(number / 128)[i] == leb128.encoding(number)[i + 1]
+    }
+
+    varint_reads_back(number / 128, message, at + 1)
+  }
 }
 
 test "a varint takes another byte for each seven bits" {

@@ -75,8 +75,18 @@ pub fn Sizes.largest(self, root: Id) -> Offset {
 
 // Returns the tag of the first alternative that reaches furthest, for a choice that starts at `at`.
 pub fn Sizes.best_tag(self, prefix: Prefix, members: [Member], at: Offset) -> Size {
-  var best = 0, best_end = 0
+  require members.size > 0
+  claim result < members.size
+  claim reach_of(@profiles, members[result].part, after_number(prefix, result, at))
+    == choice_reach(prefix, members, members.size, @profiles, at)
+
+  var best = 0, best_end = at
   for tag, member in members {
+    invariant best_end == choice_reach(prefix, members, tag, @profiles, at)
+    invariant 0 <= best < members.size and (tag > 0 or best == 0)
+    invariant tag == 0
+      or best_end == reach_of(@profiles, members[best].part, after_number(prefix, best, at))
+
     end = @end(member.part, min(at + prefix.width(tag), ceiling))
     if end > best_end { (best, best_end) = (tag, end) }
   }
