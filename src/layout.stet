@@ -59,6 +59,7 @@ pub fn Layout.list(self, id: Id) -> read Items {
 
 pub fn Layout.set_limit(edit self, id: Id, limit: Count?) {
   require (limit else 0) <= @list(id).prefix.capacity
+  claim @rules() == (old self).rules().with_limit(id, limit)
 
   @parts[id] = :list(Items { ..@list(id), limit })
 }

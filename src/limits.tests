@@ -12,9 +12,10 @@ fn alone(text: Str, buffer: Buffer) -> List<Fit?> {
   each_alone(sizes, root, lists_in_use(sizes.layout, root), buffer)
 }
 
-fn plan(text: Str, buffer: Buffer) -> Plan? {
+fn plan(text: Str, buffer: Buffer) -> (List<Count>, Offset)? {
   (sizes, root) = measured(text)
-  together(sizes.layout, root, lists_in_use(sizes.layout, root), buffer)
+  found = try together(sizes.layout, root, lists_in_use(sizes.layout, root), buffer)
+  (found.limits.values(), found.largest)
 }
 
 // Returns the model's longest message, once these lists have these limits.
@@ -88,12 +89,11 @@ test "limits fit together, and none that was lowered could be higher" (
     return
   }
 
-  expect found.largest <= buffer
-  changes =
-    List.filled_by(lists.size, i => (lists[i], min(Int(found.limits[i]), max_modeled_limit)))
+  expect found.largest <= buffer and found.limits.keys() == lists
+  changes = found.limits.map((list, limit) => (list, min(Int(limit), max_modeled_limit)))
   longest = longest_with(model, layout, changes)
   expect longest <= found.largest
-  if found.limits.any(limit => limit > max_modeled_limit) { return }
+  if found.limits.any((_, limit) => limit > max_modeled_limit) { return }
 
   expect longest == found.largest
   for (list, limit) in changes {
@@ -108,12 +108,11 @@ test "limits fit together, and none that was lowered could be higher" (
 test "lists share the room, and a short one keeps its limit" {
   text = `M = { a: list of u8, b: list of u8, c: list up to 2 of u8 }`
   expect alone(text, 26) == [none, none, none]
-  expect plan(text, 26) == Plan { limits: [11, 10, 2], largest: 26 }
-  expect plan(text, 3) == Plan { limits: [0, 0, 0], largest: 3 }
+  expect plan(text, 26) == ([11, 10, 2], 26)
+  expect plan(text, 3) == ([0, 0, 0], 3)
   expect plan(text, 2) is none
 }
 
 test "alternatives each get the whole buffer" {
-  expect plan(`M = choice { a: list of u8, b: list of u32 }`, 42)
-    == Plan { limits: [40, 10], largest: 42 }
+  expect plan(`M = choice { a: list of u8, b: list of u32 }`, 42) == ([40, 10], 42)
 }

@@ -4,7 +4,7 @@ import io
 import system
 import ./bound { Bound }
 import ./example
-import ./layout { Definition, Id, Items, Layout }
+import ./layout { Definition, Id, Layout }
 import ./limits { Buffer }
 import ./listing
 import ./parser
@@ -66,16 +66,16 @@ fn run(options: Options) -> Exit {
 }
 
 fn suggest_limits(sizes: Sizes, root: Id, buffer: Buffer) -> Text {
-  ids = limits.lists_in_use(sizes.layout, root)
-  lists: List<Items> = ids.map(id => sizes.layout.list(id))
+  lists = limits.lists_in_use(sizes.layout, root)
   var text = ""
   if sizes.largest(root) > buffer {
-    plan = limits.together(sizes.layout, root, ids, buffer) else return report.no_plan
-    if ids.size > 1 { text = report.describe_plan(lists, plan) }
+    plan = limits.together(sizes.layout, root, lists, buffer) else return report.no_plan
+    if lists.size > 1 { text = report.describe_plan(sizes.layout, plan) }
   }
 
-  if ids.is_empty() { return text }
-  report.describe_each_alone(lists, limits.each_alone(sizes, root, ids, buffer)) + text
+  if lists.is_empty() { return text }
+  report.describe_each_alone(sizes.layout, lists, limits.each_alone(sizes, root, lists, buffer))
+    + text
 }
 
 fn read_layout(file: cli.FileOrDash) -> Layout {

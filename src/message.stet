@@ -2,9 +2,29 @@
 // none of it is built.
 import ./layout { Definition, Id, Items, Member, Part }
 import ./prefix { Prefix }
+import ./profile { Count }
 
 // A layout's parts and definitions.
 pub spec data Rules { parts: List<Part>, definitions: List<Definition> }
+
+// The same rules, but for one list's limit.
+pub spec fn Rules.with_limit(self, id: Id, limit: Count?) -> Rules {
+  if id >= @parts.size { return self }
+  Rules { ..self, parts: @parts.with_item_at(id, limited(@parts[id], limit)) }
+}
+
+// The same rules, but for several lists' limits.
+pub spec fn Rules.with_limits(self, limits: Map<Id, Count>) -> Rules {
+  parts = range_list(0, @parts.size).map(id => {
+    if limits.get(id) is some(limit) { limited(@parts[id], limit) } else { @parts[id] }
+  })
+
+  Rules { ..self, parts }
+}
+
+spec fn limited(part: Part, limit: Count?) -> Part {
+  if part is :list(items) { :list(Items { ..items, limit }) } else { part }
+}
 
 // Whether the bytes are one whole message. A definition may be inside itself to any depth.
 pub spec fn Rules.allow(self, root: Id, message: [u8]) -> Bool {

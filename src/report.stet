@@ -1,7 +1,7 @@
 // Puts the results into words.
 import unicode
 import ./bound { Bound, Cause }
-import ./layout { Items }
+import ./layout { Id, Items, Layout }
 import ./limits { Buffer, Fit, Plan }
 import ./listing { Row }
 import ./profile { ceiling }
@@ -50,9 +50,10 @@ pub fn describe_fit(bound: Bound, buffer: Buffer) -> Text {
   }
 }
 
-pub fn describe_each_alone(lists: [Items], fits: [Fit?]) -> Text {
+pub fn describe_each_alone(layout: Layout, lists: [Id], fits: [Fit?]) -> Text {
   var cells: List<List<Text>> = [["now", "limit", "message", "list"]]
-  for index, list in lists {
+  for index, id in lists {
+    list = layout.list(id)
     if fits[index] is some(fit) {
       cells.push([own_limit(list), "{fit.limit}", "{fit.largest}", "{list.place}"])
     } else {
@@ -64,10 +65,11 @@ pub fn describe_each_alone(lists: [Items], fits: [Fit?]) -> Text {
     + unicode.format_table(cells, [:right, :right, :right])
 }
 
-pub fn describe_plan(lists: [Items], plan: Plan) -> Text {
+pub fn describe_plan(layout: Layout, plan: Plan) -> Text {
   var cells: List<List<Text>> = [["now", "limit", "list"]]
-  for index, list in lists {
-    cells.push([own_limit(list), "{plan.limits[index]}", "{list.place}"])
+  for id, limit in plan.limits {
+    list = layout.list(id)
+    cells.push([own_limit(list), "{limit}", "{list.place}"])
   }
 
   "\nWith all of these limits together, it's at most {bytes(plan.largest)}:\n"

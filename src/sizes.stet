@@ -33,6 +33,8 @@ pub fn Sizes.new(take layout: Layout) -> Sizes {
 
 // Changes a list's limit, and measures just that list and the parts that hold it again.
 pub fn Sizes.set_limit(edit self, list: Id, limit: Count?) {
+  claim @layout.rules() == (old @layout).rules().with_limit(list, limit)
+
   @layout.set_limit(list, limit)
   var has_changed = List.filled(@profiles.size, false)
   for id in list..@profiles.size {
