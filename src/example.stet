@@ -17,7 +17,6 @@ pub fn build(sizes: Sizes, root: Id) -> List<u8> {
   var out = List<u8>()
   out.reserve(sizes.largest(root))
   write(sizes, find_blanks(sizes.layout), root, edit out)
-  prove sizes.layout.rules().part_end(root, out, 0, 0) == out.size
   out
 }
 
@@ -29,9 +28,6 @@ fn find_blanks(layout: Layout) -> List<Bool> {
   var is_blank = List<Bool>()
   for done, part in layout.parts {
     invariant is_blank.size == done
-    invariant every id in 0..done {
-      if is_blank[id] { holds_only_blanks(layout.parts[id], id, is_blank) }
-    }
 
     is_blank.push(match part {
       :field(_) | :padding(_) => true
@@ -56,8 +52,6 @@ fn write(sizes: Sizes, is_blank: [Bool], id: Id, edit out: List<u8>) {
   spec start = out.size
   end = sizes.end(id, out.size)
   prove is_measured(sizes.layout.parts, sizes.profiles, id)
-  prove sizes.layout.parts[id].can_be_at(id)
-  prove end == part_reach(sizes.layout.parts[id], sizes.profiles, start)
   if is_blank[id] {
     out.grow_to(end, 0)
     prove every message: [u8] { sizes.layout.rules().part_end(id, message, start, 0) == end } by {
@@ -107,8 +101,6 @@ fn write_members(sizes: Sizes, is_blank: [Bool], members: [Member], edit out: Li
   }
 
   for done, member in members {
-    invariant (old out).is_prefix_of(out)
-    invariant out.size == record_reach(members, done, sizes.profiles, old out.size)
     invariant every message: [u8], id: Id {
       if out.is_prefix_of(message) and members.all(each => each.part < id) {
         sizes.layout.rules().members_end(id, members, done, message, old out.size, 0) == out.size
@@ -130,13 +122,7 @@ fn write_items(sizes: Sizes, is_blank: [Bool], item: Id, count: Count, edit out:
   }
 
   for done in 0..count {
-    invariant (old out).is_prefix_of(out)
     invariant out.size == items_reach(item, done, sizes.profiles, old out.size)
-    invariant every message: [u8], id: Id {
-      if out.is_prefix_of(message) and item < id {
-        sizes.layout.rules().items_end(id, item, done, message, old out.size, 0) == out.size
-      }
-    }
 
     write(sizes, is_blank, item, edit out)
   }

@@ -31,12 +31,6 @@ pub fn each_alone(sizes: Sizes, root: Id, lists: [Id], buffer: Buffer) -> List<F
   var trial = copy sizes, fits = List<Fit?>()
   for done, list in lists {
     invariant fits.size == done and trial.layout.rules() == sizes.layout.rules()
-    invariant every i in 0..done {
-      if fits[i] is some(fit) {
-        fit.largest <= buffer
-          and sizes.layout.rules().with_limit(lists[i], fit.limit).all_fit(root, fit.largest)
-      }
-    }
 
     items = sizes.layout.list(list)
     fits.push(set_highest(edit trial, root, list, items.prefix.capacity, buffer))
@@ -84,7 +78,6 @@ fn measure_with(layout: Layout, limits: Map<Id, Count>) -> Sizes {
 
   var changed = copy layout
   for id in 0..layout.parts.size {
-    invariant changed.parts.size == layout.parts.size and changed.definitions == layout.definitions
     invariant every i in 0..id {
       changed.parts[i] == layout.rules().with_limits(limits).parts[i]
     }

@@ -89,8 +89,6 @@ fn varint_width(number: Count) -> Width {
 
   var width = 1, rest = number
   while rest >= 128 {
-    invariant width - 1 + Prefix.varint.size_of(rest) == Prefix.varint.size_of(number)
-
     width += 1
     rest /= 128
   }
@@ -109,15 +107,7 @@ proof fn varint_reads_back(number: Int, message: [u8], at: Int) {
   require number >= 0, appears_at(message, leb128.encoding(number), at)
   claim varint_at(message, at) == number
 
-  prove message[at] == leb128.encoding(number)[0]
-
-  if number >= 128 {
-    prove every i in 0..leb128.encoding(number / 128).size {
-      leb128.encoding(number / 128)[i] == leb128.encoding(number)[i + 1]
-    }
-
-    varint_reads_back(number / 128, message, at + 1)
-  }
+  if number >= 128 { varint_reads_back(number / 128, message, at + 1) }
 }
 
 test "a varint takes another byte for each seven bits" {

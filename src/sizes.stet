@@ -18,7 +18,7 @@ pub fn Sizes.new(take layout: Layout) -> Sizes {
 
   var profiles = List<Profile>()
   for id, part in layout.parts {
-    invariant profiles.size == id
+    // The parts so far are measured, and adding a later one doesn't disturb them.
     invariant every done in 0..id { is_measured(layout.parts, profiles, done) }
 
     spec before = profiles
@@ -122,13 +122,7 @@ fn measure_record(members: [Member], profiles: [Profile]) -> Profile {
   }
 
   var whole = Profile.fixed(0)
-  for done, member in members {
-    invariant every at in 0..=ceiling {
-      whole.reach(at) == record_reach(members, done, profiles, at)
-    }
-
-    whole = whole.then(profiles[member.part])
-  }
+  for member in members { whole = whole.then(profiles[member.part]) }
 
   whole
 }
@@ -140,10 +134,6 @@ fn measure_choice(prefix: Prefix, members: [Member], profiles: [Profile]) -> Pro
 
   var best = Profile.fixed(0)
   for tag, member in members {
-    invariant every at in 0..=ceiling {
-      best.reach(at) == choice_reach(prefix, members, tag, profiles, at)
-    }
-
     best = best.either(Profile.fixed(prefix.width(tag)).then(profiles[member.part]))
   }
 

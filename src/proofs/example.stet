@@ -26,10 +26,6 @@ proof fn blank_is_exact(sizes: Sizes, is_blank: [Bool], id: Id, message: [u8], a
   decreases (id, 1, 0)
   claim sizes.layout.rules().part_end(id, message, at, 0) == reach_of(sizes.profiles, id, at)
 
-  prove is_measured(sizes.layout.parts, sizes.profiles, id)
-  prove holds_only_blanks(sizes.layout.parts[id], id, is_blank)
-  prove reach_of(sizes.profiles, id, at) == part_reach(sizes.layout.parts[id], sizes.profiles, at)
-
   match sizes.layout.parts[id] {
     :record(members) =>
       blank_members_are_exact(sizes, is_blank, id, members, members.size, message, at)

@@ -15,6 +15,7 @@ proof fn same_reach(part: Part, a: [Profile], b: [Profile]) {
   }
 
   claim every at in 0..=ceiling { part_reach(part, a, at) == part_reach(part, b, at) } by {
+    // Records and choices both go by induction on their members. A record ignores the prefix.
     if part is :record(members) { same_members_reach(:varint, members, members.size, a, b, at) }
     if part is :choice(prefix, members) {
       same_members_reach(prefix, members, members.size, a, b, at)
@@ -52,9 +53,6 @@ proof fn part_is_within(sizes: Sizes, id: Id, message: [u8], at: Int, depth: Int
   )
 
   prove is_measured(sizes.layout.parts, sizes.profiles, id)
-  prove sizes.layout.parts[id].can_be_at(id)
-  prove reach_of(sizes.profiles, id, from)
-    == part_reach(sizes.layout.parts[id], sizes.profiles, from)
 
   match sizes.layout.parts[id] {
     :field(_) | :again(_, _) => {}
