@@ -51,18 +51,30 @@ fn run(options: Options) -> Exit {
   sizes = Sizes.new(read_layout(options.layout))
   message = choose_message(sizes.layout, options.message)
   maximum = bound.find(sizes, message.part)
-  print(report.describe_bound(message.name, maximum))
-  if maximum is :at_most(_) {
-    print(report.describe_example(listing.rows(sizes, message.part, message.name)))
+
+  // A reader that leaves early, as `head` does, ends the program, so the file is saved first. If it
+  // can't be, the report is still printed, since that may be what explains it.
+  var save_failure: Failure? = none
+  if options.save is some(file) {
+    save_example(file, options.layout, sizes, message, maximum) catch e { save_failure = e }
   }
 
-  if options.buffer is some(buffer) {
-    print(report.describe_fit(maximum, buffer))
-    print(suggest_limits(sizes, message.part, buffer))
-  }
-
-  if options.save is some(file) { save_example(file, options.layout, sizes, message, maximum) }
+  print(describe(sizes, message, maximum, options.buffer))
+  if save_failure is some(failure) { fail failure }
   if maximum is :at_most(size) and size <= (options.buffer else size) { :fits } else { :too_long }
+}
+
+fn describe(sizes: Sizes, message: Definition, maximum: Bound, buffer: Buffer?) -> Text {
+  var text = report.describe_bound(message.name, maximum)
+  if maximum is :at_most(_) {
+    text += report.describe_example(listing.rows(sizes, message.part, message.name))
+  }
+
+  if buffer is some(size) {
+    text += report.describe_fit(maximum, size) + suggest_limits(sizes, message.part, size)
+  }
+
+  text
 }
 
 fn suggest_limits(sizes: Sizes, root: Id, buffer: Buffer) -> Text {

@@ -171,7 +171,7 @@ test "--save says why it wrote nothing, and leaves the file alone" with scenario
     ] {
       outcome = run_command("{layout} --save ring")
       expect outcome.exit_code == 3 and outcome.stderr == "largest: ring wasn't saved: {reason}\n"
-      expect read_file("ring") == ring
+      expect outcome.stdout == run_command(layout).stdout and read_file("ring") == ring
     }
 
     expect run_command("ring --save absent/out").stderr
@@ -192,10 +192,11 @@ test "bad input ends with 2" with scenarios {
   })
 }
 
-test "a reader that goes away ends the tool with 141" with scenarios {
+test "a reader that goes away ends the tool with 141, once the example is saved" with scenarios {
   with_tool(() => {
-    process = start_command("ring")
+    process = start_command("ring --save out")
     process.close_output()
     expect process.wait_for_exit(1m) == 141
+    expect read_file_bytes("out")?.size == 30
   })
 }
