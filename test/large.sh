@@ -1,0 +1,42 @@
+#!/bin/sh
+# Runs the built program on layouts at each of its limits. Each takes a few seconds at most.
+set -eu
+
+# Runs the program, and checks its exit code and that it printed a line.
+check() {
+  expected_code=$1
+  line=$2
+  shift 2
+  code=0
+  "$PROGRAM" "$@" > out || code=$?
+  if [ "$code" != "$expected_code" ] || ! grep -qF -- "$line" out; then
+    echo "$*: expected exit code $expected_code and '$line', but got $code: $(head -n 3 out)"
+    exit 1
+  fi
+}
+
+# Prints a text many times, with its number in place of any %d.
+repeat() { awk -v n="$1" -v text="$2" 'BEGIN { for (i = 0; i < n; i++) printf text "\n", i }'; }
+
+{ echo 'M = {'; repeat 100000 'f%d: u24, align 4'; echo '}'; } > wide
+check 0 'M is at most 400000 bytes.' wide
+
+# A list of n items takes 4n + 4 bytes with its padding, so 24 items each fill the buffer.
+{ echo 'M = {'; repeat 1000 'f%d: list(u16) up to 100 of { align 4, x: u24 }, align 4'; echo '}'; } > lists
+check 1 "together, it's at most 100000 bytes" lists --buffer 100000
+test "$(grep -c '^100  *24  M.f' out)" = 1000
+
+echo 'M = list up to 1000000000000 of choice { a: bytes 5, b: { align 65536, x: u8 } }' > cycle
+check 1 'M is at most 65536000000000001 bytes.' cycle --buffer 1000000000000
+grep -q ' 15258789 ' out
+
+{ echo 'M ='; repeat 999 'list(u8) up to 1 of'; echo 'u8'; } > deep
+check 1 'M is at most 1000 bytes.' deep --buffer 500 --save message
+test "$(wc -c < message)" -eq 1000
+
+echo 'M = list(u32) up to 20000000 of optional u8' > tagged
+check 0 'M is at most 40000004 bytes.' tagged --save message
+test "$(wc -c < message)" -eq 40000004
+
+echo 'M = list(u32) up to 268435455 of u32' > gibibyte
+check 0 'M is at most 1073741824 bytes.' gibibyte --save /dev/null
