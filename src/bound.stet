@@ -11,6 +11,11 @@ pub type Bound =
 pub type Cause = no_limit(Place) | holds_itself(Place, definition: Text)
 
 pub fn find(sizes: Sizes, root: Id) -> Bound {
+  // The reported maximum is the measured one, and no valid message is longer.
+  claim if result is :at_most(size) {
+    size == sizes.largest(root) and sizes.layout.rules().all_fit(root, size)
+  }
+
   largest = sizes.largest(root)
   if largest < ceiling { return :at_most(largest) }
 

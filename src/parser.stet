@@ -182,7 +182,7 @@ fn Parser.add(edit self, take part: Part) -> Id {
   }
 
   @outlines.push(Outline { nesting, can_end })
-  @layout.add(part)
+  @layout.add(part)  // allow(slow-guard): each part's members are checked only once
 }
 
 fn Parser.name(edit self, expected: Str) -> Text {
