@@ -12,3 +12,13 @@ SPEC.md is a brief, so these were decided here. The owner may want them otherwis
 4. A suggested limit wastes nothing: one more item wouldn't fit, or couldn't be counted.
 5. A layout is called unbounded if its messages can grow without bound, and only then.
 6. A list of a billion items doesn't keep me waiting, and never gives a wrapped or rounded size.
+
+## Other rules
+- In the example, fields and padding are zeros and every list is full. Each choice takes the alternative that ends furthest on, and the first of them if there's a tie.
+- A list has one limit, however many times its definition is used.
+- A list's own suggestion may be above its present limit, but never above what its count can hold. No suggestion is above 10^18.
+- Limits for all the lists together are given only if the message doesn't fit and has several lists. None is raised. The longest are cut to one length, and then each gets back what there's room for, in the order written but with inner lists first.
+- Arrays and optional parts are never changed to make a message fit.
+- What's inside a list with a limit of 0 is in no message, so it can't make the layout unbounded, and its own lists get no suggestions.
+- A definition that always holds itself has no message that ends, so it's refused as a mistake, and not called unbounded.
+- If `--save` can't write the example, the file is left as it was and the report is still printed. It never overwrites a layout that's named on the command line.
