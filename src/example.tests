@@ -14,6 +14,13 @@ test "the example is valid, and as long as any message" (seed: u64, may_be_endle
   expect model.accepts(bytes) and bytes.size == longest
 }
 
+test "the example is valid where counts and tags gain a byte" (seed: u64) {
+  for model in [Model.wide(seed), Model.very_long(seed)] {
+    bytes = example_of(model.source())
+    expect model.accepts(bytes) and bytes.size == model.longest()
+  }
+}
+
 test "the model refuses a wrong tag, count or size" {
   model = Model { definitions: [:list(1, 1, :optional(:field(1)))] }
   expect model.accepts([1, 1, 9]) and model.accepts([0])

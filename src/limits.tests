@@ -34,8 +34,23 @@ const max_modeled_limit = 200
 
 type SmallBuffer = Int where 0 <= it <= 120
 
+type Slack = Int where -12 <= it <= 12
+
+// A buffer near the longest message, so that the search ends near where a count gains a byte.
+fn tight_buffer(model: Model, slack: Slack) -> Buffer {
+  max((model.longest() else panic("a wide layout is bounded")) + slack, 0)
+}
+
 test "a list's own limit fits, and one more doesn't" (seed: u64, buffer: SmallBuffer) {
-  model = Model.random(seed, may_be_endless: true)
+  check_each_alone(Model.random(seed, may_be_endless: true), buffer)
+}
+
+test "a list's own limit allows for counts and tags that gain a byte" (seed: u64, slack: Slack) {
+  model = Model.wide(seed)
+  check_each_alone(model, tight_buffer(model, slack))
+}
+
+fn check_each_alone(model: Model, buffer: Buffer) {
   (sizes, root) = measured(model.source())
   lists = lists_in_use(sizes.layout, root)
   for index, found in each_alone(sizes, root, lists, buffer) {
@@ -80,7 +95,18 @@ test "limits fit together, and none that was lowered could be higher" (
   seed: u64,
   buffer: SmallBuffer,
 ) {
-  model = Model.random(seed, may_be_endless: true)
+  check_together(Model.random(seed, may_be_endless: true), buffer)
+}
+
+test "limits that fit together allow for counts and tags that gain a byte" (
+  seed: u64,
+  slack: Slack,
+) {
+  model = Model.wide(seed)
+  check_together(model, tight_buffer(model, slack))
+}
+
+fn check_together(model: Model, buffer: Buffer) {
   (sizes, root) = measured(model.source())
   layout = sizes.layout
   lists = lists_in_use(layout, root)

@@ -25,8 +25,10 @@ fn spell_out(listing: [Row]) -> List<u8> {
 }
 
 test "the listing spells out the example" (seed: u64) {
-  (sizes, root) = measured(Model.random(seed).source())
-  expect spell_out(rows(sizes, root, "M")) == example.build(sizes, root)
+  for model in [Model.random(seed), Model.wide(seed), Model.very_long(seed)] {
+    (sizes, root) = measured(model.source())
+    expect spell_out(rows(sizes, root, "M")) == example.build(sizes, root)
+  }
 }
 
 test "a group is as long as the rows in it" (seed: u64) {

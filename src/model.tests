@@ -15,7 +15,15 @@ pub type Sketch =
   | named(Int)
 
 // The last definition is the message.
-pub data Model { definitions: List<Sketch> }
+pub data Model {
+  definitions: List<Sketch>,
+  // A wide layout has too many messages to follow. Two that are a multiple of `cycle` apart get the
+  // same padding from there on, so this follows just the longer.
+  is_thinned: Bool = false,
+}
+
+// A multiple of every alignment that's drawn.
+const cycle = 48
 
 // With `may_be_endless`, a list may have no limit and a definition may hold itself.
 pub fn Model.random(seed: u64, may_be_endless: Bool = false) -> Model {
@@ -37,13 +45,54 @@ fn draw(edit rng: random.Rng, depth: Int, index: Int, may_be_endless: Bool) -> S
   inner = List.filled_by(1 + rng.below(3), _ => draw(edit rng, depth - 1, index, may_be_endless))
   match kind {
     3 => :record(inner)
+    4 if is_endless => :choice(width, inner + [:array(2, :named(index))])
     4 | 5 => :choice(width, inner)
     6 => :optional(if is_endless { :named(index) } else { :record(inner) })
     7 => :array(1 + rng.below(3), :record(inner))
+    8 if is_endless => :list(width, rng.below(3), :record(inner + [:named(index)]))
     _ if is_endless => :list(0, none, :record(inner))
     else => :list(width, rng.below(5), :record(inner))
   }
 }
+
+// A layout with a varint count or tag near where it gains a byte, among padding and other lists.
+pub fn Model.wide(seed: u64) -> Model {
+  var rng = random.new(seed)
+  wide = draw_wide(edit rng)
+  outer: Sketch = match rng.below(4) {
+    0 => :list(0, 1 + rng.below(3), among_others(edit rng, wide))
+    1 => :choice(0, [:field(rng.below(600)), among_others(edit rng, wide)])
+    2 if wide is :choice(_, _) => :list(0, near(edit rng, 128), wide)
+    else => wide
+  }
+
+  Model { definitions: [among_others(edit rng, outer)], is_thinned: true }
+}
+
+fn draw_wide(edit rng: random.Rng) -> Sketch {
+  if rng.below(3) == 0 {
+    // The last few alternatives compete, though some of them have a longer tag.
+    last = List.filled_by(4, _ => draw(edit rng, 1, 0, false))
+    return :choice(0, List.filled(near(edit rng, 126), Sketch.field(0)) + last)
+  }
+
+  :list(0, near(edit rng, 128), :record(List.filled_by(2, _ => draw(edit rng, 1, 0, false))))
+}
+
+// The same, with a count near where it gains its third byte.
+pub fn Model.very_long(seed: u64) -> Model {
+  var rng = random.new(seed)
+  item = Sketch.record(List.filled_by(2, _ => draw(edit rng, 0, 0, false)))
+  list = Sketch.list(0, near(edit rng, 16_384), item)
+  Model { definitions: [among_others(edit rng, list)], is_thinned: true }
+}
+
+fn among_others(edit rng: random.Rng, sketch: Sketch) -> Sketch {
+  before = draw(edit rng, 1, 0, false)
+  :record([before, sketch, draw(edit rng, 1, 0, false)])
+}
+
+fn near(edit rng: random.Rng, number: Int) -> Int { number - 2 + rng.below(4) }
 
 pub fn Model.source(self) -> Text {
   var text = ""
@@ -141,7 +190,17 @@ fn Model.ends(self, sketch: Sketch, inside: Int, starts: Set<Int>) -> Set<Int> {
     :named(index) => all = @ends(@definitions[index], index, starts)
   }
 
-  all
+  if @is_thinned { thinned(all) } else { all }
+}
+
+fn thinned(offsets: Set<Int>) -> Set<Int> {
+  if offsets.size <= 1 { return offsets }
+  var furthest = Map<Int, Int>()
+  for at in offsets {
+    furthest[at % cycle] = max(at, furthest.get(at % cycle) else at)
+  }
+
+  Set.of(furthest.values())
 }
 
 // Whether the bytes are one whole message.
@@ -189,4 +248,9 @@ fn aligned(at: Int, alignment: Int) -> Int {
 
 fn number_width(width: Int, number: Int) -> Int {
   if width > 0 { width } else if number < 128 { 1 } else { 1 + number_width(0, number / 128) }
+}
+
+test "thinning doesn't change the longest message" (seed: u64) {
+  model = Model.random(seed)
+  expect Model { ..model, is_thinned: true }.longest() == model.longest()
 }

@@ -12,6 +12,11 @@ test "the maximum is that of all the valid messages" (seed: u64, may_be_endless:
   expect largest(model.source()) == (model.longest() else ceiling)
 }
 
+test "the maximum allows for counts and tags that gain a byte" (seed: u64) {
+  model = Model.wide(seed)
+  expect largest(model.source()) == model.longest()
+}
+
 test "the longest alternative doesn't always give the longest message" {
   body = `Body = choice { plain: bytes 6, padded: { align 4, value: u32 } }`
   expect largest(body) == 8
