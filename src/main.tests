@@ -2,6 +2,7 @@
 import server/scenarios {
   CommandResult, read_file, read_file_bytes, run_command, start_command, write_file,
 }
+import ./model { Model }
 
 const ring = `
   Beat = { gap: u16, quality: u8 }  # one heartbeat
@@ -198,5 +199,90 @@ test "a reader that goes away ends the tool with 141, once the example is saved"
     process.close_output()
     expect process.wait_for_exit(1m) == 141
     expect read_file_bytes("out")?.size == 30
+  })
+}
+
+// Returns the rows of the table that's printed below a heading, if there is one.
+fn table_below(stdout: Str, heading: Str) -> List<Text> {
+  lines = stdout.lines()
+  at = lines.find_where(line => line.starts_with(heading)) else return []
+  rows = lines[at + 2..]
+  rows[..rows.find_where(row => row.is_empty()) else rows.size].map(row => "{row}")
+}
+
+fn number_in(row: Str, column: Int) -> Int? { (try row.words().get(column)).to_int() }
+
+fn indent_of(row: Str) -> Int? { row.bytes.find_where(c => c.is_letter() or c == '[') }
+
+// Reads the listing as a person would, and checks all that it says against the message.
+fn check_listing(rows: [Text], message: [u8]) {
+  var at = 0
+  for index, row in rows {
+    expect number_in(row, 0) == at
+    if rows.get(index + 1) is some(next) and (indent_of(next) else 0) > (indent_of(row) else 0) {
+      continue
+    }
+
+    size = number_in(row, 1) else panic("a row has a size")
+    bytes = message[at..at + size]
+    last = number_in(row, row.words().count() - 1) else 0
+    if row.contains(" = ") {
+      // The row doesn't say whether its number is a varint.
+      expect number_of(bytes, 256) == last or number_of(bytes, 128) == last
+    } else if row.contains("at offset") {
+      expect last < at and bytes == message[last..last + size]
+      if row.contains("repeating") { expect row.contains(" the {at - last} byte") }
+    } else {
+      expect bytes.all(byte => byte == 0)
+    }
+
+    at += size
+  }
+
+  expect at == message.size
+}
+
+fn number_of(digits: [u8], base: Int) -> Int {
+  first = digits.first() else return 0
+  Int(first) % base + base * number_of(digits[1..], base)
+}
+
+test "what's printed is the saved message, which is valid and a longest one" (
+  seed: u64,
+  is_wide: Bool,
+) with scenarios {
+  model = if is_wide { Model.wide(seed) } else { Model.random(seed) }
+  with_tool(() => {
+    outcome = run_command("- --save out", input: model.source())
+    message = read_file_bytes("out") else panic("the example was saved")
+    expect outcome.exit_code == 0 and model.accepts(message) and message.size == model.longest()
+    expect number_in(outcome.stdout, 4) == message.size
+    check_listing(table_below(outcome.stdout, "A message of that size"), message)
+  })
+}
+
+type Shortfall = Int where 1 <= it <= 40
+
+// Every list of a wide layout is in use, so the tables have a row for each, in the model's order.
+test "printed limits fit once they're copied into the layout" (seed: u64, shortfall: Shortfall)
+    with scenarios {
+  model = Model.wide(seed)
+  buffer = max((model.longest() else panic("a wide layout is bounded")) - shortfall, 0)
+  with_tool(() => {
+    stdout = run_command("- -b {buffer}", input: model.source()).stdout
+    alone = table_below(stdout, "The highest limit")
+    for index, row in alone {
+      limit = number_in(row, 1) else continue
+      var changed = alone.map(each => number_in(each, 0))
+      changed[index] = limit
+      again = run_command("- -b {buffer}", input: model.with_limits(changed).source())
+      expect again.exit_code == 0 and number_in(again.stdout, 4) == number_in(row, 2)
+    }
+
+    together = table_below(stdout, "With all of these").map(row => number_in(row, 1))
+    if not together.is_empty() {
+      size = model.with_limits(together).longest() else panic("every list has a limit")
+      expect size <= buffer and stdout.contains("together, it's at most {size} byte")
+    }
   })
 }
