@@ -3,6 +3,7 @@
 part proofs/example
 
 import ./layout { Id, Layout, Member, Part }
+import ./message { Number, valid_at_depth }
 import ./profile { Count, ceiling }
 import ./reach { after_number, is_measured, items_reach, part_reach, reach_of, record_reach }
 import ./sizes { Sizes }
@@ -17,6 +18,7 @@ pub fn build(sizes: Sizes, root: Id) -> List<u8> {
   var out = List<u8>()
   out.reserve(sizes.largest(root))
   write(sizes, find_blanks(sizes.layout), root, edit out)
+  proof valid_at_depth(sizes.layout.rules(), root, out, Number { value: 0 })
   out
 }
 

@@ -26,16 +26,27 @@ spec fn limited(part: Part, limit: Count?) -> Part {
   if part is :list(items) { :list(Items { ..items, limit }) } else { part }
 }
 
+// A claim about every `[u8]` or every Int covers only those that a program could hold, and a layout
+// can allow far longer messages than that. These have no limit.
+pub spec data Message { bytes: List<u8> }
+pub spec data Number { value: Int }
+
 // Whether the bytes are one whole message. A definition may be inside itself to any depth.
 pub spec fn Rules.allow(self, root: Id, message: [u8]) -> Bool {
-  any depth: Int { @part_end(root, message, 0, depth) == message.size }
+  any depth: Number { @part_end(root, message, 0, depth.value) == message.size }
 }
 
 // Whether no valid message is longer than `size`.
 pub spec fn Rules.all_fit(self, root: Id, size: Int) -> Bool {
-  every message: [u8] {
-    if @allow(root, message) { message.size <= size }
+  every message: Message {
+    if @allow(root, message.bytes) { message.bytes.size <= size }
   }
+}
+
+// Shows that a message is valid, given how deeply it holds its own definitions.
+pub proof fn valid_at_depth(rules: Rules, root: Id, message: [u8], depth: Number) {
+  require rules.part_end(root, message, 0, depth.value) == message.size
+  claim rules.allow(root, message)
 }
 
 // Returns the offset at which a part ends, or none if it has a tag or a count that isn't allowed.

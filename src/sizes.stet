@@ -2,6 +2,7 @@
 part proofs/sizes
 
 import ./layout { Id, Layout, Member, Part }
+import ./message { Message, Number }
 import ./prefix { Prefix, size_grows }
 import ./profile { Count, Cycle, Offset, Profile, ceiling }
 import ./reach {

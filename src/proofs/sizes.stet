@@ -183,12 +183,12 @@ proof fn largest_is_bound(sizes: Sizes, root: Id) {
   require root < sizes.profiles.size, reach_of(sizes.profiles, root, 0) < ceiling
   claim sizes.layout.rules().all_fit(root, reach_of(sizes.profiles, root, 0))
 
-  prove every message: [u8], depth: Int {
+  prove every message: Message, depth: Number {
     is_within(
-      sizes.layout.rules().part_end(root, message, 0, depth),
+      sizes.layout.rules().part_end(root, message.bytes, 0, depth.value),
       reach_of(sizes.profiles, root, 0),
     )
   } by {
-    part_is_within(sizes, root, message, 0, depth, 0)
+    part_is_within(sizes, root, message.bytes, 0, depth.value, 0)
   }
 }
