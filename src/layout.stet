@@ -20,7 +20,6 @@ pub type Part =
 
 pub data Member { name: Text, part: Id }
 
-// Only a list that's counted by a varint can be without a limit.
 pub data Items { place: Place, prefix: Prefix, limit: Count?, item: Id }
 
 // Where a part was written, such as Report.samples on line 7.
@@ -32,24 +31,53 @@ Place is Shown {
 
 pub data Definition { name: Text, part: Id }
 
-pub type Layout { pub readonly parts: List<Part>, pub readonly definitions: List<Definition> }
+pub type Layout {
+  pub readonly parts: List<Part>,
+  pub readonly definitions: List<Definition>,
+  // For each part, the position of the definition in which it was written.
+  pub readonly homes: List<Size>,
+  // For each part, false if every instance of it has to hold its own definition again.
+  pub readonly can_end: List<Bool>,
+}
+  claim @homes.size == @parts.size and @can_end.size == @parts.size
   claim every id in 0..@parts.size { @parts[id].can_be_at(id) }
+  claim every id in 0..@parts.size { @can_end[id] == @parts[id].can_end(@can_end) }
+
+  // The only way into a definition is by its top, and a definition has a message that ends.
+  claim every home in @homes { home <= @definitions.size }
+  claim every id in 0..@parts.size { @parts[id].can_be_in(@homes[id], @homes, @definitions) }
+  claim every each in @definitions {
+    is_top(each.part, @homes, @definitions) and @can_end[each.part]
+  }
 
 pub spec fn Layout.rules(self) -> Rules { Rules { parts: @parts, definitions: @definitions } }
 
-pub fn Layout.new() -> Layout { Layout { parts: [], definitions: [] } }
+pub fn Layout.new() -> Layout {
+  Layout { parts: [], definitions: [], homes: [], can_end: [] }
+}
 
+// Adds a part to the definition that will be defined next.
 pub fn Layout.add(edit self, take part: Part) -> Id {
-  require part.can_be_at(@parts.size)
+  require part.can_be_at(@parts.size), part.can_be_in(@definitions.size, @homes, @definitions)
 
+  @homes.push(@definitions.size)
+  @can_end.push(part.can_end(@can_end))
   @parts.push(part)
   @parts.size - 1
 }
 
 pub fn Layout.define(edit self, name: Str, part: Id) {
-  require part < @parts.size
+  require part < @parts.size, @can_end[part]
+  require @homes[part] == @definitions.size or @is_message(part)
 
   @definitions.push(Definition { name, part })
+}
+
+// Whether the part is a whole definition, and not just a piece of one.
+pub fn Layout.is_message(self, id: Id) -> Bool { is_top(id, @homes, @definitions) }
+
+fn is_top(id: Id, homes: [Size], definitions: [Definition]) -> Bool {
+  id < homes.size and homes[id] < definitions.size and definitions[homes[id]].part == id
 }
 
 pub fn Layout.list(self, id: Id) -> read Items {
@@ -58,7 +86,7 @@ pub fn Layout.list(self, id: Id) -> read Items {
 }
 
 pub fn Layout.set_limit(edit self, id: Id, limit: Count?) {
-  require (limit else 0) <= @list(id).prefix.capacity
+  require @list(id).prefix.allows(limit)
   claim @rules() == (old self).rules().with_limit(id, limit)
 
   @parts[id] = :list(Items { ..@list(id), limit })
@@ -88,7 +116,34 @@ pub fn Part.can_be_at(self, id: Id) -> Bool {
       1 <= members.size <= prefix.capacity + 1 and members.all(member => member.part < id)
     }
     :array(count, item) => count >= 1 and item < id
-    :list(items) => items.item < id and (items.limit else 0) <= items.prefix.capacity
+    :list(items) => items.item < id and items.prefix.allows(items.limit)
+  }
+}
+
+// Whether the part holds only parts of the definition `home`, and the tops of others.
+fn Part.can_be_in(self, home: Size, homes: [Size], definitions: [Definition]) -> Bool {
+  match self {
+    :field(_) | :padding(_) => true
+    :record(members) | :choice(_, members) =>
+      members.all(member => is_visible(member.part, home, homes, definitions))
+    :array(_, item) => is_visible(item, home, homes, definitions)
+    :list(items) => is_visible(items.item, home, homes, definitions)
+    :again(_, index) => index == home
+  }
+}
+
+fn is_visible(id: Id, home: Size, homes: [Size], definitions: [Definition]) -> Bool {
+  homes.get(id) == home or is_top(id, homes, definitions)
+}
+
+// Whether the part has an instance that doesn't hold its own definition, given which others do.
+fn Part.can_end(self, others: [Bool]) -> Bool {
+  match self {
+    :field(_) | :padding(_) | :list(_) => true
+    :record(members) => members.all(member => others.get(member.part) == true)
+    :choice(_, members) => members.any(member => others.get(member.part) == true)
+    :array(_, item) => others.get(item) == true
+    :again(_, _) => false
   }
 }
 

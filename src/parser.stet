@@ -19,17 +19,11 @@ table number_size(word: Str) -> Int? {
   else                    => none
 }
 
-// What has to be known of a part to check the parts that hold it.
-data Outline {
-  nesting: Int,
-  can_end: Bool,  // false if every instance of it has to hold its own definition again
-}
-
 type Parser {
   input: scan.Scanner,
   lines: scan.LineIndex,
   layout: Layout = Layout.new(),
-  outlines: List<Outline> = [],
+  nestings: List<Int> = [],  // how deep each part goes
   defined: Map<Text, Id> = Map(),
   defining: Text = "",
   cycle: Cycle = 1,
@@ -59,7 +53,7 @@ fn Parser.definition(edit self) {
   @input.expect_token("=")
   @defining = name
   id = @part(name)
-  if not @outlines[id].can_end {
+  if not @layout.can_end[id] {
     fail @input.error_at(start, "{name} always holds another {name}, so no message can end")
   }
 
@@ -171,17 +165,9 @@ fn Parser.prefix(edit self) -> Prefix {
 }
 
 fn Parser.add(edit self, take part: Part) -> Id {
-  inner = part.inner_parts()
-  nesting = 1 + (inner.map(id => @outlines[id].nesting).max() else 0)
+  nesting = 1 + (part.inner_parts().map(id => @nestings[id]).max() else 0)
   if nesting > max_nesting { fail @too_deep() }
-  can_end = match part {
-    :field(_) | :padding(_) | :list(_) => true
-    :record(_) | :array(_, _) => inner.all(id => @outlines[id].can_end)
-    :choice(_, _) => inner.any(id => @outlines[id].can_end)
-    :again(_, _) => false
-  }
-
-  @outlines.push(Outline { nesting, can_end })
+  @nestings.push(nesting)
   @layout.add(part)  // allow(slow-guard): each part's members are checked only once
 }
 

@@ -50,6 +50,12 @@ test "a definition may hold itself, if a message can end" {
     == "1:1: A always holds another A, so no message can end"
 }
 
+test "a definition may be another name for an earlier one" {
+  layout = parse(`A = optional A B = A C = { b: B, c: optional C }`)
+  expect layout.definitions.map(each => each.part) == [2, 2, 6]
+  expect layout.homes == [0, 0, 0, 2, 2, 2, 2]
+}
+
 test "a built-in word can name a field" { expect problem(`M = { align: u8, list: u8 }`) == "none" }
 
 test "a mistake is reported where it is" {

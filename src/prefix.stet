@@ -12,6 +12,11 @@ pub table Prefix | word: Str | capacity: Count {
 
 pub type Width = Int where 1 <= it <= 9
 
+// Whether a list with this count can have the limit. Only a varint can be without one.
+pub fn Prefix.allows(self, limit: Count?) -> Bool {
+  if limit is some(most) { most <= @capacity } else { self is :varint }
+}
+
 // The number at an offset, or none if the message ends first or a varint is longer than it need be.
 pub spec fn Prefix.number_at(self, message: [u8], at: Int) -> Int? {
   claim if result is some(number) { number >= 0 }
