@@ -1,5 +1,5 @@
 // Says how large a message can be, or why there's no such size.
-import ./layout { Id, Items, Place }
+import ./layout { Id, Items, Layout, Part, Place, endless_by_its_parts }
 import ./profile { Offset, ceiling }
 import ./sizes { Sizes }
 
@@ -19,15 +19,41 @@ pub fn find(sizes: Sizes, root: Id) -> Bound {
   largest = sizes.largest(root)
   if largest < ceiling { return :at_most(largest) }
 
+  causes = find_causes(sizes.layout, root)
+  if causes.is_empty() { :too_large } else { :unbounded(causes) }
+}
+
+fn find_causes(layout: Layout, root: Id) -> List<Cause> {
+  require root < layout.parts.size
+
+  // The causes are the parts in use that have no limit: all of them, and no others.
+  claim every cause in result {
+    any id in 0..=root { layout.uses(root, id) and cause.names(layout.parts[id]) }
+  }
+
+  claim every id in 0..=root {
+    if layout.uses(root, id) and layout.parts[id].has_no_limit() {
+      any cause in result { cause.names(layout.parts[id]) }
+    }
+  }
+
+  claim result.is_empty() == not layout.is_endless(root) by { endless_by_its_parts(layout, root) }
+
   var causes = List<Cause>()
-  for id in sizes.layout.parts_in_use(root) {
-    match sizes.layout.parts[id] {
+  for id in layout.parts_in_use(root) {
+    match layout.parts[id] {
       :list(Items { place, limit: none, .. }) => causes.push(:no_limit(place))
-      :again(place, index) =>
-        causes.push(:holds_itself(place, sizes.layout.definitions[index].name))
+      :again(place, index) => causes.push(:holds_itself(place, layout.definitions[index].name))
       else => {}
     }
   }
 
-  if causes.is_empty() { :too_large } else { :unbounded(causes) }
+  causes
+}
+
+spec fn Cause.names(self, part: Part) -> Bool {
+  match self {
+    :no_limit(place) => part is :list(items) and items.limit is none and items.place == place
+    :holds_itself(place, _) => part is :again(written, _) and written == place
+  }
 }

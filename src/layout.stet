@@ -2,6 +2,8 @@
 //
 // Its parts are in one list, where each comes after the parts that it holds. So a definition is
 // stored once however often it's used, and one pass from the front can measure everything.
+part proofs/layout
+
 import ./message { Rules }
 import ./prefix { Prefix }
 import ./profile { Count, Cycle, Offset }
@@ -92,19 +94,69 @@ pub fn Layout.set_limit(edit self, id: Id, limit: Count?) {
   @parts[id] = :list(Items { ..@list(id), limit })
 }
 
-// Returns the parts that some message of this kind has. That leaves out other definitions, and the
-// items of a list whose limit is 0.
+// Whether some message of this kind has the part. That leaves out other definitions, and the items
+// of a list whose limit is 0.
+pub spec fn Layout.uses(self, root: Id, id: Int) -> Bool {
+  decreases root - id
+
+  0 <= id <= root < @parts.size
+    and (id == root
+      or any outer in id + 1..=root { @parts[outer].holds(id) and @uses(root, outer) })
+}
+
+// Whether the part has no limit of its own, or holds such a part at any depth.
+pub spec fn Layout.is_endless(self, id: Int) -> Bool {
+  decreases id
+
+  0 <= id < @parts.size
+    and (@parts[id].has_no_limit()
+      or any inner in 0..id { @parts[id].holds(inner) and @is_endless(inner) })
+}
+
+pub spec fn Part.has_no_limit(self) -> Bool {
+  self is :again(_, _) or (self is :list(items) and items.limit is none)
+}
+
+// Whether an instance of this part can have that one directly inside it.
+pub spec fn Part.holds(self, inner: Int) -> Bool {
+  match self {
+    :field(_) | :padding(_) | :again(_, _) => false
+    :record(members) | :choice(_, members) => any member in members { member.part == inner }
+    :array(_, item) => item == inner
+    :list(items) => items.item == inner and items.limit != 0
+  }
+}
+
 pub fn Layout.parts_in_use(self, root: Id) -> List<Id> {
+  require root < @parts.size
+  claim every id: Id { result.has(id) == @uses(root, id) }
+
   var is_used = List.filled(root + 1, false), used = List<Id>()
   is_used[root] = true
-  for id in reverse 0..=root {
+  for id in reverse 0..root + 1 {
+    invariant is_used.size == root + 1
+    invariant every each in 0..=root {
+      is_used[each]
+        == (each == root
+          or any outer in id..=root { @parts[outer].holds(each) and @uses(root, outer) })
+    }
+
+    invariant every each: Id { used.has(each) == (each >= id and @uses(root, each)) }
+
+    prove is_used[id] == @uses(root, id)
     if not is_used[id] { continue }
     used.push(id)
     if @parts[id] is :list(Items { limit: 0, .. }) { continue }
-    for inner in @parts[id].inner_parts() { is_used[inner] = true }
+    mark(edit is_used, @parts[id].inner_parts())
   }
 
   used.reversed()
+}
+
+fn mark(edit is_marked: [Bool], ids: [Id]) {
+  claim every id in 0..is_marked.size { is_marked[id] == ((old is_marked)[id] or ids.has(id)) }
+
+  for id in ids { is_marked[id] = true }
 }
 
 // Whether the part holds only earlier parts, and its prefix can hold each of its numbers.
@@ -159,6 +211,10 @@ pub fn Part.holds_any(self, is_marked: [Bool]) -> Bool {
 
 // Returns the parts that this one holds directly.
 pub fn Part.inner_parts(self) -> List<Id> {
+  claim if self is not :list(Items { limit: 0, .. }) {
+    every id: Id { result.has(id) == @holds(id) }
+  }
+
   match self {
     :field(_) | :padding(_) | :again(_, _) => []
     :record(members) | :choice(_, members) => members.map(member => member.part)
