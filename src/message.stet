@@ -7,6 +7,11 @@ import ./profile { Count }
 // A layout's parts and definitions.
 pub spec data Rules { parts: List<Part>, definitions: List<Definition> }
 
+// Whether the part is a whole definition, and so a kind of message.
+pub spec fn Rules.defines(self, root: Id) -> Bool {
+  any definition in @definitions { definition.part == root }
+}
+
 // The same rules, but for one list's limit.
 pub spec fn Rules.with_limit(self, id: Id, limit: Count?) -> Rules {
   if id >= @parts.size { return self }

@@ -52,6 +52,34 @@ pub spec fn Prefix.size_of(self, number: Int) -> Int {
   }
 }
 
+// The bytes that stand for a number.
+pub spec fn Prefix.bytes_of(self, number: Int) -> [u8] {
+  claim if number >= 0 { result.size == @size_of(number) } by { varint_size(number) }
+
+  if number < 0 { return [] }
+  match self {
+    :one_byte => [byte_of(number)]
+    :two_bytes => [byte_of(number), byte_of(number / 256)]
+    :four_bytes => [
+      byte_of(number),
+      byte_of(number / 256),
+      byte_of(number / 65_536),
+      byte_of(number / 16_777_216),
+    ]
+    :varint => leb128.encoding(number)
+  }
+}
+
+spec fn byte_of(number: Int) -> u8 { u8(number.floor_mod(256)) }
+
+pub proof fn number_reads_back(prefix: Prefix, number: Int, message: [u8], at: Int) {
+  require number >= 0, prefix is :varint or number <= prefix.capacity
+  require appears_at(message, prefix.bytes_of(number), at)
+  claim prefix.number_at(message, at) == number
+
+  if prefix is :varint { varint_reads_back(number, message, at) }
+}
+
 pub proof fn size_grows(prefix: Prefix, low: Int, high: Int) {
   require low <= high
   claim prefix.size_of(low) <= prefix.size_of(high)

@@ -1,0 +1,131 @@
+// Defines a longest message, for the claims. It's what shows that a maximum is reached, and that an
+// unbounded layout has no maximum. None of it is built.
+//
+// An endless part has no longest instance, so it gets one that grows with `depth`: a definition
+// holds itself that many times, and a list with no limit has a count of that many bytes. Other
+// parts ignore `depth`.
+part proofs/longest
+
+import ./layout { Id, Items, Member }
+import ./message { Number, valid_at_depth }
+import ./prefix { Prefix, number_reads_back }
+import ./profile { Profile, ceiling }
+import ./reach { after_number, choice_reach, reach_of }
+import ./sizes { Sizes }
+
+// It's a valid message of any definition.
+pub proof fn longest_is_valid(sizes: Sizes, root: Id, depth: Int) {
+  require sizes.layout.rules().defines(root), depth >= 0
+  claim sizes.layout.rules().allow(root, part_bytes(sizes, root, 0, depth))
+
+  message = part_bytes(sizes, root, 0, depth)
+  part_is_valid(sizes, root, message, 0, depth)
+  valid_at_depth(sizes.layout.rules(), root, message, Number { value: depth })
+}
+
+// The bytes of a part that starts at `at`.
+pub spec fn part_bytes(sizes: Sizes, id: Int, at: Int, depth: Int) -> [u8] {
+  decreases (depth, id, 1, 0)
+
+  if depth < 0 or not 0 <= id < sizes.layout.parts.size { return [] }
+  match sizes.layout.parts[id] {
+    :field(size) => repeated_byte(0, size)
+    :padding(alignment) => repeated_byte(0, (-at).floor_mod(alignment))
+    :record(members) => members_bytes(sizes, id, members, members.size, at, depth)
+    :choice(prefix, members) => {
+      tag = tag_of(sizes, id, prefix, members, at, depth)
+      member = members.get(tag) else return []
+      if member.part >= id { return [] }
+      prefix.bytes_of(tag) + part_bytes(sizes, member.part, at + prefix.size_of(tag), depth)
+    }
+    :array(count, item) => items_bytes(sizes, id, item, count, at, depth)
+    :list(items) => {
+      count = count_of(sizes, id, items, depth)
+      items.prefix.bytes_of(count)
+        + items_bytes(sizes, id, items.item, count, at + items.prefix.size_of(count), depth)
+    }
+    :again(_, index) => {
+      definition = sizes.layout.definitions.get(index) else return []
+      if depth == 0 { [] } else { part_bytes(sizes, definition.part, at, depth - 1) }
+    }
+  }
+}
+
+// The bytes of the first `count` members of the record `id`.
+pub spec fn members_bytes(
+  sizes: Sizes,
+  id: Int,
+  members: [Member],
+  count: Int,
+  at: Int,
+  depth: Int,
+) -> [u8] {
+  decreases (depth, id, 0, count)
+
+  last = members.get(count - 1) else return []
+  if depth < 0 or last.part >= id { return [] }
+  before = members_bytes(sizes, id, members, count - 1, at, depth)
+  before + part_bytes(sizes, last.part, at + before.size, depth)
+}
+
+// The bytes of the first `count` items of the list or array `id`.
+pub spec fn items_bytes(sizes: Sizes, id: Int, item: Id, count: Int, at: Int, depth: Int) -> [u8] {
+  decreases (depth, id, 0, count)
+
+  if count <= 0 or depth < 0 or item >= id { return [] }
+  before = items_bytes(sizes, id, item, count - 1, at, depth)
+  before + part_bytes(sizes, item, at + before.size, depth)
+}
+
+// An endless choice takes an endless alternative while it has depth left, and then one that ends.
+pub spec fn tag_of(
+  sizes: Sizes,
+  id: Int,
+  prefix: Prefix,
+  members: [Member],
+  at: Int,
+  depth: Int,
+) -> Int {
+  if not sizes.layout.is_endless(id) {
+    furthest_tag(prefix, members, members.size, sizes.profiles, min(at, ceiling))
+  } else if depth > 0 {
+    members.find_where(member => sizes.layout.is_endless(member.part)) else 0
+  } else {
+    members.find_where(member => sizes.layout.can_end.get(member.part) == true) else 0
+  }
+}
+
+// The first of a choice's first `count` alternatives that reaches as far as any of them.
+pub spec fn furthest_tag(
+  prefix: Prefix,
+  members: [Member],
+  count: Int,
+  profiles: [Profile],
+  at: Int,
+) -> Int {
+  claim 0 <= result < max(count, 1)
+  claim if 0 < count <= members.size {
+    reach_of(profiles, members[result].part, after_number(prefix, result, at))
+        == choice_reach(prefix, members, count, profiles, at)
+      or at > ceiling
+  }
+
+  if count <= 1 { return 0 }
+  is_further = choice_reach(prefix, members, count, profiles, at)
+    > choice_reach(prefix, members, count - 1, profiles, at)
+  if is_further { count - 1 } else { furthest_tag(prefix, members, count - 1, profiles, at) }
+}
+
+// A list is full, unless it's endless and has no depth left.
+pub spec fn count_of(sizes: Sizes, id: Int, items: Items, depth: Int) -> Int {
+  claim result >= 0
+
+  if depth <= 0 and sizes.layout.is_endless(id) { return 0 }
+  if items.limit is some(limit) { limit } else { number_of_width(depth) }
+}
+
+spec fn number_of_width(width: Int) -> Int {
+  claim result >= 1 and Prefix.varint.size_of(result) >= width
+
+  if width <= 1 { 1 } else { 128 * number_of_width(width - 1) }
+}
