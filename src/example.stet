@@ -3,7 +3,6 @@
 part proofs/example
 
 import ./layout { Id, Layout, Member, Part }
-import ./longest
 import ./message { Number, valid_at_depth }
 import ./profile { Count, ceiling }
 import ./reach { after_number, is_measured, items_reach, part_reach, reach_of, record_reach }

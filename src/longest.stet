@@ -4,13 +4,13 @@
 // An endless part has no longest instance, so it gets one that grows with `depth`: a definition
 // holds itself that many times, and a list with no limit has a count of that many bytes. Other
 // parts ignore `depth`.
-part proofs/longest
+part proofs/longest, proofs/growth
 
 import ./layout { Id, Items, Member }
-import ./message { Number, valid_at_depth }
+import ./message { Message, Number, valid_at_depth }
 import ./prefix { Prefix, number_reads_back }
 import ./profile { Profile, ceiling }
-import ./reach { after_number, choice_reach, reach_of }
+import ./reach { after_number, choice_reach, is_measured, items_reach, reach_of, record_reach }
 import ./sizes { Sizes }
 
 // It's a valid message of any definition.
@@ -21,6 +21,29 @@ pub proof fn longest_is_valid(sizes: Sizes, root: Id, depth: Int) {
   message = part_bytes(sizes, root, 0, depth)
   part_is_valid(sizes, root, message, 0, depth)
   valid_at_depth(sizes.layout.rules(), root, message, Number { value: depth })
+}
+
+// Some valid message is longer than any size that's below the measured one. If the message is
+// endless, that goes for any size at all.
+pub proof fn some_message_is_over(sizes: Sizes, root: Id, size: Int) {
+  require sizes.layout.rules().defines(root)
+  require size < reach_of(sizes.profiles, root, 0) or sizes.layout.is_endless(root)
+  claim not sizes.layout.rules().all_fit(root, size)
+
+  depth = max(size, 0) + 1
+  if sizes.layout.is_endless(root) {
+    part_grows(sizes, root, 0, depth)
+  } else {
+    part_is_exact(sizes, root, 0, depth)
+  }
+
+  longest_is_valid(sizes, root, depth)
+  over(sizes, root, Message { bytes: part_bytes(sizes, root, 0, depth) }, size)
+}
+
+proof fn over(sizes: Sizes, root: Id, message: Message, size: Int) {
+  require sizes.layout.rules().allow(root, message.bytes), message.bytes.size > size
+  claim not sizes.layout.rules().all_fit(root, size)
 }
 
 // The bytes of a part that starts at `at`.

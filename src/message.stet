@@ -48,6 +48,11 @@ pub spec fn Rules.all_fit(self, root: Id, size: Int) -> Bool {
   }
 }
 
+// Whether there's a size that no valid message passes.
+pub spec fn Rules.is_bounded(self, root: Id) -> Bool {
+  any size: Number { @all_fit(root, size.value) }
+}
+
 // Shows that a message is valid, given how deeply it holds its own definitions.
 pub proof fn valid_at_depth(rules: Rules, root: Id, message: [u8], depth: Number) {
   require rules.part_end(root, message, 0, depth.value) == message.size

@@ -2,6 +2,7 @@
 part proofs/sizes
 
 import ./layout { Id, Layout, Member, Part }
+import ./longest { some_message_is_over }
 import ./message { Message, Number }
 import ./prefix { Prefix, size_grows }
 import ./profile { Count, Cycle, Offset, Profile, ceiling }
@@ -71,6 +72,11 @@ pub fn Sizes.largest(self, root: Id) -> Offset {
   // No valid message is longer.
   claim if result < ceiling { @layout.rules().all_fit(root, result) } by {
     largest_is_bound(self, root)
+  }
+
+  // Some valid message is that long.
+  claim if @layout.rules().defines(root) { not @layout.rules().all_fit(root, result - 1) } by {
+    some_message_is_over(self, root, result - 1)
   }
 
   @end(root, 0)
