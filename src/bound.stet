@@ -1,5 +1,10 @@
 // Says how large a message can be, or why there's no such size.
-import ./layout { Id, Items, Layout, Part, Place, endless_by_its_parts }
+part proofs/bound
+
+import ./layout { Id, Items, Layout, Member, Part, Place, endless_by_its_parts }
+import ./longest { some_message_is_over }
+import ./message { Message, Number }
+import ./prefix { size_grows }
 import ./profile { Offset, ceiling }
 import ./sizes { Sizes }
 
@@ -11,13 +16,26 @@ pub type Bound =
 pub type Cause = no_limit(Place) | holds_itself(Place, definition: Text)
 
 pub fn find(sizes: Sizes, root: Id) -> Bound {
-  // The reported maximum is the measured one, and no valid message is longer.
+  spec rules = sizes.layout.rules()
+  proved require rules.defines(root)
+
+  // The reported maximum is the measured one, and the size of the longest valid message.
   claim if result is :at_most(size) {
-    size == sizes.largest(root) and sizes.layout.rules().all_fit(root, size)
+    size == sizes.largest(root) and size < ceiling and rules.has_maximum(root, size)
   }
 
+  // A layout is called unbounded if its messages can grow without bound, and only then.
+  claim (result is :unbounded(_)) == not rules.is_bounded(root)
+
+  // One is only too large to measure if some message is 10^18 bytes or more.
+  claim if result is :too_large { not rules.all_fit(root, 999_999_999_999_999_999) }
+
+  proof bounded_just_if_not_endless(sizes, root)
   largest = sizes.largest(root)
-  if largest < ceiling { return :at_most(largest) }
+  if largest < ceiling {
+    proof if sizes.layout.is_endless(root) { some_message_is_over(sizes, root, largest) }
+    return :at_most(largest)
+  }
 
   causes = find_causes(sizes.layout, root)
   if causes.is_empty() { :too_large } else { :unbounded(causes) }

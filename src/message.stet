@@ -48,6 +48,11 @@ pub spec fn Rules.all_fit(self, root: Id, size: Int) -> Bool {
   }
 }
 
+// Whether `size` is that of the longest valid message.
+pub spec fn Rules.has_maximum(self, root: Id, size: Int) -> Bool {
+  @all_fit(root, size) and not @all_fit(root, size - 1)
+}
+
 // Whether there's a size that no valid message passes.
 pub spec fn Rules.is_bounded(self, root: Id) -> Bool {
   any size: Number { @all_fit(root, size.value) }
