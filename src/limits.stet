@@ -1,5 +1,6 @@
 // Finds the list limits with which every message fits a buffer.
 import ./layout { Id, Layout }
+import ./message { Rules, lower_limits_fit }
 import ./profile { Count, Offset, ceiling }
 import ./sizes { Sizes }
 
@@ -13,19 +14,32 @@ pub data Plan { limits: Map<Id, Count>, largest: Offset }
 
 // Returns the lists that a message of this kind can have.
 pub fn lists_in_use(layout: Layout, root: Id) -> List<Id> {
+  require root < layout.parts.size
+  claim every id: Id {
+    result.has(id) == (layout.uses(root, id) and layout.parts[id] is :list(_))
+  }
+
   layout.parts_in_use(root).filter(id => layout.parts[id] is :list(_))
 }
 
 // For each list, returns the highest limit that fits if no other changes, or none if even 0
 // doesn't.
 pub fn each_alone(sizes: Sizes, root: Id, lists: [Id], buffer: Buffer) -> List<Fit?> {
-  // With a suggested limit, every valid message fits.
+  spec rules = sizes.layout.rules()
+  proved require rules.defines(root)
+
+  // With a suggested limit, every valid message fits, and the longest is of the size that's given.
   claim result.size == lists.size
   claim every i in 0..lists.size {
     if result[i] is some(fit) {
-      fit.largest <= buffer
-        and sizes.layout.rules().with_limit(lists[i], fit.limit).all_fit(root, fit.largest)
+      fit.largest <= buffer and rules.with_limit(lists[i], fit.limit).has_maximum(root, fit.largest)
     }
+  }
+
+  // It wastes nothing: no higher limit that can be counted would fit. If there's none, none fits.
+  claim every i in 0..lists.size {
+    rules.parts.get(lists[i]) is some(:list(items))
+      and is_highest(result[i], rules, root, lists[i], items.prefix.capacity, buffer)
   }
 
   var trial = copy sizes, fits = List<Fit?>()
@@ -40,18 +54,37 @@ pub fn each_alone(sizes: Sizes, root: Id, lists: [Id], buffer: Buffer) -> List<F
   fits
 }
 
+// Whether the limits up to `most` with which every message fits are just those up to the one found.
+spec fn is_highest(
+  found: Fit?,
+  rules: Rules,
+  root: Id,
+  list: Id,
+  most: Count,
+  buffer: Int,
+) -> Bool {
+  (found?.limit else 0) <= most and every limit in 0..=most {
+    rules.with_limit(list, limit).all_fit(root, buffer)
+      == (found is some(fit) and limit <= fit.limit)
+  }
+}
+
 // Lowers the lists' limits until they fit together, or returns none if even empty lists don't. The
 // longest lists are cut to one length, and then each in turn gets back what there's still room for.
 pub fn together(layout: Layout, root: Id, lists: [Id], buffer: Buffer) -> Plan? {
+  proved require layout.rules().defines(root)
+
   // With all of the suggested limits, every valid message fits.
   claim if result is some(plan) {
     plan.largest <= buffer and layout.rules().with_limits(plan.limits).all_fit(root, plan.largest)
   }
 
-  cap = highest(
-    ceiling,
-    tried => measure_with(layout, capped(layout, lists, tried)).largest(root) <= buffer,
-  )
+  var search = Search { low: 0, high: ceiling }
+  while search.guess() is some(tried) {
+    search.narrow(tried, measure_with(layout, capped(layout, lists, tried)).largest(root) <= buffer)
+  }
+
+  cap = search.low
   var limits = capped(layout, lists, cap), trial = measure_with(layout, limits)
   var largest = trial.largest(root)
   if largest > buffer { return none }
@@ -92,37 +125,56 @@ fn measure_with(layout: Layout, limits: Map<Id, Count>) -> Sizes {
 
 // Gives a list the highest limit up to `most` that fits.
 fn set_highest(edit sizes: Sizes, root: Id, list: Id, most: Count, buffer: Buffer) -> Fit? {
-  claim sizes.layout.rules().with_limit(list, none)
-    == (old sizes).layout.rules().with_limit(list, none)
+  spec given = (old sizes).layout.rules()
+  proved require given.defines(root)
+  claim sizes.layout.rules() == given.with_limit(list, result?.limit else 0)
   claim if result is some(fit) {
-    sizes.layout.rules() == (old sizes).layout.rules().with_limit(list, fit.limit)
+    fit.largest <= buffer and sizes.layout.rules().has_maximum(root, fit.largest)
   }
 
-  claim if result is some(fit) {
-    fit.largest <= buffer and sizes.layout.rules().all_fit(root, fit.largest)
-  }
+  claim is_highest(result, given, root, list, most, buffer)
 
-  spec given = sizes.layout.rules()
-  limit = highest(most, tried => {
+  var search = Search { low: 0, high: most }
+  while search.guess() is some(tried) {
     invariant sizes.layout.rules().with_limit(list, none) == given.with_limit(list, none)
+    invariant search.low <= search.high <= most
+    invariant search.low == 0 or given.with_limit(list, search.low).all_fit(root, buffer)
+    invariant search.high == most
+      or not given.with_limit(list, search.high + 1).all_fit(root, buffer)
 
     sizes.set_limit(list, tried)
-    sizes.largest(root) <= buffer
-  })
+    prove sizes.layout.rules() == given.with_limit(list, tried)
+    search.narrow(tried, sizes.largest(root) <= buffer)
+  }
 
+  limit = search.low
   sizes.set_limit(list, limit)
+  prove sizes.layout.rules() == given.with_limit(list, limit)
   largest = sizes.largest(root)
+  proof fitting_limits_come_first(given, root, list, buffer)
   if largest <= buffer { Fit { limit, largest } } else { none }
 }
 
-// Returns the highest number from 1 to `most` that fits, or else 0. A higher limit only allows more
-// messages, so those that fit come first. Most answers are small, so it doubles before it halves.
-fn highest(most: Count, fits: fn(Count) -> Bool) -> Count {
-  var low: Count = 0, high = most
-  while low < high {
-    tried = min(2 * low + 1, (low + high + 1) / 2)
-    if fits(tried) { low = tried } else { high = tried - 1 }
+proof fn fitting_limits_come_first(rules: Rules, root: Id, list: Id, buffer: Int) {
+  claim every low: Count, high: Count {
+    if low <= high and rules.with_limit(list, high).all_fit(root, buffer) {
+      rules.with_limit(list, low).all_fit(root, buffer)
+    }
+  } by {
+    lower_limits_fit(rules.with_limit(list, low), rules.with_limit(list, high), root, buffer)
   }
+}
 
-  low
+// A search for the highest number that fits, or else 0. It's from `low` to `high`. A higher limit
+// only allows more messages, so those that fit come first.
+data Search { low: Count, high: Count }
+
+// Returns the next number to try, or none once the answer is `low`. Most answers are small, so it
+// doubles before it halves.
+fn Search.guess(self) -> Count? {
+  if @low < @high { min(2 * @low + 1, (@low + @high + 1) / 2) } else { none }
+}
+
+fn Search.narrow(edit self, tried: Count, fits: Bool) {
+  if fits { @low = tried } else { @high = tried - 1 }
 }

@@ -65,6 +65,8 @@ fn run(options: Options) -> Exit {
 }
 
 fn describe(sizes: Sizes, message: Definition, maximum: Bound, buffer: Buffer?) -> Text {
+  proved require sizes.layout.rules().defines(message.part)
+
   var text = report.describe_bound(message.name, maximum)
   if maximum is :at_most(_) {
     text += report.describe_example(listing.rows(sizes, message.part, message.name))
@@ -78,6 +80,8 @@ fn describe(sizes: Sizes, message: Definition, maximum: Bound, buffer: Buffer?) 
 }
 
 fn suggest_limits(sizes: Sizes, root: Id, buffer: Buffer) -> Text {
+  proved require sizes.layout.rules().defines(root)
+
   lists = limits.lists_in_use(sizes.layout, root)
   var text = ""
   if sizes.largest(root) > buffer {

@@ -1,5 +1,7 @@
 // Defines a valid message, for the claims. It's a plain reader that knows nothing of profiles, and
 // none of it is built.
+part proofs/message
+
 import ./layout { Definition, Id, Items, Member, Part }
 import ./prefix { Prefix }
 import ./profile { Count }
