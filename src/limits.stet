@@ -1,6 +1,8 @@
 // Finds the list limits with which every message fits a buffer.
+part proofs/limits
+
 import ./layout { Id, Layout }
-import ./message { Rules, lower_limits_fit }
+import ./message { Rules, limited, lower_limits_fit }
 import ./profile { Count, Offset, ceiling }
 import ./sizes { Sizes }
 
@@ -64,45 +66,139 @@ spec fn is_highest(
   buffer: Int,
 ) -> Bool {
   (found?.limit else 0) <= most and every limit in 0..=most {
-    rules.with_limit(list, limit).all_fit(root, buffer)
-      == (found is some(fit) and limit <= fit.limit)
+    fits_with(rules, root, list, limit, buffer) == (found is some(fit) and limit <= fit.limit)
   }
+}
+
+spec fn fits_with(rules: Rules, root: Id, list: Id, limit: Count, buffer: Int) -> Bool {
+  rules.with_limit(list, limit).all_fit(root, buffer)
 }
 
 // Lowers the lists' limits until they fit together, or returns none if even empty lists don't. The
 // longest lists are cut to one length, and then each in turn gets back what there's still room for.
 pub fn together(layout: Layout, root: Id, lists: [Id], buffer: Buffer) -> Plan? {
-  proved require layout.rules().defines(root)
+  spec rules = layout.rules()
+  proved require rules.defines(root), every list in lists { is_list(rules, list) }
 
   // With all of the suggested limits, every valid message fits.
   claim if result is some(plan) {
-    plan.largest <= buffer and layout.rules().with_limits(plan.limits).all_fit(root, plan.largest)
+    plan.largest <= buffer and rules.with_limits(plan.limits).has_maximum(root, plan.largest)
   }
 
-  var search = Search { low: 0, high: ceiling }
-  while search.guess() is some(tried) {
-    search.narrow(tried, measure_with(layout, capped(layout, lists, tried)).largest(root) <= buffer)
+  // There's a plan unless even empty lists don't fit, and it has a limit for each list.
+  claim (result is none) == not cut_to(rules, lists, 0).all_fit(root, buffer)
+  claim if result is some(plan) {
+    every id: Id { plan.limits.has(id) == lists.has(id) }
   }
 
-  cap = search.low
+  // No limit is raised, and one that's lowered couldn't be any higher beside the others.
+  claim if result is some(plan) {
+    every list, limit in plan.limits {
+      limit <= own_limit(rules, list) and is_tight(rules, plan.limits, root, list, buffer)
+    }
+  }
+
+  // No list is cut below a length that all of them could have had.
+  claim every length: Count {
+    if result is some(plan) and cut_to(rules, lists, length).all_fit(root, buffer) {
+      every list, limit in plan.limits { limit >= min(own_limit(rules, list), length) }
+    }
+  }
+
+  cap = highest_cap(layout, root, lists, buffer)
   var limits = capped(layout, lists, cap), trial = measure_with(layout, limits)
   var largest = trial.largest(root)
   if largest > buffer { return none }
-  for list in lists {
-    invariant trial.layout.rules() == layout.rules().with_limits(limits)
-    invariant largest <= buffer and trial.layout.rules().all_fit(root, largest)
+  for done, list in lists {
+    invariant trial.layout.rules() == rules.with_limits(limits)
+    invariant largest <= buffer and trial.layout.rules().has_maximum(root, largest)
+    invariant every id: Id { limits.has(id) == lists.has(id) }
+    invariant every id, limit in limits {
+      min(own_limit(rules, id), cap) <= limit <= own_limit(rules, id)
+    }
+
+    invariant every i in 0..done { is_tight(rules, limits, root, lists[i], buffer) }
 
     own = layout.list(list).limit else ceiling
     if own <= cap { continue }
+    spec before = limits
+    proof one_limit_changes(rules, before, before, list, before[list])
     fit = set_highest(edit trial, root, list, own, buffer) else panic("it fits at the cap")
+    proof covers(fit, rules.with_limits(before), root, list, own, buffer, before[list])
     limits[list] = fit.limit
     largest = fit.largest
+    proof one_limit_changes(rules, before, limits, list, fit.limit)
+    prove every i in 0..=done { is_tight(rules, limits, root, lists[i], buffer) } by {
+      stays_tight(rules, before, limits, root, lists[i], list, fit, buffer)
+    }
   }
 
   Plan { limits, largest }
 }
 
+spec fn is_list(rules: Rules, id: Id) -> Bool { rules.parts.get(id) is some(:list(_)) }
+
+// A list's limit as it was written. No suggestion is above the ceiling, even if it has none.
+spec fn own_limit(rules: Rules, list: Id) -> Count {
+  if rules.parts.get(list) is some(:list(items)) { items.limit else ceiling } else { ceiling }
+}
+
+// The same rules, but with none of these lists longer than `length`.
+spec fn cut_to(rules: Rules, lists: [Id], length: Count) -> Rules {
+  parts = range_list(0, rules.parts.size).map(id => {
+    if lists.has(id) {
+      limited(rules.parts[id], min(own_limit(rules, id), length))
+    } else {
+      rules.parts[id]
+    }
+  })
+
+  Rules { ..rules, parts }
+}
+
+// Whether a list keeps its own limit, or else one more item wouldn't fit.
+spec fn is_tight(rules: Rules, limits: Map<Id, Count>, root: Id, list: Id, buffer: Int) -> Bool {
+  limits.get(list) is some(limit)
+    and (limit >= own_limit(rules, list)
+      or not fits_with(rules.with_limits(limits), root, list, limit + 1, buffer))
+}
+
+// Returns the greatest length to which the lists can all be cut, or 0 if none fits.
+fn highest_cap(layout: Layout, root: Id, lists: [Id], buffer: Buffer) -> Count {
+  spec rules = layout.rules()
+  proved require rules.defines(root), every list in lists { is_list(rules, list) }
+  claim result == 0 or cut_to(rules, lists, result).all_fit(root, buffer)
+  claim every length: Count {
+    if cut_to(rules, lists, length).all_fit(root, buffer) {
+      length <= result and cut_to(rules, lists, result).all_fit(root, buffer)
+    }
+  }
+
+  claim if cut_to(rules, lists, result).all_fit(root, buffer) {
+    cut_to(rules, lists, 0).all_fit(root, buffer)
+  }
+
+  var search = Search { low: 0, high: ceiling }
+  while search.guess() is some(tried) {
+    invariant search.low <= search.high
+    invariant search.low == 0 or cut_to(rules, lists, search.low).all_fit(root, buffer)
+    invariant search.high == ceiling
+      or not cut_to(rules, lists, search.high + 1).all_fit(root, buffer)
+
+    search.narrow(tried, measure_with(layout, capped(layout, lists, tried)).largest(root) <= buffer)
+  }
+
+  proof fitting_lengths_come_first(rules, root, lists, buffer)
+  search.low
+}
+
 fn capped(layout: Layout, lists: [Id], cap: Count) -> Map<Id, Count> {
+  spec rules = layout.rules()
+  proved require every list in lists { is_list(rules, list) }
+  claim every id: Id { result.has(id) == lists.has(id) }
+  claim every id, limit in result { limit == min(own_limit(rules, id), cap) }
+  claim rules.with_limits(result) == cut_to(rules, lists, cap)
+
   Map.of(lists, list => (list, Count(min(layout.list(list).limit else ceiling, cap))))
 }
 
@@ -153,16 +249,6 @@ fn set_highest(edit sizes: Sizes, root: Id, list: Id, most: Count, buffer: Buffe
   largest = sizes.largest(root)
   proof fitting_limits_come_first(given, root, list, buffer)
   if largest <= buffer { Fit { limit, largest } } else { none }
-}
-
-proof fn fitting_limits_come_first(rules: Rules, root: Id, list: Id, buffer: Int) {
-  claim every low: Count, high: Count {
-    if low <= high and rules.with_limit(list, high).all_fit(root, buffer) {
-      rules.with_limit(list, low).all_fit(root, buffer)
-    }
-  } by {
-    lower_limits_fit(rules.with_limit(list, low), rules.with_limit(list, high), root, buffer)
-  }
 }
 
 // A search for the highest number that fits, or else 0. It's from `low` to `high`. A higher limit

@@ -29,7 +29,7 @@ pub spec fn Rules.with_limits(self, limits: Map<Id, Count>) -> Rules {
   Rules { ..self, parts }
 }
 
-spec fn limited(part: Part, limit: Count?) -> Part {
+pub spec fn limited(part: Part, limit: Count?) -> Part {
   if part is :list(items) { :list(Items { ..items, limit }) } else { part }
 }
 

@@ -1,0 +1,76 @@
+// Why a search can stop at the first limit that doesn't fit.
+part of limits
+
+proof fn fitting_limits_come_first(rules: Rules, root: Id, list: Id, buffer: Int) {
+  claim every low: Count, high: Count {
+    if low <= high and rules.with_limit(list, high).all_fit(root, buffer) {
+      rules.with_limit(list, low).all_fit(root, buffer)
+    }
+  } by {
+    lower_limits_fit(rules.with_limit(list, low), rules.with_limit(list, high), root, buffer)
+  }
+}
+
+proof fn fitting_lengths_come_first(rules: Rules, root: Id, lists: [Id], buffer: Int) {
+  require rules.parts.size <= Size.max_items()
+  claim every low: Count, high: Count {
+    if low <= high and cut_to(rules, lists, high).all_fit(root, buffer) {
+      cut_to(rules, lists, low).all_fit(root, buffer)
+    }
+  } by {
+    lower_limits_fit(cut_to(rules, lists, low), cut_to(rules, lists, high), root, buffer)
+  }
+}
+
+// Raising one list as far as it can go makes it tight, and leaves no more room for any other.
+proof fn stays_tight(
+  rules: Rules,
+  before: Map<Id, Count>,
+  after: Map<Id, Count>,
+  root: Id,
+  list: Id,
+  raised: Id,
+  fit: Fit,
+  buffer: Int,
+) {
+  require is_list(rules, raised), before.has(raised), before[raised] <= fit.limit
+  require after.get(raised) == fit.limit
+  require every id: Id { id == raised or after.get(id) == before.get(id) }
+  require is_highest(fit, rules.with_limits(before), root, raised, own_limit(rules, raised), buffer)
+  require list == raised or is_tight(rules, before, root, list, buffer)
+  claim is_tight(rules, after, root, list, buffer)
+
+  if after.get(list) is some(limit) and limit < own_limit(rules, list) {
+    lower_limits_fit(
+      rules.with_limits(before).with_limit(list, limit + 1),
+      rules.with_limits(after).with_limit(list, limit + 1),
+      root,
+      buffer,
+    )
+  }
+}
+
+proof fn one_limit_changes(
+  rules: Rules,
+  before: Map<Id, Count>,
+  after: Map<Id, Count>,
+  list: Id,
+  limit: Count,
+) {
+  require after.get(list) == limit, every id: Id { id == list or after.get(id) == before.get(id) }
+  claim rules.with_limits(before).with_limit(list, limit) == rules.with_limits(after)
+}
+
+proof fn covers(
+  found: Fit?,
+  rules: Rules,
+  root: Id,
+  list: Id,
+  most: Count,
+  buffer: Int,
+  limit: Count,
+) {
+  require is_highest(found, rules, root, list, most, buffer)
+  require limit <= most, fits_with(rules, root, list, limit, buffer)
+  claim found is some(fit) and limit <= fit.limit <= most
+}
