@@ -32,10 +32,7 @@ pub fn find(sizes: Sizes, root: Id) -> Bound {
 
   proof bounded_just_if_not_endless(sizes, root)
   largest = sizes.largest(root)
-  if largest < ceiling {
-    proof if sizes.layout.is_endless(root) { some_message_is_over(sizes, root, largest) }
-    return :at_most(largest)
-  }
+  if largest < ceiling { return :at_most(largest) }
 
   causes = find_causes(sizes.layout, root)
   if causes.is_empty() { :too_large } else { :unbounded(causes) }

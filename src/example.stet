@@ -3,22 +3,28 @@
 part proofs/example
 
 import ./layout { Id, Layout, Member, Part }
-import ./message { Number, valid_at_depth }
+import ./longest {
+  items_bytes, longest_is_valid, longest_message, members_bytes, part_bytes, part_is_exact,
+}
 import ./profile { Count, ceiling }
-import ./reach { after_number, is_measured, items_reach, part_reach, reach_of, record_reach }
 import ./sizes { Sizes }
 
 pub fn build(sizes: Sizes, root: Id) -> List<u8> {
   require sizes.largest(root) < ceiling
+  proved require sizes.layout.rules().defines(root)
 
   // The example is valid, and exactly as long as the maximum.
   claim sizes.layout.rules().allow(root, result)
   claim result.size == sizes.largest(root)
 
+  // It's the message that the listing spells out.
+  claim result == longest_message(sizes, root)
+
   var out = List<u8>()
   out.reserve(sizes.largest(root))
   write(sizes, find_blanks(sizes.layout), root, edit out)
-  proof valid_at_depth(sizes.layout.rules(), root, out, Number { value: 0 })
+  proof longest_is_valid(sizes, root, 0)
+  proof part_is_exact(sizes, root, 0, 0)
   out
 }
 
@@ -44,46 +50,33 @@ fn find_blanks(layout: Layout) -> List<Bool> {
 
 fn write(sizes: Sizes, is_blank: [Bool], id: Id, edit out: List<u8>) {
   proved require marks_blanks(sizes.layout.parts, is_blank)
-  claim (old out).is_prefix_of(out) and out.size == reach_of(sizes.profiles, id, old out.size)
-  claim every message: [u8] {
-    if out.is_prefix_of(message) {
-      sizes.layout.rules().part_end(id, message, old out.size, 0) == out.size
-    }
-  }
+  proved require id < sizes.profiles.size, not sizes.layout.is_endless(id)
+  claim out == old out + part_bytes(sizes, id, old out.size, 0)
 
   spec start = out.size
   end = sizes.end(id, out.size)
-  prove is_measured(sizes.layout.parts, sizes.profiles, id)
+  proof part_is_exact(sizes, id, start, 0)
   if is_blank[id] {
-    out.grow_to(end, 0)
-    prove every message: [u8] { sizes.layout.rules().part_end(id, message, start, 0) == end } by {
-      blank_is_exact(sizes, is_blank, id, message, start)
-    }
-
-    return
+    proof blank_is_zeros(sizes, is_blank, id, start)
+    return out.grow_to(end, 0)
   }
 
   match sizes.layout.parts[id] {
-    :record(members) => write_members(sizes, is_blank, members, edit out)
+    :record(members) => write_members(sizes, is_blank, id, members, edit out)
     :choice(prefix, members) => {
       tag = sizes.best_tag(prefix, members, out.size)
       prefix.put(edit out, tag)
       write(sizes, is_blank, members[tag].part, edit out)
     }
-    :array(count, item) => write_items(sizes, is_blank, item, count, edit out)
+    :array(count, item) => write_items(sizes, is_blank, id, item, count, edit out)
     :list(items) => {
       count = items.limit else panic("a message with a maximum has no list without a limit")
       items.prefix.put(edit out, count)
       if is_blank[items.item] {
-        spec first = out.size
+        proof blank_items_are_zeros(sizes, is_blank, id, items.item, count, out.size)
         out.grow_to(end, 0)
-        prove every message: [u8] {
-          sizes.layout.rules().items_end(id, items.item, count, message, first, 0) == end
-        } by {
-          blank_items_are_exact(sizes, is_blank, id, items.item, count, message, first)
-        }
       } else {
-        write_items(sizes, is_blank, items.item, count, edit out)
+        write_items(sizes, is_blank, id, items.item, count, edit out)
       }
     }
     :field(_) | :padding(_) => panic("fields and padding are blank")
@@ -91,40 +84,28 @@ fn write(sizes: Sizes, is_blank: [Bool], id: Id, edit out: List<u8>) {
   }
 }
 
-fn write_members(sizes: Sizes, is_blank: [Bool], members: [Member], edit out: List<u8>) {
-  proved require marks_blanks(sizes.layout.parts, is_blank)
-  claim (old out).is_prefix_of(out)
-  claim out.size == record_reach(members, members.size, sizes.profiles, old out.size)
-  claim every message: [u8], id: Id {
-    if out.is_prefix_of(message) and members.all(member => member.part < id) {
-      sizes.layout.rules().members_end(id, members, members.size, message, old out.size, 0)
-        == out.size
-    }
+fn write_members(sizes: Sizes, is_blank: [Bool], id: Id, members: [Member], edit out: List<u8>) {
+  proved require marks_blanks(sizes.layout.parts, is_blank), id < sizes.profiles.size
+  proved require every member in members {
+    member.part < id and not sizes.layout.is_endless(member.part)
   }
 
+  claim out == old out + members_bytes(sizes, id, members, members.size, old out.size, 0)
+
   for done, member in members {
-    invariant every message: [u8], id: Id {
-      if out.is_prefix_of(message) and members.all(each => each.part < id) {
-        sizes.layout.rules().members_end(id, members, done, message, old out.size, 0) == out.size
-      }
-    }
+    invariant out == old out + members_bytes(sizes, id, members, done, old out.size, 0)
 
     write(sizes, is_blank, member.part, edit out)
   }
 }
 
-fn write_items(sizes: Sizes, is_blank: [Bool], item: Id, count: Count, edit out: List<u8>) {
-  proved require marks_blanks(sizes.layout.parts, is_blank)
-  claim (old out).is_prefix_of(out)
-  claim out.size == items_reach(item, count, sizes.profiles, old out.size)
-  claim every message: [u8], id: Id {
-    if out.is_prefix_of(message) and item < id {
-      sizes.layout.rules().items_end(id, item, count, message, old out.size, 0) == out.size
-    }
-  }
+fn write_items(sizes: Sizes, is_blank: [Bool], id: Id, item: Id, count: Count, edit out: List<u8>) {
+  proved require marks_blanks(sizes.layout.parts, is_blank), item < id < sizes.profiles.size
+  proved require count == 0 or not sizes.layout.is_endless(item)
+  claim out == old out + items_bytes(sizes, id, item, count, old out.size, 0)
 
   for done in 0..count {
-    invariant out.size == items_reach(item, done, sizes.profiles, old out.size)
+    invariant out == old out + items_bytes(sizes, id, item, done, old out.size, 0)
 
     write(sizes, is_blank, item, edit out)
   }

@@ -9,9 +9,12 @@ part proofs/longest, proofs/growth
 import ./layout { Id, Items, Member }
 import ./message { Message, Number, valid_at_depth }
 import ./prefix { Prefix, number_reads_back }
-import ./profile { Profile, ceiling }
-import ./reach { after_number, choice_reach, is_measured, items_reach, reach_of, record_reach }
+import ./profile { ceiling }
+import ./reach { furthest_tag, is_measured, items_reach, reach_of, record_reach }
 import ./sizes { Sizes }
+
+// The longest message of a kind that has one.
+pub spec fn longest_message(sizes: Sizes, root: Id) -> [u8] { part_bytes(sizes, root, 0, 0) }
 
 // It's a valid message of any definition.
 pub proof fn longest_is_valid(sizes: Sizes, root: Id, depth: Int) {
@@ -116,27 +119,6 @@ pub spec fn tag_of(
   } else {
     members.find_where(member => sizes.layout.can_end.get(member.part) == true) else 0
   }
-}
-
-// The first of a choice's first `count` alternatives that reaches as far as any of them.
-pub spec fn furthest_tag(
-  prefix: Prefix,
-  members: [Member],
-  count: Int,
-  profiles: [Profile],
-  at: Int,
-) -> Int {
-  claim 0 <= result < max(count, 1)
-  claim if 0 < count <= members.size {
-    reach_of(profiles, members[result].part, after_number(prefix, result, at))
-        == choice_reach(prefix, members, count, profiles, at)
-      or at > ceiling
-  }
-
-  if count <= 1 { return 0 }
-  is_further = choice_reach(prefix, members, count, profiles, at)
-    > choice_reach(prefix, members, count - 1, profiles, at)
-  if is_further { count - 1 } else { furthest_tag(prefix, members, count - 1, profiles, at) }
 }
 
 // A list is full, unless it's endless and has no depth left.

@@ -115,6 +115,8 @@ fn save_example(
   message: Definition,
   maximum: Bound,
 ) {
+  proved require sizes.layout.rules().defines(message.part)
+
   :at_most(size) = maximum else fail unsaved(file, "there's no longest message to build")
   if size > max_saved_bytes {
     fail unsaved(file, "the message is over {max_saved_bytes} bytes")

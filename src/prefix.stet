@@ -101,14 +101,8 @@ pub fn Prefix.width(self, number: Count) -> Width {
 
 pub fn Prefix.put(self, edit out: List<u8>, number: Count) {
   require number <= @capacity
-  claim (old out).is_prefix_of(out) and out.size == old out.size + @size_of(number)
-  claim every message: [u8] {
-    if out.is_prefix_of(message) { @number_at(message, old out.size) == number }
-  } by {
-    if self is :varint { varint_reads_back(number, message, old out.size) }
-  }
+  claim out == old out + @bytes_of(number)
 
-  proof varint_size(number)
   match self {
     :one_byte => out.push(u8(number))
     :two_bytes => out.put_le16(u16(number))

@@ -59,6 +59,27 @@ pub spec fn choice_reach(
   max(choice_reach(prefix, members, count - 1, profiles, at), last)
 }
 
+// The first of a choice's first `count` alternatives that reaches as far as any of them.
+pub spec fn furthest_tag(
+  prefix: Prefix,
+  members: [Member],
+  count: Int,
+  profiles: [Profile],
+  at: Int,
+) -> Int {
+  claim 0 <= result < max(count, 1)
+  claim if 0 < count <= members.size {
+    reach_of(profiles, members[result].part, after_number(prefix, result, at))
+        == choice_reach(prefix, members, count, profiles, at)
+      or at > ceiling
+  }
+
+  if count <= 1 { return 0 }
+  is_further = choice_reach(prefix, members, count, profiles, at)
+    > choice_reach(prefix, members, count - 1, profiles, at)
+  if is_further { count - 1 } else { furthest_tag(prefix, members, count - 1, profiles, at) }
+}
+
 pub spec fn items_reach(item: Id, count: Int, profiles: [Profile], at: Int) -> Int {
   claim if at <= ceiling { at <= result <= ceiling }
 

@@ -7,7 +7,8 @@ import ./message { Message, Number }
 import ./prefix { Prefix, size_grows }
 import ./profile { Count, Cycle, Offset, Profile, ceiling }
 import ./reach {
-  after_number, choice_reach, is_measured, items_reach, part_reach, reach_of, record_reach,
+  after_number, choice_reach, furthest_tag, is_measured, items_reach, part_reach, reach_of,
+  record_reach,
 }
 
 // A layout, with a profile for each of its parts.
@@ -79,6 +80,10 @@ pub fn Sizes.largest(self, root: Id) -> Offset {
     some_message_is_over(self, root, result - 1)
   }
 
+  claim if @layout.rules().defines(root) and @layout.is_endless(root) { result == ceiling } by {
+    some_message_is_over(self, root, result)
+  }
+
   @end(root, 0)
 }
 
@@ -86,12 +91,14 @@ pub fn Sizes.largest(self, root: Id) -> Offset {
 pub fn Sizes.best_tag(self, prefix: Prefix, members: [Member], at: Offset) -> Size {
   require members.size > 0
   claim result < members.size
+  claim result == furthest_tag(prefix, members, members.size, @profiles, at)
   claim reach_of(@profiles, members[result].part, after_number(prefix, result, at))
     == choice_reach(prefix, members, members.size, @profiles, at)
 
   var best = 0, best_end = at
   for tag, member in members {
     invariant best_end == choice_reach(prefix, members, tag, @profiles, at)
+    invariant best == furthest_tag(prefix, members, tag, @profiles, at)
     invariant 0 <= best < members.size and (tag > 0 or best == 0)
     invariant tag == 0
       or best_end == reach_of(@profiles, members[best].part, after_number(prefix, best, at))

@@ -19,66 +19,58 @@ spec fn holds_only_blanks(part: Part, id: Int, is_blank: [Bool]) -> Bool {
   }
 }
 
-// A blank part ends at its reach, whatever the bytes are.
-proof fn blank_is_exact(sizes: Sizes, is_blank: [Bool], id: Id, message: [u8], at: Int) {
+spec fn is_zeros(bytes: [u8]) -> Bool {
+  every byte in bytes { byte == 0 }
+}
+
+proof fn blank_is_zeros(sizes: Sizes, is_blank: [Bool], id: Id, at: Int) {
   require marks_blanks(sizes.layout.parts, is_blank), id < is_blank.size, is_blank[id]
-  require 0 <= at <= ceiling, reach_of(sizes.profiles, id, at) < ceiling
   decreases (id, 1, 0)
-  claim sizes.layout.rules().part_end(id, message, at, 0) == reach_of(sizes.profiles, id, at)
+  claim is_zeros(part_bytes(sizes, id, at, 0))
 
   match sizes.layout.parts[id] {
-    :record(members) =>
-      blank_members_are_exact(sizes, is_blank, id, members, members.size, message, at)
-    :array(count, item) => blank_items_are_exact(sizes, is_blank, id, item, count, message, at)
+    :record(members) => blank_members_are_zeros(sizes, is_blank, id, members, members.size, at)
+    :array(count, item) => blank_items_are_zeros(sizes, is_blank, id, item, count, at)
     else => {}
   }
 }
 
-proof fn blank_members_are_exact(
+proof fn blank_members_are_zeros(
   sizes: Sizes,
   is_blank: [Bool],
   id: Id,
   members: [Member],
   count: Int,
-  message: [u8],
   at: Int,
 ) {
   require marks_blanks(sizes.layout.parts, is_blank), id < is_blank.size, 0 <= count <= members.size
   require every member in members { member.part < id and is_blank[member.part] }
-  require 0 <= at <= ceiling, record_reach(members, count, sizes.profiles, at) < ceiling
   decreases (id, 0, count)
-  claim sizes.layout.rules().members_end(id, members, count, message, at, 0)
-    == record_reach(members, count, sizes.profiles, at)
+  claim is_zeros(members_bytes(sizes, id, members, count, at, 0))
 
   if count > 0 {
-    blank_members_are_exact(sizes, is_blank, id, members, count - 1, message, at)
-    blank_is_exact(
-      sizes,
-      is_blank,
-      members[count - 1].part,
-      message,
-      record_reach(members, count - 1, sizes.profiles, at),
-    )
+    blank_members_are_zeros(sizes, is_blank, id, members, count - 1, at)
+    before = members_bytes(sizes, id, members, count - 1, at, 0)
+    blank_is_zeros(sizes, is_blank, members[count - 1].part, at + before.size)
   }
 }
 
-proof fn blank_items_are_exact(
+proof fn blank_items_are_zeros(
   sizes: Sizes,
   is_blank: [Bool],
   id: Id,
   item: Id,
   count: Int,
-  message: [u8],
   at: Int,
 ) {
   require marks_blanks(sizes.layout.parts, is_blank), item < id < is_blank.size, is_blank[item]
-  require 0 <= count, 0 <= at <= ceiling, items_reach(item, count, sizes.profiles, at) < ceiling
+  require 0 <= count
   decreases (id, 0, count)
-  claim sizes.layout.rules().items_end(id, item, count, message, at, 0)
-    == items_reach(item, count, sizes.profiles, at)
+  claim is_zeros(items_bytes(sizes, id, item, count, at, 0))
 
   if count > 0 {
-    blank_items_are_exact(sizes, is_blank, id, item, count - 1, message, at)
-    blank_is_exact(sizes, is_blank, item, message, items_reach(item, count - 1, sizes.profiles, at))
+    blank_items_are_zeros(sizes, is_blank, id, item, count - 1, at)
+    before = items_bytes(sizes, id, item, count - 1, at, 0)
+    blank_is_zeros(sizes, is_blank, item, at + before.size)
   }
 }
