@@ -6,7 +6,7 @@ part proofs/layout
 
 import ./message { Rules }
 import ./prefix { Prefix }
-import ./profile { Count, Cycle, Offset }
+import ./profile { Count, Cycle, Offset, common_cycle, divides }
 
 // A position in a layout's list of parts.
 pub type Id = Size
@@ -40,10 +40,15 @@ pub type Layout {
   pub readonly homes: List<Size>,
   // For each part, false if every instance of it has to hold its own definition again.
   pub readonly can_end: List<Bool>,
+  // The least common multiple of the alignments.
+  pub readonly cycle: Cycle,
 }
   claim @homes.size == @parts.size and @can_end.size == @parts.size
   claim every id in 0..@parts.size { @parts[id].can_be_at(id) }
   claim every id in 0..@parts.size { @can_end[id] == @parts[id].can_end(@can_end) }
+  claim every part in @parts {
+    if part is :padding(alignment) { divides(alignment, @cycle) }
+  }
 
   // The only way into a definition is by its top, and a definition has a message that ends.
   claim every home in @homes { home <= @definitions.size }
@@ -55,12 +60,16 @@ pub type Layout {
 pub spec fn Layout.rules(self) -> Rules { Rules { parts: @parts, definitions: @definitions } }
 
 pub fn Layout.new() -> Layout {
-  Layout { parts: [], definitions: [], homes: [], can_end: [] }
+  Layout { parts: [], definitions: [], homes: [], can_end: [], cycle: 1 }
 }
 
 // Adds a part to the definition that will be defined next.
 pub fn Layout.add(edit self, take part: Part) -> Id {
   require part.can_be_at(@parts.size), part.can_be_in(@definitions.size, @homes, @definitions)
+
+  if part is :padding(alignment) {
+    @cycle = common_cycle(@cycle, alignment) else panic("the alignments fit in one cycle")
+  }
 
   @homes.push(@definitions.size)
   @can_end.push(part.can_end(@can_end))
@@ -89,7 +98,7 @@ pub fn Layout.list(self, id: Id) -> read Items {
 
 pub fn Layout.set_limit(edit self, id: Id, limit: Count?) {
   require @list(id).prefix.allows(limit)
-  claim @rules() == (old self).rules().with_limit(id, limit)
+  claim @rules() == (old self).rules().with_limit(id, limit) and @cycle == old @cycle
 
   @parts[id] = :list(Items { ..@list(id), limit })
 }

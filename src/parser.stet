@@ -2,7 +2,7 @@
 import scan
 import ./layout { Id, Items, Layout, Member, Part, Place }
 import ./prefix { Prefix }
-import ./profile { Count, Cycle, ceiling, common_cycle, max_cycle }
+import ./profile { Count, ceiling, common_cycle, max_cycle }
 
 // Examples are built by recursion, so this keeps them within the stack.
 pub const max_nesting = 1000
@@ -26,7 +26,6 @@ type Parser {
   nestings: List<Int> = [],  // how deep each part goes
   defined: Map<Text, Id> = Map(),
   defining: Text = "",
-  cycle: Cycle = 1,
 }
 
 // The layout that this returns has at least one definition.
@@ -149,8 +148,10 @@ fn Parser.members(edit self, path: Str, is_choice: Bool) -> List<Member> {
 fn Parser.padding(edit self) -> Member {
   start = @next_offset()
   alignment = @number(1, max_cycle)
-  @cycle = common_cycle(@cycle, alignment)
-    else fail @input.error_at(start, "the alignments have no common multiple up to {max_cycle}")
+  if common_cycle(@layout.cycle, alignment) is none {
+    fail @input.error_at(start, "the alignments have no common multiple up to {max_cycle}")
+  }
+
   Member { name: "align {alignment}", part: @add(:padding(alignment)) }
 }
 

@@ -3,6 +3,7 @@
 // Padding depends only on the position within the cycle, so a table with one entry for each
 // position describes a part wherever it starts. One number is enough for an entry, because a part
 // that starts later never ends sooner: whatever comes next, the furthest end is the one to keep.
+part proofs/profile
 
 // Offsets stop here, so an offset of `ceiling` means "this far, or further".
 pub const ceiling = 1_000_000_000_000_000_000
@@ -32,16 +33,42 @@ pub spec fn Profile.reach_after(self, count: Int, at: Int) -> Int {
   if count <= 0 { at } else { @reach(@reach_after(count - 1, at)) }
 }
 
+pub spec fn divides(short: Cycle, long: Cycle) -> Bool {
+  opaque
+
+  long % short == 0
+}
+
+// Whether two cycles have a common multiple that isn't too long.
+pub spec fn can_combine(a: Cycle, b: Cycle) -> Bool {
+  any whole: Cycle { divides(a, whole) and divides(b, whole) }
+}
+
+spec fn is_least_multiple(cycle: Cycle, a: Cycle, b: Cycle) -> Bool {
+  divides(a, cycle) and divides(b, cycle) and every whole: Cycle {
+    if divides(a, whole) and divides(b, whole) { divides(cycle, whole) }
+  }
+}
+
 // Returns the least common multiple, or none if it's too long for a cycle.
 pub fn common_cycle(a: Cycle, b: Cycle) -> Cycle? {
   claim if result is some(cycle) { cycle % a == 0 and cycle % b == 0 }
+  claim if result is some(cycle) { is_least_multiple(cycle, a, b) } else { not can_combine(a, b) }
 
-  Cycle.of(a / a.gcd(b) * b)
+  least = a / a.gcd(b) * b
+  prove every whole: Cycle {
+    if divides(a, whole) and divides(b, whole) { whole % least == 0 and least <= whole }
+  } by {
+    least_divides_the_rest(a, b, whole)
+  }
+
+  Cycle.of(least)
 }
 
 // A part that has the same size everywhere.
 pub fn Profile.fixed(size: Offset) -> Profile {
   claim every at in 0..=ceiling { result.reach(at) == min(at + size, ceiling) }
+  claim result.cycle() == 1
 
   Profile { growth: [size] }
 }
@@ -51,6 +78,8 @@ pub fn Profile.padding(alignment: Cycle) -> Profile {
   claim every at in 0..=ceiling {
     result.reach(at) == min(at + (-at).floor_mod(alignment), ceiling)
   }
+
+  claim result.cycle() == alignment
 
   Profile { growth: List.filled_by(alignment, at => Offset(at.round_up(alignment) - at)) }
 }
@@ -66,7 +95,9 @@ pub fn Profile.end(self, at: Offset) -> Offset {
 
 // This part, followed by `next`.
 pub fn Profile.then(self, next: Profile) -> Profile {
+  proved require can_combine(@cycle(), next.cycle())
   claim every at in 0..=ceiling { result.reach(at) == next.reach(@reach(at)) }
+  claim is_least_multiple(result.cycle(), @cycle(), next.cycle())
 
   growth = List.filled_by(@cycle_with(next), at => {
     first = @growth_at(at)
@@ -78,7 +109,9 @@ pub fn Profile.then(self, next: Profile) -> Profile {
 
 // This part or `other`, whichever reaches further from each position.
 pub fn Profile.either(self, other: Profile) -> Profile {
+  proved require can_combine(@cycle(), other.cycle())
   claim every at in 0..=ceiling { result.reach(at) == max(@reach(at), other.reach(at)) }
+  claim is_least_multiple(result.cycle(), @cycle(), other.cycle())
 
   growth =
     List.filled_by(@cycle_with(other), at => Offset(max(@growth_at(at), other.growth_at(at))))
@@ -88,7 +121,9 @@ pub fn Profile.either(self, other: Profile) -> Profile {
 // This part `count` times in a row. Doubling takes a step or two for each bit of the count.
 pub fn Profile.repeated(self, count: Count) -> Profile {
   claim every at in 0..=ceiling { result.reach(at) == @reach_after(count, at) }
+  claim divides(result.cycle(), @cycle()) and (count == 0 or divides(@cycle(), result.cycle()))
 
+  proof divides_itself(@cycle())
   if count == 0 { return Profile.fixed(0) }
   half = @repeated(count / 2)
   doubled = half.then(half)
@@ -109,10 +144,8 @@ fn Profile.growth_at(self, at: Int) -> Offset {
 }
 
 fn Profile.cycle_with(self, other: Profile) -> Cycle {
-  common_cycle(@cycle(), other.cycle()) else panic("all of a layout's alignments fit in one cycle")
-}
+  proved require can_combine(@cycle(), other.cycle())
+  claim never panics
 
-proof fn counts_add(item: Profile, first: Int, more: Int, at: Int) {
-  require first >= 0, more >= 0
-  claim item.reach_after(first + more, at) == item.reach_after(more, item.reach_after(first, at))
+  common_cycle(@cycle(), other.cycle()) else panic("all of a layout's alignments fit in one cycle")
 }

@@ -2,13 +2,32 @@
 // built.
 import ./layout { Id, Member, Part }
 import ./prefix { Prefix }
-import ./profile { Profile, ceiling }
+import ./profile { Cycle, Profile, ceiling, divides }
 
 // Whether a part's profile follows from those of the parts that it holds.
 pub spec fn is_measured(parts: [Part], profiles: [Profile], id: Int) -> Bool {
-  0 <= id < parts.size and every at in 0..=ceiling {
-    reach_of(profiles, id, at) == part_reach(parts[id], profiles, at)
+  0 <= id < parts.size
+    and repeats_after(parts[id], profiles, cycle_of(profiles, id))
+    and every at in 0..=ceiling {
+      reach_of(profiles, id, at) == part_reach(parts[id], profiles, at)
+    }
+}
+
+// Whether the padding of everything in a part repeats after `cycle` bytes.
+pub spec fn repeats_after(part: Part, profiles: [Profile], cycle: Cycle) -> Bool {
+  match part {
+    :field(_) | :again(_, _) => true
+    :padding(alignment) => divides(alignment, cycle)
+    :record(members) | :choice(_, members) => every member in members {
+      divides(cycle_of(profiles, member.part), cycle)
+    }
+    :array(count, item) => count == 0 or divides(cycle_of(profiles, item), cycle)
+    :list(items) => (items.limit else 0) == 0 or divides(cycle_of(profiles, items.item), cycle)
   }
+}
+
+pub spec fn cycle_of(profiles: [Profile], id: Int) -> Cycle {
+  if 0 <= id < profiles.size { profiles[id].cycle() } else { 1 }
 }
 
 pub spec fn reach_of(profiles: [Profile], id: Int, at: Int) -> Int {

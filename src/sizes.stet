@@ -5,16 +5,21 @@ import ./layout { Id, Layout, Member, Part }
 import ./longest { some_message_is_over }
 import ./message { Message, Number }
 import ./prefix { Prefix, size_grows }
-import ./profile { Count, Cycle, Offset, Profile, ceiling }
+import ./profile { Count, Cycle, Offset, Profile, ceiling, divides, divides_itself }
 import ./reach {
-  after_number, choice_reach, furthest_tag, is_measured, items_reach, part_reach, reach_of,
-  record_reach,
+  after_number, choice_reach, cycle_of, furthest_tag, is_measured, items_reach, part_reach,
+  reach_of, record_reach, repeats_after,
 }
 
 // A layout, with a profile for each of its parts.
 pub type Sizes { pub readonly layout: Layout, pub readonly profiles: List<Profile> }
   claim @profiles.size == @layout.parts.size
   claim every id in 0..@profiles.size { is_measured(@layout.parts, @profiles, id) }
+  claim all_divide(@profiles, @layout.cycle)
+
+spec fn all_divide(profiles: [Profile], cycle: Cycle) -> Bool {
+  every profile in profiles { divides(profile.cycle(), cycle) }
+}
 
 pub fn Sizes.new(take layout: Layout) -> Sizes {
   claim result.layout == old layout
@@ -23,9 +28,10 @@ pub fn Sizes.new(take layout: Layout) -> Sizes {
   for id, part in layout.parts {
     // The parts so far are measured, and adding a later one doesn't disturb them.
     invariant every done in 0..id { is_measured(layout.parts, profiles, done) }
+    invariant all_divide(profiles, layout.cycle)
 
     spec before = profiles
-    profiles.push(measure(part, profiles))
+    profiles.push(measure(part, profiles, proof_only(layout.cycle)))
     prove every done in 0..=id { is_measured(layout.parts, profiles, done) } by {
       same_reach(layout.parts[done], before, profiles)
     }
@@ -46,12 +52,13 @@ pub fn Sizes.set_limit(edit self, list: Id, limit: Count?) {
       has_changed[each] or @profiles[each] == (old @profiles)[each]
     }
 
+    invariant all_divide(@profiles, @layout.cycle)
     invariant every later in id..@profiles.size { not has_changed[later] }
     invariant every done in 0..id { is_measured(@layout.parts, @profiles, done) }
 
     if id == list or @layout.parts[id].holds_any(has_changed) {
       spec before = @profiles
-      @profiles[id] = measure(@layout.parts[id], @profiles)
+      @profiles[id] = measure(@layout.parts[id], @profiles, proof_only(@layout.cycle))
       has_changed[id] = true
       prove every done in 0..=id { is_measured(@layout.parts, @profiles, done) } by {
         same_reach(@layout.parts[done], before, @profiles)
@@ -111,14 +118,19 @@ pub fn Sizes.best_tag(self, prefix: Prefix, members: [Member], at: Offset) -> Si
 }
 
 // Works out a part's profile from those of the parts that it holds.
-fn measure(part: Part, profiles: [Profile]) -> Profile {
+fn measure(part: Part, profiles: [Profile], cycle: ProofOnly<Cycle>) -> Profile {
+  proved require all_divide(profiles, cycle)
+  proved require if part is :padding(alignment) { divides(alignment, cycle) }
   claim every at in 0..=ceiling { result.reach(at) == part_reach(part, profiles, at) }
+  claim divides(result.cycle(), cycle) and repeats_after(part, profiles, result.cycle())
 
+  proof divides_itself(cycle)
+  proof if part is :padding(alignment) { divides_itself(alignment) }
   match part {
     :field(size) => Profile.fixed(size)
     :padding(alignment) => Profile.padding(alignment)
-    :record(members) => measure_record(members, profiles)
-    :choice(prefix, members) => measure_choice(prefix, members, profiles)
+    :record(members) => measure_record(members, profiles, cycle)
+    :choice(prefix, members) => measure_choice(prefix, members, profiles, cycle)
     :array(count, item) => profiles[item].repeated(count)
     :list(items) => {
       // One more item never shortens a list or its count, so a full list reaches furthest.
@@ -130,24 +142,47 @@ fn measure(part: Part, profiles: [Profile]) -> Profile {
   }
 }
 
-fn measure_record(members: [Member], profiles: [Profile]) -> Profile {
+fn measure_record(members: [Member], profiles: [Profile], cycle: ProofOnly<Cycle>) -> Profile {
+  proved require all_divide(profiles, cycle)
   claim every at in 0..=ceiling {
     result.reach(at) == record_reach(members, members.size, profiles, at)
   }
 
+  claim divides(result.cycle(), cycle)
+  claim every member in members { divides(cycle_of(profiles, member.part), result.cycle()) }
+
+  proof divides_itself(cycle)
   var whole = Profile.fixed(0)
-  for member in members { whole = whole.then(profiles[member.part]) }
+  for done, member in members {
+    invariant divides(whole.cycle(), cycle)
+    invariant every i in 0..done { divides(cycle_of(profiles, members[i].part), whole.cycle()) }
+
+    whole = whole.then(profiles[member.part])
+  }
 
   whole
 }
 
-fn measure_choice(prefix: Prefix, members: [Member], profiles: [Profile]) -> Profile {
+fn measure_choice(
+  prefix: Prefix,
+  members: [Member],
+  profiles: [Profile],
+  cycle: ProofOnly<Cycle>,
+) -> Profile {
+  proved require all_divide(profiles, cycle)
   claim every at in 0..=ceiling {
     result.reach(at) == choice_reach(prefix, members, members.size, profiles, at)
   }
 
+  claim divides(result.cycle(), cycle)
+  claim every member in members { divides(cycle_of(profiles, member.part), result.cycle()) }
+
+  proof divides_itself(cycle)
   var best = Profile.fixed(0)
   for tag, member in members {
+    invariant divides(best.cycle(), cycle)
+    invariant every i in 0..tag { divides(cycle_of(profiles, members[i].part), best.cycle()) }
+
     best = best.either(Profile.fixed(prefix.width(tag)).then(profiles[member.part]))
   }
 

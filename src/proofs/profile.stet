@@ -1,0 +1,40 @@
+// Facts about counts and cycles.
+part of profile
+
+proof fn counts_add(item: Profile, first: Int, more: Int, at: Int) {
+  require first >= 0, more >= 0
+  claim item.reach_after(first + more, at) == item.reach_after(more, item.reach_after(first, at))
+}
+
+pub proof fn divides_itself(cycle: Cycle) { claim divides(cycle, cycle) and divides(1, cycle) }
+
+pub proof fn divides_in_turn(a: Cycle, b: Cycle, c: Cycle) {
+  about divides(a, b), divides(b, c)
+
+  require divides(a, b), divides(b, c)
+
+  claim divides(a, c)
+
+  prove c == a * (b / a * (c / b))
+}
+
+// The greatest common divisor of `least` and `whole` is a multiple of both cycles too, so it can't
+// be below `least`.
+proof fn least_divides_the_rest(a: Cycle, b: Cycle, whole: Cycle) {
+  require divides(a, whole), divides(b, whole)
+  claim whole % (a / a.gcd(b) * b) == 0
+
+  greatest = a.gcd(b)
+  least = a / greatest * b
+  prove least * greatest == a * b
+  prove least % a == 0 and least % b == 0
+  shared = least.gcd(whole)
+  prove shared % a == 0 and shared % b == 0
+  divisor = least / shared * greatest
+  prove divisor * shared == a * b
+  prove a == divisor * (shared / b) and b == divisor * (shared / a)
+  prove a % divisor == 0 and b % divisor == 0
+  prove greatest % divisor == 0
+  prove least / shared == 1
+  prove shared == least
+}
