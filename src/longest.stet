@@ -4,14 +4,39 @@
 // An endless part has no longest instance, so it gets one that grows with `depth`: a definition
 // holds itself that many times, and a list with no limit has a count of that many bytes. Other
 // parts ignore `depth`.
-part proofs/longest, proofs/growth
+part proofs/longest, proofs/growth, proofs/repeats
 
 import ./layout { Id, Items, Member }
 import ./message { Message, Number, valid_at_depth }
 import ./prefix { Prefix, number_reads_back }
-import ./profile { ceiling }
-import ./reach { furthest_tag, is_measured, items_reach, reach_of, record_reach }
+import ./profile { Cycle, ceiling, divides, divides_in_turn, divides_itself }
+import ./reach {
+  after_number, choice_reach, cycle_of, furthest_tag, is_measured, items_reach, reach_of,
+  record_reach,
+}
 import ./sizes { Sizes }
+
+// A part has the same bytes wherever it starts at the same position in its cycle.
+pub proof fn same_position_same_bytes(sizes: Sizes, id: Id, early: Int, late: Int) {
+  spec cycle = cycle_of(sizes.profiles, id)
+
+  require id < sizes.profiles.size, not sizes.layout.is_endless(id)
+  require in_step(early, late, cycle), late + part_bytes(sizes, id, late, 0).size < ceiling
+
+  claim part_bytes(sizes, id, early, 0) == part_bytes(sizes, id, late, 0)
+
+  divides_itself(cycle)
+  part_repeats(sizes, id, early, late, cycle)
+}
+
+// Whether two offsets, in order, are at the same position in a cycle.
+pub spec fn in_step(early: Int, late: Int, cycle: Cycle) -> Bool {
+  opaque
+
+  claim if result { 0 <= early <= late }
+
+  0 <= early <= late and early % cycle == late % cycle
+}
 
 // The longest message of a kind that has one.
 pub spec fn longest_message(sizes: Sizes, root: Id) -> [u8] { part_bytes(sizes, root, 0, 0) }
