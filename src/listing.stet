@@ -2,9 +2,17 @@
 //
 // A part that starts at the same position in its cycle as before has the same bytes as before, so
 // it's only spelled out once. That keeps the listing short, however long the message is.
-import ./layout { Id }
+part proofs/listing
+
+import ./layout { Id, Member }
+import ./longest {
+  both_appear, in_step, items_bytes, longest_message, members_bytes, part_bytes, part_is_exact,
+  same_position_same_bytes, stay_in_step,
+}
+import ./message { Message }
 import ./prefix { Prefix }
 import ./profile { Count, Offset, ceiling }
+import ./reach { cycle_of }
 import ./sizes { Sizes }
 
 pub data Row { offset: Offset, size: Offset, depth: Size, name: Text, content: Content }
@@ -16,56 +24,131 @@ pub type Content =
   | same_as(Offset)        // a copy of the bytes at that offset
   | repeats(from: Offset)  // the bytes from there to here, over and over
 
+// Whether a reader who follows the rows in order gets just this message.
+pub spec fn spells_out(rows: [Row], message: [u8]) -> Bool {
+  starts_to_spell(rows, message) and covered(rows, rows.size) == message.size
+}
+
+// Whether each row starts where the ones above it leave off, and is true of the message.
+spec fn starts_to_spell(rows: [Row], message: [u8]) -> Bool {
+  every i, row in rows { row.offset == covered(rows, i) and row.is_true_of(message) }
+}
+
+// Where the first `count` rows leave off. A group's bytes are given by the rows that follow it.
+spec fn covered(rows: [Row], count: Int) -> Int {
+  last = rows.get(count - 1) else return 0
+  if last.content is :group { last.offset } else { last.offset + last.size }
+}
+
+spec fn Row.is_true_of(self, message: [u8]) -> Bool {
+  @offset + @size <= message.size and match @content {
+    :zeros => appears_at(message, repeated_byte(0, @size), @offset)
+    :number(prefix, number) =>
+      @size == prefix.size_of(number) and appears_at(message, prefix.bytes_of(number), @offset)
+    :group => true
+    :same_as(from) => from + @size <= @offset and is_copy(message, from, @offset, @size)
+    :repeats(from) => (from < @offset or @size == 0) and is_copy(message, from, @offset, @size)
+  }
+}
+
+spec fn is_copy(message: [u8], from: Int, to: Int, size: Int) -> Bool {
+  0 <= from <= to
+    and to + size <= message.size
+    and every at in to..to + size { message[at] == message[at - (to - from)] }
+}
+
 type Lister {
   sizes: read Sizes,
+  message: ProofOnly<Message>,
   rows: List<Row> = [],
   // Where each part was spelled out, by its position in its cycle.
   listed: Map<(Id, Int), Offset> = Map(),
 }
+  claim starts_to_spell(@rows, @message.bytes)
+  claim every key, at in @listed {
+    was_listed(@sizes, @message.bytes, key.0, key.1, at, covered(@rows, @rows.size))
+  }
 
 pub fn rows(sizes: Sizes, root: Id, name: Str) -> List<Row> {
   require sizes.largest(root) < ceiling
+  proved require sizes.layout.rules().defines(root)
 
-  var lister = Lister { sizes }
+  // The listing is of the very message that's saved.
+  claim spells_out(result, longest_message(sizes, root))
+
+  proof part_is_exact(sizes, root, 0, 0)
+  var lister = Lister {
+    sizes,
+    message: proof_only(Message { bytes: longest_message(sizes, root) }),
+  }
+
   _ = lister.part(root, name, 0, 0)
   take lister.rows
 }
 
 // Lists a part that starts at `at`, and returns where it ends.
 fn Lister.part(edit self, id: Id, name: Str, at: Offset, depth: Size) -> Offset {
+  proved require @is_at(at), is_found(@sizes, @message.bytes, id, at)
+  claim result == at + part_bytes(@sizes, id, at, 0).size and @follows(old self, result)
+
   end = @sizes.end(id, at)
+  proof part_is_exact(@sizes, id, at, 0)
   row = Row { offset: at, size: end - at, depth, name, content: :group }
   key = (id, at % @sizes.cycle(id))
   if @sizes.layout.parts[id] is :field(_) | :padding(_) {
-    @rows.push(Row { ..row, content: :zeros })
+    @add(Row { ..row, content: :zeros })
   } else if @listed.get(key) is some(earlier) {
-    @rows.push(Row { ..row, content: :same_as(earlier) })
+    proof part_is_copy(@sizes, @message.bytes, id, earlier, at)
+    @add(Row { ..row, content: :same_as(earlier) })
   } else {
-    @listed[key] = at
-    @rows.push(row)
+    @add(row)
     @contents(id, at, end, depth + 1)
+    @listed[key] = at
   }
 
   end
 }
 
 fn Lister.contents(edit self, id: Id, at: Offset, end: Offset, depth: Size) {
+  proved require @is_at(at), is_found(@sizes, @message.bytes, id, at)
+  proved require end == at + part_bytes(@sizes, id, at, 0).size
+  proved require @sizes.layout.parts[id] is not (:field(_) | :padding(_))
+  claim @follows(old self, end)
+
   sizes = @sizes
   match sizes.layout.parts[id] {
     :record(members) => {
       var next = at
-      for member in members { next = @part(member.part, member.name, next, depth) }
+      for done, member in members {
+        invariant next == at + members_bytes(sizes, id, members, done, at, 0).size
+        invariant @follows(old self, next)
+
+        proof member_appears(sizes, @message.bytes, id, members, members.size, done, at)
+        next = @part(member.part, member.name, next, depth)
+      }
     }
     :choice(prefix, members) => {
       tag = sizes.best_tag(prefix, members, at)
+      proof both_appear(
+        @message.bytes,
+        prefix.bytes_of(tag),
+        part_bytes(sizes, members[tag].part, at + prefix.size_of(tag), 0),
+        at,
+      )
       start = @number("tag", prefix, tag, at, depth)
       _ = @part(members[tag].part, members[tag].name, start, depth)
     }
-    :array(count, item) => @items(item, count, at, end, depth)
+    :array(count, item) => @items(proof_only(id), item, count, at, end, depth)
     :list(items) => {
       count = items.limit else panic("a message with a maximum has no list without a limit")
+      proof both_appear(
+        @message.bytes,
+        items.prefix.bytes_of(count),
+        items_bytes(sizes, id, items.item, count, at + items.prefix.size_of(count), 0),
+        at,
+      )
       start = @number("count", items.prefix, count, at, depth)
-      @items(items.item, count, start, end, depth)
+      @items(proof_only(id), items.item, count, start, end, depth)
     }
     :field(_) | :padding(_) => {}
     :again(_, _) => panic("a message with a maximum doesn't hold itself")
@@ -80,22 +163,53 @@ fn Lister.number(
   at: Offset,
   depth: Size,
 ) -> Offset {
+  proved require @is_at(at), appears_at(@message.bytes, prefix.bytes_of(number), at)
+  claim result == at + prefix.size_of(number) and @follows(old self, result)
+
   size = prefix.width(number)
-  @rows.push(Row { offset: at, size, depth, name, content: :number(prefix, number) })
+  @add(Row { offset: at, size, depth, name, content: :number(prefix, number) })
   at + size
 }
 
 // Once an item starts where an earlier one did in the cycle, the rest go around the same loop.
-fn Lister.items(edit self, item: Id, count: Count, start: Offset, end: Offset, depth: Size) {
+fn Lister.items(
+  edit self,
+  list: ProofOnly<Id>,
+  item: Id,
+  count: Count,
+  start: Offset,
+  end: Offset,
+  depth: Size,
+) {
+  spec sizes = (old self).sizes
+  proved require @is_at(start), are_found(sizes, @message.bytes, list, item, count, start)
+  proved require end == item_start(sizes, list, item, count, start)
+  claim @follows(old self, end)
+
   var at = start, starts = Map<Int, Offset>()
   for index in 0..count {
+    invariant at == item_start(sizes, list, item, index, start) and @follows(old self, at)
+    invariant every position, from in starts {
+      from % cycle_of(sizes.profiles, item) == position
+        and any earlier in 0..index { from == item_start(sizes, list, item, earlier, start) }
+    }
+
     position = at % @sizes.cycle(item)
     if starts.get(position) is some(from) {
+      proof rest_are_copies(sizes, @message.bytes, list, item, count, start, index, from)
       name = if index == count - 1 { "[{index}]" } else { "[{index}] to [{count - 1}]" }
-      return @rows.push(Row { offset: at, size: end - at, depth, name, content: :repeats(from) })
+      return @add(Row { offset: at, size: end - at, depth, name, content: :repeats(from) })
     }
 
     starts[position] = at
+    proof item_appears(sizes, @message.bytes, list, item, count, index, start)
     at = @part(item, "[{index}]", at, depth)
   }
+}
+
+fn Lister.add(edit self, take row: Row) {
+  proved require @is_at(row.offset), row.is_true_of(@message.bytes)
+  claim @follows(old self, if row.content is :group { row.offset } else { row.offset + row.size })
+
+  @rows.push(row)
 }

@@ -1,0 +1,168 @@
+// Why the rows that stand for earlier bytes are true.
+part of listing
+
+spec fn Lister.is_at(self, at: Int) -> Bool { covered(@rows, @rows.size) == at }
+
+// Whether this lister is on the same message as that one was, and has reached `at`.
+spec fn Lister.follows(self, before: Lister, at: Int) -> Bool {
+  @sizes == before.sizes and @message == before.message and @is_at(at)
+}
+
+// Whether the message has the part's longest instance at `at`.
+spec fn is_found(sizes: Sizes, message: [u8], id: Id, at: Int) -> Bool {
+  id < sizes.profiles.size
+    and not sizes.layout.is_endless(id)
+    and message.size < ceiling
+    and appears_at(message, part_bytes(sizes, id, at, 0), at)
+}
+
+// The same, of the first `count` items of a list or an array.
+spec fn are_found(sizes: Sizes, message: [u8], list: Id, item: Id, count: Int, at: Int) -> Bool {
+  item < list < sizes.profiles.size
+    and (count == 0 or not sizes.layout.is_endless(item))
+    and message.size < ceiling
+    and appears_at(message, items_bytes(sizes, list, item, count, at, 0), at)
+}
+
+spec fn was_listed(
+  sizes: Sizes,
+  message: [u8],
+  id: Id,
+  position: Int,
+  at: Int,
+  by_end: Int,
+) -> Bool {
+  is_found(sizes, message, id, at)
+    and at % cycle_of(sizes.profiles, id) == position
+    and at + part_bytes(sizes, id, at, 0).size <= by_end
+}
+
+spec fn item_start(sizes: Sizes, list: Id, item: Id, index: Int, start: Int) -> Int {
+  start + items_bytes(sizes, list, item, index, start, 0).size
+}
+
+proof fn part_is_copy(sizes: Sizes, message: [u8], id: Id, early: Int, late: Int) {
+  require is_found(sizes, message, id, early), is_found(sizes, message, id, late)
+  require in_step(early, late, cycle_of(sizes.profiles, id))
+  claim part_bytes(sizes, id, early, 0).size == part_bytes(sizes, id, late, 0).size
+  claim is_copy(message, early, late, part_bytes(sizes, id, late, 0).size)
+
+  same_position_same_bytes(sizes, id, early, late)
+}
+
+proof fn member_appears(
+  sizes: Sizes,
+  message: [u8],
+  id: Id,
+  members: [Member],
+  count: Int,
+  index: Int,
+  at: Int,
+) {
+  spec start = at + members_bytes(sizes, id, members, index, at, 0).size
+
+  require 0 <= index < count <= members.size, every member in members { member.part < id }
+  require appears_at(message, members_bytes(sizes, id, members, count, at, 0), at)
+
+  claim appears_at(message, part_bytes(sizes, members[index].part, start, 0), start)
+
+  before = members_bytes(sizes, id, members, count - 1, at, 0)
+  both_appear(message, before, part_bytes(sizes, members[count - 1].part, at + before.size, 0), at)
+  if index < count - 1 {
+    member_appears(sizes, message, id, members, count - 1, index, at)
+  }
+}
+
+proof fn item_appears(
+  sizes: Sizes,
+  message: [u8],
+  list: Id,
+  item: Id,
+  count: Int,
+  index: Int,
+  start: Int,
+) {
+  require 0 <= index < count, are_found(sizes, message, list, item, count, start)
+  claim is_found(sizes, message, item, item_start(sizes, list, item, index, start))
+
+  before = items_bytes(sizes, list, item, count - 1, start, 0)
+  both_appear(message, before, part_bytes(sizes, item, start + before.size, 0), start)
+  if index < count - 1 {
+    item_appears(sizes, message, list, item, count - 1, index, start)
+  }
+}
+
+proof fn items_are_in_order(sizes: Sizes, list: Id, item: Id, early: Int, late: Int, start: Int) {
+  require item < list, 0 <= early <= late
+  claim item_start(sizes, list, item, early, start) <= item_start(sizes, list, item, late, start)
+
+  if early < late {
+    items_are_in_order(sizes, list, item, early, late - 1, start)
+  }
+}
+
+// The items from `index` on repeat the bytes at `from`, where an earlier item started in step.
+proof fn rest_are_copies(
+  sizes: Sizes,
+  message: [u8],
+  list: Id,
+  item: Id,
+  count: Int,
+  start: Int,
+  index: Int,
+  from: Int,
+) {
+  spec at = item_start(sizes, list, item, index, start)
+  spec size = item_start(sizes, list, item, count, start) - at
+  spec cycle = cycle_of(sizes.profiles, item)
+
+  require 0 <= index < count, are_found(sizes, message, list, item, count, start)
+  require any earlier in 0..index { from == item_start(sizes, list, item, earlier, start) }
+  require from % cycle == at % cycle
+
+  claim size >= 0 and (from < at or size == 0) and is_copy(message, from, at, size)
+
+  prove every earlier in 0..index {
+    if from == item_start(sizes, list, item, earlier, start) {
+      size >= 0 and (from < at or size == 0) and is_copy(message, from, at, size)
+    }
+  } by {
+    items_are_in_order(sizes, list, item, earlier, index, start)
+    items_go_around(sizes, message, list, item, count, start, earlier, index, count - index)
+  }
+}
+
+// After two items that start in step, the next `more` are the same, one by one.
+proof fn items_go_around(
+  sizes: Sizes,
+  message: [u8],
+  list: Id,
+  item: Id,
+  count: Int,
+  start: Int,
+  early: Int,
+  late: Int,
+  more: Int,
+) {
+  spec from = item_start(sizes, list, item, early, start)
+  spec at = item_start(sizes, list, item, late, start)
+  spec size = item_start(sizes, list, item, late + more, start) - at
+  spec cycle = cycle_of(sizes.profiles, item)
+
+  require 0 <= early < late, 0 <= more <= count - late, late < count
+  require are_found(sizes, message, list, item, count, start), in_step(from, at, cycle)
+
+  claim item_start(sizes, list, item, early + more, start) == from + size
+  claim size >= 0 and (from < at or size == 0) and is_copy(message, from, at, size)
+
+  item_appears(sizes, message, list, item, count, late, start)
+  if more > 0 {
+    items_go_around(sizes, message, list, item, count, start, early, late, more - 1)
+    done = item_start(sizes, list, item, late + more - 1, start) - at
+    stay_in_step(from, at, cycle, done)
+    item_appears(sizes, message, list, item, count, early + more - 1, start)
+    item_appears(sizes, message, list, item, count, late + more - 1, start)
+    part_is_copy(sizes, message, item, from + done, at + done)
+    items_are_in_order(sizes, list, item, early + more, late + more - 1, start)
+  }
+}
