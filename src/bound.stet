@@ -1,7 +1,7 @@
 // Says how large a message can be, or why there's no such size.
 part proofs/bound
 
-import ./layout { Id, Items, Layout, Member, Part, Place, endless_by_its_parts }
+import ./layout { Id, Items, Layout, Member, Part, Place, endless_by_its_parts, used_is_defined }
 import ./longest { some_message_is_over }
 import ./message { Message, Number }
 import ./prefix { size_grows }
@@ -30,6 +30,9 @@ pub fn find(sizes: Sizes, root: Id) -> Bound {
   // One is only too large to measure if some message is 10^18 bytes or more.
   claim if result is :too_large { not rules.all_fit(root, 999_999_999_999_999_999) }
 
+  claim never panics
+  claim terminates
+
   proof bounded_just_if_not_endless(sizes, root)
   largest = sizes.largest(root)
   if largest < ceiling { return :at_most(largest) }
@@ -39,7 +42,7 @@ pub fn find(sizes: Sizes, root: Id) -> Bound {
 }
 
 fn find_causes(layout: Layout, root: Id) -> List<Cause> {
-  require root < layout.parts.size
+  proved require layout.rules().defines(root)
 
   // The causes are the parts in use that have no limit: all of them, and no others.
   claim every cause in result {
@@ -53,9 +56,11 @@ fn find_causes(layout: Layout, root: Id) -> List<Cause> {
   }
 
   claim result.is_empty() == not layout.is_endless(root) by { endless_by_its_parts(layout, root) }
+  claim never panics
 
   var causes = List<Cause>()
   for id in layout.parts_in_use(root) {
+    proof used_is_defined(layout, root, id)
     match layout.parts[id] {
       :list(Items { place, limit: none, .. }) => causes.push(:no_limit(place))
       :again(place, index) => causes.push(:holds_itself(place, layout.definitions[index].name))

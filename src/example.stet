@@ -10,7 +10,7 @@ import ./profile { Count, ceiling }
 import ./sizes { Sizes }
 
 pub fn build(sizes: Sizes, root: Id) -> List<u8> {
-  require sizes.largest(root) < ceiling
+  require root < sizes.profiles.size, sizes.largest(root) < ceiling
   proved require sizes.layout.rules().defines(root)
 
   // The example is valid, and exactly as long as the maximum.
@@ -19,6 +19,9 @@ pub fn build(sizes: Sizes, root: Id) -> List<u8> {
 
   // It's the message that the listing spells out.
   claim result == longest_message(sizes, root)
+
+  claim never panics except ["deep recursion"]
+  claim terminates
 
   var out = List<u8>()
   out.reserve(sizes.largest(root))
@@ -51,6 +54,7 @@ fn find_blanks(layout: Layout) -> List<Bool> {
 fn write(sizes: Sizes, is_blank: [Bool], id: Id, edit out: List<u8>) {
   proved require marks_blanks(sizes.layout.parts, is_blank)
   proved require id < sizes.profiles.size, not sizes.layout.is_endless(id)
+  decreases (id, 1)
   claim out == old out + part_bytes(sizes, id, old out.size, 0)
 
   spec start = out.size
@@ -90,6 +94,7 @@ fn write_members(sizes: Sizes, is_blank: [Bool], id: Id, members: [Member], edit
     member.part < id and not sizes.layout.is_endless(member.part)
   }
 
+  decreases (id, 0)
   claim out == old out + members_bytes(sizes, id, members, members.size, old out.size, 0)
 
   for done, member in members {
@@ -102,6 +107,7 @@ fn write_members(sizes: Sizes, is_blank: [Bool], id: Id, members: [Member], edit
 fn write_items(sizes: Sizes, is_blank: [Bool], id: Id, item: Id, count: Count, edit out: List<u8>) {
   proved require marks_blanks(sizes.layout.parts, is_blank), item < id < sizes.profiles.size
   proved require count == 0 or not sizes.layout.is_endless(item)
+  decreases (id, 0)
   claim out == old out + items_bytes(sizes, id, item, count, old out.size, 0)
 
   for done in 0..count {

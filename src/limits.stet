@@ -28,7 +28,7 @@ pub fn lists_in_use(layout: Layout, root: Id) -> List<Id> {
 // doesn't.
 pub fn each_alone(sizes: Sizes, root: Id, lists: [Id], buffer: Buffer) -> List<Fit?> {
   spec rules = sizes.layout.rules()
-  proved require rules.defines(root)
+  proved require rules.defines(root), every list in lists { is_list(rules, list) }
 
   // With a suggested limit, every valid message fits, and the longest is of the size that's given.
   claim result.size == lists.size
@@ -44,10 +44,14 @@ pub fn each_alone(sizes: Sizes, root: Id, lists: [Id], buffer: Buffer) -> List<F
       and is_highest(result[i], rules, root, lists[i], items.prefix.capacity, buffer)
   }
 
+  claim never panics except ["deep recursion"]
+  claim terminates
+
   var trial = copy sizes, fits = List<Fit?>()
   for done, list in lists {
     invariant fits.size == done and trial.layout.rules() == sizes.layout.rules()
 
+    prove is_list(rules, list)
     items = sizes.layout.list(list)
     fits.push(set_highest(edit trial, root, list, items.prefix.capacity, buffer))
     trial.set_limit(list, items.limit)
@@ -105,6 +109,9 @@ pub fn together(layout: Layout, root: Id, lists: [Id], buffer: Buffer) -> Plan? 
     }
   }
 
+  claim never panics except ["deep recursion"]
+  claim terminates
+
   cap = highest_cap(layout, root, lists, buffer)
   var limits = capped(layout, lists, cap), trial = measure_with(layout, limits)
   var largest = trial.largest(root)
@@ -123,8 +130,9 @@ pub fn together(layout: Layout, root: Id, lists: [Id], buffer: Buffer) -> Plan? 
     if own <= cap { continue }
     spec before = limits
     proof one_limit_changes(rules, before, before, list, before[list])
+    prove fits_with(trial.layout.rules(), root, list, before[list], buffer)
     fit = set_highest(edit trial, root, list, own, buffer) else panic("it fits at the cap")
-    proof covers(fit, rules.with_limits(before), root, list, own, buffer, before[list])
+    prove before[list] <= fit.limit
     limits[list] = fit.limit
     largest = fit.largest
     proof one_limit_changes(rules, before, limits, list, fit.limit)
@@ -223,12 +231,14 @@ fn measure_with(layout: Layout, limits: Map<Id, Count>) -> Sizes {
 fn set_highest(edit sizes: Sizes, root: Id, list: Id, most: Count, buffer: Buffer) -> Fit? {
   spec given = (old sizes).layout.rules()
   proved require given.defines(root)
+  proved require given.parts.get(list) is some(:list(items)) and most <= items.prefix.capacity
   claim sizes.layout.rules() == given.with_limit(list, result?.limit else 0)
   claim if result is some(fit) {
     fit.largest <= buffer and sizes.layout.rules().has_maximum(root, fit.largest)
   }
 
   claim is_highest(result, given, root, list, most, buffer)
+  claim never panics except ["deep recursion"]
 
   var search = Search { low: 0, high: most }
   while search.guess() is some(tried) {

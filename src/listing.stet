@@ -70,11 +70,14 @@ type Lister {
   }
 
 pub fn rows(sizes: Sizes, root: Id, name: Str) -> List<Row> {
-  require sizes.largest(root) < ceiling
+  require root < sizes.profiles.size, sizes.largest(root) < ceiling
   proved require sizes.layout.rules().defines(root)
 
   // The listing is of the very message that's saved.
   claim spells_out(result, longest_message(sizes, root))
+
+  claim never panics except ["deep recursion"]
+  claim terminates
 
   proof part_is_exact(sizes, root, 0, 0)
   var lister = Lister {
@@ -89,6 +92,8 @@ pub fn rows(sizes: Sizes, root: Id, name: Str) -> List<Row> {
 // Lists a part that starts at `at`, and returns where it ends.
 fn Lister.part(edit self, id: Id, name: Str, at: Offset, depth: Size) -> Offset {
   proved require @is_at(at), is_found(@sizes, @message.bytes, id, at)
+  proved require depth + id <= @sizes.profiles.size
+  decreases (id, 2)
   claim result == at + part_bytes(@sizes, id, at, 0).size and @follows(old self, result)
 
   end = @sizes.end(id, at)
@@ -113,6 +118,8 @@ fn Lister.contents(edit self, id: Id, at: Offset, end: Offset, depth: Size) {
   proved require @is_at(at), is_found(@sizes, @message.bytes, id, at)
   proved require end == at + part_bytes(@sizes, id, at, 0).size
   proved require @sizes.layout.parts[id] is not (:field(_) | :padding(_))
+  proved require depth + id <= @sizes.profiles.size + 1
+  decreases (id, 1)
   claim @follows(old self, end)
 
   sizes = @sizes
@@ -138,7 +145,7 @@ fn Lister.contents(edit self, id: Id, at: Offset, end: Offset, depth: Size) {
       start = @number("tag", prefix, tag, at, depth)
       _ = @part(members[tag].part, members[tag].name, start, depth)
     }
-    :array(count, item) => @items(proof_only(id), item, count, at, end, depth)
+    :array(count, item) => @items(id, item, count, at, end, depth)
     :list(items) => {
       count = items.limit else panic("a message with a maximum has no list without a limit")
       proof both_appear(
@@ -148,7 +155,7 @@ fn Lister.contents(edit self, id: Id, at: Offset, end: Offset, depth: Size) {
         at,
       )
       start = @number("count", items.prefix, count, at, depth)
-      @items(proof_only(id), items.item, count, start, end, depth)
+      @items(id, items.item, count, start, end, depth)
     }
     :field(_) | :padding(_) => {}
     :again(_, _) => panic("a message with a maximum doesn't hold itself")
@@ -164,6 +171,7 @@ fn Lister.number(
   depth: Size,
 ) -> Offset {
   proved require @is_at(at), appears_at(@message.bytes, prefix.bytes_of(number), at)
+  proved require @message.bytes.size < ceiling
   claim result == at + prefix.size_of(number) and @follows(old self, result)
 
   size = prefix.width(number)
@@ -174,7 +182,7 @@ fn Lister.number(
 // Once an item starts where an earlier one did in the cycle, the rest go around the same loop.
 fn Lister.items(
   edit self,
-  list: ProofOnly<Id>,
+  list: Id,
   item: Id,
   count: Count,
   start: Offset,
@@ -184,6 +192,8 @@ fn Lister.items(
   spec sizes = (old self).sizes
   proved require @is_at(start), are_found(sizes, @message.bytes, list, item, count, start)
   proved require end == item_start(sizes, list, item, count, start)
+  proved require depth + item <= sizes.profiles.size
+  decreases (list, 0)
   claim @follows(old self, end)
 
   var at = start, starts = Map<Int, Offset>()

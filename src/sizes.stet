@@ -23,6 +23,8 @@ spec fn all_divide(profiles: [Profile], cycle: Cycle) -> Bool {
 
 pub fn Sizes.new(take layout: Layout) -> Sizes {
   claim result.layout == old layout
+  claim never panics except ["deep recursion"]
+  claim terminates
 
   var profiles = List<Profile>()
   for id, part in layout.parts {
@@ -42,7 +44,9 @@ pub fn Sizes.new(take layout: Layout) -> Sizes {
 
 // Changes a list's limit, and measures just that list and the parts that hold it again.
 pub fn Sizes.set_limit(edit self, list: Id, limit: Count?) {
+  proved require @layout.parts.get(list) is some(:list(items)) and items.prefix.allows(limit)
   claim @layout.rules() == (old @layout).rules().with_limit(list, limit)
+  claim never panics except ["deep recursion"]
 
   @layout.set_limit(list, limit)
   var has_changed = List.filled(@profiles.size, false)
@@ -77,6 +81,8 @@ pub fn Sizes.cycle(self, id: Id) -> Cycle { @profiles[id].cycle() }
 
 // Returns the size of the longest message of this kind, or `ceiling` if one is at least that long.
 pub fn Sizes.largest(self, root: Id) -> Offset {
+  require root < @profiles.size
+
   // No valid message is longer.
   claim if result < ceiling { @layout.rules().all_fit(root, result) } by {
     largest_is_bound(self, root)
@@ -91,12 +97,15 @@ pub fn Sizes.largest(self, root: Id) -> Offset {
     some_message_is_over(self, root, result)
   }
 
+  claim never panics
+
   @end(root, 0)
 }
 
 // Returns the tag of the first alternative that reaches furthest, for a choice that starts at `at`.
 pub fn Sizes.best_tag(self, prefix: Prefix, members: [Member], at: Offset) -> Size {
   require members.size > 0
+  proved require every member in members { member.part < @profiles.size }
   claim result < members.size
   claim result == furthest_tag(prefix, members, members.size, @profiles, at)
   claim reach_of(@profiles, members[result].part, after_number(prefix, result, at))

@@ -1,10 +1,14 @@
 // Why a blank part can be written without looking inside it.
 part of example
 
-// Whether only blank parts are marked.
+// Whether only blank parts are marked, and all of the fields and padding are.
 spec fn marks_blanks(parts: [Part], is_blank: [Bool]) -> Bool {
   is_blank.size == parts.size and every id in 0..parts.size {
-    if is_blank[id] { holds_only_blanks(parts[id], id, is_blank) }
+    if is_blank[id] {
+      holds_only_blanks(parts[id], id, is_blank)
+    } else {
+      parts[id] is not (:field(_) | :padding(_))
+    }
   }
 }
 

@@ -43,3 +43,16 @@ proof fn endless_inward(layout: Layout, root: Id, id: Int) {
     endless_inward(layout, root, inner)
   }
 }
+
+// A message uses no part of a definition that's still being written.
+pub proof fn used_is_defined(layout: Layout, root: Id, id: Int) {
+  require layout.rules().defines(root), layout.uses(root, id)
+  decreases root - id
+  claim layout.homes[id] < layout.definitions.size
+
+  prove every outer in id + 1..=root {
+    if layout.uses(root, outer) { layout.homes[outer] < layout.definitions.size }
+  } by {
+    used_is_defined(layout, root, outer)
+  }
+}

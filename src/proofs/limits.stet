@@ -60,17 +60,3 @@ proof fn one_limit_changes(
   require after.get(list) == limit, every id: Id { id == list or after.get(id) == before.get(id) }
   claim rules.with_limits(before).with_limit(list, limit) == rules.with_limits(after)
 }
-
-proof fn covers(
-  found: Fit?,
-  rules: Rules,
-  root: Id,
-  list: Id,
-  most: Count,
-  buffer: Int,
-  limit: Count,
-) {
-  require is_highest(found, rules, root, list, most, buffer)
-  require limit <= most, fits_with(rules, root, list, limit, buffer)
-  claim found is some(fit) and limit <= fit.limit <= most
-}
