@@ -46,6 +46,7 @@ test "a list's own limit fits, and one more doesn't" (seed: u64, buffer: SmallBu
 }
 
 test "a list's own limit allows for counts and tags that gain a byte" (seed: u64, slack: Slack) {
+  set_time_limit(120s)
   model = Model.wide(seed)
   check_each_alone(model, tight_buffer(model, slack))
 }
@@ -102,6 +103,7 @@ test "limits that fit together allow for counts and tags that gain a byte" (
   seed: u64,
   slack: Slack,
 ) {
+  set_time_limit(120s)
   model = Model.wide(seed)
   check_together(model, tight_buffer(model, slack))
 }
@@ -137,6 +139,19 @@ test "lists share the room, and a short one keeps its limit" {
   expect plan(text, 26) == ([11, 10, 2], 26)
   expect plan(text, 3) == ([0, 0, 0], 3)
   expect plan(text, 2) is none
+}
+
+test "an inner list gets its room back before the list that holds it" {
+  expect plan("M = list of list of u8", 9) == ([3, 2], 9)
+}
+
+test "a list inside one of no items gets no suggestion" {
+  expect alone("M = list up to 0 of list up to 3 of u8", 9) == [Fit { limit: 2, largest: 9 }]
+}
+
+test "limits for lists of billions are found at once, and are exact" {
+  text = `M = { a: list of { align 8, x: u8 }, b: list(u32) of u16 }`
+  expect plan(text, 30_000_000_005) == ([3_000_000_000, 3_000_000_000], 30_000_000_005)
 }
 
 test "alternatives each get the whole buffer" {

@@ -1,6 +1,7 @@
 // These tests run the real main on a simulated machine.
 import server/scenarios {
-  CommandResult, read_file, read_file_bytes, run_command, start_command, write_file,
+  CommandResult, check_all_or_nothing, read_file, read_file_bytes, run_command, start_command,
+  write_file,
 }
 import ./model { Model }
 
@@ -151,6 +152,29 @@ test "an unbounded layout is given limits for its lists together" with scenarios
   with_tool(() => {
     expect run_command("- -b 20", input: `M = { log: list of u8, steps: list up to 8 of u16 }`)
       == CommandResult { exit_code: 1, stdout }
+  })
+}
+
+test "limits together are given only if the message doesn't fit" with scenarios {
+  layout = `M = { a: list up to 2 of u8, b: list up to 2 of u8 }`
+  with_tool(() => {
+    expect not run_command("- -b 6", input: layout).stdout.contains("together")
+    expect run_command("- -b 5", input: layout).stdout.contains("together, it's at most 5 bytes")
+  })
+}
+
+test "a layout that's too large to measure is still given limits" with scenarios {
+  with_tool(() => {
+    outcome = run_command("- -b 4", input: "M = list(u32) of array 1000000000 of u8")
+    expect outcome.exit_code == 1 and outcome.stdout.contains("\nIt doesn't fit in 4 bytes.\n")
+    expect outcome.stdout.ends_with("4294967295      0        4  M (line 1)\n")
+  })
+}
+
+test "--save leaves the old file or the whole example, whatever fails" with scenarios {
+  with_tool(() => {
+    write_file("out", "an earlier example")
+    check_all_or_nothing("ring --save out")
   })
 }
 

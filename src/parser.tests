@@ -25,6 +25,13 @@ test "each part comes after the parts that it holds, and a definition is shared"
   ]
 }
 
+test "each number has the size that its name gives" {
+  for name in "u8 i8 u16 i16 u24 i24 u32 i32 f32 u64 i64 f64".words() {
+    bits = name[1..].to_int() else panic("the name ends with its bits")
+    expect parse("M = {name}").parts == [Part.field(bits / 8)]
+  }
+}
+
 test "an optional part is a choice with a one-byte tag" {
   expect parse("M = optional f64").parts[2]
     == :choice(:one_byte, [member("absent", 0), member("present", 1)])
@@ -48,6 +55,46 @@ test "a definition may hold itself, if a message can end" {
     == "1:1: A always holds another A, so no message can end"
   expect problem(`A = choice { a: A, b: A }`)
     == "1:1: A always holds another A, so no message can end"
+}
+
+// The ways in which a definition can lead back to itself.
+type Shape =
+  | byte
+  | itself
+  | earlier
+  | both(Shape, Shape)
+  | either(Shape, Shape)
+  | optional(Shape)
+  | array(Shape)
+  | list(Shape)
+
+fn Shape.source(self) -> Text {
+  match self {
+    :byte => "u8"
+    :itself => "M"
+    :earlier => "Chain"
+    :both(a, b) => "\{ a: {a.source()}, b: {b.source()} }"
+    :either(a, b) => "choice \{ a: {a.source()}, b: {b.source()} }"
+    :optional(inner) => "optional {inner.source()}"
+    :array(inner) => "array 2 of {inner.source()}"
+    :list(inner) => "list up to 1 of {inner.source()}"
+  }
+}
+
+fn Shape.must_recur(self) -> Bool {
+  match self {
+    :itself => true
+    :byte | :earlier | :optional(_) | :list(_) => false
+    :both(a, b) => a.must_recur() or b.must_recur()
+    :either(a, b) => a.must_recur() and b.must_recur()
+    :array(inner) => inner.must_recur()
+  }
+}
+
+test "a definition is refused just when it always holds itself" (shape: Shape) {
+  refusal = "2:1: M always holds another M, so no message can end"
+  expect problem("Chain = optional Chain\nM = {shape.source()}\nLast = M")
+    == if shape.must_recur() { refusal } else { "none" }
 }
 
 test "a definition may be another name for an earlier one" {

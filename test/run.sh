@@ -26,6 +26,16 @@ echo 'M = list of u8' > endless
 expect_exit 1 "$PROGRAM" - < endless
 expect_text out 'M can grow without bound'
 
+# The layout is never overwritten, whatever name it goes by.
+cp layout original
+ln -s layout symbolic
+ln layout hard
+for name in symbolic hard; do
+  expect_exit 3 "$PROGRAM" layout --save "$name"
+  expect_text err 'that file is the layout'
+  cmp "$name" original
+done
+
 expect_exit 2 "$PROGRAM" missing
 expect_text err 'no such file or folder'
 
