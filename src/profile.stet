@@ -104,6 +104,15 @@ pub fn Profile.then(self, next: Profile) -> Profile {
     Offset(min(first + next.growth_at(at + first), ceiling))
   })
 
+  // Both parts repeat within the longer cycle, so its one entry serves for every such offset.
+  prove every at in 0..=ceiling {
+    growth[at % growth.size]
+      == min(@growth_from(at) + next.growth_from(at + @growth_from(at)), ceiling)
+  } by {
+    same_position(at, 0, @cycle(), growth.size)
+    same_position(at, @growth_from(at), next.cycle(), growth.size)
+  }
+
   Profile { growth }
 }
 

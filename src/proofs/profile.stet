@@ -38,3 +38,12 @@ proof fn least_divides_the_rest(a: Cycle, b: Cycle, whole: Cycle) {
   prove least / shared == 1
   prove shared == least
 }
+
+spec fn Profile.growth_from(self, at: Int) -> Offset { @growth[at.floor_mod(@growth.size)] }
+
+proof fn same_position(at: Int, more: Int, short: Cycle, long: Cycle) {
+  require at >= 0, more >= 0, divides(short, long)
+  claim (at % long + more) % short == (at + more) % short
+
+  prove at == at % long + short * (long / short * (at / long))
+}
