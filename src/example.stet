@@ -37,9 +37,7 @@ fn find_blanks(layout: Layout) -> List<Bool> {
   claim marks_blanks(layout.parts, result)
 
   var is_blank = List<Bool>()
-  for done, part in layout.parts {
-    invariant is_blank.size == done
-
+  for part in layout.parts {
     is_blank.push(match part {
       :field(_) | :padding(_) => true
       :record(members) => members.all(member => is_blank[member.part])
@@ -97,11 +95,7 @@ fn write_members(sizes: Sizes, is_blank: [Bool], id: Id, members: [Member], edit
   decreases (id, 0)
   claim out == old out + members_bytes(sizes, id, members, members.size, old out.size, 0)
 
-  for done, member in members {
-    invariant out == old out + members_bytes(sizes, id, members, done, old out.size, 0)
-
-    write(sizes, is_blank, member.part, edit out)
-  }
+  for member in members { write(sizes, is_blank, member.part, edit out) }
 }
 
 fn write_items(sizes: Sizes, is_blank: [Bool], id: Id, item: Id, count: Count, edit out: List<u8>) {

@@ -143,7 +143,6 @@ pub fn Layout.parts_in_use(self, root: Id) -> List<Id> {
   var is_used = List.filled(root + 1, false), used = List<Id>()
   is_used[root] = true
   for id in reverse 0..root + 1 {
-    invariant is_used.size == root + 1
     invariant every each in 0..=root {
       is_used[each]
         == (each == root
@@ -152,7 +151,6 @@ pub fn Layout.parts_in_use(self, root: Id) -> List<Id> {
 
     invariant every each: Id { used.has(each) == (each >= id and @uses(root, each)) }
 
-    prove is_used[id] == @uses(root, id)
     if not is_used[id] { continue }
     used.push(id)
     if @parts[id] is :list(Items { limit: 0, .. }) { continue }

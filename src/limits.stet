@@ -51,7 +51,6 @@ pub fn each_alone(sizes: Sizes, root: Id, lists: [Id], buffer: Buffer) -> List<F
   for done, list in lists {
     invariant fits.size == done and trial.layout.rules() == sizes.layout.rules()
 
-    prove is_list(rules, list)
     items = sizes.layout.list(list)
     fits.push(set_highest(edit trial, root, list, items.prefix.capacity, buffer))
     trial.set_limit(list, items.limit)

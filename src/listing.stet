@@ -6,8 +6,8 @@ part proofs/listing
 
 import ./layout { Id, Member }
 import ./longest {
-  both_appear, in_step, items_bytes, longest_message, members_bytes, part_bytes, part_is_exact,
-  same_position_same_bytes, stay_in_step,
+  in_step, items_bytes, longest_message, members_bytes, part_bytes, part_is_exact,
+  same_position_same_bytes,
 }
 import ./message { Message }
 import ./prefix { Prefix }

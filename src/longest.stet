@@ -7,9 +7,8 @@
 part proofs/longest, proofs/growth, proofs/repeats
 
 import ./layout { Id, Items, Member }
-import ./message { Message, Number, valid_at_depth }
 import ./prefix { Prefix, number_reads_back }
-import ./profile { Cycle, ceiling, divides, divides_in_turn, divides_itself }
+import ./profile { Cycle, ceiling, divides }
 import ./reach {
   after_number, choice_reach, cycle_of, furthest_tag, is_measured, items_reach, reach_of,
   record_reach,
@@ -25,7 +24,6 @@ pub proof fn same_position_same_bytes(sizes: Sizes, id: Id, early: Int, late: In
 
   claim part_bytes(sizes, id, early, 0) == part_bytes(sizes, id, late, 0)
 
-  divides_itself(cycle)
   part_repeats(sizes, id, early, late, cycle)
 }
 
@@ -46,9 +44,7 @@ pub proof fn longest_is_valid(sizes: Sizes, root: Id, depth: Int) {
   require sizes.layout.rules().defines(root), depth >= 0
   claim sizes.layout.rules().allow(root, part_bytes(sizes, root, 0, depth))
 
-  message = part_bytes(sizes, root, 0, depth)
-  part_is_valid(sizes, root, message, 0, depth)
-  valid_at_depth(sizes.layout.rules(), root, message, Number { value: depth })
+  part_is_valid(sizes, root, part_bytes(sizes, root, 0, depth), 0, depth)
 }
 
 // Some valid message is longer than any size that's below the measured one. If the message is
@@ -66,12 +62,6 @@ pub proof fn some_message_is_over(sizes: Sizes, root: Id, size: Int) {
   }
 
   longest_is_valid(sizes, root, depth)
-  over(sizes, root, Message { bytes: part_bytes(sizes, root, 0, depth) }, size)
-}
-
-proof fn over(sizes: Sizes, root: Id, message: Message, size: Int) {
-  require sizes.layout.rules().allow(root, message.bytes), message.bytes.size > size
-  claim not sizes.layout.rules().all_fit(root, size)
 }
 
 // The bytes of a part that starts at `at`.

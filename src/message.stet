@@ -60,12 +60,6 @@ pub spec fn Rules.is_bounded(self, root: Id) -> Bool {
   any size: Number { @all_fit(root, size.value) }
 }
 
-// Shows that a message is valid, given how deeply it holds its own definitions.
-pub proof fn valid_at_depth(rules: Rules, root: Id, message: [u8], depth: Number) {
-  require rules.part_end(root, message, 0, depth.value) == message.size
-  claim rules.allow(root, message)
-}
-
 // Returns the offset at which a part ends, or none if it has a tag or a count that isn't allowed.
 pub spec fn Rules.part_end(self, id: Int, message: [u8], at: Int, depth: Int) -> Int? {
   decreases (depth, id, 1, 0)

@@ -109,6 +109,7 @@ pub fn Profile.then(self, next: Profile) -> Profile {
     growth[at % growth.size]
       == min(@growth_from(at) + next.growth_from(at + @growth_from(at)), ceiling)
   } by {
+    // An offset and its position in the longer cycle are at the same position in the shorter ones.
     same_position(at, 0, @cycle(), growth.size)
     same_position(at, @growth_from(at), next.cycle(), growth.size)
   }
@@ -132,7 +133,6 @@ pub fn Profile.repeated(self, count: Count) -> Profile {
   claim every at in 0..=ceiling { result.reach(at) == @reach_after(count, at) }
   claim divides(result.cycle(), @cycle()) and (count == 0 or divides(@cycle(), result.cycle()))
 
-  proof divides_itself(@cycle())
   if count == 0 { return Profile.fixed(0) }
   half = @repeated(count / 2)
   doubled = half.then(half)

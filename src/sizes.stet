@@ -93,9 +93,7 @@ pub fn Sizes.largest(self, root: Id) -> Offset {
     some_message_is_over(self, root, result - 1)
   }
 
-  claim if @layout.rules().defines(root) and @layout.is_endless(root) { result == ceiling } by {
-    some_message_is_over(self, root, result)
-  }
+  claim if @layout.rules().defines(root) and @layout.is_endless(root) { result == ceiling }
 
   claim never panics
 
@@ -115,9 +113,6 @@ pub fn Sizes.best_tag(self, prefix: Prefix, members: [Member], at: Offset) -> Si
   for tag, member in members {
     invariant best_end == choice_reach(prefix, members, tag, @profiles, at)
     invariant best == furthest_tag(prefix, members, tag, @profiles, at)
-    invariant 0 <= best < members.size and (tag > 0 or best == 0)
-    invariant tag == 0
-      or best_end == reach_of(@profiles, members[best].part, after_number(prefix, best, at))
 
     end = @end(member.part, min(at + prefix.width(tag), ceiling))
     if end > best_end { (best, best_end) = (tag, end) }

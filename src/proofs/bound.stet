@@ -51,8 +51,6 @@ proof fn bounded_unless_endless(layout: Layout, root: Id) {
   } by {
     part_is_bounded(layout, root, message.bytes, 0, depth.value)
   }
-
-  prove layout.rules().all_fit(root, most.value)
 }
 
 proof fn part_is_bounded(layout: Layout, id: Id, message: [u8], at: Int, depth: Int) {

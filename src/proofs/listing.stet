@@ -41,6 +41,11 @@ spec fn item_start(sizes: Sizes, list: Id, item: Id, index: Int, start: Int) -> 
   start + items_bytes(sizes, list, item, index, start, 0).size
 }
 
+proof fn both_appear(message: [u8], first: [u8], second: [u8], at: Int) {
+  require appears_at(message, first + second, at)
+  claim appears_at(message, first, at) and appears_at(message, second, at + first.size)
+}
+
 proof fn part_is_copy(sizes: Sizes, message: [u8], id: Id, early: Int, late: Int) {
   require is_found(sizes, message, id, early), is_found(sizes, message, id, late)
   require in_step(early, late, cycle_of(sizes.profiles, id))
@@ -66,8 +71,6 @@ proof fn member_appears(
 
   claim appears_at(message, part_bytes(sizes, members[index].part, start, 0), start)
 
-  before = members_bytes(sizes, id, members, count - 1, at, 0)
-  both_appear(message, before, part_bytes(sizes, members[count - 1].part, at + before.size, 0), at)
   if index < count - 1 {
     member_appears(sizes, message, id, members, count - 1, index, at)
   }
@@ -85,8 +88,6 @@ proof fn item_appears(
   require 0 <= index < count, are_found(sizes, message, list, item, count, start)
   claim is_found(sizes, message, item, item_start(sizes, list, item, index, start))
 
-  before = items_bytes(sizes, list, item, count - 1, start, 0)
-  both_appear(message, before, part_bytes(sizes, item, start + before.size, 0), start)
   if index < count - 1 {
     item_appears(sizes, message, list, item, count - 1, index, start)
   }
@@ -159,7 +160,6 @@ proof fn items_go_around(
   if more > 0 {
     items_go_around(sizes, message, list, item, count, start, early, late, more - 1)
     done = item_start(sizes, list, item, late + more - 1, start) - at
-    stay_in_step(from, at, cycle, done)
     item_appears(sizes, message, list, item, count, early + more - 1, start)
     item_appears(sizes, message, list, item, count, late + more - 1, start)
     part_is_copy(sizes, message, item, from + done, at + done)

@@ -22,13 +22,6 @@ proof fn part_is_valid(sizes: Sizes, id: Id, message: [u8], at: Int, depth: Int)
     :choice(prefix, members) => {
       tag = tag_of(sizes, id, prefix, members, at, depth)
       start = at + prefix.size_of(tag)
-      prove 0 <= tag < members.size and can_finish(sizes, members[tag].part, depth)
-      both_appear(
-        message,
-        prefix.bytes_of(tag),
-        part_bytes(sizes, members[tag].part, start, depth),
-        at,
-      )
       number_reads_back(prefix, tag, message, at)
       part_is_valid(sizes, members[tag].part, message, start, depth)
     }
@@ -36,12 +29,6 @@ proof fn part_is_valid(sizes: Sizes, id: Id, message: [u8], at: Int, depth: Int)
     :list(items) => {
       count = count_of(sizes, id, items, depth)
       start = at + items.prefix.size_of(count)
-      both_appear(
-        message,
-        items.prefix.bytes_of(count),
-        items_bytes(sizes, id, items.item, count, start, depth),
-        at,
-      )
       number_reads_back(items.prefix, count, message, at)
       items_are_valid(sizes, id, items.item, count, message, start, depth)
     }
@@ -69,7 +56,6 @@ proof fn members_are_valid(
   if count > 0 {
     before = members_bytes(sizes, id, members, count - 1, at, depth)
     last = members[count - 1].part
-    both_appear(message, before, part_bytes(sizes, last, at + before.size, depth), at)
     members_are_valid(sizes, id, members, count - 1, message, at, depth)
     part_is_valid(sizes, last, message, at + before.size, depth)
   }
@@ -92,13 +78,7 @@ proof fn items_are_valid(
 
   if count > 0 {
     before = items_bytes(sizes, id, item, count - 1, at, depth)
-    both_appear(message, before, part_bytes(sizes, item, at + before.size, depth), at)
     items_are_valid(sizes, id, item, count - 1, message, at, depth)
     part_is_valid(sizes, item, message, at + before.size, depth)
   }
-}
-
-pub proof fn both_appear(message: [u8], first: [u8], second: [u8], at: Int) {
-  require appears_at(message, first + second, at)
-  claim appears_at(message, first, at) and appears_at(message, second, at + first.size)
 }

@@ -45,7 +45,6 @@ proof fn part_carries_over(
   claim carries_over(rules.part_end(id, message, at, depth), wider.part_end(id, message, at, depth))
 
   if depth >= 0 and rules.parts.get(id) is some(part) {
-    prove is_part_within(part, wider.parts[id])
     match part {
       :field(_) | :padding(_) => {}
       :record(members) =>

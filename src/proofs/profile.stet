@@ -26,17 +26,18 @@ proof fn least_divides_the_rest(a: Cycle, b: Cycle, whole: Cycle) {
 
   greatest = a.gcd(b)
   least = a / greatest * b
-  prove least * greatest == a * b
-  prove least % a == 0 and least % b == 0
+
+  // It's a multiple of both cycles, and so is what it shares with `whole`.
+  prove least * greatest == a * b and least % a == 0 and least % b == 0
   shared = least.gcd(whole)
   prove shared % a == 0 and shared % b == 0
   divisor = least / shared * greatest
+
+  // This divides both cycles, so it divides their greatest divisor, of which it's a multiple.
   prove divisor * shared == a * b
   prove a == divisor * (shared / b) and b == divisor * (shared / a)
-  prove a % divisor == 0 and b % divisor == 0
   prove greatest % divisor == 0
   prove least / shared == 1
-  prove shared == least
 }
 
 spec fn Profile.growth_from(self, at: Int) -> Offset { @growth[at.floor_mod(@growth.size)] }

@@ -1,7 +1,7 @@
 // Why a part's bytes depend only on where it starts in its cycle.
 part of longest
 
-pub proof fn stay_in_step(early: Int, late: Int, cycle: Cycle, size: Int) {
+proof fn stay_in_step(early: Int, late: Int, cycle: Cycle, size: Int) {
   require in_step(early, late, cycle), size >= 0
   claim in_step(early + size, late + size, cycle)
 }
@@ -9,8 +9,6 @@ pub proof fn stay_in_step(early: Int, late: Int, cycle: Cycle, size: Int) {
 proof fn in_step_with_divisor(early: Int, late: Int, short: Cycle, long: Cycle) {
   require in_step(early, late, long), divides(short, long)
   claim early % short == late % short and (-early).floor_mod(short) == (-late).floor_mod(short)
-
-  prove late - early == short * (long / short * (late / long - early / long))
 }
 
 // Whether the part has a longest instance, and its padding repeats after `cycle` bytes.
@@ -73,7 +71,6 @@ proof fn tag_repeats(
   if count > 0 {
     tag_repeats(sizes, prefix, members, count - 1, early, late, cycle)
     width = prefix.size_of(count - 1)
-    stay_in_step(early, late, cycle, width)
     reach_repeats(sizes, members[count - 1].part, early + width, late + width, cycle)
   }
 }
@@ -82,8 +79,6 @@ proof fn reach_repeats(sizes: Sizes, id: Id, early: Int, late: Int, cycle: Cycle
   require repeats_with(sizes, id, cycle), in_step(early, late, cycle)
   require reach_of(sizes.profiles, id, late) < ceiling
   claim reach_of(sizes.profiles, id, early) - early == reach_of(sizes.profiles, id, late) - late
-
-  in_step_with_divisor(early, late, cycle_of(sizes.profiles, id), cycle)
 }
 
 proof fn members_repeat(
@@ -105,7 +100,6 @@ proof fn members_repeat(
   if count > 0 {
     members_repeat(sizes, id, members, count - 1, early, late, cycle)
     size = members_bytes(sizes, id, members, count - 1, late, 0).size
-    stay_in_step(early, late, cycle, size)
     part_repeats(sizes, members[count - 1].part, early + size, late + size, cycle)
   }
 }
@@ -129,7 +123,6 @@ proof fn items_repeat(
   if count > 0 {
     items_repeat(sizes, id, item, count - 1, early, late, cycle)
     size = items_bytes(sizes, id, item, count - 1, late, 0).size
-    stay_in_step(early, late, cycle, size)
     part_repeats(sizes, item, early + size, late + size, cycle)
   }
 }

@@ -17,6 +17,8 @@ proof fn same_reach(part: Part, a: [Profile], b: [Profile]) {
   claim every at in 0..=ceiling { part_reach(part, a, at) == part_reach(part, b, at) } by {
     // Records and choices both go by induction on their members. A record ignores the prefix.
     if part is :record(members) { same_members_reach(:varint, members, members.size, a, b, at) }
+
+    // A choice's reach depends on its own prefix.
     if part is :choice(prefix, members) {
       same_members_reach(prefix, members, members.size, a, b, at)
     }
