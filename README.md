@@ -97,15 +97,23 @@ Sizes are exact below 10^18 bytes, and a larger layout is reported as too large 
 Each part gets a table of the most bytes that it adds from each position in its alignment cycle (src/profile.stet). Tables combine for a record or a choice, and a list's is found by doubling, so a limit of a billion takes 30 rounds. A record of half a million fields takes about half a second, and finding limits for a thousand lists takes less.
 
 ## What's proved
-src/message.stet defines a valid message. For every layout, once it has been read:
-- No valid message is longer than the maximum. So an unbounded layout is never given one.
-- The bytes that are built for `--save` are a valid message, and exactly as long as the maximum.
-- With a suggested limit, or a whole set of them, every valid message fits the buffer. The search for limits isn't proved. Its answer is checked on every call, by the proved measurement.
+src/message.stet defines a valid message, of any length, and the proofs are only as right as that file and the prefixes in src/prefix.stet. For every layout, once it has been read:
+- **The maximum.** No valid message is longer, and one is exactly that long.
+- **The example.** The bytes that are built for `--save` are a valid message, and exactly as long as the maximum.
+- **The listing.** Its rows spell out those same bytes, with no gap or overlap. That covers the rows that copy or repeat earlier bytes.
+- **Unbounded layouts.** A layout is called unbounded if its messages can grow without bound, and only then. One is called too large only if it's bounded, and some message is 10^18 bytes or more.
+- **A list's own limit.** With it, every valid message fits the buffer, and the longest has the size that's given. No higher limit would fit, up to what its count can hold, or 10^18 for a varint. It's only missing if not even 0 fits.
+- **Limits together.** With them, every valid message fits, and the longest has the size that's given. None is raised, and one that's lowered couldn't be one higher beside the others. No list is cut below a length that all could have had. They're only missing if the message doesn't fit even with every list empty.
+- **No crash or endless loop.** Working out any of those ends, and doesn't panic, unless it runs out of memory or stack.
 
-The proofs cover calls that return, and don't rule out a panic.
+The proofs start at the parsed layout, and stop at the numbers, rows and bytes that are handed over to be printed or saved. They rely on the layout being well formed: for instance, that each definition has a message that ends. That's checked on every call as the layout is built, so a slip in the parser there would be a panic, and not a wrong answer.
 
-These are only tested, mostly on random layouts, against a model that follows every valid message:
-- Reading a layout's text, and printing the results.
-- That the printed listing spells out the same message as the saved bytes.
-- That a layout which is called unbounded or too large really is.
-- That a suggested limit is the highest that fits, and that one is suggested whenever one fits.
+These are only tested:
+- Reading a layout's text, and refusing a bad one. That includes the limit on nesting, which keeps the work within the stack.
+- Printing the results, saving the file, and the exit codes.
+- In the listing, the names, the indentation, and the size of a row that has others below it.
+- The names and lines that say why a layout is unbounded, or which list a limit is for.
+- Which list gets spare room first.
+- Speed, with lists of billions of items.
+
+Random layouts are also checked against a model that follows every valid message, from their text to what's printed and saved. Some have a count or a tag near where a varint gains a byte. For those, the model follows just the longest message at each position in the alignment cycle.
