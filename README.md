@@ -103,14 +103,14 @@ src/message.stet defines a valid message, of any length, and the proofs are only
 - **The listing.** Its rows spell out those same bytes, with no gap or overlap. That covers the rows that copy or repeat earlier bytes.
 - **Unbounded layouts.** A layout is called unbounded if its messages can grow without bound, and only then. One is called too large only if it's bounded, and some message is 10^18 bytes or more.
 - **A list's own limit.** With it, every valid message fits the buffer, and the longest has the size that's given. No higher limit would fit, up to what its count can hold, or 10^18 for a varint. It's only missing if not even 0 fits.
-- **Limits together.** With them, every valid message fits, and the longest has the size that's given. None is raised, and one that's lowered couldn't be one higher beside the others. No list is cut below a length that all could have had. They're only missing if the message doesn't fit even with every list empty.
+- **Limits together.** With them, every valid message fits, and the longest has the size that's given. None is raised, and one that's lowered couldn't be one higher beside the others. No list is cut below a length that all could have had. A set is found unless the message doesn't fit even with every list empty.
 - **No crash or endless loop.** Working out any of those ends, and doesn't panic, unless it runs out of memory or stack.
 
 The proofs start at the parsed layout, and stop at the numbers, rows and bytes that are handed over to be printed or saved. They rely on the layout being well formed: for instance, that each definition has a message that ends. That's checked on every call as the layout is built, so a slip in the parser there would be a panic, and not a wrong answer.
 
 These are only tested:
 - Reading a layout's text, and refusing a bad one. That includes the limit on nesting, which keeps the work within the stack.
-- Printing the results, saving the file, and the exit codes.
+- Choosing which results to print, printing them, saving the file, and the exit codes.
 - In the listing, the names, the indentation, and the size of a row that has others below it.
 - The names and lines that say why a layout is unbounded, or which list a limit is for.
 - Which list gets spare room first.
