@@ -120,6 +120,14 @@ test "a mistake is reported where it is" {
   expect problem("M = list up 3 of u8") == "1:13: expected to"
 }
 
+test "a type in a choice isn't taken for an empty alternative" {
+  advice = "is a type, so write name: TYPE, or TYPE: \{} for an empty alternative"
+  expect problem(`M = choice { a u32, b u64 }`) == "1:16: u32 " + advice.replace("TYPE", "u32")
+  expect problem(`B = bytes 200 M = choice { idle, B }`) == "1:34: B " + advice.replace("TYPE", "B")
+  expect problem(`M = choice { idle, B } B = bytes 200`) == "1:20: B " + advice.replace("TYPE", "B")
+  expect problem(`M = choice { u8: {}, M: {}, get, list }`) == "none"
+}
+
 test "numbers are checked against their ranges" {
   expect problem("M = list(u8) up to 256 of u8") == "1:20: expected a number from 0 to 255"
   expect problem("M = array 0 of u8") == "1:11: expected a number from 1 to {ceiling}"
