@@ -97,6 +97,17 @@ test "a definition is refused just when it always holds itself" (shape: Shape) {
     == if shape.must_recur() { refusal } else { "none" }
 }
 
+// If it were accepted, the maximum would leave out that member's bytes.
+test "a member that has lost its colon or its name is refused" (shape: Shape) {
+  text = "Chain = optional Chain\nM = optional {shape.source()}"
+  expect problem(text) == "none"
+  for at, byte in text.bytes {
+    if byte != ':' { continue }
+    expect problem(text[..at] + text[at + 1..]) != "none"
+    expect problem(text[..at - 1] + text[at + 1..]) != "none"
+  }
+}
+
 test "a definition may be another name for an earlier one" {
   layout = parse(`A = optional A B = A C = { b: B, c: optional C }`)
   expect layout.definitions.map(each => each.part) == [2, 2, 6]
