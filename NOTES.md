@@ -3,6 +3,7 @@
 ## Open questions
 SPEC.md is a brief, so these were decided here. The owner may want them otherwise.
 - **What does the ring really send?** SPEC.md gives no layout language and no wire format, so the program has its own. Sizes are whole bytes, alignment counts from the start of the message, and every choice, optional part and list starts with its own tag or count. A format that packs bits, or keeps its presence flags in a shared header, can't be written exactly.
+- **Should `choice { Ping, Data }` mean a choice between those types?** It's refused if `Ping` is defined, and so is `choice { u8, u16 }`, since reading them as empty alternatives could make a buffer too small. A plain set of tags with such names has to be written `choice { u8: {}, u16: {} }`. Because commas are optional, `choice { a uint32 }`, with no colon and no such type, is still two empty alternatives. Requiring commas would catch that too.
 - **Which limits are "the" limits for a buffer?** With several lists there are many answers. The program gives the highest limit for each list if it alone changes, and one set of limits for all of them together. Inner lists get room back first, so if a list of lists is cut to 0, its inner list keeps its whole limit, even where one outer item with an empty inner list would have fitted.
 
 ## Rules that must always hold

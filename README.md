@@ -75,7 +75,7 @@ and the command prints:
 A layout named `-` is read from standard input. The exit code is 0 if there's a maximum and it fits any buffer that was given, 1 if not, 2 for a bad layout or command line, and 3 if the example or the report couldn't be written.
 
 ## Layouts
-A layout is a series of definitions, `Name = type`. Each may use those above it, and itself. Commas are optional, and `#` starts a comment.
+A layout is a series of definitions, `Name = type`. Each may use those above it, and itself. Commas between fields or alternatives are optional, and `#` starts a comment.
 
 | Type | Its bytes |
 |-|-|
@@ -84,7 +84,7 @@ A layout is a series of definitions, `Name = type`. Each may use those above it,
 | `{ a: T, b: T }` | Each field in turn, with no padding unless it's asked for |
 | `align N`, among a record's fields | Padding up to a multiple of N from the start of the message. N needn't be a power of two |
 | `optional T` | A byte of 0, or a byte of 1 and a T |
-| `choice { a: T, b }` | A tag, counted from 0, and then that alternative. One with no type is empty |
+| `choice { a: T, b }` | A tag, counted from 0, and then that alternative. One with no type is empty, and can't have the name of a type: write `b: {}` if it must |
 | `array N of T` | Exactly N items, with no count |
 | `list up to N of T` | A count, and then that many items |
 | `list of T` | The same, with any count that can be written |

@@ -26,6 +26,7 @@ type Parser {
   nestings: List<Int> = [],  // how deep each part goes
   defined: Map<Text, Id> = Map(),
   defining: Text = "",
+  bare_names: List<(Text, Size)> = [],  // each alternative that has no type, and its offset
 }
 
 // The layout that this returns has at least one definition.
@@ -37,7 +38,21 @@ pub fn parse(text: Str) -> Layout {
 
   loop {
     parser.definition() catch TooDeep(_) { fail parser.too_deep() }
-    if parser.input.skip_to_token() is none { return take parser.layout }
+    if parser.input.skip_to_token() is none { break }
+  }
+
+  parser.check_bare_names()
+  take parser.layout
+}
+
+// An alternative that's just a type's name was probably meant to hold that type, and taking it as
+// empty would make the maximum too small. This comes last, since the type may be defined below.
+fn Parser.check_bare_names(self) {
+  for (name, start) in @bare_names {
+    if number_size(name) is not none or @defined.has(name) {
+      advice = "write name: {name}, or {name}: \{} for an empty alternative"
+      fail @input.error_at(start, "{name} is a type, so {advice}")
+    }
   }
 }
 
@@ -135,6 +150,7 @@ fn Parser.members(edit self, path: Str, is_choice: Bool) -> List<Member> {
       if not has_type and not is_choice { fail @input.error("expected : and a type") }
       if names.has(name) { fail @input.error_at(start, "{path} already has {name}") }
       names.add(name)
+      if not has_type { @bare_names.push((name, start)) }
       part = if has_type { @part("{path}.{name}") } else { @add(:record([])) }
       members.push(Member { name, part })
     }
