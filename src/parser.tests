@@ -114,6 +114,11 @@ test "a definition may be another name for an earlier one" {
   expect layout.homes == [0, 0, 0, 2, 2, 2, 2]
 }
 
+test "a comment ends at a lone CR, and a byte-order mark is skipped" {
+  expect parse("A = u8  # short\rM = u64\r").definitions.size == 2
+  expect problem("\u{feff}M = u8") == "none"
+}
+
 test "a built-in word can name a field" { expect problem(`M = { align: u8, list: u8 }`) == "none" }
 
 test "a mistake is reported where it is" {
