@@ -1,4 +1,5 @@
 import ./layout { Definition }
+import ./model { Model }
 
 fn problem(text: Str) -> Text {
   _ = parse(text) catch e { return "{e.line}:{e.column}: {e.message}" }
@@ -117,6 +118,14 @@ test "a definition may be another name for an earlier one" {
 test "a comment ends at a lone CR, and a byte-order mark is skipped" {
   expect parse("A = u8  # short\rM = u64\r").definitions.size == 2
   expect problem("\u{feff}M = u8") == "none"
+}
+
+test "a layout and its mistakes read the same, however an editor saved it" (seed: u64) {
+  plain = Model.random(seed, may_be_endless: true).source().replace(",", "  # a comment\n")
+  line_end = each("\n", "\r\n", "\r")
+  saved = each("", "\u{feff}") + plain.replace("\n", line_end)
+  expect parse(saved) == parse(plain)
+  expect problem(saved + "?") == problem(plain + "?")
 }
 
 test "a built-in word can name a field" { expect problem(`M = { align: u8, list: u8 }`) == "none" }
