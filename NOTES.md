@@ -15,6 +15,7 @@ SPEC.md is a brief, so these were decided here. The owner may want them otherwis
 6. A list of a billion items doesn't keep me waiting, and never gives a wrapped or rounded size.
 
 ## Other rules
+- A layout is UTF-8, with or without a byte-order mark, and its lines may end in LF, CR LF or CR.
 - In the example, fields and padding are zeros and every list is full. Each choice takes the alternative that ends furthest on, and the first of them if there's a tie.
 - A list has one limit, however many times its definition is used.
 - A list's own suggestion may be above its present limit, but never above what its count can hold. No suggestion is above 10^18.

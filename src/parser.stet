@@ -30,7 +30,9 @@ type Parser {
 }
 
 // The layout that this returns has at least one definition.
-pub fn parse(text: Str) -> Layout {
+pub fn parse(source: Str) -> Layout {
+  // The scanner ends a comment or a line only at LF, and doesn't skip a byte-order mark.
+  text = source.trim_prefix("\u{feff}").replace("\r\n", "\n").replace("\r", "\n")
   var parser = Parser {
     input: scan.new(text, scan.Comments { line: "#" }),
     lines: scan.LineIndex.new(text),
