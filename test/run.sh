@@ -36,6 +36,9 @@ for name in symbolic hard; do
   cmp "$name" original
 done
 
+expect_exit 3 "$PROGRAM" - --save layout < layout
+cmp layout original
+
 expect_exit 2 "$PROGRAM" missing
 expect_text err 'no such file or folder'
 
