@@ -26,18 +26,28 @@ echo 'M = list of u8' > endless
 expect_exit 1 "$PROGRAM" - < endless
 expect_text out 'M can grow without bound'
 
-# The layout is never overwritten, whatever name it goes by.
+# The layout is never overwritten, however it's read and whatever name it goes by.
+by_name() { "$PROGRAM" layout "$@"; }
+by_link() { "$PROGRAM" symbolic "$@"; }
+redirected() { "$PROGRAM" - "$@" < layout; }
+piped() { cat layout | "$PROGRAM" - "$@"; }
+by_named_pipe() { cat layout | "$PROGRAM" /dev/stdin "$@"; }
+
 cp layout original
 ln -s layout symbolic
 ln layout hard
-for name in symbolic hard; do
-  expect_exit 3 "$PROGRAM" layout --save "$name"
-  expect_text err 'that file is the layout'
-  cmp "$name" original
-done
+for way in by_name by_link redirected piped by_named_pipe; do
+  for name in layout symbolic hard; do
+    expect_exit 3 "$way" --save "$name"
+    expect_text err 'that file is the layout'
+    cmp "$name" original
+  done
 
-expect_exit 3 "$PROGRAM" - --save layout < layout
-cmp layout original
+  # Another file is replaced, even if it's just as long.
+  tr M N < layout > other
+  expect_exit 0 "$way" --save other
+  test "$(wc -c < other)" -eq 26
+done
 
 expect_exit 2 "$PROGRAM" missing
 expect_text err 'no such file or folder'
