@@ -23,4 +23,4 @@ SPEC.md is a brief, so these were decided here. The owner may want them otherwis
 - Arrays and optional parts are never changed to make a message fit.
 - What's inside a list with a limit of 0 is in no message, so it can't make the layout unbounded, and its own lists get no suggestions.
 - A definition that always holds itself has no message that ends, so it's refused as a mistake, and not called unbounded.
-- If `--save` can't write the example, the file is left as it was and the report is still printed. It never overwrites a layout that's named on the command line.
+- If `--save` can't write the example, the file is left as it was and the report is still printed. It never overwrites the layout's file, or any file with just the same text, so a layout from standard input is safe too, unless it was changed on the way.

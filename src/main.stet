@@ -38,6 +38,9 @@ table Exit  | code: u8 {
 
 data Failure { exit: Exit, message: Text }
 
+// A layout's text, and where it was read from.
+data Source { file: cli.FileOrDash, text: Text }
+
 fn main() -> u8 {
   options = cli.read<Options>("largest") catch e { return cli.report(e) }
   exit = run(options) catch failure {
@@ -48,7 +51,8 @@ fn main() -> u8 {
 }
 
 fn run(options: Options) -> Exit {
-  sizes = Sizes.new(read_layout(options.layout))
+  source = read_source(options.layout)
+  sizes = Sizes.new(source.parse())
   message = choose_message(sizes.layout, options.message)
   maximum = bound.find(sizes, message.part)
 
@@ -56,7 +60,7 @@ fn run(options: Options) -> Exit {
   // can't be, the report is still printed, since that may be what explains it.
   var save_failure: Failure? = none
   if options.save is some(file) {
-    save_example(file, options.layout, sizes, message, maximum) catch e { save_failure = e }
+    save_example(file, source, sizes, message, maximum) catch e { save_failure = e }
   }
 
   print(describe(sizes, message, maximum, options.buffer))
@@ -94,12 +98,23 @@ fn suggest_limits(sizes: Sizes, root: Id, buffer: Buffer) -> Text {
     + text
 }
 
-fn read_layout(file: cli.FileOrDash) -> Layout {
+fn read_source(file: cli.FileOrDash) -> Source {
   bytes = io.reader_or_stdin(file.path()).read_all() catch e { fail bad_input("{e.unquoted()}") }
-  text = bytes.utf8() else fail bad_input("{file.text()}: the layout isn't UTF-8")
-  parser.parse(text) catch e {
-    fail bad_input("{file.text()}:{e.line}:{e.column}: {e.message}")
+  text = bytes.into_text() else fail bad_input("{file.text()}: the layout isn't UTF-8")
+  Source { file, text }
+}
+
+fn Source.parse(self) -> Layout {
+  parser.parse(@text) catch e {
+    fail bad_input("{@file.text()}:{e.line}:{e.column}: {e.message}")
   }
+}
+
+// Whether a file is the layout. One that came through a pipe can only be known by its text.
+fn Source.is_at(self, path: Path) -> Bool {
+  if @file.path() is some(own) and io.is_same_file(own, path) { return true }
+  stat = io.stat(path) else return false
+  stat.kind is :file and stat.size == @text.size and io.read(path) == @text.bytes
 }
 
 fn choose_message(layout: Layout, name: Str?) -> Definition {
@@ -108,13 +123,7 @@ fn choose_message(layout: Layout, name: Str?) -> Definition {
     else fail bad_input("the layout doesn't define {wanted}")
 }
 
-fn save_example(
-  file: cli.File,
-  input: cli.FileOrDash,
-  sizes: Sizes,
-  message: Definition,
-  maximum: Bound,
-) {
+fn save_example(file: cli.File, source: Source, sizes: Sizes, message: Definition, maximum: Bound) {
   proved require sizes.layout.rules().defines(message.part)
 
   :at_most(size) = maximum else fail unsaved(file, "there's no longest message to build")
@@ -123,10 +132,7 @@ fn save_example(
   }
 
   {
-    if input.path() is some(path) and io.is_same_file(path, file.path()) {
-      fail unsaved(file, "that file is the layout")
-    }
-
+    if source.is_at(file.path()) { fail unsaved(file, "that file is the layout") }
     io.save_or_print(file.path(), add => add(example.build(sizes, message.part)))
   } catch io.Error(e) {
     fail unsaved(file, "{e.reason}")
