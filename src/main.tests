@@ -226,6 +226,15 @@ test "a reader that goes away ends the tool with 141, once the example is saved"
   })
 }
 
+test "an example that wasn't saved is reported, even if the reader goes away" with scenarios {
+  with_tool(() => {
+    process = start_command("ring --save absent/out")
+    process.close_output()
+    expect process.wait_for_exit(1m) == 141
+    expect process.stderr() == "largest: absent/out wasn't saved: no such file or folder\n"
+  })
+}
+
 // Returns the rows of the table that's printed below a heading, if there is one.
 fn table_below(stdout: Str, heading: Str) -> List<Text> {
   lines = stdout.lines()
