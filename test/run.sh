@@ -49,6 +49,24 @@ for way in by_name by_link redirected piped by_named_pipe; do
   test "$(wc -c < other)" -eq 26
 done
 
+# Whatever keeps the example from being saved is reported, whatever becomes of the report.
+mkfifo pipe
+: < pipe &
+exec 4> pipe
+wait
+to_file() { "$PROGRAM" "$@"; }
+to_full_disk() { "$PROGRAM" "$@" > /dev/full; }
+to_nothing() { "$PROGRAM" "$@" >&-; }
+to_closed_pipe() { "$PROGRAM" "$@" >&4; }
+
+echo 'M = bytes 1073741825' > huge
+for arguments in 'endless -s new' 'huge -s new' 'layout -s layout' 'layout -s absent/new'; do
+  for way in to_file:3 to_full_disk:3 to_nothing:3 to_closed_pipe:141; do
+    expect_exit "${way#*:}" "${way%:*}" $arguments
+    expect_text err "wasn't saved"
+  done
+done
+
 expect_exit 2 "$PROGRAM" missing
 expect_text err 'no such file or folder'
 
