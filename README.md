@@ -72,7 +72,7 @@ and the command prints:
 | `-m`, `--message NAME` | Measures that definition, and not the last one |
 | `-s`, `--save FILE` | Writes the example's bytes to a file |
 
-A layout named `-` is read from standard input. The exit code is 0 if there's a maximum and it fits any buffer that was given, 1 if not, 2 for a bad layout or command line, and 3 if the example or the report couldn't be written.
+A layout named `-` is read from standard input. The exit code is 0 if there's a maximum and it fits any buffer that was given, 1 if not, 2 for a bad layout or command line, and 3 if the example or the report couldn't be written. A closed pipe ends it with 141.
 
 ## Layouts
 A layout is a series of definitions, `Name = type`. Each may use those above it, and itself. Commas between fields or alternatives are optional, and `#` starts a comment.

@@ -38,15 +38,17 @@ table Exit  | code: u8 {
 
 data Failure { exit: Exit, message: Text }
 
+fn Failure.report(self) -> Exit {
+  Log.line("largest: {system.unquoted_line(@message)}")
+  @exit
+}
+
 // A layout's text, and where it was read from.
 data Source { file: cli.FileOrDash, text: Text }
 
 fn main() -> u8 {
   options = cli.read<Options>("largest") catch e { return cli.report(e) }
-  exit = run(options) catch failure {
-    return io.report(failure.exit.code, "largest: {system.unquoted_line(failure.message)}")
-  }
-
+  exit = run(options) catch failure { failure.report() }
   exit.code
 }
 
@@ -55,17 +57,18 @@ fn run(options: Options) -> Exit {
   sizes = Sizes.new(source.parse())
   message = choose_message(sizes.layout, options.message)
   maximum = bound.find(sizes, message.part)
+  fits = maximum is :at_most(size) and size <= (options.buffer else size)
+  var exit: Exit = if fits { :fits } else { :too_long }
 
-  // A reader that leaves early, as `head` does, ends the program, so the file is saved first. If it
-  // can't be, the report is still printed, since that may be what explains it.
-  var save_failure: Failure? = none
+  // A reader that leaves early, as `head` does, ends the program, so saving comes first, and so
+  // does saying that it failed. The report is printed either way, since it may be what explains
+  // that.
   if options.save is some(file) {
-    save_example(file, source, sizes, message, maximum) catch e { save_failure = e }
+    save_example(file, source, sizes, message, maximum) catch failure { exit = failure.report() }
   }
 
   print(describe(sizes, message, maximum, options.buffer))
-  if save_failure is some(failure) { fail failure }
-  if maximum is :at_most(size) and size <= (options.buffer else size) { :fits } else { :too_long }
+  exit
 }
 
 fn describe(sizes: Sizes, message: Definition, maximum: Bound, buffer: Buffer?) -> Text {
