@@ -40,3 +40,12 @@ test "$(wc -c < message)" -eq 40000004
 
 echo 'M = list(u32) up to 268435455 of u32' > gibibyte
 check 0 'M is at most 1073741824 bytes.' gibibyte --save /dev/null
+
+# Saves a message of this size, with a limit of 20 s of CPU time.
+check_saving() (
+  ulimit -t 20
+  check 0 "M is at most $2 bytes." "$1" --save /dev/null
+)
+
+{ echo 'M = list(u32) up to 1000000000 of choice(u8) {'; repeat 256 'a%d'; echo '}'; } > billion
+check_saving billion 1000000004
