@@ -49,3 +49,19 @@ check_saving() (
 
 { echo 'M = list(u32) up to 1000000000 of choice(u8) {'; repeat 256 'a%d'; echo '}'; } > billion
 check_saving billion 1000000004
+
+# The time goes by the bytes that are saved, however an item is repeated, and whatever is in it.
+{ echo 'D0 = choice(u8) {'; repeat 256 'a%d'; echo '}'; } > many_alternatives
+{ echo 'D0 = {'; repeat 1000 'f%d: {}'; echo 'tag: optional {} }'; } > many_fields
+{ echo 'D0 ='; repeat 900 'array 1 of'; echo 'optional {}'; } > many_levels
+for item in many_alternatives many_fields many_levels; do
+  { cat $item; echo 'M = list(u32) up to 134217724 of D0'; } > $item.list
+  { cat $item; echo 'M = array 67108864 of array 2 of D0'; } > $item.array
+  {
+    cat $item
+    for n in $(seq 27); do echo "D$n = { a: D$((n - 1)), b: D$((n - 1)) }"; done
+    echo 'M = D27'
+  } > $item.definitions
+
+  for layout in $item.*; do check_saving $layout 134217728; done
+done
