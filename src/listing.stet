@@ -1,4 +1,6 @@
-// Lists the parts of the message that example.stet builds, for a person to read.
+// Lists the parts of a longest message, for a person to read and for example.stet to build. Fields
+// and padding are zeros, every list is full, and each choice takes the alternative that reaches
+// furthest from where it stands.
 //
 // A part that starts at the same position in its cycle as before has the same bytes as before, so
 // it's only spelled out once. That keeps the listing short, however long the message is.
@@ -35,7 +37,7 @@ spec fn starts_to_spell(rows: [Row], message: [u8]) -> Bool {
 }
 
 // Where the first `count` rows leave off. A group's bytes are given by the rows that follow it.
-spec fn covered(rows: [Row], count: Int) -> Int {
+pub spec fn covered(rows: [Row], count: Int) -> Int {
   last = rows.get(count - 1) else return 0
   if last.content is :group { last.offset } else { last.offset + last.size }
 }
@@ -43,15 +45,16 @@ spec fn covered(rows: [Row], count: Int) -> Int {
 spec fn Row.is_true_of(self, message: [u8]) -> Bool {
   @offset + @size <= message.size and match @content {
     :zeros => appears_at(message, repeated_byte(0, @size), @offset)
-    :number(prefix, number) =>
-      @size == prefix.size_of(number) and appears_at(message, prefix.bytes_of(number), @offset)
+    :number(prefix, number) => number <= prefix.capacity
+      and @size == prefix.size_of(number)
+      and appears_at(message, prefix.bytes_of(number), @offset)
     :group => true
     :same_as(from) => from + @size <= @offset and is_copy(message, from, @offset, @size)
     :repeats(from) => (from < @offset or @size == 0) and is_copy(message, from, @offset, @size)
   }
 }
 
-spec fn is_copy(message: [u8], from: Int, to: Int, size: Int) -> Bool {
+pub spec fn is_copy(message: [u8], from: Int, to: Int, size: Int) -> Bool {
   0 <= from <= to
     and to + size <= message.size
     and every at in to..to + size { message[at] == message[at - (to - from)] }
@@ -171,7 +174,7 @@ fn Lister.number(
   depth: Size,
 ) -> Offset {
   proved require @is_at(at), appears_at(@message.bytes, prefix.bytes_of(number), at)
-  proved require @message.bytes.size < ceiling
+  proved require @message.bytes.size < ceiling, number <= prefix.capacity
   claim result == at + prefix.size_of(number) and @follows(old self, result)
 
   size = prefix.width(number)
