@@ -21,6 +21,9 @@ pub fn lists_in_use(layout: Layout, root: Id) -> List<Id> {
     result.has(id) == (layout.uses(root, id) and layout.parts[id] is :list(_))
   }
 
+  claim never panics
+  claim terminates
+
   layout.parts_in_use(root).filter(id => layout.parts[id] is :list(_))
 }
 
