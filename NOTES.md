@@ -4,7 +4,8 @@
 SPEC.md is a brief, so these were decided here. The owner may want them otherwise.
 - **What does the ring really send?** SPEC.md gives no layout language and no wire format, so the program has its own. Sizes are whole bytes, alignment counts from the start of the message, and every choice, optional part and list starts with its own tag or count. A format that packs bits, or keeps its presence flags in a shared header, can't be written exactly.
 - **Should `choice { Ping, Data }` mean a choice between those types?** It's refused if `Ping` is defined, and so is `choice { u8, u16 }`, since reading them as empty alternatives could make a buffer too small. A plain set of tags with such names has to be written `choice { u8: {}, u16: {} }`. Because commas are optional, `choice { a uint32 }`, with no colon and no such type, is still two empty alternatives. Requiring commas would catch that too.
-- **Which limits are "the" limits for a buffer?** With several lists there are many answers. The program gives the highest limit for each list if it alone changes, and one set of limits for all of them together. Inner lists get room back first, so if a list of lists is cut to 0, its inner list keeps its whole limit, even where one outer item with an empty inner list would have fitted.
+- **Which limits are "the" limits for a buffer?** With several lists there are many answers. The program gives the highest limit for each list if it alone changes, and one set of limits for all of them together. Inner lists get room back first, so if a list of lists is cut to 0, its inner list keeps its whole limit, even where one outer item with an empty inner list would have fitted. So `M = list of { a: list of u8, b: bytes 10 }` with `--buffer 12` is given an outer limit of 0 and an inner one of 10^18. Serving outer lists first would give 1 and 0.
+- **Will a message have many hundreds of lists, and an alignment of hundreds of bytes?** It's assumed not, since `--buffer` then takes up to minutes. README.md has the figures.
 
 ## Rules that must always hold
 1. No valid message is longer than the reported maximum.
@@ -21,6 +22,6 @@ SPEC.md is a brief, so these were decided here. The owner may want them otherwis
 - A list's own suggestion may be above its present limit, but never above what its count can hold. No suggestion is above 10^18.
 - Limits for all the lists together are given only if the message doesn't fit and has several lists. None is raised. The longest are cut to one length, and then each gets back what there's room for, in the order written but with inner lists first.
 - Arrays and optional parts are never changed to make a message fit.
-- What's inside a list with a limit of 0 is in no message, so it can't make the layout unbounded, and its own lists get no suggestions.
+- What's inside a list that's written with a limit of 0 is in no message, so it can't make the layout unbounded, and its own lists get no suggestions.
 - A definition that always holds itself has no message that ends, so it's refused as a mistake, and not called unbounded.
 - If `--save` can't write the example, the file is left as it was and the report is still printed. It never overwrites the layout's file, or any file with just the same text, so a layout from standard input is safe too, unless it was changed on the way.

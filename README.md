@@ -94,7 +94,9 @@ A tag or a count is a varint (LEB128, in its shortest form). For a fixed little-
 Sizes are exact below 10^18 bytes, and a larger layout is reported as too large to measure. All of a file's alignments need a common multiple of at most 65,536, parts may nest 1,000 deep, and `--save` writes up to 1 GiB.
 
 ## How it works
-Each part gets a table of the most bytes that it adds from each position in its alignment cycle (src/profile.stet). Tables combine for a record or a choice, and a list's is found by doubling, so a limit of a billion takes 30 rounds. A record of half a million fields takes about half a second, and finding limits for a thousand lists takes less.
+Each part gets a table of the most bytes that it adds from each position in its alignment cycle (src/profile.stet). Tables combine for a record or a choice, and a list's is found by doubling, so a limit of a billion takes 30 rounds. A record of half a million fields takes about half a second, and finding limits for a thousand lists takes under a second, if the alignments are small. Time and memory grow with the cycle, and finding limits also with the square of the number of lists: with `align 4096`, a hundred lists take a second or two, and a thousand take two minutes.
+
+The example is built by following its listing, so `--save` copies what repeats, and builds a billion items in about a second.
 
 ## What's proved
 src/message.stet defines a valid message, of any length, and the proofs are only as right as that file and the prefixes in src/prefix.stet. For every layout, once it has been read:
@@ -114,6 +116,6 @@ These are only tested:
 - In the listing, the names, the indentation, and the size of a row that has others below it.
 - The names and lines that say why a layout is unbounded, or which list a limit is for.
 - Which list gets spare room first.
-- Speed, with lists of billions of items.
+- Speed, with lists of billions of items, and when saving up to 1 GiB.
 
 Random layouts are also checked against a model that follows every valid message, from their text to what's printed and saved. Some have a count or a tag near where a varint gains a byte. For those, the model follows just the longest message at each position in the alignment cycle.
