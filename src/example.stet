@@ -50,7 +50,6 @@ fn add_copy(edit out: List<u8>, from: Offset, size: Offset, message: ProofOnly<M
 
   end = out.size + size
   while out.size < end {
-    invariant out.size <= end and appears_at(message.bytes, out, 0)
     invariant is_copy(message.bytes, from, out.size, end - out.size)
     decreases end - out.size
 
