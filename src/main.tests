@@ -217,6 +217,41 @@ test "bad input ends with 2" with scenarios {
   })
 }
 
+test "an alternative that has lost its colon is refused, with no report" with scenarios {
+  with_tool(() => {
+    expect run_command("-", input: "M = choice \{ idle, steps uint32 }\n")
+      == refusal("-:1:26: a colon or a comma is missing near uint32")
+    expect run_command("-", input: "M = choice \{\n  idle\n  tap: u8 x4\n}\n")
+      == refusal("-:3:11: a colon or a comma is missing near x4")
+  })
+}
+
+test "alternatives need no comma at a line end, or if both have types" with scenarios {
+  input = `
+    M = choice {
+      idle, busy  # no data
+      tap: u8 walk: { a: u16 b: u16 }
+      off
+    }
+
+    `
+  stdout = `
+    M is at most 5 bytes.
+
+    A message of that size:
+    offset  size  part
+         0     5  M
+         0     1    tag = 3
+         1     4    walk
+         1     2      a
+         3     2      b
+
+    `
+  with_tool(() => {
+    expect run_command("-", input: input) == CommandResult { stdout }
+  })
+}
+
 test "a reader that goes away ends the tool with 141, once the example is saved" with scenarios {
   with_tool(() => {
     process = start_command("ring --save out")
