@@ -109,6 +109,58 @@ test "a member that has lost its colon or its name is refused" (shape: Shape) {
   }
 }
 
+table Gap         | source: Str       | is_separator: Bool {
+  space           | " "               | false
+  tab             | "\t"              | false
+  comma           | ","               | true
+  spaced_comma    | " , "             | true
+  line_end        | "\n"              | true
+  comment         | " # a: u8, b\n  " | true
+  comma_then_line | ",\n"             | true
+  line_then_comma | "\n, "            | true
+}
+
+// What follows an alternative's name. Types end in each kind of token, and some on a later line.
+table Payload | source: Str {
+  empty       | ""
+  word        | ": u8"
+  number      | ": bytes 3"
+  record      | `: { x: u8 align 2 y: u8 }`
+  late_colon  | "\n: u8"
+  late_word   | ": list of  # items\nu8"
+  late_brace  | ": choice \{\nx\ny }"
+}
+
+// A type that has lost its colon looks like an empty alternative, whatever it's called.
+test "alternatives need a comma or a line end between them, just when either has no type" (
+  first: Payload,
+  others: List<(Gap, Payload)>,
+) {
+  var text = "M = choice \{ first{first.source}", previous = first
+  for index, (gap, payload) in others {
+    text += gap.source
+    lines = text.split('\n').list()
+    place = "{lines.size}:{lines[lines.size - 1].size + 1}"
+    text += "a{index}{payload.source}"
+    if not gap.is_separator and (previous is :empty or payload is :empty) {
+      expect problem(text + "}") == "{place}: a colon or a comma is missing near a{index}"
+      return
+    }
+
+    expect problem(text + "}") == "none"
+    previous = payload
+  }
+}
+
+test "an alternative that has lost its colon is refused, whatever its type is called" {
+  before = each("", "idle, ", "idle\n", "tap: u8 ")
+  lost =
+    each("uint32", "Beet", "steps", "u8", "M", "bytes", "align", "optional x", "list of x", `{}`)
+  after = each("", ", off", "\noff", " walk: u8")
+  expect problem("M = choice \{ {before}steps: u8{after} }") == "none"
+  expect problem("M = choice \{ {before}steps {lost}{after} }") != "none"
+}
+
 test "a definition may be another name for an earlier one" {
   layout = parse(`A = optional A B = A C = { b: B, c: optional C }`)
   expect layout.definitions.map(each => each.part) == [2, 2, 6]
