@@ -3,7 +3,7 @@
 ## Open questions
 SPEC.md is a brief, so these were decided here. The owner may want them otherwise.
 - **What does the ring really send?** SPEC.md gives no layout language and no wire format, so the program has its own. Sizes are whole bytes, alignment counts from the start of the message, and every choice, optional part and list starts with its own tag or count. A format that packs bits, or keeps its presence flags in a shared header, can't be written exactly.
-- **Should `choice { Ping, Data }` mean a choice between those types?** It's refused if `Ping` is defined, and so is `choice { u8, u16 }`, since reading them as empty alternatives could make a buffer too small. A plain set of tags with such names has to be written `choice { u8: {}, u16: {} }`. Because commas are optional, `choice { a uint32 }`, with no colon and no such type, is still two empty alternatives. Requiring commas would catch that too.
+- **Should `choice { Ping, Data }` mean a choice between those types?** It's refused if `Ping` is defined, and so is `choice { u8, u16 }`, since reading them as empty alternatives could make a buffer too small. A plain set of tags with such names has to be written `choice { u8: {}, u16: {} }`.
 - **Which limits are "the" limits for a buffer?** With several lists there are many answers. The program gives the highest limit for each list if it alone changes, and one set of limits for all of them together. Inner lists get room back first, so if a list of lists is cut to 0, its inner list keeps its whole limit, even where one outer item with an empty inner list would have fitted. So `M = list of { a: list of u8, b: bytes 10 }` with `--buffer 12` is given an outer limit of 0 and an inner one of 10^18. Serving outer lists first would give 1 and 0.
 - **Will a message have many hundreds of lists, and an alignment of hundreds of bytes?** It's assumed not, since `--buffer` then takes up to minutes. README.md has the figures.
 
@@ -14,6 +14,7 @@ SPEC.md is a brief, so these were decided here. The owner may want them otherwis
 4. A suggested limit wastes nothing: one more item wouldn't fit, or couldn't be counted.
 5. A layout is called unbounded if its messages can grow without bound, and only then.
 6. A list of a billion items doesn't keep me waiting, and never gives a wrapped or rounded size.
+7. An alternative that has lost the colon before a type on the same line is refused, whatever that type is called.
 
 ## Other rules
 - A layout is UTF-8, with or without a byte-order mark, and its lines may end in LF, CR LF or CR.

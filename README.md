@@ -75,7 +75,7 @@ and the command prints:
 A layout named `-` is read from standard input. The exit code is 0 if there's a maximum and it fits any buffer that was given, 1 if not, 2 for a bad layout or command line, and 3 if the example or the report couldn't be written. A closed pipe ends it with 141.
 
 ## Layouts
-A layout is a series of definitions, `Name = type`. Each may use those above it, and itself. Commas between fields or alternatives are optional, and `#` starts a comment.
+A layout is a series of definitions, `Name = type`. Each may use those above it, and itself. `#` starts a comment. Where one alternative ends and the next begins on the same line, they need a comma if either has no type, so a lost colon, as in `choice { idle, steps uint32 }`, is refused. Other commas between fields or alternatives are optional.
 
 | Type | Its bytes |
 |-|-|
@@ -88,6 +88,8 @@ A layout is a series of definitions, `Name = type`. Each may use those above it,
 | `array N of T` | Exactly N items, with no count |
 | `list up to N of T` | A count, and then that many items |
 | `list of T` | The same, with any count that can be written |
+
+**Check the spelling of alternatives that have no type.** A misspelt type that stands alone, like `Beet` in `choice { idle, Beet }`, can't be told from an empty alternative. It's read as one with no warning, and the maximum leaves out the bytes that you meant it to have.
 
 A tag or a count is a varint (LEB128, in its shortest form). For a fixed little-endian one, write `choice(u8)` or `list(u16)`, with `u8`, `u16` or `u32`. So `list(u8) of T` has at most 255 items, while `list of T` is unbounded, as is a definition that holds itself.
 

@@ -29,6 +29,9 @@ type Parser {
   bare_names: List<(Text, Size)> = [],  // each alternative that has no type, and its offset
 }
 
+// The line on which an alternative ends, and whether it has a type.
+data Ending { line: Int, has_type: Bool }
+
 // The layout that this returns has at least one definition.
 pub fn parse(source: Str) -> Layout {
   // The scanner ends a comment or a line only at LF, and doesn't skip a byte-order mark.
@@ -142,10 +145,15 @@ fn Parser.list(edit self, take place: Place) -> Id {
 // Reads a record's fields or a choice's alternatives, and the closing brace.
 fn Parser.members(edit self, path: Str, is_choice: Bool) -> List<Member> {
   var members = List<Member>(), names = Set<Text>()
+  var previous: Ending? = none  // of the last alternative, unless a comma came after it
   while not @input.eat_token("}") {
     start = @next_offset()
     name = @name("a name or }")
     has_type = @input.eat_token(":")
+    if previous is some(ending) and ending.needs_comma_before(@lines.line_at(start), has_type) {
+      fail @input.error_at(start, "a colon or a comma is missing near {name}")
+    }
+
     if name == "align" and not has_type and not is_choice {
       members.push(@padding())
     } else {
@@ -157,10 +165,21 @@ fn Parser.members(edit self, path: Str, is_choice: Bool) -> List<Member> {
       members.push(Member { name, part })
     }
 
-    _ = @input.eat_token(",")
+    if is_choice {
+      // Looking for a colon has already skipped any line ends after a name that has none.
+      end = if has_type { @input.offset() } else { start }
+      previous = Ending { line: @lines.line_at(end), has_type }
+    }
+
+    if @input.eat_token(",") { previous = none }
   }
 
   members
+}
+
+// Without this rule, `steps uint32` would be two empty alternatives, and the maximum too small.
+fn Ending.needs_comma_before(self, next_line: Int, next_has_type: Bool) -> Bool {
+  next_line == @line and not (@has_type and next_has_type)
 }
 
 fn Parser.padding(edit self) -> Member {

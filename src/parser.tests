@@ -199,10 +199,25 @@ test "a mistake is reported where it is" {
 
 test "a type in a choice isn't taken for an empty alternative" {
   advice = "is a type, so write name: TYPE, or TYPE: \{} for an empty alternative"
-  expect problem(`M = choice { a u32, b u64 }`) == "1:16: u32 " + advice.replace("TYPE", "u32")
+  expect problem(`M = choice { a, u32, b, u64 }`) == "1:17: u32 " + advice.replace("TYPE", "u32")
   expect problem(`B = bytes 200 M = choice { idle, B }`) == "1:34: B " + advice.replace("TYPE", "B")
   expect problem(`M = choice { idle, B } B = bytes 200`) == "1:20: B " + advice.replace("TYPE", "B")
   expect problem(`M = choice { u8: {}, M: {}, get, list }`) == "none"
+}
+
+test "a missing colon or comma is reported at the second name" {
+  missing = "a colon or a comma is missing near"
+  expect problem(`M = choice { a b }`) == "1:16: {missing} b"
+  expect problem(`M = choice { a b: u8 }`) == "1:16: {missing} b"
+  expect problem(`M = choice { a: u8 x4 }`) == "1:20: {missing} x4"
+  expect problem(`M = choice { a u32, b u64 }`) == "1:16: {missing} u32"
+  expect problem(`M = choice { beat beat }`) == "1:19: {missing} beat"
+  expect problem(`M = choice { a: choice { x, }b }`) == "1:30: {missing} b"
+}
+
+test "a misspelt type that stands alone is an empty alternative" {
+  expect parse(`Beat = u16 M = choice { idle, Beet }`)
+    == parse(`Beat = u16 M = choice { idle: {}, Beet: {} }`)
 }
 
 test "numbers are checked against their ranges" {
@@ -215,9 +230,9 @@ test "numbers are checked against their ranges" {
 }
 
 test "a tag has to tell the alternatives apart" {
-  names = List.filled_by(256, i => "a{i}").join(" ")
+  names = List.filled_by(256, i => "a{i}").join(", ")
   expect problem("M = choice(u8) \{ {names} }") == "none"
-  expect problem("M = choice(u8) \{ {names} b }") == "1:5: a u8 can't tell 257 alternatives apart"
+  expect problem("M = choice(u8) \{ {names}, b }") == "1:5: a u8 can't tell 257 alternatives apart"
 }
 
 test "nesting is limited, within a definition and through them" {

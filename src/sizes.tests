@@ -30,9 +30,9 @@ test "a full list is counted in as many bytes as its limit needs" {
 }
 
 test "a varint tag is longer for the later alternatives" {
-  names = List.filled_by(127, i => "a{i}").join(" ")
-  expect largest("M = choice \{ {names} last: u8 }") == 2
-  expect largest("M = choice \{ first {names} last: u8 }") == 3
+  names = List.filled_by(127, i => "a{i}").join(", ")
+  expect largest("M = choice \{ {names}, last: u8 }") == 2
+  expect largest("M = choice \{ first, {names}, last: u8 }") == 3
 }
 
 test "long lists are exact, and never wrap" {
