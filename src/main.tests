@@ -155,6 +155,115 @@ test "an unbounded layout is given limits for its lists together" with scenarios
   })
 }
 
+test "an outer list gets its room before the list inside it" with scenarios {
+  (buffer, size, inner, outer) = each(
+    (12, "12 bytes", "  0", 1),
+    (25, "25 bytes", "  1", 2),
+    (11, "1 byte", "250", 0),  // Not even one outer item fits.
+  )
+  stdout = """
+    M is at most 5241 bytes.
+
+    A message of that size:
+    offset  size  part
+         0  5241  M
+         0     1    count = 20
+         1   262    [0]
+         1   252      a
+         1     2        count = 250
+         3     1        [0]
+         4   249        [1] to [249]: repeating the 1 byte at offset 3
+       253    10      b
+       263  4978    [1] to [19]: repeating the 262 bytes at offset 1
+
+    It doesn't fit in {buffer} bytes: it's {5241 - buffer} over.
+
+    The highest limit that fits, if only that list changes:
+    now  limit  message  list
+    250      -        -  M[].a (line 1): not even 0 fits
+     20      0        1  M (line 1)
+
+    With all of these limits together, it's at most {size}:
+    now  limit  list
+    250    {inner}  M[].a (line 1)
+     20      {outer}  M (line 1)
+
+    """
+  input = `M = list up to 20 of { a: list up to 250 of u8, b: bytes 10 }`
+  with_tool(() => {
+    expect run_command("- --buffer {buffer}", input: input)
+      == CommandResult { exit_code: 1, stdout }
+  })
+}
+
+test "a list in a shared definition waits for the list that holds it" with scenarios {
+  input = `
+    Samples = list up to 100 of u8
+    M = {
+      now: Samples
+      past: list up to 4 of { at: u32, s: Samples }
+    }
+
+    `
+  stdout = `
+    M is at most 522 bytes.
+
+    A message of that size:
+    offset  size  part
+         0   522  M
+         0   101    now
+         0     1      count = 100
+         1     1      [0]
+         2    99      [1] to [99]: repeating the 1 byte at offset 1
+       101   421    past
+       101     1      count = 4
+       102   105      [0]
+       102     4        at
+       106   101        s: as at offset 0
+       207   315      [1] to [3]: repeating the 105 bytes at offset 102
+
+    It doesn't fit in 8 bytes: it's 514 over.
+
+    The highest limit that fits, if only that list changes:
+    now  limit  message  list
+    100      -        -  Samples (line 1): not even 0 fits
+      4      -        -  M.past (line 4): not even 0 fits
+
+    With all of these limits together, it's at most 7 bytes:
+    now  limit  list
+    100      0  Samples (line 1)
+      4      1  M.past (line 4)
+
+    `
+  with_tool(() => {
+    expect run_command("- --buffer 8", input: input) == CommandResult { exit_code: 1, stdout }
+  })
+}
+
+test "a definition's use of itself doesn't keep its lists waiting" with scenarios {
+  input = `Node = list up to 5 of { id: u8, kids: list up to 3 of Node }`
+  stdout = `
+    Node can grow without bound:
+      Node[].kids[] (line 1) is another Node.
+
+    It doesn't fit in 8 bytes.
+
+    The highest limit that fits, if only that list changes:
+    now  limit  message  list
+      3      -        -  Node[].kids (line 1): not even 0 fits
+      5      0        1  Node (line 1)
+
+    With all of these limits together, it's at most 7 bytes:
+    now  limit  list
+      3      0  Node[].kids (line 1)
+      5      3  Node (line 1)
+
+    `
+  with_tool(() => {
+    expect run_command("- --buffer 8", input: input) == CommandResult { exit_code: 1, stdout }
+  })
+}
+
 test "limits together are given only if the message doesn't fit" with scenarios {
   layout = `M = { a: list up to 2 of u8, b: list up to 2 of u8 }`
   with_tool(() => {
