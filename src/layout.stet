@@ -136,6 +136,21 @@ pub spec fn Part.holds(self, inner: Int) -> Bool {
   }
 }
 
+// Whether a part is inside another at any depth, whatever the lists' limits. That goes through the
+// definitions that are used, but not through a definition's use of itself.
+pub spec fn Layout.encloses(self, outer: Int, inner: Int) -> Bool {
+  decreases outer - inner
+
+  0 <= inner < outer < @parts.size and any parent in inner + 1..=outer {
+    @parts[parent].names(inner) and (parent == outer or @encloses(outer, parent))
+  }
+}
+
+// Whether that part is written directly inside this one, even as the item of an empty list.
+pub spec fn Part.names(self, inner: Int) -> Bool {
+  @holds(inner) or (self is :list(items) and items.item == inner)
+}
+
 pub fn Layout.parts_in_use(self, root: Id) -> List<Id> {
   require root < @parts.size
   claim every id: Id { result.has(id) == @uses(root, id) }

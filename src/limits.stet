@@ -104,6 +104,15 @@ pub fn together(layout: Layout, root: Id, lists: [Id], buffer: Buffer) -> Plan? 
     }
   }
 
+  // A list is cut to 0 only if one item wouldn't fit, even with the lists inside it empty.
+  claim if result is some(plan) {
+    every list, limit in plan.limits {
+      if limit == 0 and own_limit(rules, list) > 0 {
+        not with_bare_item(layout, plan.limits, list).all_fit(root, buffer)
+      }
+    }
+  }
+
   // No list is cut below a length that all of them could have had.
   claim every length: Count {
     if result is some(plan) and cut_to(rules, lists, length).all_fit(root, buffer) {
@@ -164,6 +173,20 @@ spec fn cut_to(rules: Rules, lists: [Id], length: Count) -> Rules {
   })
 
   Rules { ..rules, parts }
+}
+
+// The rules with these limits, except that one list's is 1, and those of the lists inside it are 0.
+spec fn with_bare_item(layout: Layout, limits: Map<Id, Count>, list: Id) -> Rules {
+  parts = range_list(0, layout.parts.size).map(id => {
+    part = layout.parts[id]
+    if limits.get(id) is some(limit) {
+      limited(part, if id == list { 1 } else if layout.encloses(list, id) { 0 } else { limit })
+    } else {
+      part
+    }
+  })
+
+  Rules { ..layout.rules(), parts }
 }
 
 // Whether a list keeps its own limit, or else one more item wouldn't fit.

@@ -133,6 +133,34 @@ fn check_together(model: Model, buffer: Buffer) {
   }
 }
 
+type SpareRoom = Int where 0 <= it <= 40
+
+test "room is shared as in the model, and no list is cut to 0 if a bare item would fit" (
+  seed: u64,
+  spare: SpareRoom,
+) {
+  set_time_limit(120s)
+  model = Model.nested(seed)
+  (sizes, root) = measured(model.source())
+  layout = sizes.layout
+  lists = lists_in_use(layout, root)
+  buffer = longest_with(model, layout, lists.map(list => (list, 0))) + spare
+  found = together(layout, root, lists, buffer) else panic("empty lists fit")
+
+  // These are in the order of the model's numbers.
+  ids = List.filled_by(layout.parts.size, id => Id(id)).filter(id => layout.parts[id] is :list(_))
+  changes = found.limits.map((list, limit) => (list, Int(limit)))
+  for list in model.lists() {
+    if found.limits.get(ids[list.number]) == 0 and list.limit != 0 {
+      bare_item = list.held.map(inner => (ids[inner], 0)) + [(ids[list.number], 1)]
+      expect longest_with(model, layout, changes + bare_item) > buffer
+    }
+  }
+
+  expected = model.share_room(lists.filter_map(list => ids.find(list)), buffer)
+  for index, list in lists { expect expected[index] == found.limits[list] }
+}
+
 test "lists share the room, and a short one keeps its limit" {
   text = `M = { a: list of u8, b: list of u8, c: list up to 2 of u8 }`
   expect alone(text, 26) == [none, none, none]

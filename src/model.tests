@@ -87,6 +87,33 @@ pub fn Model.very_long(seed: u64) -> Model {
   Model { definitions: [among_others(edit rng, list)], is_thinned: true }
 }
 
+// A layout of short lists that hold each other in every way, and often share a definition.
+pub fn Model.nested(seed: u64) -> Model {
+  var rng = random.new(seed), definitions = List<Sketch>()
+  for index in 0..1 + rng.below(4) {
+    definitions.push(:record(List.filled_by(1 + index, _ => draw_nested(edit rng, 3, index))))
+  }
+
+  Model { definitions, is_thinned: true }
+}
+
+fn draw_nested(edit rng: random.Rng, depth: Int, index: Int) -> Sketch {
+  if depth == 0 or rng.below(4) == 0 {
+    if index > 0 and rng.below(3) > 0 { return :named(rng.below(index)) }
+    return draw(edit rng, 0, index, false)
+  }
+
+  inner = draw_nested(edit rng, depth - 1, index)
+  match rng.below(12) {
+    0 | 1 => :record([inner, draw_nested(edit rng, depth - 1, index)])
+    2 => :choice(0, [inner, draw_nested(edit rng, depth - 1, index)])
+    3 => :optional(inner)
+    4 => :array(2, inner)
+    5 if rng.below(2) == 0 => :list(0, rng.below(3), :record([inner, :named(index)]))
+    else => :list(0, rng.below(5), inner)
+  }
+}
+
 fn among_others(edit rng: random.Rng, sketch: Sketch) -> Sketch {
   before = draw(edit rng, 1, 0, false)
   :record([before, sketch, draw(edit rng, 1, 0, false)])
@@ -143,6 +170,69 @@ fn set_limits(edit sketch: Sketch, limits: [Int?], edit next: Int) {
       next += 1
     }
   }
+}
+
+// A list's number is its position among the limits that `with_limits` takes.
+pub data WrittenList { number: Int, limit: Int?, held: Set<Int> }
+
+// Returns the lists in the order in which they begin in the source.
+pub fn Model.lists(self) -> List<WrittenList> {
+  var lists = List<WrittenList>(), by_definition = List<Set<Int>>()
+  for definition in @definitions {
+    by_definition.push(find_lists(definition, by_definition, edit lists))
+  }
+
+  lists
+}
+
+// Adds the lists that are written in a sketch, and returns the numbers of all that are inside it.
+fn find_lists(sketch: Sketch, earlier: [Set<Int>], edit lists: List<WrittenList>) -> Set<Int> {
+  match sketch {
+    :field(_) | :align(_) => Set()
+    :named(index) => if index < earlier.size { earlier[index] } else { Set() }
+    :record(inner) | :choice(_, inner) =>
+      Set.of(inner.flat_map(each => find_lists(each, earlier, edit lists).keys()))
+    :optional(inner) | :array(_, inner) => find_lists(inner, earlier, edit lists)
+    :list(_, limit, item) => {
+      position = lists.size
+      held = find_lists(item, earlier, edit lists)
+      number = lists.size
+      lists.insert(position, WrittenList { number, limit, held })
+      held.union(Set.of([number]))
+    }
+  }
+}
+
+// Returns the set of limits for a message that has these lists, and fits if they're all empty.
+pub fn Model.share_room(self, used: [Int], buffer: Int) -> List<Int?> {
+  var waiting = @lists().filter(list => used.has(list.number))
+  var limits = List<Int?>.filled(@lists().size, 0)
+  loop {
+    var longer = copy limits
+    for list in waiting { longer = list.one_higher(longer) else longer }
+    if longer == limits or not @fits(longer, buffer) { break }
+    limits = longer
+  }
+
+  while waiting.find_where(list => not waiting.any(other => other.held.has(list.number)))
+      is some(at) {
+    list = waiting.remove(at)
+    while list.one_higher(limits) is some(longer) and @fits(longer, buffer) { limits = longer }
+  }
+
+  used.map(number => limits[number])
+}
+
+// Returns the limits with one more item for this list, or none if it already has all of its own.
+fn WrittenList.one_higher(self, limits: [Int?]) -> List<Int?>? {
+  if limits[@number] == @limit { return none }
+  var higher = copy limits
+  higher[@number] = (try limits[@number]) + 1
+  higher
+}
+
+fn Model.fits(self, limits: [Int?], buffer: Int) -> Bool {
+  @with_limits(limits).longest() is some(size) and size <= buffer
 }
 
 // Some message has reached a list with no limit, or a definition inside itself.
