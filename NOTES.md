@@ -4,7 +4,7 @@
 SPEC.md is a brief, so these were decided here. The owner may want them otherwise.
 - **What does the ring really send?** SPEC.md gives no layout language and no wire format, so the program has its own. Sizes are whole bytes, alignment counts from the start of the message, and every choice, optional part and list starts with its own tag or count. A format that packs bits, or keeps its presence flags in a shared header, can't be written exactly.
 - **Should `choice { Ping, Data }` mean a choice between those types?** It's refused if `Ping` is defined, and so is `choice { u8, u16 }`, since reading them as empty alternatives could make a buffer too small. A plain set of tags with such names has to be written `choice { u8: {}, u16: {} }`.
-- **Which limits are "the" limits for a buffer?** With several lists there are many answers. The program gives the highest limit for each list if it alone changes, and one set of limits for all of them together. Inner lists get room back first, so if a list of lists is cut to 0, its inner list keeps its whole limit, even where one outer item with an empty inner list would have fitted. So `M = list of { a: list of u8, b: bytes 10 }` with `--buffer 12` is given an outer limit of 0 and an inner one of 10^18. Serving outer lists first would give 1 and 0.
+- **Which limits are "the" limits for a buffer?** With several lists there are many answers. The program gives the highest limit for each list if it alone changes, and one set of limits for all of them together.
 - **Will a message have many hundreds of lists, and an alignment of hundreds of bytes?** It's assumed not, since `--buffer` then takes up to minutes. README.md has the figures.
 
 ## Rules that must always hold
@@ -15,13 +15,15 @@ SPEC.md is a brief, so these were decided here. The owner may want them otherwis
 5. A layout is called unbounded if its messages can grow without bound, and only then.
 6. A list of a billion items doesn't keep me waiting, and never gives a wrapped or rounded size.
 7. An alternative that has lost the colon before a type on the same line is refused, whatever that type is called.
+8. A set of limits cuts a list to 0 only if one item wouldn't fit, even with the lists inside it empty and the others as the set gives them.
 
 ## Other rules
 - A layout is UTF-8, with or without a byte-order mark, and its lines may end in LF, CR LF or CR.
 - In the example, fields and padding are zeros and every list is full. Each choice takes the alternative that ends furthest on, and the first of them if there's a tie.
 - A list has one limit, however many times its definition is used.
 - A list's own suggestion may be above its present limit, but never above what its count can hold. No suggestion is above 10^18.
-- Limits for all the lists together are given only if the message doesn't fit and has several lists. None is raised. The longest are cut to one length, and then each gets back what there's room for, in the order written but with inner lists first.
+- Limits for all the lists together are given only if the message doesn't fit and has several lists. None is raised.
+- A list that wasn't cut still has a turn to get room back, and the lists that it holds wait for it. That includes a list that's written with a limit of 0, but not one that no message has.
 - Arrays and optional parts are never changed to make a message fit.
 - What's inside a list that's written with a limit of 0 is in no message, so it can't make the layout unbounded, and its own lists get no suggestions.
 - A definition that always holds itself has no message that ends, so it's refused as a mistake, and not called unbounded.

@@ -95,6 +95,11 @@ A tag or a count is a varint (LEB128, in its shortest form). For a fixed little-
 
 Sizes are exact below 10^18 bytes, and a larger layout is reported as too large to measure. All of a file's alignments need a common multiple of at most 65,536, parts may nest 1,000 deep, and `--save` writes up to 1 GiB.
 
+## Limits together
+To find one set of limits, the longest lists are cut to one length, and then each list has one turn to get back all that there's room for. Each turn goes to the list that's written first in the file, of those still waiting that no waiting list holds. A list holds every list inside its items, at any depth and through the definitions that they use, but not through a definition's use of itself.
+
+So outer lists get their room first. If not even one outer item fits, the outer list gets 0, and a list that's only used inside it keeps its limit.
+
 ## How it works
 Each part gets a table of the most bytes that it adds from each position in its alignment cycle (src/profile.stet). Tables combine for a record or a choice, and a list's is found by doubling, so a limit of a billion takes 30 rounds. A record of half a million fields takes about half a second, and finding limits for a thousand lists takes under a second, if the alignments are small. Time and memory grow with the cycle, and finding limits also with the square of the number of lists: with `align 4096`, a hundred lists take a second or two, and a thousand take two minutes.
 
@@ -107,7 +112,7 @@ src/message.stet defines a valid message, of any length, and the proofs are only
 - **The listing.** Its rows spell out those same bytes, with no gap or overlap. That covers the rows that copy or repeat earlier bytes.
 - **Unbounded layouts.** A layout is called unbounded if its messages can grow without bound, and only then. One is called too large only if it's bounded, and some message is 10^18 bytes or more.
 - **A list's own limit.** With it, every valid message fits the buffer, and the longest has the size that's given. No higher limit would fit, up to what its count can hold, or 10^18 for a varint. It's only missing if not even 0 fits.
-- **Limits together.** With them, every valid message fits, and the longest has the size that's given. None is raised, and one that's lowered couldn't be one higher beside the others. No list is cut below a length that all could have had. A set is found unless the message doesn't fit even with every list empty.
+- **Limits together.** With them, every valid message fits, and the longest has the size that's given. None is raised, and one that's lowered couldn't be one higher beside the others. No list is cut below a length that all could have had. A list is cut to 0 only if one item wouldn't fit, even with the lists inside it empty and the others as the set gives them. A set is found unless the message doesn't fit even with every list empty.
 - **No crash or endless loop.** Working out any of those ends, and doesn't panic, unless it runs out of memory or stack.
 
 The proofs start at the parsed layout, and stop at the numbers, rows and bytes that are handed over to be printed or saved. They rely on the layout being well formed: for instance, that each definition has a message that ends. That's checked on every call as the layout is built, so a slip in the parser there would be a panic, and not a wrong answer.
@@ -117,7 +122,7 @@ These are only tested:
 - Choosing which results to print, printing them, saving the file, and the exit codes.
 - In the listing, the names, the indentation, and the size of a row that has others below it.
 - The names and lines that say why a layout is unbounded, or which list a limit is for.
-- Which list gets spare room first.
+- Which of two lists gets spare room first, when neither holds the other.
 - Speed, with lists of billions of items, and when saving up to 1 GiB.
 
 Random layouts are also checked against a model that follows every valid message, from their text to what's printed and saved. Some have a count or a tag near where a varint gains a byte. For those, the model follows just the longest message at each position in the alignment cycle.

@@ -233,9 +233,7 @@ pub fn Part.holds_any(self, is_marked: [Bool]) -> Bool {
 
 // Returns the parts that this one holds directly.
 pub fn Part.inner_parts(self) -> List<Id> {
-  claim if self is not :list(Items { limit: 0, .. }) {
-    every id: Id { result.has(id) == @holds(id) }
-  }
+  claim every id: Id { result.has(id) == @names(id) }
 
   match self {
     :field(_) | :padding(_) | :again(_, _) => []

@@ -5,6 +5,7 @@ import ./layout { Id, Layout }
 import ./message { Rules, limited, lower_limits_fit }
 import ./profile { Count, Offset, ceiling }
 import ./sizes { Sizes }
+import ./turns
 
 pub type Buffer = Int where 0 <= it < ceiling
 
@@ -106,11 +107,7 @@ pub fn together(layout: Layout, root: Id, lists: [Id], buffer: Buffer) -> Plan? 
 
   // A list is cut to 0 only if one item wouldn't fit, even with the lists inside it empty.
   claim if result is some(plan) {
-    every list, limit in plan.limits {
-      if limit == 0 and own_limit(rules, list) > 0 {
-        not with_bare_item(layout, plan.limits, list).all_fit(root, buffer)
-      }
-    }
+    every list in lists { has_item_if_room(layout, plan.limits, root, list, buffer) }
   }
 
   // No list is cut below a length that all of them could have had.
@@ -127,7 +124,8 @@ pub fn together(layout: Layout, root: Id, lists: [Id], buffer: Buffer) -> Plan? 
   var limits = capped(layout, lists, cap), trial = measure_with(layout, limits)
   var largest = trial.largest(root)
   if largest > buffer { return none }
-  for done, list in lists {
+  order = turns.order(layout, lists)
+  for done, list in order {
     invariant trial.layout.rules() == rules.with_limits(limits)
     invariant largest <= buffer and trial.layout.rules().has_maximum(root, largest)
     invariant every id: Id { limits.has(id) == lists.has(id) }
@@ -135,11 +133,17 @@ pub fn together(layout: Layout, root: Id, lists: [Id], buffer: Buffer) -> Plan? 
       min(own_limit(rules, id), cap) <= limit <= own_limit(rules, id)
     }
 
-    invariant every i in 0..done { is_tight(rules, limits, root, lists[i], buffer) }
+    invariant every i in 0..done { is_tight(rules, limits, root, order[i], buffer) }
+    invariant every i in done..order.size { limits[order[i]] <= cap }
+    invariant every i in 0..done { has_item_if_room(layout, limits, root, order[i], buffer) }
 
     own = layout.list(list).limit else ceiling
     if own <= cap { continue }
     spec before = limits
+    prove every id, limit in before { limit <= cap or not layout.encloses(list, id) } by {
+      prove order.has(id)
+    }
+
     proof one_limit_changes(rules, before, before, list, before[list])
     prove fits_with(trial.layout.rules(), root, list, before[list], buffer)
     fit = set_highest(edit trial, root, list, own, buffer) else panic("it fits at the cap")
@@ -147,8 +151,12 @@ pub fn together(layout: Layout, root: Id, lists: [Id], buffer: Buffer) -> Plan? 
     limits[list] = fit.limit
     largest = fit.largest
     proof one_limit_changes(rules, before, limits, list, fit.limit)
-    prove every i in 0..=done { is_tight(rules, limits, root, lists[i], buffer) } by {
-      stays_tight(rules, before, limits, root, lists[i], list, fit, buffer)
+    prove every i in 0..=done { is_tight(rules, limits, root, order[i], buffer) } by {
+      stays_tight(rules, before, limits, root, order[i], list, fit, buffer)
+    }
+
+    prove every i in 0..=done { has_item_if_room(layout, limits, root, order[i], buffer) } by {
+      no_room_appears(layout, before, limits, root, order[i], list, fit, buffer)
     }
   }
 
@@ -173,6 +181,19 @@ spec fn cut_to(rules: Rules, lists: [Id], length: Count) -> Rules {
   })
 
   Rules { ..rules, parts }
+}
+
+// Whether a list isn't cut to 0, or else not even a bare item would fit.
+spec fn has_item_if_room(
+  layout: Layout,
+  limits: Map<Id, Count>,
+  root: Id,
+  list: Id,
+  buffer: Int,
+) -> Bool {
+  limits.get(list) != 0
+    or own_limit(layout.rules(), list) == 0
+    or not with_bare_item(layout, limits, list).all_fit(root, buffer)
 }
 
 // The rules with these limits, except that one list's is 1, and those of the lists inside it are 0.

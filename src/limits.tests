@@ -169,8 +169,24 @@ test "lists share the room, and a short one keeps its limit" {
   expect plan(text, 2) is none
 }
 
-test "an inner list gets its room back before the list that holds it" {
+test "an inner list gets the room that the list around it can't use" {
   expect plan("M = list of list of u8", 9) == ([3, 2], 9)
+  expect plan("M = list of list of u8", 10) == ([2, 3], 10)
+}
+
+test "an inner list has its turn before a list that's written after it" {
+  expect plan(`M = { a: list up to 1 of list of u8, b: list of u8 }`, 6) == ([2, 1, 1], 6)
+}
+
+test "a shared list waits for each list that holds it, even one with no room to get back" {
+  limit = each(0, 1)
+  text = "S = list of u8 M = \{ a: S, b: list of u16, c: list up to {limit} of S }"
+  expect plan(text, 8 + 2 * limit) == ([1, 2, limit], 8 + 2 * limit)
+}
+
+test "a list doesn't wait for one that the message doesn't use" {
+  expect plan(`S = list of u8 T = list of u8 Unused = list of S M = { t: T, s: S }`, 5)
+    == ([2, 1], 5)
 }
 
 test "a list inside one of no items gets no suggestion" {

@@ -50,6 +50,38 @@ proof fn stays_tight(
   }
 }
 
+// A list that gets 0 had its turn while those inside it were empty, and later turns only take room.
+proof fn no_room_appears(
+  layout: Layout,
+  before: Map<Id, Count>,
+  after: Map<Id, Count>,
+  root: Id,
+  list: Id,
+  raised: Id,
+  fit: Fit,
+  buffer: Int,
+) {
+  spec rules = layout.rules()
+
+  require is_list(rules, raised), before.has(raised), before[raised] <= fit.limit
+  require after.get(raised) == fit.limit
+  require every id: Id { id == raised or after.get(id) == before.get(id) }
+  require is_highest(fit, rules.with_limits(before), root, raised, own_limit(rules, raised), buffer)
+  require fit.limit > 0
+    or every id, limit in before { limit == 0 or not layout.encloses(raised, id) }
+  require list == raised or has_item_if_room(layout, before, root, list, buffer)
+
+  claim has_item_if_room(layout, after, root, list, buffer)
+
+  bare = with_bare_item(layout, after, list)
+  if list != raised {
+    lower_limits_fit(with_bare_item(layout, before, list), bare, root, buffer)
+  } else if fit.limit == 0 and own_limit(rules, list) > 0 {
+    prove not fits_with(rules.with_limits(before), root, list, 1, buffer)
+    lower_limits_fit(rules.with_limits(before).with_limit(list, 1), bare, root, buffer)
+  }
+}
+
 proof fn one_limit_changes(
   rules: Rules,
   before: Map<Id, Count>,
