@@ -286,17 +286,22 @@ fn set_highest(edit sizes: Sizes, root: Id, list: Id, most: Count, buffer: Buffe
   claim is_highest(result, given, root, list, most, buffer)
   claim never panics except ["deep recursion"]
 
-  var search = Search { low: 0, high: most }
-  while search.guess() is some(tried) {
+  empty_size: Offset? = if sizes.layout.list(list).limit == 0 { sizes.largest(root) } else { none }
+  var search = Search { low: 0, high: most }, seems_free = false
+  while search.guess() is some(guess) {
     invariant sizes.layout.rules().with_limit(list, none) == given.with_limit(list, none)
     invariant search.low <= search.high <= most
     invariant search.low == 0 or given.with_limit(list, search.low).all_fit(root, buffer)
     invariant search.high == most
       or not given.with_limit(list, search.high + 1).all_fit(root, buffer)
 
+    // A list inside an empty one takes no room, and doubling would need 60 slow rounds to show it.
+    tried = if seems_free { search.high } else { guess }
     sizes.set_limit(list, tried)
     prove sizes.layout.rules() == given.with_limit(list, tried)
-    search.narrow(tried, sizes.largest(root) <= buffer)
+    size = sizes.largest(root)
+    search.narrow(tried, size <= buffer)
+    seems_free = tried == 1 and size == empty_size
   }
 
   limit = search.low

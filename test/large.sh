@@ -34,6 +34,11 @@ grep -q ' 15258789 ' out
 check 1 'M is at most 1000 bytes.' deep --buffer 500 --save message
 test "$(wc -c < message)" -eq 1000
 
+# The outermost list fills the buffer and the next gets 0, so the others can have any limit.
+{ echo 'M ='; repeat 999 'list of'; echo 'u8'; } > deep_unlimited
+(ulimit -t 20; check 1 "together, it's at most 500 bytes" deep_unlimited --buffer 500)
+test "$(grep -c '^none  1000000000000000000  M' out)" = 997
+
 echo 'M = list(u32) up to 20000000 of optional u8' > tagged
 check 0 'M is at most 40000004 bytes.' tagged --save message
 test "$(wc -c < message)" -eq 40000004
