@@ -1,11 +1,7 @@
 # Notes
 
 ## Open questions
-SPEC.md is a brief, so these were decided here. The owner may want them otherwise.
-- **What does the ring really send?** SPEC.md gives no layout language and no wire format, so the program has its own. Sizes are whole bytes, alignment counts from the start of the message, and every choice, optional part and list starts with its own tag or count. A format that packs bits, or keeps its presence flags in a shared header, can't be written exactly.
-- **Should `choice { Ping, Data }` mean a choice between those types?** It's refused if `Ping` is defined, and so is `choice { u8, u16 }`, since reading them as empty alternatives could make a buffer too small. A plain set of tags with such names has to be written `choice { u8: {}, u16: {} }`.
-- **Which limits are "the" limits for a buffer?** With several lists there are many answers. The program gives the highest limit for each list if it alone changes, and one set of limits for all of them together.
-- **Will a message have many hundreds of lists, and an alignment of hundreds of bytes?** It's assumed not, since `--buffer` then takes up to minutes. README.md has the figures.
+- **Does a list that's written with a limit of 0 hold the lists inside it?** It's taken to, although it never has an item. So a shared list that's also used inside it waits for its turn. That can change which list gets spare room, but none of the rules below.
 
 ## Rules that must always hold
 1. No valid message is longer than the reported maximum.
@@ -23,7 +19,7 @@ SPEC.md is a brief, so these were decided here. The owner may want them otherwis
 - A list has one limit, however many times its definition is used.
 - A list's own suggestion may be above its present limit, but never above what its count can hold. No suggestion is above 10^18.
 - Limits for all the lists together are given only if the message doesn't fit and has several lists. None is raised.
-- A list that wasn't cut still has a turn to get room back, and the lists that it holds wait for it. That includes a list that's written with a limit of 0, but not one that no message has.
+- A list that wasn't cut still has a turn to get room back, and the lists that it holds wait for it. A list that no message has gets no turn, so none waits for it.
 - Arrays and optional parts are never changed to make a message fit.
 - What's inside a list that's written with a limit of 0 is in no message, so it can't make the layout unbounded, and its own lists get no suggestions.
 - A definition that always holds itself has no message that ends, so it's refused as a mistake, and not called unbounded.

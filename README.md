@@ -122,7 +122,7 @@ These are only tested:
 - Choosing which results to print, printing them, saving the file, and the exit codes.
 - In the listing, the names, the indentation, and the size of a row that has others below it.
 - The names and lines that say why a layout is unbounded, or which list a limit is for.
-- Which of two lists gets spare room first, when neither holds the other.
+- Which list gets spare room first, beyond what's proved about cutting a list to 0.
 - Speed, with lists of billions of items, and when saving up to 1 GiB.
 
 Random layouts are also checked against a model that follows every valid message, from their text to what's printed and saved. Some have a count or a tag near where a varint gains a byte. For those, the model follows just the longest message at each position in the alignment cycle.
