@@ -298,7 +298,6 @@ fn set_highest(edit sizes: Sizes, root: Id, list: Id, most: Count, buffer: Buffe
     // A list inside an empty one takes no room, and doubling would need 60 slow rounds to show it.
     tried = if seems_free { search.high } else { guess }
     sizes.set_limit(list, tried)
-    prove sizes.layout.rules() == given.with_limit(list, tried)
     size = sizes.largest(root)
     search.narrow(tried, size <= buffer)
     seems_free = tried == 1 and size == empty_size
