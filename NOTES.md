@@ -1,7 +1,7 @@
 # Notes
 
 ## Open questions
-- **Does a list that's written with a limit of 0 hold the lists inside it?** It's taken to, although it never has an item. So a shared list that's also used inside it waits for its turn. That can change which list gets spare room, but none of the rules below.
+None.
 
 ## Rules that must always hold
 1. No valid message is longer than the reported maximum.
@@ -12,14 +12,22 @@
 6. A list of a billion items doesn't keep me waiting, and never gives a wrapped or rounded size.
 7. An alternative that has lost the colon before a type on the same line is refused, whatever that type is called.
 8. A set of limits cuts a list to 0 only if one item wouldn't fit, even with the lists inside it empty and the others as the set gives them.
+9. A message is rounded up to whole bytes once, at its end. No bit is added anywhere else, unless an `align` asks for it.
+
+Rules 1 to 4 hold with fields, tags and counts of any width.
 
 ## Other rules
 - A layout is UTF-8, with or without a byte-order mark, and its lines may end in LF, CR LF or CR.
-- In the example, fields and padding are zeros and every list is full. Each choice takes the alternative that ends furthest on, and the first of them if there's a tie.
+- In the example, fields and padding are zeros and every list is full. Each choice takes the alternative that ends furthest on, to the bit, and the first of them if there's a tie.
+- Only `u1` to `u64` and `i1` to `i64` are integer types. Names such as `u0`, `u08` and `u65` are ordinary ones, which a layout may define.
+- `optional(varint)` is allowed, as `choice(varint)` is, and its tag takes 8 bits.
+- A message whose last byte, once it's filled, brings it to 10^18 bytes is too large to measure.
+- Only the listing's own offsets and sizes decide whether it's in bytes or in bytes:bits. So a packed layout whose rows are all whole bytes is listed in bytes.
+- A part that's a copy or a repeat may start on a different bit of its byte than the original, if it has no `align` in it. `align 1` counts as one.
 - A list has one limit, however many times its definition is used.
 - A list's own suggestion may be above its present limit, but never above what its count can hold. No suggestion is above 10^18.
 - Limits for all the lists together are given only if the message doesn't fit and has several lists. None is raised.
-- A list that wasn't cut still has a turn to get room back, and the lists that it holds wait for it. A list that no message has gets no turn, so none waits for it.
+- A list that wasn't cut still has a turn to get room back, and the lists that it holds wait for it. That goes for a list whose limit is 0 too. A list that no message has gets no turn, so none waits for it.
 - Arrays and optional parts are never changed to make a message fit.
 - What's inside a list that's written with a limit of 0 is in no message, so it can't make the layout unbounded, and its own lists get no suggestions.
 - A definition that always holds itself has no message that ends, so it's refused as a mistake, and not called unbounded.
