@@ -4,12 +4,13 @@ part proofs/bound
 import ./layout { Id, Items, Layout, Member, Part, Place, endless_by_its_parts, used_is_defined }
 import ./longest { some_message_is_over }
 import ./message { Message, Number }
+import ./packing { unpacked }
 import ./prefix { size_grows }
-import ./profile { Offset, ceiling }
+import ./profile { ByteCount, ceiling }
 import ./sizes { Sizes }
 
 pub type Bound =
-  | at_most(Offset)
+  | at_most(ByteCount)
   | too_large  // there is a maximum, but it isn't below the ceiling
   | unbounded(List<Cause>)
 

@@ -3,7 +3,7 @@
 import ./layout { Id }
 import ./listing { Row, covered, is_copy, spells_out }
 import ./longest { longest_is_valid, longest_message, part_is_exact }
-import ./message { Message }
+import ./packing { Bits, Packer, has_bits, unpacked }
 import ./profile { Offset, ceiling }
 import ./sizes { Sizes }
 
@@ -16,46 +16,43 @@ pub fn build(sizes: Sizes, root: Id) -> List<u8> {
   claim result.size == sizes.largest(root)
 
   // It's the message that the listing spells out.
-  claim result == longest_message(sizes, root)
+  claim unpacked(result) == longest_message(sizes, root)
 
   claim never panics except ["deep recursion"]
   claim terminates
 
-  spec message = Message { bytes: longest_message(sizes, root) }
+  spec message = Bits { bits: longest_message(sizes, root) }
   rows = listing.rows(sizes, root, "")
-  var out = List<u8>()
-  out.reserve(sizes.largest(root))
+  var out = Packer.new(sizes.largest(root))
   for done, row in rows {
-    invariant out.size == covered(rows, done) and appears_at(message.bytes, out, 0)
+    invariant out.size == covered(rows, done) and has_bits(message.bits, out.bits(), 0)
 
     match row.content {
-      :zeros => out.grow_by(row.size, 0)
+      :zeros => out.add_zeros(row.size)
       :number(prefix, number) => prefix.put(edit out, number)
       :group => {}
       :same_as(from) | :repeats(from) => add_copy(edit out, from, row.size, proof_only(message))
     }
   }
 
-  proof longest_is_valid(sizes, root, 0)
+  bytes = out.finish()
+  proof longest_is_valid(sizes, root, 0, bytes)
   proof part_is_exact(sizes, root, 0, 0)
-  out
+  bytes
 }
 
-// Adds `size` bytes, which are those from `from` to the end, over and over. Each round copies all
+// Adds `size` bits, which are those from `from` to the end, over and over. Each round copies all
 // of them that there are so far, so their number doubles.
-fn add_copy(edit out: List<u8>, from: Offset, size: Offset, message: ProofOnly<Message>) {
+fn add_copy(edit out: Packer, from: Offset, size: Offset, message: ProofOnly<Bits>) {
   proved require from < out.size or size == 0
-  proved require appears_at(message.bytes, out, 0), is_copy(message.bytes, from, out.size, size)
-  claim out.size == old out.size + size and appears_at(message.bytes, out, 0)
+  proved require has_bits(message.bits, out.bits(), 0), is_copy(message.bits, from, out.size, size)
+  claim out.size == old out.size + size and has_bits(message.bits, out.bits(), 0)
 
   end = out.size + size
   while out.size < end {
-    invariant is_copy(message.bytes, from, out.size, end - out.size)
+    invariant is_copy(message.bits, from, out.size, end - out.size)
     decreases end - out.size
 
-    to = out.size
-    count = min(to - from, end - to)
-    out.grow_by(count, 0)
-    out.copy_items(from, to, count)
+    out.add_copy(from, min(out.size - from, end - out.size))
   }
 }

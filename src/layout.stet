@@ -12,8 +12,8 @@ import ./profile { Count, Cycle, Offset, common_cycle, divides }
 pub type Id = Size
 
 pub type Part =
-  | field(Offset)                   // this many bytes, with any value
-  | padding(Cycle)                  // up to a multiple of this, from the start of the message
+  | field(Offset)                   // this many bits, with any value
+  | padding(Cycle)                  // up to a multiple of this many bits into the message
   | record(List<Member>)            // each member in turn
   | choice(Prefix, List<Member>)    // a tag, and then the member at that position
   | array(Count, Id)                // exactly this many items
@@ -40,7 +40,7 @@ pub type Layout {
   pub readonly homes: List<Size>,
   // For each part, false if every instance of it has to hold its own definition again.
   pub readonly can_end: List<Bool>,
-  // The least common multiple of the alignments.
+  // The least common multiple of the alignments, in bits.
   pub readonly cycle: Cycle,
 }
   claim @homes.size == @parts.size and @can_end.size == @parts.size
@@ -187,7 +187,7 @@ pub fn Part.can_be_at(self, id: Id) -> Bool {
     :field(_) | :padding(_) | :again(_, _) => true
     :record(members) => members.all(member => member.part < id)
     :choice(prefix, members) => {
-      1 <= members.size <= prefix.capacity + 1 and members.all(member => member.part < id)
+      1 <= members.size <= prefix.capacity() + 1 and members.all(member => member.part < id)
     }
     :array(count, item) => count >= 1 and item < id
     :list(items) => items.item < id and items.prefix.allows(items.limit)

@@ -3,17 +3,17 @@ part proofs/limits
 
 import ./layout { Id, Layout }
 import ./message { Rules, limited, lower_limits_fit }
-import ./profile { Count, Offset, ceiling }
+import ./profile { ByteCount, Count, ceiling }
 import ./sizes { Sizes }
 import ./turns
 
 pub type Buffer = Int where 0 <= it < ceiling
 
 // A limit, and the size of the longest message once it's set.
-pub data Fit { limit: Count, largest: Offset }
+pub data Fit { limit: Count, largest: ByteCount }
 
 // A limit for each of several lists, and the size of the longest message once they're all set.
-pub data Plan { limits: Map<Id, Count>, largest: Offset }
+pub data Plan { limits: Map<Id, Count>, largest: ByteCount }
 
 // Returns the lists that a message of this kind can have.
 pub fn lists_in_use(layout: Layout, root: Id) -> List<Id> {
@@ -45,7 +45,7 @@ pub fn each_alone(sizes: Sizes, root: Id, lists: [Id], buffer: Buffer) -> List<F
   // It wastes nothing: no higher limit that can be counted would fit. If there's none, none fits.
   claim every i in 0..lists.size {
     rules.parts.get(lists[i]) is some(:list(items))
-      and is_highest(result[i], rules, root, lists[i], items.prefix.capacity, buffer)
+      and is_highest(result[i], rules, root, lists[i], items.prefix.capacity(), buffer)
   }
 
   claim never panics except ["deep recursion"]
@@ -56,7 +56,7 @@ pub fn each_alone(sizes: Sizes, root: Id, lists: [Id], buffer: Buffer) -> List<F
     invariant fits.size == done and trial.layout.rules() == sizes.layout.rules()
 
     items = sizes.layout.list(list)
-    fits.push(set_highest(edit trial, root, list, items.prefix.capacity, buffer))
+    fits.push(set_highest(edit trial, root, list, items.prefix.capacity(), buffer))
     trial.set_limit(list, items.limit)
   }
 
@@ -277,7 +277,7 @@ fn measure_with(layout: Layout, limits: Map<Id, Count>) -> Sizes {
 fn set_highest(edit sizes: Sizes, root: Id, list: Id, most: Count, buffer: Buffer) -> Fit? {
   spec given = (old sizes).layout.rules()
   proved require given.defines(root)
-  proved require given.parts.get(list) is some(:list(items)) and most <= items.prefix.capacity
+  proved require given.parts.get(list) is some(:list(items)) and most <= items.prefix.capacity()
   claim sizes.layout.rules() == given.with_limit(list, result?.limit else 0)
   claim if result is some(fit) {
     fit.largest <= buffer and sizes.layout.rules().has_maximum(root, fit.largest)
@@ -286,7 +286,12 @@ fn set_highest(edit sizes: Sizes, root: Id, list: Id, most: Count, buffer: Buffe
   claim is_highest(result, given, root, list, most, buffer)
   claim never panics except ["deep recursion"]
 
-  empty_size: Offset? = if sizes.layout.list(list).limit == 0 { sizes.largest(root) } else { none }
+  empty_size: ByteCount? = if sizes.layout.list(list).limit == 0 {
+    sizes.largest(root)
+  } else {
+    none
+  }
+
   var search = Search { low: 0, high: most }, seems_free = false
   while search.guess() is some(guess) {
     invariant sizes.layout.rules().with_limit(list, none) == given.with_limit(list, none)

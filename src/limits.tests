@@ -12,7 +12,7 @@ fn alone(text: Str, buffer: Buffer) -> List<Fit?> {
   each_alone(sizes, root, lists_in_use(sizes.layout, root), buffer)
 }
 
-fn plan(text: Str, buffer: Buffer) -> (List<Count>, Offset)? {
+fn plan(text: Str, buffer: Buffer) -> (List<Count>, ByteCount)? {
   (sizes, root) = measured(text)
   found = try together(sizes.layout, root, lists_in_use(sizes.layout, root), buffer)
   (found.limits.values(), found.largest)

@@ -2,59 +2,60 @@
 // and padding are zeros, every list is full, and each choice takes the alternative that reaches
 // furthest from where it stands.
 //
-// A part that starts at the same position in its cycle as before has the same bytes as before, so
+// A part that starts at the same position in its cycle as before has the same bits as before, so
 // it's only spelled out once. That keeps the listing short, however long the message is.
 part proofs/listing
 
 import ./layout { Id, Member }
 import ./longest {
-  in_step, items_bytes, longest_message, members_bytes, part_bytes, part_is_exact,
-  same_position_same_bytes,
+  in_step, items_bits, longest_message, members_bits, part_bits, part_is_exact,
+  same_position_same_bits,
 }
-import ./message { Message }
+import ./packing { Bits, has_bits, zeros }
 import ./prefix { Prefix }
-import ./profile { Count, Offset, ceiling }
+import ./profile { Count, Offset, bit_ceiling, ceiling }
 import ./reach { cycle_of }
 import ./sizes { Sizes }
 
+// Its offset and size are in bits.
 pub data Row { offset: Offset, size: Offset, depth: Size, name: Text, content: Content }
 
 pub type Content =
   | zeros
   | number(Prefix, Count)
   | group                  // the deeper rows that follow
-  | same_as(Offset)        // a copy of the bytes at that offset
-  | repeats(from: Offset)  // the bytes from there to here, over and over
+  | same_as(Offset)        // a copy of the bits at that offset
+  | repeats(from: Offset)  // the bits from there to here, over and over
 
 // Whether a reader who follows the rows in order gets just this message.
-pub spec fn spells_out(rows: [Row], message: [u8]) -> Bool {
+pub spec fn spells_out(rows: [Row], message: [Bool]) -> Bool {
   starts_to_spell(rows, message) and covered(rows, rows.size) == message.size
 }
 
 // Whether each row starts where the ones above it leave off, and is true of the message.
-spec fn starts_to_spell(rows: [Row], message: [u8]) -> Bool {
+spec fn starts_to_spell(rows: [Row], message: [Bool]) -> Bool {
   every i, row in rows { row.offset == covered(rows, i) and row.is_true_of(message) }
 }
 
-// Where the first `count` rows leave off. A group's bytes are given by the rows that follow it.
+// Where the first `count` rows leave off. A group's bits are given by the rows that follow it.
 pub spec fn covered(rows: [Row], count: Int) -> Int {
   last = rows.get(count - 1) else return 0
   if last.content is :group { last.offset } else { last.offset + last.size }
 }
 
-spec fn Row.is_true_of(self, message: [u8]) -> Bool {
+spec fn Row.is_true_of(self, message: [Bool]) -> Bool {
   @offset + @size <= message.size and match @content {
-    :zeros => appears_at(message, repeated_byte(0, @size), @offset)
-    :number(prefix, number) => number <= prefix.capacity
+    :zeros => has_bits(message, zeros(@size), @offset)
+    :number(prefix, number) => number <= prefix.capacity()
       and @size == prefix.size_of(number)
-      and appears_at(message, prefix.bytes_of(number), @offset)
+      and has_bits(message, prefix.bits_of(number), @offset)
     :group => true
     :same_as(from) => from + @size <= @offset and is_copy(message, from, @offset, @size)
     :repeats(from) => (from < @offset or @size == 0) and is_copy(message, from, @offset, @size)
   }
 }
 
-pub spec fn is_copy(message: [u8], from: Int, to: Int, size: Int) -> Bool {
+pub spec fn is_copy(message: [Bool], from: Int, to: Int, size: Int) -> Bool {
   0 <= from <= to
     and to + size <= message.size
     and every at in to..to + size { message[at] == message[at - (to - from)] }
@@ -62,14 +63,14 @@ pub spec fn is_copy(message: [u8], from: Int, to: Int, size: Int) -> Bool {
 
 type Lister {
   sizes: read Sizes,
-  message: ProofOnly<Message>,
+  message: ProofOnly<Bits>,
   rows: List<Row> = [],
   // Where each part was spelled out, by its position in its cycle.
   listed: Map<(Id, Int), Offset> = Map(),
 }
-  claim starts_to_spell(@rows, @message.bytes)
+  claim starts_to_spell(@rows, @message.bits)
   claim every key, at in @listed {
-    was_listed(@sizes, @message.bytes, key.0, key.1, at, covered(@rows, @rows.size))
+    was_listed(@sizes, @message.bits, key.0, key.1, at, covered(@rows, @rows.size))
   }
 
 pub fn rows(sizes: Sizes, root: Id, name: Str) -> List<Row> {
@@ -83,10 +84,7 @@ pub fn rows(sizes: Sizes, root: Id, name: Str) -> List<Row> {
   claim terminates
 
   proof part_is_exact(sizes, root, 0, 0)
-  var lister = Lister {
-    sizes,
-    message: proof_only(Message { bytes: longest_message(sizes, root) }),
-  }
+  var lister = Lister { sizes, message: proof_only(Bits { bits: longest_message(sizes, root) }) }
 
   _ = lister.part(root, name, 0, 0)
   take lister.rows
@@ -94,10 +92,10 @@ pub fn rows(sizes: Sizes, root: Id, name: Str) -> List<Row> {
 
 // Lists a part that starts at `at`, and returns where it ends.
 fn Lister.part(edit self, id: Id, name: Str, at: Offset, depth: Size) -> Offset {
-  proved require @is_at(at), is_found(@sizes, @message.bytes, id, at)
+  proved require @is_at(at), is_found(@sizes, @message.bits, id, at)
   proved require depth + id <= @sizes.profiles.size
   decreases (id, 2)
-  claim result == at + part_bytes(@sizes, id, at, 0).size and @follows(old self, result)
+  claim result == at + part_bits(@sizes, id, at, 0).size and @follows(old self, result)
 
   end = @sizes.end(id, at)
   proof part_is_exact(@sizes, id, at, 0)
@@ -106,7 +104,7 @@ fn Lister.part(edit self, id: Id, name: Str, at: Offset, depth: Size) -> Offset 
   if @sizes.layout.parts[id] is :field(_) | :padding(_) {
     @add(Row { ..row, content: :zeros })
   } else if @listed.get(key) is some(earlier) {
-    proof part_is_copy(@sizes, @message.bytes, id, earlier, at)
+    proof part_is_copy(@sizes, @message.bits, id, earlier, at)
     @add(Row { ..row, content: :same_as(earlier) })
   } else {
     @add(row)
@@ -118,8 +116,8 @@ fn Lister.part(edit self, id: Id, name: Str, at: Offset, depth: Size) -> Offset 
 }
 
 fn Lister.contents(edit self, id: Id, at: Offset, end: Offset, depth: Size) {
-  proved require @is_at(at), is_found(@sizes, @message.bytes, id, at)
-  proved require end == at + part_bytes(@sizes, id, at, 0).size
+  proved require @is_at(at), is_found(@sizes, @message.bits, id, at)
+  proved require end == at + part_bits(@sizes, id, at, 0).size
   proved require @sizes.layout.parts[id] is not (:field(_) | :padding(_))
   proved require depth + id <= @sizes.profiles.size + 1
   decreases (id, 1)
@@ -130,19 +128,19 @@ fn Lister.contents(edit self, id: Id, at: Offset, end: Offset, depth: Size) {
     :record(members) => {
       var next = at
       for done, member in members {
-        invariant next == at + members_bytes(sizes, id, members, done, at, 0).size
+        invariant next == at + members_bits(sizes, id, members, done, at, 0).size
         invariant @follows(old self, next)
 
-        proof member_appears(sizes, @message.bytes, id, members, members.size, done, at)
+        proof member_appears(sizes, @message.bits, id, members, members.size, done, at)
         next = @part(member.part, member.name, next, depth)
       }
     }
     :choice(prefix, members) => {
       tag = sizes.best_tag(prefix, members, at)
       proof both_appear(
-        @message.bytes,
-        prefix.bytes_of(tag),
-        part_bytes(sizes, members[tag].part, at + prefix.size_of(tag), 0),
+        @message.bits,
+        prefix.bits_of(tag),
+        part_bits(sizes, members[tag].part, at + prefix.size_of(tag), 0),
         at,
       )
       start = @number("tag", prefix, tag, at, depth)
@@ -152,9 +150,9 @@ fn Lister.contents(edit self, id: Id, at: Offset, end: Offset, depth: Size) {
     :list(items) => {
       count = items.limit else panic("a message with a maximum has no list without a limit")
       proof both_appear(
-        @message.bytes,
-        items.prefix.bytes_of(count),
-        items_bytes(sizes, id, items.item, count, at + items.prefix.size_of(count), 0),
+        @message.bits,
+        items.prefix.bits_of(count),
+        items_bits(sizes, id, items.item, count, at + items.prefix.size_of(count), 0),
         at,
       )
       start = @number("count", items.prefix, count, at, depth)
@@ -173,8 +171,8 @@ fn Lister.number(
   at: Offset,
   depth: Size,
 ) -> Offset {
-  proved require @is_at(at), appears_at(@message.bytes, prefix.bytes_of(number), at)
-  proved require @message.bytes.size < ceiling, number <= prefix.capacity
+  proved require @is_at(at), has_bits(@message.bits, prefix.bits_of(number), at)
+  proved require @message.bits.size < bit_ceiling, number <= prefix.capacity()
   claim result == at + prefix.size_of(number) and @follows(old self, result)
 
   size = prefix.width(number)
@@ -193,7 +191,7 @@ fn Lister.items(
   depth: Size,
 ) {
   spec sizes = (old self).sizes
-  proved require @is_at(start), are_found(sizes, @message.bytes, list, item, count, start)
+  proved require @is_at(start), are_found(sizes, @message.bits, list, item, count, start)
   proved require end == item_start(sizes, list, item, count, start)
   proved require depth + item <= sizes.profiles.size
   decreases (list, 0)
@@ -209,19 +207,19 @@ fn Lister.items(
 
     position = at % @sizes.cycle(item)
     if starts.get(position) is some(from) {
-      proof rest_are_copies(sizes, @message.bytes, list, item, count, start, index, from)
+      proof rest_are_copies(sizes, @message.bits, list, item, count, start, index, from)
       name = if index == count - 1 { "[{index}]" } else { "[{index}] to [{count - 1}]" }
       return @add(Row { offset: at, size: end - at, depth, name, content: :repeats(from) })
     }
 
     starts[position] = at
-    proof item_appears(sizes, @message.bytes, list, item, count, index, start)
+    proof item_appears(sizes, @message.bits, list, item, count, index, start)
     at = @part(item, "[{index}]", at, depth)
   }
 }
 
 fn Lister.add(edit self, take row: Row) {
-  proved require @is_at(row.offset), row.is_true_of(@message.bytes)
+  proved require @is_at(row.offset), row.is_true_of(@message.bits)
   claim @follows(old self, if row.content is :group { row.offset } else { row.offset + row.size })
 
   @rows.push(row)

@@ -1,5 +1,6 @@
 import ./example
 import ./model { Model }
+import ./packing { Packer }
 import ./parser
 
 fn measured(text: Str) -> (Sizes, Id) {
@@ -10,18 +11,18 @@ fn measured(text: Str) -> (Sizes, Id) {
 
 // Follows the rows as a reader would, and checks that each starts where the last one ended.
 fn spell_out(listing: [Row]) -> List<u8> {
-  var out = List<u8>()
+  var out = Packer.new(0)
   for row in listing {
     expect row.offset == out.size
     match row.content {
-      :zeros => out.grow_by(row.size, 0)
+      :zeros => out.add_zeros(row.size)
       :number(prefix, number) => prefix.put(edit out, number)
       :group => {}
-      :same_as(from) | :repeats(from) => for i in 0..row.size { out.push(out[from + i]) }
+      :same_as(from) | :repeats(from) => for i in 0..row.size { out.add_copy(from + i, 1) }
     }
   }
 
-  out
+  out.finish()
 }
 
 test "the listing spells out the example" (seed: u64) {

@@ -7,22 +7,23 @@
 part proofs/longest, proofs/growth, proofs/repeats
 
 import ./layout { Id, Items, Member }
+import ./packing { filled, has_bits, packed, unpacked, zeros }
 import ./prefix { Prefix, number_reads_back }
-import ./profile { Cycle, ceiling, divides }
+import ./profile { Cycle, bit_ceiling, divides }
 import ./reach {
   after_number, choice_reach, cycle_of, furthest_tag, is_measured, items_reach, reach_of,
   record_reach,
 }
 import ./sizes { Sizes }
 
-// A part has the same bytes wherever it starts at the same position in its cycle.
-pub proof fn same_position_same_bytes(sizes: Sizes, id: Id, early: Int, late: Int) {
+// A part has the same bits wherever it starts at the same position in its cycle.
+pub proof fn same_position_same_bits(sizes: Sizes, id: Id, early: Int, late: Int) {
   spec cycle = cycle_of(sizes.profiles, id)
 
   require id < sizes.profiles.size, not sizes.layout.is_endless(id)
-  require in_step(early, late, cycle), late + part_bytes(sizes, id, late, 0).size < ceiling
+  require in_step(early, late, cycle), late + part_bits(sizes, id, late, 0).size < bit_ceiling
 
-  claim part_bytes(sizes, id, early, 0) == part_bytes(sizes, id, late, 0)
+  claim part_bits(sizes, id, early, 0) == part_bits(sizes, id, late, 0)
 
   part_repeats(sizes, id, early, late, cycle)
 }
@@ -37,85 +38,88 @@ pub spec fn in_step(early: Int, late: Int, cycle: Cycle) -> Bool {
 }
 
 // The longest message of a kind that has one.
-pub spec fn longest_message(sizes: Sizes, root: Id) -> [u8] { part_bytes(sizes, root, 0, 0) }
-
-// It's a valid message of any definition.
-pub proof fn longest_is_valid(sizes: Sizes, root: Id, depth: Int) {
-  require sizes.layout.rules().defines(root), depth >= 0
-  claim sizes.layout.rules().allow(root, part_bytes(sizes, root, 0, depth))
-
-  part_is_valid(sizes, root, part_bytes(sizes, root, 0, depth), 0, depth)
+pub spec fn longest_message(sizes: Sizes, root: Id) -> [Bool] {
+  filled(part_bits(sizes, root, 0, 0))
 }
 
-// Some valid message is longer than any size that's below the measured one. If the message is
-// endless, that goes for any size at all.
+// It's a valid message of any definition.
+pub proof fn longest_is_valid(sizes: Sizes, root: Id, depth: Int, message: [u8]) {
+  require sizes.layout.rules().defines(root), depth >= 0
+  require unpacked(message) == filled(part_bits(sizes, root, 0, depth))
+  claim sizes.layout.rules().allow(root, message)
+
+  part_is_valid(sizes, root, unpacked(message), 0, depth)
+}
+
+// Some valid message is longer than any size in bytes that's below the measured one. If the message
+// is endless, that goes for any size at all.
 pub proof fn some_message_is_over(sizes: Sizes, root: Id, size: Int) {
   require sizes.layout.rules().defines(root)
-  require size < reach_of(sizes.profiles, root, 0) or sizes.layout.is_endless(root)
+  require 8 * size < reach_of(sizes.profiles, root, 0) or sizes.layout.is_endless(root)
   claim not sizes.layout.rules().all_fit(root, size)
 
-  depth = max(size, 0) + 1
+  depth = 8 * max(size, 0) + 1
   if sizes.layout.is_endless(root) {
     part_grows(sizes, root, 0, depth)
   } else {
     part_is_exact(sizes, root, 0, depth)
   }
 
-  longest_is_valid(sizes, root, depth)
+  longest_is_valid(sizes, root, depth, packed(part_bits(sizes, root, 0, depth)))
 }
 
-// The bytes of a part that starts at `at`.
-pub spec fn part_bytes(sizes: Sizes, id: Int, at: Int, depth: Int) -> [u8] {
+// The bits of a part that starts at `at`.
+pub spec fn part_bits(sizes: Sizes, id: Int, at: Int, depth: Int) -> [Bool] {
   decreases (depth, id, 1, 0)
 
   if depth < 0 or not 0 <= id < sizes.layout.parts.size { return [] }
   match sizes.layout.parts[id] {
-    :field(size) => repeated_byte(0, size)
-    :padding(alignment) => repeated_byte(0, (-at).floor_mod(alignment))
-    :record(members) => members_bytes(sizes, id, members, members.size, at, depth)
+    :field(size) => zeros(size)
+    :padding(alignment) => zeros((-at).floor_mod(alignment))
+    :record(members) => members_bits(sizes, id, members, members.size, at, depth)
     :choice(prefix, members) => {
       tag = tag_of(sizes, id, prefix, members, at, depth)
       member = members.get(tag) else return []
       if member.part >= id { return [] }
-      prefix.bytes_of(tag) + part_bytes(sizes, member.part, at + prefix.size_of(tag), depth)
+      prefix.bits_of(tag) + part_bits(sizes, member.part, at + prefix.size_of(tag), depth)
     }
-    :array(count, item) => items_bytes(sizes, id, item, count, at, depth)
+    :array(count, item) => items_bits(sizes, id, item, count, at, depth)
     :list(items) => {
       count = count_of(sizes, id, items, depth)
-      items.prefix.bytes_of(count)
-        + items_bytes(sizes, id, items.item, count, at + items.prefix.size_of(count), depth)
+      items.prefix.bits_of(count)
+        + items_bits(sizes, id, items.item, count, at + items.prefix.size_of(count), depth)
     }
     :again(_, index) => {
       definition = sizes.layout.definitions.get(index) else return []
-      if depth == 0 { [] } else { part_bytes(sizes, definition.part, at, depth - 1) }
+      if depth == 0 { [] } else { part_bits(sizes, definition.part, at, depth - 1) }
     }
   }
 }
 
-// The bytes of the first `count` members of the record `id`.
-pub spec fn members_bytes(
+// The bits of the first `count` members of the record `id`.
+pub spec fn members_bits(
   sizes: Sizes,
   id: Int,
   members: [Member],
   count: Int,
   at: Int,
   depth: Int,
-) -> [u8] {
+) -> [Bool] {
   decreases (depth, id, 0, count)
 
   last = members.get(count - 1) else return []
   if depth < 0 or last.part >= id { return [] }
-  before = members_bytes(sizes, id, members, count - 1, at, depth)
-  before + part_bytes(sizes, last.part, at + before.size, depth)
+  before = members_bits(sizes, id, members, count - 1, at, depth)
+  before + part_bits(sizes, last.part, at + before.size, depth)
 }
 
-// The bytes of the first `count` items of the list or array `id`.
-pub spec fn items_bytes(sizes: Sizes, id: Int, item: Id, count: Int, at: Int, depth: Int) -> [u8] {
+// The bits of the first `count` items of the list or array `id`.
+pub spec fn items_bits(sizes: Sizes, id: Int, item: Id, count: Int, at: Int, depth: Int) -> [Bool] {
   decreases (depth, id, 0, count)
 
   if count <= 0 or depth < 0 or item >= id { return [] }
-  before = items_bytes(sizes, id, item, count - 1, at, depth)
-  before + part_bytes(sizes, item, at + before.size, depth)
+  before = items_bits(sizes, id, item, count - 1, at, depth)
+  before + part_bits(sizes, item, at + before.size, depth)
 }
 
 // An endless choice takes an endless alternative while it has depth left, and then one that ends.
@@ -128,7 +132,7 @@ pub spec fn tag_of(
   depth: Int,
 ) -> Int {
   if not sizes.layout.is_endless(id) {
-    furthest_tag(prefix, members, members.size, sizes.profiles, min(at, ceiling))
+    furthest_tag(prefix, members, members.size, sizes.profiles, min(at, bit_ceiling))
   } else if depth > 0 {
     members.find_where(member => sizes.layout.is_endless(member.part)) else 0
   } else {

@@ -3,6 +3,7 @@
 part proofs/message
 
 import ./layout { Definition, Id, Items, Member, Part }
+import ./packing { unpacked }
 import ./prefix { Prefix }
 import ./profile { Count }
 
@@ -40,10 +41,18 @@ pub spec data Number { value: Int }
 
 // Whether the bytes are one whole message. A definition may be inside itself to any depth.
 pub spec fn Rules.allow(self, root: Id, message: [u8]) -> Bool {
-  any depth: Number { @part_end(root, message, 0, depth.value) == message.size }
+  bits = unpacked(message)
+  any depth: Number {
+    @part_end(root, bits, 0, depth.value) is some(end) and is_fill(bits, end)
+  }
 }
 
-// Whether no valid message is longer than `size`.
+// Whether all that's left from `end` on is the zeros that fill out the last byte.
+spec fn is_fill(bits: [Bool], end: Int) -> Bool {
+  bits.size - 8 < end <= bits.size and every at in max(end, 0)..bits.size { not bits[at] }
+}
+
+// Whether no valid message is longer than `size` bytes.
 pub spec fn Rules.all_fit(self, root: Id, size: Int) -> Bool {
   every message: Message {
     if @allow(root, message.bytes) { message.bytes.size <= size }
@@ -60,8 +69,9 @@ pub spec fn Rules.is_bounded(self, root: Id) -> Bool {
   any size: Number { @all_fit(root, size.value) }
 }
 
-// Returns the offset at which a part ends, or none if it has a tag or a count that isn't allowed.
-pub spec fn Rules.part_end(self, id: Int, message: [u8], at: Int, depth: Int) -> Int? {
+// Returns the bit at which a part ends, or none if it has a tag or a count that isn't allowed. Each
+// part starts at the very next bit.
+pub spec fn Rules.part_end(self, id: Int, message: [Bool], at: Int, depth: Int) -> Int? {
   decreases (depth, id, 1, 0)
   claim if result is some(end) { end >= at }
 
@@ -94,7 +104,7 @@ pub spec fn Rules.members_end(
   id: Int,
   members: [Member],
   count: Int,
-  message: [u8],
+  message: [Bool],
   at: Int,
   depth: Int,
 ) -> Int? {
@@ -113,7 +123,7 @@ pub spec fn Rules.items_end(
   id: Int,
   item: Id,
   count: Int,
-  message: [u8],
+  message: [Bool],
   at: Int,
   depth: Int,
 ) -> Int? {

@@ -1,6 +1,9 @@
 // Packs bits into bytes. Each byte is filled from its lowest bit, and a number goes lowest bit
 // first.
 
+// A run of bits that may be longer than any list.
+pub spec data Bits { bits: List<Bool> }
+
 // The bits that some bytes hold, in order.
 pub spec fn unpacked(bytes: [u8]) -> [Bool] {
   range_list(0, 8 * bytes.size).map(at => is_set(bytes, at))
@@ -9,6 +12,19 @@ pub spec fn unpacked(bytes: [u8]) -> [Bool] {
 spec fn is_set(bytes: [u8], at: Int) -> Bool {
   0 <= at < 8 * bytes.size and has_bit(bytes[at / 8], at % 8)
 }
+
+// The bytes that hold some bits.
+pub spec fn packed(bits: [Bool]) -> [u8] {
+  range_list(0, bits.size.ceil_div(8)).map(at => u8(binary_at(filled(bits), 8 * at, 8) else 0))
+}
+
+// Whether `part` is in `bits` at that offset.
+pub spec fn has_bits(bits: [Bool], part: [Bool], at: Int) -> Bool {
+  0 <= at and at + part.size <= bits.size and every i in 0..part.size { bits[at + i] == part[i] }
+}
+
+// The same bits, and then the zeros that fill out their last byte.
+pub spec fn filled(bits: [Bool]) -> [Bool] { bits + zeros((-bits.size).floor_mod(8)) }
 
 pub spec fn zeros(count: Int) -> [Bool] {
   claim result.size == max(count, 0) and every bit in result { not bit }
@@ -22,6 +38,15 @@ pub spec fn binary(number: Int, width: Int) -> [Bool] {
   claim result.size == max(width, 0)
 
   if width <= 0 { [] } else { [number % 2 == 1] + binary(number / 2, width - 1) }
+}
+
+// The number in the `width` bits at an offset, or none if there aren't that many.
+pub spec fn binary_at(bits: [Bool], at: Int, width: Int) -> Int? {
+  decreases width
+  claim if result is some(number) { number >= 0 }
+
+  if width <= 0 { return 0 }
+  Int(try bits.get(at)) + 2 * try binary_at(bits, at + 1, width - 1)
 }
 
 // The bits that have been added so far. Zeros fill out the last byte.
@@ -41,7 +66,7 @@ pub fn Packer.new(expected_bytes: Int) -> Packer {
 }
 
 pub fn Packer.finish(take self) -> List<u8> {
-  claim unpacked(result) == @bits() + zeros((-@size).floor_mod(8))
+  claim unpacked(result) == filled(@bits())
 
   take @bytes
 }

@@ -11,11 +11,11 @@ const word_bytes = ascii_set_where(c => c is 'a'..='z' | 'A'..='Z' | '0'..='9' |
 const keywords: List<Text> = ["align", "array", "bytes", "choice", "list", "optional"]
 
 table number_size(word: Str) -> Int? {
-  "u8" or "i8"            => 1
-  "u16" or "i16"          => 2
-  "u24" or "i24"          => 3
-  "u32" or "i32" or "f32" => 4
-  "u64" or "i64" or "f64" => 8
+  "u8" or "i8"            => 8
+  "u16" or "i16"          => 16
+  "u24" or "i24"          => 24
+  "u32" or "i32" or "f32" => 32
+  "u64" or "i64" or "f64" => 64
   else                    => none
 }
 
@@ -87,12 +87,12 @@ fn Parser.part(edit self, path: Str) -> Id {
   start = @next_offset()
   word = @name("a type")
   match word {
-    "bytes" => @add(:field(@number(0, ceiling)))
+    "bytes" => @add(:field(8 * @number(0, ceiling)))
     "choice" => @choice(path, start)
     "optional" => {
       absent = Member { name: "absent", part: @add(:record([])) }
       present = Member { name: "present", part: @part(path) }
-      @add(:choice(:one_byte, [absent, present]))
+      @add(:choice(:fixed(8), [absent, present]))
     }
     "array" => {
       count = @number(1, ceiling)
@@ -122,8 +122,8 @@ fn Parser.choice(edit self, path: Str, start: Size) -> Id {
   @input.expect_token("\{")
   members = @members(path, is_choice: true)
   if members.is_empty() { fail @input.error_at(start, "a choice needs an alternative") }
-  if members.size > prefix.capacity + 1 {
-    fail @input.error_at(start, "a {prefix.word} can't tell {members.size} alternatives apart")
+  if members.size > prefix.capacity() + 1 {
+    fail @input.error_at(start, "a {prefix.word()} can't tell {members.size} alternatives apart")
   }
 
   @add(:choice(prefix, members))
@@ -131,10 +131,10 @@ fn Parser.choice(edit self, path: Str, start: Size) -> Id {
 
 fn Parser.list(edit self, take place: Place) -> Id {
   prefix = @prefix()
-  var limit: Count? = if prefix is :varint { none } else { prefix.capacity }
+  var limit: Count? = if prefix is :varint { none } else { prefix.capacity() }
   if @input.eat_keyword("up", word_bytes) {
     @expect_word("to")
-    limit = @number(0, prefix.capacity)
+    limit = @number(0, prefix.capacity())
   }
 
   @expect_word("of")
@@ -185,19 +185,20 @@ fn Ending.needs_comma_before(self, next_line: Int, next_has_type: Bool) -> Bool 
 fn Parser.padding(edit self) -> Member {
   start = @next_offset()
   alignment = @number(1, max_cycle)
-  if common_cycle(@layout.cycle, alignment) is none {
+  if common_cycle(@layout.cycle, 8 * alignment) is none {
     fail @input.error_at(start, "the alignments have no common multiple up to {max_cycle}")
   }
 
-  Member { name: "align {alignment}", part: @add(:padding(alignment)) }
+  Member { name: "align {alignment}", part: @add(:padding(8 * alignment)) }
 }
 
 fn Parser.prefix(edit self) -> Prefix {
   if not @input.eat_token("(") { return :varint }
   start = @next_offset()
   word = @input.eat_word(word_bytes)
-  prefix = Prefix.all.first_where(each => each.word == word)
-    else fail @input.error_at(start, "expected u8, u16, u32 or varint")
+  prefix = [Prefix.fixed(8), :fixed(16), :fixed(32), :varint].first_where(
+    each => each.word() == word
+  ) else fail @input.error_at(start, "expected u8, u16, u32 or varint")
   @input.expect_token(")")
   prefix
 }

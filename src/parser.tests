@@ -16,12 +16,12 @@ test "each part comes after the parts that it holds, and a definition is shared"
   expect layout.definitions
     == [Definition { name: "Point", part: 0 }, Definition { name: "Move", part: 6 }]
   expect layout.parts == [
-    Part.field(6),
-    :padding(4),
+    Part.field(48),
+    :padding(32),
     :array(3, 0),
     :record([]),
-    :field(3),
-    :choice(:two_bytes, [member("still", 3), member("by", 4)]),
+    :field(24),
+    :choice(:fixed(16), [member("still", 3), member("by", 4)]),
     :record([member("from", 0), member("align 4", 1), member("path", 2), member("how", 5)]),
   ]
 }
@@ -29,13 +29,13 @@ test "each part comes after the parts that it holds, and a definition is shared"
 test "each number has the size that its name gives" {
   for name in "u8 i8 u16 i16 u24 i24 u32 i32 f32 u64 i64 f64".words() {
     bits = name[1..].to_int() else panic("the name ends with its bits")
-    expect parse("M = {name}").parts == [Part.field(bits / 8)]
+    expect parse("M = {name}").parts == [Part.field(bits)]
   }
 }
 
 test "an optional part is a choice with a one-byte tag" {
   expect parse("M = optional f64").parts[2]
-    == :choice(:one_byte, [member("absent", 0), member("present", 1)])
+    == :choice(:fixed(8), [member("absent", 0), member("present", 1)])
 }
 
 test "a list with no limit of its own has that of its count" {

@@ -1,83 +1,79 @@
 // The number in front of a choice or a list, which is its tag or its count.
-import leb128
+import ./packing { Packer, binary, binary_at, has_bits }
 import ./profile { Count, ceiling }
 
-// The fixed widths are little-endian. A varint is LEB128, in as few bytes as it takes.
-pub table Prefix | word: Str | capacity: Count {
-  one_byte       | "u8"      | 255
-  two_bytes      | "u16"     | 65_535
-  four_bytes     | "u32"     | 4_294_967_295
-  varint         | "varint"  | ceiling
+// A fixed prefix is that many bits. A varint is LEB128, in as few bytes as it takes.
+pub type Prefix = fixed(FixedWidth) | varint
+
+pub type FixedWidth = Int where 1 <= it <= 32
+pub type Width = Int where 1 <= it <= 72
+
+// Returns its name in a layout.
+pub fn Prefix.word(self) -> Text {
+  if self is :fixed(width) { "u{width}" } else { "varint" }
 }
 
-pub type Width = Int where 1 <= it <= 9
+// Returns the highest number that it can hold.
+pub fn Prefix.capacity(self) -> Count {
+  if self is :fixed(width) { (1 << width) - 1 } else { ceiling }
+}
 
 // Whether a list with this count can have the limit. Only a varint can be without one.
 pub fn Prefix.allows(self, limit: Count?) -> Bool {
-  if limit is some(most) { most <= @capacity } else { self is :varint }
+  if limit is some(most) { most <= @capacity() } else { self is :varint }
 }
 
 // The number at an offset, or none if the message ends first or a varint is longer than it need be.
-pub spec fn Prefix.number_at(self, message: [u8], at: Int) -> Int? {
+pub spec fn Prefix.number_at(self, message: [Bool], at: Int) -> Int? {
   claim if result is some(number) { number >= 0 }
 
   match self {
-    :one_byte => Int(try message.get(at))
-    :two_bytes => Int(try message.le16(at))
-    :four_bytes => Int(try message.le32(at))
+    :fixed(width) => binary_at(message, at, width)
     :varint => varint_at(message, at)
   }
 }
 
-spec fn varint_at(message: [u8], at: Int) -> Int? {
+spec fn varint_at(message: [Bool], at: Int) -> Int? {
   decreases message.size - at
   claim if result is some(number) { number >= 0 }
 
-  first = Int(try message.get(at))
+  first = try binary_at(message, at, 8)
   if first < 128 { return first }
-  rest = try varint_at(message, at + 1)
+  rest = try varint_at(message, at + 8)
   if rest == 0 { none } else { first - 128 + 128 * rest }
 }
 
-// How many bytes a number takes, however large it is.
+// How many bits a number takes, however large it is.
 pub spec fn Prefix.size_of(self, number: Int) -> Int {
   decreases number
   claim result >= 1
 
   match self {
-    :one_byte => 1
-    :two_bytes => 2
-    :four_bytes => 4
-    :varint => if number < 128 { 1 } else { 1 + @size_of(number / 128) }
+    :fixed(width) => width
+    :varint => if number < 128 { 8 } else { 8 + @size_of(number / 128) }
   }
 }
 
-// The bytes that stand for a number.
-pub spec fn Prefix.bytes_of(self, number: Int) -> [u8] {
-  claim if number >= 0 { result.size == @size_of(number) } by { varint_size(number) }
+// The bits that stand for a number.
+pub spec fn Prefix.bits_of(self, number: Int) -> [Bool] {
+  decreases number
+  claim result.size == @size_of(number)
 
-  if number < 0 { return [] }
   match self {
-    :one_byte => [byte_of(number)]
-    :two_bytes => [byte_of(number), byte_of(number / 256)]
-    :four_bytes => [
-      byte_of(number),
-      byte_of(number / 256),
-      byte_of(number / 65_536),
-      byte_of(number / 16_777_216),
-    ]
-    :varint => leb128.encoding(number)
+    :fixed(width) => binary(number, width)
+    :varint if number < 128 => binary(number, 8)
+    :varint => binary(128 + number % 128, 8) + @bits_of(number / 128)
   }
 }
 
-spec fn byte_of(number: Int) -> u8 { u8(number.floor_mod(256)) }
-
-pub proof fn number_reads_back(prefix: Prefix, number: Int, message: [u8], at: Int) {
-  require number >= 0, prefix is :varint or number <= prefix.capacity
-  require appears_at(message, prefix.bytes_of(number), at)
+pub proof fn number_reads_back(prefix: Prefix, number: Int, message: [Bool], at: Int) {
+  require number >= 0, prefix is :varint or number <= prefix.capacity()
+  require has_bits(message, prefix.bits_of(number), at)
   claim prefix.number_at(message, at) == number
 
-  if prefix is :varint { varint_reads_back(number, message, at) }
+  if prefix is :varint and number >= 128 {
+    number_reads_back(prefix, number / 128, message, at + 8)
+  }
 }
 
 pub proof fn size_grows(prefix: Prefix, low: Int, high: Int) {
@@ -87,64 +83,50 @@ pub proof fn size_grows(prefix: Prefix, low: Int, high: Int) {
   if low >= 128 { size_grows(prefix, low / 128, high / 128) }
 }
 
-// Returns how many bytes the number takes.
+// Returns how many bits the number takes.
 pub fn Prefix.width(self, number: Count) -> Width {
   claim result == @size_of(number)
 
   match self {
-    :one_byte => 1
-    :two_bytes => 2
-    :four_bytes => 4
+    :fixed(width) => width
     :varint => varint_width(number)
   }
 }
 
-pub fn Prefix.put(self, edit out: List<u8>, number: Count) {
-  require number <= @capacity
-  claim out == old out + @bytes_of(number)
+pub fn Prefix.put(self, edit out: Packer, number: Count) {
+  require number <= @capacity()
+  claim out.bits() == (old out).bits() + @bits_of(number)
 
-  match self {
-    :one_byte => out.push(u8(number))
-    :two_bytes => out.put_le16(u16(number))
-    :four_bytes => out.put_le32(u32(number))
-    :varint => leb128.put(edit out, u64(number))
+  if self is :fixed(width) { return out.add_number(number, width) }
+  var rest = number
+  while rest >= 128 {
+    out.add_number(128 + rest % 128, 8)
+    rest /= 128
   }
+
+  out.add_number(rest, 8)
 }
 
 fn varint_width(number: Count) -> Width {
   claim result == Prefix.varint.size_of(number)
 
-  var width = 1, rest = number
+  var width = 8, rest = number
   while rest >= 128 {
-    width += 1
+    width += 8
     rest /= 128
   }
 
   width
 }
 
-proof fn varint_size(number: Int) {
-  require number >= 0
-  claim leb128.encoding(number).size == Prefix.varint.size_of(number)
-
-  if number >= 128 { varint_size(number / 128) }
-}
-
-proof fn varint_reads_back(number: Int, message: [u8], at: Int) {
-  require number >= 0, appears_at(message, leb128.encoding(number), at)
-  claim varint_at(message, at) == number
-
-  if number >= 128 { varint_reads_back(number / 128, message, at + 1) }
-}
-
 test "a varint takes another byte for each seven bits" {
   expect [0, 127, 128, 16_383, 16_384, ceiling].map(n => Prefix.varint.width(n))
-    == [1, 1, 2, 2, 3, 9]
+    == [8, 8, 16, 16, 24, 72]
 }
 
 test "a number is written in its width" (prefix: Prefix, number: Count) {
-  held = number % (prefix.capacity + 1)
-  var out = List<u8>()
+  held = number % (prefix.capacity() + 1)
+  var out = Packer.new(0)
   prefix.put(edit out, held)
   expect out.size == prefix.width(held)
 }

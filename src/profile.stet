@@ -5,30 +5,41 @@
 // that starts later never ends sooner: whatever comes next, the furthest end is the one to keep.
 part proofs/profile
 
-// Offsets stop here, so an offset of `ceiling` means "this far, or further".
+// No count is above this, and sizes of this many bytes or more aren't told apart.
 pub const ceiling = 1_000_000_000_000_000_000
 
-// A profile has an entry for each byte of its cycle, so this bounds its memory.
+// Offsets are in bits. They stop here, so an offset of `bit_ceiling` means "this far, or further".
+pub const bit_ceiling = 8 * ceiling
+
+// The longest cycle, in bytes. A profile has an entry for each position, so this bounds its memory.
 pub const max_cycle = 65_536
 
-pub type Offset = Int where 0 <= it <= ceiling
+pub type Offset = Int where 0 <= it <= bit_ceiling
 pub type Count = Int where 0 <= it <= ceiling
-pub type Cycle = Int where 1 <= it <= max_cycle
+pub type ByteCount = Int where 0 <= it <= ceiling
+pub type Cycle = Int where 1 <= it <= 8 * max_cycle
 
-// For each position in the cycle, the most bytes that the part adds if it starts there.
-pub type Profile { growth: List<Offset> } where 1 <= growth.size <= max_cycle
+// Returns the sum, or `bit_ceiling` if that's less. The sum of two offsets may not fit in an Int.
+pub fn advance(at: Offset, size: Offset) -> Offset {
+  claim result == min(at + size, bit_ceiling)
+
+  at + min(size, bit_ceiling - at)
+}
+
+// For each position in the cycle, the most bits that the part adds if it starts there.
+pub type Profile { growth: List<Offset> } where 1 <= growth.size <= 8 * max_cycle
 
 // What a profile means: the offset that the part reaches from `at`.
 pub spec fn Profile.reach(self, at: Int) -> Int {
-  claim result <= ceiling
-  claim if at <= ceiling { at <= result }
+  claim result <= bit_ceiling
+  claim if at <= bit_ceiling { at <= result }
 
-  min(at + @growth[at.floor_mod(@growth.size)], ceiling)
+  min(at + @growth[at.floor_mod(@growth.size)], bit_ceiling)
 }
 
 // The offset that `count` of the part reach, taken one at a time.
 pub spec fn Profile.reach_after(self, count: Int, at: Int) -> Int {
-  claim if at <= ceiling { at <= result <= ceiling }
+  claim if at <= bit_ceiling { at <= result <= bit_ceiling }
 
   if count <= 0 { at } else { @reach(@reach_after(count - 1, at)) }
 }
@@ -67,7 +78,7 @@ pub fn common_cycle(a: Cycle, b: Cycle) -> Cycle? {
 
 // A part that has the same size everywhere.
 pub fn Profile.fixed(size: Offset) -> Profile {
-  claim every at in 0..=ceiling { result.reach(at) == min(at + size, ceiling) }
+  claim every at in 0..=bit_ceiling { result.reach(at) == min(at + size, bit_ceiling) }
   claim result.cycle() == 1
 
   Profile { growth: [size] }
@@ -75,8 +86,8 @@ pub fn Profile.fixed(size: Offset) -> Profile {
 
 // Padding up to the next multiple of `alignment`.
 pub fn Profile.padding(alignment: Cycle) -> Profile {
-  claim every at in 0..=ceiling {
-    result.reach(at) == min(at + (-at).floor_mod(alignment), ceiling)
+  claim every at in 0..=bit_ceiling {
+    result.reach(at) == min(at + (-at).floor_mod(alignment), bit_ceiling)
   }
 
   claim result.cycle() == alignment
@@ -90,24 +101,24 @@ pub fn Profile.cycle(self) -> Cycle { @growth.size }
 pub fn Profile.end(self, at: Offset) -> Offset {
   claim result == @reach(at)
 
-  min(at + @growth_at(at), ceiling)
+  advance(at, @growth_at(at))
 }
 
 // This part, followed by `next`.
 pub fn Profile.then(self, next: Profile) -> Profile {
   proved require can_combine(@cycle(), next.cycle())
-  claim every at in 0..=ceiling { result.reach(at) == next.reach(@reach(at)) }
+  claim every at in 0..=bit_ceiling { result.reach(at) == next.reach(@reach(at)) }
   claim is_least_multiple(result.cycle(), @cycle(), next.cycle())
 
   growth = List.filled_by(@cycle_with(next), at => {
     first = @growth_at(at)
-    Offset(min(first + next.growth_at(at + first), ceiling))
+    advance(first, next.growth_at(at + first))
   })
 
   // Both parts repeat within the longer cycle, so its one entry serves for every such offset.
-  prove every at in 0..=ceiling {
+  prove every at in 0..=bit_ceiling {
     growth[at % growth.size]
-      == min(@growth_from(at) + next.growth_from(at + @growth_from(at)), ceiling)
+      == min(@growth_from(at) + next.growth_from(at + @growth_from(at)), bit_ceiling)
   } by {
     // An offset and its position in the longer cycle are at the same position in the shorter ones.
     same_position(at, 0, @cycle(), growth.size)
@@ -120,7 +131,7 @@ pub fn Profile.then(self, next: Profile) -> Profile {
 // This part or `other`, whichever reaches further from each position.
 pub fn Profile.either(self, other: Profile) -> Profile {
   proved require can_combine(@cycle(), other.cycle())
-  claim every at in 0..=ceiling { result.reach(at) == max(@reach(at), other.reach(at)) }
+  claim every at in 0..=bit_ceiling { result.reach(at) == max(@reach(at), other.reach(at)) }
   claim is_least_multiple(result.cycle(), @cycle(), other.cycle())
 
   growth =
@@ -130,13 +141,13 @@ pub fn Profile.either(self, other: Profile) -> Profile {
 
 // This part `count` times in a row. Doubling takes a step or two for each bit of the count.
 pub fn Profile.repeated(self, count: Count) -> Profile {
-  claim every at in 0..=ceiling { result.reach(at) == @reach_after(count, at) }
+  claim every at in 0..=bit_ceiling { result.reach(at) == @reach_after(count, at) }
   claim divides(result.cycle(), @cycle()) and (count == 0 or divides(@cycle(), result.cycle()))
 
   if count == 0 { return Profile.fixed(0) }
   half = @repeated(count / 2)
   doubled = half.then(half)
-  prove every at in 0..=ceiling { doubled.reach(at) == @reach_after(count / 2 * 2, at) } by {
+  prove every at in 0..=bit_ceiling { doubled.reach(at) == @reach_after(count / 2 * 2, at) } by {
     counts_add(self, count / 2, count / 2, at)
   }
 

@@ -1,6 +1,6 @@
 type Alignment = Int where 1 <= it <= 12
 
-// Some bytes, padding, and then some more bytes.
+// Some bits, padding, and then some more bits.
 data Piece { before: u8, alignment: Alignment, after: u8 }
 
 fn Piece.profile(self) -> Profile {
@@ -39,14 +39,14 @@ test "doubling agrees with one item at a time" (a: Piece, b: Piece, count: u8, s
 }
 
 test "a very long list is exact up to the ceiling, and then stays there" {
-  item = Piece { before: 0, alignment: 4, after: 1 }.profile()
-  expect item.repeated(ceiling / 4).end(0) == ceiling - 3
-  expect item.repeated(ceiling / 4 + 1).end(0) == ceiling
-  expect item.repeated(ceiling).repeated(ceiling).end(ceiling) == ceiling
+  item = Profile.padding(32).then(Profile.fixed(1))
+  expect item.repeated(ceiling / 4).end(0) == bit_ceiling - 31
+  expect item.repeated(ceiling / 4 + 1).end(0) == bit_ceiling
+  expect item.repeated(ceiling).repeated(ceiling).end(bit_ceiling) == bit_ceiling
   expect Profile.padding(8).repeated(ceiling).end(1) == 8
 }
 
 test "a cycle is the least common multiple, if that isn't too long" {
-  expect common_cycle(4, 6) == 12 and common_cycle(65_536, 8) == 65_536
-  expect common_cycle(65_536, 3) is none
+  expect common_cycle(4, 6) == 12 and common_cycle(8 * 65_536, 8) == 8 * 65_536
+  expect common_cycle(8 * 65_536, 3) is none
 }

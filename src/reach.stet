@@ -2,18 +2,18 @@
 // built.
 import ./layout { Id, Member, Part }
 import ./prefix { Prefix }
-import ./profile { Cycle, Profile, ceiling, divides }
+import ./profile { Cycle, Profile, bit_ceiling, divides }
 
 // Whether a part's profile follows from those of the parts that it holds.
 pub spec fn is_measured(parts: [Part], profiles: [Profile], id: Int) -> Bool {
   0 <= id < parts.size
     and repeats_after(parts[id], profiles, cycle_of(profiles, id))
-    and every at in 0..=ceiling {
+    and every at in 0..=bit_ceiling {
       reach_of(profiles, id, at) == part_reach(parts[id], profiles, at)
     }
 }
 
-// Whether the padding of everything in a part repeats after `cycle` bytes.
+// Whether the padding of everything in a part repeats after `cycle` bits.
 pub spec fn repeats_after(part: Part, profiles: [Profile], cycle: Cycle) -> Bool {
   match part {
     :field(_) | :again(_, _) => true
@@ -31,33 +31,33 @@ pub spec fn cycle_of(profiles: [Profile], id: Int) -> Cycle {
 }
 
 pub spec fn reach_of(profiles: [Profile], id: Int, at: Int) -> Int {
-  claim if at <= ceiling { at <= result <= ceiling }
+  claim if at <= bit_ceiling { at <= result <= bit_ceiling }
 
   if 0 <= id < profiles.size { profiles[id].reach(at) } else { at }
 }
 
 pub spec fn part_reach(part: Part, profiles: [Profile], at: Int) -> Int {
   match part {
-    :field(size) => min(at + size, ceiling)
-    :padding(alignment) => min(at + (-at).floor_mod(alignment), ceiling)
+    :field(size) => min(at + size, bit_ceiling)
+    :padding(alignment) => min(at + (-at).floor_mod(alignment), bit_ceiling)
     :record(members) => record_reach(members, members.size, profiles, at)
     :choice(prefix, members) => choice_reach(prefix, members, members.size, profiles, at)
     :array(count, item) => items_reach(item, count, profiles, at)
     :list(items) => {
-      limit = items.limit else return ceiling
+      limit = items.limit else return bit_ceiling
       items_reach(items.item, limit, profiles, after_number(items.prefix, limit, at))
     }
-    :again(_, _) => ceiling
+    :again(_, _) => bit_ceiling
   }
 }
 
 pub spec fn after_number(prefix: Prefix, number: Int, at: Int) -> Int {
-  min(at + prefix.size_of(number), ceiling)
+  min(at + prefix.size_of(number), bit_ceiling)
 }
 
 // The reach of a record's first `count` members.
 pub spec fn record_reach(members: [Member], count: Int, profiles: [Profile], at: Int) -> Int {
-  claim if at <= ceiling { at <= result <= ceiling }
+  claim if at <= bit_ceiling { at <= result <= bit_ceiling }
 
   if not 0 < count <= members.size { return at }
   reach_of(profiles, members[count - 1].part, record_reach(members, count - 1, profiles, at))
@@ -71,7 +71,7 @@ pub spec fn choice_reach(
   profiles: [Profile],
   at: Int,
 ) -> Int {
-  claim if at <= ceiling { at <= result <= ceiling }
+  claim if at <= bit_ceiling { at <= result <= bit_ceiling }
 
   if not 0 < count <= members.size { return at }
   last = reach_of(profiles, members[count - 1].part, after_number(prefix, count - 1, at))
@@ -90,7 +90,7 @@ pub spec fn furthest_tag(
   claim if 0 < count <= members.size {
     reach_of(profiles, members[result].part, after_number(prefix, result, at))
         == choice_reach(prefix, members, count, profiles, at)
-      or at > ceiling
+      or at > bit_ceiling
   }
 
   if count <= 1 { return 0 }
@@ -100,7 +100,7 @@ pub spec fn furthest_tag(
 }
 
 pub spec fn items_reach(item: Id, count: Int, profiles: [Profile], at: Int) -> Int {
-  claim if at <= ceiling { at <= result <= ceiling }
+  claim if at <= bit_ceiling { at <= result <= bit_ceiling }
 
   if item < profiles.size { profiles[item].reach_after(count, at) } else { at }
 }

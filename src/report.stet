@@ -24,7 +24,7 @@ fn describe_cause(cause: Cause) -> Text {
 pub fn describe_example(rows: [Row]) -> Text {
   var cells: List<List<Text>> = [["offset", "size", "part"]]
   for row in rows {
-    cells.push(["{row.offset}", "{row.size}", "  ".repeat(row.depth) + describe_row(row)])
+    cells.push(["{row.offset / 8}", "{row.size / 8}", "  ".repeat(row.depth) + describe_row(row)])
   }
 
   "\nA message of that size:\n" + unicode.format_table(cells, [:right, :right])
@@ -33,9 +33,9 @@ pub fn describe_example(rows: [Row]) -> Text {
 fn describe_row(row: Row) -> Text {
   match row.content {
     :number(_, number) => "{row.name} = {number}"
-    :same_as(earlier) if row.size > 0 => "{row.name}: as at offset {earlier}"
+    :same_as(earlier) if row.size > 0 => "{row.name}: as at offset {earlier / 8}"
     :repeats(from) if row.size > 0 => {
-      "{row.name}: repeating the {bytes(row.offset - from)} at offset {from}"
+      "{row.name}: repeating the {bytes((row.offset - from) / 8)} at offset {from / 8}"
     }
     :zeros | :group | :same_as(_) | :repeats(_) => row.name
   }

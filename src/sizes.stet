@@ -4,8 +4,11 @@ part proofs/sizes
 import ./layout { Id, Layout, Member, Part }
 import ./longest { some_message_is_over }
 import ./message { Message, Number }
+import ./packing { unpacked }
 import ./prefix { Prefix, size_grows }
-import ./profile { Count, Cycle, Offset, Profile, ceiling, divides, divides_itself }
+import ./profile {
+  ByteCount, Count, Cycle, Offset, Profile, advance, bit_ceiling, ceiling, divides, divides_itself,
+}
 import ./reach {
   after_number, choice_reach, cycle_of, furthest_tag, is_measured, items_reach, part_reach,
   reach_of, record_reach, repeats_after,
@@ -79,8 +82,9 @@ pub fn Sizes.end(self, id: Id, at: Offset) -> Offset { @profiles[id].end(at) }
 // Returns the distance after which a part's padding repeats.
 pub fn Sizes.cycle(self, id: Id) -> Cycle { @profiles[id].cycle() }
 
-// Returns the size of the longest message of this kind, or `ceiling` if one is at least that long.
-pub fn Sizes.largest(self, root: Id) -> Offset {
+// Returns the bytes in the longest message of this kind, or `ceiling` if one is at least that long.
+// This is the one place where a size is rounded up.
+pub fn Sizes.largest(self, root: Id) -> ByteCount {
   require root < @profiles.size
 
   // No valid message is longer.
@@ -97,7 +101,7 @@ pub fn Sizes.largest(self, root: Id) -> Offset {
 
   claim never panics
 
-  @end(root, 0)
+  @end(root, 0).ceil_div(8)
 }
 
 // Returns the tag of the first alternative that reaches furthest, for a choice that starts at `at`.
@@ -114,7 +118,7 @@ pub fn Sizes.best_tag(self, prefix: Prefix, members: [Member], at: Offset) -> Si
     invariant best_end == choice_reach(prefix, members, tag, @profiles, at)
     invariant best == furthest_tag(prefix, members, tag, @profiles, at)
 
-    end = @end(member.part, min(at + prefix.width(tag), ceiling))
+    end = @end(member.part, advance(at, prefix.width(tag)))
     if end > best_end { (best, best_end) = (tag, end) }
   }
 
@@ -125,7 +129,7 @@ pub fn Sizes.best_tag(self, prefix: Prefix, members: [Member], at: Offset) -> Si
 fn measure(part: Part, profiles: [Profile], cycle: ProofOnly<Cycle>) -> Profile {
   proved require all_divide(profiles, cycle)
   proved require if part is :padding(alignment) { divides(alignment, cycle) }
-  claim every at in 0..=ceiling { result.reach(at) == part_reach(part, profiles, at) }
+  claim every at in 0..=bit_ceiling { result.reach(at) == part_reach(part, profiles, at) }
   claim divides(result.cycle(), cycle) and repeats_after(part, profiles, result.cycle())
 
   proof divides_itself(cycle)
@@ -138,17 +142,17 @@ fn measure(part: Part, profiles: [Profile], cycle: ProofOnly<Cycle>) -> Profile 
     :array(count, item) => profiles[item].repeated(count)
     :list(items) => {
       // One more item never shortens a list or its count, so a full list reaches furthest.
-      limit = items.limit else return Profile.fixed(ceiling)
+      limit = items.limit else return Profile.fixed(bit_ceiling)
       Profile.fixed(items.prefix.width(limit)).then(profiles[items.item].repeated(limit))
     }
     // Each time around there's at least a tag or a count, or no message could end.
-    :again(_, _) => Profile.fixed(ceiling)
+    :again(_, _) => Profile.fixed(bit_ceiling)
   }
 }
 
 fn measure_record(members: [Member], profiles: [Profile], cycle: ProofOnly<Cycle>) -> Profile {
   proved require all_divide(profiles, cycle)
-  claim every at in 0..=ceiling {
+  claim every at in 0..=bit_ceiling {
     result.reach(at) == record_reach(members, members.size, profiles, at)
   }
 
@@ -174,7 +178,7 @@ fn measure_choice(
   cycle: ProofOnly<Cycle>,
 ) -> Profile {
   proved require all_divide(profiles, cycle)
-  claim every at in 0..=ceiling {
+  claim every at in 0..=bit_ceiling {
     result.reach(at) == choice_reach(prefix, members, members.size, profiles, at)
   }
 

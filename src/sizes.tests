@@ -60,6 +60,6 @@ test "changing limits gives what measuring afresh does" (seed: u64, changes: Lis
   for (pick, limit) in changes { sizes.set_limit(lists[Int(pick) % lists.size], Int(limit)) }
   afresh = Sizes.new(sizes.layout)
   for id in ids {
-    for at in 0..48 { expect sizes.end(id, at) == afresh.end(id, at) }
+    for at in 0..8 * 48 { expect sizes.end(id, at) == afresh.end(id, at) }
   }
 }

@@ -47,13 +47,13 @@ proof fn bounded_unless_endless(layout: Layout, root: Id) {
 
   most = Number { value: part_bound(layout, root) }
   prove every message: Message, depth: Number {
-    ends_by(layout.rules().part_end(root, message.bytes, 0, depth.value), most.value)
+    ends_by(layout.rules().part_end(root, unpacked(message.bytes), 0, depth.value), most.value)
   } by {
-    part_is_bounded(layout, root, message.bytes, 0, depth.value)
+    part_is_bounded(layout, root, unpacked(message.bytes), 0, depth.value)
   }
 }
 
-proof fn part_is_bounded(layout: Layout, id: Id, message: [u8], at: Int, depth: Int) {
+proof fn part_is_bounded(layout: Layout, id: Id, message: [Bool], at: Int, depth: Int) {
   require id < layout.parts.size, not layout.is_endless(id)
   decreases (id, 1, 0)
   claim ends_by(layout.rules().part_end(id, message, at, depth), at + part_bound(layout, id))
@@ -83,7 +83,7 @@ proof fn members_are_bounded(
   id: Id,
   members: [Member],
   count: Int,
-  message: [u8],
+  message: [Bool],
   at: Int,
   depth: Int,
 ) {
@@ -109,7 +109,7 @@ proof fn items_are_bounded(
   item: Id,
   count: Int,
   limit: Int,
-  message: [u8],
+  message: [Bool],
   at: Int,
   depth: Int,
 ) {

@@ -4,8 +4,8 @@ part of longest
 pub proof fn part_is_exact(sizes: Sizes, id: Id, at: Int, depth: Int) {
   require id < sizes.profiles.size, not sizes.layout.is_endless(id), at >= 0, depth >= 0
   decreases (id, 1, 0)
-  claim min(at + part_bytes(sizes, id, at, depth).size, ceiling)
-    == reach_of(sizes.profiles, id, min(at, ceiling))
+  claim min(at + part_bits(sizes, id, at, depth).size, bit_ceiling)
+    == reach_of(sizes.profiles, id, min(at, bit_ceiling))
 
   prove is_measured(sizes.layout.parts, sizes.profiles, id)
 
@@ -38,12 +38,12 @@ pub proof fn members_are_exact(
   }
 
   decreases (id, 0, count)
-  claim min(at + members_bytes(sizes, id, members, count, at, depth).size, ceiling)
-    == record_reach(members, count, sizes.profiles, min(at, ceiling))
+  claim min(at + members_bits(sizes, id, members, count, at, depth).size, bit_ceiling)
+    == record_reach(members, count, sizes.profiles, min(at, bit_ceiling))
 
   if count > 0 {
     members_are_exact(sizes, id, members, count - 1, at, depth)
-    before = members_bytes(sizes, id, members, count - 1, at, depth)
+    before = members_bits(sizes, id, members, count - 1, at, depth)
     part_is_exact(sizes, members[count - 1].part, at + before.size, depth)
   }
 }
@@ -52,18 +52,18 @@ pub proof fn items_are_exact(sizes: Sizes, id: Id, item: Id, count: Int, at: Int
   require item < id < sizes.profiles.size, at >= 0, depth >= 0
   require count == 0 or (count > 0 and not sizes.layout.is_endless(item))
   decreases (id, 0, count)
-  claim min(at + items_bytes(sizes, id, item, count, at, depth).size, ceiling)
-    == items_reach(item, count, sizes.profiles, min(at, ceiling))
+  claim min(at + items_bits(sizes, id, item, count, at, depth).size, bit_ceiling)
+    == items_reach(item, count, sizes.profiles, min(at, bit_ceiling))
 
   if count > 0 {
     items_are_exact(sizes, id, item, count - 1, at, depth)
-    before = items_bytes(sizes, id, item, count - 1, at, depth)
+    before = items_bits(sizes, id, item, count - 1, at, depth)
     part_is_exact(sizes, item, at + before.size, depth)
   }
 }
 
-// Each level of depth adds a byte. A definition can end, so on the way from its top to where it
-// holds itself again, there's a tag or a count. A part that can't end may be past that byte
+// Each level of depth adds a bit. A definition can end, so on the way from its top to where it
+// holds itself again, there's a tag or a count. A part that can't end may be past that bit
 // already.
 proof fn part_grows(sizes: Sizes, id: Id, at: Int, depth: Int) {
   spec layout = sizes.layout
@@ -72,14 +72,14 @@ proof fn part_grows(sizes: Sizes, id: Id, at: Int, depth: Int) {
   require layout.is_endless(layout.definitions[layout.homes[id]].part)
   decreases (depth, id)
 
-  claim part_bytes(sizes, id, at, depth).size >= if layout.can_end[id] { depth } else { depth - 1 }
+  claim part_bits(sizes, id, at, depth).size >= if layout.can_end[id] { depth } else { depth - 1 }
 
   if depth > 0 {
     match layout.parts[id] {
       :field(_) | :padding(_) => {}
       :record(members) => if members.find_where(each => layout.is_endless(each.part))
           is some(index) {
-        before = members_bytes(sizes, id, members, index, at, depth)
+        before = members_bits(sizes, id, members, index, at, depth)
         part_grows(sizes, members[index].part, at + before.size, depth)
         members_add_up(sizes, id, members, index + 1, members.size, at, depth)
       }
@@ -88,12 +88,12 @@ proof fn part_grows(sizes: Sizes, id: Id, at: Int, depth: Int) {
         part_grows(sizes, members[tag].part, at + prefix.size_of(tag), depth)
       }
       :array(count, item) => {
-        before = items_bytes(sizes, id, item, count - 1, at, depth)
+        before = items_bits(sizes, id, item, count - 1, at, depth)
         part_grows(sizes, item, at + before.size, depth)
       }
       :list(items) => if items.limit is some(count) {
         start = at + items.prefix.size_of(count)
-        before = items_bytes(sizes, id, items.item, count - 1, start, depth)
+        before = items_bits(sizes, id, items.item, count - 1, start, depth)
         part_grows(sizes, items.item, start + before.size, depth)
       }
       :again(_, index) => part_grows(sizes, layout.definitions[index].part, at, depth - 1)
@@ -111,8 +111,8 @@ proof fn members_add_up(
   depth: Int,
 ) {
   require 0 <= few <= more <= members.size, every member in members { member.part < id }
-  claim members_bytes(sizes, id, members, few, at, depth).size
-    <= members_bytes(sizes, id, members, more, at, depth).size
+  claim members_bits(sizes, id, members, few, at, depth).size
+    <= members_bits(sizes, id, members, more, at, depth).size
 
   if few < more { members_add_up(sizes, id, members, few, more - 1, at, depth) }
 }

@@ -1,4 +1,4 @@
-// Why the rows that stand for earlier bytes are true.
+// Why the rows that stand for earlier bits are true.
 part of listing
 
 spec fn Lister.is_at(self, at: Int) -> Bool { covered(@rows, @rows.size) == at }
@@ -9,24 +9,24 @@ spec fn Lister.follows(self, before: Lister, at: Int) -> Bool {
 }
 
 // Whether the message has the part's longest instance at `at`.
-spec fn is_found(sizes: Sizes, message: [u8], id: Id, at: Int) -> Bool {
+spec fn is_found(sizes: Sizes, message: [Bool], id: Id, at: Int) -> Bool {
   id < sizes.profiles.size
     and not sizes.layout.is_endless(id)
-    and message.size < ceiling
-    and appears_at(message, part_bytes(sizes, id, at, 0), at)
+    and message.size < bit_ceiling
+    and has_bits(message, part_bits(sizes, id, at, 0), at)
 }
 
 // The same, of the first `count` items of a list or an array.
-spec fn are_found(sizes: Sizes, message: [u8], list: Id, item: Id, count: Int, at: Int) -> Bool {
+spec fn are_found(sizes: Sizes, message: [Bool], list: Id, item: Id, count: Int, at: Int) -> Bool {
   item < list < sizes.profiles.size
     and (count == 0 or not sizes.layout.is_endless(item))
-    and message.size < ceiling
-    and appears_at(message, items_bytes(sizes, list, item, count, at, 0), at)
+    and message.size < bit_ceiling
+    and has_bits(message, items_bits(sizes, list, item, count, at, 0), at)
 }
 
 spec fn was_listed(
   sizes: Sizes,
-  message: [u8],
+  message: [Bool],
   id: Id,
   position: Int,
   at: Int,
@@ -34,42 +34,42 @@ spec fn was_listed(
 ) -> Bool {
   is_found(sizes, message, id, at)
     and at % cycle_of(sizes.profiles, id) == position
-    and at + part_bytes(sizes, id, at, 0).size <= by_end
+    and at + part_bits(sizes, id, at, 0).size <= by_end
 }
 
 spec fn item_start(sizes: Sizes, list: Id, item: Id, index: Int, start: Int) -> Int {
-  start + items_bytes(sizes, list, item, index, start, 0).size
+  start + items_bits(sizes, list, item, index, start, 0).size
 }
 
-proof fn both_appear(message: [u8], first: [u8], second: [u8], at: Int) {
-  require appears_at(message, first + second, at)
-  claim appears_at(message, first, at) and appears_at(message, second, at + first.size)
+proof fn both_appear(message: [Bool], first: [Bool], second: [Bool], at: Int) {
+  require has_bits(message, first + second, at)
+  claim has_bits(message, first, at) and has_bits(message, second, at + first.size)
 }
 
-proof fn part_is_copy(sizes: Sizes, message: [u8], id: Id, early: Int, late: Int) {
+proof fn part_is_copy(sizes: Sizes, message: [Bool], id: Id, early: Int, late: Int) {
   require is_found(sizes, message, id, early), is_found(sizes, message, id, late)
   require in_step(early, late, cycle_of(sizes.profiles, id))
-  claim part_bytes(sizes, id, early, 0).size == part_bytes(sizes, id, late, 0).size
-  claim is_copy(message, early, late, part_bytes(sizes, id, late, 0).size)
+  claim part_bits(sizes, id, early, 0).size == part_bits(sizes, id, late, 0).size
+  claim is_copy(message, early, late, part_bits(sizes, id, late, 0).size)
 
-  same_position_same_bytes(sizes, id, early, late)
+  same_position_same_bits(sizes, id, early, late)
 }
 
 proof fn member_appears(
   sizes: Sizes,
-  message: [u8],
+  message: [Bool],
   id: Id,
   members: [Member],
   count: Int,
   index: Int,
   at: Int,
 ) {
-  spec start = at + members_bytes(sizes, id, members, index, at, 0).size
+  spec start = at + members_bits(sizes, id, members, index, at, 0).size
 
   require 0 <= index < count <= members.size, every member in members { member.part < id }
-  require appears_at(message, members_bytes(sizes, id, members, count, at, 0), at)
+  require has_bits(message, members_bits(sizes, id, members, count, at, 0), at)
 
-  claim appears_at(message, part_bytes(sizes, members[index].part, start, 0), start)
+  claim has_bits(message, part_bits(sizes, members[index].part, start, 0), start)
 
   if index < count - 1 {
     member_appears(sizes, message, id, members, count - 1, index, at)
@@ -78,7 +78,7 @@ proof fn member_appears(
 
 proof fn item_appears(
   sizes: Sizes,
-  message: [u8],
+  message: [Bool],
   list: Id,
   item: Id,
   count: Int,
@@ -102,10 +102,10 @@ proof fn items_are_in_order(sizes: Sizes, list: Id, item: Id, early: Int, late: 
   }
 }
 
-// The items from `index` on repeat the bytes at `from`, where an earlier item started in step.
+// The items from `index` on repeat the bits at `from`, where an earlier item started in step.
 proof fn rest_are_copies(
   sizes: Sizes,
-  message: [u8],
+  message: [Bool],
   list: Id,
   item: Id,
   count: Int,
@@ -136,7 +136,7 @@ proof fn rest_are_copies(
 // After two items that start in step, the next `more` are the same, one by one.
 proof fn items_go_around(
   sizes: Sizes,
-  message: [u8],
+  message: [Bool],
   list: Id,
   item: Id,
   count: Int,

@@ -10,11 +10,11 @@ spec fn can_finish(sizes: Sizes, id: Id, depth: Int) -> Bool {
     and (depth > 0 or layout.can_end[id] or not layout.is_endless(id))
 }
 
-proof fn part_is_valid(sizes: Sizes, id: Id, message: [u8], at: Int, depth: Int) {
-  require can_finish(sizes, id, depth), appears_at(message, part_bytes(sizes, id, at, depth), at)
+proof fn part_is_valid(sizes: Sizes, id: Id, message: [Bool], at: Int, depth: Int) {
+  require can_finish(sizes, id, depth), has_bits(message, part_bits(sizes, id, at, depth), at)
   decreases (depth, id, 1, 0)
   claim sizes.layout.rules().part_end(id, message, at, depth)
-    == at + part_bytes(sizes, id, at, depth).size
+    == at + part_bits(sizes, id, at, depth).size
 
   match sizes.layout.parts[id] {
     :field(_) | :padding(_) => {}
@@ -42,19 +42,19 @@ proof fn members_are_valid(
   id: Id,
   members: [Member],
   count: Int,
-  message: [u8],
+  message: [Bool],
   at: Int,
   depth: Int,
 ) {
   require depth >= 0, 0 <= count <= members.size
   require every member in members { member.part < id and can_finish(sizes, member.part, depth) }
-  require appears_at(message, members_bytes(sizes, id, members, count, at, depth), at)
+  require has_bits(message, members_bits(sizes, id, members, count, at, depth), at)
   decreases (depth, id, 0, count)
   claim sizes.layout.rules().members_end(id, members, count, message, at, depth)
-    == at + members_bytes(sizes, id, members, count, at, depth).size
+    == at + members_bits(sizes, id, members, count, at, depth).size
 
   if count > 0 {
-    before = members_bytes(sizes, id, members, count - 1, at, depth)
+    before = members_bits(sizes, id, members, count - 1, at, depth)
     last = members[count - 1].part
     members_are_valid(sizes, id, members, count - 1, message, at, depth)
     part_is_valid(sizes, last, message, at + before.size, depth)
@@ -66,18 +66,18 @@ proof fn items_are_valid(
   id: Id,
   item: Id,
   count: Int,
-  message: [u8],
+  message: [Bool],
   at: Int,
   depth: Int,
 ) {
   require depth >= 0, item < id, count == 0 or (count > 0 and can_finish(sizes, item, depth))
-  require appears_at(message, items_bytes(sizes, id, item, count, at, depth), at)
+  require has_bits(message, items_bits(sizes, id, item, count, at, depth), at)
   decreases (depth, id, 0, count)
   claim sizes.layout.rules().items_end(id, item, count, message, at, depth)
-    == at + items_bytes(sizes, id, item, count, at, depth).size
+    == at + items_bits(sizes, id, item, count, at, depth).size
 
   if count > 0 {
-    before = items_bytes(sizes, id, item, count - 1, at, depth)
+    before = items_bits(sizes, id, item, count - 1, at, depth)
     items_are_valid(sizes, id, item, count - 1, message, at, depth)
     part_is_valid(sizes, item, message, at + before.size, depth)
   }

@@ -22,11 +22,11 @@ pub proof fn lower_limits_fit(rules: Rules, wider: Rules, root: Id, size: Int) {
 
   prove every message: Message, depth: Number {
     carries_over(
-      rules.part_end(root, message.bytes, 0, depth.value),
-      wider.part_end(root, message.bytes, 0, depth.value),
+      rules.part_end(root, unpacked(message.bytes), 0, depth.value),
+      wider.part_end(root, unpacked(message.bytes), 0, depth.value),
     )
   } by {
-    part_carries_over(rules, wider, root, message.bytes, 0, depth.value)
+    part_carries_over(rules, wider, root, unpacked(message.bytes), 0, depth.value)
   }
 }
 
@@ -36,7 +36,7 @@ proof fn part_carries_over(
   rules: Rules,
   wider: Rules,
   id: Int,
-  message: [u8],
+  message: [Bool],
   at: Int,
   depth: Int,
 ) {
@@ -72,7 +72,7 @@ proof fn members_carry_over(
   id: Int,
   members: [Member],
   count: Int,
-  message: [u8],
+  message: [Bool],
   at: Int,
   depth: Int,
 ) {
@@ -97,7 +97,7 @@ proof fn items_carry_over(
   id: Int,
   item: Id,
   count: Int,
-  message: [u8],
+  message: [Bool],
   at: Int,
   depth: Int,
 ) {

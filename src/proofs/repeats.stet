@@ -1,4 +1,4 @@
-// Why a part's bytes depend only on where it starts in its cycle.
+// Why a part's bits depend only on where it starts in its cycle.
 part of longest
 
 proof fn stay_in_step(early: Int, late: Int, cycle: Cycle, size: Int) {
@@ -11,7 +11,7 @@ proof fn in_step_with_divisor(early: Int, late: Int, short: Cycle, long: Cycle) 
   claim early % short == late % short and (-early).floor_mod(short) == (-late).floor_mod(short)
 }
 
-// Whether the part has a longest instance, and its padding repeats after `cycle` bytes.
+// Whether the part has a longest instance, and its padding repeats after `cycle` bits.
 spec fn repeats_with(sizes: Sizes, id: Id, cycle: Cycle) -> Bool {
   id < sizes.profiles.size
     and not sizes.layout.is_endless(id)
@@ -20,9 +20,9 @@ spec fn repeats_with(sizes: Sizes, id: Id, cycle: Cycle) -> Bool {
 
 proof fn part_repeats(sizes: Sizes, id: Id, early: Int, late: Int, cycle: Cycle) {
   require repeats_with(sizes, id, cycle), in_step(early, late, cycle)
-  require late + part_bytes(sizes, id, late, 0).size < ceiling
+  require late + part_bits(sizes, id, late, 0).size < bit_ceiling
   decreases (id, 1, 0)
-  claim part_bytes(sizes, id, early, 0) == part_bytes(sizes, id, late, 0)
+  claim part_bits(sizes, id, early, 0) == part_bits(sizes, id, late, 0)
 
   prove is_measured(sizes.layout.parts, sizes.profiles, id)
 
@@ -61,7 +61,7 @@ proof fn tag_repeats(
 
   require 0 <= count <= members.size, in_step(early, late, cycle)
   require every member in members { repeats_with(sizes, member.part, cycle) }
-  require choice_reach(prefix, members, count, profiles, late) < ceiling
+  require choice_reach(prefix, members, count, profiles, late) < bit_ceiling
 
   claim choice_reach(prefix, members, count, profiles, early) - early
     == choice_reach(prefix, members, count, profiles, late) - late
@@ -77,7 +77,7 @@ proof fn tag_repeats(
 
 proof fn reach_repeats(sizes: Sizes, id: Id, early: Int, late: Int, cycle: Cycle) {
   require repeats_with(sizes, id, cycle), in_step(early, late, cycle)
-  require reach_of(sizes.profiles, id, late) < ceiling
+  require reach_of(sizes.profiles, id, late) < bit_ceiling
   claim reach_of(sizes.profiles, id, early) - early == reach_of(sizes.profiles, id, late) - late
 }
 
@@ -92,14 +92,14 @@ proof fn members_repeat(
 ) {
   require 0 <= count <= members.size, in_step(early, late, cycle)
   require every member in members { member.part < id and repeats_with(sizes, member.part, cycle) }
-  require late + members_bytes(sizes, id, members, count, late, 0).size < ceiling
+  require late + members_bits(sizes, id, members, count, late, 0).size < bit_ceiling
   decreases (id, 0, count)
-  claim members_bytes(sizes, id, members, count, early, 0)
-    == members_bytes(sizes, id, members, count, late, 0)
+  claim members_bits(sizes, id, members, count, early, 0)
+    == members_bits(sizes, id, members, count, late, 0)
 
   if count > 0 {
     members_repeat(sizes, id, members, count - 1, early, late, cycle)
-    size = members_bytes(sizes, id, members, count - 1, late, 0).size
+    size = members_bits(sizes, id, members, count - 1, late, 0).size
     part_repeats(sizes, members[count - 1].part, early + size, late + size, cycle)
   }
 }
@@ -115,14 +115,13 @@ proof fn items_repeat(
 ) {
   require item < id, count == 0 or (count > 0 and repeats_with(sizes, item, cycle))
   require in_step(early, late, cycle)
-  require late + items_bytes(sizes, id, item, count, late, 0).size < ceiling
+  require late + items_bits(sizes, id, item, count, late, 0).size < bit_ceiling
   decreases (id, 0, count)
-  claim items_bytes(sizes, id, item, count, early, 0)
-    == items_bytes(sizes, id, item, count, late, 0)
+  claim items_bits(sizes, id, item, count, early, 0) == items_bits(sizes, id, item, count, late, 0)
 
   if count > 0 {
     items_repeat(sizes, id, item, count - 1, early, late, cycle)
-    size = items_bytes(sizes, id, item, count - 1, late, 0).size
+    size = items_bits(sizes, id, item, count - 1, late, 0).size
     part_repeats(sizes, item, early + size, late + size, cycle)
   }
 }

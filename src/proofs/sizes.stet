@@ -14,7 +14,7 @@ proof fn same_reach(part: Part, a: [Profile], b: [Profile]) {
     :list(items) => agree(a, b, items.item)
   }
 
-  claim every at in 0..=ceiling { part_reach(part, a, at) == part_reach(part, b, at) } by {
+  claim every at in 0..=bit_ceiling { part_reach(part, a, at) == part_reach(part, b, at) } by {
     // Records and choices both go by induction on their members. A record ignores the prefix.
     if part is :record(members) { same_members_reach(:varint, members, members.size, a, b, at) }
 
@@ -40,14 +40,14 @@ proof fn same_members_reach(
   if count > 0 { same_members_reach(prefix, members, count - 1, a, b, at) }
 }
 
-// Whether an offset is at or before a bound, which holds for any offset if that's the ceiling.
+// Whether an offset is at or before a bound, which holds for any offset if that's the bit_ceiling.
 spec fn is_within(offset: Int?, bound: Int) -> Bool {
-  offset is none or (offset is some(at) and min(at, ceiling) <= bound)
+  offset is none or (offset is some(at) and min(at, bit_ceiling) <= bound)
 }
 
 // A part that starts no later than `from` ends no later than its reach from there.
-proof fn part_is_within(sizes: Sizes, id: Id, message: [u8], at: Int, depth: Int, from: Int) {
-  require id < sizes.profiles.size, 0 <= at, min(at, ceiling) <= from <= ceiling
+proof fn part_is_within(sizes: Sizes, id: Id, message: [Bool], at: Int, depth: Int, from: Int) {
+  require id < sizes.profiles.size, 0 <= at, min(at, bit_ceiling) <= from <= bit_ceiling
   decreases (id, 1, 0)
   claim is_within(
     sizes.layout.rules().part_end(id, message, at, depth),
@@ -98,12 +98,12 @@ proof fn members_are_within(
   id: Id,
   members: [Member],
   count: Int,
-  message: [u8],
+  message: [Bool],
   at: Int,
   depth: Int,
   from: Int,
 ) {
-  require id < sizes.profiles.size, 0 <= at, min(at, ceiling) <= from <= ceiling
+  require id < sizes.profiles.size, 0 <= at, min(at, bit_ceiling) <= from <= bit_ceiling
   require 0 <= count <= members.size
   decreases (id, 0, count)
   claim is_within(
@@ -133,12 +133,12 @@ proof fn items_are_within(
   item: Id,
   count: Int,
   limit: Int,
-  message: [u8],
+  message: [Bool],
   at: Int,
   depth: Int,
   from: Int,
 ) {
-  require item < id < sizes.profiles.size, 0 <= at, min(at, ceiling) <= from <= ceiling
+  require item < id < sizes.profiles.size, 0 <= at, min(at, bit_ceiling) <= from <= bit_ceiling
   require 0 <= count <= limit
   decreases (id, 0, limit)
   claim is_within(
@@ -182,15 +182,15 @@ proof fn padding_keeps_order(alignment: Cycle, early: Int, late: Int) {
 }
 
 proof fn largest_is_bound(sizes: Sizes, root: Id) {
-  require root < sizes.profiles.size, reach_of(sizes.profiles, root, 0) < ceiling
-  claim sizes.layout.rules().all_fit(root, reach_of(sizes.profiles, root, 0))
+  require root < sizes.profiles.size, reach_of(sizes.profiles, root, 0) < bit_ceiling
+  claim sizes.layout.rules().all_fit(root, reach_of(sizes.profiles, root, 0).ceil_div(8))
 
   prove every message: Message, depth: Number {
     is_within(
-      sizes.layout.rules().part_end(root, message.bytes, 0, depth.value),
+      sizes.layout.rules().part_end(root, unpacked(message.bytes), 0, depth.value),
       reach_of(sizes.profiles, root, 0),
     )
   } by {
-    part_is_within(sizes, root, message.bytes, 0, depth.value, 0)
+    part_is_within(sizes, root, unpacked(message.bytes), 0, depth.value, 0)
   }
 }
