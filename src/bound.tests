@@ -30,3 +30,10 @@ test "a list of empty items is unbounded by its count alone" {
 test "an unbounded definition that the message doesn't use is no cause" {
   expect bound_of("Log = list of u8 M = u16") == :at_most(2)
 }
+
+test "a message is too large to measure once its last byte is the one that reaches 10^18" {
+  expect bound_of(`M = { a: bytes 999999999999999998, b: u8 }`) == :at_most(ceiling - 1)
+  expect bound_of(`M = { a: bytes 999999999999999998, b: u9 }`) == :too_large
+  expect bound_of("M = array {ceiling} of u1") == :at_most(ceiling / 8)
+  expect bound_of("M = array {ceiling} of array {ceiling} of u63") == :too_large
+}

@@ -39,6 +39,10 @@ test "counts are little-endian, or varints" {
   expect example_of(`M = list up to 300 of {}`) == [0xac, 0x02]
 }
 
+test "a varint is its usual bytes, from whichever bit it starts on" {
+  expect example_of(`M = { a: u1, b: list up to 200 of {} }`) == [0x90, 0x03, 0x00]
+}
+
 test "parts that take no room take no time" {
   var text = "D0 = array {ceiling} of \{ align 2 }\n"
   for i in 1..100 { text.add("D{i} = \{ a: D{i - 1}, b: D{i - 1} }\n") }

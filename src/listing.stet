@@ -86,7 +86,12 @@ pub fn rows(sizes: Sizes, root: Id, name: Str) -> List<Row> {
   proof part_is_exact(sizes, root, 0, 0)
   var lister = Lister { sizes, message: proof_only(Bits { bits: longest_message(sizes, root) }) }
 
-  _ = lister.part(root, name, 0, 0)
+  end = lister.part(root, name, 0, 0)
+  fill = end.round_up(8) - end
+  if fill > 0 {
+    lister.add(Row { offset: end, size: fill, depth: 0, name: "fill", content: :zeros })
+  }
+
   take lister.rows
 }
 

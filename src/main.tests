@@ -318,7 +318,7 @@ test "bad input ends with 2" with scenarios {
     write_file("binary", [u8(0xff)])
     expect run_command("x") == refusal("x: no such file or folder")
     expect run_command("binary") == refusal("binary: the layout isn't UTF-8")
-    expect run_command("-", input: "M = u7") == refusal("-:1:5: u7 isn't defined above")
+    expect run_command("-", input: "M = u65") == refusal("-:1:5: u65 isn't defined above")
     expect run_command("ring -m Other") == refusal("the layout doesn't define Other")
     expect run_command("").exit_code == 2
     expect run_command("ring --buffer=-1").exit_code == 2
@@ -354,6 +354,78 @@ test "alternatives need no comma at a line end, or if both have types" with scen
          1     4    walk
          1     2      a
          3     2      b
+
+    `
+  with_tool(() => {
+    expect run_command("-", input: input) == CommandResult { stdout }
+  })
+}
+
+test "items that share bytes are listed in bytes:bits, and the last byte is filled" with scenarios {
+  input = `M = { kind: u8, samples: list(u8) of u18 }`
+  stdout = `
+    M is at most 576 bytes.
+
+    A message of that size (bytes:bits):
+    offset   size  part
+       0:0  575:6  M
+       0:0    1:0    kind
+       1:0  574:6    samples
+       1:0    1:0      count = 255
+       2:0    2:2      [0]
+       4:2  571:4      [1] to [254]: repeating the 18 bits at offset 2:0
+     575:6    0:2  fill
+
+    It doesn't fit in 244 bytes: it's 332 over.
+
+    The highest limit that fits, if only that list changes:
+    now  limit  message  list
+    255    107      243  M.samples (line 1)
+
+    `
+  with_tool(() => {
+    expect run_command("- --buffer 244", input: input) == CommandResult { exit_code: 1, stdout }
+  })
+}
+
+test "a varint may start on any bit, and an item may be one bit" with scenarios {
+  input = `M = { flag: u1, marks: list up to 200 of u1 }`
+  stdout = `
+    M is at most 28 bytes.
+
+    A message of that size (bytes:bits):
+    offset  size  part
+       0:0  27:1  M
+       0:0   0:1    flag
+       0:1  27:0    marks
+       0:1   2:0      count = 200
+       2:1   0:1      [0]
+       2:2  24:7      [1] to [199]: repeating the 1 bit at offset 2:1
+      27:1   0:7  fill
+
+    It doesn't fit in 18 bytes: it's 10 over.
+
+    The highest limit that fits, if only that list changes:
+    now  limit  message  list
+    200    127       17  M.marks (line 1)
+
+    `
+  with_tool(() => {
+    expect run_command("- --buffer 18", input: input) == CommandResult { exit_code: 1, stdout }
+  })
+}
+
+test "a size in bits is exact, however many items there are" with scenarios {
+  input = `M = array 999999999999999999 of u7`
+  stdout = `
+    M is at most 875000000000000000 bytes.
+
+    A message of that size (bytes:bits):
+                  offset                  size  part
+                     0:0  874999999999999999:1  M
+                     0:0                   0:7    [0]
+                     0:7  874999999999999998:2    [1] to [999999999999999998]: repeating the 7 bits at offset 0:0
+    874999999999999999:1                   0:7  fill
 
     `
   with_tool(() => {

@@ -10,13 +10,18 @@ pub const max_nesting = 1000
 const word_bytes = ascii_set_where(c => c is 'a'..='z' | 'A'..='Z' | '0'..='9' | '_')
 const keywords: List<Text> = ["align", "array", "bytes", "choice", "list", "optional"]
 
-table number_size(word: Str) -> Int? {
-  "u8" or "i8"            => 8
-  "u16" or "i16"          => 16
-  "u24" or "i24"          => 24
-  "u32" or "i32" or "f32" => 32
-  "u64" or "i64" or "f64" => 64
-  else                    => none
+// Returns the bits in a number such as u18, i7 or f32.
+fn number_size(word: Str) -> Int? {
+  if word == "f32" { return 32 }
+  if word == "f64" { return 64 }
+  width_after("u", word) else width_after("i", word)
+}
+
+// Reads a letter and then a width from 1 to 64, with no leading zero.
+fn width_after(letter: Str, word: Str) -> Int? {
+  digits = try word.strip_prefix(letter)
+  width = try digits.parse_digits(10)
+  if digits.starts_with("0") or width > 64 { none } else { width }
 }
 
 type Parser {

@@ -27,10 +27,27 @@ test "each part comes after the parts that it holds, and a definition is shared"
 }
 
 test "each number has the size that its name gives" {
-  for name in "u8 i8 u16 i16 u24 i24 u32 i32 f32 u64 i64 f64".words() {
-    bits = name[1..].to_int() else panic("the name ends with its bits")
-    expect parse("M = {name}").parts == [Part.field(bits)]
+  for bits in 1..=64 {
+    expect parse("M = u{bits}").parts == [Part.field(bits)]
+    expect parse("M = i{bits}").parts == [Part.field(bits)]
   }
+
+  expect parse("M = f32").parts == [Part.field(32)] and parse("M = f64").parts == [Part.field(64)]
+}
+
+test "a number's name can't be given to a definition, or to an alternative with no type" {
+  name = each("u1", "i1", "u18", "i63", "u64")
+  expect problem("{name} = u8") == "1:1: {name} is a built-in word"
+  expect problem("M = choice \{ a, {name} }").starts_with("1:17: {name} is a type")
+  expect problem("M = choice \{ {name}: \{ {name}: u8 } }") == "none"
+}
+
+test "a name that only looks like a number's is an ordinary one" {
+  name =
+    each("u", "u0", "i0", "u07", "i08", "u65", "u1_0", "u8x", "U8", "f16", "u" + "9".repeat(20))
+  expect problem("M = {name}") == "1:5: {name} isn't defined above"
+  expect problem("{name} = u8 M = {name}") == "none"
+  expect problem("M = choice \{ a, {name} }") == "none"
 }
 
 test "an optional part is a choice with a one-byte tag" {

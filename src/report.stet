@@ -4,7 +4,7 @@ import ./bound { Bound, Cause }
 import ./layout { Id, Items, Layout }
 import ./limits { Buffer, Fit, Plan }
 import ./listing { Row }
-import ./profile { ceiling }
+import ./profile { Offset, ceiling }
 
 pub fn describe_bound(name: Str, bound: Bound) -> Text {
   match bound {
@@ -21,21 +21,49 @@ fn describe_cause(cause: Cause) -> Text {
   }
 }
 
-pub fn describe_example(rows: [Row]) -> Text {
-  var cells: List<List<Text>> = [["offset", "size", "part"]]
-  for row in rows {
-    cells.push(["{row.offset / 8}", "{row.size / 8}", "  ".repeat(row.depth) + describe_row(row)])
-  }
-
-  "\nA message of that size:\n" + unicode.format_table(cells, [:right, :right])
+// How a listing writes its offsets and sizes.
+table Notation   | heading: Str {
+  whole_bytes    | "A message of that size:"
+  bytes_and_bits | "A message of that size (bytes:bits):"
 }
 
-fn describe_row(row: Row) -> Text {
+fn Notation.of(rows: [Row]) -> Notation {
+  is_whole = rows.all(row => row.offset % 8 == 0 and row.size % 8 == 0)
+  if is_whole { :whole_bytes } else { :bytes_and_bits }
+}
+
+fn Notation.number(self, bits: Offset) -> Text {
+  match self {
+    :whole_bytes => "{bits / 8}"
+    :bytes_and_bits => "{bits / 8}:{bits % 8}"
+  }
+}
+
+fn Notation.amount(self, bits: Offset) -> Text {
+  match self {
+    :whole_bytes => bytes(bits / 8)
+    :bytes_and_bits => if bits == 1 { "1 bit" } else { "{bits} bits" }
+  }
+}
+
+pub fn describe_example(rows: [Row]) -> Text {
+  notation = Notation.of(rows)
+  var cells: List<List<Text>> = [["offset", "size", "part"]]
+  for row in rows {
+    part = "  ".repeat(row.depth) + describe_row(row, notation)
+    cells.push([notation.number(row.offset), notation.number(row.size), part])
+  }
+
+  "\n{notation.heading}\n" + unicode.format_table(cells, [:right, :right])
+}
+
+fn describe_row(row: Row, notation: Notation) -> Text {
   match row.content {
     :number(_, number) => "{row.name} = {number}"
-    :same_as(earlier) if row.size > 0 => "{row.name}: as at offset {earlier / 8}"
+    :same_as(earlier) if row.size > 0 => "{row.name}: as at offset {notation.number(earlier)}"
     :repeats(from) if row.size > 0 => {
-      "{row.name}: repeating the {bytes((row.offset - from) / 8)} at offset {from / 8}"
+      amount = notation.amount(row.offset - from)
+      "{row.name}: repeating the {amount} at offset {notation.number(from)}"
     }
     :zeros | :group | :same_as(_) | :repeats(_) => row.name
   }

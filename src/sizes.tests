@@ -42,6 +42,24 @@ test "long lists are exact, and never wrap" {
   expect largest("M = list(u32) of list(u32) of list(u32) of u64") == ceiling
 }
 
+type FieldWidth = Int where 1 <= it <= 64
+
+test "only the whole message is rounded up" (widths: List<(FieldWidth, u8)>) {
+  var fields = "", bits = 0
+  for index, (width, copies) in widths {
+    fields.add("a{index}: \{ x: i{width} }, b{index}: array {Int(copies) + 1} of u{width}, ")
+    bits += width * (Int(copies) + 2)
+  }
+
+  expect largest("M = \{ {fields} }") == (bits + 7) / 8
+}
+
+test "an alignment counts bytes, so align 1 pads to the next one" {
+  expect largest(`M = { a: u1, b: bytes 1, c: u1 }`) == 2
+  expect largest(`M = { a: u1, align 1, b: bytes 1, c: u1 }`) == 3
+  expect largest(`M = { a: u1, align 3, c: u1 }`) == 4
+}
+
 test "a list of no items hides whatever it would hold" {
   expect largest("M = list up to 0 of list of M") == 1
 }
