@@ -39,6 +39,10 @@ test "counts are little-endian, or varints" {
   expect example_of(`M = list up to 300 of {}`) == [0xac, 0x02]
 }
 
+test "a count goes lowest bit first, into the lowest bits that are free" {
+  expect example_of(`M = { a: u7, b: list(u3) up to 5 of u1 }`) == [0x80, 0x02]
+}
+
 test "a varint is its usual bytes, from whichever bit it starts on" {
   expect example_of(`M = { a: u1, b: list up to 200 of {} }`) == [0x90, 0x03, 0x00]
 }

@@ -80,8 +80,15 @@ test "a limit allows for the width of its own count" {
 
 test "a limit is never more than its count can hold" {
   expect alone("M = list(u8) up to 3 of u8", 1000) == [Fit { limit: 255, largest: 256 }]
+  expect alone("M = list(u5) up to 3 of u1", 1000) == [Fit { limit: 31, largest: 5 }]
+  expect alone("M = list of u1", ceiling - 1) == [Fit { limit: ceiling, largest: ceiling / 8 + 9 }]
   expect alone(`M = list of {}`, 9) == [Fit { limit: ceiling, largest: 9 }]
   expect alone("M = list of u8", ceiling - 1) == [Fit { limit: ceiling - 10, largest: ceiling - 1 }]
+}
+
+test "a limit uses the last byte's spare bits" {
+  expect alone("M = list(u4) up to 0 of u1", 1) == [Fit { limit: 4, largest: 1 }]
+  expect plan(`M = { a: list(u3) of u1, b: list(u3) of u2 }`, 2) == ([4, 3], 2)
 }
 
 test "a list in a definition has one limit wherever that's used" {

@@ -319,6 +319,8 @@ test "bad input ends with 2" with scenarios {
     expect run_command("x") == refusal("x: no such file or folder")
     expect run_command("binary") == refusal("binary: the layout isn't UTF-8")
     expect run_command("-", input: "M = u65") == refusal("-:1:5: u65 isn't defined above")
+    expect run_command("-", input: "M = list(u4) up to 16 of u3")
+      == refusal("-:1:20: expected a number from 0 to 15")
     expect run_command("ring -m Other") == refusal("the layout doesn't define Other")
     expect run_command("").exit_code == 2
     expect run_command("ring --buffer=-1").exit_code == 2
@@ -426,6 +428,144 @@ test "a size in bits is exact, however many items there are" with scenarios {
                      0:0                   0:7    [0]
                      0:7  874999999999999998:2    [1] to [999999999999999998]: repeating the 7 bits at offset 0:0
     874999999999999999:1                   0:7  fill
+
+    `
+  with_tool(() => {
+    expect run_command("-", input: input) == CommandResult { stdout }
+  })
+}
+
+test "flags and tags share a byte, and a choice takes the first that ends furthest on"
+    with scenarios {
+  input = `
+    M = {
+      worn: u1
+      battery: optional(u1) u7
+      event: choice(u2) { idle, tap: u11, walk: i12, run: u12 }
+    }
+
+    `
+  stdout = `
+    M is at most 3 bytes.
+
+    A message of that size (bytes:bits):
+    offset  size  part
+       0:0   2:7  M
+       0:0   0:1    worn
+       0:1   1:0    battery
+       0:1   0:1      tag = 1
+       0:2   0:7      present
+       1:1   1:6    event
+       1:1   0:2      tag = 2
+       1:3   1:4      walk
+       2:7   0:1  fill
+
+    `
+  with_tool(() => {
+    expect run_command("-", input: input) == CommandResult { stdout }
+  })
+}
+
+test "a narrower alternative can end further on, and items repeat by their bit in the cycle"
+    with scenarios {
+  input = `
+    M = {
+      a: u3
+      e: choice(u1) { wide: u10, short: { x: u5, align 1, y: u1 } }
+      z: list(u2) of { align 2, v: u5 }
+    }
+
+    `
+  stdout = `
+    M is at most 9 bytes.
+
+    A message of that size (bytes:bits):
+    offset  size  part
+       0:0   8:5  M
+       0:0   0:3    a
+       0:3   1:6    e
+       0:3   0:1      tag = 1
+       0:4   1:5      short
+       0:4   0:5        x
+       1:1   0:7        align 1
+       2:0   0:1        y
+       2:1   6:4    z
+       2:1   0:2      count = 3
+       2:3   2:2      [0]
+       2:3   1:5        align 2
+       4:0   0:5        v
+       4:5   2:0      [1]
+       4:5   1:3        align 2
+       6:0   0:5        v
+       6:5   2:0      [2]: repeating the 16 bits at offset 4:5
+       8:5   0:3  fill
+
+    `
+  with_tool(() => {
+    expect run_command("-", input: input) == CommandResult { stdout }
+  })
+}
+
+test "a part with no align is spelled out once, whichever bit it starts on" with scenarios {
+  input = `
+    Beat = { gap: u11, quality: u2 }
+    M = {
+      last: Beat
+      beats: list(u4) up to 12 of Beat
+      taps: list(u3) up to 6 of u5
+    }
+
+    `
+  stdout = `
+    M is at most 26 bytes.
+
+    A message of that size (bytes:bits):
+    offset  size  part
+       0:0  25:6  M
+       0:0   1:5    last
+       0:0   1:3      gap
+       1:3   0:2      quality
+       1:5  20:0    beats
+       1:5   0:4      count = 12
+       2:1   1:5      [0]: as at offset 0:0
+       3:6  17:7      [1] to [11]: repeating the 13 bits at offset 2:1
+      21:5   4:1    taps
+      21:5   0:3      count = 6
+      22:0   0:5      [0]
+      22:5   3:1      [1] to [5]: repeating the 5 bits at offset 22:0
+      25:6   0:2  fill
+
+    It doesn't fit in 23 bytes: it's 3 over.
+
+    The highest limit that fits, if only that list changes:
+    now  limit  message  list
+     12     10       23  M.beats (line 4)
+      6      1       23  M.taps (line 5)
+
+    With all of these limits together, it's at most 23 bytes:
+    now  limit  list
+     12     10  M.beats (line 4)
+      6      6  M.taps (line 5)
+
+    `
+  with_tool(() => {
+    expect run_command("- --buffer 23", input: input) == CommandResult { exit_code: 1, stdout }
+  })
+}
+
+test "a listing whose rows are all whole bytes is in bytes, whatever the widths" with scenarios {
+  input = `M = { id: u40, at: list(u24) up to 2 of i48 }`
+  stdout = `
+    M is at most 20 bytes.
+
+    A message of that size:
+    offset  size  part
+         0    20  M
+         0     5    id
+         5    15    at
+         5     3      count = 2
+         8     6      [0]
+        14     6      [1]: repeating the 6 bytes at offset 8
 
     `
   with_tool(() => {

@@ -1,7 +1,7 @@
 // Reads a layout from its text. README.md describes the language.
 import scan
 import ./layout { Id, Items, Layout, Member, Part, Place }
-import ./prefix { Prefix }
+import ./prefix { FixedWidth, Prefix }
 import ./profile { Count, ceiling, common_cycle, max_cycle }
 
 // Examples are built by recursion, so this keeps them within the stack.
@@ -15,6 +15,11 @@ fn number_size(word: Str) -> Int? {
   if word == "f32" { return 32 }
   if word == "f64" { return 64 }
   width_after("u", word) else width_after("i", word)
+}
+
+fn prefix_named(word: Str) -> Prefix? {
+  if word == "varint" { return :varint }
+  :fixed(try FixedWidth.of(try width_after("u", word)))
 }
 
 // Reads a letter and then a width from 1 to 64, with no leading zero.
@@ -95,9 +100,10 @@ fn Parser.part(edit self, path: Str) -> Id {
     "bytes" => @add(:field(8 * @number(0, ceiling)))
     "choice" => @choice(path, start)
     "optional" => {
+      prefix = @prefix() else :fixed(8)
       absent = Member { name: "absent", part: @add(:record([])) }
       present = Member { name: "present", part: @part(path) }
-      @add(:choice(:fixed(8), [absent, present]))
+      @add(:choice(prefix, [absent, present]))
     }
     "array" => {
       count = @number(1, ceiling)
@@ -123,7 +129,7 @@ fn Parser.named(edit self, name: Str, path: Str, start: Size) -> Id {
 }
 
 fn Parser.choice(edit self, path: Str, start: Size) -> Id {
-  prefix = @prefix()
+  prefix = @prefix() else :varint
   @input.expect_token("\{")
   members = @members(path, is_choice: true)
   if members.is_empty() { fail @input.error_at(start, "a choice needs an alternative") }
@@ -135,7 +141,7 @@ fn Parser.choice(edit self, path: Str, start: Size) -> Id {
 }
 
 fn Parser.list(edit self, take place: Place) -> Id {
-  prefix = @prefix()
+  prefix = @prefix() else :varint
   var limit: Count? = if prefix is :varint { none } else { prefix.capacity() }
   if @input.eat_keyword("up", word_bytes) {
     @expect_word("to")
@@ -197,13 +203,12 @@ fn Parser.padding(edit self) -> Member {
   Member { name: "align {alignment}", part: @add(:padding(8 * alignment)) }
 }
 
-fn Parser.prefix(edit self) -> Prefix {
-  if not @input.eat_token("(") { return :varint }
+// Reads the width of a tag or a count, if one is given.
+fn Parser.prefix(edit self) -> Prefix? {
+  if not @input.eat_token("(") { return none }
   start = @next_offset()
-  word = @input.eat_word(word_bytes)
-  prefix = [Prefix.fixed(8), :fixed(16), :fixed(32), :varint].first_where(
-    each => each.word() == word
-  ) else fail @input.error_at(start, "expected u8, u16, u32 or varint")
+  prefix = prefix_named(@input.eat_word(word_bytes))
+    else fail @input.error_at(start, "expected u1 to u32, or varint")
   @input.expect_token(")")
   prefix
 }

@@ -55,6 +55,25 @@ test "an optional part is a choice with a one-byte tag" {
     == :choice(:fixed(8), [member("absent", 0), member("present", 1)])
 }
 
+test "a tag or a count may be u1 to u32, which bounds a list's limit" {
+  width = each(1..=32)
+  most = (1 << width) - 1
+  expect parse("M = optional(u{width}) u8").parts[2] is :choice(:fixed(given), _) and given == width
+  expect parse("M = choice(u{width}) \{ a }").parts[1] is :choice(:fixed(tag), _) and tag == width
+  expect parse("M = list(u{width}) of u8").parts[1] is :list(items)
+    and items.prefix == :fixed(width)
+    and items.limit == most
+  expect problem("M = list(u{width}) up to {most} of u8") == "none"
+  expect problem("M = list(u{width}) up to {most + 1} of u8").ends_with("a number from 0 to {most}")
+}
+
+test "a tag or a count can be nothing else, but for a varint" {
+  (kind, rest) = each(("optional", "u8"), ("choice", `{ a }`), ("list", "of u8"))
+  word = each("u0", "u01", "u33", "i8", "f32", "8", "")
+  expect problem("M = {kind}({word}) {rest}") == "1:{kind.size + 6}: expected u1 to u32, or varint"
+  expect problem("M = {kind}(varint) {rest}") == "none"
+}
+
 test "a list with no limit of its own has that of its count" {
   expect parse("M = list(u8) of u8").parts[1] is :list(Items { limit: 255, .. })
   expect parse("M = list(u32) up to 0 of u8").parts[1] is :list(Items { limit: 0, .. })
@@ -210,7 +229,7 @@ test "a mistake is reported where it is" {
   expect problem(`M = { a u8 }`) == "1:9: expected : and a type"
   expect problem(`M = { a: u8, a: u8 }`) == "1:14: M already has a"
   expect problem(`M = choice {}`) == "1:5: a choice needs an alternative"
-  expect problem("M = list(u64) of u8") == "1:10: expected u8, u16, u32 or varint"
+  expect problem("M = list(u64) of u8") == "1:10: expected u1 to u32, or varint"
   expect problem("M = list up 3 of u8") == "1:13: expected to"
 }
 
@@ -250,6 +269,8 @@ test "a tag has to tell the alternatives apart" {
   names = List.filled_by(256, i => "a{i}").join(", ")
   expect problem("M = choice(u8) \{ {names} }") == "none"
   expect problem("M = choice(u8) \{ {names}, b }") == "1:5: a u8 can't tell 257 alternatives apart"
+  expect problem(`M = choice(u1) { a, b }`) == "none"
+  expect problem(`M = choice(u1) { a, b, c }`) == "1:5: a u1 can't tell 3 alternatives apart"
 }
 
 test "nesting is limited, within a definition and through them" {
