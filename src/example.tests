@@ -22,10 +22,17 @@ test "the example is valid where counts and tags gain a byte" (seed: u64) {
 }
 
 test "the model refuses a wrong tag, count or size" {
-  model = Model { definitions: [:list(1, 1, :optional(:field(1)))] }
+  model = Model { definitions: [:list(8, 1, :optional(8, :field(1)))] }
   expect model.accepts([1, 1, 9]) and model.accepts([0])
   expect not model.accepts([1, 2, 9]) and not model.accepts([2, 0, 0])
   expect not model.accepts([1, 1]) and not model.accepts([0, 0])
+}
+
+test "the model reads from the lowest bit, and refuses a wrong fill" {
+  model = Model { definitions: [:record([:number(7), :list(3, 5, :number(1))])] }
+  expect model.accepts([0x80, 0x02]) and model.accepts([0xff, 0x7e]) and model.accepts([0, 0])
+  expect not model.accepts([0x80, 0x82]) and not model.accepts([0, 0x04])
+  expect not model.accepts([0x00, 0x03]) and not model.accepts([0x80, 0x02, 0])
 }
 
 test "the best alternative changes from item to item" {

@@ -66,7 +66,9 @@ fn check_each_alone(model: Model, buffer: Buffer) {
       expect longest_with(model, sizes.layout, [(list, max_modeled_limit)]) <= fit.largest
     } else {
       expect longest_with(model, sizes.layout, [(list, fit.limit)]) == fit.largest
-      expect longest_with(model, sizes.layout, [(list, fit.limit + 1)]) > buffer
+      is_uncountable =
+        sizes.layout.list(list).prefix is :fixed(width) and fit.limit + 1 == 1 << width
+      expect is_uncountable or longest_with(model, sizes.layout, [(list, fit.limit + 1)]) > buffer
     }
   }
 }

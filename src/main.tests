@@ -3,7 +3,7 @@ import server/scenarios {
   CommandResult, check_all_or_nothing, read_file, read_file_bytes, run_command, start_command,
   write_file,
 }
-import ./model { Model }
+import ./model { Model, read_bits, read_number }
 
 const ring = `
   Beat = { gap: u16, quality: u8 }  # one heartbeat
@@ -603,37 +603,48 @@ fn number_in(row: Str, column: Int) -> Int? { (try row.words().get(column)).to_i
 
 fn indent_of(row: Str) -> Int? { row.bytes.find_where(c => c.is_letter() or c == '[') }
 
+// Returns the bits in an offset or a size, which is written in bytes or as bytes:bits.
+fn bits_in(row: Str, column: Int) -> Int {
+  word = row.words().get(column) else panic("the row has that column")
+  (bytes, bits) = word.cut(':')
+  8 * (bytes.to_int() else panic("it's a number"))
+    + ((bits else "0").to_int() else panic("so is it"))
+}
+
 // Reads the listing as a person would, and checks all that it says against the message.
-fn check_listing(rows: [Text], message: [u8]) {
+fn check_listing(rows: [Text], message: [u8], is_in_bits: Bool) {
+  expect is_in_bits == rows.any(row => bits_in(row, 0) % 8 != 0 or bits_in(row, 1) % 8 != 0)
+  fill = 8 * message.size - bits_in(rows[0], 1)
+  expect 0 <= fill < 8 and rows[rows.size - 1].ends_with(" 0:{fill}  fill") == (fill > 0)
+
+  bits = List.filled_by(8 * message.size, at => read_bits(message, at, 1))
   var at = 0
   for index, row in rows {
-    expect number_in(row, 0) == at
+    expect bits_in(row, 0) == at
     if rows.get(index + 1) is some(next) and (indent_of(next) else 0) > (indent_of(row) else 0) {
       continue
     }
 
-    size = number_in(row, 1) else panic("a row has a size")
-    bytes = message[at..at + size]
-    last = number_in(row, row.words().count() - 1) else 0
+    size = bits_in(row, 1)
+    last_column = row.words().count() - 1
     if row.contains(" = ") {
       // The row doesn't say whether its number is a varint.
-      expect number_of(bytes, 256) == last or number_of(bytes, 128) == last
+      number = number_in(row, last_column)
+      expect (size <= 32 and read_number(size, message, at) == number)
+        or (size % 8 == 0 and read_number(0, message, at) == number)
     } else if row.contains("at offset") {
-      expect last < at and bytes == message[last..last + size]
-      if row.contains("repeating") { expect row.contains(" the {at - last} byte") }
+      from = bits_in(row, last_column)
+      expect from < at and bits[at..at + size] == bits[from..from + size]
+      amount = if is_in_bits { "{at - from} bit" } else { "{(at - from) / 8} byte" }
+      if row.contains("repeating") { expect row.contains(" the {amount}") }
     } else {
-      expect bytes.all(byte => byte == 0)
+      expect bits[at..at + size].all(bit => bit == 0)
     }
 
     at += size
   }
 
-  expect at == message.size
-}
-
-fn number_of(digits: [u8], base: Int) -> Int {
-  first = digits.first() else return 0
-  Int(first) % base + base * number_of(digits[1..], base)
+  expect at == bits.size
 }
 
 test "what's printed is the saved message, which is valid and a longest one" (
@@ -646,7 +657,8 @@ test "what's printed is the saved message, which is valid and a longest one" (
     message = read_file_bytes("out") else panic("the example was saved")
     expect outcome.exit_code == 0 and model.accepts(message) and message.size == model.longest()
     expect number_in(outcome.stdout, 4) == message.size
-    check_listing(table_below(outcome.stdout, "A message of that size"), message)
+    rows = table_below(outcome.stdout, "A message of that size")
+    check_listing(rows, message, outcome.stdout.contains("(bytes:bits):\n"))
   })
 }
 

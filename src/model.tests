@@ -3,13 +3,14 @@
 // best.
 import random
 
-// A prefix is given by its width in bytes, with 0 for a varint.
+// A prefix is given by its width in bits, with 0 for a varint. Offsets are in bits too.
 pub type Sketch =
-  | field(Int)
+  | field(Int)   // this many bytes
+  | number(Int)  // this many bits
   | align(Int)
   | record(List<Sketch>)
   | choice(width: Int, List<Sketch>)
-  | optional(Sketch)
+  | optional(width: Int, Sketch)
   | array(Int, Sketch)
   | list(width: Int, limit: Int?, Sketch)
   | named(Int)
@@ -22,8 +23,50 @@ pub data Model {
   is_thinned: Bool = false,
 }
 
-// A multiple of every alignment that's drawn.
-const cycle = 48
+// A multiple of every alignment that's drawn, in bits.
+const cycle = 8 * 48
+
+// Half of the layouts that are drawn stay in whole bytes, and the others get widths of any size.
+fn Model.maybe_packed(take self, edit rng: random.Rng) -> Model {
+  var model = self
+  if rng.below(2) == 0 {
+    for edit definition in model.definitions { pack(edit definition, edit rng) }
+  }
+
+  model
+}
+
+fn pack(edit sketch: Sketch, edit rng: random.Rng) {
+  // A wide layout keeps its varints, and the empty alternatives that push up a tag.
+  if sketch is :field(1..=7) and rng.below(4) > 0 {
+    sketch = :number(1 + rng.below(if rng.below(4) == 0 { 64 } else { 12 }))
+  }
+
+  match edit sketch {
+    :field(_) | :number(_) | :align(_) | :named(_) => {}
+    :record(inner) => for edit each in inner { pack(edit each, edit rng) }
+    :choice(width, inner) => {
+      width = other_width(edit rng, width, inner.size - 1)
+      for edit each in inner { pack(edit each, edit rng) }
+    }
+    :optional(width, inner) => {
+      width = other_width(edit rng, width, 1)
+      pack(edit inner, edit rng)
+    }
+    :array(_, item) => pack(edit item, edit rng)
+    :list(width, limit, item) => {
+      width = other_width(edit rng, width, limit else 0)
+      pack(edit item, edit rng)
+    }
+  }
+}
+
+// Returns a width that can hold the number, and often only just. A varint stays as it is.
+fn other_width(edit rng: random.Rng, width: Int, highest: Int) -> Int {
+  if width == 0 { return 0 }
+  least = max(u64(highest).bit_width(), 1)
+  least + rng.below(if rng.below(4) == 0 { 33 - least } else { 3 })
+}
 
 // With `may_be_endless`, a list may have no limit and a definition may hold itself.
 pub fn Model.random(seed: u64, may_be_endless: Bool = false) -> Model {
@@ -32,11 +75,11 @@ pub fn Model.random(seed: u64, may_be_endless: Bool = false) -> Model {
     definitions.push(:record(List.filled_by(3, _ => draw(edit rng, 2, index, may_be_endless))))
   }
 
-  Model { definitions }
+  Model { definitions }.maybe_packed(edit rng)
 }
 
 fn draw(edit rng: random.Rng, depth: Int, index: Int, may_be_endless: Bool) -> Sketch {
-  width = [0, 1, 2, 4][rng.below(4)]
+  width = [0, 8, 16, 32][rng.below(4)]
   kind = rng.below(if depth == 0 { 3 } else { 10 })
   is_endless = may_be_endless and rng.below(6) == 0
   if kind == 0 { return :align([1, 2, 3, 4, 4, 6, 8, 16][rng.below(8)]) }
@@ -47,7 +90,7 @@ fn draw(edit rng: random.Rng, depth: Int, index: Int, may_be_endless: Bool) -> S
     3 => :record(inner)
     4 if is_endless => :choice(width, inner + [:array(2, :named(index))])
     4 | 5 => :choice(width, inner)
-    6 => :optional(if is_endless { :named(index) } else { :record(inner) })
+    6 => :optional(8, if is_endless { :named(index) } else { :record(inner) })
     7 => :array(1 + rng.below(3), :record(inner))
     8 if is_endless => :list(width, rng.below(3), :record(inner + [:named(index)]))
     _ if is_endless => :list(0, none, :record(inner))
@@ -66,7 +109,7 @@ pub fn Model.wide(seed: u64) -> Model {
     else => wide
   }
 
-  Model { definitions: [among_others(edit rng, outer)], is_thinned: true }
+  Model { definitions: [among_others(edit rng, outer)], is_thinned: true }.maybe_packed(edit rng)
 }
 
 fn draw_wide(edit rng: random.Rng) -> Sketch {
@@ -84,7 +127,7 @@ pub fn Model.very_long(seed: u64) -> Model {
   var rng = random.new(seed)
   item = Sketch.record(List.filled_by(2, _ => draw(edit rng, 0, 0, false)))
   list = Sketch.list(0, near(edit rng, 16_384), item)
-  Model { definitions: [among_others(edit rng, list)], is_thinned: true }
+  Model { definitions: [among_others(edit rng, list)], is_thinned: true }.maybe_packed(edit rng)
 }
 
 // A layout of short lists that hold each other in every way, and often share a definition.
@@ -94,7 +137,7 @@ pub fn Model.nested(seed: u64) -> Model {
     definitions.push(:record(List.filled_by(1 + index, _ => draw_nested(edit rng, 3, index))))
   }
 
-  Model { definitions, is_thinned: true }
+  Model { definitions, is_thinned: true }.maybe_packed(edit rng)
 }
 
 fn draw_nested(edit rng: random.Rng, depth: Int, index: Int) -> Sketch {
@@ -107,7 +150,7 @@ fn draw_nested(edit rng: random.Rng, depth: Int, index: Int) -> Sketch {
   match rng.below(12) {
     0 | 1 => :record([inner, draw_nested(edit rng, depth - 1, index)])
     2 => :choice(0, [inner, draw_nested(edit rng, depth - 1, index)])
-    3 => :optional(inner)
+    3 => :optional(8, inner)
     4 => :array(2, inner)
     5 if rng.below(2) == 0 => :list(0, rng.below(3), :record([inner, :named(index)]))
     else => :list(0, rng.below(5), inner)
@@ -130,10 +173,12 @@ pub fn Model.source(self) -> Text {
 fn source(sketch: Sketch) -> Text {
   match sketch {
     :field(size) => "bytes {size}"
+    :number(bits) => "u{bits}"
     :align(alignment) => "\{ align {alignment} }"
     :record(inner) => members_source(inner)
     :choice(width, inner) => "choice{prefix_source(width)} {members_source(inner)}"
-    :optional(inner) => "optional {source(inner)}"
+    :optional(8, inner) => "optional {source(inner)}"
+    :optional(width, inner) => "optional{prefix_source(width)} {source(inner)}"
     :array(count, item) => "array {count} of {source(item)}"
     :list(width, some(limit), item) => "list{prefix_source(width)} up to {limit} of {source(item)}"
     :list(_, none, item) => "list of {source(item)}"
@@ -147,7 +192,7 @@ fn members_source(inner: [Sketch]) -> Text {
 }
 
 fn prefix_source(width: Int) -> Text {
-  if width == 0 { "" } else { "(u{8 * width})" }
+  if width == 0 { "" } else { "(u{width})" }
 }
 
 // Returns the layout with other limits. They're in the order in which the lists end in the source.
@@ -159,11 +204,11 @@ pub fn Model.with_limits(self, limits: [Int?]) -> Model {
 
 fn set_limits(edit sketch: Sketch, limits: [Int?], edit next: Int) {
   match edit sketch {
-    :field(_) | :align(_) | :named(_) => {}
+    :field(_) | :number(_) | :align(_) | :named(_) => {}
     :record(inner) | :choice(_, inner) => for edit each in inner {
       set_limits(edit each, limits, edit next)
     }
-    :optional(inner) | :array(_, inner) => set_limits(edit inner, limits, edit next)
+    :optional(_, inner) | :array(_, inner) => set_limits(edit inner, limits, edit next)
     :list(_, limit, item) => {
       set_limits(edit item, limits, edit next)
       limit = limits[next]
@@ -188,11 +233,11 @@ pub fn Model.lists(self) -> List<WrittenList> {
 // Adds the lists that are written in a sketch, and returns the numbers of all that are inside it.
 fn find_lists(sketch: Sketch, earlier: [Set<Int>], edit lists: List<WrittenList>) -> Set<Int> {
   match sketch {
-    :field(_) | :align(_) => Set()
+    :field(_) | :number(_) | :align(_) => Set()
     :named(index) => if index < earlier.size { earlier[index] } else { Set() }
     :record(inner) | :choice(_, inner) =>
       Set.of(inner.flat_map(each => find_lists(each, earlier, edit lists).keys()))
-    :optional(inner) | :array(_, inner) => find_lists(inner, earlier, edit lists)
+    :optional(_, inner) | :array(_, inner) => find_lists(inner, earlier, edit lists)
     :list(_, limit, item) => {
       position = lists.size
       held = find_lists(item, earlier, edit lists)
@@ -238,18 +283,19 @@ fn Model.fits(self, limits: [Int?], buffer: Int) -> Bool {
 // Some message has reached a list with no limit, or a definition inside itself.
 type Endless {}
 
-// Returns the size of the longest message, or none if there's always a longer one.
+// Returns the bytes in the longest message, or none if there's always a longer one.
 pub fn Model.longest(self) -> Int? {
   last = @definitions.size - 1
   sizes = @ends(@definitions[last], last, Set.of([0])) catch Endless(_) { return none }
-  sizes.keys().max()
+  sizes.map(bits => aligned(bits, 1) / 8).max()
 }
 
 // Returns each offset at which the sketch can end, from any of the starts.
 fn Model.ends(self, sketch: Sketch, inside: Int, starts: Set<Int>) -> Set<Int> {
   var all = Set<Int>()
   match sketch {
-    :field(size) => all = moved(starts, size)
+    :field(size) => all = moved(starts, 8 * size)
+    :number(bits) => all = moved(starts, bits)
     :align(alignment) => all = Set.of(starts.map(at => aligned(at, alignment)))
     :record(inner) => {
       all = starts
@@ -258,7 +304,7 @@ fn Model.ends(self, sketch: Sketch, inside: Int, starts: Set<Int>) -> Set<Int> {
     :choice(width, inner) => for tag, each in inner {
       all.add_all(@ends(each, inside, moved(starts, number_width(width, tag))))
     }
-    :optional(inner) => all = moved(starts, 1).union(@ends(inner, inside, moved(starts, 1)))
+    :optional(width, inner) => all = @ends(:choice(width, [:field(0), inner]), inside, starts)
     :array(count, item) => {
       all = starts
       for _ in 0..count { all = @ends(item, inside, all) }
@@ -293,15 +339,17 @@ fn thinned(offsets: Set<Int>) -> Set<Int> {
   Set.of(furthest.values())
 }
 
-// Whether the bytes are one whole message.
+// Whether the bytes are one whole message, with zeros to fill out the last.
 pub fn Model.accepts(self, bytes: [u8]) -> Bool {
-  @read(:named(@definitions.size - 1), bytes, 0) == bytes.size
+  end = @read(:named(@definitions.size - 1), bytes, 0) else return false
+  aligned(end, 1) == 8 * bytes.size and read_bits(bytes, end, 8 * bytes.size - end) == 0
 }
 
 // Returns the offset at which the sketch ends, or none if it has a tag or a count that's wrong.
 fn Model.read(self, sketch: Sketch, bytes: [u8], at: Int) -> Int? {
   match sketch {
-    :field(size) => at + size
+    :field(size) => at + 8 * size
+    :number(bits) => at + bits
     :align(alignment) => aligned(at, alignment)
     :record(inner) => {
       var end = at
@@ -312,7 +360,7 @@ fn Model.read(self, sketch: Sketch, bytes: [u8], at: Int) -> Int? {
       tag = try read_number(width, bytes, at)
       @read(try inner.get(tag), bytes, at + number_width(width, tag))
     }
-    :optional(inner) => @read(:choice(1, [:field(0), inner]), bytes, at)
+    :optional(width, inner) => @read(:choice(width, [:field(0), inner]), bytes, at)
     :array(count, item) => @read(:record(List.filled(count, item)), bytes, at)
     :list(width, limit, item) => {
       count = try read_number(width, bytes, at)
@@ -323,21 +371,25 @@ fn Model.read(self, sketch: Sketch, bytes: [u8], at: Int) -> Int? {
   }
 }
 
-fn read_number(width: Int, bytes: [u8], at: Int) -> Int? {
-  first = Int(try bytes.get(at))
-  if width == 1 or (width == 0 and first < 128) { return first }
-  if width == 0 { return first - 128 + 128 * try read_number(0, bytes, at + 1) }
-  first + 256 * try read_number(width - 1, bytes, at + 1)
+pub fn read_number(width: Int, bytes: [u8], at: Int) -> Int? {
+  if width > 0 { return read_bits(bytes, at, width) }
+  first = try read_bits(bytes, at, 8)
+  if first < 128 { first } else { first - 128 + 128 * try read_number(0, bytes, at + 8) }
+}
+
+// Each byte is filled from its lowest bit, and a number goes lowest bit first.
+pub fn read_bits(bytes: [u8], at: Int, count: Int) -> Int? {
+  if count == 0 { return 0 }
+  Int((try bytes.get(at / 8)) >> (at % 8)) % 2 + 2 * try read_bits(bytes, at + 1, count - 1)
 }
 
 fn moved(starts: Set<Int>, size: Int) -> Set<Int> { Set.of(starts.map(at => at + size)) }
 
-fn aligned(at: Int, alignment: Int) -> Int {
-  if at % alignment == 0 { at } else { aligned(at + 1, alignment) }
-}
+// The alignment is in bytes.
+fn aligned(at: Int, alignment: Int) -> Int { at.round_up(8 * alignment) }
 
 fn number_width(width: Int, number: Int) -> Int {
-  if width > 0 { width } else if number < 128 { 1 } else { 1 + number_width(0, number / 128) }
+  if width > 0 { width } else if number < 128 { 8 } else { 8 + number_width(0, number / 128) }
 }
 
 test "thinning doesn't change the longest message" (seed: u64) {

@@ -75,7 +75,11 @@ test "changing limits gives what measuring afresh does" (seed: u64, changes: Lis
   ids = List.filled_by(sizes.layout.parts.size, id => id)
   lists = ids.filter(id => sizes.layout.parts[id] is :list(_))
   if lists.is_empty() { return }
-  for (pick, limit) in changes { sizes.set_limit(lists[Int(pick) % lists.size], Int(limit)) }
+  for (pick, limit) in changes {
+    list = lists[Int(pick) % lists.size]
+    sizes.set_limit(list, Int(limit) % (sizes.layout.list(list).prefix.capacity() + 1))
+  }
+
   afresh = Sizes.new(sizes.layout)
   for id in ids {
     for at in 0..8 * 48 { expect sizes.end(id, at) == afresh.end(id, at) }
