@@ -6,7 +6,7 @@ part proofs/layout
 
 import ./message { Rules }
 import ./prefix { Prefix }
-import ./profile { Count, Cycle, Offset, common_cycle, divides }
+import ./profile { Count, Cycle, Grain, Offset, common_cycle, divides }
 
 // A position in a layout's list of parts.
 pub type Id = Size
@@ -40,8 +40,10 @@ pub type Layout {
   pub readonly homes: List<Size>,
   // For each part, false if every instance of it has to hold its own definition again.
   pub readonly can_end: List<Bool>,
-  // The least common multiple of the alignments, in bits.
+  // The least common multiple of the alignments and a byte, in bits.
   pub readonly cycle: Cycle,
+  // A byte, unless some part isn't whole bytes.
+  pub readonly grain: Grain,
 }
   claim @homes.size == @parts.size and @can_end.size == @parts.size
   claim every id in 0..@parts.size { @parts[id].can_be_at(id) }
@@ -49,6 +51,9 @@ pub type Layout {
   claim every part in @parts {
     if part is :padding(alignment) { divides(alignment, @cycle) }
   }
+
+  claim divides(8, @cycle)
+  claim every part in @parts { part.has_grain(@grain) }
 
   // The only way into a definition is by its top, and a definition has a message that ends.
   claim every home in @homes { home <= @definitions.size }
@@ -60,7 +65,7 @@ pub type Layout {
 pub spec fn Layout.rules(self) -> Rules { Rules { parts: @parts, definitions: @definitions } }
 
 pub fn Layout.new() -> Layout {
-  Layout { parts: [], definitions: [], homes: [], can_end: [], cycle: 1 }
+  Layout { parts: [], definitions: [], homes: [], can_end: [], cycle: 8, grain: :byte }
 }
 
 // Adds a part to the definition that will be defined next.
@@ -71,6 +76,7 @@ pub fn Layout.add(edit self, take part: Part) -> Id {
     @cycle = common_cycle(@cycle, alignment) else panic("the alignments fit in one cycle")
   }
 
+  if not part.is_whole_bytes() { @grain = :bit }
   @homes.push(@definitions.size)
   @can_end.push(part.can_end(@can_end))
   @parts.push(part)
@@ -99,6 +105,7 @@ pub fn Layout.list(self, id: Id) -> read Items {
 pub fn Layout.set_limit(edit self, id: Id, limit: Count?) {
   require @list(id).prefix.allows(limit)
   claim @rules() == (old self).rules().with_limit(id, limit) and @cycle == old @cycle
+  claim @grain == old @grain
 
   @parts[id] = :list(Items { ..@list(id), limit })
 }
@@ -179,6 +186,19 @@ fn mark(edit is_marked: [Bool], ids: [Id]) {
   claim every id in 0..is_marked.size { is_marked[id] == ((old is_marked)[id] or ids.has(id)) }
 
   for id in ids { is_marked[id] = true }
+}
+
+pub spec fn Part.has_grain(self, grain: Grain) -> Bool { grain is :bit or @is_whole_bytes() }
+
+// Whether what the part adds of its own is whole bytes, leaving aside the parts that it holds.
+pub fn Part.is_whole_bytes(self) -> Bool {
+  match self {
+    :field(size) => size % 8 == 0
+    :padding(alignment) => alignment % 8 == 0
+    :choice(prefix, _) => prefix.is_whole_bytes()
+    :list(items) => items.prefix.is_whole_bytes()
+    :record(_) | :array(_, _) | :again(_, _) => true
+  }
 }
 
 // Whether the part holds only earlier parts, and its prefix can hold each of its numbers.

@@ -75,7 +75,7 @@ pub spec fn part_bits(sizes: Sizes, id: Int, at: Int, depth: Int) -> [Bool] {
   if depth < 0 or not 0 <= id < sizes.layout.parts.size { return [] }
   match sizes.layout.parts[id] {
     :field(size) => zeros(size)
-    :padding(alignment) => zeros((-at).floor_mod(alignment))
+    :padding(alignment) => zeros(sizes.layout.grain.padding(alignment, at))
     :record(members) => members_bits(sizes, id, members, members.size, at, depth)
     :choice(prefix, members) => {
       tag = tag_of(sizes, id, prefix, members, at, depth)

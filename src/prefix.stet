@@ -18,6 +18,10 @@ pub fn Prefix.capacity(self) -> Count {
   if self is :fixed(width) { (1 << width) - 1 } else { ceiling }
 }
 
+pub fn Prefix.is_whole_bytes(self) -> Bool {
+  if self is :fixed(width) { width % 8 == 0 } else { true }
+}
+
 // Whether a list with this count can have the limit. Only a varint can be without one.
 pub fn Prefix.allows(self, limit: Count?) -> Bool {
   if limit is some(most) { most <= @capacity() } else { self is :varint }
@@ -47,6 +51,7 @@ spec fn varint_at(message: [Bool], at: Int) -> Int? {
 pub spec fn Prefix.size_of(self, number: Int) -> Int {
   decreases number
   claim result >= 1
+  claim if @is_whole_bytes() { result % 8 == 0 }
 
   match self {
     :fixed(width) => width

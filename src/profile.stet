@@ -26,15 +26,30 @@ pub fn advance(at: Offset, size: Offset) -> Offset {
   at + min(size, bit_ceiling - at)
 }
 
-// For each position in the cycle, the most bits that the part adds if it starts there.
-pub type Profile { growth: List<Offset> } where 1 <= growth.size <= 8 * max_cycle
+// The step between a profile's positions. If a layout is all whole bytes, no part starts inside a
+// byte, and leaving those positions out saves seven eighths of the time and memory.
+pub table Grain | bits: Cycle {
+  bit           | 1
+  byte          | 8
+}
+
+pub spec fn Grain.divides(self, bits: Int) -> Bool { self is :bit or bits % 8 == 0 }
+
+// The padding that a profile has for `at`. It's the true padding if the grain divides `at`.
+pub spec fn Grain.padding(self, alignment: Cycle, at: Int) -> Int {
+  (-(if self is :bit { at } else { at - at % 8 })).floor_mod(alignment)
+}
+
+// For each position in the cycle, the most grains that the part adds if it starts there.
+pub type Profile { pub readonly grain: Grain, growth: List<Offset> }
+  where 1 <= growth.size * grain.bits <= 8 * max_cycle
 
 // What a profile means: the offset that the part reaches from `at`.
 pub spec fn Profile.reach(self, at: Int) -> Int {
   claim result <= bit_ceiling
   claim if at <= bit_ceiling { at <= result }
 
-  min(at + @growth[at.floor_mod(@growth.size)], bit_ceiling)
+  min(at + if @grain is :bit { @growth_from(at) } else { 8 * @growth_from(at / 8) }, bit_ceiling)
 }
 
 // The offset that `count` of the part reach, taken one at a time.
@@ -77,40 +92,46 @@ pub fn common_cycle(a: Cycle, b: Cycle) -> Cycle? {
 }
 
 // A part that has the same size everywhere.
-pub fn Profile.fixed(size: Offset) -> Profile {
+pub fn Profile.fixed(size: Offset, grain: Grain) -> Profile {
+  proved require grain.divides(size)
   claim every at in 0..=bit_ceiling { result.reach(at) == min(at + size, bit_ceiling) }
-  claim result.cycle() == 1
+  claim result.cycle() == grain.bits and result.grain == grain
 
-  Profile { growth: [size] }
+  Profile { grain, growth: [size / grain.bits] }
 }
 
 // Padding up to the next multiple of `alignment`.
-pub fn Profile.padding(alignment: Cycle) -> Profile {
+pub fn Profile.padding(alignment: Cycle, grain: Grain) -> Profile {
+  proved require grain.divides(alignment)
   claim every at in 0..=bit_ceiling {
-    result.reach(at) == min(at + (-at).floor_mod(alignment), bit_ceiling)
+    result.reach(at) == min(at + grain.padding(alignment, at), bit_ceiling)
   }
 
-  claim result.cycle() == alignment
+  claim result.cycle() == alignment and result.grain == grain
 
-  Profile { growth: List.filled_by(alignment, at => Offset(at.round_up(alignment) - at)) }
+  size = alignment / grain.bits
+  Profile { grain, growth: List.filled_by(size, at => Offset(at.round_up(size) - at)) }
 }
 
-pub fn Profile.cycle(self) -> Cycle { @growth.size }
+pub fn Profile.cycle(self) -> Cycle { @growth.size * @grain.bits }
 
 // Returns the furthest offset at which the part ends, if it starts at `at`.
 pub fn Profile.end(self, at: Offset) -> Offset {
   claim result == @reach(at)
 
-  advance(at, @growth_at(at))
+  match @grain {
+    :bit => advance(at, @growth_at(at))
+    :byte => advance(at, 8 * min(@growth_at(at / 8), ceiling))
+  }
 }
 
 // This part, followed by `next`.
 pub fn Profile.then(self, next: Profile) -> Profile {
-  proved require can_combine(@cycle(), next.cycle())
+  proved require can_combine(@cycle(), next.cycle()), @grain == next.grain
   claim every at in 0..=bit_ceiling { result.reach(at) == next.reach(@reach(at)) }
-  claim is_least_multiple(result.cycle(), @cycle(), next.cycle())
+  claim is_least_multiple(result.cycle(), @cycle(), next.cycle()) and result.grain == @grain
 
-  growth = List.filled_by(@cycle_with(next), at => {
+  growth = List.filled_by(@positions_with(next), at => {
     first = @growth_at(at)
     advance(first, next.growth_at(at + first))
   })
@@ -121,30 +142,31 @@ pub fn Profile.then(self, next: Profile) -> Profile {
       == min(@growth_from(at) + next.growth_from(at + @growth_from(at)), bit_ceiling)
   } by {
     // An offset and its position in the longer cycle are at the same position in the shorter ones.
-    same_position(at, 0, @cycle(), growth.size)
-    same_position(at, @growth_from(at), next.cycle(), growth.size)
+    same_position(at, 0, @growth.size, growth.size)
+    same_position(at, @growth_from(at), next.growth.size, growth.size)
   }
 
-  Profile { growth }
+  Profile { grain: @grain, growth }
 }
 
 // This part or `other`, whichever reaches further from each position.
 pub fn Profile.either(self, other: Profile) -> Profile {
-  proved require can_combine(@cycle(), other.cycle())
+  proved require can_combine(@cycle(), other.cycle()), @grain == other.grain
   claim every at in 0..=bit_ceiling { result.reach(at) == max(@reach(at), other.reach(at)) }
-  claim is_least_multiple(result.cycle(), @cycle(), other.cycle())
+  claim is_least_multiple(result.cycle(), @cycle(), other.cycle()) and result.grain == @grain
 
   growth =
-    List.filled_by(@cycle_with(other), at => Offset(max(@growth_at(at), other.growth_at(at))))
-  Profile { growth }
+    List.filled_by(@positions_with(other), at => Offset(max(@growth_at(at), other.growth_at(at))))
+  Profile { grain: @grain, growth }
 }
 
 // This part `count` times in a row. Doubling takes a step or two for each bit of the count.
 pub fn Profile.repeated(self, count: Count) -> Profile {
   claim every at in 0..=bit_ceiling { result.reach(at) == @reach_after(count, at) }
   claim divides(result.cycle(), @cycle()) and (count == 0 or divides(@cycle(), result.cycle()))
+  claim result.grain == @grain
 
-  if count == 0 { return Profile.fixed(0) }
+  if count == 0 { return Profile.fixed(0, @grain) }
   half = @repeated(count / 2)
   doubled = half.then(half)
   prove every at in 0..=bit_ceiling { doubled.reach(at) == @reach_after(count / 2 * 2, at) } by {
@@ -163,9 +185,12 @@ fn Profile.growth_at(self, at: Int) -> Offset {
   @growth[if cycle.is_power_of_two() { at & (cycle - 1) } else { at % cycle }]
 }
 
-fn Profile.cycle_with(self, other: Profile) -> Cycle {
-  proved require can_combine(@cycle(), other.cycle())
+// Returns how many positions there are in the cycle that both parts share.
+fn Profile.positions_with(self, other: Profile) -> Cycle {
+  proved require can_combine(@cycle(), other.cycle()), @grain == other.grain
   claim never panics
 
-  common_cycle(@cycle(), other.cycle()) else panic("all of a layout's alignments fit in one cycle")
+  cycle = common_cycle(@cycle(), other.cycle())
+    else panic("all of a layout's alignments fit in one cycle")
+  cycle / @grain.bits
 }

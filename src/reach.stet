@@ -2,14 +2,14 @@
 // built.
 import ./layout { Id, Member, Part }
 import ./prefix { Prefix }
-import ./profile { Cycle, Profile, bit_ceiling, divides }
+import ./profile { Cycle, Grain, Profile, bit_ceiling, divides }
 
 // Whether a part's profile follows from those of the parts that it holds.
-pub spec fn is_measured(parts: [Part], profiles: [Profile], id: Int) -> Bool {
+pub spec fn is_measured(parts: [Part], grain: Grain, profiles: [Profile], id: Int) -> Bool {
   0 <= id < parts.size
     and repeats_after(parts[id], profiles, cycle_of(profiles, id))
     and every at in 0..=bit_ceiling {
-      reach_of(profiles, id, at) == part_reach(parts[id], profiles, at)
+      reach_of(profiles, id, at) == part_reach(parts[id], grain, profiles, at)
     }
 }
 
@@ -36,10 +36,10 @@ pub spec fn reach_of(profiles: [Profile], id: Int, at: Int) -> Int {
   if 0 <= id < profiles.size { profiles[id].reach(at) } else { at }
 }
 
-pub spec fn part_reach(part: Part, profiles: [Profile], at: Int) -> Int {
+pub spec fn part_reach(part: Part, grain: Grain, profiles: [Profile], at: Int) -> Int {
   match part {
     :field(size) => min(at + size, bit_ceiling)
-    :padding(alignment) => min(at + (-at).floor_mod(alignment), bit_ceiling)
+    :padding(alignment) => min(at + grain.padding(alignment, at), bit_ceiling)
     :record(members) => record_reach(members, members.size, profiles, at)
     :choice(prefix, members) => choice_reach(prefix, members, members.size, profiles, at)
     :array(count, item) => items_reach(item, count, profiles, at)

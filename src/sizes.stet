@@ -7,7 +7,8 @@ import ./message { Message, Number }
 import ./packing { unpacked }
 import ./prefix { Prefix, size_grows }
 import ./profile {
-  ByteCount, Count, Cycle, Offset, Profile, advance, bit_ceiling, ceiling, divides, divides_itself,
+  ByteCount, Count, Cycle, Grain, Offset, Profile, advance, bit_ceiling, ceiling, divides,
+  divides_itself,
 }
 import ./reach {
   after_number, choice_reach, cycle_of, furthest_tag, is_measured, items_reach, part_reach,
@@ -17,11 +18,12 @@ import ./reach {
 // A layout, with a profile for each of its parts.
 pub type Sizes { pub readonly layout: Layout, pub readonly profiles: List<Profile> }
   claim @profiles.size == @layout.parts.size
-  claim every id in 0..@profiles.size { is_measured(@layout.parts, @profiles, id) }
-  claim all_divide(@profiles, @layout.cycle)
+  claim every id in 0..@profiles.size { is_measured(@layout.parts, @layout.grain, @profiles, id) }
+  claim all_divide(@profiles, @layout.grain, @layout.cycle)
 
-spec fn all_divide(profiles: [Profile], cycle: Cycle) -> Bool {
-  every profile in profiles { divides(profile.cycle(), cycle) }
+spec fn all_divide(profiles: [Profile], grain: Grain, cycle: Cycle) -> Bool {
+  divides(grain.bits, cycle)
+    and every profile in profiles { profile.grain == grain and divides(profile.cycle(), cycle) }
 }
 
 pub fn Sizes.new(take layout: Layout) -> Sizes {
@@ -32,13 +34,13 @@ pub fn Sizes.new(take layout: Layout) -> Sizes {
   var profiles = List<Profile>()
   for id, part in layout.parts {
     // The parts so far are measured, and adding a later one doesn't disturb them.
-    invariant every done in 0..id { is_measured(layout.parts, profiles, done) }
-    invariant all_divide(profiles, layout.cycle)
+    invariant every done in 0..id { is_measured(layout.parts, layout.grain, profiles, done) }
+    invariant all_divide(profiles, layout.grain, layout.cycle)
 
     spec before = profiles
-    profiles.push(measure(part, profiles, proof_only(layout.cycle)))
-    prove every done in 0..=id { is_measured(layout.parts, profiles, done) } by {
-      same_reach(layout.parts[done], before, profiles)
+    profiles.push(measure(part, profiles, layout.grain, proof_only(layout.cycle)))
+    prove every done in 0..=id { is_measured(layout.parts, layout.grain, profiles, done) } by {
+      same_reach(layout.parts[done], layout.grain, before, profiles)
     }
   }
 
@@ -59,19 +61,20 @@ pub fn Sizes.set_limit(edit self, list: Id, limit: Count?) {
       has_changed[each] or @profiles[each] == (old @profiles)[each]
     }
 
-    invariant all_divide(@profiles, @layout.cycle)
+    invariant all_divide(@profiles, @layout.grain, @layout.cycle)
     invariant every later in id..@profiles.size { not has_changed[later] }
-    invariant every done in 0..id { is_measured(@layout.parts, @profiles, done) }
+    invariant every done in 0..id { is_measured(@layout.parts, @layout.grain, @profiles, done) }
 
     if id == list or @layout.parts[id].holds_any(has_changed) {
       spec before = @profiles
-      @profiles[id] = measure(@layout.parts[id], @profiles, proof_only(@layout.cycle))
+      @profiles[id] =
+        measure(@layout.parts[id], @profiles, @layout.grain, proof_only(@layout.cycle))
       has_changed[id] = true
-      prove every done in 0..=id { is_measured(@layout.parts, @profiles, done) } by {
-        same_reach(@layout.parts[done], before, @profiles)
+      prove every done in 0..=id { is_measured(@layout.parts, @layout.grain, @profiles, done) } by {
+        same_reach(@layout.parts[done], @layout.grain, before, @profiles)
       }
     } else {
-      proof same_reach(@layout.parts[id], old @profiles, @profiles)
+      proof same_reach(@layout.parts[id], @layout.grain, old @profiles, @profiles)
     }
   }
 }
@@ -126,43 +129,50 @@ pub fn Sizes.best_tag(self, prefix: Prefix, members: [Member], at: Offset) -> Si
 }
 
 // Works out a part's profile from those of the parts that it holds.
-fn measure(part: Part, profiles: [Profile], cycle: ProofOnly<Cycle>) -> Profile {
-  proved require all_divide(profiles, cycle)
+fn measure(part: Part, profiles: [Profile], grain: Grain, cycle: ProofOnly<Cycle>) -> Profile {
+  proved require all_divide(profiles, grain, cycle)
+  proved require part.has_grain(grain)
   proved require if part is :padding(alignment) { divides(alignment, cycle) }
-  claim every at in 0..=bit_ceiling { result.reach(at) == part_reach(part, profiles, at) }
+  claim every at in 0..=bit_ceiling { result.reach(at) == part_reach(part, grain, profiles, at) }
   claim divides(result.cycle(), cycle) and repeats_after(part, profiles, result.cycle())
+  claim result.grain == grain
 
   proof divides_itself(cycle)
   proof if part is :padding(alignment) { divides_itself(alignment) }
   match part {
-    :field(size) => Profile.fixed(size)
-    :padding(alignment) => Profile.padding(alignment)
-    :record(members) => measure_record(members, profiles, cycle)
-    :choice(prefix, members) => measure_choice(prefix, members, profiles, cycle)
+    :field(size) => Profile.fixed(size, grain)
+    :padding(alignment) => Profile.padding(alignment, grain)
+    :record(members) => measure_record(members, profiles, grain, cycle)
+    :choice(prefix, members) => measure_choice(prefix, members, profiles, grain, cycle)
     :array(count, item) => profiles[item].repeated(count)
     :list(items) => {
       // One more item never shortens a list or its count, so a full list reaches furthest.
-      limit = items.limit else return Profile.fixed(bit_ceiling)
-      Profile.fixed(items.prefix.width(limit)).then(profiles[items.item].repeated(limit))
+      limit = items.limit else return Profile.fixed(bit_ceiling, grain)
+      Profile.fixed(items.prefix.width(limit), grain).then(profiles[items.item].repeated(limit))
     }
     // Each time around there's at least a tag or a count, or no message could end.
-    :again(_, _) => Profile.fixed(bit_ceiling)
+    :again(_, _) => Profile.fixed(bit_ceiling, grain)
   }
 }
 
-fn measure_record(members: [Member], profiles: [Profile], cycle: ProofOnly<Cycle>) -> Profile {
-  proved require all_divide(profiles, cycle)
+fn measure_record(
+  members: [Member],
+  profiles: [Profile],
+  grain: Grain,
+  cycle: ProofOnly<Cycle>,
+) -> Profile {
+  proved require all_divide(profiles, grain, cycle)
   claim every at in 0..=bit_ceiling {
     result.reach(at) == record_reach(members, members.size, profiles, at)
   }
 
-  claim divides(result.cycle(), cycle)
+  claim result.grain == grain and divides(result.cycle(), cycle)
   claim every member in members { divides(cycle_of(profiles, member.part), result.cycle()) }
 
   proof divides_itself(cycle)
-  var whole = Profile.fixed(0)
+  var whole = Profile.fixed(0, grain)
   for done, member in members {
-    invariant divides(whole.cycle(), cycle)
+    invariant whole.grain == grain and divides(whole.cycle(), cycle)
     invariant every i in 0..done { divides(cycle_of(profiles, members[i].part), whole.cycle()) }
 
     whole = whole.then(profiles[member.part])
@@ -175,23 +185,24 @@ fn measure_choice(
   prefix: Prefix,
   members: [Member],
   profiles: [Profile],
+  grain: Grain,
   cycle: ProofOnly<Cycle>,
 ) -> Profile {
-  proved require all_divide(profiles, cycle)
+  proved require all_divide(profiles, grain, cycle), grain is :bit or prefix.is_whole_bytes()
   claim every at in 0..=bit_ceiling {
     result.reach(at) == choice_reach(prefix, members, members.size, profiles, at)
   }
 
-  claim divides(result.cycle(), cycle)
+  claim result.grain == grain and divides(result.cycle(), cycle)
   claim every member in members { divides(cycle_of(profiles, member.part), result.cycle()) }
 
   proof divides_itself(cycle)
-  var best = Profile.fixed(0)
+  var best = Profile.fixed(0, grain)
   for tag, member in members {
-    invariant divides(best.cycle(), cycle)
+    invariant best.grain == grain and divides(best.cycle(), cycle)
     invariant every i in 0..tag { divides(cycle_of(profiles, members[i].part), best.cycle()) }
 
-    best = best.either(Profile.fixed(prefix.width(tag)).then(profiles[member.part]))
+    best = best.either(Profile.fixed(prefix.width(tag), grain).then(profiles[member.part]))
   }
 
   best

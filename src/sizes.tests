@@ -60,6 +60,13 @@ test "an alignment counts bytes, so align 1 pads to the next one" {
   expect largest(`M = { a: u1, align 3, c: u1 }`) == 4
 }
 
+test "a layout of whole bytes is measured a byte at a time, and comes out the same" (seed: u64) {
+  source = Model.random(seed, may_be_endless: true).source()
+  expect parser.parse(`M = { a: optional u16, align 2, b: list of f32 }`).grain == :byte
+  expect parser.parse("Unused = u1\n" + source).grain == :bit
+  expect largest("Unused = u1\n" + source) == largest(source)
+}
+
 test "a list of no items hides whatever it would hold" {
   expect largest("M = list up to 0 of list of M") == 1
 }

@@ -30,6 +30,10 @@ echo 'M = list up to 1000000000000 of choice { a: bytes 5, b: { align 65536, x: 
 check 1 'M is at most 65536000000000001 bytes.' cycle --buffer 1000000000000
 grep -q ' 15258789 ' out
 
+echo 'M = list up to 1000000000000 of choice(u1) { a: u5, b: { align 65536, x: u1 } }' > bit_cycle
+check 1 'M is at most 65536000000000001 bytes.' bit_cycle --buffer 1000000000000
+grep -q ' 15258789 ' out
+
 { echo 'M ='; repeat 999 'list(u8) up to 1 of'; echo 'u8'; } > deep
 check 1 'M is at most 1000 bytes.' deep --buffer 500 --save message
 test "$(wc -c < message)" -eq 1000
@@ -54,6 +58,20 @@ check_saving() (
 
 { echo 'M = list(u32) up to 1000000000 of choice(u8) {'; repeat 256 'a%d'; echo '}'; } > billion
 check_saving billion 1000000004
+
+echo 'M = list(u30) up to 1000000000 of optional(u1) {}' > billion_bits
+check_saving billion_bits 125000004
+
+# Each copy starts on a different bit than its original, and the last byte is the last that's saved.
+echo 'M = { a: u3, b: array 1227133512 of optional(u1) u6 }' > shifted
+check_saving shifted 1073741824
+
+{
+  echo 'D0 = optional(u1) u6'
+  for n in $(seq 30); do echo "D$n = { a: D$((n - 1)), b: D$((n - 1)) }"; done
+  echo 'M = D30'
+} > shifted_definitions
+check_saving shifted_definitions 939524096
 
 # The time goes by the bytes that are saved, however an item is repeated, and whatever is in it.
 { echo 'D0 = choice(u8) {'; repeat 256 'a%d'; echo '}'; } > many_alternatives

@@ -7,7 +7,7 @@ pub proof fn part_is_exact(sizes: Sizes, id: Id, at: Int, depth: Int) {
   claim min(at + part_bits(sizes, id, at, depth).size, bit_ceiling)
     == reach_of(sizes.profiles, id, min(at, bit_ceiling))
 
-  prove is_measured(sizes.layout.parts, sizes.profiles, id)
+  prove is_measured(sizes.layout.parts, sizes.layout.grain, sizes.profiles, id)
 
   match sizes.layout.parts[id] {
     :field(_) | :padding(_) | :again(_, _) => {}

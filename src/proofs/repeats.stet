@@ -24,7 +24,7 @@ proof fn part_repeats(sizes: Sizes, id: Id, early: Int, late: Int, cycle: Cycle)
   decreases (id, 1, 0)
   claim part_bits(sizes, id, early, 0) == part_bits(sizes, id, late, 0)
 
-  prove is_measured(sizes.layout.parts, sizes.profiles, id)
+  prove is_measured(sizes.layout.parts, sizes.layout.grain, sizes.profiles, id)
 
   match sizes.layout.parts[id] {
     :field(_) | :again(_, _) => {}

@@ -6,7 +6,7 @@ spec fn agree(a: [Profile], b: [Profile], id: Id) -> Bool {
 }
 
 // A part's reach depends only on the profiles of the parts that it holds.
-proof fn same_reach(part: Part, a: [Profile], b: [Profile]) {
+proof fn same_reach(part: Part, grain: Grain, a: [Profile], b: [Profile]) {
   require match part {
     :field(_) | :padding(_) | :again(_, _) => true
     :record(members) | :choice(_, members) => every member in members { agree(a, b, member.part) }
@@ -14,7 +14,9 @@ proof fn same_reach(part: Part, a: [Profile], b: [Profile]) {
     :list(items) => agree(a, b, items.item)
   }
 
-  claim every at in 0..=bit_ceiling { part_reach(part, a, at) == part_reach(part, b, at) } by {
+  claim every at in 0..=bit_ceiling {
+    part_reach(part, grain, a, at) == part_reach(part, grain, b, at)
+  } by {
     // Records and choices both go by induction on their members. A record ignores the prefix.
     if part is :record(members) { same_members_reach(:varint, members, members.size, a, b, at) }
 
@@ -54,7 +56,7 @@ proof fn part_is_within(sizes: Sizes, id: Id, message: [Bool], at: Int, depth: I
     reach_of(sizes.profiles, id, from),
   )
 
-  prove is_measured(sizes.layout.parts, sizes.profiles, id)
+  prove is_measured(sizes.layout.parts, sizes.layout.grain, sizes.profiles, id)
 
   match sizes.layout.parts[id] {
     :field(_) | :again(_, _) => {}
