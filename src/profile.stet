@@ -190,6 +190,7 @@ fn Profile.positions_with(self, other: Profile) -> Cycle {
   proved require can_combine(@cycle(), other.cycle()), @grain == other.grain
   claim never panics
 
+  if @growth.size == other.growth.size { return @growth.size }
   cycle = common_cycle(@cycle(), other.cycle())
     else panic("all of a layout's alignments fit in one cycle")
   cycle / @grain.bits
