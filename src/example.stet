@@ -51,6 +51,7 @@ fn add_copy(edit out: Packer, from: Offset, size: Offset, message: ProofOnly<Bit
   end = out.size + size
   while out.size < end {
     invariant is_copy(message.bits, from, out.size, end - out.size)
+    invariant from < out.size or out.size == end
     decreases end - out.size
 
     out.add_copy(from, min(out.size - from, end - out.size))

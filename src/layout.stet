@@ -2,7 +2,7 @@
 //
 // Its parts are in one list, where each comes after the parts that it holds. So a definition is
 // stored once however often it's used, and one pass from the front can measure everything.
-part proofs/layout
+part proofs/layout, proofs/grain
 
 import ./message { Rules }
 import ./prefix { Prefix }

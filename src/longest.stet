@@ -6,10 +6,10 @@
 // parts ignore `depth`.
 part proofs/longest, proofs/growth, proofs/repeats
 
-import ./layout { Id, Items, Member }
+import ./layout { Id, Items, Member, items_keep_grain, members_keep_grain }
 import ./packing { filled, has_bits, packed, unpacked, zeros }
 import ./prefix { Prefix, number_reads_back }
-import ./profile { Cycle, bit_ceiling, divides }
+import ./profile { Cycle, bit_ceiling, divides, same_growth }
 import ./reach {
   after_number, choice_reach, cycle_of, furthest_tag, is_measured, items_reach, reach_of,
   record_reach,

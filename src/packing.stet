@@ -49,6 +49,14 @@ pub spec fn binary_at(bits: [Bool], at: Int, width: Int) -> Int? {
   Int(try bits.get(at)) + 2 * try binary_at(bits, at + 1, width - 1)
 }
 
+pub proof fn binary_reads_back(number: Int, width: Int, bits: [Bool], at: Int) {
+  require width >= 0, 0 <= number < 1 << width, has_bits(bits, binary(number, width), at)
+  decreases width
+  claim binary_at(bits, at, width) == number
+
+  if width > 0 { binary_reads_back(number / 2, width - 1, bits, at + 1) }
+}
+
 // The bits that have been added so far. Zeros fill out the last byte.
 pub type Packer { bytes: List<u8>, pub readonly size: Int }
   claim @size >= 0 and @bytes.size == @size.ceil_div(8)

@@ -1,5 +1,5 @@
 // The number in front of a choice or a list, which is its tag or its count.
-import ./packing { Packer, binary, binary_at, has_bits }
+import ./packing { Packer, binary, binary_at, binary_reads_back, has_bits }
 import ./profile { Count, ceiling }
 
 // A fixed prefix is that many bits. A varint is LEB128, in as few bytes as it takes.
@@ -76,8 +76,13 @@ pub proof fn number_reads_back(prefix: Prefix, number: Int, message: [Bool], at:
   require has_bits(message, prefix.bits_of(number), at)
   claim prefix.number_at(message, at) == number
 
-  if prefix is :varint and number >= 128 {
-    number_reads_back(prefix, number / 128, message, at + 8)
+  match prefix {
+    :fixed(width) => binary_reads_back(number, width, message, at)
+    :varint if number < 128 => binary_reads_back(number, 8, message, at)
+    :varint => {
+      binary_reads_back(128 + number % 128, 8, message, at)
+      number_reads_back(prefix, number / 128, message, at + 8)
+    }
   }
 }
 

@@ -157,6 +157,13 @@ pub fn Profile.either(self, other: Profile) -> Profile {
 
   growth =
     List.filled_by(@positions_with(other), at => Offset(max(@growth_at(at), other.growth_at(at))))
+  prove every at in 0..=bit_ceiling {
+    growth[at % growth.size] == max(@growth_from(at), other.growth_from(at))
+  } by {
+    same_position(at, 0, @growth.size, growth.size)
+    same_position(at, 0, other.growth.size, growth.size)
+  }
+
   Profile { grain: @grain, growth }
 }
 

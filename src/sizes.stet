@@ -1,7 +1,7 @@
 // Measures every part of a layout.
 part proofs/sizes
 
-import ./layout { Id, Layout, Member, Part }
+import ./layout { Id, Layout, Member, Part, items_keep_grain, members_keep_grain }
 import ./longest { some_message_is_over }
 import ./message { Message, Number }
 import ./packing { unpacked }

@@ -12,6 +12,7 @@ spec fn can_finish(sizes: Sizes, id: Id, depth: Int) -> Bool {
 
 proof fn part_is_valid(sizes: Sizes, id: Id, message: [Bool], at: Int, depth: Int) {
   require can_finish(sizes, id, depth), has_bits(message, part_bits(sizes, id, at, depth), at)
+  require sizes.layout.grain.divides(at)
   decreases (depth, id, 1, 0)
   claim sizes.layout.rules().part_end(id, message, at, depth)
     == at + part_bits(sizes, id, at, depth).size
@@ -49,6 +50,7 @@ proof fn members_are_valid(
   require depth >= 0, 0 <= count <= members.size
   require every member in members { member.part < id and can_finish(sizes, member.part, depth) }
   require has_bits(message, members_bits(sizes, id, members, count, at, depth), at)
+  require sizes.layout.grain.divides(at)
   decreases (depth, id, 0, count)
   claim sizes.layout.rules().members_end(id, members, count, message, at, depth)
     == at + members_bits(sizes, id, members, count, at, depth).size
@@ -57,6 +59,7 @@ proof fn members_are_valid(
     before = members_bits(sizes, id, members, count - 1, at, depth)
     last = members[count - 1].part
     members_are_valid(sizes, id, members, count - 1, message, at, depth)
+    members_keep_grain(sizes.layout, id, members, count - 1, message, at, depth)
     part_is_valid(sizes, last, message, at + before.size, depth)
   }
 }
@@ -72,6 +75,7 @@ proof fn items_are_valid(
 ) {
   require depth >= 0, item < id, count == 0 or (count > 0 and can_finish(sizes, item, depth))
   require has_bits(message, items_bits(sizes, id, item, count, at, depth), at)
+  require sizes.layout.grain.divides(at)
   decreases (depth, id, 0, count)
   claim sizes.layout.rules().items_end(id, item, count, message, at, depth)
     == at + items_bits(sizes, id, item, count, at, depth).size
@@ -79,6 +83,7 @@ proof fn items_are_valid(
   if count > 0 {
     before = items_bits(sizes, id, item, count - 1, at, depth)
     items_are_valid(sizes, id, item, count - 1, message, at, depth)
+    items_keep_grain(sizes.layout, id, item, count - 1, message, at, depth)
     part_is_valid(sizes, item, message, at + before.size, depth)
   }
 }

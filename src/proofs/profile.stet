@@ -48,3 +48,16 @@ proof fn same_position(at: Int, more: Int, short: Cycle, long: Cycle) {
 
   prove at == at % long + short * (long / short * (at / long))
 }
+
+// A part adds as much from one offset as from another at the same position in its cycle.
+pub proof fn same_growth(profile: Profile, early: Int, late: Int) {
+  require 0 <= early <= late, early % profile.cycle() == late % profile.cycle()
+  require profile.reach(late) < bit_ceiling
+  claim profile.reach(early) - early == profile.reach(late) - late
+
+  size = profile.growth.size
+  if profile.grain is :byte {
+    prove late / 8 == early / 8 + size * (late / (8 * size) - early / (8 * size))
+    prove early / 8 % size == late / 8 % size
+  }
+}

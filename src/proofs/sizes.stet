@@ -50,6 +50,7 @@ spec fn is_within(offset: Int?, bound: Int) -> Bool {
 // A part that starts no later than `from` ends no later than its reach from there.
 proof fn part_is_within(sizes: Sizes, id: Id, message: [Bool], at: Int, depth: Int, from: Int) {
   require id < sizes.profiles.size, 0 <= at, min(at, bit_ceiling) <= from <= bit_ceiling
+  require sizes.layout.grain.divides(at)
   decreases (id, 1, 0)
   claim is_within(
     sizes.layout.rules().part_end(id, message, at, depth),
@@ -60,7 +61,13 @@ proof fn part_is_within(sizes: Sizes, id: Id, message: [Bool], at: Int, depth: I
 
   match sizes.layout.parts[id] {
     :field(_) | :again(_, _) => {}
-    :padding(alignment) => if at <= from { padding_keeps_order(alignment, at, from) }
+    :padding(alignment) => if at <= from {
+      padding_keeps_order(
+        alignment,
+        at,
+        if sizes.layout.grain is :bit { from } else { from - from % 8 },
+      )
+    }
     :record(members) =>
       members_are_within(sizes, id, members, members.size, message, at, depth, from)
     :choice(prefix, members) => if prefix.number_at(message, at) is some(tag)
@@ -106,6 +113,7 @@ proof fn members_are_within(
   from: Int,
 ) {
   require id < sizes.profiles.size, 0 <= at, min(at, bit_ceiling) <= from <= bit_ceiling
+  require sizes.layout.grain.divides(at)
   require 0 <= count <= members.size
   decreases (id, 0, count)
   claim is_within(
@@ -115,6 +123,10 @@ proof fn members_are_within(
 
   if count > 0 and members[count - 1].part < id {
     members_are_within(sizes, id, members, count - 1, message, at, depth, from)
+    if depth >= 0 {
+      members_keep_grain(sizes.layout, id, members, count - 1, message, at, depth)
+    }
+
     if sizes.layout.rules().members_end(id, members, count - 1, message, at, depth)
         is some(middle) {
       part_is_within(
@@ -141,6 +153,7 @@ proof fn items_are_within(
   from: Int,
 ) {
   require item < id < sizes.profiles.size, 0 <= at, min(at, bit_ceiling) <= from <= bit_ceiling
+  require sizes.layout.grain.divides(at)
   require 0 <= count <= limit
   decreases (id, 0, limit)
   claim is_within(
@@ -150,6 +163,10 @@ proof fn items_are_within(
 
   if count > 0 {
     items_are_within(sizes, id, item, count - 1, limit - 1, message, at, depth, from)
+    if depth >= 0 {
+      items_keep_grain(sizes.layout, id, item, count - 1, message, at, depth)
+    }
+
     if sizes.layout.rules().items_end(id, item, count - 1, message, at, depth) is some(middle) {
       part_is_within(
         sizes,
