@@ -43,7 +43,7 @@ pub spec fn binary(number: Int, width: Int) -> [Bool] {
 // The number in the `width` bits at an offset, or none if there aren't that many.
 pub spec fn binary_at(bits: [Bool], at: Int, width: Int) -> Int? {
   decreases width
-  claim if result is some(number) { number >= 0 }
+  claim if result is some(number) { 0 <= number < 1 << max(width, 0) }
 
   if width <= 0 { return 0 }
   Int(try bits.get(at)) + 2 * try binary_at(bits, at + 1, width - 1)

@@ -31,6 +31,9 @@ pub fn Prefix.allows(self, limit: Count?) -> Bool {
 pub spec fn Prefix.number_at(self, message: [Bool], at: Int) -> Int? {
   claim if result is some(number) { number >= 0 }
 
+  // A limit that stops at the capacity wastes nothing, since no higher count can be written.
+  claim if result is some(number) and self is :fixed(_) { number <= @capacity() }
+
   match self {
     :fixed(width) => binary_at(message, at, width)
     :varint => varint_at(message, at)
