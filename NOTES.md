@@ -22,8 +22,7 @@ Rules 1 to 4 hold with fields, tags and counts of any width.
 - Only `u1` to `u64` and `i1` to `i64` are integer types. Names such as `u0`, `u08` and `u65` are ordinary ones, which a layout may define.
 - `optional(varint)` is allowed, as `choice(varint)` is, and its tag takes 8 bits.
 - A message whose last byte, once it's filled, brings it to 10^18 bytes is too large to measure.
-- Only the listing's own offsets and sizes decide whether it's in bytes or in bytes:bits. So a packed layout whose rows are all whole bytes is listed in bytes.
-- A part that's a copy or a repeat may start on a different bit of its byte than the original, if it has no `align` in it. `align 1` counts as one.
+- The listing spells a part out once for each position in its alignment cycle, taken to the bit. So a part with no `align` in it is spelled out once, and one with `align 1` up to eight times.
 - A list has one limit, however many times its definition is used.
 - A list's own suggestion may be above its present limit, but never above what its count can hold. No suggestion is above 10^18.
 - Limits for all the lists together are given only if the message doesn't fit and has several lists. None is raised.

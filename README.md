@@ -77,13 +77,13 @@ A layout named `-` is read from standard input. The exit code is 0 if there's a 
 ## Layouts
 A layout is a series of definitions, `Name = type`. Each may use those above it, and itself. `#` starts a comment. Where one alternative ends and the next begins on the same line, they need a comma if either has no type, so a lost colon, as in `choice { idle, steps uint32 }`, is refused. Other commas between fields or alternatives are optional.
 
-| Type | Its bytes |
+| Type | What it holds |
 |-|-|
-| `u8`, `u16`, `u24`, `u32`, `u64`, the same with `i`, `f32`, `f64` | 1 to 8 bytes, of any value |
+| `u1` to `u64`, `i1` to `i64`, `f32`, `f64` | That many bits, of any value |
 | `bytes N` | N bytes, of any value |
 | `{ a: T, b: T }` | Each field in turn, with no padding unless it's asked for |
-| `align N`, among a record's fields | Padding up to a multiple of N from the start of the message. N needn't be a power of two |
-| `optional T` | A byte of 0, or a byte of 1 and a T |
+| `align N`, among a record's fields | Padding up to a multiple of N bytes from the start of the message. N needn't be a power of two |
+| `optional T` | A tag of 0, or a tag of 1 and a T |
 | `choice { a: T, b }` | A tag, counted from 0, and then that alternative. One with no type is empty, and can't have the name of a type: write `b: {}` if it must |
 | `array N of T` | Exactly N items, with no count |
 | `list up to N of T` | A count, and then that many items |
@@ -91,9 +91,48 @@ A layout is a series of definitions, `Name = type`. Each may use those above it,
 
 **Check the spelling of alternatives that have no type.** A misspelt type that stands alone, like `Beet` in `choice { idle, Beet }`, can't be told from an empty alternative. It's read as one with no warning, and the maximum leaves out the bytes that you meant it to have.
 
-A tag or a count is a varint (LEB128, in its shortest form). For a fixed little-endian one, write `choice(u8)` or `list(u16)`, with `u8`, `u16` or `u32`. So `list(u8) of T` has at most 255 items, while `list of T` is unbounded, as is a definition that holds itself.
+A tag or a count is a varint (LEB128, in its shortest form). For a fixed one, give it a width from `u1` to `u32`, as in `choice(u2)` or `list(u16)`. An optional part's tag is 8 bits, unless it's given a width too, as in `optional(u1) T`. So `list(u5) of T` has at most 31 items, while `list of T` is unbounded, as is a definition that holds itself.
 
-Sizes are exact below 10^18 bytes, and a larger layout is reported as too large to measure. All of a file's alignments need a common multiple of at most 65,536, parts may nest 1,000 deep, and `--save` writes up to 1 GiB.
+Sizes are exact below 10^18 bytes, and a larger layout is reported as too large to measure. All of a file's alignments need a common multiple of at most 65,536 bytes, parts may nest 1,000 deep, and `--save` writes up to 1 GiB.
+
+## Packing
+Every part starts at the very next bit, even a `u8`, `bytes N`, a varint, a record or an item. Only `align` adds padding, and `align 1` pads to the next byte. Zero bits fill out the message's last byte, so the maximum, the buffer and the sizes beside limits are whole bytes.
+
+examples/pulse.layout is:
+
+    # A packet of pulse samples, packed to the bit.
+    Pulse = {
+      worn: u1
+      battery: optional(u1) u7
+      samples: list(u7) of u18
+    }
+
+and with `--buffer 244`, the command prints:
+
+    Pulse is at most 288 bytes.
+
+    A message of that size (bytes:bits):
+    offset   size  part
+       0:0  287:6  Pulse
+       0:0    0:1    worn
+       0:1    1:0    battery
+       0:1    0:1      tag = 1
+       0:2    0:7      present
+       1:1  286:5    samples
+       1:1    0:7      count = 127
+       2:0    2:2      [0]
+       4:2  283:4      [1] to [126]: repeating the 18 bits at offset 2:0
+     287:6    0:2  fill
+
+    It doesn't fit in 244 bytes: it's 44 over.
+
+    The highest limit that fits, if only that list changes:
+    now  limit  message  list
+    127    107      243  Pulse.samples (line 5)
+
+If any offset or size in the listing isn't whole bytes, they're all written as bytes:bits, so 18 bits is `2:2`. The `fill` isn't part of the first row's size.
+
+**The order of the bits.** Each byte is filled from its lowest bit, and a tag or a count goes lowest bit first, so a `u16` that starts on a byte is little-endian. A varint is its usual bytes, each written that way. So `{ a: u7, b: list(u3) up to 5 of u1 }` is saved as hex 80 02, and `{ a: u1, b: list up to 200 of {} }` as 90 03 00.
 
 ## Limits together
 To find one set of limits, the longest lists are cut to one length, and then each list has one turn to get back all that there's room for. Each turn goes to the list that's written first in the file, of those still waiting that no waiting list holds. A list holds every list inside its items, at any depth and through the definitions that they use, but not through a definition's use of itself.
@@ -101,15 +140,15 @@ To find one set of limits, the longest lists are cut to one length, and then eac
 So outer lists get their room first. If not even one outer item fits, the outer list gets 0, and a list that's only used inside it keeps its limit.
 
 ## How it works
-Each part gets a table of the most bytes that it adds from each position in its alignment cycle (src/profile.stet). Tables combine for a record or a choice, and a list's is found by doubling, so a limit of a billion takes 30 rounds. A record of half a million fields takes about half a second, and finding limits for a thousand lists takes under a second, if the alignments are small. Time and memory grow with the cycle, and finding limits also with the square of the number of lists: with `align 4096`, a hundred lists take a second or two, and a thousand take two minutes.
+Each part gets a table of the most bits that it adds from each position in its alignment cycle (src/profile.stet). Tables combine for a record or a choice, and a list's is found by doubling, so a limit of a billion takes 30 rounds. A record of half a million fields takes about half a second, and finding limits for a thousand lists takes under a second, if the alignments are small. Time and memory grow with the cycle, and finding limits also with the square of the number of lists: with `align 4096`, a hundred lists take a second or two, and a thousand take two minutes. Those times are for a file whose widths are all whole bytes. Any other has a position for each bit of its cycle, so its tables take up to eight times the time and memory.
 
-The example is built by following its listing, so `--save` copies what repeats, and builds a billion items in about a second.
+The example is built by following its listing, so `--save` copies what repeats, and builds a billion items in about a second, whichever bit they start on.
 
 ## What's proved
-src/message.stet defines a valid message, of any length, and the proofs are only as right as that file and the prefixes in src/prefix.stet. For every layout, once it has been read:
+src/message.stet defines a valid message, of any length, and the proofs are only as right as that file, the prefixes in src/prefix.stet and the order of the bits in src/packing.stet. In that definition, each part starts at the very next bit, and only the end of the message is rounded up to a byte. For every layout, with any widths, once it has been read:
 - **The maximum.** No valid message is longer, and one is exactly that long.
-- **The example.** The bytes that are built for `--save` are a valid message, and exactly as long as the maximum.
-- **The listing.** Its rows spell out those same bytes, with no gap or overlap. That covers the rows that copy or repeat earlier bytes.
+- **The example.** The bytes that are built for `--save` are a valid message, with zeros to fill out the last byte, and exactly as long as the maximum.
+- **The listing.** Its rows spell out those same bytes, to the bit, with no gap or overlap. That covers the fill, and the rows that copy or repeat earlier bits.
 - **Unbounded layouts.** A layout is called unbounded if its messages can grow without bound, and only then. One is called too large only if it's bounded, and some message is 10^18 bytes or more.
 - **A list's own limit.** With it, every valid message fits the buffer, and the longest has the size that's given. No higher limit would fit, up to what its count can hold, or 10^18 for a varint. It's only missing if not even 0 fits.
 - **Limits together.** With them, every valid message fits, and the longest has the size that's given. None is raised, and one that's lowered couldn't be one higher beside the others. No list is cut below a length that all could have had. A list is cut to 0 only if one item wouldn't fit, even with the lists inside it empty and the others as the set gives them. A set is found unless the message doesn't fit even with every list empty.
@@ -119,10 +158,10 @@ The proofs start at the parsed layout, and stop at the numbers, rows and bytes t
 
 These are only tested:
 - Reading a layout's text, and refusing a bad one. That includes the limit on nesting, which keeps the work within the stack.
-- Choosing which results to print, printing them, saving the file, and the exit codes.
+- Choosing which results to print, printing them in bytes or as bytes:bits, saving the file, and the exit codes.
 - In the listing, the names, the indentation, and the size of a row that has others below it.
 - The names and lines that say why a layout is unbounded, or which list a limit is for.
 - Which list gets spare room first, beyond what's proved about cutting a list to 0.
 - Speed, with lists of billions of items, and when saving up to 1 GiB.
 
-Random layouts are also checked against a model that follows every valid message, from their text to what's printed and saved. Some have a count or a tag near where a varint gains a byte. For those, the model follows just the longest message at each position in the alignment cycle.
+Random layouts are also checked against a model that follows every valid message, from their text to what's printed and saved. Half are packed to the bit. Some have a count or a tag near where a varint gains a byte. For those, the model follows just the longest message at each position in the alignment cycle.
