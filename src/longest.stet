@@ -7,7 +7,7 @@
 part proofs/longest, proofs/growth, proofs/repeats
 
 import ./layout { Id, Items, Member, items_keep_grain, members_keep_grain }
-import ./packing { filled, has_bits, packed, unpacked, zeros }
+import ./packing { filled, has_bits, packed, packed_reads_back, unpacked, zeros }
 import ./prefix { Prefix, number_reads_back }
 import ./profile { Cycle, bit_ceiling, divides, same_growth }
 import ./reach {
@@ -65,7 +65,9 @@ pub proof fn some_message_is_over(sizes: Sizes, root: Id, size: Int) {
     part_is_exact(sizes, root, 0, depth)
   }
 
-  longest_is_valid(sizes, root, depth, packed(part_bits(sizes, root, 0, depth)))
+  bits = part_bits(sizes, root, 0, depth)
+  packed_reads_back(bits)
+  longest_is_valid(sizes, root, depth, packed(bits))
 }
 
 // The bits of a part that starts at `at`.

@@ -1,5 +1,6 @@
 // Packs bits into bytes. Each byte is filled from its lowest bit, and a number goes lowest bit
 // first.
+part proofs/packing
 
 // A run of bits that may be longer than any list.
 pub spec data Bits { bits: List<Bool> }
@@ -15,8 +16,10 @@ spec fn is_set(bytes: [u8], at: Int) -> Bool {
 
 // The bytes that hold some bits.
 pub spec fn packed(bits: [Bool]) -> [u8] {
-  range_list(0, bits.size.ceil_div(8)).map(at => u8(binary_at(filled(bits), 8 * at, 8) else 0))
+  range_list(0, bits.size.ceil_div(8)).map(at => byte_at(filled(bits), 8 * at))
 }
+
+spec fn byte_at(bits: [Bool], at: Int) -> u8 { u8(binary_at(bits, at, 8) else 0) }
 
 // Whether `part` is in `bits` at that offset.
 pub spec fn has_bits(bits: [Bool], part: [Bool], at: Int) -> Bool {
@@ -47,14 +50,6 @@ pub spec fn binary_at(bits: [Bool], at: Int, width: Int) -> Int? {
 
   if width <= 0 { return 0 }
   Int(try bits.get(at)) + 2 * try binary_at(bits, at + 1, width - 1)
-}
-
-pub proof fn binary_reads_back(number: Int, width: Int, bits: [Bool], at: Int) {
-  require width >= 0, 0 <= number < 1 << width, has_bits(bits, binary(number, width), at)
-  decreases width
-  claim binary_at(bits, at, width) == number
-
-  if width > 0 { binary_reads_back(number / 2, width - 1, bits, at + 1) }
 }
 
 // The bits that have been added so far. Zeros fill out the last byte.
