@@ -75,5 +75,6 @@ proof fn padding_keeps_bytes(alignment: Cycle, at: Int) {
   require alignment % 8 == 0
   claim (at + (-at).floor_mod(alignment)) % 8 == 0
 
+  // The padding ends at a multiple of the alignment, which is a multiple of 8.
   prove at + (-at).floor_mod(alignment) == -8 * (alignment / 8 * (-at).floor_div(alignment))
 }

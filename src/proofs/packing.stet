@@ -12,10 +12,7 @@ pub proof fn packed_reads_back(bits: [Bool]) {
 
 proof fn byte_has_its_bits(bits: [Bool], at: Int, place: Int) {
   require 0 <= at <= bits.size - 8, 0 <= place < 8
-  claim has_bit(byte_at(bits, at), place) == bits[at + place] by {
-    unfold binary_at(bits, at, 8) 9
-    cases place
-  }
+  claim has_bit(byte_at(bits, at), place) == bits[at + place] by { unfold binary_at(bits, at, 8) 9 }
 }
 
 pub proof fn binary_reads_back(number: Int, width: Int, bits: [Bool], at: Int) {

@@ -58,6 +58,5 @@ pub proof fn same_growth(profile: Profile, early: Int, late: Int) {
   size = profile.growth.size
   if profile.grain is :byte {
     prove late / 8 == early / 8 + size * (late / (8 * size) - early / (8 * size))
-    prove early / 8 % size == late / 8 % size
   }
 }

@@ -80,7 +80,6 @@ proof fn reach_repeats(sizes: Sizes, id: Id, early: Int, late: Int, cycle: Cycle
   require reach_of(sizes.profiles, id, late) < bit_ceiling
   claim reach_of(sizes.profiles, id, early) - early == reach_of(sizes.profiles, id, late) - late
 
-  in_step_with_divisor(early, late, cycle_of(sizes.profiles, id), cycle)
   same_growth(sizes.profiles[id], early, late)
 }
 
