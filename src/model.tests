@@ -294,8 +294,8 @@ pub fn Model.longest(self) -> Int? {
 fn Model.ends(self, sketch: Sketch, inside: Int, starts: Set<Int>) -> Set<Int> {
   var all = Set<Int>()
   match sketch {
-    :field(size) => all = moved(starts, 8 * size)
-    :number(bits) => all = moved(starts, bits)
+    :field(size) => return moved(starts, 8 * size)
+    :number(bits) => return moved(starts, bits)
     :align(alignment) => all = Set.of(starts.map(at => aligned(at, alignment)))
     :record(inner) => {
       all = starts
@@ -329,14 +329,12 @@ fn Model.ends(self, sketch: Sketch, inside: Int, starts: Set<Int>) -> Set<Int> {
   if @is_thinned { thinned(all) } else { all }
 }
 
-fn thinned(offsets: Set<Int>) -> Set<Int> {
+fn thinned(take offsets: Set<Int>) -> Set<Int> {
   if offsets.size <= 1 { return offsets }
-  var furthest = Map<Int, Int>()
-  for at in offsets {
-    furthest[at % cycle] = max(at, furthest.get(at % cycle) else at)
-  }
-
-  Set.of(furthest.values())
+  var furthest = [0; cycle]
+  for at in offsets { furthest[at % cycle] = max(at, furthest[at % cycle]) }
+  offsets.retain(at => at == furthest[at % cycle])
+  offsets
 }
 
 // Whether the bytes are one whole message, with zeros to fill out the last.
