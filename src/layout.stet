@@ -33,9 +33,13 @@ Place is Shown {
 
 pub data Definition { name: Text, part: Id }
 
+// A definition such as MAX_BEATS = 60, as it was written.
+pub data NamedLimit { name: Text, line: Int, value: Count }
+
 pub type Layout {
   pub readonly parts: List<Part>,
   pub readonly definitions: List<Definition>,
+  pub readonly named_limits: List<NamedLimit>,
   // For each part, the position of the definition in which it was written.
   pub readonly homes: List<Size>,
   // For each part, false if every instance of it has to hold its own definition again.
@@ -65,7 +69,15 @@ pub type Layout {
 pub spec fn Layout.rules(self) -> Rules { Rules { parts: @parts, definitions: @definitions } }
 
 pub fn Layout.new() -> Layout {
-  Layout { parts: [], definitions: [], homes: [], can_end: [], cycle: 8, grain: :byte }
+  Layout {
+    parts: [],
+    definitions: [],
+    named_limits: [],
+    homes: [],
+    can_end: [],
+    cycle: 8,
+    grain: :byte,
+  }
 }
 
 // Adds a part to the definition that will be defined next.
@@ -88,6 +100,12 @@ pub fn Layout.define(edit self, name: Str, part: Id) {
   require @homes[part] == @definitions.size or @is_message(part)
 
   @definitions.push(Definition { name, part })
+}
+
+// Returns the limit's position among those that are named.
+pub fn Layout.define_limit(edit self, take limit: NamedLimit) -> Size {
+  @named_limits.push(limit)
+  @named_limits.size - 1
 }
 
 // Whether the part is a whole definition, and not just a piece of one.

@@ -122,6 +122,10 @@ fn Source.is_at(self, path: Path) -> Bool {
 
 fn choose_message(layout: Layout, name: Str?) -> Definition {
   wanted = name else return layout.definitions.last() else panic("a layout has a definition")
+  if layout.named_limits.any(each => each.name == wanted) {
+    fail bad_input("{wanted} is a limit, not a message")
+  }
+
   layout.definitions.first_where(each => each.name == wanted)
     else fail bad_input("the layout doesn't define {wanted}")
 }

@@ -573,6 +573,56 @@ test "a listing whose rows are all whole bytes is in bytes, whatever the widths"
   })
 }
 
+test "a named limit is listed as its number, and a member may have its name" with scenarios {
+  input = `
+    LOG = 128
+    SPARE = 0
+    M = {
+      LOG: list up to LOG of u8
+      spare: list up to SPARE of u64
+      state: choice { SPARE, busy }
+    }
+
+    `
+  stdout = `
+    M is at most 132 bytes.
+
+    A message of that size:
+    offset  size  part
+         0   132  M
+         0   130    LOG
+         0     2      count = 128
+         2     1      [0]
+         3   127      [1] to [127]: repeating the 1 byte at offset 2
+       130     1    spare
+       130     1      count = 0
+       131     1    state
+       131     1      tag = 0
+       132     0      SPARE
+
+    `
+  with_tool(() => {
+    expect run_command("-", input: input) == CommandResult { stdout }
+  })
+}
+
+test "a limit that's misused is refused by its name" with scenarios {
+  with_tool(() => {
+    expect run_command("-", input: "MAX_TAPS = 32\nM = list(u5) up to MAX_TAPS of u8\n")
+      == refusal("-:2:20: MAX_TAPS is 32, but a u5 can't count past 31")
+    expect run_command("-", input: "M = list up to MAX_TAPS of u8\nMAX_TAPS = 5\n")
+      == refusal("-:1:16: MAX_TAPS isn't defined above")
+    expect run_command("-", input: "MAX_TAPS = 5\nM = \{ taps: MAX_TAPS }\n")
+      == refusal("-:2:13: MAX_TAPS is a limit, not a type")
+    expect run_command(
+      "- --message MAX_TAPS",
+      input: "MAX_TAPS = 5\nM = list up to MAX_TAPS of u8\n",
+    ) == refusal("MAX_TAPS is a limit, not a message")
+    expect run_command("-", input: "MAX_TAPS = 5\n")
+      == refusal("-:2:1: a limit isn't a message, so expected a type, such as Message = u8")
+  })
+}
+
 test "a reader that goes away ends the tool with 141, once the example is saved" with scenarios {
   with_tool(() => {
     process = start_command("ring --save out")

@@ -1,6 +1,6 @@
 // Reads a layout from its text. README.md describes the language.
 import scan
-import ./layout { Id, Items, Layout, Member, Part, Place }
+import ./layout { Id, Items, Layout, Member, NamedLimit, Part, Place }
 import ./prefix { FixedWidth, Prefix }
 import ./profile { Count, ceiling, common_cycle, max_cycle }
 
@@ -35,6 +35,7 @@ type Parser {
   layout: Layout = Layout.new(),
   nestings: List<Int> = [],  // how deep each part goes
   defined: Map<Text, Id> = Map(),
+  limits: Map<Text, Size> = Map(),  // each name's position among the layout's named limits
   defining: Text = "",
   bare_names: List<(Text, Size)> = [],  // each alternative that has no type, and its offset
 }
@@ -42,7 +43,7 @@ type Parser {
 // The line on which an alternative ends, and whether it has a type.
 data Ending { line: Int, has_type: Bool }
 
-// The layout that this returns has at least one definition.
+// The layout that this returns defines at least one type.
 pub fn parse(source: Str) -> Layout {
   // The scanner ends a comment or a line only at LF, and doesn't skip a byte-order mark.
   text = source.trim_prefix("\u{feff}").replace("\r\n", "\n").replace("\r", "\n")
@@ -54,6 +55,10 @@ pub fn parse(source: Str) -> Layout {
   loop {
     parser.definition() catch TooDeep(_) { fail parser.too_deep() }
     if parser.input.skip_to_token() is none { break }
+  }
+
+  if parser.defined.is_empty() {
+    fail parser.input.error("a limit isn't a message, so expected a type, such as Message = u8")
   }
 
   parser.check_bare_names()
@@ -78,8 +83,17 @@ fn Parser.definition(edit self) {
     fail @input.error_at(start, "{name} is a built-in word")
   }
 
-  if @defined.has(name) { fail @input.error_at(start, "{name} is already defined") }
+  if @defined.has(name) or @limits.has(name) {
+    fail @input.error_at(start, "{name} is already defined")
+  }
+
   @input.expect_token("=")
+  if @input.skip_to_token() is some('0'..='9') {
+    value = @number(0, ceiling)
+    @limits[name] = @layout.define_limit(NamedLimit { name, line: @lines.line_at(start), value })
+    return
+  }
+
   @defining = name
   id = @part(name)
   if not @layout.can_end[id] {
@@ -125,6 +139,7 @@ fn Parser.named(edit self, name: Str, path: Str, start: Size) -> Id {
     fail @input.error_at(start, "align goes among a record's fields")
   }
 
+  if @limits.has(name) { fail @input.error_at(start, "{name} is a limit, not a type") }
   @defined.get(name) else fail @input.error_at(start, "{name} isn't defined above")
 }
 
@@ -145,12 +160,34 @@ fn Parser.list(edit self, take place: Place) -> Id {
   var limit: Count? = if prefix is :varint { none } else { prefix.capacity() }
   if @input.eat_keyword("up", word_bytes) {
     @expect_word("to")
-    limit = @number(0, prefix.capacity())
+    if @input.skip_to_token() is some('a'..='z' | 'A'..='Z' | '_') {
+      limit = @layout.named_limits[@limit_name(prefix)].value
+    } else {
+      limit = @number(0, prefix.capacity())
+    }
   }
 
   @expect_word("of")
   item = @part("{place.path}[]")
   @add(:list(Items { place, prefix, limit, item }))
+}
+
+// Reads the name of a limit that this count can hold, and returns its position in the layout.
+fn Parser.limit_name(edit self, prefix: Prefix) -> Size {
+  start = @next_offset()
+  name = @name("a limit")
+  if number_size(name) is not none or @defined.has(name) or name == @defining {
+    fail @input.error_at(start, "{name} is a type, not a limit")
+  }
+
+  index = @limits.get(name) else fail @input.error_at(start, "{name} isn't defined above")
+  value = @layout.named_limits[index].value
+  if value > prefix.capacity() {
+    reason = "a {prefix.word()} can't count past {prefix.capacity()}"
+    fail @input.error_at(start, "{name} is {value}, but {reason}")
+  }
+
+  index
 }
 
 // Reads a record's fields or a choice's alternatives, and the closing brace.

@@ -80,6 +80,53 @@ test "a list with no limit of its own has that of its count" {
   expect parse("M = list of u8").parts[1] is :list(Items { prefix: :varint, limit: none, .. })
 }
 
+test "a limit may be named, from 0 to 10^18" {
+  value = each(0, 60, ceiling)
+  name = each("MAX", "_max", "m2", "of", "varint", "u65")
+  layout = parse("# From max.h\n{name} =\n{value} M = list up to {name} of u8 UNUSED = 007")
+  expect layout.list(1).limit == value and layout.definitions == [Definition { name: "M", part: 1 }]
+  expect layout.named_limits
+    == [NamedLimit { name, line: 2, value }, NamedLimit { name: "UNUSED", line: 3, value: 7 }]
+}
+
+test "a limit is defined in digits" {
+  number = each("{ceiling + 1}", "9".repeat(30), "1_000", "0x10", "1e3")
+  expect problem("MAX = {number} M = u8") == "1:7: expected a number from 0 to {ceiling}"
+  expect problem("MAX = -1 M = u8") == "1:7: expected a type"
+}
+
+test "limits and types share one set of names" {
+  expect problem("A = {each("1", "u8")}\nA = {each("1", "u8")}") == "2:1: A is already defined"
+  word = each("list", "align", "u8", "f32")
+  expect problem("{word} = 1 M = u8") == "1:1: {word} is a built-in word"
+}
+
+test "a field or an alternative may have a limit's name" {
+  expect problem(`A = 1 M = { A: choice { A, B }, B: choice { A: u8 } } B = 2`) == "none"
+}
+
+test "a named limit has to fit the count of each list that uses it" {
+  width = each(1..=32)
+  most = (1 << width) - 1
+  lists = "L = list up to MAX of u8\nM = list(u{width}) up to\nMAX of u8"
+  expect problem("MAX = {most} {lists}") == "none"
+  expect problem("MAX = {most + 1} {lists}")
+    == "3:1: MAX is {most + 1}, but a u{width} can't count past {most}"
+}
+
+test "a type isn't a limit, and a limit isn't a type" {
+  name = each("T", "M", "u8")
+  expect problem("T = u8 M = list up to {name} of u8") == "1:23: {name} is a type, not a limit"
+  before = each("", "optional ", "list of ", "array 2 of ", `{ a: `, `choice { a: `)
+  expect problem("MAX = 1\nM = {before}MAX") == "2:{before.size + 5}: MAX is a limit, not a type"
+}
+
+test "arrays, bytes and align take only digits" {
+  expect problem("N = 4 M = array N of u8") == "1:17: expected a number from 1 to {ceiling}"
+  expect problem("N = 4 M = bytes N") == "1:17: expected a number from 0 to {ceiling}"
+  expect problem(`N = 4 M = { align N }`) == "1:19: expected a number from 1 to 65536"
+}
+
 test "a list knows where it was written" {
   parts = parse("M = \{\n rows: optional array 2 of\n list of u8 }").parts
   expect parts[2] is :list(items) and "{items.place}" == "M.rows[] (line 3)"
