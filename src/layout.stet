@@ -6,7 +6,7 @@ part proofs/layout, proofs/grain
 
 import ./message { Rules }
 import ./prefix { Prefix }
-import ./profile { Count, Cycle, Grain, Offset, common_cycle, divides }
+import ./profile { Count, Cycle, Grain, Offset, ceiling, common_cycle, divides }
 
 // A position in a layout's list of parts.
 pub type Id = Size
@@ -22,7 +22,15 @@ pub type Part =
 
 pub data Member { name: Text, part: Id }
 
-pub data Items { place: Place, prefix: Prefix, limit: Count?, item: Id }
+pub data Items {
+  place: Place,
+  prefix: Prefix,
+  limit: Count?,
+  // Lists whose limits have the same name can only change together, so the first of them stands for
+  // them all. Any other list is its own lead.
+  lead: Id,
+  item: Id,
+}
 
 // Where a part was written, such as Report.samples on line 7.
 pub data Place { path: Text, line: Int }
@@ -51,6 +59,7 @@ pub type Layout {
 }
   claim @homes.size == @parts.size and @can_end.size == @parts.size
   claim every id in 0..@parts.size { @parts[id].can_be_at(id) }
+  claim every id in 0..@parts.size { @parts[id].agrees_with_lead(id, @parts) }
   claim every id in 0..@parts.size { @can_end[id] == @parts[id].can_end(@can_end) }
   claim every part in @parts {
     if part is :padding(alignment) { divides(alignment, @cycle) }
@@ -83,6 +92,7 @@ pub fn Layout.new() -> Layout {
 // Adds a part to the definition that will be defined next.
 pub fn Layout.add(edit self, take part: Part) -> Id {
   require part.can_be_at(@parts.size), part.can_be_in(@definitions.size, @homes, @definitions)
+  require part.agrees_with_lead(@parts.size, @parts)
 
   if part is :padding(alignment) {
     @cycle = common_cycle(@cycle, alignment) else panic("the alignments fit in one cycle")
@@ -120,12 +130,46 @@ pub fn Layout.list(self, id: Id) -> read Items {
   items
 }
 
-pub fn Layout.set_limit(edit self, id: Id, limit: Count?) {
-  require @list(id).prefix.allows(limit)
-  claim @rules() == (old self).rules().with_limit(id, limit) and @cycle == old @cycle
+pub fn Layout.lead(self, list: Id) -> Id { @list(list).lead }
+
+pub spec fn Layout.is_lead_of(self, id: Id, lists: [Id]) -> Bool {
+  any list in lists { @rules().lead(list) == id }
+}
+
+// Returns the highest limit that can be counted by each list that shares this one's.
+pub fn Layout.capacity(self, list: Id) -> Count {
+  proved require @parts.get(list) is some(:list(_))
+  claim every limit: Count { @rules().can_have(list, limit) == (limit <= result) }
+
+  lead = @lead(list)
+  var most: Count = ceiling
+  for part in @parts {
+    if part is :list(items) and items.lead == lead { most = min(most, items.prefix.capacity()) }
+  }
+
+  most
+}
+
+// Changes a list's limit, and so that of each list that shares it.
+pub fn Layout.set_limit(edit self, list: Id, limit: Count?) {
+  proved require @parts.get(list) is some(:list(_)) and @rules().can_have(list, limit)
+  claim @rules() == (old self).rules().with_limit(list, limit) and @cycle == old @cycle
   claim @grain == old @grain
 
-  @parts[id] = :list(Items { ..@list(id), limit })
+  lead = @lead(list)
+  for edit part in @parts {
+    if edit part is :list(items) and items.lead == lead { items.limit = limit }
+  }
+}
+
+// Changes several limits, which are given by their leads.
+pub fn Layout.set_limits(edit self, limits: Map<Id, Count>) {
+  proved require every lead, limit in limits { @rules().can_have(lead, limit) }
+  claim @rules() == (old self).rules().with_limits(limits)
+
+  for edit part in @parts {
+    if edit part is :list(items) and limits.get(items.lead) is some(limit) { items.limit = limit }
+  }
 }
 
 // Whether some message of this kind has the part. That leaves out other definitions, and the items
@@ -230,6 +274,15 @@ pub fn Part.can_be_at(self, id: Id) -> Bool {
     :array(count, item) => count >= 1 and item < id
     :list(items) => items.item < id and items.prefix.allows(items.limit)
   }
+}
+
+// Whether a list is its own lead, or has the limit of an earlier list that is.
+fn Part.agrees_with_lead(self, id: Id, parts: [Part]) -> Bool {
+  :list(items) = self else return true
+  if items.lead >= id { return items.lead == id }
+  parts.get(items.lead) is some(:list(first))
+    and first.lead == items.lead
+    and first.limit == items.limit
 }
 
 // Whether the part holds only parts of the definition `home`, and the tops of others.

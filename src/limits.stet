@@ -1,4 +1,5 @@
-// Finds the list limits with which every message fits a buffer.
+// Finds the list limits with which every message fits a buffer. Lists that share a named limit
+// count as one here, since the only way to change one of them is to change them all.
 part proofs/limits
 
 import ./layout { Id, Layout }
@@ -12,7 +13,7 @@ pub type Buffer = Int where 0 <= it < ceiling
 // A limit, and the size of the longest message once it's set.
 pub data Fit { limit: Count, largest: ByteCount }
 
-// A limit for each of several lists, and the size of the longest message once they're all set.
+// A limit for each of several leads, and the size of the longest message once they're all set.
 pub data Plan { limits: Map<Id, Count>, largest: ByteCount }
 
 // Returns the lists that a message of this kind can have.
@@ -42,11 +43,9 @@ pub fn each_alone(sizes: Sizes, root: Id, lists: [Id], buffer: Buffer) -> List<F
     }
   }
 
-  // It wastes nothing: no higher limit that can be counted would fit. If there's none, none fits.
-  claim every i in 0..lists.size {
-    rules.parts.get(lists[i]) is some(:list(items))
-      and is_highest(result[i], rules, root, lists[i], items.prefix.capacity(), buffer)
-  }
+  // It can be counted, and wastes nothing: no higher limit that can be counted would fit. If
+  // there's none, none fits.
+  claim every i in 0..lists.size { is_best(result[i], rules, root, lists[i], buffer) }
 
   claim never panics except ["deep recursion"]
   claim terminates
@@ -56,11 +55,24 @@ pub fn each_alone(sizes: Sizes, root: Id, lists: [Id], buffer: Buffer) -> List<F
     invariant fits.size == done and trial.layout.rules() == sizes.layout.rules()
 
     items = sizes.layout.list(list)
-    fits.push(set_highest(edit trial, root, list, items.prefix.capacity(), buffer))
-    trial.set_limit(list, items.limit)
+    if lists[..done].find_where(other => sizes.layout.lead(other) == items.lead) is some(earlier) {
+      fits.push(fits[earlier])
+    } else {
+      fits.push(set_highest(edit trial, root, list, sizes.layout.capacity(list), buffer))
+      trial.set_limit(list, items.limit)
+    }
   }
 
   fits
+}
+
+// Whether the limits that can be counted, and with which every message fits, are just those up to
+// the one found.
+spec fn is_best(found: Fit?, rules: Rules, root: Id, list: Id, buffer: Int) -> Bool {
+  every limit: Count {
+    (rules.can_have(list, limit) and fits_with(rules, root, list, limit, buffer))
+      == (found is some(fit) and limit <= fit.limit)
+  }
 }
 
 // Whether the limits up to `most` with which every message fits are just those up to the one found.
@@ -95,7 +107,7 @@ pub fn together(layout: Layout, root: Id, lists: [Id], buffer: Buffer) -> Plan? 
   // There's a plan unless even empty lists don't fit, and it has a limit for each list.
   claim (result is none) == not cut_to(rules, lists, 0).all_fit(root, buffer)
   claim if result is some(plan) {
-    every id: Id { plan.limits.has(id) == lists.has(id) }
+    every id: Id { plan.limits.has(id) == layout.is_lead_of(id, lists) }
   }
 
   // No limit is raised, and one that's lowered couldn't be any higher beside the others.
@@ -107,7 +119,7 @@ pub fn together(layout: Layout, root: Id, lists: [Id], buffer: Buffer) -> Plan? 
 
   // A list is cut to 0 only if one item wouldn't fit, even with the lists inside it empty.
   claim if result is some(plan) {
-    every list in lists { has_item_if_room(layout, plan.limits, root, list, buffer) }
+    every list, _ in plan.limits { has_item_if_room(layout, plan.limits, root, list, buffer) }
   }
 
   // No list is cut below a length that all of them could have had.
@@ -124,11 +136,11 @@ pub fn together(layout: Layout, root: Id, lists: [Id], buffer: Buffer) -> Plan? 
   var limits = capped(layout, lists, cap), trial = measure_with(layout, limits)
   var largest = trial.largest(root)
   if largest > buffer { return none }
-  order = turns.order(layout, lists)
+  order = Set.of(turns.order(layout, lists).map(list => layout.lead(list))).keys()
   for done, list in order {
     invariant trial.layout.rules() == rules.with_limits(limits)
     invariant largest <= buffer and trial.layout.rules().has_maximum(root, largest)
-    invariant every id: Id { limits.has(id) == lists.has(id) }
+    invariant every id: Id { limits.has(id) == layout.is_lead_of(id, lists) }
     invariant every id, limit in limits {
       min(own_limit(rules, id), cap) <= limit <= own_limit(rules, id)
     }
@@ -173,7 +185,7 @@ spec fn own_limit(rules: Rules, list: Id) -> Count {
 // The same rules, but with none of these lists longer than `length`.
 spec fn cut_to(rules: Rules, lists: [Id], length: Count) -> Rules {
   parts = range_list(0, rules.parts.size).map(id => {
-    if lists.has(id) {
+    if any list in lists { rules.lead(list) == rules.lead(id) } {
       limited(rules.parts[id], min(own_limit(rules, id), length))
     } else {
       rules.parts[id]
@@ -249,27 +261,19 @@ fn highest_cap(layout: Layout, root: Id, lists: [Id], buffer: Buffer) -> Count {
 fn capped(layout: Layout, lists: [Id], cap: Count) -> Map<Id, Count> {
   spec rules = layout.rules()
   proved require every list in lists { is_list(rules, list) }
-  claim every id: Id { result.has(id) == lists.has(id) }
+  claim every id: Id { result.has(id) == layout.is_lead_of(id, lists) }
   claim every id, limit in result { limit == min(own_limit(rules, id), cap) }
   claim rules.with_limits(result) == cut_to(rules, lists, cap)
 
-  Map.of(lists, list => (list, Count(min(layout.list(list).limit else ceiling, cap))))
+  Map.of(lists, list => (layout.lead(list), Count(min(layout.list(list).limit else ceiling, cap))))
 }
 
 fn measure_with(layout: Layout, limits: Map<Id, Count>) -> Sizes {
+  proved require every lead, limit in limits { layout.rules().can_have(lead, limit) }
   claim result.layout.rules() == layout.rules().with_limits(limits)
 
   var changed = copy layout
-  for id in 0..layout.parts.size {
-    invariant every i in 0..id {
-      changed.parts[i] == layout.rules().with_limits(limits).parts[i]
-    }
-
-    invariant every i in id..layout.parts.size { changed.parts[i] == layout.parts[i] }
-
-    if limits.get(id) is some(limit) { changed.set_limit(id, limit) }
-  }
-
+  changed.set_limits(limits)
   Sizes.new(changed)
 }
 
@@ -277,7 +281,7 @@ fn measure_with(layout: Layout, limits: Map<Id, Count>) -> Sizes {
 fn set_highest(edit sizes: Sizes, root: Id, list: Id, most: Count, buffer: Buffer) -> Fit? {
   spec given = (old sizes).layout.rules()
   proved require given.defines(root)
-  proved require given.parts.get(list) is some(:list(items)) and most <= items.prefix.capacity()
+  proved require is_list(given, list), given.can_have(list, most)
   claim sizes.layout.rules() == given.with_limit(list, result?.limit else 0)
   claim if result is some(fit) {
     fit.largest <= buffer and sizes.layout.rules().has_maximum(root, fit.largest)

@@ -97,6 +97,36 @@ test "a list in a definition has one limit wherever that's used" {
   expect alone(`L = list(u8) of u16 M = { a: L, b: L }`, 21) == [Fit { limit: 4, largest: 18 }]
 }
 
+// With 14 for the first list alone, the second would grow too, and the message would be 44 bytes.
+test "lists that share a name get one limit, which fits when they all have it" {
+  text = `N = 2 M = { a: list up to N of u8, b: list up to N of u16 }`
+  expect alone(text, 20) == [Fit { limit: 6, largest: 20 }, Fit { limit: 6, largest: 20 }]
+  expect alone(text, 2) == [Fit { limit: 0, largest: 2 }, Fit { limit: 0, largest: 2 }]
+  expect alone(text, 1) == [none, none]
+  expect plan(text, 7) == ([1], 5)
+}
+
+test "two names for the same number aren't shared" {
+  text = `N = 2 P = 2 M = { a: list up to N of u8, b: list up to P of u16 }`
+  expect alone(text, 20) == [Fit { limit: 14, largest: 20 }, Fit { limit: 8, largest: 20 }]
+}
+
+test "a name's limit can be counted by each list that uses it, even outside the message" {
+  (other, message) = ("Other = list(u3) up to N of u8", "M = list up to N of u8")
+  expect alone("N = 2 {other} {message}", 100) == [Fit { limit: 7, largest: 8 }]
+  expect alone("N = 2 {message} {other} Last = M", 100) == [Fit { limit: 7, largest: 8 }]
+}
+
+test "a name's limit allows for a list that's in no message until it's raised" {
+  expect alone("N = 0 M = list up to N of list up to N of u8", 20)
+    == [Fit { limit: 3, largest: 13 }]
+}
+
+test "a list in digits gets the room that a shared name can't use" {
+  text = `N = 50 M = { a: list up to N of u8, b: list up to N of u16, c: list of u8 }`
+  expect plan(text, 13) == ([2, 4], 13)
+}
+
 test "a list of its own definition fits only if it's empty" {
   expect alone("M = list(u8) up to 2 of M", 1000) == [Fit { limit: 0, largest: 1 }]
 }

@@ -93,7 +93,7 @@ fn suggest_limits(sizes: Sizes, root: Id, buffer: Buffer) -> Text {
   var text = ""
   if sizes.largest(root) > buffer {
     plan = limits.together(sizes.layout, root, lists, buffer) else return report.no_plan
-    if lists.size > 1 { text = report.describe_plan(sizes.layout, plan) }
+    if lists.size > 1 { text = report.describe_plan(sizes.layout, lists, plan) }
   }
 
   if lists.is_empty() { return text }

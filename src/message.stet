@@ -15,16 +15,31 @@ pub spec fn Rules.defines(self, root: Id) -> Bool {
   any definition in @definitions { definition.part == root }
 }
 
-// The same rules, but for one list's limit.
-pub spec fn Rules.with_limit(self, id: Id, limit: Count?) -> Rules {
-  if id >= @parts.size { return self }
-  Rules { ..self, parts: @parts.with_item_at(id, limited(@parts[id], limit)) }
+// Lists have the same lead if they share a limit.
+pub spec fn Rules.lead(self, id: Id) -> Id {
+  if @parts.get(id) is some(:list(items)) { items.lead } else { id }
 }
 
-// The same rules, but for several lists' limits.
+// Whether a list could be written with this limit, and so could each list that shares it.
+pub spec fn Rules.can_have(self, list: Id, limit: Count?) -> Bool {
+  every part in @parts {
+    if part is :list(items) and items.lead == @lead(list) { items.prefix.allows(limit) }
+  }
+}
+
+// The same rules, but for one list's limit, wherever that's shared.
+pub spec fn Rules.with_limit(self, list: Id, limit: Count?) -> Rules {
+  parts = range_list(0, @parts.size).map(id => {
+    if @lead(id) == @lead(list) { limited(@parts[id], limit) } else { @parts[id] }
+  })
+
+  Rules { ..self, parts }
+}
+
+// The same rules, but for several limits, which are given by their leads.
 pub spec fn Rules.with_limits(self, limits: Map<Id, Count>) -> Rules {
   parts = range_list(0, @parts.size).map(id => {
-    if limits.get(id) is some(limit) { limited(@parts[id], limit) } else { @parts[id] }
+    if limits.get(@lead(id)) is some(limit) { limited(@parts[id], limit) } else { @parts[id] }
   })
 
   Rules { ..self, parts }

@@ -36,6 +36,7 @@ type Parser {
   nestings: List<Int> = [],  // how deep each part goes
   defined: Map<Text, Id> = Map(),
   limits: Map<Text, Size> = Map(),  // each name's position among the layout's named limits
+  leads: Map<Size, Id> = Map(),  // for each of those positions, the first list that has that limit
   defining: Text = "",
   bare_names: List<(Text, Size)> = [],  // each alternative that has no type, and its offset
 }
@@ -158,10 +159,12 @@ fn Parser.choice(edit self, path: Str, start: Size) -> Id {
 fn Parser.list(edit self, take place: Place) -> Id {
   prefix = @prefix() else :varint
   var limit: Count? = if prefix is :varint { none } else { prefix.capacity() }
+  var name: Size? = none
   if @input.eat_keyword("up", word_bytes) {
     @expect_word("to")
     if @input.skip_to_token() is some('a'..='z' | 'A'..='Z' | '_') {
-      limit = @layout.named_limits[@limit_name(prefix)].value
+      index = @limit_name(prefix)
+      (name, limit) = (index, @layout.named_limits[index].value)
     } else {
       limit = @number(0, prefix.capacity())
     }
@@ -169,7 +172,9 @@ fn Parser.list(edit self, take place: Place) -> Id {
 
   @expect_word("of")
   item = @part("{place.path}[]")
-  @add(:list(Items { place, prefix, limit, item }))
+  id = @layout.parts.size
+  lead = if name is some(index) { @leads.get_or_insert(index, id) } else { id }
+  @add(:list(Items { place, prefix, limit, lead, item }))
 }
 
 // Reads the name of a limit that this count can hold, and returns its position in the layout.

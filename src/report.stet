@@ -93,11 +93,11 @@ pub fn describe_each_alone(layout: Layout, lists: [Id], fits: [Fit?]) -> Text {
     + unicode.format_table(cells, [:right, :right, :right])
 }
 
-pub fn describe_plan(layout: Layout, plan: Plan) -> Text {
+pub fn describe_plan(layout: Layout, lists: [Id], plan: Plan) -> Text {
   var cells: List<List<Text>> = [["now", "limit", "list"]]
-  for id, limit in plan.limits {
+  for id in lists {
     list = layout.list(id)
-    cells.push([own_limit(list), "{limit}", "{list.place}"])
+    cells.push([own_limit(list), "{plan.limits[list.lead]}", "{list.place}"])
   }
 
   "\nWith all of these limits together, it's at most {bytes(plan.largest)}:\n"

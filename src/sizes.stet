@@ -47,15 +47,17 @@ pub fn Sizes.new(take layout: Layout) -> Sizes {
   Sizes { layout, profiles }
 }
 
-// Changes a list's limit, and measures just that list and the parts that hold it again.
+// Changes a list's limit, and measures again just the lists that share it and the parts that hold
+// them.
 pub fn Sizes.set_limit(edit self, list: Id, limit: Count?) {
-  proved require @layout.parts.get(list) is some(:list(items)) and items.prefix.allows(limit)
+  proved require @layout.parts.get(list) is some(:list(_)) and @layout.rules().can_have(list, limit)
   claim @layout.rules() == (old @layout).rules().with_limit(list, limit)
   claim never panics except ["deep recursion"]
 
   @layout.set_limit(list, limit)
+  lead = @layout.lead(list)
   var has_changed = List.filled(@profiles.size, false)
-  for id in list..@profiles.size {
+  for id in lead..@profiles.size {
     invariant @profiles.size == (old @profiles).size and has_changed.size == @profiles.size
     invariant every each in 0..@profiles.size {
       has_changed[each] or @profiles[each] == (old @profiles)[each]
@@ -65,7 +67,8 @@ pub fn Sizes.set_limit(edit self, list: Id, limit: Count?) {
     invariant every later in id..@profiles.size { not has_changed[later] }
     invariant every done in 0..id { is_measured(@layout.parts, @layout.grain, @profiles, done) }
 
-    if id == list or @layout.parts[id].holds_any(has_changed) {
+    is_set = @layout.parts[id] is :list(items) and items.lead == lead
+    if is_set or @layout.parts[id].holds_any(has_changed) {
       spec before = @profiles
       @profiles[id] =
         measure(@layout.parts[id], @profiles, @layout.grain, proof_only(@layout.cycle))
