@@ -119,7 +119,9 @@ pub fn together(layout: Layout, root: Id, lists: [Id], buffer: Buffer) -> Plan? 
 
   // A list is cut to 0 only if one item wouldn't fit, even with the lists inside it empty.
   claim if result is some(plan) {
-    every list, _ in plan.limits { has_item_if_room(layout, plan.limits, root, list, buffer) }
+    every list, _ in plan.limits {
+      has_item_if_room(layout, lists, plan.limits, root, list, buffer)
+    }
   }
 
   // No list is cut below a length that all of them could have had.
@@ -136,7 +138,7 @@ pub fn together(layout: Layout, root: Id, lists: [Id], buffer: Buffer) -> Plan? 
   var limits = capped(layout, lists, cap), trial = measure_with(layout, limits)
   var largest = trial.largest(root)
   if largest > buffer { return none }
-  order = Set.of(turns.order(layout, lists).map(list => layout.lead(list))).keys()
+  order = turns.order(layout, lists)
   for done, list in order {
     invariant trial.layout.rules() == rules.with_limits(limits)
     invariant largest <= buffer and trial.layout.rules().has_maximum(root, largest)
@@ -147,12 +149,16 @@ pub fn together(layout: Layout, root: Id, lists: [Id], buffer: Buffer) -> Plan? 
 
     invariant every i in 0..done { is_tight(rules, limits, root, order[i], buffer) }
     invariant every i in done..order.size { limits[order[i]] <= cap }
-    invariant every i in 0..done { has_item_if_room(layout, limits, root, order[i], buffer) }
+    invariant every i in 0..done {
+      has_item_if_room(layout, lists, limits, root, order[i], buffer)
+    }
 
     own = layout.list(list).limit else ceiling
     if own <= cap { continue }
     spec before = limits
-    prove every id, limit in before { limit <= cap or not layout.encloses(list, id) } by {
+    prove every id, limit in before {
+      limit <= cap or not turns.is_inside(layout, lists, id, list)
+    } by {
       prove order.has(id)
     }
 
@@ -167,8 +173,10 @@ pub fn together(layout: Layout, root: Id, lists: [Id], buffer: Buffer) -> Plan? 
       stays_tight(rules, before, limits, root, order[i], list, fit, buffer)
     }
 
-    prove every i in 0..=done { has_item_if_room(layout, limits, root, order[i], buffer) } by {
-      no_room_appears(layout, before, limits, root, order[i], list, fit, buffer)
+    prove every i in 0..=done {
+      has_item_if_room(layout, lists, limits, root, order[i], buffer)
+    } by {
+      no_room_appears(layout, lists, before, limits, root, order[i], list, fit, buffer)
     }
   }
 
@@ -198,6 +206,7 @@ spec fn cut_to(rules: Rules, lists: [Id], length: Count) -> Rules {
 // Whether a list isn't cut to 0, or else not even a bare item would fit.
 spec fn has_item_if_room(
   layout: Layout,
+  lists: [Id],
   limits: Map<Id, Count>,
   root: Id,
   list: Id,
@@ -205,15 +214,17 @@ spec fn has_item_if_room(
 ) -> Bool {
   limits.get(list) != 0
     or own_limit(layout.rules(), list) == 0
-    or not with_bare_item(layout, limits, list).all_fit(root, buffer)
+    or not with_bare_item(layout, lists, limits, list).all_fit(root, buffer)
 }
 
 // The rules with these limits, except that one list's is 1, and those of the lists inside it are 0.
-spec fn with_bare_item(layout: Layout, limits: Map<Id, Count>, list: Id) -> Rules {
+spec fn with_bare_item(layout: Layout, lists: [Id], limits: Map<Id, Count>, list: Id) -> Rules {
   parts = range_list(0, layout.parts.size).map(id => {
     part = layout.parts[id]
-    if limits.get(id) is some(limit) {
-      limited(part, if id == list { 1 } else if layout.encloses(list, id) { 0 } else { limit })
+    lead = layout.rules().lead(id)
+    if limits.get(lead) is some(limit) {
+      is_emptied = turns.is_inside(layout, lists, lead, list)
+      limited(part, if lead == list { 1 } else if is_emptied { 0 } else { limit })
     } else {
       part
     }

@@ -223,6 +223,30 @@ test "a shared list waits for each list that holds it, even one with no room to 
   expect plan(text, 8 + 2 * limit) == ([1, 2, limit], 8 + 2 * limit)
 }
 
+test "a name waits for each list that holds one of its lists" {
+  text = `N = 100 M = { now: list up to N of u8, past: list up to 4 of { at: u32, s: list up to N of u8 } }`
+  expect plan(text, 8) == ([0, 1], 7)
+}
+
+test "a list waits for a name that holds it, though that's also used after it" {
+  text = `N = 20 M = { a: list up to N of { x: list of u8, y: bytes 10 }, b: list up to N of u8 }`
+  expect plan(text, 14) == ([0, 1], 14)
+}
+
+test "a name doesn't wait for itself" {
+  text = `N = 9 M = { a: list up to N of list up to N of u8, b: list of u16 }`
+  expect plan(text, 10) == ([2, 1], 10)
+}
+
+// In each, one of the two limits has to be 0. They're given in the order in which their leads end.
+test "if limits hold each other, the outermost list that's written first goes first" {
+  expect plan("N = 9 M = list up to N of list up to 5 of list up to N of u8", 3) == ([2, 0], 3)
+  expect plan("N = 9 Row = list up to 5 of list up to N of u8 M = list up to N of Row", 3)
+    == ([2, 0], 3)
+  text = `N = 9 P = 9 M = { a: list up to N of list up to P of u8, b: list up to P of list up to N of u8 }`
+  expect plan(text, 5) == ([0, 3], 5)
+}
+
 test "a list doesn't wait for one that the message doesn't use" {
   expect plan(`S = list of u8 T = list of u8 Unused = list of S M = { t: T, s: S }`, 5)
     == ([2, 1], 5)

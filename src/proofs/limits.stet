@@ -53,6 +53,7 @@ proof fn stays_tight(
 // A list that gets 0 had its turn while those inside it were empty, and later turns only take room.
 proof fn no_room_appears(
   layout: Layout,
+  lists: [Id],
   before: Map<Id, Count>,
   after: Map<Id, Count>,
   root: Id,
@@ -68,14 +69,14 @@ proof fn no_room_appears(
   require every id: Id { id == raised or after.get(id) == before.get(id) }
   require is_highest(fit, rules.with_limits(before), root, raised, own_limit(rules, raised), buffer)
   require fit.limit > 0
-    or every id, limit in before { limit == 0 or not layout.encloses(raised, id) }
-  require list == raised or has_item_if_room(layout, before, root, list, buffer)
+    or every id, limit in before { limit == 0 or not turns.is_inside(layout, lists, id, raised) }
+  require list == raised or has_item_if_room(layout, lists, before, root, list, buffer)
 
-  claim has_item_if_room(layout, after, root, list, buffer)
+  claim has_item_if_room(layout, lists, after, root, list, buffer)
 
-  bare = with_bare_item(layout, after, list)
+  bare = with_bare_item(layout, lists, after, list)
   if list != raised {
-    lower_limits_fit(with_bare_item(layout, before, list), bare, root, buffer)
+    lower_limits_fit(with_bare_item(layout, lists, before, list), bare, root, buffer)
   } else if fit.limit == 0 and own_limit(rules, list) > 0 {
     prove not fits_with(rules.with_limits(before), root, list, 1, buffer)
     lower_limits_fit(rules.with_limits(before).with_limit(list, 1), bare, root, buffer)
