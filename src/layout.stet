@@ -26,6 +26,7 @@ pub data Items {
   place: Place,
   prefix: Prefix,
   limit: Count?,
+  limit_name: Size?,  // a position among the layout's named limits
   // Lists whose limits have the same name can only change together, so the first of them stands for
   // them all. Any other list is its own lead.
   lead: Id,

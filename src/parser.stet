@@ -159,12 +159,12 @@ fn Parser.choice(edit self, path: Str, start: Size) -> Id {
 fn Parser.list(edit self, take place: Place) -> Id {
   prefix = @prefix() else :varint
   var limit: Count? = if prefix is :varint { none } else { prefix.capacity() }
-  var name: Size? = none
+  var limit_name: Size? = none
   if @input.eat_keyword("up", word_bytes) {
     @expect_word("to")
     if @input.skip_to_token() is some('a'..='z' | 'A'..='Z' | '_') {
       index = @limit_name(prefix)
-      (name, limit) = (index, @layout.named_limits[index].value)
+      (limit_name, limit) = (index, @layout.named_limits[index].value)
     } else {
       limit = @number(0, prefix.capacity())
     }
@@ -173,8 +173,8 @@ fn Parser.list(edit self, take place: Place) -> Id {
   @expect_word("of")
   item = @part("{place.path}[]")
   id = @layout.parts.size
-  lead = if name is some(index) { @leads.get_or_insert(index, id) } else { id }
-  @add(:list(Items { place, prefix, limit, lead, item }))
+  lead = if limit_name is some(index) { @leads.get_or_insert(index, id) } else { id }
+  @add(:list(Items { place, prefix, limit, limit_name, lead, item }))
 }
 
 // Reads the name of a limit that this count can hold, and returns its position in the layout.

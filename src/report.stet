@@ -83,7 +83,7 @@ pub fn describe_each_alone(layout: Layout, lists: [Id], fits: [Fit?]) -> Text {
   for index, id in lists {
     list = layout.list(id)
     if fits[index] is some(fit) {
-      cells.push([own_limit(list), "{fit.limit}", "{fit.largest}", "{list.place}"])
+      cells.push([own_limit(list), "{fit.limit}", "{fit.largest}", where_to_set(layout, list)])
     } else {
       cells.push([own_limit(list), "-", "-", "{list.place}: not even 0 fits"])
     }
@@ -97,7 +97,7 @@ pub fn describe_plan(layout: Layout, lists: [Id], plan: Plan) -> Text {
   var cells: List<List<Text>> = [["now", "limit", "list"]]
   for id in lists {
     list = layout.list(id)
-    cells.push([own_limit(list), "{plan.limits[list.lead]}", "{list.place}"])
+    cells.push([own_limit(list), "{plan.limits[list.lead]}", where_to_set(layout, list)])
   }
 
   "\nWith all of these limits together, it's at most {bytes(plan.largest)}:\n"
@@ -105,6 +105,12 @@ pub fn describe_plan(layout: Layout, lists: [Id], plan: Plan) -> Text {
 }
 
 pub const no_plan = "No list limits would make it fit.\n"
+
+fn where_to_set(layout: Layout, list: Items) -> Text {
+  index = list.limit_name else return "{list.place}"
+  named = layout.named_limits[index]
+  "{list.place}: set {named.name} (line {named.line})"
+}
 
 fn own_limit(list: Items) -> Text {
   if list.limit is some(limit) { "{limit}" } else { "none" }
