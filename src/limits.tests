@@ -18,12 +18,21 @@ fn plan(text: Str, buffer: Buffer) -> (List<Count>, ByteCount)? {
   (found.limits.values(), found.largest)
 }
 
-// Returns the model's longest message, once these lists have these limits.
+// Returns every list, in the order of the model's numbers.
+fn all_lists(layout: Layout) -> List<Id> {
+  List.filled_by(layout.parts.size, id => Id(id)).filter(id => layout.parts[id] is :list(_))
+}
+
+fn number_of(layout: Layout, list: Id) -> Int {
+  all_lists(layout).find(list) else panic("the part is a list")
+}
+
+// Returns the model's longest message, once these lists' limits have been edited in turn.
 fn longest_with(model: Model, layout: Layout, changes: [(Id, Int)]) -> Int {
-  changed = Map.of_pairs(changes)
-  var limits = List<Int?>()
-  for id, part in layout.parts {
-    if part is :list(items) { limits.push(changed.get(id) else items.limit) }
+  var limits: List<Int?> =
+    all_lists(layout).map(id => layout.list(id).limit.map(limit => Int(limit)))
+  for (list, limit) in changes {
+    for number in model.sharing(number_of(layout, list)) { limits[number] = limit }
   }
 
   model.with_limits(limits).longest() else ceiling
@@ -51,6 +60,10 @@ test "a list's own limit allows for counts and tags that gain a byte" (seed: u64
   check_each_alone(model, tight_buffer(model, slack))
 }
 
+test "a name's limit fits once it's set, and one more doesn't" (seed: u64, buffer: SmallBuffer) {
+  check_each_alone(Model.random(seed, may_be_endless: true).with_names(seed), buffer)
+}
+
 fn check_each_alone(model: Model, buffer: Buffer) {
   (sizes, root) = measured(model.source())
   lists = lists_in_use(sizes.layout, root)
@@ -61,13 +74,13 @@ fn check_each_alone(model: Model, buffer: Buffer) {
     }
 
     fit = found else continue
-    expect fit.largest <= buffer
+    number = number_of(sizes.layout, list)
+    expect fit.largest <= buffer and model.can_count(number, fit.limit)
     if fit.limit > max_modeled_limit {
       expect longest_with(model, sizes.layout, [(list, max_modeled_limit)]) <= fit.largest
     } else {
       expect longest_with(model, sizes.layout, [(list, fit.limit)]) == fit.largest
-      is_uncountable =
-        sizes.layout.list(list).prefix is :fixed(width) and fit.limit + 1 == 1 << width
+      is_uncountable = not model.can_count(number, fit.limit + 1)
       expect is_uncountable or longest_with(model, sizes.layout, [(list, fit.limit + 1)]) > buffer
     }
   }
@@ -147,6 +160,13 @@ test "limits that fit together allow for counts and tags that gain a byte" (
   check_together(model, tight_buffer(model, slack))
 }
 
+test "names fit together, and none that was lowered could be higher" (
+  seed: u64,
+  buffer: SmallBuffer,
+) {
+  check_together(Model.random(seed, may_be_endless: true).with_names(seed), buffer)
+}
+
 fn check_together(model: Model, buffer: Buffer) {
   (sizes, root) = measured(model.source())
   layout = sizes.layout
@@ -156,7 +176,8 @@ fn check_together(model: Model, buffer: Buffer) {
     return
   }
 
-  expect found.largest <= buffer and found.limits.keys() == lists
+  expect found.largest <= buffer
+    and found.limits.keys() == Set.of(lists.map(list => layout.lead(list))).keys()
   changes = found.limits.map((list, limit) => (list, min(Int(limit), max_modeled_limit)))
   longest = longest_with(model, layout, changes)
   expect longest <= found.largest
@@ -186,8 +207,7 @@ test "room is shared as in the model, and no list is cut to 0 if a bare item wou
   buffer = longest_with(model, layout, lists.map(list => (list, 0))) + spare
   found = together(layout, root, lists, buffer) else panic("empty lists fit")
 
-  // These are in the order of the model's numbers.
-  ids = List.filled_by(layout.parts.size, id => Id(id)).filter(id => layout.parts[id] is :list(_))
+  ids = all_lists(layout)
   changes = found.limits.map((list, limit) => (list, Int(limit)))
   for list in model.lists() {
     if found.limits.get(ids[list.number]) == 0 and list.limit != 0 {
@@ -198,6 +218,18 @@ test "room is shared as in the model, and no list is cut to 0 if a bare item wou
 
   expected = model.share_room(lists.filter_map(list => ids.find(list)), buffer)
   for index, list in lists { expect expected[index] == found.limits[list] }
+}
+
+test "room is shared among names as in the model" (seed: u64, spare: SpareRoom) {
+  set_time_limit(120s)
+  model = Model.nested(seed).with_names(seed)
+  (sizes, root) = measured(model.source())
+  layout = sizes.layout
+  lists = lists_in_use(layout, root)
+  buffer = longest_with(model, layout, lists.map(list => (list, 0))) + spare
+  found = together(layout, root, lists, buffer) else panic("empty lists fit")
+  expected = model.share_room(lists.map(list => number_of(layout, list)), buffer)
+  for index, list in lists { expect expected[index] == found.limits[layout.lead(list)] }
 }
 
 test "lists share the room, and a short one keeps its limit" {

@@ -907,3 +907,46 @@ test "printed limits fit once they're copied into the layout" (seed: u64, shortf
     }
   })
 }
+
+test "naming limits changes neither what's printed about a message nor what's saved" (seed: u64)
+    with scenarios {
+  named = Model.random(seed, may_be_endless: true).with_names(seed)
+
+  // Blank lines stand in for the names, so that each list is on the same line.
+  blank_lines = "\n".repeat(Set.of(named.names.values()).size)
+  in_digits = blank_lines + Model { ..named, names: Map() }.source()
+  with_tool(() => {
+    outcome = run_command("- --save out", input: named.source())
+    saved = read_file_bytes("out")
+    write_file("out", "an earlier example")
+    expect outcome.exit_code != 2 and outcome == run_command("- --save out", input: in_digits)
+    expect saved is none or saved == read_file_bytes("out")
+  })
+}
+
+// Follows a row's advice as a person would, and returns none if it has no name to set.
+fn with_name_set(source: Str, row: Str) -> Text? {
+  advice = try row.cut_text(": set ").1
+  (name, some(rest)) = advice.cut_text(" (line ") else panic("the name has a line")
+  line = rest.trim_suffix(")").to_int() else panic("that's a number")
+  var lines = source.lines().map(each => "{each}")
+  expect lines[line - 1] == "{name} = {number_in(row, 0) else panic("a name has a number")}"
+  lines[line - 1] = "{name} = {number_in(row, 1) else panic("the row has a limit")}"
+  lines.join("\n")
+}
+
+type Leeway = Int where -20 <= it <= 40
+
+test "a printed limit fits once its name's line is edited" (seed: u64, leeway: Leeway)
+    with scenarios {
+  model = Model.random(seed).with_names(seed)
+  buffer = max((model.longest() else panic("the layout is bounded")) + leeway, 0)
+  with_tool(() => {
+    stdout = run_command("- -b {buffer}", input: model.source()).stdout
+    for row in table_below(stdout, "The highest limit") {
+      edited = with_name_set(model.source(), row) else continue
+      again = run_command("- -b {buffer}", input: edited)
+      expect again.exit_code == 0 and number_in(again.stdout, 4) == number_in(row, 2)
+    }
+  })
+}

@@ -21,6 +21,8 @@ pub data Model {
   // A wide layout has too many messages to follow. Two that are a multiple of `cycle` apart get the
   // same padding from there on, so this follows just the longer.
   is_thinned: Bool = false,
+  // The names of the limits that have one, by their lists' numbers.
+  names: Map<Int, Text> = Map(),
 }
 
 // A multiple of every alignment that's drawn, in bits.
@@ -164,30 +166,73 @@ fn among_others(edit rng: random.Rng, sketch: Sketch) -> Sketch {
 
 fn near(edit rng: random.Rng, number: Int) -> Int { number - 2 + rng.below(4) }
 
+// Names most of the limits, from so few names that many are shared. Each gets its lists' lowest
+// limit.
+pub fn Model.with_names(self, seed: u64) -> Model {
+  var rng = random.new(seed), named = copy self
+  choices = 1 + rng.below(5)
+  lists = @lists().sorted_by(list => list.number)
+  for list in lists {
+    if list.limit is not none and rng.below(3) > 0 {
+      named.names[list.number] = "MAX_{rng.below(choices)}"
+    }
+  }
+
+  named.with_limits(
+    lists.map(list => named.sharing(list.number).filter_map(other => lists[other].limit).min())
+  )
+}
+
+// Returns the numbers of the lists that change if this one's limit is edited.
+pub fn Model.sharing(self, number: Int) -> List<Int> {
+  name = @names.get(number) else return [number]
+  @names.keys().filter(other => @names[other] == name)
+}
+
+// Whether the layout would be accepted with this limit for the list.
+pub fn Model.can_count(self, number: Int, limit: Int) -> Bool {
+  sharing = @sharing(number)
+  @lists().all(list => not sharing.has(list.number) or list.width == 0 or limit < 1 << list.width)
+}
+
 pub fn Model.source(self) -> Text {
-  var text = ""
-  for index, definition in @definitions { text.add("D{index} = {source(definition)}\n") }
+  var text = "", next = 0
+  for list in @lists() {
+    if @names.get(list.number) is some(name) and @sharing(list.number)[0] == list.number {
+      text.add("{name} = {list.limit else panic("a name has a number")}\n")
+    }
+  }
+
+  for index, definition in @definitions {
+    text.add("D{index} = {@text_of(definition, edit next)}\n")
+  }
+
   text
 }
 
-fn source(sketch: Sketch) -> Text {
+// `next` is the number of the next list to end.
+fn Model.text_of(self, sketch: Sketch, edit next: Int) -> Text {
   match sketch {
     :field(size) => "bytes {size}"
     :number(bits) => "u{bits}"
     :align(alignment) => "\{ align {alignment} }"
-    :record(inner) => members_source(inner)
-    :choice(width, inner) => "choice{prefix_source(width)} {members_source(inner)}"
-    :optional(8, inner) => "optional {source(inner)}"
-    :optional(width, inner) => "optional{prefix_source(width)} {source(inner)}"
-    :array(count, item) => "array {count} of {source(item)}"
-    :list(width, some(limit), item) => "list{prefix_source(width)} up to {limit} of {source(item)}"
-    :list(_, none, item) => "list of {source(item)}"
+    :record(inner) => @members_source(inner, edit next)
+    :choice(width, inner) => "choice{prefix_source(width)} {@members_source(inner, edit next)}"
+    :optional(8, inner) => "optional {@text_of(inner, edit next)}"
+    :optional(width, inner) => "optional{prefix_source(width)} {@text_of(inner, edit next)}"
+    :array(count, item) => "array {count} of {@text_of(item, edit next)}"
+    :list(width, limit, item) => {
+      item_text = @text_of(item, edit next)
+      next += 1
+      most = limit else return "list of {item_text}"
+      "list{prefix_source(width)} up to {@names.get(next - 1) else "{most}"} of {item_text}"
+    }
     :named(index) => "D{index}"
   }
 }
 
-fn members_source(inner: [Sketch]) -> Text {
-  members = List.filled_by(inner.size, i => "m{i}: {source(inner[i])}").join(", ")
+fn Model.members_source(self, inner: [Sketch], edit next: Int) -> Text {
+  members = List.filled_by(inner.size, i => "m{i}: {@text_of(inner[i], edit next)}").join(", ")
   "\{ {members} }"
 }
 
@@ -218,7 +263,7 @@ fn set_limits(edit sketch: Sketch, limits: [Int?], edit next: Int) {
 }
 
 // A list's number is its position among the limits that `with_limits` takes.
-pub data WrittenList { number: Int, limit: Int?, held: Set<Int> }
+pub data WrittenList { number: Int, width: Int, limit: Int?, held: Set<Int> }
 
 // Returns the lists in the order in which they begin in the source.
 pub fn Model.lists(self) -> List<WrittenList> {
@@ -238,11 +283,11 @@ fn find_lists(sketch: Sketch, earlier: [Set<Int>], edit lists: List<WrittenList>
     :record(inner) | :choice(_, inner) =>
       Set.of(inner.flat_map(each => find_lists(each, earlier, edit lists).keys()))
     :optional(_, inner) | :array(_, inner) => find_lists(inner, earlier, edit lists)
-    :list(_, limit, item) => {
+    :list(width, limit, item) => {
       position = lists.size
       held = find_lists(item, earlier, edit lists)
       number = lists.size
-      lists.insert(position, WrittenList { number, limit, held })
+      lists.insert(position, WrittenList { number, width, limit, held })
       held.union(Set.of([number]))
     }
   }
@@ -254,25 +299,36 @@ pub fn Model.share_room(self, used: [Int], buffer: Int) -> List<Int?> {
   var limits = List<Int?>.filled(@lists().size, 0)
   loop {
     var longer = copy limits
-    for list in waiting { longer = list.one_higher(longer) else longer }
+    for list in waiting { longer = @one_higher(list, limits, longer) else longer }
     if longer == limits or not @fits(longer, buffer) { break }
     limits = longer
   }
 
-  while waiting.find_where(list => not waiting.any(other => other.held.has(list.number)))
-      is some(at) {
-    list = waiting.remove(at)
-    while list.one_higher(limits) is some(longer) and @fits(longer, buffer) { limits = longer }
+  loop {
+    free = waiting.filter(list => not waiting.any(other => other.held.has(list.number)))
+    list = free.first_where(each => not @is_held(each.number, waiting)) else free.first() else break
+    waiting.retain(other => not @sharing(list.number).has(other.number))
+    while @one_higher(list, limits, limits) is some(longer) and @fits(longer, buffer) {
+      limits = longer
+    }
   }
 
   used.map(number => limits[number])
 }
 
-// Returns the limits with one more item for this list, or none if it already has all of its own.
-fn WrittenList.one_higher(self, limits: [Int?]) -> List<Int?>? {
-  if limits[@number] == @limit { return none }
+// Whether one of these lists with another limit holds one of them that has this list's.
+fn Model.is_held(self, number: Int, lists: [WrittenList]) -> Bool {
+  sharing = @sharing(number)
+  inner = lists.map(list => list.number).filter(each => sharing.has(each))
+  lists.any(outer => not sharing.has(outer.number) and inner.any(each => outer.held.has(each)))
+}
+
+// Returns the limits with one more item than before for this list and any that share its name, or
+// none if it already had all of its own.
+fn Model.one_higher(self, list: WrittenList, before: [Int?], limits: [Int?]) -> List<Int?>? {
+  if before[list.number] == list.limit { return none }
   var higher = copy limits
-  higher[@number] = (try limits[@number]) + 1
+  for number in @sharing(list.number) { higher[number] = (try before[list.number]) + 1 }
   higher
 }
 

@@ -78,13 +78,14 @@ test "a definition that's used 2^59 times is measured once" {
 }
 
 test "changing limits gives what measuring afresh does" (seed: u64, changes: List<(u8, u8)>) {
-  var sizes = Sizes.new(parser.parse(Model.random(seed, may_be_endless: true).source()))
+  model = Model.random(seed, may_be_endless: true)
+  var sizes = Sizes.new(parser.parse(each(model, model.with_names(seed)).source()))
   ids = List.filled_by(sizes.layout.parts.size, id => id)
   lists = ids.filter(id => sizes.layout.parts[id] is :list(_))
   if lists.is_empty() { return }
   for (pick, limit) in changes {
     list = lists[Int(pick) % lists.size]
-    sizes.set_limit(list, Int(limit) % (sizes.layout.list(list).prefix.capacity() + 1))
+    sizes.set_limit(list, Int(limit) % (sizes.layout.capacity(list) + 1))
   }
 
   afresh = Sizes.new(sizes.layout)
