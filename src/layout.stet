@@ -6,7 +6,7 @@ part proofs/layout, proofs/grain
 
 import ./message { Rules }
 import ./prefix { Prefix }
-import ./profile { Count, Cycle, Grain, Offset, ceiling, common_cycle, divides }
+import ./profile { Count, Cycle, Grain, Offset, common_cycle, divides }
 
 // A position in a layout's list of parts.
 pub type Id = Size
@@ -137,18 +137,29 @@ pub spec fn Layout.is_lead_of(self, id: Id, lists: [Id]) -> Bool {
   any list in lists { @rules().lead(list) == id }
 }
 
+// Returns the lists that share this one's limit, including itself.
+fn Layout.sharing(self, list: Id) -> List<Id> {
+  proved require @parts.get(list) is some(:list(_))
+  claim every id: Id {
+    result.has(id) == (@parts.get(id) is some(:list(items)) and items.lead == @lead(list))
+  }
+
+  if @list(list).limit_name is none { return [list] }
+  lead = @lead(list)
+  var found = List<Id>()
+  for id in lead..@parts.size {
+    if @parts[id] is :list(items) and items.lead == lead { found.push(id) }
+  }
+
+  found
+}
+
 // Returns the highest limit that can be counted by each list that shares this one's.
 pub fn Layout.capacity(self, list: Id) -> Count {
   proved require @parts.get(list) is some(:list(_))
   claim every limit: Count { @rules().can_have(list, limit) == (limit <= result) }
 
-  lead = @lead(list)
-  var most: Count = ceiling
-  for part in @parts {
-    if part is :list(items) and items.lead == lead { most = min(most, items.prefix.capacity()) }
-  }
-
-  most
+  @sharing(list).map(id => @list(id).prefix.capacity()).min() else panic("the list is among them")
 }
 
 // Changes a list's limit, and so that of each list that shares it.
@@ -157,9 +168,8 @@ pub fn Layout.set_limit(edit self, list: Id, limit: Count?) {
   claim @rules() == (old self).rules().with_limit(list, limit) and @cycle == old @cycle
   claim @grain == old @grain
 
-  lead = @lead(list)
-  for edit part in @parts {
-    if edit part is :list(items) and items.lead == lead { items.limit = limit }
+  for id in @sharing(list) {
+    if edit @parts[id] is :list(items) { items.limit = limit }
   }
 }
 
@@ -277,13 +287,15 @@ pub fn Part.can_be_at(self, id: Id) -> Bool {
   }
 }
 
-// Whether a list is its own lead, or has the limit of an earlier list that is.
+// Whether a list is its own lead, or has the same named limit as an earlier list that is.
 fn Part.agrees_with_lead(self, id: Id, parts: [Part]) -> Bool {
   :list(items) = self else return true
   if items.lead >= id { return items.lead == id }
   parts.get(items.lead) is some(:list(first))
     and first.lead == items.lead
     and first.limit == items.limit
+    and first.limit_name == items.limit_name
+    and items.limit_name is not none
 }
 
 // Whether the part holds only parts of the definition `home`, and the tops of others.

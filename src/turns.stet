@@ -25,14 +25,17 @@ pub fn order(layout: Layout, lists: [Id]) -> List<Id> {
 }
 
 fn next_turn(layout: Layout, waiting: [Id]) -> Id? {
-  holders = find_holders(layout, waiting)
-  held = Set.of(
-    waiting
-      .filter(list => holders[list].has_other_than(layout.lead(list)))
-      .map(list => layout.lead(list))
-  )
-  free = waiting.filter(list => holders[list] is :nobody).map(list => layout.lead(list))
-  free.first_where(lead => not held.has(lead)) else free.first()
+  holders = find_holders(layout, waiting, try waiting.min())
+  var is_held = List.filled(layout.parts.size, false)
+  for list in waiting {
+    lead = layout.lead(list)
+    if holders[list].has_other_than(lead) { is_held[lead] = true }
+  }
+
+  next = waiting.first_where(list => holders[list] is :nobody and not is_held[layout.lead(list)])
+    else waiting.first_where(list => holders[list] is :nobody)
+    else panic("nothing encloses the list that ends last")
+  layout.lead(next)
 }
 
 // The leads of the waiting lists that enclose a part.
@@ -50,11 +53,12 @@ fn Holders.joined(self, others: Holders) -> Holders {
   }
 }
 
-fn find_holders(layout: Layout, waiting: [Id]) -> List<Holders> {
+// Returns the holders of each part from `lowest` on.
+fn find_holders(layout: Layout, waiting: [Id], lowest: Id) -> List<Holders> {
   var is_waiting = List.filled(layout.parts.size, false)
   for list in waiting { is_waiting[list] = true }
   var holders = List.filled(layout.parts.size, Holders.nobody)
-  for id in reverse 0..layout.parts.size {
+  for id in reverse lowest..layout.parts.size {
     around = if is_waiting[id] { holders[id].joined(:only(layout.lead(id))) } else { holders[id] }
     if around is :nobody { continue }
     for inner in layout.parts[id].inner_parts() { holders[inner] = holders[inner].joined(around) }

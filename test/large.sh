@@ -26,6 +26,15 @@ check 0 'M is at most 400000 bytes.' wide
 check 1 "together, it's at most 100000 bytes" lists --buffer 100000
 test "$(grep -c '^100  *24  M.f' out)" = 1000
 
+# The same lists with one name for their limits, and then with a name each.
+{ echo 'MAX = 100'; sed 's/up to 100/up to MAX/' lists; } > one_name
+check 1 "together, it's at most 100000 bytes" one_name --buffer 100000
+test "$(grep -c '^100  *24 .*: set MAX (line 1)$' out)" = 2000
+
+{ repeat 1000 'MAX_f%d = 100'; sed 's/^\(f[0-9]*\)\(.*up to \)100/\1\2MAX_\1/' lists; } > many_names
+check 1 "together, it's at most 100000 bytes" many_names --buffer 100000
+test "$(grep -c '^100  *24  M.f.*: set MAX_f' out)" = 1000
+
 echo 'M = list up to 1000000000000 of choice { a: bytes 5, b: { align 65536, x: u8 } }' > cycle
 check 1 'M is at most 65536000000000001 bytes.' cycle --buffer 1000000000000
 grep -q ' 15258789 ' out
@@ -42,6 +51,14 @@ test "$(wc -c < message)" -eq 1000
 { echo 'M ='; repeat 999 'list of'; echo 'u8'; } > deep_unlimited
 (ulimit -t 20; check 1 "together, it's at most 500 bytes" deep_unlimited --buffer 500)
 test "$(grep -c '^none  1000000000000000000  M' out)" = 997
+
+# Each name holds each of the others, so the outermost goes first, and the next gets 0.
+{
+  repeat 499 'N%d = 1000000000000000000'
+  echo 'M ='; repeat 499 'list up to N%d of'; repeat 499 'list up to N%d of'; echo 'u8'
+} > ring_of_names
+(ulimit -t 20; check 1 "together, it's at most 500 bytes" ring_of_names --buffer 500)
+grep -q ' 498  M (line 501): set N0 (line 1)$' out
 
 echo 'M = list(u32) up to 20000000 of optional u8' > tagged
 check 0 'M is at most 40000004 bytes.' tagged --save message
