@@ -4,7 +4,7 @@
 // stored once however often it's used, and one pass from the front can measure everything.
 part proofs/layout, proofs/grain
 
-import ./message { Rules }
+import ./message { Rules, limited }
 import ./prefix { Prefix }
 import ./profile { Count, Cycle, Grain, Offset, common_cycle, divides }
 
@@ -133,15 +133,17 @@ pub fn Layout.list(self, id: Id) -> read Items {
 
 pub fn Layout.lead(self, list: Id) -> Id { @list(list).lead }
 
-pub spec fn Layout.is_lead_of(self, id: Id, lists: [Id]) -> Bool {
-  any list in lists { @rules().lead(list) == id }
+pub spec fn Layout.has_lead(self, list: Id, lead: Int) -> Bool { @rules().lead(list) == lead }
+
+pub spec fn Layout.is_lead_of(self, id: Int, lists: [Id]) -> Bool {
+  any list in lists { @has_lead(list, id) }
 }
 
 // Returns the lists that share this one's limit, including itself.
 fn Layout.sharing(self, list: Id) -> List<Id> {
   proved require @parts.get(list) is some(:list(_))
   claim every id: Id {
-    result.has(id) == (@parts.get(id) is some(:list(items)) and items.lead == @lead(list))
+    result.has(id) == (@parts.get(id) is some(:list(items)) and items.lead == @rules().lead(list))
   }
 
   if @list(list).limit_name is none { return [list] }
@@ -158,8 +160,29 @@ fn Layout.sharing(self, list: Id) -> List<Id> {
 pub fn Layout.capacity(self, list: Id) -> Count {
   proved require @parts.get(list) is some(:list(_))
   claim every limit: Count { @rules().can_have(list, limit) == (limit <= result) }
+  claim never panics
 
-  @sharing(list).map(id => @list(id).prefix.capacity()).min() else panic("the list is among them")
+  var most = @list(list).prefix.capacity()
+  ids = @sharing(list)
+  for done, id in ids {
+    invariant every i in 0..done {
+      @parts.get(ids[i]) is some(:list(items)) and most <= items.prefix.capacity()
+    }
+
+    invariant any part in @parts {
+      part is :list(items) and items.lead == @rules().lead(list) and items.prefix.capacity() == most
+    }
+
+    most = min(most, @list(id).prefix.capacity())
+  }
+
+  prove every id in 0..@parts.size {
+    if @parts[id] is :list(items) and items.lead == @rules().lead(list) {
+      ids.has(id) and most <= items.prefix.capacity()
+    }
+  }
+
+  most
 }
 
 // Changes a list's limit, and so that of each list that shares it.
@@ -168,7 +191,18 @@ pub fn Layout.set_limit(edit self, list: Id, limit: Count?) {
   claim @rules() == (old self).rules().with_limit(list, limit) and @cycle == old @cycle
   claim @grain == old @grain
 
-  for id in @sharing(list) {
+  ids = @sharing(list)
+  for done, id in ids {
+    invariant @parts.size == (old @parts).size
+    invariant every each in 0..@parts.size {
+      @parts[each]
+        == if ids[..done].has(each) {
+          limited((old @parts)[each], limit)
+        } else {
+          (old @parts)[each]
+        }
+    }
+
     if edit @parts[id] is :list(items) { items.limit = limit }
   }
 }
@@ -255,7 +289,7 @@ pub fn Layout.parts_in_use(self, root: Id) -> List<Id> {
   used.reversed()
 }
 
-fn mark(edit is_marked: [Bool], ids: [Id]) {
+pub fn mark(edit is_marked: [Bool], ids: [Id]) {
   claim every id in 0..is_marked.size { is_marked[id] == ((old is_marked)[id] or ids.has(id)) }
 
   for id in ids { is_marked[id] = true }

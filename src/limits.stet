@@ -51,19 +51,49 @@ pub fn each_alone(sizes: Sizes, root: Id, lists: [Id], buffer: Buffer) -> List<F
   claim terminates
 
   var trial = copy sizes, fits = List<Fit?>()
+  var searched = Map<Id, Size>()  // for each lead, where its answer is in `fits`
   for done, list in lists {
+    invariant every id, i in searched { i < done and rules.lead(lists[i]) == id }
     invariant fits.size == done and trial.layout.rules() == sizes.layout.rules()
+    invariant every i in 0..done { is_best(fits[i], rules, root, lists[i], buffer) }
+    invariant every i in 0..done {
+      if fits[i] is some(fit) {
+        fit.largest <= buffer
+          and rules.with_limit(lists[i], fit.limit).has_maximum(root, fit.largest)
+      }
+    }
 
-    items = sizes.layout.list(list)
-    if lists[..done].find_where(other => sizes.layout.lead(other) == items.lead) is some(earlier) {
+    lead = sizes.layout.lead(list)
+    if searched.get(lead) is some(earlier) {
+      proof shared_limits_agree(rules, lists[earlier], list)
       fits.push(fits[earlier])
     } else {
-      fits.push(set_highest(edit trial, root, list, sizes.layout.capacity(list), buffer))
-      trial.set_limit(list, items.limit)
+      searched[lead] = done
+      fits.push(find_best(edit trial, root, list, buffer))
     }
   }
 
   fits
+}
+
+// Tries limits for one list, and then puts its own back.
+fn find_best(edit sizes: Sizes, root: Id, list: Id, buffer: Buffer) -> Fit? {
+  spec given = (old sizes).layout.rules()
+  proved require given.defines(root), is_list(given, list)
+  claim sizes.layout.rules() == given and is_best(result, given, root, list, buffer)
+  claim if result is some(fit) {
+    fit.largest <= buffer and given.with_limit(list, fit.limit).has_maximum(root, fit.largest)
+  }
+
+  claim never panics except ["deep recursion"]
+
+  own = sizes.layout.list(list).limit
+  proof own_limit_changes_nothing(sizes.layout, list, own)
+  most = sizes.layout.capacity(list)
+  found = set_highest(edit sizes, root, list, most, buffer)
+  proof last_limit_counts(given, list, found?.limit else 0, own)
+  sizes.set_limit(list, own)
+  found
 }
 
 // Whether the limits that can be counted, and with which every message fits, are just those up to
@@ -153,6 +183,7 @@ pub fn together(layout: Layout, root: Id, lists: [Id], buffer: Buffer) -> Plan? 
       has_item_if_room(layout, lists, limits, root, order[i], buffer)
     }
 
+    prove is_lead(rules, list)
     own = layout.list(list).limit else ceiling
     if own <= cap { continue }
     spec before = limits
@@ -184,6 +215,8 @@ pub fn together(layout: Layout, root: Id, lists: [Id], buffer: Buffer) -> Plan? 
 }
 
 spec fn is_list(rules: Rules, id: Id) -> Bool { rules.parts.get(id) is some(:list(_)) }
+
+spec fn is_lead(rules: Rules, id: Id) -> Bool { is_list(rules, id) and rules.lead(id) == id }
 
 // A list's limit as it was written. No suggestion is above the ceiling, even if it has none.
 spec fn own_limit(rules: Rules, list: Id) -> Count {
@@ -301,15 +334,13 @@ fn set_highest(edit sizes: Sizes, root: Id, list: Id, most: Count, buffer: Buffe
   claim is_highest(result, given, root, list, most, buffer)
   claim never panics except ["deep recursion"]
 
-  empty_size: ByteCount? = if sizes.layout.list(list).limit == 0 {
-    sizes.largest(root)
-  } else {
-    none
-  }
-
+  own = sizes.layout.list(list).limit
+  empty_size: ByteCount? = if own == 0 { sizes.largest(root) } else { none }
+  spec var latest = own
+  proof own_limit_changes_nothing(sizes.layout, list, own)
   var search = Search { low: 0, high: most }, seems_free = false
   while search.guess() is some(guess) {
-    invariant sizes.layout.rules().with_limit(list, none) == given.with_limit(list, none)
+    invariant sizes.layout.rules() == given.with_limit(list, latest)
     invariant search.low <= search.high <= most
     invariant search.low == 0 or given.with_limit(list, search.low).all_fit(root, buffer)
     invariant search.high == most
@@ -317,6 +348,8 @@ fn set_highest(edit sizes: Sizes, root: Id, list: Id, most: Count, buffer: Buffe
 
     // A list inside an empty one takes no room, and doubling would need 60 slow rounds to show it.
     tried = if seems_free { search.high } else { guess }
+    proof last_limit_counts(given, list, latest, tried)
+    spec latest = tried
     sizes.set_limit(list, tried)
     size = sizes.largest(root)
     search.narrow(tried, size <= buffer)
@@ -324,11 +357,13 @@ fn set_highest(edit sizes: Sizes, root: Id, list: Id, most: Count, buffer: Buffe
   }
 
   limit = search.low
+  proof last_limit_counts(given, list, latest, limit)
   sizes.set_limit(list, limit)
   prove sizes.layout.rules() == given.with_limit(list, limit)
   largest = sizes.largest(root)
-  proof fitting_limits_come_first(given, root, list, buffer)
-  if largest <= buffer { Fit { limit, largest } } else { none }
+  found: Fit? = if largest <= buffer { Fit { limit, largest } } else { none }
+  proof search_finds_highest(found, given, root, list, limit, most, buffer)
+  found
 }
 
 // A search for the highest number that fits, or else 0. It's from `low` to `high`. A higher limit

@@ -16,7 +16,7 @@ pub spec fn Rules.defines(self, root: Id) -> Bool {
 }
 
 // Lists have the same lead if they share a limit.
-pub spec fn Rules.lead(self, id: Id) -> Id {
+pub spec fn Rules.lead(self, id: Int) -> Int {
   if @parts.get(id) is some(:list(items)) { items.lead } else { id }
 }
 

@@ -1,13 +1,42 @@
 // Why a search can stop at the first limit that doesn't fit.
 part of limits
 
-proof fn fitting_limits_come_first(rules: Rules, root: Id, list: Id, buffer: Int) {
-  claim every low: Count, high: Count {
-    if low <= high and rules.with_limit(list, high).all_fit(root, buffer) {
-      rules.with_limit(list, low).all_fit(root, buffer)
-    }
+proof fn fitting_limits_come_first(
+  rules: Rules,
+  root: Id,
+  list: Id,
+  low: Count,
+  high: Count,
+  buffer: Int,
+) {
+  require low <= high
+  claim if fits_with(rules, root, list, high, buffer) { fits_with(rules, root, list, low, buffer) }
+
+  lower_limits_fit(rules.with_limit(list, low), rules.with_limit(list, high), root, buffer)
+}
+
+proof fn search_finds_highest(
+  found: Fit?,
+  rules: Rules,
+  root: Id,
+  list: Id,
+  last: Count,
+  most: Count,
+  buffer: Int,
+) {
+  require last <= most, (found?.limit else 0) == last
+  require (found is not none) == fits_with(rules, root, list, last, buffer)
+  require last == most or not fits_with(rules, root, list, last + 1, buffer)
+  claim is_highest(found, rules, root, list, most, buffer)
+
+  prove every limit in 0..=most {
+    fits_with(rules, root, list, limit, buffer) == (found is not none and limit <= last)
   } by {
-    lower_limits_fit(rules.with_limit(list, low), rules.with_limit(list, high), root, buffer)
+    if limit <= last {
+      fitting_limits_come_first(rules, root, list, limit, last, buffer)
+    } else {
+      fitting_limits_come_first(rules, root, list, last + 1, limit, buffer)
+    }
   }
 }
 
@@ -33,7 +62,10 @@ proof fn stays_tight(
   fit: Fit,
   buffer: Int,
 ) {
-  require is_list(rules, raised), before.has(raised), before[raised] <= fit.limit
+  require is_lead(rules, raised),
+    is_lead(rules, list),
+    before.has(raised),
+    before[raised] <= fit.limit
   require after.get(raised) == fit.limit
   require every id: Id { id == raised or after.get(id) == before.get(id) }
   require is_highest(fit, rules.with_limits(before), root, raised, own_limit(rules, raised), buffer)
@@ -64,7 +96,10 @@ proof fn no_room_appears(
 ) {
   spec rules = layout.rules()
 
-  require is_list(rules, raised), before.has(raised), before[raised] <= fit.limit
+  require is_lead(rules, raised),
+    is_lead(rules, list),
+    before.has(raised),
+    before[raised] <= fit.limit
   require after.get(raised) == fit.limit
   require every id: Id { id == raised or after.get(id) == before.get(id) }
   require is_highest(fit, rules.with_limits(before), root, raised, own_limit(rules, raised), buffer)
@@ -90,6 +125,24 @@ proof fn one_limit_changes(
   list: Id,
   limit: Count,
 ) {
+  require is_lead(rules, list)
   require after.get(list) == limit, every id: Id { id == list or after.get(id) == before.get(id) }
   claim rules.with_limits(before).with_limit(list, limit) == rules.with_limits(after)
+}
+
+proof fn last_limit_counts(rules: Rules, list: Id, first: Count?, last: Count?) {
+  claim rules.with_limit(list, first).with_limit(list, last) == rules.with_limit(list, last)
+}
+
+// That's because the lists that share a limit all have the same one.
+proof fn own_limit_changes_nothing(layout: Layout, list: Id, own: Count?) {
+  require layout.parts.get(list) is some(:list(items)) and items.limit == own
+  claim layout.rules().with_limit(list, own) == layout.rules()
+}
+
+proof fn shared_limits_agree(rules: Rules, list: Id, other: Id) {
+  require rules.lead(list) == rules.lead(other)
+  claim every limit: Count {
+    rules.with_limit(list, limit) == rules.with_limit(other, limit)
+  }
 }
