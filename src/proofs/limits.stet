@@ -35,6 +35,7 @@ proof fn search_finds_highest(
     if limit <= last {
       fitting_limits_come_first(rules, root, list, limit, last, buffer)
     } else {
+      // If a higher limit fitted, so would the one after the last.
       fitting_limits_come_first(rules, root, list, last + 1, limit, buffer)
     }
   }

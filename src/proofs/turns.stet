@@ -44,17 +44,6 @@ proof fn holders_pass_down(
   prove every outer in waiting {
     encloses_by(layout, outer, id, id + 1) == layout.encloses(outer, id)
   }
-
-  prove every outer in waiting {
-    encloses_by(layout, outer, inner, id)
-      == (encloses_by(layout, outer, inner, id + 1)
-        or (layout.parts[id].names(inner) and (outer == id or layout.encloses(outer, id))))
-  }
-
-  prove every lead: Id {
-    before.joined(around).has_other_than(lead)
-      == (before.has_other_than(lead) or around.has_other_than(lead))
-  }
 }
 
 // Nothing encloses the list that ends last.
@@ -115,5 +104,6 @@ proof fn next_is_outside(
 
   prove not holds(layout, lists, outer, next)
 
+  // If it goes while it's held, the waiting lists are the tangle.
   if is_deadlock(layout, waiting) { prove is_tangled(layout, lists, lead) }
 }
