@@ -168,7 +168,7 @@ pub spec fn is_inside(layout: Layout, lists: [Id], inner: Id, outer: Id) -> Bool
     and (any list in lists {
       layout.has_lead(list, inner) and holds(layout, lists, outer, list)
     })
-    and (not is_tangled(layout, lists, inner) or every list in lists {
+    and (not is_tangled(layout, lists, outer) or every list in lists {
       if layout.has_lead(list, inner) { holds(layout, lists, outer, list) }
     })
 }

@@ -105,5 +105,5 @@ proof fn next_is_outside(
   prove not holds(layout, lists, outer, next)
 
   // If it goes while it's held, the waiting lists are the tangle.
-  if is_deadlock(layout, waiting) { prove is_tangled(layout, lists, lead) }
+  if is_deadlock(layout, waiting) { prove is_tangled(layout, lists, outer) }
 }
