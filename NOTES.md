@@ -3,7 +3,7 @@
 ## Open questions
 The ticket on named limits doesn't say what to suggest when several lists use one name. Setting the name to a number that's right for just one of them could overflow the buffer, against rule 3. So they count as one list, as the uses of a definition do. That leaves two questions:
 - Should the first table still be headed "if only that list changes"? It is, though such a row is about all the lists with its name. It says "not even 0 fits" only if setting the name to 0 wouldn't fit.
-- What should rule 8 ask if limits hold each other in a ring, as in `list up to N of list up to 5 of list up to N of u8`? Sometimes no numbers meet it as it stood, since emptying the inner list empties the outer one. For a limit that's in a ring or held by one, it now empties only the limits that the message uses nowhere but inside that one.
+- What should rule 8 ask if limits hold each other in a ring, as in `list up to N of list up to 5 of list up to N of u8`? Sometimes no numbers meet it for every limit, since emptying the inner list empties the outer one. For a limit that's in a ring or held by one, it now empties only the limits that the message uses nowhere but inside that one.
 
 ## Rules that must always hold
 1. No valid message is longer than the reported maximum.

@@ -69,13 +69,13 @@ and the command prints:
 | Option | What it does |
 |-|-|
 | `-b`, `--buffer BYTES` | Says whether every message fits, and suggests list limits |
-| `-m`, `--message NAME` | Measures that definition, and not the last one |
+| `-m`, `--message NAME` | Measures that type, and not the last one |
 | `-s`, `--save FILE` | Writes the example's bytes to a file |
 
 A layout named `-` is read from standard input. The exit code is 0 if there's a maximum and it fits any buffer that was given, 1 if not, 2 for a bad layout or command line, and 3 if the example or the report couldn't be written. A closed pipe ends it with 141.
 
 ## Layouts
-A layout is a series of definitions, `Name = type`. Each may use those above it, and itself. `#` starts a comment. Where one alternative ends and the next begins on the same line, they need a comma if either has no type, so a lost colon, as in `choice { idle, steps uint32 }`, is refused. Other commas between fields or alternatives are optional.
+A layout is a series of definitions, `Name = type`, or `NAME = 60` for a list's limit. A type may use the definitions above it, and itself. `#` starts a comment. Where one alternative ends and the next begins on the same line, they need a comma if either has no type, so a lost colon, as in `choice { idle, steps uint32 }`, is refused. Other commas between fields or alternatives are optional.
 
 | Type | What it holds |
 |-|-|
@@ -86,7 +86,7 @@ A layout is a series of definitions, `Name = type`. Each may use those above it,
 | `optional T` | A tag of 0, or a tag of 1 and a T |
 | `choice { a: T, b }` | A tag, counted from 0, and then that alternative. One with no type is empty, and can't have the name of a type: write `b: {}` if it must |
 | `array N of T` | Exactly N items, with no count |
-| `list up to N of T` | A count, and then that many items |
+| `list up to N of T` | A count, and then that many items. N is in digits, or is a named limit |
 | `list of T` | The same, with any count that can be written |
 
 **Check the spelling of alternatives that have no type.** A misspelt type that stands alone, like `Beet` in `choice { idle, Beet }`, can't be told from an empty alternative. It's read as one with no warning, and the maximum leaves out the bytes that you meant it to have.
@@ -134,10 +134,40 @@ If any offset or size in the listing isn't whole bytes, they're all written as b
 
 **The order of the bits.** Each byte is filled from its lowest bit, and a tag or a count goes lowest bit first, so a `u16` that starts on a byte is little-endian. A varint is its usual bytes, each written that way. So `{ a: u7, b: list(u3) up to 5 of u1 }` is saved as hex 80 02, and `{ a: u1, b: list up to 200 of {} }` as 90 03 00.
 
+## Named limits
+A definition may be a number from 0 to 10^18, which the lists below it can use as their limit. examples/night.layout is:
+
+    # From night.h
+    MAX_STAGES = 480
+    MAX_TEMPS = 4
+
+    Night = {
+      stages: list(u9) up to MAX_STAGES of u2
+      temps: list(u3) up to MAX_TEMPS of i11
+    }
+
+and with `--buffer 20`, the report ends by saying which lines to edit:
+
+    The highest limit that fits, if only that list changes:
+    now  limit  message  list
+    480     52       20  Night.stages (line 6): set MAX_STAGES (line 2)
+      4      -        -  Night.temps (line 7): not even 0 fits
+
+    With all of these limits together, it's at most 20 bytes:
+    now  limit  list
+    480     52  Night.stages (line 6): set MAX_STAGES (line 2)
+      4      4  Night.temps (line 7): set MAX_TEMPS (line 3)
+
+Limits and types share one set of names, but a field or an alternative may have a limit's name, and a limit may go unused. A limit isn't a type or a message, so a file needs at least one type. Arrays, `bytes` and `align` take only digits.
+
+**Lists that share a name count as one list** in both tables, since setting the name changes them all. Each has a row with the same numbers, which hold when they all have that limit. To get a separate limit for each, give them separate names.
+
 ## Limits together
 To find one set of limits, the longest lists are cut to one length, and then each list has one turn to get back all that there's room for. Each turn goes to the list that's written first in the file, of those still waiting that no waiting list holds. A list holds every list inside its items, at any depth and through the definitions that they use, but not through a definition's use of itself.
 
 So outer lists get their room first. If not even one outer item fits, the outer list gets 0, and a list that's only used inside it keeps its limit.
+
+Lists that share a name take one turn together. So a list is passed over while another with its name is waiting inside a waiting list that has a different limit. Limits can hold each other in a ring, as in `list up to N of list up to 5 of list up to N of u8`. If that would pass over every list, none is passed over.
 
 ## How it works
 Each part gets a table of the most bits that it adds from each position in its alignment cycle (src/profile.stet). Tables combine for a record or a choice, and a list's is found by doubling, so a limit of a billion takes 30 rounds. A record of half a million fields takes about half a second, and finding limits for a thousand lists takes under a second, if the alignments are small. Time and memory grow with the cycle, and finding limits also with the square of the number of lists: with `align 4096`, a hundred lists take a second or two, and a thousand take two minutes. Those times are for a file whose widths are all whole bytes. Any other has a position for each bit of its cycle, so its tables take up to eight times the time and memory.
@@ -150,18 +180,20 @@ src/message.stet defines a valid message, of any length, and the proofs are only
 - **The example.** The bytes that are built for `--save` are a valid message, with zeros to fill out the last byte, and exactly as long as the maximum.
 - **The listing.** Its rows spell out those same bytes, to the bit, with no gap or overlap. That covers the fill, and the rows that copy or repeat earlier bits.
 - **Unbounded layouts.** A layout is called unbounded if its messages can grow without bound, and only then. One is called too large only if it's bounded, and some message is 10^18 bytes or more.
-- **A list's own limit.** With it, every valid message fits the buffer, and the longest has the size that's given. No higher limit would fit, up to what its count can hold, or 10^18 for a varint. It's only missing if not even 0 fits.
+- **A list's own limit.** With it, every valid message fits the buffer, and the longest has the size that's given. No higher limit would fit, up to what its count can hold, or 10^18 for a varint, and it's never above that. It's only missing if not even 0 fits.
 - **Limits together.** With them, every valid message fits, and the longest has the size that's given. None is raised, and one that's lowered couldn't be one higher beside the others. No list is cut below a length that all could have had. A list is cut to 0 only if one item wouldn't fit, even with the lists inside it empty and the others as the set gives them. A set is found unless the message doesn't fit even with every list empty.
+- **Shared limits.** In those two, lists that share a limit count as one list: the limit is set for all of them, and each of their counts can hold it. That list is inside another if any of them is. But if the outer one is in a ring of limits that hold each other, or is held by such a ring, only the limits that the message uses nowhere but inside it count as inside it.
 - **No crash or endless loop.** Working out any of those ends, and doesn't panic, unless it runs out of memory or stack.
 
 The proofs start at the parsed layout, and stop at the numbers, rows and bytes that are handed over to be printed or saved. They rely on the layout being well formed: for instance, that each definition has a message that ends. That's checked on every call as the layout is built, so a slip in the parser there would be a panic, and not a wrong answer.
 
 These are only tested:
 - Reading a layout's text, and refusing a bad one. That includes the limit on nesting, which keeps the work within the stack.
+- Looking up a named limit, finding the lists that share it, and that naming it doesn't change the maximum, the listing or the saved bytes.
 - Choosing which results to print, printing them in bytes or as bytes:bits, saving the file, and the exit codes.
 - In the listing, the names, the indentation, and the size of a row that has others below it.
-- The names and lines that say why a layout is unbounded, or which list a limit is for.
+- The names and lines that say why a layout is unbounded, which list a limit is for, or which name to set.
 - Which list gets spare room first, beyond what's proved about cutting a list to 0.
 - Speed, with lists of billions of items, and when saving up to 1 GiB.
 
-Random layouts are also checked against a model that follows every valid message, from their text to what's printed and saved. Half are packed to the bit. Some have a count or a tag near where a varint gains a byte. For those, the model follows just the longest message at each position in the alignment cycle.
+Random layouts are also checked against a model that follows every valid message, from their text to what's printed and saved. Half are packed to the bit. Some have named limits, which are often shared. Some have a count or a tag near where a varint gains a byte. For those, the model follows just the longest message at each position in the alignment cycle.
