@@ -175,23 +175,29 @@ Each part gets a table of the most bits that it adds from each position in its a
 The example is built by following its listing, so `--save` copies what repeats, and builds a billion items in about a second, whichever bit they start on.
 
 ## What's proved
-src/message.stet defines a valid message, of any length, and the proofs are only as right as that file, the prefixes in src/prefix.stet and the order of the bits in src/packing.stet. In that definition, each part starts at the very next bit, and only the end of the message is rounded up to a byte. For every layout, with any widths, once it has been read:
+These hold for every layout, with any widths, once it has been read. They're about the one type that's measured: **a suggested limit may not fit another type in the file** that uses the same list or name, so check each with `--message`.
 - **The maximum.** No valid message is longer, and one is exactly that long.
 - **The example.** The bytes that are built for `--save` are a valid message, with zeros to fill out the last byte, and exactly as long as the maximum.
 - **The listing.** Its rows spell out those same bytes, to the bit, with no gap or overlap. That covers the fill, and the rows that copy or repeat earlier bits.
 - **Unbounded layouts.** A layout is called unbounded if its messages can grow without bound, and only then. One is called too large only if it's bounded, and some message is 10^18 bytes or more.
-- **A list's own limit.** With it, every valid message fits the buffer, and the longest has the size that's given. No higher limit would fit, up to what its count can hold, or 10^18 for a varint, and it's never above that. It's only missing if not even 0 fits.
-- **Limits together.** With them, every valid message fits, and the longest has the size that's given. None is raised, and one that's lowered couldn't be one higher beside the others. No list is cut below a length that all could have had. A list is cut to 0 only if one item wouldn't fit, even with the lists inside it empty and the others as the set gives them. A set is found unless the message doesn't fit even with every list empty.
-- **Shared limits.** In those two, lists that share a limit count as one list: the limit is set for all of them, and each of their counts can hold it. That list is inside another if any of them is. But if the outer one is in a ring of limits that hold each other, or is held by such a ring, only the limits that the message uses nowhere but inside it count as inside it.
-- **No crash or endless loop.** Working out any of those ends, and doesn't panic, unless it runs out of memory or stack.
+- **A list's own limit.** With it, every valid message fits the buffer, and the longest has the size that's given. It's the highest limit that fits and that the list's count can hold, which for a varint is up to 10^18. A list is said to have none only if not even 0 fits.
+- **Limits together.** With them, every valid message fits, and the longest has the size that's given. They're found unless the message doesn't fit even with every list empty. None is raised, and one that's lowered wouldn't fit if it were one higher. If cutting all the longer lists to one length would fit, no list is cut below that length.
+- **Cutting a list to 0.** Limits together do that only if one item wouldn't fit, even with the lists inside it empty and the others as suggested.
+- **No crash or endless loop.** Working out any of those ends, and doesn't panic, unless it runs out of memory or stack. Nothing is proved about how much time or memory it takes.
 
-The proofs start at the parsed layout, and stop at the numbers, rows and bytes that are handed over to be printed or saved. They rely on the layout being well formed: for instance, that each definition has a message that ends. That's checked on every call as the layout is built, so a slip in the parser there would be a panic, and not a wrong answer.
+In those rules, lists that share a named limit count as one list: the limit is set for all of them, and each of their counts can hold it. Emptying the lists inside an item empties those that share their names too, except for the name that's being tried with one item.
+
+Less is proved about cutting a list to 0 if limits hold each other in a ring, as in `list up to N of list up to 5 of list up to N of u8`. For a list that's in the ring or held by it, an inner limit that's also used outside that list isn't emptied. So the list can get 0 though emptying that limit would make room for an item.
+
+The proofs start at the parsed layout, and stop at the numbers, rows and bytes that are handed over to be printed or saved. They're only as right as the definition of a valid message in src/message.stet, with the tags and counts in src/prefix.stet and the order of the bits in src/packing.stet. In that definition, each part starts at the very next bit, and only the end of the message is rounded up to a byte.
+
+They also rely on the layout being well formed: for instance, that each definition has a message that ends. That's checked on every call as the layout is built, so a slip in the parser there would be a panic, and not a wrong answer.
 
 These are only tested:
 - Reading a layout's text, and refusing a bad one. That includes the limit on nesting, which keeps the work within the stack.
 - Looking up a named limit, finding the lists that share it, and that naming it doesn't change the maximum, the listing or the saved bytes.
 - Choosing which results to print, printing them in bytes or as bytes:bits, saving the file, and the exit codes.
-- In the listing, the names, the indentation, and the size of a row that has others below it.
+- In the listing, which part each row stands for, its name and indentation, and the size of a row that has others below it.
 - The names and lines that say why a layout is unbounded, which list a limit is for, or which name to set.
 - Which list gets spare room first, beyond what's proved about cutting a list to 0.
 - Speed, with lists of billions of items, and when saving up to 1 GiB.
