@@ -1,10 +1,5 @@
 # Notes
 
-## Open questions
-The ticket on named limits doesn't say what to suggest when several lists use one name. Setting the name to a number that's right for just one of them could overflow the buffer, against rule 3. So they count as one list, as the uses of a definition do. That leaves two questions:
-- Should the first table still be headed "if only that list changes"? It is, though such a row is about all the lists with its name. It says "not even 0 fits" only if setting the name to 0 wouldn't fit.
-- What should rule 8 ask if limits hold each other in a ring, as in `list up to N of list up to 5 of list up to N of u8`? Sometimes no numbers meet it for every limit, since emptying the inner list empties the outer one. For a limit that's in a ring or held by one, it now empties only the limits that the message uses nowhere but inside that one.
-
 ## Rules that must always hold
 1. No valid message is longer than the reported maximum.
 2. The example is a valid message, and is exactly as long as the reported maximum.
@@ -17,7 +12,7 @@ The ticket on named limits doesn't say what to suggest when several lists use on
 9. A message is rounded up to whole bytes once, at its end. No bit is added anywhere else, unless an `align` asks for it.
 10. Naming a limit never changes the maximum, the listing or the saved bytes.
 
-Rules 1 to 4 hold with fields, tags and counts of any width. I take a suggestion for a named limit by editing the line that defines the name, so in rules 3, 4 and 8, lists that share a name count as one list.
+Rules 1 to 4 hold with fields, tags and counts of any width. I take a suggestion for a named limit by editing the line that defines the name, so in rules 3, 4 and 8, lists that share a name count as one list. For limits that hold each other in a ring, rule 8 stands as README.md words it.
 
 ## Other rules
 - A layout is UTF-8, with or without a byte-order mark, and its lines may end in LF, CR LF or CR.
@@ -27,6 +22,7 @@ Rules 1 to 4 hold with fields, tags and counts of any width. I take a suggestion
 - A message whose last byte, once it's filled, brings it to 10^18 bytes is too large to measure.
 - The listing spells a part out once for each position in its alignment cycle, taken to the bit. So a part with no `align` in it is spelled out once, and one with `align 1` up to eight times.
 - A list has one limit, however many times its definition is used.
+- The first table is headed "if only that list changes", even where a row is about all the lists with its name. Such a row says "not even 0 fits" only if setting the name to 0 wouldn't fit.
 - A list's own suggestion may be above its present limit, but never above what its count can hold. For a name, that's the narrowest count that uses it anywhere in the file, even outside the message, since a higher number would be refused. No suggestion is above 10^18.
 - A limit can't be defined as another limit, since `B = A` uses A as a type. A limit's line is the one that its name is on.
 - Limits for all the lists together are given only if the message doesn't fit and has several lists. None is raised.
