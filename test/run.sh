@@ -49,6 +49,12 @@ for way in by_name by_link redirected piped by_named_pipe; do
   test "$(wc -c < other)" -eq 26
 done
 
+# Saving doesn't replace the file that the report goes to.
+"$PROGRAM" layout > report
+expect_exit 3 "$PROGRAM" layout --save out
+expect_text err "out wasn't saved: the report goes to that file"
+cmp out report
+
 # Whatever keeps the example from being saved is reported, whatever becomes of the report.
 mkfifo pipe
 : < pipe &
