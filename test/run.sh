@@ -55,6 +55,45 @@ expect_exit 3 "$PROGRAM" layout --save out
 expect_text err "out wasn't saved: the report goes to that file"
 cmp out report
 
+# However the report reaches a file, and whatever name is given to --save, the file keeps what it
+# held and gets the whole report. A name for the stream itself puts the example in between.
+"$PROGRAM" layout --save example > /dev/null
+ln out out_hard
+ln -s out out_symbolic
+ln -s out_symbolic out_twice
+ln -s . here
+ln -s /dev/stdout stream
+replacing() { "$PROGRAM" layout --save "$1" > out; }
+appending() { "$PROGRAM" layout --save "$1" >> out; }
+appending_by_link() { "$PROGRAM" layout --save "$1" >> out_symbolic; }
+
+# Saves to a name in each of those ways, and checks the exit code and what comes before the report.
+check_output() {
+  for way in replacing: appending:original appending_by_link:original; do
+    cat original > out
+    code=0
+    "${way%:*}" "$1" 2> err || code=$?
+    if [ "$code" != "$2" ] || ! cat ${way#*:} "$3" report | cmp -s - out; then
+      echo "$way --save $1: expected exit code $2 and the whole report, but got $code: $(cat err)"
+      exit 1
+    fi
+  done
+}
+
+for name in out ./out "$PWD/out" here/out out_hard out_symbolic out_twice; do
+  check_output "$name" 3 /dev/null
+  expect_text err 'the report goes to that file'
+done
+
+for name in /dev/stdout /dev/fd/1 stream; do
+  check_output "$name" 0 example
+  "$PROGRAM" layout --save "$name" | cat > through_pipe
+  cat example report | cmp - through_pipe
+done
+
+for name in /dev/null /dev/stderr other absent_so_far; do check_output "$name" 0 /dev/null; done
+"$PROGRAM" layout --save /dev/null > /dev/null
+
 # Whatever keeps the example from being saved is reported, whatever becomes of the report.
 mkfifo pipe
 : < pipe &
