@@ -31,3 +31,4 @@ Rules 1 to 4 hold with fields, tags and counts of any width. I take a suggestion
 - What's inside a list that's written with a limit of 0 is in no message, so it can't make the layout unbounded, and its own lists get no suggestions.
 - A definition that always holds itself has no message that ends, so it's refused as a mistake, and not called unbounded.
 - If `--save` can't write the example, the file is left as it was and the report is still printed. It never overwrites the layout's file, or any file with just the same text, so a layout from standard input is safe too, unless it was changed on the way.
+- `--save` refuses the regular file that standard output goes to, by any name or link. A name for a stream, such as /dev/stdout, /dev/fd/1 or a link straight to one, isn't refused: there the example comes before the report.

@@ -72,7 +72,7 @@ and the command prints:
 | `-m`, `--message NAME` | Measures that type, and not the last one |
 | `-s`, `--save FILE` | Writes the example's bytes to a file |
 
-A layout named `-` is read from standard input. The exit code is 0 if there's a maximum and it fits any buffer that was given, 1 if not, 2 for a bad layout or command line, and 3 if the example or the report couldn't be written. A closed pipe ends it with 141.
+A layout named `-` is read from standard input. The exit code is 0 if there's a maximum and it fits any buffer that was given, 1 if not, 2 for a bad layout or command line, and 3 if the example or the report couldn't be written. A closed pipe ends it with 141. If `--save` names the layout, or the file that the report goes to, nothing is saved and the code is 3.
 
 ## Layouts
 A layout is a series of definitions, `Name = type`, or `NAME = 60` for a list's limit. A type may use the definitions above it, and itself. `#` starts a comment. Where one alternative ends and the next begins on the same line, they need a comma if either has no type, so a lost colon, as in `choice { idle, steps uint32 }`, is refused. Other commas between fields or alternatives are optional.

@@ -1,5 +1,6 @@
 // The command. Only this module reads or writes anything.
 import cli
+import file_details
 import io
 import system
 import ./bound { Bound }
@@ -140,10 +141,28 @@ fn save_example(file: cli.File, source: Source, sizes: Sizes, message: Definitio
 
   {
     if source.is_at(file.path()) { fail unsaved(file, "that file is the layout") }
+    if is_report_file(file) { fail unsaved(file, "the report goes to that file") }
     io.save_or_print(file.path(), add => add(example.build(sizes, message.part)))
   } catch io.Error(e) {
     fail unsaved(file, "{e.reason}")
   }
+}
+
+// Whether this names the regular file that standard output goes to, and not just the stream.
+fn is_report_file(file: cli.File) -> Bool {
+  stat = io.stat(file.path()) else return false
+  stat.kind is :file and not is_stream(file) and io.is_same_file(file.path(), "/dev/stdout")
+}
+
+// Whether this is a name such as /dev/stdout, or a link to one. Those are written to in order.
+fn is_stream(file: cli.File) -> Bool {
+  if is_stream_name(file.text()) { return true }
+  is_link = io.stat_no_follow(file.path())?.kind is some(:link)
+  is_link and is_stream_name(file_details.link_target(file.path()))
+}
+
+fn is_stream_name(name: [u8]) -> Bool {
+  name == "/dev/stdout".bytes or name.starts_with("/dev/fd/") or name.starts_with("/proc/self/fd/")
 }
 
 fn print(text: Str) {

@@ -58,6 +58,7 @@ cmp out report
 # However the report reaches a file, and whatever name is given to --save, the file keeps what it
 # held and gets the whole report. A name for the stream itself puts the example in between.
 "$PROGRAM" layout --save example > /dev/null
+echo 'an earlier report' > earlier
 ln out out_hard
 ln -s out out_symbolic
 ln -s out_symbolic out_twice
@@ -69,8 +70,8 @@ appending_by_link() { "$PROGRAM" layout --save "$1" >> out_symbolic; }
 
 # Saves to a name in each of those ways, and checks the exit code and what comes before the report.
 check_output() {
-  for way in replacing: appending:original appending_by_link:original; do
-    cat original > out
+  for way in replacing: appending:earlier appending_by_link:earlier; do
+    cat earlier > out
     code=0
     "${way%:*}" "$1" 2> err || code=$?
     if [ "$code" != "$2" ] || ! cat ${way#*:} "$3" report | cmp -s - out; then
