@@ -105,3 +105,33 @@ for item in many_alternatives many_fields many_levels; do
 
   for layout in $item.*; do check_saving $layout 134217728; done
 done
+
+too_long='A message of that size is too long to list: over 1000000 rows.'
+
+# Each block would spell out thousands of entries, from thousands of positions in the cycle.
+cat > log <<'END'
+Entry = choice(u1) { data: bytes 4096, skip: { align 4096 } }
+Block = list(u16) of Entry
+Log = list(u16) of Block
+END
+(ulimit -t 10; check 0 'Log is at most 17592186163201 bytes.' log)
+printf 'Log is at most 17592186163201 bytes.\n\n%s\n' "$too_long" | cmp - out
+
+(ulimit -t 10; check 1 "$too_long" log --buffer 1000000)
+cmp - out <<END
+Log is at most 17592186163201 bytes.
+
+$too_long
+
+It doesn't fit in 1000000 bytes: it's 17592185163201 over.
+
+The highest limit that fits, if only that list changes:
+  now  limit  message  list
+65535      0   131072  Block (line 2)
+65535      0        2  Log (line 3)
+
+With all of these limits together, it's at most 983104 bytes:
+  now  limit  list
+65535     15  Block (line 2)
+65535     16  Log (line 3)
+END
