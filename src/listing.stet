@@ -80,6 +80,9 @@ pub fn rows(sizes: Sizes, root: Id, name: Str) -> List<Row> {
   // The listing is of the very message that's saved.
   claim spells_out(result, longest_message(sizes, root))
 
+  // No layout can make it use up memory with rows.
+  claim result.size <= 1_000_000
+
   claim never panics except ["deep recursion"]
   claim terminates
 

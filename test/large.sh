@@ -135,3 +135,28 @@ With all of these limits together, it's at most 983104 bytes:
 65535     15  Block (line 2)
 65535     16  Log (line 3)
 END
+
+# Whatever makes a listing long, it's whole up to a million rows, and left out beyond that. The
+# first row and the fill count too.
+{ echo 'M = {'; repeat 999999 'f%d: u8'; echo '}'; } > million
+check 0 'M is at most 999999 bytes.' million
+test "$(wc -l < out)" -eq 1000004
+for change in 's/^f0: u8/f0: u7/' 's/^f0: u8/f0: { x: u8 }/'; do
+  sed "$change" million > over_a_million
+  check 0 "$too_long" over_a_million
+  test "$(wc -l < out)" -eq 3
+done
+
+# An entry is a bit longer than its cycle, so that each starts at a new position.
+entry='Entry = choice(u1) { data: bytes 512, skip: { align 512 } }'
+{ echo "$entry Row = array 1001 of Entry M = array 1001 of Row"; } > arrays
+{ echo "$entry Row = list(u16) up to 1001 of Entry M = list(u16) up to 1001 of Row"; } > lists_of_lists
+{ echo "$entry Row = {"; repeat 1001 'f%d: Entry'; echo '} M = array 1001 of Row'; } > entries
+{ echo "$entry Row = {"; repeat 20000 'f%d: {}'; echo 'e: Entry } M = array 4000 of Row'; } > empty_fields
+
+# The example is saved all the same, in little more time than its bytes take.
+for case in arrays:513149763 lists_of_lists:513151767 entries:513149763 empty_fields:2048500; do
+  (ulimit -t 20; check 0 "$too_long" "${case%:*}" --save message)
+  printf 'M is at most %s bytes.\n\n%s\n' "${case#*:}" "$too_long" | cmp - out
+  test "$(wc -c < message)" -eq "${case#*:}"
+done
