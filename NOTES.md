@@ -11,6 +11,7 @@
 8. A set of limits cuts a list to 0 only if one item wouldn't fit, even with the lists inside it empty and the others as the set gives them.
 9. A message is rounded up to whole bytes once, at its end. No bit is added anywhere else, unless an `align` asks for it.
 10. Naming a limit never changes the maximum, the listing or the saved bytes.
+11. A listing is printed whole or not at all, and its length never costs me the maximum.
 
 Rules 1 to 4 hold with fields, tags and counts of any width. I take a suggestion for a named limit by editing the line that defines the name, so in rules 3, 4 and 8, lists that share a name count as one list. For limits that hold each other in a ring, rule 8 stands as README.md words it.
 

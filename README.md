@@ -95,6 +95,8 @@ A tag or a count is a varint (LEB128, in its shortest form). For a fixed one, gi
 
 Sizes are exact below 10^18 bytes, and a larger layout is reported as too large to measure. All of a file's alignments need a common multiple of at most 65,536 bytes, parts may nest 1,000 deep, and `--save` writes up to 1 GiB.
 
+A listing has at most 1,000,000 rows below its column headings, counting any `fill`. A longer one is replaced, with its headings, by `A message of that size is too long to list: over 1000000 rows.` The rest of the report, the exit code and `--save` work as usual.
+
 ## Packing
 Every part starts at the very next bit, even a `u8`, `bytes N`, a varint, a record or an item. Only `align` adds padding, and `align 1` pads to the next byte. Zero bits fill out the message's last byte, so the maximum, the buffer and the sizes beside limits are whole bytes.
 
@@ -172,13 +174,13 @@ Lists that share a name take one turn together. So a list is passed over while a
 ## How it works
 Each part gets a table of the most bits that it adds from each position in its alignment cycle (src/profile.stet). Tables combine for a record or a choice, and a list's is found by doubling, so a limit of a billion takes 30 rounds. A record of half a million fields takes about half a second, and finding limits for a thousand lists takes under a second, if the alignments are small. Time and memory grow with the cycle, and finding limits also with the square of the number of lists: with `align 4096`, a hundred lists take a second or two, and a thousand take two minutes. Those times are for a file whose widths are all whole bytes. Any other has a position for each bit of its cycle, so its tables take up to eight times the time and memory.
 
-The example is built by following its listing, so `--save` copies what repeats, and builds a billion items in about a second, whichever bit they start on.
+The example is built by following its listing, so `--save` copies what repeats, and builds a billion items in about a second, whichever bit they start on. It keeps no rows, so it can follow a listing that's too long to print, at over ten million rows a second.
 
 ## What's proved
 These hold for every layout, with any widths, once it has been read. They're about the one type that's measured: **a suggested limit may not fit another type in the file** that uses the same list or name, so check each with `--message`.
 - **The maximum.** No valid message is longer, and one is exactly that long.
 - **The example.** The bytes that are built for `--save` are a valid message, with zeros to fill out the last byte, and exactly as long as the maximum.
-- **The listing.** Its rows spell out those same bytes, to the bit, with no gap or overlap. That covers the fill, and the rows that copy or repeat earlier bits.
+- **The listing.** Its rows spell out those same bytes, to the bit, with no gap or overlap. That covers the fill, and the rows that copy or repeat earlier bits. It's given whole or not at all, and never has over 1,000,000 rows.
 - **Unbounded layouts.** A layout is called unbounded if its messages can grow without bound, and only then. One is called too large only if it's bounded, and some message is 10^18 bytes or more.
 - **A list's own limit.** With it, every valid message fits the buffer, and the longest has the size that's given. It's the highest limit that fits and that the list's count can hold, which for a varint is up to 10^18. A list is said to have none only if not even 0 fits.
 - **Limits together.** With them, every valid message fits, and the longest has the size that's given. They're found unless the message doesn't fit even with every list empty. None is raised, and one that's lowered wouldn't fit if it were one higher. If cutting all the longer lists to one length would fit, no list is cut below that length.
@@ -198,6 +200,7 @@ These are only tested:
 - Looking up a named limit, finding the lists that share it, and that naming it doesn't change the maximum, the listing or the saved bytes.
 - Choosing which results to print, printing them in bytes or as bytes:bits, saving the file, and the exit codes.
 - In the listing, which part each row stands for, its name and indentation, and the size of a row that has others below it.
+- That a listing is left out only if it would have over 1,000,000 rows.
 - The names and lines that say why a layout is unbounded, which list a limit is for, or which name to set.
 - Which list gets spare room first, beyond what's proved about cutting a list to 0.
 - Speed, with lists of billions of items, and when saving up to 1 GiB.

@@ -1,7 +1,7 @@
 // Builds the bytes of a longest message, by following its listing. That spells each part out only
 // once for each position in its cycle, so the rest of a long message is just copied.
 import ./layout { Id }
-import ./listing { Row, covered, is_copy, spells_out }
+import ./listing { Row, is_copy }
 import ./longest { longest_is_valid, longest_message, part_is_exact }
 import ./packing { Bits, Packer, has_bits, unpacked }
 import ./profile { Offset, ceiling }
@@ -21,24 +21,24 @@ pub fn build(sizes: Sizes, root: Id) -> List<u8> {
   claim never panics except ["deep recursion"]
   claim terminates
 
-  spec message = Bits { bits: longest_message(sizes, root) }
-  rows = listing.rows(sizes, root, "")
-  var out = Packer.new(sizes.largest(root))
-  for done, row in rows {
-    invariant out.size == covered(rows, done) and has_bits(message.bits, out.bits(), 0)
-
-    match row.content {
-      :zeros => out.add_zeros(row.size)
-      :number(prefix, number) => prefix.put(edit out, number)
-      :group => {}
-      :same_as(from) | :repeats(from) => add_copy(edit out, from, row.size, proof_only(message))
-    }
-  }
-
-  bytes = out.finish()
+  bytes = listing.bits(sizes, root).finish()
   proof longest_is_valid(sizes, root, 0, bytes)
   proof part_is_exact(sizes, root, 0, 0)
   bytes
+}
+
+// Adds the bits that the next row of the listing stands for.
+pub fn add_row(edit out: Packer, row: Row, message: ProofOnly<Bits>) {
+  proved require has_bits(message.bits, out.bits(), 0)
+  proved require row.offset == out.size, row.is_true_of(message.bits)
+  claim out.size == row.leaves_off() and has_bits(message.bits, out.bits(), 0)
+
+  match row.content {
+    :zeros => out.add_zeros(row.size)
+    :number(prefix, number) => prefix.put(edit out, number)
+    :group => {}
+    :same_as(from) | :repeats(from) => add_copy(edit out, from, row.size, message)
+  }
 }
 
 // Adds `size` bits, which are those from `from` to the end, over and over. Each round copies all

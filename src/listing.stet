@@ -3,19 +3,23 @@
 // furthest from where it stands.
 //
 // A part that starts at the same position in its cycle as before has the same bits as before, so
-// it's only spelled out once. That keeps the listing short, however long the message is.
+// it's only spelled out once. That keeps most listings short, however long the message is, but
+// parts with long cycles can still take billions of rows.
 part proofs/listing
 
+import ./example
 import ./layout { Id, Member }
 import ./longest {
   in_step, items_bits, longest_message, members_bits, part_bits, part_is_exact,
   same_position_same_bits,
 }
-import ./packing { Bits, has_bits, zeros }
+import ./packing { Bits, Packer, has_bits, zeros }
 import ./prefix { Prefix }
 import ./profile { Count, Offset, bit_ceiling, ceiling }
 import ./reach { cycle_of }
 import ./sizes { Sizes }
+
+pub const max_rows = 1_000_000
 
 // Its offset and size are in bits.
 pub data Row { offset: Offset, size: Offset, depth: Size, name: Text, content: Content }
@@ -38,12 +42,16 @@ spec fn starts_to_spell(rows: [Row], message: [Bool]) -> Bool {
 }
 
 // Where the first `count` rows leave off. A group's bits are given by the rows that follow it.
-pub spec fn covered(rows: [Row], count: Int) -> Int {
+spec fn covered(rows: [Row], count: Int) -> Int {
   last = rows.get(count - 1) else return 0
-  if last.content is :group { last.offset } else { last.offset + last.size }
+  last.leaves_off()
 }
 
-spec fn Row.is_true_of(self, message: [Bool]) -> Bool {
+pub spec fn Row.leaves_off(self) -> Int {
+  if @content is :group { @offset } else { @offset + @size }
+}
+
+pub spec fn Row.is_true_of(self, message: [Bool]) -> Bool {
   @offset + @size <= message.size and match @content {
     :zeros => has_bits(message, zeros(@size), @offset)
     :number(prefix, number) => number <= prefix.capacity()
@@ -61,33 +69,73 @@ pub spec fn is_copy(message: [Bool], from: Int, to: Int, size: Int) -> Bool {
     and every at in to..to + size { message[at] == message[at - (to - from)] }
 }
 
+// What becomes of the rows. An example is built as they come, so there may be any number of them.
+type Output = kept(List<Row>) | packed(Packer)
+
+type TooManyRows {}
+
 type Lister {
   sizes: read Sizes,
   message: ProofOnly<Bits>,
-  rows: List<Row> = [],
+  output: Output,
   // Where each part was spelled out, by its position in its cycle.
   listed: Map<(Id, Int), Offset> = Map(),
 }
-  claim starts_to_spell(@rows, @message.bits)
+  claim @output.starts(@message.bits)
   claim every key, at in @listed {
-    was_listed(@sizes, @message.bits, key.0, key.1, at, covered(@rows, @rows.size))
+    was_listed(@sizes, @message.bits, key.0, key.1, at, @output.end())
   }
 
-pub fn rows(sizes: Sizes, root: Id, name: Str) -> List<Row> {
+// Returns none if there would be over `max_rows`.
+pub fn rows(sizes: Sizes, root: Id, name: Str) -> List<Row>? {
   require root < sizes.profiles.size, sizes.largest(root) < ceiling
   proved require sizes.layout.rules().defines(root)
 
-  // The listing is of the very message that's saved.
-  claim spells_out(result, longest_message(sizes, root))
+  // The listing is of the very message that's saved, and all of it.
+  claim if result is some(all) { spells_out(all, longest_message(sizes, root)) }
 
   // No layout can make it use up memory with rows.
-  claim result.size <= 1_000_000
+  claim if result is some(all) { all.size <= 1_000_000 }
 
   claim never panics except ["deep recursion"]
   claim terminates
 
+  output = list_message(sizes, root, name, :kept([])) catch TooManyRows(_) { return none }
+  :kept(all) = take output else panic("the rows are kept")
+  all
+}
+
+// Returns the bits that the rows spell out, however many rows that takes.
+pub fn bits(sizes: Sizes, root: Id) -> Packer {
+  require root < sizes.profiles.size, sizes.largest(root) < ceiling
+  proved require sizes.layout.rules().defines(root)
+  claim result.bits() == longest_message(sizes, root)
+  claim never panics except ["deep recursion"]
+
+  output = list_message(
+    sizes,
+    root,
+    "",
+    :packed(Packer.new(sizes.largest(root))),
+  ) catch TooManyRows(_) {
+    panic("no rows are kept")
+  }
+
+  :packed(out) = take output else panic("the rows are packed")
+  out
+}
+
+fn list_message(sizes: Sizes, root: Id, name: Str, take output: Output) -> Output {
+  spec message = longest_message(sizes, root)
+  proved require sizes.layout.rules().defines(root), sizes.largest(root) < ceiling
+  proved require output.starts(message), output.end() == 0
+  claim if fails { (old output) is :kept(_) }
+  claim if succeeds {
+    result.starts(message) and result.end() == message.size and result.is_like(old output)
+  }
+
   proof part_is_exact(sizes, root, 0, 0)
-  var lister = Lister { sizes, message: proof_only(Bits { bits: longest_message(sizes, root) }) }
+  var lister = Lister { sizes, message: proof_only(Bits { bits: message }), output }
 
   end = lister.part(root, name, 0, 0)
   fill = end.round_up(8) - end
@@ -95,7 +143,7 @@ pub fn rows(sizes: Sizes, root: Id, name: Str) -> List<Row> {
     lister.add(Row { offset: end, size: fill, depth: 0, name: "fill", content: :zeros })
   }
 
-  take lister.rows
+  take lister.output
 }
 
 // Lists a part that starts at `at`, and returns where it ends.
@@ -103,7 +151,10 @@ fn Lister.part(edit self, id: Id, name: Str, at: Offset, depth: Size) -> Offset 
   proved require @is_at(at), is_found(@sizes, @message.bits, id, at)
   proved require depth + id <= @sizes.profiles.size
   decreases (id, 2)
-  claim result == at + part_bits(@sizes, id, at, 0).size and @follows(old self, result)
+  claim if fails { @is_full(old self) }
+  claim if succeeds {
+    result == at + part_bits(@sizes, id, at, 0).size and @follows(old self, result)
+  }
 
   end = @sizes.end(id, at)
   proof part_is_exact(@sizes, id, at, 0)
@@ -129,7 +180,7 @@ fn Lister.contents(edit self, id: Id, at: Offset, end: Offset, depth: Size) {
   proved require @sizes.layout.parts[id] is not (:field(_) | :padding(_))
   proved require depth + id <= @sizes.profiles.size + 1
   decreases (id, 1)
-  claim @follows(old self, end)
+  claim if fails { @is_full(old self) } else { @follows(old self, end) }
 
   sizes = @sizes
   match sizes.layout.parts[id] {
@@ -181,7 +232,10 @@ fn Lister.number(
 ) -> Offset {
   proved require @is_at(at), has_bits(@message.bits, prefix.bits_of(number), at)
   proved require @message.bits.size < bit_ceiling, number <= prefix.capacity()
-  claim result == at + prefix.size_of(number) and @follows(old self, result)
+  claim if fails { @is_full(old self) }
+  claim if succeeds {
+    result == at + prefix.size_of(number) and @follows(old self, result)
+  }
 
   size = prefix.width(number)
   @add(Row { offset: at, size, depth, name, content: :number(prefix, number) })
@@ -203,7 +257,7 @@ fn Lister.items(
   proved require end == item_start(sizes, list, item, count, start)
   proved require depth + item <= sizes.profiles.size
   decreases (list, 0)
-  claim @follows(old self, end)
+  claim if fails { @is_full(old self) } else { @follows(old self, end) }
 
   var at = start, starts = Map<Int, Offset>()
   for index in 0..count {
@@ -228,7 +282,13 @@ fn Lister.items(
 
 fn Lister.add(edit self, take row: Row) {
   proved require @is_at(row.offset), row.is_true_of(@message.bits)
-  claim @follows(old self, if row.content is :group { row.offset } else { row.offset + row.size })
+  claim if fails { @is_full(old self) } else { @follows(old self, row.leaves_off()) }
 
-  @rows.push(row)
+  match edit @output {
+    :kept(all) => {
+      if all.size == max_rows { fail TooManyRows {} }
+      all.push(row)
+    }
+    :packed(out) => example.add_row(edit out, row, @message)
+  }
 }

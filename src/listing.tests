@@ -9,6 +9,10 @@ fn measured(text: Str) -> (Sizes, Id) {
   (Sizes.new(layout), message.part)
 }
 
+fn short_listing(sizes: Sizes, root: Id) -> List<Row> {
+  rows(sizes, root, "M") else panic("the listing isn't too long")
+}
+
 // Follows the rows as a reader would, and checks that each starts where the last one ended.
 fn spell_out(listing: [Row]) -> List<u8> {
   var out = Packer.new(0)
@@ -28,13 +32,13 @@ fn spell_out(listing: [Row]) -> List<u8> {
 test "the listing spells out the example" (seed: u64) {
   for model in [Model.random(seed), Model.wide(seed), Model.very_long(seed)] {
     (sizes, root) = measured(model.source())
-    expect spell_out(rows(sizes, root, "M")) == example.build(sizes, root)
+    expect spell_out(short_listing(sizes, root)) == example.build(sizes, root)
   }
 }
 
 test "a group is as long as the rows in it" (seed: u64) {
   (sizes, root) = measured(Model.random(seed).source())
-  listing = rows(sizes, root, "M")
+  listing = short_listing(sizes, root)
   for index, group in listing {
     if group.content is not :group { continue }
     after = listing[index + 1..]
@@ -45,7 +49,7 @@ test "a group is as long as the rows in it" (seed: u64) {
 
 test "items may repeat in a loop of several, and stop partway around it" {
   (sizes, root) = measured(`M = list up to 201 of choice { a: { align 8 }, b: { align 7 } }`)
-  listing = rows(sizes, root, "M")
+  listing = short_listing(sizes, root)
   expect listing.count(row => row.depth == 1) > 4 and listing.last()?.content is some(:repeats(_))
   expect spell_out(listing) == example.build(sizes, root)
 }
@@ -54,5 +58,5 @@ test "a huge message has a short listing" {
   var text = "D0 = list(u16) of u8\n"
   for i in 1..40 { text.add("D{i} = \{ a: D{i - 1}, b: D{i - 1} }\n") }
   (sizes, root) = measured(text)
-  expect rows(sizes, root, "M").size == 2 * 39 + 4
+  expect short_listing(sizes, root).size == 2 * 39 + 4
 }

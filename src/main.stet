@@ -77,7 +77,8 @@ fn describe(sizes: Sizes, message: Definition, maximum: Bound, buffer: Buffer?) 
 
   var text = report.describe_bound(message.name, maximum)
   if maximum is :at_most(_) {
-    text += report.describe_example(listing.rows(sizes, message.part, message.name))
+    rows = listing.rows(sizes, message.part, message.name)
+    text += if rows is some(all) { report.describe_example(all) } else { report.no_listing }
   }
 
   if buffer is some(size) {

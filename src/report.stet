@@ -3,7 +3,7 @@ import unicode
 import ./bound { Bound, Cause }
 import ./layout { Id, Items, Layout }
 import ./limits { Buffer, Fit, Plan }
-import ./listing { Row }
+import ./listing { Row, max_rows }
 import ./profile { Offset, ceiling }
 
 pub fn describe_bound(name: Str, bound: Bound) -> Text {
@@ -56,6 +56,8 @@ pub fn describe_example(rows: [Row]) -> Text {
 
   "\n{notation.heading}\n" + unicode.format_table(cells, [:right, :right])
 }
+
+pub const no_listing = "\nA message of that size is too long to list: over {max_rows} rows.\n"
 
 fn describe_row(row: Row, notation: Notation) -> Text {
   match row.content {
