@@ -22,7 +22,10 @@ import ./sizes { Sizes }
 pub const max_rows = 1_000_000
 
 // Its offset and size are in bits.
-pub data Row { offset: Offset, size: Offset, depth: Size, name: Text, content: Content }
+pub data Row { offset: Offset, size: Offset, depth: Size, name: Name, content: Content }
+
+// A name may be of any length, and on a million rows, so it's borrowed from the layout.
+pub type Name = word(Str) | items(first: Count, last: Count)
 
 pub type Content =
   | zeros
@@ -137,17 +140,19 @@ fn list_message(sizes: Sizes, root: Id, name: Str, take output: Output) -> Outpu
   proof part_is_exact(sizes, root, 0, 0)
   var lister = Lister { sizes, message: proof_only(Bits { bits: message }), output }
 
-  end = lister.part(root, name, 0, 0)
+  end = lister.part(root, :word(name), 0, 0)
   fill = end.round_up(8) - end
   if fill > 0 {
-    lister.add(Row { offset: end, size: fill, depth: 0, name: "fill", content: :zeros })
+    lister.add(Row { offset: end, size: fill, depth: 0, name: :word("fill"), content: :zeros })
   }
 
   take lister.output
 }
 
 // Lists a part that starts at `at`, and returns where it ends.
-fn Lister.part(edit self, id: Id, name: Str, at: Offset, depth: Size) -> Offset {
+fn Lister.part(edit self, id: Id, name: Name, at: Offset, depth: Size) -> Offset {
+  from name
+
   proved require @is_at(at), is_found(@sizes, @message.bits, id, at)
   proved require depth + id <= @sizes.profiles.size
   decreases (id, 2)
@@ -191,7 +196,7 @@ fn Lister.contents(edit self, id: Id, at: Offset, end: Offset, depth: Size) {
         invariant @follows(old self, next)
 
         proof member_appears(sizes, @message.bits, id, members, members.size, done, at)
-        next = @part(member.part, member.name, next, depth)
+        next = @part(member.part, :word(member.name), next, depth)
       }
     }
     :choice(prefix, members) => {
@@ -203,7 +208,7 @@ fn Lister.contents(edit self, id: Id, at: Offset, end: Offset, depth: Size) {
         at,
       )
       start = @number("tag", prefix, tag, at, depth)
-      _ = @part(members[tag].part, members[tag].name, start, depth)
+      _ = @part(members[tag].part, :word(members[tag].name), start, depth)
     }
     :array(count, item) => @items(id, item, count, at, end, depth)
     :list(items) => {
@@ -230,6 +235,8 @@ fn Lister.number(
   at: Offset,
   depth: Size,
 ) -> Offset {
+  from name
+
   proved require @is_at(at), has_bits(@message.bits, prefix.bits_of(number), at)
   proved require @message.bits.size < bit_ceiling, number <= prefix.capacity()
   claim if fails { @is_full(old self) }
@@ -238,7 +245,7 @@ fn Lister.number(
   }
 
   size = prefix.width(number)
-  @add(Row { offset: at, size, depth, name, content: :number(prefix, number) })
+  @add(Row { offset: at, size, depth, name: :word(name), content: :number(prefix, number) })
   at + size
 }
 
@@ -270,13 +277,13 @@ fn Lister.items(
     position = at % @sizes.cycle(item)
     if starts.get(position) is some(from) {
       proof rest_are_copies(sizes, @message.bits, list, item, count, start, index, from)
-      name = if index == count - 1 { "[{index}]" } else { "[{index}] to [{count - 1}]" }
+      name = Name.items(index, count - 1)
       return @add(Row { offset: at, size: end - at, depth, name, content: :repeats(from) })
     }
 
     starts[position] = at
     proof item_appears(sizes, @message.bits, list, item, count, index, start)
-    at = @part(item, "[{index}]", at, depth)
+    at = @part(item, :items(index, index), at, depth)
   }
 }
 

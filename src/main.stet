@@ -68,24 +68,38 @@ fn run(options: Options) -> Exit {
     save_example(file, source, sizes, message, maximum) catch failure { exit = failure.report() }
   }
 
-  print(describe(sizes, message, maximum, options.buffer))
+  io.with_stdout(add => write_report(sizes, message, maximum, options.buffer, add)) catch e {
+    fail Failure { exit: :unwritten, message: "the output is incomplete: {e.text()}" }
+  }
+
   exit
 }
 
-fn describe(sizes: Sizes, message: Definition, maximum: Bound, buffer: Buffer?) -> Text {
+fn write_report(
+  sizes: Sizes,
+  message: Definition,
+  maximum: Bound,
+  buffer: Buffer?,
+  add: fn([u8]) fails io.Error,
+) {
   proved require sizes.layout.rules().defines(message.part)
 
-  var text = report.describe_bound(message.name, maximum)
-  if maximum is :at_most(_) {
-    rows = listing.rows(sizes, message.part, message.name)
-    text += if rows is some(all) { report.describe_example(all) } else { report.no_listing }
-  }
-
+  // Finding limits can be slow. It comes first, so that stopping it doesn't leave half a listing.
+  var advice = ""
   if buffer is some(size) {
-    text += report.describe_fit(maximum, size) + suggest_limits(sizes, message.part, size)
+    advice = report.describe_fit(maximum, size) + suggest_limits(sizes, message.part, size)
   }
 
-  text
+  add(report.describe_bound(message.name, maximum))
+  if maximum is :at_most(_) {
+    if listing.rows(sizes, message.part, message.name) is some(rows) {
+      report.write_example(rows, add)
+    } else {
+      add(report.no_listing)
+    }
+  }
+
+  add(advice)
 }
 
 fn suggest_limits(sizes: Sizes, root: Id, buffer: Buffer) -> Text {
@@ -164,12 +178,6 @@ fn is_stream(file: cli.File) -> Bool {
 
 fn is_stream_name(name: [u8]) -> Bool {
   name == "/dev/stdout".bytes or name.starts_with("/dev/fd/") or name.starts_with("/proc/self/fd/")
-}
-
-fn print(text: Str) {
-  io.with_stdout(add => add(text)) catch e {
-    fail Failure { exit: :unwritten, message: "the output is incomplete: {e.text()}" }
-  }
 }
 
 fn bad_input(message: Str) -> Failure { Failure { exit: :bad_input, message } }

@@ -3,7 +3,7 @@ import unicode
 import ./bound { Bound, Cause }
 import ./layout { Id, Items, Layout }
 import ./limits { Buffer, Fit, Plan }
-import ./listing { Row, max_rows }
+import ./listing { Name, Row, max_rows }
 import ./profile { Offset, ceiling }
 
 pub fn describe_bound(name: Str, bound: Bound) -> Text {
@@ -46,28 +46,43 @@ fn Notation.amount(self, bits: Offset) -> Text {
   }
 }
 
-pub fn describe_example(rows: [Row]) -> Text {
+// Passes on a line at a time, since a million rows can come to gigabytes if they're deeply nested.
+pub fn write_example<E>(rows: [Row], add: fn([u8]) fails E) {
   notation = Notation.of(rows)
-  var cells: List<List<Text>> = [["offset", "size", "part"]]
+  var offset_width = "offset".size, size_width = "size".size
   for row in rows {
-    part = "  ".repeat(row.depth) + describe_row(row, notation)
-    cells.push([notation.number(row.offset), notation.number(row.size), part])
+    offset_width = max(offset_width, notation.number(row.offset).size)
+    size_width = max(size_width, notation.number(row.size).size)
   }
 
-  "\n{notation.heading}\n" + unicode.format_table(cells, [:right, :right])
+  add("\n{notation.heading}\n")
+  add("{"offset".pad_start(offset_width)}  {"size".pad_start(size_width)}  part\n")
+  for row in rows {
+    offset = notation.number(row.offset).pad_start(offset_width)
+    size = notation.number(row.size).pad_start(size_width)
+    add("{offset}  {size}  {"  ".repeat(row.depth)}{describe_row(row, notation)}\n")
+  }
 }
 
 pub const no_listing = "\nA message of that size is too long to list: over {max_rows} rows.\n"
 
 fn describe_row(row: Row, notation: Notation) -> Text {
+  name = describe_name(row.name)
   match row.content {
-    :number(_, number) => "{row.name} = {number}"
-    :same_as(earlier) if row.size > 0 => "{row.name}: as at offset {notation.number(earlier)}"
+    :number(_, number) => "{name} = {number}"
+    :same_as(earlier) if row.size > 0 => "{name}: as at offset {notation.number(earlier)}"
     :repeats(from) if row.size > 0 => {
       amount = notation.amount(row.offset - from)
-      "{row.name}: repeating the {amount} at offset {notation.number(from)}"
+      "{name}: repeating the {amount} at offset {notation.number(from)}"
     }
-    :zeros | :group | :same_as(_) | :repeats(_) => row.name
+    :zeros | :group | :same_as(_) | :repeats(_) => name
+  }
+}
+
+fn describe_name(name: Name) -> Text {
+  match name {
+    :word(word) => word
+    :items(first, last) => if first == last { "[{first}]" } else { "[{first}] to [{last}]" }
   }
 }
 

@@ -160,3 +160,7 @@ for case in arrays:513149763 lists_of_lists:513151767 entries:513149763 empty_fi
   printf 'M is at most %s bytes.\n\n%s\n' "${case#*:}" "$too_long" | cmp - out
   test "$(wc -c < message)" -eq "${case#*:}"
 done
+
+# A listing that's nearly too long, and nested nearly as deep as can be, comes to two gigabytes.
+{ echo "$entry Row = array 990 of Entry M ="; repeat 990 'array 1 of'; echo 'array 990 of Row'; } > indented
+test "$(ulimit -t 30; "$PROGRAM" indented | wc -l)" -eq 990278
