@@ -264,6 +264,97 @@ test "a definition's use of itself doesn't keep its lists waiting" with scenario
   })
 }
 
+test "a list with no room for an item doesn't starve the others" with scenarios {
+  input = `M = { a: list up to 200 of u8, b: list up to 200 of u8, c: list up to 1 of bytes 200 }`
+  advice = `
+
+    It doesn't fit in 100 bytes: it's 505 over.
+
+    The highest limit that fits, if only that list changes:
+    now  limit  message  list
+    200      -        -  M.a (line 1): not even 0 fits
+    200      -        -  M.b (line 1): not even 0 fits
+      1      -        -  M.c (line 1): not even 0 fits
+
+    With all of these limits together, it's at most 100 bytes:
+    now  limit  list
+    200     49  M.a (line 1)
+    200     48  M.b (line 1)
+      1      0  M.c (line 1)
+
+    `
+  with_tool(() => {
+    outcome = run_command("- --buffer 100", input: input)
+    expect outcome.exit_code == 1 and outcome.stdout.ends_with(advice)
+  })
+}
+
+test "the first of two lists gets the room for one item" with scenarios {
+  input = `
+    M = {
+      a: list up to 200 of u8
+      b: list up to 200 of u8
+      c: list up to 1 of bytes 60
+      d: list up to 1 of bytes 60
+    }
+
+    `
+  advice = `
+
+    It doesn't fit in 100 bytes: it's 426 over.
+
+    The highest limit that fits, if only that list changes:
+    now  limit  message  list
+    200      -        -  M.a (line 2): not even 0 fits
+    200      -        -  M.b (line 3): not even 0 fits
+      1      -        -  M.c (line 4): not even 0 fits
+      1      -        -  M.d (line 5): not even 0 fits
+
+    With all of these limits together, it's at most 100 bytes:
+    now  limit  list
+    200     18  M.a (line 2)
+    200     18  M.b (line 3)
+      1      1  M.c (line 4)
+      1      0  M.d (line 5)
+
+    `
+  with_tool(() => {
+    outcome = run_command("- --buffer 100", input: input)
+    expect outcome.exit_code == 1 and outcome.stdout.ends_with(advice)
+  })
+}
+
+test "an inner list with no room for an item doesn't starve the one around it" with scenarios {
+  input = `
+    M = {
+      a: list up to 200 of u8
+      logs: list up to 200 of { at: u8, pages: list up to 3 of bytes 200 }
+    }
+
+    `
+  advice = `
+
+    It doesn't fit in 100 bytes: it's 120504 over.
+
+    The highest limit that fits, if only that list changes:
+    now  limit  message  list
+    200      -        -  M.a (line 2): not even 0 fits
+      3      -        -  M.logs[].pages (line 3): not even 0 fits
+    200      -        -  M.logs (line 3): not even 0 fits
+
+    With all of these limits together, it's at most 100 bytes:
+    now  limit  list
+    200     34  M.a (line 2)
+      3      0  M.logs[].pages (line 3)
+    200     32  M.logs (line 3)
+
+    `
+  with_tool(() => {
+    outcome = run_command("- --buffer 100", input: input)
+    expect outcome.exit_code == 1 and outcome.stdout.ends_with(advice)
+  })
+}
+
 test "limits together are given only if the message doesn't fit" with scenarios {
   layout = `M = { a: list up to 2 of u8, b: list up to 2 of u8 }`
   with_tool(() => {
