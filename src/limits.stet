@@ -150,7 +150,14 @@ pub fn together(layout: Layout, root: Id, lists: [Id], buffer: Buffer) -> Plan? 
   // A list is cut to 0 only if one item wouldn't fit, even with the lists inside it empty.
   claim if result is some(plan) {
     every list, _ in plan.limits {
-      has_item_if_room(layout, lists, plan.limits, root, list, buffer)
+      has_item_if_room(layout, lists, plan.limits, root, list, ceiling, buffer)
+    }
+  }
+
+  // Nor is it ever to give another list a second item.
+  claim if result is some(plan) {
+    every list, _ in plan.limits {
+      has_item_if_room(layout, lists, plan.limits, root, list, 1, buffer)
     }
   }
 
@@ -158,6 +165,15 @@ pub fn together(layout: Layout, root: Id, lists: [Id], buffer: Buffer) -> Plan? 
   claim every length: Count {
     if result is some(plan) and cut_to(rules, lists, length).all_fit(root, buffer) {
       every list, limit in plan.limits { limit >= min(own_limit(rules, list), length) }
+    }
+  }
+
+  // The same goes for the lists that get any items, with the others empty.
+  claim every length: Count {
+    if result is some(plan) and evened(rules, plan.limits, length).all_fit(root, buffer) {
+      every list, limit in plan.limits {
+        limit == 0 or limit >= min(own_limit(rules, list), length)
+      }
     }
   }
 
@@ -180,7 +196,7 @@ pub fn together(layout: Layout, root: Id, lists: [Id], buffer: Buffer) -> Plan? 
     invariant every i in 0..done { is_tight(rules, limits, root, order[i], buffer) }
     invariant every i in done..order.size { limits[order[i]] <= cap }
     invariant every i in 0..done {
-      has_item_if_room(layout, lists, limits, root, order[i], buffer)
+      has_item_if_room(layout, lists, limits, root, order[i], ceiling, buffer)
     }
 
     prove is_lead(rules, list)
@@ -205,7 +221,7 @@ pub fn together(layout: Layout, root: Id, lists: [Id], buffer: Buffer) -> Plan? 
     }
 
     prove every i in 0..=done {
-      has_item_if_room(layout, lists, limits, root, order[i], buffer)
+      has_item_if_room(layout, lists, limits, root, order[i], ceiling, buffer)
     } by {
       no_room_appears(layout, lists, before, limits, root, order[i], list, fit, buffer)
     }
@@ -236,28 +252,49 @@ spec fn cut_to(rules: Rules, lists: [Id], length: Count) -> Rules {
   Rules { ..rules, parts }
 }
 
-// Whether a list isn't cut to 0, or else not even a bare item would fit.
+// The rules with each of these lists cut to `length`, or empty if its limit here is 0.
+spec fn evened(rules: Rules, limits: Map<Id, Count>, length: Count) -> Rules {
+  parts = range_list(0, rules.parts.size).map(id => {
+    if limits.get(rules.lead(id)) is some(limit) {
+      limited(rules.parts[id], if limit == 0 { 0 } else { min(own_limit(rules, id), length) })
+    } else {
+      rules.parts[id]
+    }
+  })
+
+  Rules { ..rules, parts }
+}
+
+// Whether a list isn't cut to 0, or else not even a bare item would fit, with no list over `most`.
 spec fn has_item_if_room(
   layout: Layout,
   lists: [Id],
   limits: Map<Id, Count>,
   root: Id,
   list: Id,
+  most: Count,
   buffer: Int,
 ) -> Bool {
   limits.get(list) != 0
     or own_limit(layout.rules(), list) == 0
-    or not with_bare_item(layout, lists, limits, list).all_fit(root, buffer)
+    or not with_bare_item(layout, lists, limits, list, most).all_fit(root, buffer)
 }
 
-// The rules with these limits, except that one list's is 1, and those of the lists inside it are 0.
-spec fn with_bare_item(layout: Layout, lists: [Id], limits: Map<Id, Count>, list: Id) -> Rules {
+// The rules with these limits cut to `most`, except that one list's is 1, and those of the lists
+// inside it are 0.
+spec fn with_bare_item(
+  layout: Layout,
+  lists: [Id],
+  limits: Map<Id, Count>,
+  list: Id,
+  most: Count,
+) -> Rules {
   parts = range_list(0, layout.parts.size).map(id => {
     part = layout.parts[id]
     lead = layout.rules().lead(id)
     if limits.get(lead) is some(limit) {
       is_emptied = turns.is_inside(layout, lists, lead, list)
-      limited(part, if lead == list { 1 } else if is_emptied { 0 } else { limit })
+      limited(part, if lead == list { 1 } else if is_emptied { 0 } else { min(limit, most) })
     } else {
       part
     }

@@ -295,25 +295,42 @@ fn find_lists(sketch: Sketch, earlier: [Set<Int>], edit lists: List<WrittenList>
 
 // Returns the set of limits for a message that has these lists, and fits if they're all empty.
 pub fn Model.share_room(self, used: [Int], buffer: Int) -> List<Int?> {
-  var waiting = @lists().filter(list => used.has(list.number))
+  turns = @turns(used)
   var limits = List<Int?>.filled(@lists().size, 0)
+  for list in turns {
+    if @one_higher(list, limits, limits) is some(longer) and @fits(longer, buffer) {
+      limits = longer
+    }
+  }
+
+  with_items = turns.filter(list => limits[list.number] == 1)
   loop {
     var longer = copy limits
-    for list in waiting { longer = @one_higher(list, limits, longer) else longer }
+    for list in with_items { longer = @one_higher(list, limits, longer) else longer }
     if longer == limits or not @fits(longer, buffer) { break }
     limits = longer
   }
 
-  loop {
-    free = waiting.filter(list => not waiting.any(other => other.held.has(list.number)))
-    list = free.first_where(each => not @is_held(each.number, waiting)) else free.first() else break
-    waiting.retain(other => not @sharing(list.number).has(other.number))
+  for list in turns {
     while @one_higher(list, limits, limits) is some(longer) and @fits(longer, buffer) {
       limits = longer
     }
   }
 
   used.map(number => limits[number])
+}
+
+// Returns the list that takes each turn.
+fn Model.turns(self, used: [Int]) -> List<WrittenList> {
+  var waiting = @lists().filter(list => used.has(list.number)), turns = List<WrittenList>()
+  loop {
+    free = waiting.filter(list => not waiting.any(other => other.held.has(list.number)))
+    list = free.first_where(each => not @is_held(each.number, waiting)) else free.first() else break
+    waiting.retain(other => not @sharing(list.number).has(other.number))
+    turns.push(list)
+  }
+
+  turns
 }
 
 // Whether one of these lists with another limit holds one of them that has this list's.

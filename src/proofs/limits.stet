@@ -106,13 +106,13 @@ proof fn no_room_appears(
   require is_highest(fit, rules.with_limits(before), root, raised, own_limit(rules, raised), buffer)
   require fit.limit > 0
     or every id, limit in before { limit == 0 or not turns.is_inside(layout, lists, id, raised) }
-  require list == raised or has_item_if_room(layout, lists, before, root, list, buffer)
+  require list == raised or has_item_if_room(layout, lists, before, root, list, ceiling, buffer)
 
-  claim has_item_if_room(layout, lists, after, root, list, buffer)
+  claim has_item_if_room(layout, lists, after, root, list, ceiling, buffer)
 
-  bare = with_bare_item(layout, lists, after, list)
+  bare = with_bare_item(layout, lists, after, list, ceiling)
   if list != raised {
-    lower_limits_fit(with_bare_item(layout, lists, before, list), bare, root, buffer)
+    lower_limits_fit(with_bare_item(layout, lists, before, list, ceiling), bare, root, buffer)
   } else if fit.limit == 0 and own_limit(rules, list) > 0 {
     prove not fits_with(rules.with_limits(before), root, list, 1, buffer)
     lower_limits_fit(rules.with_limits(before).with_limit(list, 1), bare, root, buffer)
