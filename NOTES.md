@@ -12,6 +12,7 @@
 9. A message is rounded up to whole bytes once, at its end. No bit is added anywhere else, unless an `align` asks for it.
 10. Naming a limit never changes the maximum, the listing or the saved bytes.
 11. A listing is printed whole or not at all, and its length never costs me the maximum.
+12. A set of limits never leaves a list empty to give another its second item.
 
 Rules 1 to 4 hold with fields, tags and counts of any width. I take a suggestion for a named limit by editing the line that defines the name, so in rules 3, 4 and 8, lists that share a name count as one list. For limits that hold each other in a ring, rule 8 stands as README.md words it.
 
@@ -27,7 +28,7 @@ Rules 1 to 4 hold with fields, tags and counts of any width. I take a suggestion
 - A list's own suggestion may be above its present limit, but never above what its count can hold. For a name, that's the narrowest count that uses it anywhere in the file, even outside the message, since a higher number would be refused. No suggestion is above 10^18.
 - A limit can't be defined as another limit, since `B = A` uses A as a type. A limit's line is the one that its name is on.
 - Limits for all the lists together are given only if the message doesn't fit and has several lists. None is raised.
-- A list that wasn't cut still has a turn to get room back, and the lists that it holds wait for it. That goes for a list whose limit is 0 too. A list that no message has gets no turn, so none waits for it.
+- A list that wasn't cut still has its turns, and the lists that it holds wait for it. That goes for a list whose limit is 0 too. A list that no message has gets no turns, so none waits for it.
 - Arrays and optional parts are never changed to make a message fit.
 - What's inside a list that's written with a limit of 0 is in no message, so it can't make the layout unbounded, and its own lists get no suggestions.
 - A definition that always holds itself has no message that ends, so it's refused as a mistake, and not called unbounded.

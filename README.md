@@ -165,7 +165,12 @@ Limits and types share one set of names, but a field or an alternative may have 
 **Lists that share a name count as one list** in both tables, since setting the name changes them all. Each has a row with the same numbers, which hold when they all have that limit. To get a separate limit for each, give them separate names.
 
 ## Limits together
-To find one set of limits, the longest lists are cut to one length, and then each list has one turn to get back all that there's room for. Each turn goes to the list that's written first in the file, of those still waiting that no waiting list holds. A list holds every list inside its items, at any depth and through the definitions that they use, but not through a definition's use of itself.
+One set of limits is found in three steps:
+1. Every list starts at 0, and each in turn gets one item if the message still fits. A limit that's written as 0 stays 0.
+2. Those that got none stay at 0. The others are cut to the greatest single length that fits, with none above its own limit.
+3. Each list has another turn, to get back all that there's room for.
+
+So a list with no room for even one item doesn't change how the others share the buffer. In both rounds, each turn goes to the list that's written first in the file, of those still waiting that no waiting list holds. A list holds every list inside its items, at any depth and through the definitions that they use, but not through a definition's use of itself.
 
 So outer lists get their room first. If not even one outer item fits, the outer list gets 0, and a list that's only used inside it keeps its limit.
 
@@ -183,8 +188,8 @@ These hold for every layout, with any widths, once it has been read. They're abo
 - **The listing.** Its rows spell out those same bytes, to the bit, with no gap or overlap. That covers the fill, and the rows that copy or repeat earlier bits. It's given whole or not at all, and never has over 1,000,000 rows.
 - **Unbounded layouts.** A layout is called unbounded if its messages can grow without bound, and only then. One is called too large only if it's bounded, and some message is 10^18 bytes or more.
 - **A list's own limit.** With it, every valid message fits the buffer, and the longest has the size that's given. It's the highest limit that fits and that the list's count can hold, which for a varint is up to 10^18. A list is said to have none only if not even 0 fits.
-- **Limits together.** With them, every valid message fits, and the longest has the size that's given. They're found unless the message doesn't fit even with every list empty. None is raised, and one that's lowered wouldn't fit if it were one higher. If cutting all the longer lists to one length would fit, no list is cut below that length.
-- **Cutting a list to 0.** Limits together do that only if one item wouldn't fit, even with the lists inside it empty and the others as suggested.
+- **Limits together.** With them, every valid message fits, and the longest has the size that's given. They're found unless the message doesn't fit even with every list empty. None is raised, and one that's lowered wouldn't fit if it were one higher. If cutting all the longer lists to one length would fit, no list is cut below that length. The same holds among the lists that get any items, with the rest empty.
+- **Cutting a list to 0.** Limits together do that only if one item wouldn't fit, even with the lists inside it empty and the others as suggested. Nor would it fit with the others cut to one item each, so no list goes empty to give another its second item.
 - **No crash or endless loop.** Working out any of those ends, and doesn't panic, unless it runs out of memory or stack. Nothing is proved about how much time or memory it takes.
 
 In those rules, lists that share a named limit count as one list: the limit is set for all of them, and each of their counts can hold it. Emptying the lists inside an item empties those that share their names too, except for the name that's being tried with one item.
@@ -202,7 +207,7 @@ These are only tested:
 - In the listing, which part each row stands for, its name and indentation, and the size of a row that has others below it.
 - That a listing is left out only if it would have over 1,000,000 rows.
 - The names and lines that say why a layout is unbounded, which list a limit is for, or which name to set.
-- Which list gets spare room first, beyond what's proved about cutting a list to 0.
+- Which list gets a first item or spare room first, beyond what's proved about cutting a list to 0.
 - Speed, with lists of billions of items, and when saving up to 1 GiB.
 
 Random layouts are also checked against a model that follows every valid message, from their text to what's printed and saved. Half are packed to the bit. Some have named limits, which are often shared. Some have a count or a tag near where a varint gains a byte. For those, the model follows just the longest message at each position in the alignment cycle.

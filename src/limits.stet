@@ -123,8 +123,9 @@ spec fn fits_with(rules: Rules, root: Id, list: Id, limit: Count, buffer: Int) -
   rules.with_limit(list, limit).all_fit(root, buffer)
 }
 
-// Lowers the lists' limits until they fit together, or returns none if even empty lists don't. The
-// longest lists are cut to one length, and then each in turn gets back what there's still room for.
+// Lowers the lists' limits until they fit together, or returns none if even empty lists don't. Each
+// in turn gets one item if there's room. The longest of those that did are cut to one length, and
+// then each in turn gets back what there's still room for.
 pub fn together(layout: Layout, root: Id, lists: [Id], buffer: Buffer) -> Plan? {
   spec rules = layout.rules()
   proved require rules.defines(root), every list in lists { is_list(rules, list) }
@@ -180,35 +181,105 @@ pub fn together(layout: Layout, root: Id, lists: [Id], buffer: Buffer) -> Plan? 
   claim never panics except ["deep recursion"]
   claim terminates
 
-  cap = highest_cap(layout, root, lists, buffer)
-  var limits = capped(layout, lists, cap), trial = measure_with(layout, limits)
-  var largest = trial.largest(root)
-  if largest > buffer { return none }
   order = turns.order(layout, lists)
+  firsts = try first_items(layout, root, lists, order, buffer)
+  cap = highest_cap(layout, root, firsts, buffer)
+  plan = give_room_back(layout, root, order, firsts, cap, buffer)
+  proof first_items_decide(layout, lists, firsts, plan.limits, root, buffer)
+  plan
+}
+
+// Gives each list in turn one item if that still fits, or returns none if even empty lists don't.
+fn first_items(
+  layout: Layout,
+  root: Id,
+  lists: [Id],
+  order: [Id],
+  buffer: Buffer,
+) -> Map<Id, Count>? {
+  spec rules = layout.rules()
+  proved require rules.defines(root), every list in lists { is_list(rules, list) }
+  proved require every id: Id { order.has(id) == layout.is_lead_of(id, lists) }
+  proved require turns.is_outer_first(layout, lists, order)
+  claim (result is none) == not cut_to(rules, lists, 0).all_fit(root, buffer)
+  claim if result is some(firsts) { are_first_items(layout, lists, firsts, root, buffer) }
+  claim never panics except ["deep recursion"]
+
+  var limits = Map.of(lists, list => (layout.lead(list), Count(0)))
+  var trial = measure_with(layout, limits)
+  prove rules.with_limits(limits) == cut_to(rules, lists, 0)
+  if trial.largest(root) > buffer { return none }
   for done, list in order {
     invariant trial.layout.rules() == rules.with_limits(limits)
-    invariant largest <= buffer and trial.layout.rules().has_maximum(root, largest)
+    invariant rules.with_limits(limits).all_fit(root, buffer)
     invariant every id: Id { limits.has(id) == layout.is_lead_of(id, lists) }
-    invariant every id, limit in limits {
-      min(own_limit(rules, id), cap) <= limit <= own_limit(rules, id)
-    }
-
-    invariant every i in 0..done { is_tight(rules, limits, root, order[i], buffer) }
-    invariant every i in done..order.size { limits[order[i]] <= cap }
+    invariant every id, limit in limits { limit <= min(own_limit(rules, id), 1) }
+    invariant every i in done..order.size { limits[order[i]] == 0 }
     invariant every i in 0..done {
-      has_item_if_room(layout, lists, limits, root, order[i], ceiling, buffer)
+      has_item_if_room(layout, lists, limits, root, order[i], 1, buffer)
     }
 
     prove is_lead(rules, list)
-    own = layout.list(list).limit else ceiling
-    if own <= cap { continue }
+    if layout.list(list).limit == 0 { continue }
     spec before = limits
     prove every id, limit in before {
-      limit <= cap or not turns.is_inside(layout, lists, id, list)
+      limit == 0 or not turns.is_inside(layout, lists, id, list)
     } by {
       prove order.has(id)
     }
 
+    proof one_limit_changes(rules, before, before, list, 0)
+    prove fits_with(trial.layout.rules(), root, list, 0, buffer)
+    fit = set_highest(edit trial, root, list, 1, buffer) else panic("it fits while it's empty")
+    limits[list] = fit.limit
+    proof one_limit_changes(rules, before, limits, list, fit.limit)
+    prove every i in 0..=done {
+      has_item_if_room(layout, lists, limits, root, order[i], 1, buffer)
+    } by {
+      no_room_appears(layout, lists, before, limits, root, order[i], list, fit, buffer)
+    }
+  }
+
+  limits
+}
+
+// Cuts the lists that got a first item to `cap`, and then raises each in turn as far as fits.
+fn give_room_back(
+  layout: Layout,
+  root: Id,
+  order: [Id],
+  firsts: Map<Id, Count>,
+  cap: Count,
+  buffer: Buffer,
+) -> Plan {
+  spec rules = layout.rules()
+  proved require rules.defines(root), every id, _ in firsts { is_lead(rules, id) }
+  proved require every id: Id { order.has(id) == firsts.has(id) }
+  proved require evened(rules, firsts, cap).all_fit(root, buffer)
+  claim result.largest <= buffer
+    and rules.with_limits(result.limits).has_maximum(root, result.largest)
+  claim is_from_cap(rules, result.limits, firsts, cap)
+  claim every id, first in firsts {
+    first == 0 or is_tight(rules, result.limits, root, id, buffer)
+  }
+
+  claim never panics except ["deep recursion"]
+
+  var limits = capped(layout, firsts, cap), trial = measure_with(layout, limits)
+  var largest = trial.largest(root)
+  for done, list in order {
+    invariant trial.layout.rules() == rules.with_limits(limits)
+    invariant largest <= buffer and trial.layout.rules().has_maximum(root, largest)
+    invariant is_from_cap(rules, limits, firsts, cap)
+    invariant every i in 0..done {
+      firsts[order[i]] == 0 or is_tight(rules, limits, root, order[i], buffer)
+    }
+
+    // There's no more room now for a list that didn't get a first item.
+    prove is_lead(rules, list)
+    own = layout.list(list).limit else ceiling
+    if firsts[list] == 0 or own <= cap { continue }
+    spec before = limits
     proof one_limit_changes(rules, before, before, list, before[list])
     prove fits_with(trial.layout.rules(), root, list, before[list], buffer)
     fit = set_highest(edit trial, root, list, own, buffer) else panic("it fits at the cap")
@@ -216,14 +287,12 @@ pub fn together(layout: Layout, root: Id, lists: [Id], buffer: Buffer) -> Plan? 
     limits[list] = fit.limit
     largest = fit.largest
     proof one_limit_changes(rules, before, limits, list, fit.limit)
-    prove every i in 0..=done { is_tight(rules, limits, root, order[i], buffer) } by {
-      stays_tight(rules, before, limits, root, order[i], list, fit, buffer)
-    }
-
     prove every i in 0..=done {
-      has_item_if_room(layout, lists, limits, root, order[i], ceiling, buffer)
+      firsts[order[i]] == 0 or is_tight(rules, limits, root, order[i], buffer)
     } by {
-      no_room_appears(layout, lists, before, limits, root, order[i], list, fit, buffer)
+      if firsts[order[i]] > 0 {
+        stays_tight(rules, before, limits, root, order[i], list, fit, buffer)
+      }
     }
   }
 
@@ -310,43 +379,52 @@ spec fn is_tight(rules: Rules, limits: Map<Id, Count>, root: Id, list: Id, buffe
       or not fits_with(rules.with_limits(limits), root, list, limit + 1, buffer))
 }
 
-// Returns the greatest length to which the lists can all be cut, or 0 if none fits.
-fn highest_cap(layout: Layout, root: Id, lists: [Id], buffer: Buffer) -> Count {
+// Returns the greatest length to which the lists that got a first item can all be cut.
+fn highest_cap(layout: Layout, root: Id, firsts: Map<Id, Count>, buffer: Buffer) -> Count {
   spec rules = layout.rules()
-  proved require rules.defines(root), every list in lists { is_list(rules, list) }
-  claim result == 0 or cut_to(rules, lists, result).all_fit(root, buffer)
+  proved require rules.defines(root), every id, _ in firsts { is_lead(rules, id) }
+  proved require evened(rules, firsts, 1).all_fit(root, buffer)
   claim every length: Count {
-    if cut_to(rules, lists, length).all_fit(root, buffer) {
-      length <= result and cut_to(rules, lists, result).all_fit(root, buffer)
-    }
+    evened(rules, firsts, length).all_fit(root, buffer) == (length <= result)
   }
 
-  claim if cut_to(rules, lists, result).all_fit(root, buffer) {
-    cut_to(rules, lists, 0).all_fit(root, buffer)
-  }
-
-  var search = Search { low: 0, high: ceiling }
-  while search.guess() is some(tried) {
+  var search = Search { low: 1, high: ceiling }
+  var may_need_no_cut = firsts.any((_, first) => first == 0)
+  while search.guess() is some(guess) {
     invariant search.low <= search.high
-    invariant search.low == 0 or cut_to(rules, lists, search.low).all_fit(root, buffer)
+    invariant evened(rules, firsts, search.low).all_fit(root, buffer)
     invariant search.high == ceiling
-      or not cut_to(rules, lists, search.high + 1).all_fit(root, buffer)
+      or not evened(rules, firsts, search.high + 1).all_fit(root, buffer)
 
-    search.narrow(tried, measure_with(layout, capped(layout, lists, tried)).largest(root) <= buffer)
+    // Leaving some lists empty may be enough, and doubling would need 60 slow rounds to show it.
+    tried = if may_need_no_cut { search.high } else { guess }
+    search.narrow(
+      tried,
+      measure_with(layout, capped(layout, firsts, tried)).largest(root) <= buffer,
+    )
+    may_need_no_cut = false
   }
 
-  proof fitting_lengths_come_first(rules, root, lists, buffer)
+  proof fitting_lengths_come_first(rules, root, firsts, buffer)
   search.low
 }
 
-fn capped(layout: Layout, lists: [Id], cap: Count) -> Map<Id, Count> {
+fn capped(layout: Layout, firsts: Map<Id, Count>, cap: Count) -> Map<Id, Count> {
   spec rules = layout.rules()
-  proved require every list in lists { is_list(rules, list) }
-  claim every id: Id { result.has(id) == layout.is_lead_of(id, lists) }
-  claim every id, limit in result { limit == min(own_limit(rules, id), cap) }
-  claim rules.with_limits(result) == cut_to(rules, lists, cap)
+  proved require every id, _ in firsts { is_lead(rules, id) }
+  claim every id: Id { result.has(id) == firsts.has(id) }
+  claim every id, limit in result {
+    limit == if firsts[id] == 0 { 0 } else { min(own_limit(rules, id), cap) }
+  }
 
-  Map.of(lists, list => (layout.lead(list), Count(min(layout.list(list).limit else ceiling, cap))))
+  claim rules.with_limits(result) == evened(rules, firsts, cap)
+
+  Map.of(firsts.keys(), list => {
+    (
+      list,
+      Count(if firsts[list] == 0 { 0 } else { min(layout.list(list).limit else ceiling, cap) }),
+    )
+  })
 }
 
 fn measure_with(layout: Layout, limits: Map<Id, Count>) -> Sizes {
@@ -372,10 +450,11 @@ fn set_highest(edit sizes: Sizes, root: Id, list: Id, most: Count, buffer: Buffe
   claim never panics except ["deep recursion"]
 
   own = sizes.layout.list(list).limit
-  empty_size: ByteCount? = if own == 0 { sizes.largest(root) } else { none }
+  own_size = sizes.largest(root)
+  start = if own is some(now) and now <= most and own_size <= buffer { now } else { 0 }
   spec var latest = own
   proof own_limit_changes_nothing(sizes.layout, list, own)
-  var search = Search { low: 0, high: most }, seems_free = false
+  var search = Search { low: start, high: most }, seems_free = false
   while search.guess() is some(guess) {
     invariant sizes.layout.rules() == given.with_limit(list, latest)
     invariant search.low <= search.high <= most
@@ -389,8 +468,8 @@ fn set_highest(edit sizes: Sizes, root: Id, list: Id, most: Count, buffer: Buffe
     spec latest = tried
     sizes.set_limit(list, tried)
     size = sizes.largest(root)
+    seems_free = search.low == start and size == own_size
     search.narrow(tried, size <= buffer)
-    seems_free = tried == 1 and size == empty_size
   }
 
   limit = search.low

@@ -26,6 +26,11 @@ check 0 'M is at most 400000 bytes.' wide
 check 1 "together, it's at most 100000 bytes" lists --buffer 100000
 test "$(grep -c '^100  *24  M.f' out)" = 1000
 
+# One more list, with no room for an item, takes only the 4 bytes of its count.
+sed '$s/}/last: list(u32) up to 1 of bytes 100000 }/' lists > one_too_long
+check 1 "together, it's at most 100004 bytes" one_too_long --buffer 100004
+test "$(grep -c '^100  *24  M.f' out)" = 1000
+
 # The same lists with one name for their limits, and then with a name each.
 { echo 'MAX = 100'; sed 's/up to 100/up to MAX/' lists; } > one_name
 check 1 "together, it's at most 100000 bytes" one_name --buffer 100000
@@ -47,18 +52,22 @@ grep -q ' 15258789 ' out
 check 1 'M is at most 1000 bytes.' deep --buffer 500 --save message
 test "$(wc -c < message)" -eq 1000
 
-# The outermost list fills the buffer and the next gets 0, so the others can have any limit.
+# The outer 499 lists get an item each and the next gets 0, so the others can have any limit.
 { echo 'M ='; repeat 999 'list of'; echo 'u8'; } > deep_unlimited
 (ulimit -t 20; check 1 "together, it's at most 500 bytes" deep_unlimited --buffer 500)
-test "$(grep -c '^none  1000000000000000000  M' out)" = 997
+test "$(grep -c '^none  1000000000000000000  M' out)" = 499
+test "$(grep -c '^none  *1  M' out)" = 499
 
-# Each name holds each of the others, so the outermost goes first, and the next gets 0.
+# Each name holds each of the others, so they go from the outermost in. The last has no room for an
+# item, and the one before it gets the byte that's left.
 {
   repeat 499 'N%d = 1000000000000000000'
   echo 'M ='; repeat 499 'list up to N%d of'; repeat 499 'list up to N%d of'; echo 'u8'
 } > ring_of_names
 (ulimit -t 20; check 1 "together, it's at most 500 bytes" ring_of_names --buffer 500)
-grep -q ' 498  M (line 501): set N0 (line 1)$' out
+for row in '1  M (line 501): set N0 (line 1)' '2  M.*: set N497 (line 498)' '0  M.*: set N498 (line 499)'; do
+  grep -q " $row$" out
+done
 
 echo 'M = list(u32) up to 20000000 of optional u8' > tagged
 check 0 'M is at most 40000004 bytes.' tagged --save message

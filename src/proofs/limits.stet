@@ -41,14 +41,14 @@ proof fn search_finds_highest(
   }
 }
 
-proof fn fitting_lengths_come_first(rules: Rules, root: Id, lists: [Id], buffer: Int) {
+proof fn fitting_lengths_come_first(rules: Rules, root: Id, firsts: Map<Id, Count>, buffer: Int) {
   require rules.parts.size <= Size.max_items()
   claim every low: Count, high: Count {
-    if low <= high and cut_to(rules, lists, high).all_fit(root, buffer) {
-      cut_to(rules, lists, low).all_fit(root, buffer)
+    if low <= high and evened(rules, firsts, high).all_fit(root, buffer) {
+      evened(rules, firsts, low).all_fit(root, buffer)
     }
   } by {
-    lower_limits_fit(cut_to(rules, lists, low), cut_to(rules, lists, high), root, buffer)
+    lower_limits_fit(evened(rules, firsts, low), evened(rules, firsts, high), root, buffer)
   }
 }
 
@@ -103,19 +103,114 @@ proof fn no_room_appears(
     before[raised] <= fit.limit
   require after.get(raised) == fit.limit
   require every id: Id { id == raised or after.get(id) == before.get(id) }
-  require is_highest(fit, rules.with_limits(before), root, raised, own_limit(rules, raised), buffer)
-  require fit.limit > 0
-    or every id, limit in before { limit == 0 or not turns.is_inside(layout, lists, id, raised) }
-  require list == raised or has_item_if_room(layout, lists, before, root, list, ceiling, buffer)
+  require is_highest(fit, rules.with_limits(before), root, raised, 1, buffer)
+  require every _, limit in before { limit <= 1 }
+  require every id, limit in before { limit == 0 or not turns.is_inside(layout, lists, id, raised) }
+  require list == raised or has_item_if_room(layout, lists, before, root, list, 1, buffer)
 
-  claim has_item_if_room(layout, lists, after, root, list, ceiling, buffer)
+  claim has_item_if_room(layout, lists, after, root, list, 1, buffer)
 
-  bare = with_bare_item(layout, lists, after, list, ceiling)
+  bare = with_bare_item(layout, lists, after, list, 1)
   if list != raised {
-    lower_limits_fit(with_bare_item(layout, lists, before, list, ceiling), bare, root, buffer)
+    lower_limits_fit(with_bare_item(layout, lists, before, list, 1), bare, root, buffer)
   } else if fit.limit == 0 and own_limit(rules, list) > 0 {
     prove not fits_with(rules.with_limits(before), root, list, 1, buffer)
     lower_limits_fit(rules.with_limits(before).with_limit(list, 1), bare, root, buffer)
+  }
+}
+
+// Whether the lists have an item each at most, which fit, and any with none had no room for one.
+spec fn are_first_items(
+  layout: Layout,
+  lists: [Id],
+  firsts: Map<Id, Count>,
+  root: Id,
+  buffer: Int,
+) -> Bool {
+  (every id: Id { firsts.has(id) == layout.is_lead_of(id, lists) })
+    and evened(layout.rules(), firsts, 1).all_fit(root, buffer)
+    and every id, first in firsts {
+      is_lead(layout.rules(), id)
+        and first <= min(own_limit(layout.rules(), id), 1)
+        and has_item_if_room(layout, lists, firsts, root, id, 1, buffer)
+    }
+}
+
+// Whether the lists that got no first item are empty, and the others are cut no lower than `cap`.
+spec fn is_from_cap(
+  rules: Rules,
+  limits: Map<Id, Count>,
+  firsts: Map<Id, Count>,
+  cap: Count,
+) -> Bool {
+  (every id: Id { limits.has(id) == firsts.has(id) }) and every id, limit in limits {
+    if firsts.get(id) == 0 {
+      limit == 0
+    } else {
+      min(own_limit(rules, id), cap) <= limit <= own_limit(rules, id)
+    }
+  }
+}
+
+// A list with no room for an item beside the others' first has none beside more of them.
+proof fn first_items_decide(
+  layout: Layout,
+  lists: [Id],
+  firsts: Map<Id, Count>,
+  limits: Map<Id, Count>,
+  root: Id,
+  buffer: Int,
+) {
+  spec rules = layout.rules()
+
+  require are_first_items(layout, lists, firsts, root, buffer),
+    is_from_cap(rules, limits, firsts, 1)
+
+  claim every list, _ in limits, most in 1..=ceiling {
+    has_item_if_room(layout, lists, limits, root, list, most, buffer)
+  } by {
+    lower_limits_fit(
+      with_bare_item(layout, lists, firsts, list, 1),
+      with_bare_item(layout, lists, limits, list, most),
+      root,
+      buffer,
+    )
+  }
+
+  claim every list, first in firsts {
+    first > 0 or is_tight(rules, limits, root, list, buffer)
+  } by {
+    lower_limits_fit(
+      with_bare_item(layout, lists, firsts, list, 1),
+      rules.with_limits(limits).with_limit(list, 1),
+      root,
+      buffer,
+    )
+  }
+
+  claim every length: Count {
+    evened(rules, limits, length) == evened(rules, firsts, length)
+  }
+
+  claim every length in 1..=ceiling {
+    if cut_to(rules, lists, length).all_fit(root, buffer) {
+      evened(rules, firsts, length).all_fit(root, buffer)
+    }
+  } by {
+    lower_limits_fit(evened(rules, firsts, length), cut_to(rules, lists, length), root, buffer)
+  }
+
+  claim every list, first in firsts, length in 1..=ceiling {
+    if cut_to(rules, lists, length).all_fit(root, buffer) {
+      first > 0 or own_limit(rules, list) == 0
+    }
+  } by {
+    lower_limits_fit(
+      with_bare_item(layout, lists, firsts, list, 1),
+      cut_to(rules, lists, length),
+      root,
+      buffer,
+    )
   }
 }
 
