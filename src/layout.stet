@@ -2,9 +2,9 @@
 //
 // Its parts are in one list, where each comes after the parts that it holds. So a definition is
 // stored once however often it's used, and one pass from the front can measure everything.
-part proofs/layout, proofs/grain
+part excerpt, proofs/layout, proofs/grain, proofs/excerpt
 
-import ./message { Rules, limited }
+import ./message { Rules, is_pair, limited }
 import ./prefix { Prefix }
 import ./profile { Count, Cycle, Grain, Offset, common_cycle, divides }
 
@@ -53,7 +53,8 @@ pub type Layout {
   pub readonly homes: List<Size>,
   // For each part, false if every instance of it has to hold its own definition again.
   pub readonly can_end: List<Bool>,
-  // The least common multiple of the alignments and a byte, in bits.
+  // A common multiple of the alignments and a byte, in bits. Only an excerpt's may not be the
+  // least.
   pub readonly cycle: Cycle,
   // A byte, unless some part isn't whole bytes.
   pub readonly grain: Grain,

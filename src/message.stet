@@ -1,6 +1,6 @@
 // Defines a valid message, for the claims. It's a plain reader that knows nothing of profiles, and
 // none of it is built.
-part proofs/message
+part proofs/message, proofs/copies
 
 import ./layout { Definition, Id, Items, Member, Part }
 import ./packing { unpacked }
