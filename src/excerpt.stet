@@ -47,15 +47,18 @@ pub type Excerpt {
 }
   claim @relates(@whole.rules(), @layout.rules())
   claim @layout.cycle == @whole.cycle
-  claim every _, lead in @leads {
-    @layout.parts.get(lead) is some(:list(items)) and items.lead == lead
-  }
+  claim every _, lead in @leads { @layout.rules().is_lead(lead) }
   claim every a, a_lead in @leads, b, b_lead in @leads { a == b or a_lead != b_lead }
+
+// Whether the part is a kind of message, and is kept.
+pub spec fn Excerpt.defines(self, root: Id) -> Bool {
+  @whole.rules().defines(root) and @parts.has(root)
+}
 
 // Keeps these definitions and all that's inside them, even in a list of no items.
 pub fn Excerpt.new(whole: Layout, roots: [Id]) -> Excerpt {
   proved require every root in roots { whole.rules().defines(root) }
-  claim result.whole == whole and every root in roots { result.parts.has(root) }
+  claim result.whole == whole and every root in roots { result.defines(root) }
   claim never panics
   claim terminates
 

@@ -2,10 +2,11 @@
 // count as one here, since the only way to change one of them is to change them all.
 part proofs/limits
 
-import ./layout { Id, Layout }
+import ./layout { Excerpt, Id, Layout }
 import ./message { Rules, limited, lower_limits_fit }
 import ./profile { ByteCount, Count, ceiling }
 import ./sizes { Sizes }
+import ./trial { Trial }
 import ./turns
 
 pub type Buffer = Int where 0 <= it < ceiling
@@ -50,11 +51,12 @@ pub fn each_alone(sizes: Sizes, root: Id, lists: [Id], buffer: Buffer) -> List<F
   claim never panics except ["deep recursion"]
   claim terminates
 
-  var trial = copy sizes, fits = List<Fit?>()
+  excerpt = Excerpt.new(sizes.layout, [root])
+  var trial = Trial.new(excerpt, sizes), fits = List<Fit?>()
   var searched = Map<Id, Size>()  // for each lead, where its answer is in `fits`
   for done, list in lists {
     invariant every id, i in searched { i < done and rules.lead(lists[i]) == id }
-    invariant fits.size == done and trial.layout.rules() == sizes.layout.rules()
+    invariant fits.size == done and trial.excerpt == excerpt and trial.rules == rules
     invariant every i in 0..done { is_best(fits[i], rules, root, lists[i], buffer) }
     invariant every i in 0..done {
       if fits[i] is some(fit) {
@@ -69,7 +71,8 @@ pub fn each_alone(sizes: Sizes, root: Id, lists: [Id], buffer: Buffer) -> List<F
       fits.push(fits[earlier])
     } else {
       searched[lead] = done
-      fits.push(find_best(edit trial, root, list, buffer))
+      proof shared_limits_agree(rules, lead, list)
+      fits.push(find_best(edit trial, root, lead, buffer))
     }
   }
 
@@ -77,22 +80,25 @@ pub fn each_alone(sizes: Sizes, root: Id, lists: [Id], buffer: Buffer) -> List<F
 }
 
 // Tries limits for one list, and then puts its own back.
-fn find_best(edit sizes: Sizes, root: Id, list: Id, buffer: Buffer) -> Fit? {
-  spec given = (old sizes).layout.rules()
-  proved require given.defines(root), is_list(given, list)
-  claim sizes.layout.rules() == given and is_best(result, given, root, list, buffer)
+fn find_best(edit trial: Trial, root: Id, list: Id, buffer: Buffer) -> Fit? {
+  spec given = old trial.rules
+  proved require trial.excerpt.defines(root),
+    given == trial.excerpt.whole.rules(),
+    given.is_lead(list)
+  claim trial.excerpt == old trial.excerpt
+  claim trial.rules == given and is_best(result, given, root, list, buffer)
   claim if result is some(fit) {
     fit.largest <= buffer and given.with_limit(list, fit.limit).has_maximum(root, fit.largest)
   }
 
   claim never panics except ["deep recursion"]
 
-  own = sizes.layout.list(list).limit
-  proof own_limit_changes_nothing(sizes.layout, list, own)
-  most = sizes.layout.capacity(list)
-  found = set_highest(edit sizes, root, list, most, buffer)
+  own = trial.excerpt.whole.list(list).limit
+  proof own_limit_changes_nothing(trial.excerpt.whole, list, own)
+  most = trial.excerpt.whole.capacity(list)
+  found = set_highest(edit trial, root, list, own, most, buffer)
   proof last_limit_counts(given, list, found?.limit else 0, own)
-  sizes.set_limit(list, own)
+  trial.set_limit(list, own)
   found
 }
 
@@ -181,36 +187,38 @@ pub fn together(layout: Layout, root: Id, lists: [Id], buffer: Buffer) -> Plan? 
   claim never panics except ["deep recursion"]
   claim terminates
 
+  excerpt = Excerpt.new(layout, [root])
   order = turns.order(layout, lists)
-  firsts = try first_items(layout, root, lists, order, buffer)
-  cap = highest_cap(layout, root, firsts, buffer)
-  plan = give_room_back(layout, root, order, firsts, cap, buffer)
+  firsts = try first_items(excerpt, root, lists, order, buffer)
+  cap = highest_cap(excerpt, root, firsts, buffer)
+  plan = give_room_back(excerpt, root, order, firsts, cap, buffer)
   proof first_items_decide(layout, lists, firsts, plan.limits, root, buffer)
   plan
 }
 
 // Gives each list in turn one item if that still fits, or returns none if even empty lists don't.
 fn first_items(
-  layout: Layout,
+  excerpt: Excerpt,
   root: Id,
   lists: [Id],
   order: [Id],
   buffer: Buffer,
 ) -> Map<Id, Count>? {
-  spec rules = layout.rules()
-  proved require rules.defines(root), every list in lists { is_list(rules, list) }
-  proved require every id: Id { order.has(id) == layout.is_lead_of(id, lists) }
-  proved require turns.is_outer_first(layout, lists, order)
+  spec rules = excerpt.whole.rules()
+  proved require excerpt.defines(root), every list in lists { is_list(rules, list) }
+  proved require every id: Id { order.has(id) == excerpt.whole.is_lead_of(id, lists) }
+  proved require turns.is_outer_first(excerpt.whole, lists, order)
   claim (result is none) == not cut_to(rules, lists, 0).all_fit(root, buffer)
-  claim if result is some(firsts) { are_first_items(layout, lists, firsts, root, buffer) }
+  claim if result is some(firsts) { are_first_items(excerpt.whole, lists, firsts, root, buffer) }
   claim never panics except ["deep recursion"]
 
+  layout = excerpt.whole
   var limits = Map.of(lists, list => (layout.lead(list), Count(0)))
-  var trial = measure_with(layout, limits)
+  var trial = Trial.with_limits(excerpt, limits)
   prove rules.with_limits(limits) == cut_to(rules, lists, 0)
   if trial.largest(root) > buffer { return none }
   for done, list in order {
-    invariant trial.layout.rules() == rules.with_limits(limits)
+    invariant trial.excerpt == excerpt and trial.rules == rules.with_limits(limits)
     invariant rules.with_limits(limits).all_fit(root, buffer)
     invariant every id: Id { limits.has(id) == layout.is_lead_of(id, lists) }
     invariant every id, limit in limits { limit <= min(own_limit(rules, id), 1) }
@@ -219,7 +227,7 @@ fn first_items(
       has_item_if_room(layout, lists, limits, root, order[i], 1, buffer)
     }
 
-    prove is_lead(rules, list)
+    prove rules.is_lead(list)
     if layout.list(list).limit == 0 { continue }
     spec before = limits
     prove every id, limit in before {
@@ -229,8 +237,8 @@ fn first_items(
     }
 
     proof one_limit_changes(rules, before, before, list, 0)
-    prove fits_with(trial.layout.rules(), root, list, 0, buffer)
-    fit = set_highest(edit trial, root, list, 1, buffer) else panic("it fits while it's empty")
+    prove fits_with(trial.rules, root, list, 0, buffer)
+    fit = set_highest(edit trial, root, list, 0, 1, buffer) else panic("it fits while it's empty")
     limits[list] = fit.limit
     proof one_limit_changes(rules, before, limits, list, fit.limit)
     prove every i in 0..=done {
@@ -245,15 +253,15 @@ fn first_items(
 
 // Cuts the lists that got a first item to `cap`, and then raises each in turn as far as fits.
 fn give_room_back(
-  layout: Layout,
+  excerpt: Excerpt,
   root: Id,
   order: [Id],
   firsts: Map<Id, Count>,
   cap: Count,
   buffer: Buffer,
 ) -> Plan {
-  spec rules = layout.rules()
-  proved require rules.defines(root), every id, _ in firsts { is_lead(rules, id) }
+  spec rules = excerpt.whole.rules()
+  proved require excerpt.defines(root), every id, _ in firsts { rules.is_lead(id) }
   proved require every id: Id { order.has(id) == firsts.has(id) }
   proved require evened(rules, firsts, cap).all_fit(root, buffer)
   claim result.largest <= buffer
@@ -265,24 +273,25 @@ fn give_room_back(
 
   claim never panics except ["deep recursion"]
 
-  var limits = capped(layout, firsts, cap), trial = measure_with(layout, limits)
+  var limits = capped(excerpt.whole, firsts, cap), trial = Trial.with_limits(excerpt, limits)
   var largest = trial.largest(root)
   for done, list in order {
-    invariant trial.layout.rules() == rules.with_limits(limits)
-    invariant largest <= buffer and trial.layout.rules().has_maximum(root, largest)
+    invariant trial.excerpt == excerpt and trial.rules == rules.with_limits(limits)
+    invariant largest <= buffer and trial.rules.has_maximum(root, largest)
     invariant is_from_cap(rules, limits, firsts, cap)
     invariant every i in 0..done {
       firsts[order[i]] == 0 or is_tight(rules, limits, root, order[i], buffer)
     }
 
     // There's no more room now for a list that didn't get a first item.
-    prove is_lead(rules, list)
-    own = layout.list(list).limit else ceiling
+    prove rules.is_lead(list)
+    own = excerpt.whole.list(list).limit else ceiling
     if firsts[list] == 0 or own <= cap { continue }
     spec before = limits
     proof one_limit_changes(rules, before, before, list, before[list])
-    prove fits_with(trial.layout.rules(), root, list, before[list], buffer)
-    fit = set_highest(edit trial, root, list, own, buffer) else panic("it fits at the cap")
+    prove fits_with(trial.rules, root, list, before[list], buffer)
+    fit = set_highest(edit trial, root, list, limits[list], own, buffer)
+      else panic("it fits at the cap")
     prove before[list] <= fit.limit
     limits[list] = fit.limit
     largest = fit.largest
@@ -300,8 +309,6 @@ fn give_room_back(
 }
 
 spec fn is_list(rules: Rules, id: Id) -> Bool { rules.parts.get(id) is some(:list(_)) }
-
-spec fn is_lead(rules: Rules, id: Id) -> Bool { is_list(rules, id) and rules.lead(id) == id }
 
 // A list's limit as it was written. No suggestion is above the ceiling, even if it has none.
 spec fn own_limit(rules: Rules, list: Id) -> Count {
@@ -380,9 +387,9 @@ spec fn is_tight(rules: Rules, limits: Map<Id, Count>, root: Id, list: Id, buffe
 }
 
 // Returns the greatest length to which the lists that got a first item can all be cut.
-fn highest_cap(layout: Layout, root: Id, firsts: Map<Id, Count>, buffer: Buffer) -> Count {
-  spec rules = layout.rules()
-  proved require rules.defines(root), every id, _ in firsts { is_lead(rules, id) }
+fn highest_cap(excerpt: Excerpt, root: Id, firsts: Map<Id, Count>, buffer: Buffer) -> Count {
+  spec rules = excerpt.whole.rules()
+  proved require excerpt.defines(root), every id, _ in firsts { rules.is_lead(id) }
   proved require evened(rules, firsts, 1).all_fit(root, buffer)
   claim every length: Count {
     evened(rules, firsts, length).all_fit(root, buffer) == (length <= result)
@@ -400,7 +407,7 @@ fn highest_cap(layout: Layout, root: Id, firsts: Map<Id, Count>, buffer: Buffer)
     tried = if may_need_no_cut { search.high } else { guess }
     search.narrow(
       tried,
-      measure_with(layout, capped(layout, firsts, tried)).largest(root) <= buffer,
+      Trial.with_limits(excerpt, capped(excerpt.whole, firsts, tried)).largest(root) <= buffer,
     )
     may_need_no_cut = false
   }
@@ -411,7 +418,7 @@ fn highest_cap(layout: Layout, root: Id, firsts: Map<Id, Count>, buffer: Buffer)
 
 fn capped(layout: Layout, firsts: Map<Id, Count>, cap: Count) -> Map<Id, Count> {
   spec rules = layout.rules()
-  proved require every id, _ in firsts { is_lead(rules, id) }
+  proved require every id, _ in firsts { rules.is_lead(id) }
   claim every id: Id { result.has(id) == firsts.has(id) }
   claim every id, limit in result {
     limit == if firsts[id] == 0 { 0 } else { min(own_limit(rules, id), cap) }
@@ -427,36 +434,33 @@ fn capped(layout: Layout, firsts: Map<Id, Count>, cap: Count) -> Map<Id, Count> 
   })
 }
 
-fn measure_with(layout: Layout, limits: Map<Id, Count>) -> Sizes {
-  proved require every lead, limit in limits { layout.rules().can_have(lead, limit) }
-  claim result.layout.rules() == layout.rules().with_limits(limits)
-
-  var changed = copy layout
-  changed.set_limits(limits)
-  Sizes.new(changed)
-}
-
-// Gives a list the highest limit up to `most` that fits.
-fn set_highest(edit sizes: Sizes, root: Id, list: Id, most: Count, buffer: Buffer) -> Fit? {
-  spec given = (old sizes).layout.rules()
-  proved require given.defines(root)
-  proved require is_list(given, list), given.can_have(list, most)
-  claim sizes.layout.rules() == given.with_limit(list, result?.limit else 0)
+// Changes a list's limit from `own` to the highest up to `most` that fits.
+fn set_highest(
+  edit trial: Trial,
+  root: Id,
+  list: Id,
+  own: Count?,
+  most: Count,
+  buffer: Buffer,
+) -> Fit? {
+  spec given = old trial.rules
+  proved require trial.excerpt.defines(root), given.is_lead(list), given.can_have(list, most)
+  proved require given.with_limit(list, own) == given
+  claim trial.excerpt == old trial.excerpt
+  claim trial.rules == given.with_limit(list, result?.limit else 0)
   claim if result is some(fit) {
-    fit.largest <= buffer and sizes.layout.rules().has_maximum(root, fit.largest)
+    fit.largest <= buffer and trial.rules.has_maximum(root, fit.largest)
   }
 
   claim is_highest(result, given, root, list, most, buffer)
   claim never panics except ["deep recursion"]
 
-  own = sizes.layout.list(list).limit
-  own_size = sizes.largest(root)
+  own_size = trial.largest(root)
   start = if own is some(now) and now <= most and own_size <= buffer { now } else { 0 }
   spec var latest = own
-  proof own_limit_changes_nothing(sizes.layout, list, own)
   var search = Search { low: start, high: most }, seems_free = false
   while search.guess() is some(guess) {
-    invariant sizes.layout.rules() == given.with_limit(list, latest)
+    invariant trial.excerpt == old trial.excerpt and trial.rules == given.with_limit(list, latest)
     invariant search.low <= search.high <= most
     invariant search.low == 0 or given.with_limit(list, search.low).all_fit(root, buffer)
     invariant search.high == most
@@ -466,17 +470,17 @@ fn set_highest(edit sizes: Sizes, root: Id, list: Id, most: Count, buffer: Buffe
     tried = if seems_free { search.high } else { guess }
     proof last_limit_counts(given, list, latest, tried)
     spec latest = tried
-    sizes.set_limit(list, tried)
-    size = sizes.largest(root)
+    trial.set_limit(list, tried)
+    size = trial.largest(root)
     seems_free = search.low == start and size == own_size
     search.narrow(tried, size <= buffer)
   }
 
   limit = search.low
   proof last_limit_counts(given, list, latest, limit)
-  sizes.set_limit(list, limit)
-  prove sizes.layout.rules() == given.with_limit(list, limit)
-  largest = sizes.largest(root)
+  trial.set_limit(list, limit)
+  prove trial.rules == given.with_limit(list, limit)
+  largest = trial.largest(root)
   found: Fit? = if largest <= buffer { Fit { limit, largest } } else { none }
   proof search_finds_highest(found, given, root, list, limit, most, buffer)
   found

@@ -20,6 +20,11 @@ pub spec fn Rules.lead(self, id: Int) -> Int {
   if @parts.get(id) is some(:list(items)) { items.lead } else { id }
 }
 
+// Whether the part is a list that stands for all those that share its limit.
+pub spec fn Rules.is_lead(self, id: Id) -> Bool {
+  @parts.get(id) is some(:list(items)) and items.lead == id
+}
+
 // Whether a list could be written with this limit, and so could each list that shares it.
 pub spec fn Rules.can_have(self, list: Id, limit: Count?) -> Bool {
   every part in @parts {

@@ -1,7 +1,7 @@
 // Measures every part of a layout.
 part proofs/sizes
 
-import ./layout { Id, Layout, Member, Part, items_keep_grain, members_keep_grain }
+import ./layout { Excerpt, Id, Layout, Member, Part, items_keep_grain, members_keep_grain }
 import ./longest { some_message_is_over }
 import ./message { Message, Number }
 import ./packing { unpacked }
@@ -45,6 +45,23 @@ pub fn Sizes.new(take layout: Layout) -> Sizes {
   }
 
   Sizes { layout, profiles }
+}
+
+// Returns the sizes of an excerpt of this layout. They're only measured again for a new grain.
+pub fn Sizes.only(self, excerpt: Excerpt) -> Sizes {
+  proved require @layout == excerpt.whole
+  claim result.layout == excerpt.layout
+  claim never panics except ["deep recursion"]
+
+  if excerpt.layout.grain != @layout.grain { return Sizes.new(excerpt.layout) }
+  profiles = excerpt.parts.origins.map(id => @profiles[id])
+  prove every id in 0..profiles.size {
+    is_measured(excerpt.layout.parts, @layout.grain, profiles, id)
+  } by {
+    copy_is_measured(self, excerpt, profiles, id)
+  }
+
+  Sizes { layout: excerpt.layout, profiles }
 }
 
 // Changes a list's limit, and measures again just the lists that share it and the parts that hold

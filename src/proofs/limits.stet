@@ -63,8 +63,8 @@ proof fn stays_tight(
   fit: Fit,
   buffer: Int,
 ) {
-  require is_lead(rules, raised),
-    is_lead(rules, list),
+  require rules.is_lead(raised),
+    rules.is_lead(list),
     before.has(raised),
     before[raised] <= fit.limit
   require after.get(raised) == fit.limit
@@ -97,8 +97,8 @@ proof fn no_room_appears(
 ) {
   spec rules = layout.rules()
 
-  require is_lead(rules, raised),
-    is_lead(rules, list),
+  require rules.is_lead(raised),
+    rules.is_lead(list),
     before.has(raised),
     before[raised] <= fit.limit
   require after.get(raised) == fit.limit
@@ -130,7 +130,7 @@ spec fn are_first_items(
   (every id: Id { firsts.has(id) == layout.is_lead_of(id, lists) })
     and evened(layout.rules(), firsts, 1).all_fit(root, buffer)
     and every id, first in firsts {
-      is_lead(layout.rules(), id)
+      layout.rules().is_lead(id)
         and first <= min(own_limit(layout.rules(), id), 1)
         and has_item_if_room(layout, lists, firsts, root, id, 1, buffer)
     }
@@ -221,7 +221,7 @@ proof fn one_limit_changes(
   list: Id,
   limit: Count,
 ) {
-  require is_lead(rules, list)
+  require rules.is_lead(list)
   require after.get(list) == limit, every id: Id { id == list or after.get(id) == before.get(id) }
   claim rules.with_limits(before).with_limit(list, limit) == rules.with_limits(after)
 }

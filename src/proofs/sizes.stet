@@ -1,28 +1,32 @@
 // Why no valid message passes the ends that the profiles give.
 part of sizes
 
-spec fn agree(a: [Profile], b: [Profile], id: Id) -> Bool {
-  id < a.size and id < b.size and a[id] == b[id]
+spec fn agree(a: [Profile], b: [Profile], id: Id, other: Id) -> Bool {
+  id < a.size and other < b.size and a[id] == b[other]
 }
 
 // A part's reach depends only on the profiles of the parts that it holds.
 proof fn same_reach(part: Part, grain: Grain, a: [Profile], b: [Profile]) {
   require match part {
     :field(_) | :padding(_) | :again(_, _) => true
-    :record(members) | :choice(_, members) => every member in members { agree(a, b, member.part) }
-    :array(_, item) => agree(a, b, item)
-    :list(items) => agree(a, b, items.item)
+    :record(members) | :choice(_, members) => every member in members {
+      agree(a, b, member.part, member.part)
+    }
+    :array(_, item) => agree(a, b, item, item)
+    :list(items) => agree(a, b, items.item, items.item)
   }
 
   claim every at in 0..=bit_ceiling {
     part_reach(part, grain, a, at) == part_reach(part, grain, b, at)
   } by {
     // Records and choices both go by induction on their members. A record ignores the prefix.
-    if part is :record(members) { same_members_reach(:varint, members, members.size, a, b, at) }
+    if part is :record(members) {
+      same_members_reach(:varint, members, members, members.size, a, b, at)
+    }
 
     // A choice's reach depends on its own prefix.
     if part is :choice(prefix, members) {
-      same_members_reach(prefix, members, members.size, a, b, at)
+      same_members_reach(prefix, members, members, members.size, a, b, at)
     }
   }
 }
@@ -30,16 +34,46 @@ proof fn same_reach(part: Part, grain: Grain, a: [Profile], b: [Profile]) {
 proof fn same_members_reach(
   prefix: Prefix,
   members: [Member],
+  others: [Member],
   count: Int,
   a: [Profile],
   b: [Profile],
   at: Int,
 ) {
-  require every member in members { agree(a, b, member.part) }
-  claim record_reach(members, count, a, at) == record_reach(members, count, b, at)
-  claim choice_reach(prefix, members, count, a, at) == choice_reach(prefix, members, count, b, at)
+  require members.size == others.size
+  require every i in 0..members.size { agree(a, b, members[i].part, others[i].part) }
+  claim record_reach(members, count, a, at) == record_reach(others, count, b, at)
+  claim choice_reach(prefix, members, count, a, at) == choice_reach(prefix, others, count, b, at)
 
-  if count > 0 { same_members_reach(prefix, members, count - 1, a, b, at) }
+  if count > 0 {
+    same_members_reach(prefix, members, others, count - 1, a, b, at)
+  }
+}
+
+proof fn copy_is_measured(whole: Sizes, excerpt: Excerpt, profiles: List<Profile>, position: Id) {
+  spec grain = whole.layout.grain
+  spec parts = excerpt.layout.parts
+
+  require whole.layout == excerpt.whole, position < profiles.size, profiles.size == parts.size
+  require every at, id in excerpt.parts.origins { agree(whole.profiles, profiles, id, at) }
+
+  claim is_measured(parts, grain, profiles, position)
+
+  id = excerpt.parts.origins[position]
+  (part, twin) = (whole.layout.parts[id], parts[position])
+  prove whole.layout.rules().is_copy(excerpt.layout.rules(), excerpt.parts.positions, id, position)
+  prove is_measured(whole.layout.parts, grain, whole.profiles, id)
+  prove every at in 0..=bit_ceiling {
+    part_reach(part, grain, whole.profiles, at) == part_reach(twin, grain, profiles, at)
+  } by {
+    if part is :record(members) and twin is :record(others) {
+      same_members_reach(:varint, members, others, members.size, whole.profiles, profiles, at)
+    }
+
+    if part is :choice(prefix, members) and twin is :choice(_, others) {
+      same_members_reach(prefix, members, others, members.size, whole.profiles, profiles, at)
+    }
+  }
 }
 
 // Whether an offset is at or before a bound, which holds for any offset if that's the bit_ceiling.

@@ -1,0 +1,84 @@
+// Why an excerpt stays one when a limit changes in both it and the whole layout.
+part of trial
+
+spec fn has_leads(excerpt: Excerpt, few: Rules) -> Bool {
+  every _, lead in excerpt.leads { few.is_lead(lead) }
+}
+
+proof fn can_have_there(excerpt: Excerpt, whole: Rules, few: Rules, lead: Id, limit: Count?) {
+  require excerpt.relates(whole, few), has_leads(excerpt, few)
+  require whole.is_lead(lead), whole.can_have(lead, limit)
+  claim if excerpt.leads.get(lead) is some(list) { few.can_have(list, limit) }
+
+  prove every position, part in few.parts {
+    if part is :list(items) and excerpt.leads.get(lead) == items.lead { items.prefix.allows(limit) }
+  } by {
+    prove whole.is_copy(few, excerpt.parts.positions, excerpt.parts.origins[position], position)
+  }
+}
+
+// Whether the rules differ in nothing but their lists' limits.
+spec fn is_relimited(before: Rules, after: Rules) -> Bool {
+  after.definitions == before.definitions
+    and after.parts.size == before.parts.size
+    and every id in 0..before.parts.size {
+      after.parts[id] == limited(before.parts[id], limit_at(after, id))
+    }
+}
+
+spec fn limit_at(rules: Rules, id: Int) -> Count? {
+  if rules.parts.get(id) is some(:list(items)) { items.limit } else { none }
+}
+
+proof fn limits_change_alike(
+  excerpt: Excerpt,
+  whole: Rules,
+  few: Rules,
+  new_whole: Rules,
+  new_few: Rules,
+) {
+  require excerpt.relates(whole, few), is_relimited(whole, new_whole), is_relimited(few, new_few)
+  require every position, id in excerpt.parts.origins {
+    limit_at(new_whole, id) == limit_at(new_few, position)
+  }
+
+  claim excerpt.relates(new_whole, new_few)
+
+  prove every position, id in excerpt.parts.origins {
+    new_whole.is_copy(new_few, excerpt.parts.positions, id, position)
+  } by {
+    prove whole.is_copy(few, excerpt.parts.positions, id, position)
+  }
+}
+
+spec fn are_moved(excerpt: Excerpt, limits: Map<Id, Count>, moved: Map<Id, Count>) -> Bool {
+  (every lead, list in excerpt.leads { moved.get(list) == limits.get(lead) })
+    and every list, _ in moved {
+      any lead, _ in limits { excerpt.leads.get(lead) == list }
+    }
+}
+
+proof fn moved_limits_agree(excerpt: Excerpt, limits: Map<Id, Count>, moved: Map<Id, Count>) {
+  spec whole = excerpt.whole.rules()
+  spec few = excerpt.layout.rules()
+
+  require are_moved(excerpt, limits, moved)
+  require every lead, limit in limits { whole.is_lead(lead) and whole.can_have(lead, limit) }
+
+  claim every list, limit in moved { few.can_have(list, limit) }
+  claim excerpt.relates(whole.with_limits(limits), few.with_limits(moved))
+
+  prove every lead, limit in limits {
+    if excerpt.leads.get(lead) is some(list) { few.can_have(list, limit) }
+  } by {
+    can_have_there(excerpt, whole, few, lead, limit)
+  }
+
+  prove every position, id in excerpt.parts.origins {
+    limit_at(whole.with_limits(limits), id) == limit_at(few.with_limits(moved), position)
+  } by {
+    prove whole.is_copy(few, excerpt.parts.positions, id, position)
+  }
+
+  limits_change_alike(excerpt, whole, few, whole.with_limits(limits), few.with_limits(moved))
+}
