@@ -179,6 +179,8 @@ Lists that share a name take one turn together. So a list is passed over while a
 ## How it works
 Each part gets a table of the most bits that it adds from each position in its alignment cycle (src/profile.stet). Tables combine for a record or a choice, and a list's is found by doubling, so a limit of a billion takes 30 rounds. A record of half a million fields takes about half a second, and finding limits for a thousand lists takes under a second, if the alignments are small. Time and memory grow with the cycle, and finding limits also with the square of the number of lists: with `align 4096`, a hundred lists take a second or two, and a thousand take two minutes. Those times are for a file whose widths are all whole bytes. Any other has a position for each bit of its cycle, so its tables take up to eight times the time and memory.
 
+Every type in the file is measured once. Limits are then tried on a copy of just the definitions that the message uses (src/excerpt.stet), so other types add little to that time, whatever their number, widths or alignments.
+
 The example is built by following its listing, so `--save` copies what repeats, and builds a billion items in about a second, whichever bit they start on. It keeps no rows, so it can follow a listing that's too long to print, at over ten million rows a second.
 
 ## What's proved

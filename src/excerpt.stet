@@ -55,6 +55,15 @@ pub spec fn Excerpt.defines(self, root: Id) -> Bool {
   @whole.rules().defines(root) and @parts.has(root)
 }
 
+// Returns the lead in the whole layout of one of the excerpt's lists.
+pub fn Excerpt.old_lead(self, list: Id) -> Id {
+  proved require @layout.parts.get(list) is some(:list(_))
+  claim @leads.get(result) == @layout.rules().lead(list)
+
+  proof lists_are_alike(self, @parts.origins[list], list)
+  @whole.lead(@parts.origins[list])
+}
+
 // Keeps these definitions and all that's inside them, even in a list of no items.
 pub fn Excerpt.new(whole: Layout, roots: [Id]) -> Excerpt {
   proved require every root in roots { whole.rules().defines(root) }

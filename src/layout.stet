@@ -6,7 +6,7 @@ part excerpt, proofs/layout, proofs/grain, proofs/excerpt
 
 import ./message { Rules, is_pair, limited }
 import ./prefix { Prefix }
-import ./profile { Count, Cycle, Grain, Offset, common_cycle, divides }
+import ./profile { Count, Cycle, Grain, Offset, ceiling, common_cycle, divides }
 
 // A position in a layout's list of parts.
 pub type Id = Size
@@ -157,29 +157,26 @@ fn Layout.sharing(self, list: Id) -> List<Id> {
   found
 }
 
-// Returns the highest limit that can be counted by each list that shares this one's.
-pub fn Layout.capacity(self, list: Id) -> Count {
-  proved require @parts.get(list) is some(:list(_))
-  claim every limit: Count { @rules().can_have(list, limit) == (limit <= result) }
-  claim never panics
-
-  var most = @list(list).prefix.capacity()
-  ids = @sharing(list)
-  for done, id in ids {
-    invariant every i in 0..done {
-      @parts.get(ids[i]) is some(:list(items)) and most <= items.prefix.capacity()
-    }
-
-    invariant any part in @parts {
-      part is :list(items) and items.lead == @rules().lead(list) and items.prefix.capacity() == most
-    }
-
-    most = min(most, @list(id).prefix.capacity())
+// Returns a list by part, in which each lead has the highest limit that all of its lists can count.
+pub fn Layout.capacities(self) -> List<Count> {
+  claim result.size == @parts.size
+  claim every lead in 0..result.size, limit: Count {
+    if @rules().is_lead(lead) { @rules().can_have(lead, limit) == (limit <= result[lead]) }
   }
 
-  prove every id in 0..@parts.size {
-    if @parts[id] is :list(items) and items.lead == @rules().lead(list) {
-      ids.has(id) and most <= items.prefix.capacity()
+  claim never panics
+
+  var most = List<Count>.filled(@parts.size, ceiling)
+  for done, part in @parts {
+    invariant most.size == @parts.size
+    invariant every lead in 0..most.size, limit: Count {
+      (limit <= most[lead]) == every id in 0..done {
+        if @parts[id] is :list(items) and items.lead == lead { items.prefix.allows(limit) }
+      }
+    }
+
+    if part is :list(items) {
+      most[items.lead] = min(most[items.lead], items.prefix.capacity())
     }
   }
 

@@ -2,7 +2,7 @@
 // count as one here, since the only way to change one of them is to change them all.
 part proofs/limits
 
-import ./layout { Excerpt, Id, Layout }
+import ./layout { Excerpt, Id, Layout, used_is_kept }
 import ./message { Rules, limited, lower_limits_fit }
 import ./profile { ByteCount, Count, ceiling }
 import ./sizes { Sizes }
@@ -52,6 +52,7 @@ pub fn each_alone(sizes: Sizes, root: Id, lists: [Id], buffer: Buffer) -> List<F
   claim terminates
 
   excerpt = Excerpt.new(sizes.layout, [root])
+  capacities = sizes.layout.capacities()
   var trial = Trial.new(excerpt, sizes), fits = List<Fit?>()
   var searched = Map<Id, Size>()  // for each lead, where its answer is in `fits`
   for done, list in lists {
@@ -72,7 +73,7 @@ pub fn each_alone(sizes: Sizes, root: Id, lists: [Id], buffer: Buffer) -> List<F
     } else {
       searched[lead] = done
       proof shared_limits_agree(rules, lead, list)
-      fits.push(find_best(edit trial, root, lead, buffer))
+      fits.push(find_best(edit trial, root, lead, capacities[lead], buffer))
     }
   }
 
@@ -80,11 +81,12 @@ pub fn each_alone(sizes: Sizes, root: Id, lists: [Id], buffer: Buffer) -> List<F
 }
 
 // Tries limits for one list, and then puts its own back.
-fn find_best(edit trial: Trial, root: Id, list: Id, buffer: Buffer) -> Fit? {
+fn find_best(edit trial: Trial, root: Id, list: Id, most: Count, buffer: Buffer) -> Fit? {
   spec given = old trial.rules
   proved require trial.excerpt.defines(root),
     given == trial.excerpt.whole.rules(),
     given.is_lead(list)
+  proved require every limit: Count { given.can_have(list, limit) == (limit <= most) }
   claim trial.excerpt == old trial.excerpt
   claim trial.rules == given and is_best(result, given, root, list, buffer)
   claim if result is some(fit) {
@@ -95,7 +97,6 @@ fn find_best(edit trial: Trial, root: Id, list: Id, buffer: Buffer) -> Fit? {
 
   own = trial.excerpt.whole.list(list).limit
   proof own_limit_changes_nothing(trial.excerpt.whole, list, own)
-  most = trial.excerpt.whole.capacity(list)
   found = set_highest(edit trial, root, list, own, most, buffer)
   proof last_limit_counts(given, list, found?.limit else 0, own)
   trial.set_limit(list, own)
@@ -135,6 +136,7 @@ spec fn fits_with(rules: Rules, root: Id, list: Id, limit: Count, buffer: Int) -
 pub fn together(layout: Layout, root: Id, lists: [Id], buffer: Buffer) -> Plan? {
   spec rules = layout.rules()
   proved require rules.defines(root), every list in lists { is_list(rules, list) }
+  proved require every list in lists { layout.uses(root, list) }
 
   // With all of the suggested limits, every valid message fits.
   claim if result is some(plan) {
@@ -188,7 +190,8 @@ pub fn together(layout: Layout, root: Id, lists: [Id], buffer: Buffer) -> Plan? 
   claim terminates
 
   excerpt = Excerpt.new(layout, [root])
-  order = turns.order(layout, lists)
+  prove every list in lists { excerpt.parts.has(list) } by { used_is_kept(excerpt, root, list) }
+  order = turns.order(excerpt, lists)
   firsts = try first_items(excerpt, root, lists, order, buffer)
   cap = highest_cap(excerpt, root, firsts, buffer)
   plan = give_room_back(excerpt, root, order, firsts, cap, buffer)

@@ -85,7 +85,7 @@ test "changing limits gives what measuring afresh does" (seed: u64, changes: Lis
   if lists.is_empty() { return }
   for (pick, limit) in changes {
     list = lists[Int(pick) % lists.size]
-    sizes.set_limit(list, Int(limit) % (sizes.layout.capacity(list) + 1))
+    sizes.set_limit(list, Int(limit) % (sizes.layout.capacities()[sizes.layout.lead(list)] + 1))
   }
 
   afresh = Sizes.new(sizes.layout)

@@ -2,12 +2,33 @@
 // it, since their room costs nothing while it's empty, and would leave none for its first item.
 part proofs/turns
 
-import ./layout { Id, Layout, mark }
+import ./layout { Excerpt, Id, Layout, encloses_alike, lists_are_alike, mark }
 
 // Returns the lists' leads. Each turn goes to the list that's written first, of those waiting that
 // no waiting list encloses, and the lists that share its limit go with it. So it's passed over
 // while one of them is inside a waiting list with another limit, unless all would be passed over.
-pub fn order(layout: Layout, lists: [Id]) -> List<Id> {
+pub fn order(excerpt: Excerpt, lists: [Id]) -> List<Id> {
+  proved require are_lists(excerpt.whole, lists), every list in lists { excerpt.parts.has(list) }
+  claim every id: Id { result.has(id) == excerpt.whole.is_lead_of(id, lists) }
+  claim is_outer_first(excerpt.whole, lists, result)
+  claim never panics
+  claim terminates
+
+  // Each turn goes through all of a layout's parts, so they're taken in the excerpt.
+  moved = lists.map(list => excerpt.parts.position(list))
+  proof lists_move(excerpt, lists, moved)
+  turns = order_in(excerpt.layout, moved)
+  leads = turns.map(lead => excerpt.old_lead(lead))
+  prove are_same_leads(excerpt, leads, turns)
+  prove every id: Id { leads.has(id) == excerpt.whole.is_lead_of(id, lists) } by {
+    lead_carries_over(excerpt, lists, moved, turns, leads, id)
+  }
+
+  proof order_carries_over(excerpt, lists, moved, turns, leads)
+  leads
+}
+
+fn order_in(layout: Layout, lists: [Id]) -> List<Id> {
   proved require are_lists(layout, lists)
   claim every id: Id { result.has(id) == layout.is_lead_of(id, lists) }
   claim is_outer_first(layout, lists, result)

@@ -157,3 +157,67 @@ proof fn moved_list_agrees(
     prove whole.parts[first].agrees_with_lead(first, whole.parts)
   }
 }
+
+pub proof fn lists_are_alike(excerpt: Excerpt, id: Id, position: Id) {
+  require is_pair(excerpt.parts.positions, id, position)
+  claim (excerpt.whole.parts[id] is :list(_)) == (excerpt.layout.parts[position] is :list(_))
+  claim if excerpt.whole.parts[id] is :list(items) {
+    excerpt.leads.get(items.lead) == excerpt.layout.rules().lead(position)
+  }
+
+  prove excerpt.whole.rules().is_copy(excerpt.layout.rules(), excerpt.parts.positions, id, position)
+}
+
+proof fn names_alike(excerpt: Excerpt, id: Id, position: Id) {
+  require is_pair(excerpt.parts.positions, id, position)
+  claim every inner: Id {
+    if excerpt.whole.parts[id].names(inner) { excerpt.parts.has(inner) }
+  }
+
+  claim every its, inner in excerpt.parts.origins {
+    excerpt.whole.parts[id].names(inner) == excerpt.layout.parts[position].names(its)
+  }
+
+  prove excerpt.whole.rules().is_copy(excerpt.layout.rules(), excerpt.parts.positions, id, position)
+}
+
+pub proof fn used_is_kept(excerpt: Excerpt, root: Id, id: Id) {
+  require excerpt.parts.has(root), excerpt.whole.uses(root, id)
+  decreases root - id
+  claim excerpt.parts.has(id)
+
+  prove every outer in id + 1..=root {
+    if excerpt.whole.parts[outer].holds(id) and excerpt.whole.uses(root, outer) {
+      excerpt.parts.has(id)
+    }
+  } by {
+    used_is_kept(excerpt, root, outer)
+    names_alike(excerpt, outer, excerpt.parts.position(outer))
+  }
+}
+
+// A part that's kept encloses just the same parts in the excerpt.
+pub proof fn encloses_alike(excerpt: Excerpt, outer: Id, inner: Id) {
+  spec whole = excerpt.whole
+  spec kept = excerpt.parts
+
+  require kept.has(outer)
+  decreases outer - inner
+
+  claim whole.encloses(outer, inner)
+    == (kept.has(inner) and excerpt.layout.encloses(kept.position(outer), kept.position(inner)))
+
+  prove every parent in inner + 1..outer {
+    whole.encloses(outer, parent)
+      == (kept.has(parent) and excerpt.layout.encloses(kept.position(outer), kept.position(parent)))
+  } by {
+    encloses_alike(excerpt, outer, parent)
+  }
+
+  prove every position, parent in kept.origins {
+    whole.parts[parent].names(inner)
+      == (kept.has(inner) and excerpt.layout.parts[position].names(kept.position(inner)))
+  } by {
+    names_alike(excerpt, parent, position)
+  }
+}

@@ -107,3 +107,155 @@ proof fn next_is_outside(
   // If it goes while it's held, the waiting lists are the tangle.
   if is_deadlock(layout, waiting) { prove is_tangled(layout, lists, outer) }
 }
+
+// Whether these are the same lists, in the whole layout and in the excerpt.
+spec fn are_moved(excerpt: Excerpt, lists: [Id], moved: [Id]) -> Bool {
+  moved.size == lists.size and every i in 0..lists.size { is_moved(excerpt, lists[i], moved[i]) }
+}
+
+spec fn is_moved(excerpt: Excerpt, list: Id, its: Id) -> Bool {
+  excerpt.parts.origins.get(its) == list
+    and excerpt.whole.parts.get(list) is some(:list(items))
+    and excerpt.layout.parts.get(its) is some(:list(others))
+    and excerpt.leads.get(items.lead) == others.lead
+}
+
+proof fn lists_move(excerpt: Excerpt, lists: [Id], moved: [Id]) {
+  require are_lists(excerpt.whole, lists), moved.size == lists.size
+  require every i in 0..lists.size { excerpt.parts.origins.get(moved[i]) == lists[i] }
+  claim are_moved(excerpt, lists, moved) and are_lists(excerpt.layout, moved)
+
+  prove every i in 0..lists.size { is_moved(excerpt, lists[i], moved[i]) } by {
+    lists_are_alike(excerpt, lists[i], moved[i])
+  }
+}
+
+// Whether these are the same leads, in the whole layout and in the excerpt.
+spec fn are_same_leads(excerpt: Excerpt, leads: [Id], turns: [Id]) -> Bool {
+  leads.size == turns.size and every i in 0..turns.size { excerpt.leads.get(leads[i]) == turns[i] }
+}
+
+proof fn lead_carries_over(
+  excerpt: Excerpt,
+  lists: [Id],
+  moved: [Id],
+  turns: [Id],
+  leads: [Id],
+  id: Id,
+) {
+  require are_moved(excerpt, lists, moved), are_same_leads(excerpt, leads, turns)
+  require every lead: Id { turns.has(lead) == excerpt.layout.is_lead_of(lead, moved) }
+  claim leads.has(id) == excerpt.whole.is_lead_of(id, lists)
+
+  if excerpt.leads.get(id) is some(lead) {
+    prove every i in 0..turns.size { (leads[i] == id) == (turns[i] == lead) }
+    prove leads.has(id) == turns.has(lead)
+    prove every i in 0..lists.size {
+      excerpt.whole.has_lead(lists[i], id) == excerpt.layout.has_lead(moved[i], lead)
+    }
+
+    prove excerpt.whole.is_lead_of(id, lists) == excerpt.layout.is_lead_of(lead, moved)
+  } else {
+    prove not leads.has(id)
+    prove every i in 0..lists.size { not excerpt.whole.has_lead(lists[i], id) }
+  }
+}
+
+proof fn order_carries_over(excerpt: Excerpt, lists: [Id], moved: [Id], turns: [Id], leads: [Id]) {
+  require are_moved(excerpt, lists, moved), are_same_leads(excerpt, leads, turns)
+  claim if is_outer_first(excerpt.layout, moved, turns) {
+    is_outer_first(excerpt.whole, lists, leads)
+  }
+
+  prove every later in 0..turns.size, earlier in 0..later {
+    not is_inside(excerpt.whole, lists, leads[earlier], leads[later])
+      or is_inside(excerpt.layout, moved, turns[earlier], turns[later])
+  } by {
+    inside_carries_over(
+      excerpt,
+      lists,
+      moved,
+      leads[earlier],
+      leads[later],
+      turns[earlier],
+      turns[later],
+    )
+  }
+}
+
+proof fn inside_carries_over(
+  excerpt: Excerpt,
+  lists: [Id],
+  moved: [Id],
+  inner: Id,
+  outer: Id,
+  new_inner: Id,
+  new_outer: Id,
+) {
+  require are_moved(excerpt, lists, moved)
+  require excerpt.leads.get(inner) == new_inner, excerpt.leads.get(outer) == new_outer
+  claim if is_inside(excerpt.whole, lists, inner, outer) {
+    is_inside(excerpt.layout, moved, new_inner, new_outer)
+  }
+
+  prove every list in lists, its in moved {
+    if is_moved(excerpt, list, its) {
+      holds(excerpt.whole, lists, outer, list) == holds(excerpt.layout, moved, new_outer, its)
+    }
+  } by {
+    prove every other in lists { excerpt.parts.has(other) }
+    prove every other in lists {
+      excerpt.whole.encloses(other, list)
+        == excerpt.layout.encloses(excerpt.parts.position(other), its)
+    } by {
+      encloses_alike(excerpt, other, list)
+    }
+  }
+
+  prove every tangle: [Id] {
+    if (every its in tangle { moved.has(its) })
+        and excerpt.layout.is_lead_of(new_outer, tangle)
+        and is_deadlock(excerpt.layout, tangle) {
+      is_tangled(excerpt.whole, lists, outer)
+    }
+  } by {
+    prove every its in tangle {
+      any list in lists { is_moved(excerpt, list, its) }
+    }
+
+    tangle_carries_over(
+      excerpt,
+      lists,
+      tangle,
+      tangle.map(its => excerpt.parts.origins.get(its) else 0),
+      outer,
+      new_outer,
+    )
+  }
+}
+
+proof fn tangle_carries_over(
+  excerpt: Excerpt,
+  lists: [Id],
+  tangle: [Id],
+  origins: [Id],
+  lead: Id,
+  new_lead: Id,
+) {
+  require origins.size == tangle.size
+  require every i in 0..tangle.size {
+    lists.has(origins[i]) and is_moved(excerpt, origins[i], tangle[i])
+  }
+
+  require excerpt.leads.get(lead) == new_lead, excerpt.layout.is_lead_of(new_lead, tangle)
+  require is_deadlock(excerpt.layout, tangle)
+  claim is_tangled(excerpt.whole, lists, lead)
+
+  prove every i in 0..tangle.size, j in 0..tangle.size {
+    excerpt.whole.encloses(origins[i], origins[j]) == excerpt.layout.encloses(tangle[i], tangle[j])
+  } by {
+    encloses_alike(excerpt, origins[i], origins[j])
+  }
+
+  prove excerpt.whole.is_lead_of(lead, origins) and is_deadlock(excerpt.whole, origins)
+}
