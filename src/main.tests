@@ -867,6 +867,54 @@ test "each row of a shared name gives the one number to set it to" with scenario
   })
 }
 
+test "a row names the type that its limit would overflow" with scenarios {
+  input = `
+    MAX = 10
+    Big = list up to MAX of u64
+    Small = list up to MAX of u8
+
+    `
+  advice = `
+
+    It fits in 100 bytes, with 89 to spare.
+
+    The highest limit that fits, if only that list changes:
+    now  limit  message  list
+     10     99      100  Small (line 3): set MAX (line 1); too high for Big
+
+    `
+  with_tool(() => {
+    outcome = run_command("- --buffer 100", input: input)
+    expect outcome.exit_code == 0 and outcome.stdout.ends_with(advice)
+  })
+}
+
+test "a row names each type that fits now and wouldn't, in the file's order" with scenarios {
+  input = `
+    Samples = list up to 10 of u8
+    Ping = { s: Samples, log: list up to 2 of u16 }
+    Stamped = { at: u64, s: Samples }
+    Exact = { id: bytes 5, s: Samples }
+    Dump = { id: bytes 200, s: Samples }
+    Batch = array 2 of Stamped
+
+    `
+  advice = `
+
+    It fits in 100 bytes, with 84 to spare.
+
+    The highest limit that fits, if only that list changes:
+    now  limit  message  list
+     10     94      100  Samples (line 1); too high for Stamped, Batch
+      2     44      100  Ping.log (line 2)
+
+    `
+  with_tool(() => {
+    outcome = run_command("- --buffer 100 --message Ping", input: input)
+    expect outcome.exit_code == 0 and outcome.stdout.ends_with(advice)
+  })
+}
+
 test "a limit that's misused is refused by its name" with scenarios {
   with_tool(() => {
     expect run_command("-", input: "MAX_TAPS = 32\nM = list(u5) up to MAX_TAPS of u8\n")
