@@ -1089,3 +1089,50 @@ test "a printed limit fits once its name's line is edited" (seed: u64, leeway: L
     }
   })
 }
+
+// Returns the bytes in the longest message of each definition, or none if it has no maximum.
+fn longest_of_each(model: Model) -> List<Int?> {
+  List.filled_by(model.definitions.size, index => {
+    Model { ..model, definitions: copy model.definitions[..index + 1] }.longest()
+  })
+}
+
+// The model follows every count, so it can't try the limits of a list whose items take no room.
+const max_modeled_limit = 200
+
+test "a row names just the types that fit now, and wouldn't with its limit" (
+  seed: u64,
+  pick: u8,
+  has_names: Bool,
+  leeway: Leeway,
+) with scenarios {
+  set_time_limit(120s)
+  model = if has_names { Model.nested(seed).with_names(seed) } else { Model.nested(seed) }
+  measured = Int(pick) % model.definitions.size
+  before = longest_of_each(model)
+  buffer = max(min(before.filter_map(size => size).max() else 0, 150) + leeway, 0)
+  layout = parser.parse(model.source())
+  ids = List.filled_by(layout.parts.size, id => Id(id)).filter(id => layout.parts[id] is :list(_))
+  lists = limits.lists_in_use(layout, layout.definitions[measured].part)
+  with_tool(() => {
+    stdout = run_command("- -b {buffer} -m D{measured}", input: model.source()).stdout
+    for index, row in table_below(stdout, "The highest limit") {
+      limit = number_in(row, 1) else continue
+      if limit > max_modeled_limit { continue }
+      var edited = model.lists().sorted_by(list => list.number).map(list => list.limit)
+      for number in model.sharing(ids.find(lists[index]) else panic("it's a list")) {
+        edited[number] = limit
+      }
+
+      var names = List<Text>()
+      for number, size in longest_of_each(model.with_limits(edited)) {
+        if (before[number] else buffer + 1) <= buffer < (size else buffer + 1) {
+          names.push("D{number}")
+        }
+      }
+
+      expect row.cut_text("; too high for ").1.map(found => "{found}")
+        == if names.is_empty() { none } else { names.join(", ") }
+    }
+  })
+}
