@@ -13,8 +13,9 @@
 10. Naming a limit never changes the maximum, the listing or the saved bytes.
 11. A listing is printed whole or not at all, and its length never costs me the maximum.
 12. A set of limits never leaves a list empty to give another its second item.
+13. If a suggested limit would overflow a type in my file that fits now, I'm told which.
 
-Rules 1 to 4 hold with fields, tags and counts of any width. I take a suggestion for a named limit by editing the line that defines the name, so in rules 3, 4 and 8, lists that share a name count as one list. For limits that hold each other in a ring, rule 8 stands as README.md words it.
+Rules 3 and 4 are about the type that's measured. Rules 1 to 4 hold with fields, tags and counts of any width. I take a suggestion for a named limit by editing the line that defines the name, so in rules 3, 4 and 8, lists that share a name count as one list. For limits that hold each other in a ring, rule 8 stands as README.md words it.
 
 ## Other rules
 - A layout is UTF-8, with or without a byte-order mark, and its lines may end in LF, CR LF or CR.
@@ -26,6 +27,7 @@ Rules 1 to 4 hold with fields, tags and counts of any width. I take a suggestion
 - A list has one limit, however many times its definition is used.
 - The first table is headed "if only that list changes", even where a row is about all the lists with its name. Such a row says "not even 0 fits" only if setting the name to 0 wouldn't fit.
 - A list's own suggestion may be above its present limit, but never above what its count can hold. For a name, that's the narrowest count that uses it anywhere in the file, even outside the message, since a higher number would be refused. No suggestion is above 10^18.
+- A warning names every definition that would overflow, even one that's only a part of others or another name for one. Each is measured as a message of its own.
 - A limit can't be defined as another limit, since `B = A` uses A as a type. A limit's line is the one that its name is on.
 - Limits for all the lists together are given only if the message doesn't fit and has several lists. None is raised.
 - A list that wasn't cut still has its turns, and the lists that it holds wait for it. That goes for a list whose limit is 0 too. A list that no message has gets no turns, so none waits for it.

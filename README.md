@@ -164,6 +164,14 @@ Limits and types share one set of names, but a field or an alternative may have 
 
 **Lists that share a name count as one list** in both tables, since setting the name changes them all. Each has a row with the same numbers, which hold when they all have that limit. To get a separate limit for each, give them separate names.
 
+## Other types in the file
+Limits are suggested for the type that's measured, but other types may use the same list or name. A row of the first table names each type that fits the buffer now and wouldn't with that row's limit, in the file's order. With `MAX = 10`, `Big = list up to MAX of u64` and `Small = list up to MAX of u8` on three lines, `--buffer 100` gives:
+
+    now  limit  message  list
+     10     99      100  Small (line 3): set MAX (line 1); too high for Big
+
+The warning changes neither the numbers nor the exit code. A type that's already too long isn't named. The second table needs no warning, since it raises no limit.
+
 ## Limits together
 One set of limits is found in three steps:
 1. Every list starts at 0, and each in turn gets one item if the message still fits. A limit that's written as 0 stays 0.
@@ -184,12 +192,13 @@ Every type in the file is measured once. Limits are then tried on a copy of just
 The example is built by following its listing, so `--save` copies what repeats, and builds a billion items in about a second, whichever bit they start on. It keeps no rows, so it can follow a listing that's too long to print, at over ten million rows a second.
 
 ## What's proved
-These hold for every layout, with any widths, once it has been read. They're about the one type that's measured: **a suggested limit may not fit another type in the file** that uses the same list or name, so check each with `--message`.
+These hold for every layout, with any widths, once it has been read. They're about the one type that's measured, unless they say otherwise.
 - **The maximum.** No valid message is longer, and one is exactly that long.
 - **The example.** The bytes that are built for `--save` are a valid message, with zeros to fill out the last byte, and exactly as long as the maximum.
 - **The listing.** Its rows spell out those same bytes, to the bit, with no gap or overlap. That covers the fill, and the rows that copy or repeat earlier bits. It's given whole or not at all, and never has over 1,000,000 rows.
 - **Unbounded layouts.** A layout is called unbounded if its messages can grow without bound, and only then. One is called too large only if it's bounded, and some message is 10^18 bytes or more.
 - **A list's own limit.** With it, every valid message fits the buffer, and the longest has the size that's given. It's the highest limit that fits and that the list's count can hold, which for a varint is up to 10^18. A list is said to have none only if not even 0 fits.
+- **Other types.** The types that are found for a row's warning are all those in the file that fit the buffer now and wouldn't with that row's limit, and no others. Limits together make no type too long that fits now.
 - **Limits together.** With them, every valid message fits, and the longest has the size that's given. They're found unless the message doesn't fit even with every list empty. None is raised, and one that's lowered wouldn't fit if it were one higher. If cutting all the longer lists to one length would fit, no list is cut below that length. The same holds among the lists that get any items, with the rest empty.
 - **Cutting a list to 0.** Limits together do that only if one item wouldn't fit, even with the lists inside it empty and the others as suggested. Nor would it fit with the others cut to one item each, so no list goes empty to give another its second item.
 - **No crash or endless loop.** Working out any of those ends, and doesn't panic, unless it runs out of memory or stack. Nothing is proved about how much time or memory it takes.
@@ -207,9 +216,10 @@ These are only tested:
 - Looking up a named limit, finding the lists that share it, and that naming it doesn't change the maximum, the listing or the saved bytes.
 - Choosing which results to print, printing them in bytes or as bytes:bits, saving the file, and the exit codes.
 - In the listing, which part each row stands for, its name and indentation, and the size of a row that has others below it.
+- The order of the types in a warning.
 - That a listing is left out only if it would have over 1,000,000 rows.
 - The names and lines that say why a layout is unbounded, which list a limit is for, or which name to set.
 - Which list gets a first item or spare room first, beyond what's proved about cutting a list to 0.
-- Speed, with lists of billions of items, and when saving up to 1 GiB.
+- Speed, with lists of billions of items, with types that the message doesn't use, and when saving up to 1 GiB.
 
 Random layouts are also checked against a model that follows every valid message, from their text to what's printed and saved. Half are packed to the bit. Some have named limits, which are often shared. Some have a count or a tag near where a varint gains a byte. For those, the model follows just the longest message at each position in the alignment cycle.

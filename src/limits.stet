@@ -156,6 +156,15 @@ pub fn together(layout: Layout, root: Id, lists: [Id], buffer: Buffer) -> Plan? 
     }
   }
 
+  // So the set overflows no other type that fits now.
+  claim every other: Id {
+    if result is some(plan) and rules.all_fit(other, buffer) {
+      rules.with_limits(plan.limits).all_fit(other, buffer)
+    }
+  } by {
+    if result is some(plan) { lowering_fits(layout, plan.limits, other, buffer) }
+  }
+
   // A list is cut to 0 only if one item wouldn't fit, even with the lists inside it empty.
   claim if result is some(plan) {
     every list, _ in plan.limits {

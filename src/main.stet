@@ -8,6 +8,7 @@ import ./example
 import ./layout { Definition, Id, Layout }
 import ./limits { Buffer }
 import ./listing
+import ./overflows
 import ./parser
 import ./report
 import ./sizes { Sizes }
@@ -113,8 +114,9 @@ fn suggest_limits(sizes: Sizes, root: Id, buffer: Buffer) -> Text {
   }
 
   if lists.is_empty() { return text }
-  report.describe_each_alone(sizes.layout, lists, limits.each_alone(sizes, root, lists, buffer))
-    + text
+  fits = limits.each_alone(sizes, root, lists, buffer)
+  too_long = overflows.find(sizes, lists, fits, buffer)
+  report.describe_each_alone(sizes.layout, lists, fits, too_long) + text
 }
 
 fn read_source(file: cli.FileOrDash) -> Source {

@@ -915,6 +915,28 @@ test "a row names each type that fits now and wouldn't, in the file's order" wit
   })
 }
 
+test "each row of a name warns of another name for a type, and of one that it unbounds"
+    with scenarios {
+  input = `
+    N = 0
+    Tree = list up to N of Tree
+    Wide = list up to N of u64
+    Alias = Wide
+    Hidden = list up to 0 of Wide
+    M = { a: list up to N of u8, b: list up to N of u8 }
+    `
+  advice = `
+    now  limit  message  list
+      0      4       10  M.a (line 6): set N (line 1); too high for Tree, Wide, Alias
+      0      4       10  M.b (line 6): set N (line 1); too high for Tree, Wide, Alias
+
+    `
+  with_tool(() => {
+    outcome = run_command("- --buffer 10", input: input)
+    expect outcome.exit_code == 0 and outcome.stdout.ends_with(advice)
+  })
+}
+
 test "a limit that's misused is refused by its name" with scenarios {
   with_tool(() => {
     expect run_command("-", input: "MAX_TAPS = 32\nM = list(u5) up to MAX_TAPS of u8\n")
@@ -1067,7 +1089,7 @@ test "naming limits changes neither what's printed about a message nor what's sa
 fn with_name_set(source: Str, row: Str) -> Text? {
   advice = try row.cut_text(": set ").1
   (name, some(rest)) = advice.cut_text(" (line ") else panic("the name has a line")
-  line = rest.trim_suffix(")").to_int() else panic("that's a number")
+  line = rest.cut(')').0.to_int() else panic("that's a number")
   var lines = source.lines().map(each => "{each}")
   expect lines[line - 1] == "{name} = {number_in(row, 0) else panic("a name has a number")}"
   lines[line - 1] = "{name} = {number_in(row, 1) else panic("the row has a limit")}"

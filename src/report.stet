@@ -1,7 +1,7 @@
 // Puts the results into words.
 import unicode
 import ./bound { Bound, Cause }
-import ./layout { Id, Items, Layout }
+import ./layout { Definition, Id, Items, Layout }
 import ./limits { Buffer, Fit, Plan }
 import ./listing { Name, Row, max_rows }
 import ./profile { Offset, ceiling }
@@ -95,12 +95,18 @@ pub fn describe_fit(bound: Bound, buffer: Buffer) -> Text {
   }
 }
 
-pub fn describe_each_alone(layout: Layout, lists: [Id], fits: [Fit?]) -> Text {
+pub fn describe_each_alone(
+  layout: Layout,
+  lists: [Id],
+  fits: [Fit?],
+  too_long: [List<Definition>],
+) -> Text {
   var cells: List<List<Text>> = [["now", "limit", "message", "list"]]
   for index, id in lists {
     list = layout.list(id)
     if fits[index] is some(fit) {
-      cells.push([own_limit(list), "{fit.limit}", "{fit.largest}", where_to_set(layout, list)])
+      advice = where_to_set(layout, list) + warn_of(too_long[index])
+      cells.push([own_limit(list), "{fit.limit}", "{fit.largest}", advice])
     } else {
       cells.push([own_limit(list), "-", "-", "{list.place}: not even 0 fits"])
     }
@@ -127,6 +133,14 @@ fn where_to_set(layout: Layout, list: Items) -> Text {
   index = list.limit_name else return "{list.place}"
   named = layout.named_limits[index]
   "{list.place}: set {named.name} (line {named.line})"
+}
+
+fn warn_of(too_long: [Definition]) -> Text {
+  if too_long.is_empty() {
+    ""
+  } else {
+    "; too high for " + too_long.map(each => each.name).join(", ")
+  }
 }
 
 fn own_limit(list: Items) -> Text {

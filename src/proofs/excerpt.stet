@@ -2,7 +2,7 @@
 part of layout
 
 // The top of the definition in which a part was written.
-spec fn Layout.top(self, id: Int) -> Id? {
+pub spec fn Layout.top(self, id: Int) -> Id? {
   home = try @homes.get(id)
   top = (try @definitions.get(home)).part
   if @homes.get(top) == home { top } else { none }

@@ -214,6 +214,17 @@ proof fn first_items_decide(
   }
 }
 
+proof fn lowering_fits(layout: Layout, limits: Map<Id, Count>, root: Id, buffer: Int) {
+  spec rules = layout.rules()
+
+  require every id, limit in limits { rules.is_lead(id) and limit <= own_limit(rules, id) }
+
+  claim if rules.all_fit(root, buffer) { rules.with_limits(limits).all_fit(root, buffer) }
+
+  prove every id in 0..rules.parts.size { own_limit(rules, id) == own_limit(rules, rules.lead(id)) }
+  lower_limits_fit(rules.with_limits(limits), rules, root, buffer)
+}
+
 proof fn one_limit_changes(
   rules: Rules,
   before: Map<Id, Count>,
@@ -226,17 +237,17 @@ proof fn one_limit_changes(
   claim rules.with_limits(before).with_limit(list, limit) == rules.with_limits(after)
 }
 
-proof fn last_limit_counts(rules: Rules, list: Id, first: Count?, last: Count?) {
+pub proof fn last_limit_counts(rules: Rules, list: Id, first: Count?, last: Count?) {
   claim rules.with_limit(list, first).with_limit(list, last) == rules.with_limit(list, last)
 }
 
 // That's because the lists that share a limit all have the same one.
-proof fn own_limit_changes_nothing(layout: Layout, list: Id, own: Count?) {
+pub proof fn own_limit_changes_nothing(layout: Layout, list: Id, own: Count?) {
   require layout.parts.get(list) is some(:list(items)) and items.limit == own
   claim layout.rules().with_limit(list, own) == layout.rules()
 }
 
-proof fn shared_limits_agree(rules: Rules, list: Id, other: Id) {
+pub proof fn shared_limits_agree(rules: Rules, list: Id, other: Id) {
   require rules.lead(list) == rules.lead(other)
   claim every limit: Count {
     rules.with_limit(list, limit) == rules.with_limit(other, limit)

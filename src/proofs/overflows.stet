@@ -1,0 +1,55 @@
+// Why a limit doesn't change a type that holds none of its lists.
+part of overflows
+
+// Whether a part has none of these leads, and holds no part that can change.
+spec fn is_fixed(part: Part, leads: Set<Id>, can_change: [Bool]) -> Bool {
+  not (part is :list(items) and leads.has(items.lead))
+    and every inner in 0..can_change.size { not (part.names(inner) and can_change[inner]) }
+}
+
+// A part may hold its own definition, so that has to be fixed too.
+spec fn stays(layout: Layout, can_change: [Bool], id: Int) -> Bool {
+  can_change.get(id) == false and layout.top(id) is some(top) and can_change.get(top) == false
+}
+
+// The parts that stay are copies of themselves in the new rules.
+proof fn others_stay(
+  layout: Layout,
+  leads: Set<Id>,
+  can_change: [Bool],
+  root: Id,
+  list: Id,
+  limit: Count,
+) {
+  spec rules = layout.rules()
+
+  require can_change.size == layout.parts.size, rules.defines(root)
+  require every id in 0..can_change.size {
+    can_change[id] or is_fixed(layout.parts[id], leads, can_change)
+  }
+
+  require layout.parts.get(list) is some(:list(items)) and leads.has(items.lead)
+
+  claim every size: Int {
+    can_change[root]
+      or rules.all_fit(root, size) == rules.with_limit(list, limit).all_fit(root, size)
+  }
+
+  if can_change[root] { return }
+  positions = range_list(0, can_change.size)
+    .map(id => if stays(layout, can_change, id) { Id.of(id) } else { none })
+  prove every id in 0..can_change.size {
+    if stays(layout, can_change, id) {
+      rules.is_copy(rules.with_limit(list, limit), positions, id, id)
+    }
+  } by {
+    prove is_fixed(layout.parts[id], leads, can_change)
+    prove every inner: Id {
+      if layout.parts[id].names(inner) { inner < id and stays(layout, can_change, inner) }
+    }
+
+    prove rules.with_limit(list, limit).parts[id] == layout.parts[id]
+  }
+
+  copies_fit_alike(rules, rules.with_limit(list, limit), positions, root, root)
+}
