@@ -60,7 +60,6 @@ pub fn Excerpt.old_lead(self, list: Id) -> Id {
   proved require @layout.parts.get(list) is some(:list(_))
   claim @leads.get(result) == @layout.rules().lead(list)
 
-  proof lists_are_alike(self, @parts.origins[list], list)
   @whole.lead(@parts.origins[list])
 }
 
@@ -97,6 +96,7 @@ fn Layout.find_inside(self, roots: [Id]) -> List<Bool> {
       if is_inside[outer] and @parts[outer].names(inner) { is_inside[inner] }
     }
 
+    // The only way into a definition is by its top, so its use of itself stays inside too.
     invariant every each in 0..@parts.size {
       if is_inside[each] { @top(each) is some(top) and is_inside[top] }
     }
@@ -115,6 +115,7 @@ fn Layout.find_leads(self, kept: Selection) -> Map<Id, Id> {
 
   var leads = Map<Id, Id>()
   for position, id in kept.origins {
+    // Each list so far has a lead, which is no later than itself.
     invariant @are_leads(kept, leads, position)
 
     if @parts[id] is :list(items) and not leads.has(items.lead) { leads[items.lead] = position }

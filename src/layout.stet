@@ -168,7 +168,6 @@ pub fn Layout.capacities(self) -> List<Count> {
 
   var most = List<Count>.filled(@parts.size, ceiling)
   for done, part in @parts {
-    invariant most.size == @parts.size
     invariant every lead in 0..most.size, limit: Count {
       (limit <= most[lead]) == every id in 0..done {
         if @parts[id] is :list(items) and items.lead == lead { items.prefix.allows(limit) }

@@ -118,11 +118,6 @@ fn find_changing(layout: Layout, leads: Set<Id>) -> List<Bool> {
 
   var can_change = List.filled(layout.parts.size, false)
   for id, part in layout.parts {
-    invariant can_change.size == layout.parts.size
-    invariant every done in 0..id {
-      can_change[done] or is_fixed(layout.parts[done], leads, can_change)
-    }
-
     can_change[id] = (part is :list(items) and leads.has(items.lead)) or part.holds_any(can_change)
   }
 

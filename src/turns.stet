@@ -2,7 +2,7 @@
 // it, since their room costs nothing while it's empty, and would leave none for its first item.
 part proofs/turns
 
-import ./layout { Excerpt, Id, Layout, encloses_alike, lists_are_alike, mark }
+import ./layout { Excerpt, Id, Layout, encloses_alike, mark }
 
 // Returns the lists' leads. Each turn goes to the list that's written first, of those waiting that
 // no waiting list encloses, and the lists that share its limit go with it. So it's passed over

@@ -77,10 +77,6 @@ pub proof fn copies_fit_alike(
       depth.value,
     )
   }
-
-  prove every message: Message {
-    rules.allow(root, message.bytes) == other.allow(position, message.bytes)
-  }
 }
 
 proof fn part_ends_alike(

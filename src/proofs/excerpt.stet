@@ -106,8 +106,6 @@ proof fn moved_part_is_sound(
   require whole.is_moved(kept, homes, leads, position, part), can_end.size == kept.origins.size
   require every at, id in kept.origins { whole.can_end.get(id) == can_end[at] }
   claim part.can_be_at(position) and can_end[position] == part.can_end(can_end)
-
-  prove whole.parts[kept.origins[position]].can_be_at(kept.origins[position])
 }
 
 proof fn moved_part_is_at_home(
@@ -132,9 +130,6 @@ proof fn moved_part_is_at_home(
   }
 
   claim part.can_be_in(new_homes[position], new_homes, definitions)
-
-  id = kept.origins[position]
-  prove whole.parts[id].can_be_in(whole.homes[id], whole.homes, whole.definitions)
 }
 
 proof fn moved_list_agrees(
@@ -150,22 +145,6 @@ proof fn moved_list_agrees(
     whole.are_leads(kept, leads, parts.size)
   require every at, part in parts { whole.is_moved(kept, homes, leads, at, part) }
   claim parts[position].agrees_with_lead(position, parts)
-
-  if parts[position] is :list(items) {
-    (id, first) = (kept.origins[position], kept.origins[items.lead])
-    prove whole.parts[id].agrees_with_lead(id, whole.parts)
-    prove whole.parts[first].agrees_with_lead(first, whole.parts)
-  }
-}
-
-pub proof fn lists_are_alike(excerpt: Excerpt, id: Id, position: Id) {
-  require is_pair(excerpt.parts.positions, id, position)
-  claim (excerpt.whole.parts[id] is :list(_)) == (excerpt.layout.parts[position] is :list(_))
-  claim if excerpt.whole.parts[id] is :list(items) {
-    excerpt.leads.get(items.lead) == excerpt.layout.rules().lead(position)
-  }
-
-  prove excerpt.whole.rules().is_copy(excerpt.layout.rules(), excerpt.parts.positions, id, position)
 }
 
 proof fn names_alike(excerpt: Excerpt, id: Id, position: Id) {

@@ -221,7 +221,6 @@ proof fn lowering_fits(layout: Layout, limits: Map<Id, Count>, root: Id, buffer:
 
   claim if rules.all_fit(root, buffer) { rules.with_limits(limits).all_fit(root, buffer) }
 
-  prove every id in 0..rules.parts.size { own_limit(rules, id) == own_limit(rules, rules.lead(id)) }
   lower_limits_fit(rules.with_limits(limits), rules, root, buffer)
 }
 

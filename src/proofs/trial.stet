@@ -9,12 +9,6 @@ proof fn can_have_there(excerpt: Excerpt, whole: Rules, few: Rules, lead: Id, li
   require excerpt.relates(whole, few), has_leads(excerpt, few)
   require whole.is_lead(lead), whole.can_have(lead, limit)
   claim if excerpt.leads.get(lead) is some(list) { few.can_have(list, limit) }
-
-  prove every position, part in few.parts {
-    if part is :list(items) and excerpt.leads.get(lead) == items.lead { items.prefix.allows(limit) }
-  } by {
-    prove whole.is_copy(few, excerpt.parts.positions, excerpt.parts.origins[position], position)
-  }
 }
 
 // Whether the rules differ in nothing but their lists' limits.
@@ -43,12 +37,6 @@ proof fn limits_change_alike(
   }
 
   claim excerpt.relates(new_whole, new_few)
-
-  prove every position, id in excerpt.parts.origins {
-    new_whole.is_copy(new_few, excerpt.parts.positions, id, position)
-  } by {
-    prove whole.is_copy(few, excerpt.parts.positions, id, position)
-  }
 }
 
 spec fn are_moved(excerpt: Excerpt, limits: Map<Id, Count>, moved: Map<Id, Count>) -> Bool {

@@ -124,10 +124,6 @@ proof fn lists_move(excerpt: Excerpt, lists: [Id], moved: [Id]) {
   require are_lists(excerpt.whole, lists), moved.size == lists.size
   require every i in 0..lists.size { excerpt.parts.origins.get(moved[i]) == lists[i] }
   claim are_moved(excerpt, lists, moved) and are_lists(excerpt.layout, moved)
-
-  prove every i in 0..lists.size { is_moved(excerpt, lists[i], moved[i]) } by {
-    lists_are_alike(excerpt, lists[i], moved[i])
-  }
 }
 
 // Whether these are the same leads, in the whole layout and in the excerpt.
@@ -147,18 +143,7 @@ proof fn lead_carries_over(
   require every lead: Id { turns.has(lead) == excerpt.layout.is_lead_of(lead, moved) }
   claim leads.has(id) == excerpt.whole.is_lead_of(id, lists)
 
-  if excerpt.leads.get(id) is some(lead) {
-    prove every i in 0..turns.size { (leads[i] == id) == (turns[i] == lead) }
-    prove leads.has(id) == turns.has(lead)
-    prove every i in 0..lists.size {
-      excerpt.whole.has_lead(lists[i], id) == excerpt.layout.has_lead(moved[i], lead)
-    }
-
-    prove excerpt.whole.is_lead_of(id, lists) == excerpt.layout.is_lead_of(lead, moved)
-  } else {
-    prove not leads.has(id)
-    prove every i in 0..lists.size { not excerpt.whole.has_lead(lists[i], id) }
-  }
+  if excerpt.leads.get(id) is some(lead) { prove leads.has(id) == turns.has(lead) }
 }
 
 proof fn order_carries_over(excerpt: Excerpt, lists: [Id], moved: [Id], turns: [Id], leads: [Id]) {
@@ -203,7 +188,6 @@ proof fn inside_carries_over(
       holds(excerpt.whole, lists, outer, list) == holds(excerpt.layout, moved, new_outer, its)
     }
   } by {
-    prove every other in lists { excerpt.parts.has(other) }
     prove every other in lists {
       excerpt.whole.encloses(other, list)
         == excerpt.layout.encloses(excerpt.parts.position(other), its)
@@ -219,10 +203,6 @@ proof fn inside_carries_over(
       is_tangled(excerpt.whole, lists, outer)
     }
   } by {
-    prove every its in tangle {
-      any list in lists { is_moved(excerpt, list, its) }
-    }
-
     tangle_carries_over(
       excerpt,
       lists,
