@@ -972,6 +972,211 @@ test "an example that wasn't saved is reported, even if the reader goes away" wi
   })
 }
 
+test "a layout that's too large to measure may have room for some items" with scenarios {
+  input = `Dump = { id: u8, pages: list(u32) of array 1000000000 of u8 }`
+  stdout = `
+    Dump is bounded, but too large to measure: 1000000000000000000 bytes or more.
+
+    It doesn't fit in 2000000005 bytes.
+
+    The highest limit that fits, if only that list changes:
+           now  limit     message  list
+    4294967295      2  2000000005  Dump.pages (line 1)
+
+    `
+  with_tool(() => {
+    expect run_command("- --buffer 2000000005", input: input)
+      == CommandResult { exit_code: 1, stdout }
+  })
+}
+
+test "a list with no limit may get more in the set than alone" with scenarios {
+  input = `
+    Sync = {
+      notes: list of u16
+      steps: list up to 4 of u32
+    }
+
+    `
+  stdout = `
+    Sync can grow without bound:
+      Sync.notes (line 2) is a list with no limit.
+
+    It doesn't fit in 21 bytes.
+
+    The highest limit that fits, if only that list changes:
+     now  limit  message  list
+    none      1       20  Sync.notes (line 2)
+       4      -        -  Sync.steps (line 3): not even 0 fits
+
+    With all of these limits together, it's at most 20 bytes:
+     now  limit  list
+    none      3  Sync.notes (line 2)
+       4      3  Sync.steps (line 3)
+
+    `
+  with_tool(() => {
+    expect run_command("- --buffer 21", input: input) == CommandResult { exit_code: 1, stdout }
+  })
+}
+
+test "no table is printed if padding leaves no limits that fit" with scenarios {
+  input = `Hello = { key: bytes 16, align 6, names: list(u16) up to 3 of u8 }`
+  stdout = `
+    Hello is at most 23 bytes.
+
+    A message of that size:
+    offset  size  part
+         0    23  Hello
+         0    16    key
+        16     2    align 6
+        18     5    names
+        18     2      count = 3
+        20     1      [0]
+        21     2      [1] to [2]: repeating the 1 byte at offset 20
+
+    It doesn't fit in 19 bytes: it's 4 over.
+    No list limits would make it fit.
+
+    `
+  with_tool(() => {
+    expect run_command("- --buffer 19", input: input) == CommandResult { exit_code: 1, stdout }
+  })
+}
+
+test "a name goes no higher than a count outside the message can hold" with scenarios {
+  input = `
+    MAX = 2
+    Ack = list(u3) up to MAX of u1
+    M = {
+      a: list up to MAX of u8
+      b: list up to MAX of u16
+    }
+
+    `
+  stdout = `
+    M is at most 8 bytes.
+
+    A message of that size:
+    offset  size  part
+         0     8  M
+         0     3    a
+         0     1      count = 2
+         1     1      [0]
+         2     1      [1]: repeating the 1 byte at offset 1
+         3     5    b
+         3     1      count = 2
+         4     2      [0]
+         6     2      [1]: repeating the 2 bytes at offset 4
+
+    It fits in 100 bytes, with 92 to spare.
+
+    The highest limit that fits, if only that list changes:
+    now  limit  message  list
+      2      7       23  M.a (line 4): set MAX (line 1)
+      2      7       23  M.b (line 5): set MAX (line 1)
+
+    `
+  with_tool(() => {
+    expect run_command("- --buffer 100", input: input) == CommandResult { stdout }
+  })
+}
+
+test "limits that hold each other in a ring get both tables" with scenarios {
+  input = `
+    N = 9
+    M = list up to N of list up to 5 of list up to N of u8
+
+    `
+  stdout = `
+    M is at most 460 bytes.
+
+    A message of that size:
+    offset  size  part
+         0   460  M
+         0     1    count = 9
+         1    51    [0]
+         1     1      count = 5
+         2    10      [0]
+         2     1        count = 9
+         3     1        [0]
+         4     8        [1] to [8]: repeating the 1 byte at offset 3
+        12    40      [1] to [4]: repeating the 10 bytes at offset 2
+        52   408    [1] to [8]: repeating the 51 bytes at offset 1
+
+    It doesn't fit in 3 bytes: it's 457 over.
+
+    The highest limit that fits, if only that list changes:
+    now  limit  message  list
+      9      0        1  M[][] (line 2): set N (line 1)
+      5      -        -  M[] (line 2): not even 0 fits
+      9      0        1  M (line 2): set N (line 1)
+
+    With all of these limits together, it's at most 3 bytes:
+    now  limit  list
+      9      2  M[][] (line 2): set N (line 1)
+      5      0  M[] (line 2)
+      9      2  M (line 2): set N (line 1)
+
+    `
+  with_tool(() => {
+    expect run_command("- --buffer 3", input: input) == CommandResult { exit_code: 1, stdout }
+  })
+}
+
+test "a layout may have a byte-order mark and CR LF, and options may be short" with scenarios {
+  input =
+    "\u{feff}Body = choice \{ plain: bytes 6, padded: \{ align 4, value: u32 } }  # both kinds\r\n"
+      + "Frame = \{ header: bytes 3, body: Body }\r\nLast = u8\r\n"
+  stdout = `
+    Frame is at most 10 bytes.
+
+    A message of that size:
+    offset  size  part
+         0    10  Frame
+         0     3    header
+         3     7    body
+         3     1      tag = 0
+         4     6      plain
+
+    It fits in 10 bytes, with 0 to spare.
+
+    `
+  with_tool(() => {
+    expect run_command("- -m Frame -b 10", input: input) == CommandResult { stdout }
+  })
+}
+
+test "--save over the layout leaves it as it was, and still prints the report" with scenarios {
+  layout = "Tap = \{ at: u32, force: optional u8 }\n"
+  stdout = `
+    Tap is at most 6 bytes.
+
+    A message of that size:
+    offset  size  part
+         0     6  Tap
+         0     4    at
+         4     2    force
+         4     1      tag = 1
+         5     1      present
+
+    `
+  stderr = "largest: tap.layout wasn't saved: that file is the layout\n"
+  with_tool(() => {
+    write_file("tap.layout", layout)
+    expect run_command("tap.layout --save tap.layout")
+      == CommandResult { exit_code: 3, stdout, stderr }
+    expect read_file("tap.layout") == layout
+  })
+}
+
+test "a definition that always holds itself is refused, and not called unbounded" with scenarios {
+  with_tool(() => {
+    expect run_command("-", input: "Byte = u8\nChain = \{ value: Byte, next: array 1 of Chain }\n")
+      == refusal("-:2:1: Chain always holds another Chain, so no message can end")
+  })
+}
+
 // Returns the rows of the table that's printed below a heading, if there is one.
 fn table_below(stdout: Str, heading: Str) -> List<Text> {
   lines = stdout.lines()
