@@ -5,6 +5,7 @@ part proofs/limits
 import ./layout { Excerpt, Id, Layout, used_is_kept }
 import ./message { Rules, limited, lower_limits_fit }
 import ./profile { ByteCount, Count, ceiling }
+import ./search { Search }
 import ./sizes { Sizes }
 import ./trial { Trial }
 import ./turns
@@ -407,21 +408,18 @@ fn highest_cap(excerpt: Excerpt, root: Id, firsts: Map<Id, Count>, buffer: Buffe
     evened(rules, firsts, length).all_fit(root, buffer) == (length <= result)
   }
 
-  var search = Search { low: 1, high: ceiling }
-  var may_need_no_cut = firsts.any((_, first) => first == 0)
+  var search = Search.new(1, ceiling)
+
+  // Leaving some lists empty may be enough.
+  if firsts.any((_, first) => first == 0) { search.try_high_next() }
   while search.guess() is some(guess) {
     invariant search.low <= search.high
     invariant evened(rules, firsts, search.low).all_fit(root, buffer)
     invariant search.high == ceiling
       or not evened(rules, firsts, search.high + 1).all_fit(root, buffer)
 
-    // Leaving some lists empty may be enough, and doubling would need 60 slow rounds to show it.
-    tried = if may_need_no_cut { search.high } else { guess }
-    search.narrow(
-      tried,
-      Trial.with_limits(excerpt, capped(excerpt.whole, firsts, tried)).largest(root) <= buffer,
-    )
-    may_need_no_cut = false
+    size = Trial.with_limits(excerpt, capped(excerpt.whole, firsts, guess)).largest(root)
+    search.narrow(guess, size <= buffer)
   }
 
   proof fitting_lengths_come_first(rules, root, firsts, buffer)
@@ -470,7 +468,7 @@ fn set_highest(
   own_size = trial.largest(root)
   start = if own is some(now) and now <= most and own_size <= buffer { now } else { 0 }
   spec var latest = own
-  var search = Search { low: start, high: most }, seems_free = false
+  var search = Search.new(start, most)
   while search.guess() is some(guess) {
     invariant trial.excerpt == old trial.excerpt and trial.rules == given.with_limit(list, latest)
     invariant search.low <= search.high <= most
@@ -478,14 +476,15 @@ fn set_highest(
     invariant search.high == most
       or not given.with_limit(list, search.high + 1).all_fit(root, buffer)
 
-    // A list inside an empty one takes no room, and doubling would need 60 slow rounds to show it.
-    tried = if seems_free { search.high } else { guess }
-    proof last_limit_counts(given, list, latest, tried)
-    spec latest = tried
-    trial.set_limit(list, tried)
+    proof last_limit_counts(given, list, latest, guess)
+    spec latest = guess
+    trial.set_limit(list, guess)
     size = trial.largest(root)
-    seems_free = search.low == start and size == own_size
-    search.narrow(tried, size <= buffer)
+    is_first_raise = search.low == start
+    search.narrow(guess, size <= buffer)
+
+    // A list that grew at no cost may be inside an empty one, where it takes no room.
+    if is_first_raise and size == own_size { search.try_high_next() }
   }
 
   limit = search.low
@@ -496,18 +495,4 @@ fn set_highest(
   found: Fit? = if largest <= buffer { Fit { limit, largest } } else { none }
   proof search_finds_highest(found, given, root, list, limit, most, buffer)
   found
-}
-
-// A search for the highest number that fits, or else 0. It's from `low` to `high`. A higher limit
-// only allows more messages, so those that fit come first.
-data Search { low: Count, high: Count }
-
-// Returns the next number to try, or none once the answer is `low`. Most answers are small, so it
-// doubles before it halves.
-fn Search.guess(self) -> Count? {
-  if @low < @high { min(2 * @low + 1, (@low + @high + 1) / 2) } else { none }
-}
-
-fn Search.narrow(edit self, tried: Count, fits: Bool) {
-  if fits { @low = tried } else { @high = tried - 1 }
 }
