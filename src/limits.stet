@@ -2,6 +2,10 @@
 // count as one here, since the only way to change one of them is to change them all.
 part proofs/limits
 
+import ./fitting {
+  cut_to, evened, fits_with, has_item_if_room, is_highest_countable, is_highest_up_to, is_list,
+  is_tight, own_limit, with_bare_item,
+}
 import ./layout { Excerpt, Id, Layout, used_is_kept }
 import ./message { Rules, limited, lower_limits_fit }
 import ./profile { ByteCount, Count, ceiling }
@@ -47,7 +51,9 @@ pub fn each_alone(sizes: Sizes, root: Id, lists: [Id], buffer: Buffer) -> List<F
 
   // It can be counted, and wastes nothing: no higher limit that can be counted would fit. If
   // there's none, none fits.
-  claim every i in 0..lists.size { is_best(result[i], rules, root, lists[i], buffer) }
+  claim every i in 0..lists.size {
+    is_highest_countable(result[i], rules, root, lists[i], buffer)
+  }
 
   claim never panics except ["deep recursion"]
   claim terminates
@@ -59,7 +65,7 @@ pub fn each_alone(sizes: Sizes, root: Id, lists: [Id], buffer: Buffer) -> List<F
   for done, list in lists {
     invariant every id, i in searched { i < done and rules.lead(lists[i]) == id }
     invariant fits.size == done and trial.excerpt == excerpt and trial.rules == rules
-    invariant every i in 0..done { is_best(fits[i], rules, root, lists[i], buffer) }
+    invariant every i in 0..done { is_highest_countable(fits[i], rules, root, lists[i], buffer) }
     invariant every i in 0..done {
       if fits[i] is some(fit) {
         fit.largest <= buffer
@@ -89,7 +95,7 @@ fn find_best(edit trial: Trial, root: Id, list: Id, most: Count, buffer: Buffer)
     given.is_lead(list)
   proved require every limit: Count { given.can_have(list, limit) == (limit <= most) }
   claim trial.excerpt == old trial.excerpt
-  claim trial.rules == given and is_best(result, given, root, list, buffer)
+  claim trial.rules == given and is_highest_countable(result, given, root, list, buffer)
   claim if result is some(fit) {
     fit.largest <= buffer and given.with_limit(list, fit.limit).has_maximum(root, fit.largest)
   }
@@ -102,33 +108,6 @@ fn find_best(edit trial: Trial, root: Id, list: Id, most: Count, buffer: Buffer)
   proof last_limit_counts(given, list, found?.limit else 0, own)
   trial.set_limit(list, own)
   found
-}
-
-// Whether the limits that can be counted, and with which every message fits, are just those up to
-// the one found.
-spec fn is_best(found: Fit?, rules: Rules, root: Id, list: Id, buffer: Int) -> Bool {
-  every limit: Count {
-    (rules.can_have(list, limit) and fits_with(rules, root, list, limit, buffer))
-      == (found is some(fit) and limit <= fit.limit)
-  }
-}
-
-// Whether the limits up to `most` with which every message fits are just those up to the one found.
-spec fn is_highest(
-  found: Fit?,
-  rules: Rules,
-  root: Id,
-  list: Id,
-  most: Count,
-  buffer: Int,
-) -> Bool {
-  (found?.limit else 0) <= most and every limit in 0..=most {
-    fits_with(rules, root, list, limit, buffer) == (found is some(fit) and limit <= fit.limit)
-  }
-}
-
-spec fn fits_with(rules: Rules, root: Id, list: Id, limit: Count, buffer: Int) -> Bool {
-  rules.with_limit(list, limit).all_fit(root, buffer)
 }
 
 // Lowers the lists' limits until they fit together, or returns none if even empty lists don't. Each
@@ -321,84 +300,6 @@ fn give_room_back(
   Plan { limits, largest }
 }
 
-spec fn is_list(rules: Rules, id: Id) -> Bool { rules.parts.get(id) is some(:list(_)) }
-
-// A list's limit as it was written. No suggestion is above the ceiling, even if it has none.
-spec fn own_limit(rules: Rules, list: Id) -> Count {
-  if rules.parts.get(list) is some(:list(items)) { items.limit else ceiling } else { ceiling }
-}
-
-// The same rules, but with none of these lists longer than `length`.
-spec fn cut_to(rules: Rules, lists: [Id], length: Count) -> Rules {
-  parts = range_list(0, rules.parts.size).map(id => {
-    if any list in lists { rules.lead(list) == rules.lead(id) } {
-      limited(rules.parts[id], min(own_limit(rules, id), length))
-    } else {
-      rules.parts[id]
-    }
-  })
-
-  Rules { ..rules, parts }
-}
-
-// The rules with each of these lists cut to `length`, or empty if its limit here is 0.
-spec fn evened(rules: Rules, limits: Map<Id, Count>, length: Count) -> Rules {
-  parts = range_list(0, rules.parts.size).map(id => {
-    if limits.get(rules.lead(id)) is some(limit) {
-      limited(rules.parts[id], if limit == 0 { 0 } else { min(own_limit(rules, id), length) })
-    } else {
-      rules.parts[id]
-    }
-  })
-
-  Rules { ..rules, parts }
-}
-
-// Whether a list isn't cut to 0, or else not even a bare item would fit, with no list over `most`.
-spec fn has_item_if_room(
-  layout: Layout,
-  lists: [Id],
-  limits: Map<Id, Count>,
-  root: Id,
-  list: Id,
-  most: Count,
-  buffer: Int,
-) -> Bool {
-  limits.get(list) != 0
-    or own_limit(layout.rules(), list) == 0
-    or not with_bare_item(layout, lists, limits, list, most).all_fit(root, buffer)
-}
-
-// The rules with these limits cut to `most`, except that one list's is 1, and those of the lists
-// inside it are 0.
-spec fn with_bare_item(
-  layout: Layout,
-  lists: [Id],
-  limits: Map<Id, Count>,
-  list: Id,
-  most: Count,
-) -> Rules {
-  parts = range_list(0, layout.parts.size).map(id => {
-    part = layout.parts[id]
-    lead = layout.rules().lead(id)
-    if limits.get(lead) is some(limit) {
-      is_emptied = turns.is_inside(layout, lists, lead, list)
-      limited(part, if lead == list { 1 } else if is_emptied { 0 } else { min(limit, most) })
-    } else {
-      part
-    }
-  })
-
-  Rules { ..layout.rules(), parts }
-}
-
-// Whether a list keeps its own limit, or else one more item wouldn't fit.
-spec fn is_tight(rules: Rules, limits: Map<Id, Count>, root: Id, list: Id, buffer: Int) -> Bool {
-  limits.get(list) is some(limit)
-    and (limit >= own_limit(rules, list)
-      or not fits_with(rules.with_limits(limits), root, list, limit + 1, buffer))
-}
-
 // Returns the greatest length to which the lists that got a first item can all be cut.
 fn highest_cap(excerpt: Excerpt, root: Id, firsts: Map<Id, Count>, buffer: Buffer) -> Count {
   spec rules = excerpt.whole.rules()
@@ -462,7 +363,7 @@ fn set_highest(
     fit.largest <= buffer and trial.rules.has_maximum(root, fit.largest)
   }
 
-  claim is_highest(result, given, root, list, most, buffer)
+  claim is_highest_up_to(result, given, root, list, most, buffer)
   claim never panics except ["deep recursion"]
 
   own_size = trial.largest(root)

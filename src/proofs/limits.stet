@@ -27,7 +27,7 @@ proof fn search_finds_highest(
   require last <= most, (found?.limit else 0) == last
   require (found is not none) == fits_with(rules, root, list, last, buffer)
   require last == most or not fits_with(rules, root, list, last + 1, buffer)
-  claim is_highest(found, rules, root, list, most, buffer)
+  claim is_highest_up_to(found, rules, root, list, most, buffer)
 
   prove every limit in 0..=most {
     fits_with(rules, root, list, limit, buffer) == (found is not none and limit <= last)
@@ -69,7 +69,14 @@ proof fn stays_tight(
     before[raised] <= fit.limit
   require after.get(raised) == fit.limit
   require every id: Id { id == raised or after.get(id) == before.get(id) }
-  require is_highest(fit, rules.with_limits(before), root, raised, own_limit(rules, raised), buffer)
+  require is_highest_up_to(
+    fit,
+    rules.with_limits(before),
+    root,
+    raised,
+    own_limit(rules, raised),
+    buffer,
+  )
   require list == raised or is_tight(rules, before, root, list, buffer)
   claim is_tight(rules, after, root, list, buffer)
 
@@ -103,7 +110,7 @@ proof fn no_room_appears(
     before[raised] <= fit.limit
   require after.get(raised) == fit.limit
   require every id: Id { id == raised or after.get(id) == before.get(id) }
-  require is_highest(fit, rules.with_limits(before), root, raised, 1, buffer)
+  require is_highest_up_to(fit, rules.with_limits(before), root, raised, 1, buffer)
   require every _, limit in before { limit <= 1 }
   require every id, limit in before { limit == 0 or not turns.is_inside(layout, lists, id, raised) }
   require list == raised or has_item_if_room(layout, lists, before, root, list, 1, buffer)

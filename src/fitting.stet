@@ -1,0 +1,123 @@
+// Defines the terms that the claims about limits are written in. None of it is built.
+import ./layout { Id, Layout }
+import ./limits { Fit }
+import ./message { Rules, limited }
+import ./profile { Count, ceiling }
+import ./turns
+
+pub spec fn is_list(rules: Rules, id: Id) -> Bool { rules.parts.get(id) is some(:list(_)) }
+
+// A list's limit as it was written. No suggestion is above the ceiling, even if it has none.
+pub spec fn own_limit(rules: Rules, list: Id) -> Count {
+  if rules.parts.get(list) is some(:list(items)) { items.limit else ceiling } else { ceiling }
+}
+
+pub spec fn fits_with(rules: Rules, root: Id, list: Id, limit: Count, buffer: Int) -> Bool {
+  rules.with_limit(list, limit).all_fit(root, buffer)
+}
+
+// Whether the limits that can be counted, and with which every message fits, are just those up to
+// the one found.
+pub spec fn is_highest_countable(
+  found: Fit?,
+  rules: Rules,
+  root: Id,
+  list: Id,
+  buffer: Int,
+) -> Bool {
+  every limit: Count {
+    (rules.can_have(list, limit) and fits_with(rules, root, list, limit, buffer))
+      == (found is some(fit) and limit <= fit.limit)
+  }
+}
+
+// Whether the limits up to `most` with which every message fits are just those up to the one found.
+pub spec fn is_highest_up_to(
+  found: Fit?,
+  rules: Rules,
+  root: Id,
+  list: Id,
+  most: Count,
+  buffer: Int,
+) -> Bool {
+  (found?.limit else 0) <= most and every limit in 0..=most {
+    fits_with(rules, root, list, limit, buffer) == (found is some(fit) and limit <= fit.limit)
+  }
+}
+
+// The same rules, but with none of these lists longer than `length`.
+pub spec fn cut_to(rules: Rules, lists: [Id], length: Count) -> Rules {
+  parts = range_list(0, rules.parts.size).map(id => {
+    if any list in lists { rules.lead(list) == rules.lead(id) } {
+      limited(rules.parts[id], min(own_limit(rules, id), length))
+    } else {
+      rules.parts[id]
+    }
+  })
+
+  Rules { ..rules, parts }
+}
+
+// The rules with each of these lists cut to `length`, or empty if its limit here is 0.
+pub spec fn evened(rules: Rules, limits: Map<Id, Count>, length: Count) -> Rules {
+  parts = range_list(0, rules.parts.size).map(id => {
+    if limits.get(rules.lead(id)) is some(limit) {
+      limited(rules.parts[id], if limit == 0 { 0 } else { min(own_limit(rules, id), length) })
+    } else {
+      rules.parts[id]
+    }
+  })
+
+  Rules { ..rules, parts }
+}
+
+// Whether a list keeps its own limit, or else one more item wouldn't fit.
+pub spec fn is_tight(
+  rules: Rules,
+  limits: Map<Id, Count>,
+  root: Id,
+  list: Id,
+  buffer: Int,
+) -> Bool {
+  limits.get(list) is some(limit)
+    and (limit >= own_limit(rules, list)
+      or not fits_with(rules.with_limits(limits), root, list, limit + 1, buffer))
+}
+
+// Whether a list isn't cut to 0, or else not even a bare item would fit, with no list over `most`.
+pub spec fn has_item_if_room(
+  layout: Layout,
+  lists: [Id],
+  limits: Map<Id, Count>,
+  root: Id,
+  list: Id,
+  most: Count,
+  buffer: Int,
+) -> Bool {
+  limits.get(list) != 0
+    or own_limit(layout.rules(), list) == 0
+    or not with_bare_item(layout, lists, limits, list, most).all_fit(root, buffer)
+}
+
+// The rules with these limits cut to `most`, except that one list's is 1, and those of the lists
+// inside it are 0.
+pub spec fn with_bare_item(
+  layout: Layout,
+  lists: [Id],
+  limits: Map<Id, Count>,
+  list: Id,
+  most: Count,
+) -> Rules {
+  parts = range_list(0, layout.parts.size).map(id => {
+    part = layout.parts[id]
+    lead = layout.rules().lead(id)
+    if limits.get(lead) is some(limit) {
+      is_emptied = turns.is_inside(layout, lists, lead, list)
+      limited(part, if lead == list { 1 } else if is_emptied { 0 } else { min(limit, most) })
+    } else {
+      part
+    }
+  })
+
+  Rules { ..layout.rules(), parts }
+}
