@@ -84,36 +84,28 @@ pub spec fn is_tight(
       or not fits_with(rules.with_limits(limits), root, list, limit + 1, buffer))
 }
 
-// Whether a list isn't cut to 0, or else not even a bare item would fit, with no list over `most`.
+// Whether a list isn't cut to 0, or else not even a bare item would fit.
 pub spec fn has_item_if_room(
   layout: Layout,
   lists: [Id],
   limits: Map<Id, Count>,
   root: Id,
   list: Id,
-  most: Count,
   buffer: Int,
 ) -> Bool {
   limits.get(list) != 0
     or own_limit(layout.rules(), list) == 0
-    or not with_bare_item(layout, lists, limits, list, most).all_fit(root, buffer)
+    or not with_bare_item(layout, lists, limits, list).all_fit(root, buffer)
 }
 
-// The rules with these limits cut to `most`, except that one list's is 1, and those of the lists
-// inside it are 0.
-pub spec fn with_bare_item(
-  layout: Layout,
-  lists: [Id],
-  limits: Map<Id, Count>,
-  list: Id,
-  most: Count,
-) -> Rules {
+// The rules with one item for this list, none for those inside it, and at most one for the others.
+pub spec fn with_bare_item(layout: Layout, lists: [Id], limits: Map<Id, Count>, list: Id) -> Rules {
   parts = range_list(0, layout.parts.size).map(id => {
     part = layout.parts[id]
     lead = layout.rules().lead(id)
     if limits.get(lead) is some(limit) {
       is_emptied = turns.is_inside(layout, lists, lead, list)
-      limited(part, if lead == list { 1 } else if is_emptied { 0 } else { min(limit, most) })
+      limited(part, if lead == list { 1 } else if is_emptied { 0 } else { min(limit, 1) })
     } else {
       part
     }

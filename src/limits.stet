@@ -145,17 +145,11 @@ pub fn together(layout: Layout, root: Id, lists: [Id], buffer: Buffer) -> Plan? 
     if result is some(plan) { lowering_fits(layout, plan.limits, other, buffer) }
   }
 
-  // A list is cut to 0 only if one item wouldn't fit, even with the lists inside it empty.
+  // A list is cut to 0 only if one item wouldn't fit, even with the lists inside it empty and the
+  // others cut to one item each. With more in the others it would fit still less.
   claim if result is some(plan) {
     every list, _ in plan.limits {
-      has_item_if_room(layout, lists, plan.limits, root, list, ceiling, buffer)
-    }
-  }
-
-  // Nor is it ever to give another list a second item.
-  claim if result is some(plan) {
-    every list, _ in plan.limits {
-      has_item_if_room(layout, lists, plan.limits, root, list, 1, buffer)
+      has_item_if_room(layout, lists, plan.limits, root, list, buffer)
     }
   }
 
@@ -216,7 +210,7 @@ fn first_items(
     invariant every id, limit in limits { limit <= min(own_limit(rules, id), 1) }
     invariant every i in done..order.size { limits[order[i]] == 0 }
     invariant every i in 0..done {
-      has_item_if_room(layout, lists, limits, root, order[i], 1, buffer)
+      has_item_if_room(layout, lists, limits, root, order[i], buffer)
     }
 
     prove rules.is_lead(list)
@@ -234,7 +228,7 @@ fn first_items(
     limits[list] = fit.limit
     proof one_limit_changes(rules, before, limits, list, fit.limit)
     prove every i in 0..=done {
-      has_item_if_room(layout, lists, limits, root, order[i], 1, buffer)
+      has_item_if_room(layout, lists, limits, root, order[i], buffer)
     } by {
       no_room_appears(layout, lists, before, limits, root, order[i], list, fit, buffer)
     }

@@ -113,13 +113,13 @@ proof fn no_room_appears(
   require is_highest_up_to(fit, rules.with_limits(before), root, raised, 1, buffer)
   require every _, limit in before { limit <= 1 }
   require every id, limit in before { limit == 0 or not turns.is_inside(layout, lists, id, raised) }
-  require list == raised or has_item_if_room(layout, lists, before, root, list, 1, buffer)
+  require list == raised or has_item_if_room(layout, lists, before, root, list, buffer)
 
-  claim has_item_if_room(layout, lists, after, root, list, 1, buffer)
+  claim has_item_if_room(layout, lists, after, root, list, buffer)
 
-  bare = with_bare_item(layout, lists, after, list, 1)
+  bare = with_bare_item(layout, lists, after, list)
   if list != raised {
-    lower_limits_fit(with_bare_item(layout, lists, before, list, 1), bare, root, buffer)
+    lower_limits_fit(with_bare_item(layout, lists, before, list), bare, root, buffer)
   } else if fit.limit == 0 and own_limit(rules, list) > 0 {
     prove not fits_with(rules.with_limits(before), root, list, 1, buffer)
     lower_limits_fit(rules.with_limits(before).with_limit(list, 1), bare, root, buffer)
@@ -139,7 +139,7 @@ spec fn are_first_items(
     and every id, first in firsts {
       layout.rules().is_lead(id)
         and first <= min(own_limit(layout.rules(), id), 1)
-        and has_item_if_room(layout, lists, firsts, root, id, 1, buffer)
+        and has_item_if_room(layout, lists, firsts, root, id, buffer)
     }
 }
 
@@ -173,12 +173,10 @@ proof fn first_items_decide(
   require are_first_items(layout, lists, firsts, root, buffer),
     is_from_cap(rules, limits, firsts, 1)
 
-  claim every list, _ in limits, most in 1..=ceiling {
-    has_item_if_room(layout, lists, limits, root, list, most, buffer)
-  } by {
+  claim every list, _ in limits { has_item_if_room(layout, lists, limits, root, list, buffer) } by {
     lower_limits_fit(
-      with_bare_item(layout, lists, firsts, list, 1),
-      with_bare_item(layout, lists, limits, list, most),
+      with_bare_item(layout, lists, firsts, list),
+      with_bare_item(layout, lists, limits, list),
       root,
       buffer,
     )
@@ -188,7 +186,7 @@ proof fn first_items_decide(
     first > 0 or is_tight(rules, limits, root, list, buffer)
   } by {
     lower_limits_fit(
-      with_bare_item(layout, lists, firsts, list, 1),
+      with_bare_item(layout, lists, firsts, list),
       rules.with_limits(limits).with_limit(list, 1),
       root,
       buffer,
@@ -213,7 +211,7 @@ proof fn first_items_decide(
     }
   } by {
     lower_limits_fit(
-      with_bare_item(layout, lists, firsts, list, 1),
+      with_bare_item(layout, lists, firsts, list),
       cut_to(rules, lists, length),
       root,
       buffer,
