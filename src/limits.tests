@@ -1,5 +1,10 @@
+// Tests both tables of limits, before they're put into words.
+import ./alone
 import ./model { Model }
 import ./parser
+import ./profile { ceiling }
+import ./sizes { Sizes }
+import ./together
 
 fn measured(text: Str) -> (Sizes, Id) {
   layout = parser.parse(text)
@@ -7,14 +12,14 @@ fn measured(text: Str) -> (Sizes, Id) {
   (Sizes.new(layout), message.part)
 }
 
-fn alone(text: Str, buffer: Buffer) -> List<Fit?> {
+fn each_alone(text: Str, buffer: Buffer) -> List<Fit?> {
   (sizes, root) = measured(text)
-  each_alone(sizes, root, lists_in_use(sizes.layout, root), buffer)
+  alone.find(sizes, root, lists_in_use(sizes.layout, root), buffer)
 }
 
 fn plan(text: Str, buffer: Buffer) -> (List<Count>, ByteCount)? {
   (sizes, root) = measured(text)
-  found = try together(sizes.layout, root, lists_in_use(sizes.layout, root), buffer)
+  found = try together.find(sizes.layout, root, lists_in_use(sizes.layout, root), buffer)
   (found.limits.values(), found.largest)
 }
 
@@ -67,7 +72,7 @@ test "a name's limit fits once it's set, and one more doesn't" (seed: u64, buffe
 fn check_each_alone(model: Model, buffer: Buffer) {
   (sizes, root) = measured(model.source())
   lists = lists_in_use(sizes.layout, root)
-  for index, found in each_alone(sizes, root, lists, buffer) {
+  for index, found in alone.find(sizes, root, lists, buffer) {
     list = lists[index]
     if found is none {
       expect longest_with(model, sizes.layout, [(list, 0)]) > buffer
@@ -87,51 +92,53 @@ fn check_each_alone(model: Model, buffer: Buffer) {
 }
 
 test "a limit allows for the width of its own count" {
-  expect alone("M = list of u8", 129) == [Fit { limit: 127, largest: 128 }]
-  expect alone("M = list of u8", 130) == [Fit { limit: 128, largest: 130 }]
-  expect alone(`M = list of {}`, 2) == [Fit { limit: 16_383, largest: 2 }]
-  expect alone("M = list of u8", 0) == [none]
+  expect each_alone("M = list of u8", 129) == [Fit { limit: 127, largest: 128 }]
+  expect each_alone("M = list of u8", 130) == [Fit { limit: 128, largest: 130 }]
+  expect each_alone(`M = list of {}`, 2) == [Fit { limit: 16_383, largest: 2 }]
+  expect each_alone("M = list of u8", 0) == [none]
 }
 
 test "a limit is never more than its count can hold" {
-  expect alone("M = list(u8) up to 3 of u8", 1000) == [Fit { limit: 255, largest: 256 }]
-  expect alone("M = list(u5) up to 3 of u1", 1000) == [Fit { limit: 31, largest: 5 }]
-  expect alone("M = list of u1", ceiling - 1) == [Fit { limit: ceiling, largest: ceiling / 8 + 9 }]
-  expect alone(`M = list of {}`, 9) == [Fit { limit: ceiling, largest: 9 }]
-  expect alone("M = list of u8", ceiling - 1) == [Fit { limit: ceiling - 10, largest: ceiling - 1 }]
+  expect each_alone("M = list(u8) up to 3 of u8", 1000) == [Fit { limit: 255, largest: 256 }]
+  expect each_alone("M = list(u5) up to 3 of u1", 1000) == [Fit { limit: 31, largest: 5 }]
+  expect each_alone("M = list of u1", ceiling - 1)
+    == [Fit { limit: ceiling, largest: ceiling / 8 + 9 }]
+  expect each_alone(`M = list of {}`, 9) == [Fit { limit: ceiling, largest: 9 }]
+  expect each_alone("M = list of u8", ceiling - 1)
+    == [Fit { limit: ceiling - 10, largest: ceiling - 1 }]
 }
 
 test "a limit uses the last byte's spare bits" {
-  expect alone("M = list(u4) up to 0 of u1", 1) == [Fit { limit: 4, largest: 1 }]
+  expect each_alone("M = list(u4) up to 0 of u1", 1) == [Fit { limit: 4, largest: 1 }]
   expect plan(`M = { a: list(u3) of u1, b: list(u3) of u2 }`, 2) == ([4, 3], 2)
 }
 
 test "a list in a definition has one limit wherever that's used" {
-  expect alone(`L = list(u8) of u16 M = { a: L, b: L }`, 21) == [Fit { limit: 4, largest: 18 }]
+  expect each_alone(`L = list(u8) of u16 M = { a: L, b: L }`, 21) == [Fit { limit: 4, largest: 18 }]
 }
 
 // With 14 for the first list alone, the second would grow too, and the message would be 44 bytes.
 test "lists that share a name get one limit, which fits when they all have it" {
   text = `N = 2 M = { a: list up to N of u8, b: list up to N of u16 }`
-  expect alone(text, 20) == [Fit { limit: 6, largest: 20 }, Fit { limit: 6, largest: 20 }]
-  expect alone(text, 2) == [Fit { limit: 0, largest: 2 }, Fit { limit: 0, largest: 2 }]
-  expect alone(text, 1) == [none, none]
+  expect each_alone(text, 20) == [Fit { limit: 6, largest: 20 }, Fit { limit: 6, largest: 20 }]
+  expect each_alone(text, 2) == [Fit { limit: 0, largest: 2 }, Fit { limit: 0, largest: 2 }]
+  expect each_alone(text, 1) == [none, none]
   expect plan(text, 7) == ([1], 5)
 }
 
 test "two names for the same number aren't shared" {
   text = `N = 2 P = 2 M = { a: list up to N of u8, b: list up to P of u16 }`
-  expect alone(text, 20) == [Fit { limit: 14, largest: 20 }, Fit { limit: 8, largest: 20 }]
+  expect each_alone(text, 20) == [Fit { limit: 14, largest: 20 }, Fit { limit: 8, largest: 20 }]
 }
 
 test "a name's limit can be counted by each list that uses it, even outside the message" {
   (other, message) = ("Other = list(u3) up to N of u8", "M = list up to N of u8")
-  expect alone("N = 2 {other} {message}", 100) == [Fit { limit: 7, largest: 8 }]
-  expect alone("N = 2 {message} {other} Last = M", 100) == [Fit { limit: 7, largest: 8 }]
+  expect each_alone("N = 2 {other} {message}", 100) == [Fit { limit: 7, largest: 8 }]
+  expect each_alone("N = 2 {message} {other} Last = M", 100) == [Fit { limit: 7, largest: 8 }]
 }
 
 test "a name's limit allows for a list that's in no message until it's raised" {
-  expect alone("N = 0 M = list up to N of list up to N of u8", 20)
+  expect each_alone("N = 0 M = list up to N of list up to N of u8", 20)
     == [Fit { limit: 3, largest: 13 }]
 }
 
@@ -141,7 +148,7 @@ test "a list in digits gets the room that a shared name can't use" {
 }
 
 test "a list of its own definition fits only if it's empty" {
-  expect alone("M = list(u8) up to 2 of M", 1000) == [Fit { limit: 0, largest: 1 }]
+  expect each_alone("M = list(u8) up to 2 of M", 1000) == [Fit { limit: 0, largest: 1 }]
 }
 
 test "limits fit together, and none that was lowered could be higher" (
@@ -171,7 +178,7 @@ fn check_together(model: Model, buffer: Buffer) {
   (sizes, root) = measured(model.source())
   layout = sizes.layout
   lists = lists_in_use(layout, root)
-  found = together(layout, root, lists, buffer) else {
+  found = together.find(layout, root, lists, buffer) else {
     expect longest_with(model, layout, lists.map(list => (list, 0))) > buffer
     return
   }
@@ -205,7 +212,7 @@ test "room is shared as in the model, and no list is cut to 0 if a bare item wou
   layout = sizes.layout
   lists = lists_in_use(layout, root)
   buffer = longest_with(model, layout, lists.map(list => (list, 0))) + spare
-  found = together(layout, root, lists, buffer) else panic("empty lists fit")
+  found = together.find(layout, root, lists, buffer) else panic("empty lists fit")
 
   ids = all_lists(layout)
   changes = found.limits.map((list, limit) => (list, Int(limit)))
@@ -227,14 +234,14 @@ test "room is shared among names as in the model" (seed: u64, spare: SpareRoom) 
   layout = sizes.layout
   lists = lists_in_use(layout, root)
   buffer = longest_with(model, layout, lists.map(list => (list, 0))) + spare
-  found = together(layout, root, lists, buffer) else panic("empty lists fit")
+  found = together.find(layout, root, lists, buffer) else panic("empty lists fit")
   expected = model.share_room(lists.map(list => number_of(layout, list)), buffer)
   for index, list in lists { expect expected[index] == found.limits[layout.lead(list)] }
 }
 
 test "lists share the room, and a short one keeps its limit" {
   text = `M = { a: list of u8, b: list of u8, c: list up to 2 of u8 }`
-  expect alone(text, 26) == [none, none, none]
+  expect each_alone(text, 26) == [none, none, none]
   expect plan(text, 26) == ([11, 10, 2], 26)
   expect plan(text, 3) == ([0, 0, 0], 3)
   expect plan(text, 2) is none
@@ -285,7 +292,7 @@ test "a list doesn't wait for one that the message doesn't use" {
 }
 
 test "a list inside one of no items gets no suggestion" {
-  expect alone("M = list up to 0 of list up to 3 of u8", 9) == [Fit { limit: 2, largest: 9 }]
+  expect each_alone("M = list up to 0 of list up to 3 of u8", 9) == [Fit { limit: 2, largest: 9 }]
 }
 
 test "limits for lists of billions are found at once, and are exact" {

@@ -3,6 +3,7 @@ import cli
 import file_details
 import io
 import system
+import ./alone
 import ./bound { Bound }
 import ./example
 import ./layout { Definition, Id, Layout }
@@ -12,6 +13,7 @@ import ./overflows
 import ./parser
 import ./report
 import ./sizes { Sizes }
+import ./together
 
 // Works out the size of the longest message that a layout allows.
 data Options {
@@ -109,12 +111,12 @@ fn suggest_limits(sizes: Sizes, root: Id, buffer: Buffer) -> Text {
   lists = limits.lists_in_use(sizes.layout, root)
   var text = ""
   if sizes.largest(root) > buffer {
-    plan = limits.together(sizes.layout, root, lists, buffer) else return report.no_plan
+    plan = together.find(sizes.layout, root, lists, buffer) else return report.no_plan
     if lists.size > 1 { text = report.describe_plan(sizes.layout, lists, plan) }
   }
 
   if lists.is_empty() { return text }
-  fits = limits.each_alone(sizes, root, lists, buffer)
+  fits = alone.find(sizes, root, lists, buffer)
   too_long = overflows.find(sizes, lists, fits, buffer)
   report.describe_each_alone(sizes.layout, lists, fits, too_long) + text
 }

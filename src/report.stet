@@ -2,9 +2,10 @@
 import unicode
 import ./bound { Bound, Cause }
 import ./layout { Definition, Id, Items, Layout }
-import ./limits { Buffer, Fit, Plan }
+import ./limits { Buffer, Fit }
 import ./listing { Name, Row, max_rows }
 import ./profile { Offset, ceiling }
+import ./together { Plan }
 
 pub fn describe_bound(name: Str, bound: Bound) -> Text {
   match bound {
