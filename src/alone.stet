@@ -1,12 +1,10 @@
 // Finds the first table: how high each limit can be, if no other changes.
 import ./fitting { is_highest_countable, is_list }
 import ./layout { Excerpt, Id }
-import ./limits {
-  Buffer, Fit, last_limit_counts, own_limit_changes_nothing, set_highest, shared_limits_agree,
-}
+import ./limits { Buffer, Fit, set_highest, shared_limits_agree }
 import ./profile { Count }
 import ./sizes { Sizes }
-import ./trial { Trial }
+import ./trial { Trial, own_limit_changes_nothing }
 
 // For each list, returns the highest limit that fits if no other changes, or none if even 0
 // doesn't.
@@ -78,7 +76,6 @@ fn find_best(edit trial: Trial, root: Id, list: Id, most: Count, buffer: Buffer)
   own = trial.excerpt.whole.list(list).limit
   proof own_limit_changes_nothing(trial.excerpt.whole, list, own)
   found = set_highest(edit trial, root, list, own, most, buffer)
-  proof last_limit_counts(given, list, found?.limit else 0, own)
-  trial.set_limit(list, own)
+  trial.restore_limit(list)
   found
 }

@@ -8,7 +8,7 @@ import ./layout { Id, Layout }
 import ./message { Rules, lower_limits_fit }
 import ./profile { ByteCount, Count, ceiling }
 import ./search { Search }
-import ./trial { Trial }
+import ./trial { Trial, last_limit_counts }
 
 pub type Buffer = Int where 0 <= it < ceiling
 

@@ -2,7 +2,7 @@
 part proofs/overflows
 
 import ./layout { Definition, Excerpt, Id, Layout, Part }
-import ./limits { Buffer, Fit, last_limit_counts, own_limit_changes_nothing, shared_limits_agree }
+import ./limits { Buffer, Fit, shared_limits_agree }
 import ./message { Rules, copies_fit_alike }
 import ./profile { Count }
 import ./sizes { Sizes }
@@ -145,11 +145,8 @@ fn too_long_with(
 
   claim never panics except ["deep recursion"]
 
-  own = trial.excerpt.whole.list(lead).limit
-  proof own_limit_changes_nothing(trial.excerpt.whole, lead, own)
-  proof last_limit_counts(given, lead, limit, own)
   trial.set_limit(lead, limit)
   found = types.filter(each => trial.largest(each.part) > buffer)
-  trial.set_limit(lead, own)
+  trial.restore_limit(lead)
   found
 }

@@ -2,7 +2,7 @@
 // claimed is about the whole layout, and parts go by their positions in that.
 part proofs/trial
 
-import ./layout { Excerpt, Id }
+import ./layout { Excerpt, Id, Layout }
 import ./message { Rules, copies_fit_alike, limited }
 import ./profile { ByteCount, Count, ceiling }
 import ./sizes { Sizes }
@@ -77,6 +77,25 @@ pub fn Trial.set_limit(edit self, lead: Id, limit: Count?) {
     @sizes.layout.rules(),
   )
   @rules = proof_only(@rules.with_limit(lead, limit))
+}
+
+// Puts back the layout's own limit, once others have been tried for just this lead.
+pub fn Trial.restore_limit(edit self, lead: Id) {
+  spec written = (old self).excerpt.whole.rules()
+  proved require written.is_lead(lead)
+  proved require any tried: Count { @rules == written.with_limit(lead, tried) }
+  claim @excerpt == old @excerpt and @rules == written
+  claim never panics except ["deep recursion"]
+
+  own = @excerpt.whole.list(lead).limit
+  proof own_limit_changes_nothing(@excerpt.whole, lead, own)
+  prove every tried: Count {
+    written.with_limit(lead, tried).with_limit(lead, own) == written
+  } by {
+    last_limit_counts(written, lead, tried, own)
+  }
+
+  @set_limit(lead, own)
 }
 
 // Returns the bytes in the longest message of this kind, or `ceiling` if one is at least that long.

@@ -41,16 +41,6 @@ proof fn search_finds_highest(
   }
 }
 
-pub proof fn last_limit_counts(rules: Rules, list: Id, first: Count?, last: Count?) {
-  claim rules.with_limit(list, first).with_limit(list, last) == rules.with_limit(list, last)
-}
-
-// That's because the lists that share a limit all have the same one.
-pub proof fn own_limit_changes_nothing(layout: Layout, list: Id, own: Count?) {
-  require layout.parts.get(list) is some(:list(items)) and items.limit == own
-  claim layout.rules().with_limit(list, own) == layout.rules()
-}
-
 pub proof fn shared_limits_agree(rules: Rules, list: Id, other: Id) {
   require rules.lead(list) == rules.lead(other)
   claim every limit: Count {

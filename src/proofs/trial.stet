@@ -1,4 +1,5 @@
-// Why an excerpt stays one when a limit changes in both it and the whole layout.
+// Why an excerpt stays one when a limit changes in both it and the whole layout, and why a change
+// can be undone.
 part of trial
 
 spec fn has_leads(excerpt: Excerpt, few: Rules) -> Bool {
@@ -69,4 +70,14 @@ proof fn moved_limits_agree(excerpt: Excerpt, limits: Map<Id, Count>, moved: Map
   }
 
   limits_change_alike(excerpt, whole, few, whole.with_limits(limits), few.with_limits(moved))
+}
+
+pub proof fn last_limit_counts(rules: Rules, list: Id, first: Count?, last: Count?) {
+  claim rules.with_limit(list, first).with_limit(list, last) == rules.with_limit(list, last)
+}
+
+// That's because the lists that share a limit all have the same one.
+pub proof fn own_limit_changes_nothing(layout: Layout, list: Id, own: Count?) {
+  require layout.parts.get(list) is some(:list(items)) and items.limit == own
+  claim layout.rules().with_limit(list, own) == layout.rules()
 }
