@@ -1,5 +1,5 @@
 // Defines the terms that the claims about limits are written in. None of it is built.
-import ./layout { Id, Layout }
+import ./layout { Definition, Id, Layout }
 import ./limits { Fit }
 import ./message { Rules, limited }
 import ./profile { Count, ceiling }
@@ -14,6 +14,14 @@ pub spec fn own_limit(rules: Rules, list: Id) -> Count {
 
 pub spec fn fits_with(rules: Rules, root: Id, list: Id, limit: Count, buffer: Int) -> Bool {
   rules.with_limit(list, limit).all_fit(root, buffer)
+}
+
+// Whether the lead can have the fit's limit, and the longest message then fits and has its size.
+pub spec fn is_true_fit(fit: Fit, rules: Rules, root: Id, lead: Id, buffer: Int) -> Bool {
+  rules.is_lead(lead)
+    and rules.can_have(lead, fit.limit)
+    and fit.largest <= buffer
+    and rules.with_limit(lead, fit.limit).has_maximum(root, fit.largest)
 }
 
 // Whether the limits that can be counted, and with which every message fits, are just those up to
@@ -112,4 +120,21 @@ pub spec fn with_bare_item(layout: Layout, lists: [Id], limits: Map<Id, Count>, 
   })
 
   Rules { ..layout.rules(), parts }
+}
+
+// Whether these are just the types that fit now, and wouldn't with this limit for the list.
+pub spec fn are_overflows(
+  found: [Definition],
+  rules: Rules,
+  list: Id,
+  limit: Count,
+  buffer: Int,
+) -> Bool {
+  (every each in found { rules.definitions.has(each) }) and every each in rules.definitions {
+    found.has(each) == would_overflow(rules, each.part, list, limit, buffer)
+  }
+}
+
+pub spec fn would_overflow(rules: Rules, root: Id, list: Id, limit: Count, buffer: Int) -> Bool {
+  rules.all_fit(root, buffer) and not rules.with_limit(list, limit).all_fit(root, buffer)
 }

@@ -4,7 +4,7 @@
 part proofs/limits
 
 import ./fitting { fits_with, is_highest_up_to }
-import ./layout { Id, Layout }
+import ./layout { Definition, Id, Layout }
 import ./message { Rules, lower_limits_fit }
 import ./profile { ByteCount, Count, ceiling }
 import ./search { Search }
@@ -14,6 +14,9 @@ pub type Buffer = Int where 0 <= it < ceiling
 
 // A limit, and the size of the longest message once it's set.
 pub data Fit { limit: Count, largest: ByteCount }
+
+// What the first table says of a lead: its highest limit, and the types that it would overflow.
+pub data Suggestion { fit: Fit, too_long: List<Definition> }
 
 // Returns the lists that a message of this kind can have.
 pub fn lists_in_use(layout: Layout, root: Id) -> List<Id> {

@@ -14,7 +14,9 @@ fn measured(text: Str) -> (Sizes, Id) {
 
 fn each_alone(text: Str, buffer: Buffer) -> List<Fit?> {
   (sizes, root) = measured(text)
-  alone.find(sizes, root, lists_in_use(sizes.layout, root), buffer)
+  lists = lists_in_use(sizes.layout, root)
+  suggestions = alone.find(sizes, root, lists, buffer)
+  lists.map(list => suggestions.get(sizes.layout.lead(list))?.fit)
 }
 
 fn plan(text: Str, buffer: Buffer) -> (List<Count>, ByteCount)? {
@@ -72,8 +74,9 @@ test "a name's limit fits once it's set, and one more doesn't" (seed: u64, buffe
 fn check_each_alone(model: Model, buffer: Buffer) {
   (sizes, root) = measured(model.source())
   lists = lists_in_use(sizes.layout, root)
-  for index, found in alone.find(sizes, root, lists, buffer) {
-    list = lists[index]
+  suggestions = alone.find(sizes, root, lists, buffer)
+  for list in lists {
+    found = suggestions.get(sizes.layout.lead(list))?.fit
     if found is none {
       expect longest_with(model, sizes.layout, [(list, 0)]) > buffer
     }

@@ -9,7 +9,6 @@ import ./example
 import ./layout { Definition, Id, Layout }
 import ./limits { Buffer }
 import ./listing
-import ./overflows
 import ./parser
 import ./report
 import ./sizes { Sizes }
@@ -108,17 +107,20 @@ fn write_report(
 fn suggest_limits(sizes: Sizes, root: Id, buffer: Buffer) -> Text {
   proved require sizes.layout.rules().defines(root)
 
-  lists = limits.lists_in_use(sizes.layout, root)
-  var text = ""
+  layout = sizes.layout
+  lists = limits.lists_in_use(layout, root)
+
+  // The second table is found first, since that shows whether any limits would fit. If none would,
+  // neither table is printed, and the searches for the first are spared.
+  var second_table = ""
   if sizes.largest(root) > buffer {
-    plan = together.find(sizes.layout, root, lists, buffer) else return report.no_plan
-    if lists.size > 1 { text = report.describe_plan(sizes.layout, lists, plan) }
+    plan = together.find(layout, root, lists, buffer) else return report.no_plan
+    if lists.size > 1 { second_table = report.describe_plan(layout, lists, plan) }
   }
 
-  if lists.is_empty() { return text }
-  fits = alone.find(sizes, root, lists, buffer)
-  too_long = overflows.find(sizes, lists, fits, buffer)
-  report.describe_each_alone(sizes.layout, lists, fits, too_long) + text
+  if lists.is_empty() { return "" }
+  suggestions = alone.find(sizes, root, lists, buffer)
+  report.describe_suggestions(layout, lists, suggestions) + second_table
 }
 
 fn read_source(file: cli.FileOrDash) -> Source {

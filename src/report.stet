@@ -2,7 +2,7 @@
 import unicode
 import ./bound { Bound, Cause }
 import ./layout { Definition, Id, Items, Layout }
-import ./limits { Buffer, Fit }
+import ./limits { Buffer, Suggestion }
 import ./listing { Name, Row, max_rows }
 import ./profile { Offset, ceiling }
 import ./together { Plan }
@@ -96,17 +96,12 @@ pub fn describe_fit(bound: Bound, buffer: Buffer) -> Text {
   }
 }
 
-pub fn describe_each_alone(
-  layout: Layout,
-  lists: [Id],
-  fits: [Fit?],
-  too_long: [List<Definition>],
-) -> Text {
+pub fn describe_suggestions(layout: Layout, lists: [Id], suggestions: Map<Id, Suggestion>) -> Text {
   var cells: List<List<Text>> = [["now", "limit", "message", "list"]]
-  for index, id in lists {
+  for id in lists {
     list = layout.list(id)
-    if fits[index] is some(fit) {
-      advice = where_to_set(layout, list) + warn_of(too_long[index])
+    if suggestions.get(list.lead) is some(Suggestion { fit, too_long }) {
+      advice = where_to_set(layout, list) + warn_of(too_long)
       cells.push([own_limit(list), "{fit.limit}", "{fit.largest}", advice])
     } else {
       cells.push([own_limit(list), "-", "-", "{list.place}: not even 0 fits"])

@@ -18,7 +18,7 @@ proof fn others_stay(
   leads: Set<Id>,
   can_change: [Bool],
   root: Id,
-  list: Id,
+  lead: Id,
   limit: Count,
 ) {
   spec rules = layout.rules()
@@ -28,11 +28,11 @@ proof fn others_stay(
     can_change[id] or is_fixed(layout.parts[id], leads, can_change)
   }
 
-  require layout.parts.get(list) is some(:list(items)) and leads.has(items.lead)
+  require rules.is_lead(lead), leads.has(lead)
 
   claim every size: Int {
     can_change[root]
-      or rules.all_fit(root, size) == rules.with_limit(list, limit).all_fit(root, size)
+      or rules.all_fit(root, size) == rules.with_limit(lead, limit).all_fit(root, size)
   }
 
   if can_change[root] { return }
@@ -40,7 +40,7 @@ proof fn others_stay(
     .map(id => if stays(layout, can_change, id) { Id.of(id) } else { none })
   prove every id in 0..can_change.size {
     if stays(layout, can_change, id) {
-      rules.is_copy(rules.with_limit(list, limit), positions, id, id)
+      rules.is_copy(rules.with_limit(lead, limit), positions, id, id)
     }
   } by {
     prove is_fixed(layout.parts[id], leads, can_change)
@@ -48,8 +48,8 @@ proof fn others_stay(
       if layout.parts[id].names(inner) { inner < id and stays(layout, can_change, inner) }
     }
 
-    prove rules.with_limit(list, limit).parts[id] == layout.parts[id]
+    prove rules.with_limit(lead, limit).parts[id] == layout.parts[id]
   }
 
-  copies_fit_alike(rules, rules.with_limit(list, limit), positions, root, root)
+  copies_fit_alike(rules, rules.with_limit(lead, limit), positions, root, root)
 }
