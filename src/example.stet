@@ -1,11 +1,11 @@
-// Builds the bytes of a longest message, by following its listing. That spells each part out only
+// Builds the bytes of a longest message, by following its rows. Those spell each part out only
 // once for each position in its cycle, so the rest of a long message is just copied.
 import ./layout { Id }
-import ./listing { Row, is_copy }
 import ./longest { longest_is_valid, longest_message, part_is_exact }
 import ./packing { Bits, Packer, has_bits, unpacked }
 import ./profile { Offset, ceiling }
 import ./sizes { Sizes }
+import ./walk { Follower, Row, follow_rows, is_copy }
 
 pub fn build(sizes: Sizes, root: Id) -> List<u8> {
   require root < sizes.profiles.size, sizes.largest(root) < ceiling
@@ -21,23 +21,27 @@ pub fn build(sizes: Sizes, root: Id) -> List<u8> {
   claim never panics except ["deep recursion"]
   claim terminates
 
-  bytes = listing.bits(sizes, root).finish()
+  built = follow_rows(sizes, root, Builder { out: Packer.new(sizes.largest(root)) })
+  bytes = (take built.out).finish()
   proof longest_is_valid(sizes, root, 0, bytes)
   proof part_is_exact(sizes, root, 0, 0)
   bytes
 }
 
-// Adds the bits that the next row of the listing stands for.
-pub fn add_row(edit out: Packer, row: Row, message: ProofOnly<Bits>) {
-  proved require has_bits(message.bits, out.bits(), 0)
-  proved require row.offset == out.size, row.is_true_of(message.bits)
-  claim out.size == row.leaves_off() and has_bits(message.bits, out.bits(), 0)
+// It keeps no rows, so there may be any number of them.
+type Builder { out: Packer }
 
-  match row.content {
-    :zeros => out.add_zeros(row.size)
-    :number(prefix, number) => prefix.put(edit out, number)
-    :group => {}
-    :same_as(from) | :repeats(from) => add_copy(edit out, from, row.size, message)
+Builder is Follower {
+  spec fn starts(self, message: [Bool]) -> Bool { has_bits(message, @out.bits(), 0) }
+  spec fn end(self) -> Int { @out.size }
+
+  fn add(edit self, take row: Row, message: ProofOnly<Bits>) {
+    match row.content {
+      :zeros => @out.add_zeros(row.size)
+      :number(prefix, number) => prefix.put(edit @out, number)
+      :group => {}
+      :same_as(from) | :repeats(from) => add_copy(edit @out, from, row.size, message)
+    }
   }
 }
 

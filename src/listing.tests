@@ -10,7 +10,7 @@ fn measured(text: Str) -> (Sizes, Id) {
 }
 
 fn short_listing(sizes: Sizes, root: Id) -> List<Row> {
-  rows(sizes, root, "M") else panic("the listing isn't too long")
+  rows(sizes, root) else panic("the listing isn't too long")
 }
 
 // Follows the rows as a reader would, and checks that each starts where the last one ended.

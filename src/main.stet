@@ -94,8 +94,8 @@ fn write_report(
 
   add(report.describe_bound(message.name, maximum))
   if maximum is :at_most(_) {
-    if listing.rows(sizes, message.part, message.name) is some(rows) {
-      report.write_example(rows, add)
+    if listing.rows(sizes, message.part) is some(rows) {
+      report.write_example(message.name, rows, add)
     } else {
       add(report.no_listing)
     }

@@ -3,9 +3,10 @@ import unicode
 import ./bound { Bound, Cause }
 import ./layout { Definition, Id, Items, Layout }
 import ./limits { Buffer, Suggestion }
-import ./listing { Name, Row, max_rows }
+import ./listing { max_rows }
 import ./profile { Offset, ceiling }
 import ./together { Plan }
+import ./walk { Name, Row }
 
 pub fn describe_bound(name: Str, bound: Bound) -> Text {
   match bound {
@@ -48,7 +49,7 @@ fn Notation.amount(self, bits: Offset) -> Text {
 }
 
 // Passes on a line at a time, since a million rows can come to gigabytes if they're deeply nested.
-pub fn write_example<E>(rows: [Row], add: fn([u8]) fails E) {
+pub fn write_example<E>(message: Str, rows: [Row], add: fn([u8]) fails E) {
   notation = Notation.of(rows)
   var offset_width = "offset".size, size_width = "size".size
   for row in rows {
@@ -61,14 +62,14 @@ pub fn write_example<E>(rows: [Row], add: fn([u8]) fails E) {
   for row in rows {
     offset = notation.number(row.offset).pad_start(offset_width)
     size = notation.number(row.size).pad_start(size_width)
-    add("{offset}  {size}  {"  ".repeat(row.depth)}{describe_row(row, notation)}\n")
+    add("{offset}  {size}  {"  ".repeat(row.depth)}{describe_row(row, message, notation)}\n")
   }
 }
 
 pub const no_listing = "\nA message of that size is too long to list: over {max_rows} rows.\n"
 
-fn describe_row(row: Row, notation: Notation) -> Text {
-  name = describe_name(row.name)
+fn describe_row(row: Row, message: Str, notation: Notation) -> Text {
+  name = describe_name(row.name, message)
   match row.content {
     :number(_, number) => "{name} = {number}"
     :same_as(earlier) if row.size > 0 => "{name}: as at offset {notation.number(earlier)}"
@@ -80,8 +81,9 @@ fn describe_row(row: Row, notation: Notation) -> Text {
   }
 }
 
-fn describe_name(name: Name) -> Text {
+fn describe_name(name: Name, message: Str) -> Text {
   match name {
+    :message => message
     :word(word) => word
     :items(first, last) => if first == last { "[{first}]" } else { "[{first}] to [{last}]" }
   }

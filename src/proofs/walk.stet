@@ -1,36 +1,17 @@
 // Why the rows that stand for earlier bits are true.
-part of listing
+part of walk
 
-// Whether the output so far is the start of the message.
-spec fn Output.starts(self, message: [Bool]) -> Bool {
-  match self {
-    :kept(all) => starts_to_spell(all, message) and all.size <= max_rows
-    :packed(out) => has_bits(message, out.bits(), 0)
-  }
+// Whether the follower has the message up to `at`, and that covers each part that's been listed.
+// It isn't a claim on Walker, since the prover can't read one that calls a trait's members.
+spec fn Walker.is_at(self, at: Int) -> Bool {
+  @follower.starts(@message.bits)
+    and @follower.end() == at
+    and every key, start in @listed { was_listed(@sizes, @message.bits, key.0, key.1, start, at) }
 }
 
-spec fn Output.end(self) -> Int {
-  match self {
-    :kept(all) => covered(all, all.size)
-    :packed(out) => out.size
-  }
-}
-
-spec fn Output.is_like(self, other: Output) -> Bool { (self is :kept(_)) == (other is :kept(_)) }
-
-spec fn Lister.is_at(self, at: Int) -> Bool { @output.end() == at }
-
-// Whether that lister was keeping its rows, and this one has no room for another.
-spec fn Lister.is_full(self, before: Lister) -> Bool {
-  before.output is :kept(_) and @output is :kept(all) and all.size == max_rows
-}
-
-// Whether this lister is on the same message as that one was, and has reached `at`.
-spec fn Lister.follows(self, before: Lister, at: Int) -> Bool {
-  @sizes == before.sizes
-    and @message == before.message
-    and @output.is_like(before.output)
-    and @is_at(at)
+// Whether this walker is on the same message as that one was, and has reached `at`.
+spec fn Walker.follows(self, before: Walker<F>, at: Int) -> Bool {
+  @sizes == before.sizes and @message == before.message and @is_at(at)
 }
 
 // Whether the message has the part's longest instance at `at`.
