@@ -79,7 +79,7 @@ fn Layout.find_inside(self, roots: [Id]) -> List<Bool> {
   proved require every root in roots { @rules().defines(root) }
   claim result.size == @parts.size and every root in roots { result[root] }
   claim every id in 0..result.size, inner: Id {
-    if result[id] and @parts[id].names(inner) { result[inner] }
+    if result[id] and @parts[id].has_child(inner) { result[inner] }
   }
 
   claim every id in 0..result.size {
@@ -93,7 +93,7 @@ fn Layout.find_inside(self, roots: [Id]) -> List<Bool> {
   for id in reverse 0..@parts.size {
     invariant is_inside.size == @parts.size and every root in roots { is_inside[root] }
     invariant every outer in id..@parts.size, inner: Id {
-      if is_inside[outer] and @parts[outer].names(inner) { is_inside[inner] }
+      if is_inside[outer] and @parts[outer].has_child(inner) { is_inside[inner] }
     }
 
     // The only way into a definition is by its top, so its use of itself stays inside too.
@@ -101,7 +101,7 @@ fn Layout.find_inside(self, roots: [Id]) -> List<Bool> {
       if is_inside[each] { @top(each) is some(top) and is_inside[top] }
     }
 
-    if is_inside[id] { mark(edit is_inside, @parts[id].inner_parts()) }
+    if is_inside[id] { mark(edit is_inside, @parts[id].children()) }
   }
 
   is_inside
@@ -164,7 +164,7 @@ fn Layout.only(self, kept: Selection, leads: Map<Id, Id>) -> Layout {
 
 fn Part.moved(self, kept: Selection, homes: Selection, leads: Map<Id, Id>) -> Part {
   proved require every inner: Id {
-    if @names(inner) { kept.has(inner) }
+    if @has_child(inner) { kept.has(inner) }
   }
 
   proved require if self is :list(items) { leads.has(items.lead) }

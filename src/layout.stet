@@ -2,6 +2,10 @@
 //
 // Its parts are in one list, where each comes after the parts that it holds. So a definition is
 // stored once however often it's used, and one pass from the front can measure everything.
+//
+// A part's children are the parts directly inside it, and it holds those inside it at any depth.
+// Both include the item of a list whose limit is 0. What a part uses leaves that item out, since no
+// message has it.
 part excerpt, proofs/layout, proofs/grain, proofs/excerpt
 
 import ./message { Rules, is_pair, limited }
@@ -221,24 +225,24 @@ pub spec fn Layout.uses(self, root: Id, id: Int) -> Bool {
 
   0 <= id <= root < @parts.size
     and (id == root
-      or any outer in id + 1..=root { @parts[outer].holds(id) and @uses(root, outer) })
+      or any outer in id + 1..=root { @parts[outer].uses_child(id) and @uses(root, outer) })
 }
 
-// Whether the part has no limit of its own, or holds such a part at any depth.
+// Whether the part has no limit of its own, or uses such a part at any depth.
 pub spec fn Layout.is_endless(self, id: Int) -> Bool {
   decreases id
 
   0 <= id < @parts.size
     and (@parts[id].has_no_limit()
-      or any inner in 0..id { @parts[id].holds(inner) and @is_endless(inner) })
+      or any inner in 0..id { @parts[id].uses_child(inner) and @is_endless(inner) })
 }
 
 pub spec fn Part.has_no_limit(self) -> Bool {
   self is :again(_, _) or (self is :list(items) and items.limit is none)
 }
 
-// Whether an instance of this part can have that one directly inside it.
-pub spec fn Part.holds(self, inner: Int) -> Bool {
+// Whether that part is a child of this one, and isn't the item of a list whose limit is 0.
+pub spec fn Part.uses_child(self, inner: Int) -> Bool {
   match self {
     :field(_) | :padding(_) | :again(_, _) => false
     :record(members) | :choice(_, members) => any member in members { member.part == inner }
@@ -249,17 +253,17 @@ pub spec fn Part.holds(self, inner: Int) -> Bool {
 
 // Whether a part is inside another at any depth, whatever the lists' limits. That goes through the
 // definitions that are used, but not through a definition's use of itself.
-pub spec fn Layout.encloses(self, outer: Int, inner: Int) -> Bool {
+pub spec fn Layout.holds(self, outer: Int, inner: Int) -> Bool {
   decreases outer - inner
 
   0 <= inner < outer < @parts.size and any parent in inner + 1..=outer {
-    @parts[parent].names(inner) and (parent == outer or @encloses(outer, parent))
+    @parts[parent].has_child(inner) and (parent == outer or @holds(outer, parent))
   }
 }
 
-// Whether that part is written directly inside this one, even as the item of an empty list.
-pub spec fn Part.names(self, inner: Int) -> Bool {
-  @holds(inner) or (self is :list(items) and items.item == inner)
+// Whether that part is directly inside this one, even as the item of a list whose limit is 0.
+pub spec fn Part.has_child(self, inner: Int) -> Bool {
+  @uses_child(inner) or (self is :list(items) and items.item == inner)
 }
 
 pub fn Layout.parts_in_use(self, root: Id) -> List<Id> {
@@ -272,7 +276,7 @@ pub fn Layout.parts_in_use(self, root: Id) -> List<Id> {
     invariant every each in 0..=root {
       is_used[each]
         == (each == root
-          or any outer in id..=root { @parts[outer].holds(each) and @uses(root, outer) })
+          or any outer in id..=root { @parts[outer].uses_child(each) and @uses(root, outer) })
     }
 
     invariant every each: Id { used.has(each) == (each >= id and @uses(root, each)) }
@@ -280,7 +284,7 @@ pub fn Layout.parts_in_use(self, root: Id) -> List<Id> {
     if not is_used[id] { continue }
     used.push(id)
     if @parts[id] is :list(Items { limit: 0, .. }) { continue }
-    mark(edit is_used, @parts[id].inner_parts())
+    mark(edit is_used, @parts[id].children())
   }
 
   used.reversed()
@@ -294,7 +298,7 @@ pub fn mark(edit is_marked: [Bool], ids: [Id]) {
 
 pub spec fn Part.has_grain(self, grain: Grain) -> Bool { grain is :bit or @is_whole_bytes() }
 
-// Whether what the part adds of its own is whole bytes, leaving aside the parts that it holds.
+// Whether what the part adds of its own is whole bytes, leaving aside its children.
 pub fn Part.is_whole_bytes(self) -> Bool {
   match self {
     :field(size) => size % 8 == 0
@@ -305,7 +309,7 @@ pub fn Part.is_whole_bytes(self) -> Bool {
   }
 }
 
-// Whether the part holds only earlier parts, and its prefix can hold each of its numbers.
+// Whether the part's children come before it, and its prefix can hold each of its numbers.
 pub fn Part.can_be_at(self, id: Id) -> Bool {
   match self {
     :field(_) | :padding(_) | :again(_, _) => true
@@ -329,7 +333,7 @@ fn Part.agrees_with_lead(self, id: Id, parts: [Part]) -> Bool {
     and items.limit_name is not none
 }
 
-// Whether the part holds only parts of the definition `home`, and the tops of others.
+// Whether each child is a part of the definition `home`, or the top of another.
 fn Part.can_be_in(self, home: Size, homes: [Size], definitions: [Definition]) -> Bool {
   match self {
     :field(_) | :padding(_) => true
@@ -356,8 +360,7 @@ fn Part.can_end(self, others: [Bool]) -> Bool {
   }
 }
 
-// Whether one of the parts that this one holds directly is marked.
-pub fn Part.holds_any(self, is_marked: [Bool]) -> Bool {
+pub fn Part.has_marked_child(self, is_marked: [Bool]) -> Bool {
   match self {
     :field(_) | :padding(_) | :again(_, _) => false
     :record(members) | :choice(_, members) => members.any(member => is_marked[member.part])
@@ -366,9 +369,8 @@ pub fn Part.holds_any(self, is_marked: [Bool]) -> Bool {
   }
 }
 
-// Returns the parts that this one holds directly.
-pub fn Part.inner_parts(self) -> List<Id> {
-  claim every id: Id { result.has(id) == @names(id) }
+pub fn Part.children(self) -> List<Id> {
+  claim every id: Id { result.has(id) == @has_child(id) }
 
   match self {
     :field(_) | :padding(_) | :again(_, _) => []

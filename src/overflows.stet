@@ -87,7 +87,8 @@ fn find_changing(layout: Layout, leads: Set<Id>) -> List<Bool> {
 
   var can_change = List.filled(layout.parts.size, false)
   for id, part in layout.parts {
-    can_change[id] = (part is :list(items) and leads.has(items.lead)) or part.holds_any(can_change)
+    can_change[id] =
+      (part is :list(items) and leads.has(items.lead)) or part.has_marked_child(can_change)
   }
 
   can_change

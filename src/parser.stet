@@ -256,7 +256,7 @@ fn Parser.prefix(edit self) -> Prefix? {
 }
 
 fn Parser.add(edit self, take part: Part) -> Id {
-  nesting = 1 + (part.inner_parts().map(id => @nestings[id]).max() else 0)
+  nesting = 1 + (part.children().map(id => @nestings[id]).max() else 0)
   if nesting > max_nesting { fail @too_deep() }
   @nestings.push(nesting)
   @layout.add(part)  // allow(slow-guard): each part's members are checked only once

@@ -4,7 +4,7 @@ import ./layout { Id, Member, Part }
 import ./prefix { Prefix }
 import ./profile { Cycle, Grain, Profile, bit_ceiling, divides }
 
-// Whether a part's profile follows from those of the parts that it holds.
+// Whether a part's profile follows from those of its children.
 pub spec fn is_measured(parts: [Part], grain: Grain, profiles: [Profile], id: Int) -> Bool {
   0 <= id < parts.size
     and repeats_after(parts[id], profiles, cycle_of(profiles, id))

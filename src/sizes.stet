@@ -85,7 +85,7 @@ pub fn Sizes.set_limit(edit self, list: Id, limit: Count?) {
     invariant every done in 0..id { is_measured(@layout.parts, @layout.grain, @profiles, done) }
 
     is_set = @layout.parts[id] is :list(items) and items.lead == lead
-    if is_set or @layout.parts[id].holds_any(has_changed) {
+    if is_set or @layout.parts[id].has_marked_child(has_changed) {
       spec before = @profiles
       @profiles[id] =
         measure(@layout.parts[id], @profiles, @layout.grain, proof_only(@layout.cycle))
@@ -148,7 +148,7 @@ pub fn Sizes.best_tag(self, prefix: Prefix, members: [Member], at: Offset) -> Si
   best
 }
 
-// Works out a part's profile from those of the parts that it holds.
+// Works out a part's profile from those of its children.
 fn measure(part: Part, profiles: [Profile], grain: Grain, cycle: ProofOnly<Cycle>) -> Profile {
   proved require all_divide(profiles, grain, cycle)
   proved require part.has_grain(grain)

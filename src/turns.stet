@@ -2,10 +2,10 @@
 // it, since their room costs nothing while it's empty, and would leave none for its first item.
 part proofs/turns
 
-import ./layout { Excerpt, Id, Layout, encloses_alike, mark }
+import ./layout { Excerpt, Id, Layout, holds_alike, mark }
 
 // Returns the lists' leads. Each turn goes to the list that's written first, of those waiting that
-// no waiting list encloses, and the lists that share its limit go with it. So it's passed over
+// no waiting list holds, and the lists that share its limit go with it. So it's passed over
 // while one of them is inside a waiting list with another limit, unless all would be passed over.
 pub fn order(excerpt: Excerpt, lists: [Id]) -> List<Id> {
   proved require are_lists(excerpt.whole, lists), every list in lists { excerpt.parts.has(list) }
@@ -88,7 +88,7 @@ fn next_turn(layout: Layout, waiting: [Id]) -> Id {
   waiting.first_where(list => holders[list] is :nobody) else panic("some list is outermost")
 }
 
-// The leads of the waiting lists that enclose a part.
+// The leads of the waiting lists that hold a part.
 type Holders = nobody | only(Id) | several
 
 fn Holders.has_other_than(self, lead: Id) -> Bool { self != :nobody and self != :only(lead) }
@@ -118,9 +118,7 @@ fn find_holders(layout: Layout, waiting: [Id]) -> List<Holders> {
     spec before = holders
     prove if is_waiting[id] { layout.parts[id] is :list(_) }
     around = if is_waiting[id] { holders[id].joined(:only(layout.lead(id))) } else { holders[id] }
-    if around is not :nobody {
-      pass_down(edit holders, layout.parts[id].inner_parts(), around)
-    }
+    if around is not :nobody { pass_down(edit holders, layout.parts[id].children(), around) }
 
     prove every inner in 0..holders.size {
       are_holders(holders[inner], layout, waiting, inner, id)
@@ -187,16 +185,16 @@ pub spec fn is_outer_first(layout: Layout, lists: [Id], turns: [Id]) -> Bool {
 pub spec fn is_inside(layout: Layout, lists: [Id], inner: Id, outer: Id) -> Bool {
   inner != outer
     and (any list in lists {
-      layout.has_lead(list, inner) and holds(layout, lists, outer, list)
+      layout.has_lead(list, inner) and lead_holds(layout, lists, outer, list)
     })
     and (not is_tangled(layout, lists, outer) or every list in lists {
-      if layout.has_lead(list, inner) { holds(layout, lists, outer, list) }
+      if layout.has_lead(list, inner) { lead_holds(layout, lists, outer, list) }
     })
 }
 
-// Whether a list with this lead encloses the inner one.
-spec fn holds(layout: Layout, lists: [Id], lead: Id, inner: Id) -> Bool {
-  any list in lists { layout.has_lead(list, lead) and layout.encloses(list, inner) }
+// Whether a list with this lead holds the inner one.
+spec fn lead_holds(layout: Layout, lists: [Id], lead: Id, inner: Id) -> Bool {
+  any list in lists { layout.has_lead(list, lead) and layout.holds(list, inner) }
 }
 
 // Whether a limit is in a ring of limits that hold each other, or is held by one.
@@ -222,12 +220,12 @@ spec fn is_held(layout: Layout, lists: [Id], lead: Int) -> Bool {
 
 spec fn is_held_list(layout: Layout, lists: [Id], list: Id, lead: Int) -> Bool {
   any outer in lists {
-    not layout.has_lead(outer, lead) and layout.encloses(outer, list)
+    not layout.has_lead(outer, lead) and layout.holds(outer, list)
   }
 }
 
 spec fn is_outermost(layout: Layout, lists: [Id], list: Id) -> Bool {
-  every outer in lists { not layout.encloses(outer, list) }
+  every outer in lists { not layout.holds(outer, list) }
 }
 
 spec fn are_lists(layout: Layout, ids: [Id]) -> Bool {

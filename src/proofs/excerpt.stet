@@ -13,7 +13,7 @@ spec fn Layout.is_closed(self, kept: Selection) -> Bool {
   kept.positions.size == @parts.size and every id in 0..@parts.size {
     if kept.has(id) {
       (@top(id) is some(top) and kept.has(top)) and every inner: Id {
-        if @parts[id].names(inner) { kept.has(inner) }
+        if @parts[id].has_child(inner) { kept.has(inner) }
       }
     }
   }
@@ -147,14 +147,14 @@ proof fn moved_list_agrees(
   claim parts[position].agrees_with_lead(position, parts)
 }
 
-proof fn names_alike(excerpt: Excerpt, id: Id, position: Id) {
+proof fn children_alike(excerpt: Excerpt, id: Id, position: Id) {
   require is_pair(excerpt.parts.positions, id, position)
   claim every inner: Id {
-    if excerpt.whole.parts[id].names(inner) { excerpt.parts.has(inner) }
+    if excerpt.whole.parts[id].has_child(inner) { excerpt.parts.has(inner) }
   }
 
   claim every its, inner in excerpt.parts.origins {
-    excerpt.whole.parts[id].names(inner) == excerpt.layout.parts[position].names(its)
+    excerpt.whole.parts[id].has_child(inner) == excerpt.layout.parts[position].has_child(its)
   }
 
   prove excerpt.whole.rules().is_copy(excerpt.layout.rules(), excerpt.parts.positions, id, position)
@@ -166,37 +166,37 @@ pub proof fn used_is_kept(excerpt: Excerpt, root: Id, id: Id) {
   claim excerpt.parts.has(id)
 
   prove every outer in id + 1..=root {
-    if excerpt.whole.parts[outer].holds(id) and excerpt.whole.uses(root, outer) {
+    if excerpt.whole.parts[outer].uses_child(id) and excerpt.whole.uses(root, outer) {
       excerpt.parts.has(id)
     }
   } by {
     used_is_kept(excerpt, root, outer)
-    names_alike(excerpt, outer, excerpt.parts.position(outer))
+    children_alike(excerpt, outer, excerpt.parts.position(outer))
   }
 }
 
-// A part that's kept encloses just the same parts in the excerpt.
-pub proof fn encloses_alike(excerpt: Excerpt, outer: Id, inner: Id) {
+// A part that's kept holds just the same parts in the excerpt.
+pub proof fn holds_alike(excerpt: Excerpt, outer: Id, inner: Id) {
   spec whole = excerpt.whole
   spec kept = excerpt.parts
 
   require kept.has(outer)
   decreases outer - inner
 
-  claim whole.encloses(outer, inner)
-    == (kept.has(inner) and excerpt.layout.encloses(kept.position(outer), kept.position(inner)))
+  claim whole.holds(outer, inner)
+    == (kept.has(inner) and excerpt.layout.holds(kept.position(outer), kept.position(inner)))
 
   prove every parent in inner + 1..outer {
-    whole.encloses(outer, parent)
-      == (kept.has(parent) and excerpt.layout.encloses(kept.position(outer), kept.position(parent)))
+    whole.holds(outer, parent)
+      == (kept.has(parent) and excerpt.layout.holds(kept.position(outer), kept.position(parent)))
   } by {
-    encloses_alike(excerpt, outer, parent)
+    holds_alike(excerpt, outer, parent)
   }
 
   prove every position, parent in kept.origins {
-    whole.parts[parent].names(inner)
-      == (kept.has(inner) and excerpt.layout.parts[position].names(kept.position(inner)))
+    whole.parts[parent].has_child(inner)
+      == (kept.has(inner) and excerpt.layout.parts[position].has_child(kept.position(inner)))
   } by {
-    names_alike(excerpt, parent, position)
+    children_alike(excerpt, parent, position)
   }
 }

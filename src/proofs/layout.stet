@@ -24,7 +24,7 @@ proof fn endless_outward(layout: Layout, root: Id, id: Int) {
   claim layout.is_endless(root)
 
   prove every outer in id + 1..=root {
-    if layout.parts[outer].holds(id) and layout.uses(root, outer) { layout.is_endless(root) }
+    if layout.parts[outer].uses_child(id) and layout.uses(root, outer) { layout.is_endless(root) }
   } by {
     endless_outward(layout, root, outer)
   }
@@ -36,7 +36,7 @@ proof fn endless_inward(layout: Layout, root: Id, id: Int) {
   claim uses_unlimited_part(layout, root)
 
   prove every inner in 0..id {
-    if layout.parts[id].holds(inner) and layout.is_endless(inner) {
+    if layout.parts[id].uses_child(inner) and layout.is_endless(inner) {
       uses_unlimited_part(layout, root)
     }
   } by {

@@ -1,10 +1,10 @@
 // Why a limit doesn't change a type that holds none of its lists.
 part of overflows
 
-// Whether a part has none of these leads, and holds no part that can change.
+// Whether a part has none of these leads, and has no child that can change.
 spec fn is_fixed(part: Part, leads: Set<Id>, can_change: [Bool]) -> Bool {
   not (part is :list(items) and leads.has(items.lead))
-    and every inner in 0..can_change.size { not (part.names(inner) and can_change[inner]) }
+    and every inner in 0..can_change.size { not (part.has_child(inner) and can_change[inner]) }
 }
 
 // A part may hold its own definition, so that has to be fixed too.
@@ -45,7 +45,7 @@ proof fn others_stay(
   } by {
     prove is_fixed(layout.parts[id], leads, can_change)
     prove every inner: Id {
-      if layout.parts[id].names(inner) { inner < id and stays(layout, can_change, inner) }
+      if layout.parts[id].has_child(inner) { inner < id and stays(layout, can_change, inner) }
     }
 
     prove rules.with_limit(lead, limit).parts[id] == layout.parts[id]

@@ -5,7 +5,7 @@ spec fn agree(a: [Profile], b: [Profile], id: Id, other: Id) -> Bool {
   id < a.size and other < b.size and a[id] == b[other]
 }
 
-// A part's reach depends only on the profiles of the parts that it holds.
+// A part's reach depends only on the profiles of its children.
 proof fn same_reach(part: Part, grain: Grain, a: [Profile], b: [Profile]) {
   require match part {
     :field(_) | :padding(_) | :again(_, _) => true

@@ -9,18 +9,18 @@ spec fn are_holders(
   inner: Int,
   first: Size,
 ) -> Bool {
-  (holders is :nobody) == (every outer in waiting { not encloses_by(layout, outer, inner, first) })
+  (holders is :nobody) == (every outer in waiting { not holds_by(layout, outer, inner, first) })
     and every lead: Id {
       holders.has_other_than(lead) == any outer in waiting {
-        not layout.has_lead(outer, lead) and encloses_by(layout, outer, inner, first)
+        not layout.has_lead(outer, lead) and holds_by(layout, outer, inner, first)
       }
     }
 }
 
-// Whether one part encloses another by way of just the parts from `first` on.
-spec fn encloses_by(layout: Layout, outer: Int, inner: Int, first: Size) -> Bool {
+// Whether one part holds another by way of just the parts from `first` on.
+spec fn holds_by(layout: Layout, outer: Int, inner: Int, first: Size) -> Bool {
   any parent in first..layout.parts.size {
-    layout.parts[parent].names(inner) and (parent == outer or layout.encloses(outer, parent))
+    layout.parts[parent].has_child(inner) and (parent == outer or layout.holds(outer, parent))
   }
 }
 
@@ -38,15 +38,15 @@ proof fn holders_pass_down(
   require are_holders(above, layout, waiting, id, id + 1),
     are_holders(before, layout, waiting, inner, id + 1)
   require around == if waiting.has(id) { above.joined(:only(layout.lead(id))) } else { above }
-  require after == if layout.parts[id].names(inner) { before.joined(around) } else { before }
+  require after == if layout.parts[id].has_child(inner) { before.joined(around) } else { before }
   claim are_holders(after, layout, waiting, inner, id)
 
   prove every outer in waiting {
-    encloses_by(layout, outer, id, id + 1) == layout.encloses(outer, id)
+    holds_by(layout, outer, id, id + 1) == layout.holds(outer, id)
   }
 }
 
-// Nothing encloses the list that ends last.
+// Nothing holds the list that ends last.
 proof fn some_list_is_outermost(layout: Layout, lists: [Id]) {
   require lists.size > 0
   claim any list in lists { is_outermost(layout, lists, list) }
@@ -78,7 +78,7 @@ proof fn held_outward(layout: Layout, lists: [Id], inner: Id) {
   claim is_held(layout, lists, layout.rules().lead(inner))
 
   prove every outer in lists {
-    if layout.encloses(outer, inner) { is_held(layout, lists, layout.rules().lead(outer)) }
+    if layout.holds(outer, inner) { is_held(layout, lists, layout.rules().lead(outer)) }
   } by {
     held_outward(layout, lists, outer)
   }
@@ -102,7 +102,7 @@ proof fn next_is_outside(
   require layout.is_lead_of(outer, waiting)
   claim not is_inside(layout, lists, lead, outer)
 
-  prove not holds(layout, lists, outer, next)
+  prove not lead_holds(layout, lists, outer, next)
 
   // If it goes while it's held, the waiting lists are the tangle.
   if is_deadlock(layout, waiting) { prove is_tangled(layout, lists, outer) }
@@ -185,14 +185,14 @@ proof fn inside_carries_over(
 
   prove every list in lists, its in moved {
     if is_moved(excerpt, list, its) {
-      holds(excerpt.whole, lists, outer, list) == holds(excerpt.layout, moved, new_outer, its)
+      lead_holds(excerpt.whole, lists, outer, list)
+        == lead_holds(excerpt.layout, moved, new_outer, its)
     }
   } by {
     prove every other in lists {
-      excerpt.whole.encloses(other, list)
-        == excerpt.layout.encloses(excerpt.parts.position(other), its)
+      excerpt.whole.holds(other, list) == excerpt.layout.holds(excerpt.parts.position(other), its)
     } by {
-      encloses_alike(excerpt, other, list)
+      holds_alike(excerpt, other, list)
     }
   }
 
@@ -232,9 +232,9 @@ proof fn tangle_carries_over(
   claim is_tangled(excerpt.whole, lists, lead)
 
   prove every i in 0..tangle.size, j in 0..tangle.size {
-    excerpt.whole.encloses(origins[i], origins[j]) == excerpt.layout.encloses(tangle[i], tangle[j])
+    excerpt.whole.holds(origins[i], origins[j]) == excerpt.layout.holds(tangle[i], tangle[j])
   } by {
-    encloses_alike(excerpt, origins[i], origins[j])
+    holds_alike(excerpt, origins[i], origins[j])
   }
 
   prove excerpt.whole.is_lead_of(lead, origins) and is_deadlock(excerpt.whole, origins)
