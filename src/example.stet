@@ -5,7 +5,7 @@ import ./longest { longest_is_valid, longest_message, part_is_exact }
 import ./packing { Bits, Packer, has_bits, unpacked }
 import ./profile { Offset, ceiling }
 import ./sizes { Sizes }
-import ./walk { Follower, Row, follow_rows, is_copy }
+import ./walk { Follower, Row, follow_rows, are_same_bits }
 
 pub fn build(sizes: Sizes, root: Id) -> List<u8> {
   require root < sizes.profiles.size, sizes.largest(root) < ceiling
@@ -49,12 +49,13 @@ Builder is Follower {
 // of them that there are so far, so their number doubles.
 fn add_copy(edit out: Packer, from: Offset, size: Offset, message: ProofOnly<Bits>) {
   proved require from < out.size or size == 0
-  proved require has_bits(message.bits, out.bits(), 0), is_copy(message.bits, from, out.size, size)
+  proved require has_bits(message.bits, out.bits(), 0),
+    are_same_bits(message.bits, from, out.size, size)
   claim out.size == old out.size + size and has_bits(message.bits, out.bits(), 0)
 
   end = out.size + size
   while out.size < end {
-    invariant is_copy(message.bits, from, out.size, end - out.size)
+    invariant are_same_bits(message.bits, from, out.size, end - out.size)
     invariant from < out.size or out.size == end
     decreases end - out.size
 

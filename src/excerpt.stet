@@ -40,14 +40,14 @@ pub fn Selection.position(self, origin: Size) -> Size {
 pub type Excerpt {
   pub readonly whole: read Layout,
   // It's only for measuring, so it has no names for its limits. It has a grain of its own.
-  pub readonly layout: Layout,
+  pub readonly copied: Layout,
   pub readonly parts: Selection,
   // A lead may be left out though a list that shares its limit is kept, so this has the new leads.
   pub readonly leads: Map<Id, Id>,
 }
-  claim @relates(@whole.rules(), @layout.rules())
-  claim @layout.cycle == @whole.cycle
-  claim every _, lead in @leads { @layout.rules().is_lead(lead) }
+  claim @relates(@whole.rules(), @copied.rules())
+  claim @copied.cycle == @whole.cycle
+  claim every _, lead in @leads { @copied.rules().is_lead(lead) }
   claim every a, a_lead in @leads, b, b_lead in @leads { a == b or a_lead != b_lead }
 
 // Whether the part is a kind of message, and is kept.
@@ -57,8 +57,8 @@ pub spec fn Excerpt.defines(self, root: Id) -> Bool {
 
 // Returns the lead in the whole layout of one of the excerpt's lists.
 pub fn Excerpt.old_lead(self, list: Id) -> Id {
-  proved require @layout.parts.get(list) is some(:list(_))
-  claim @leads.get(result) == @layout.rules().lead(list)
+  proved require @copied.parts.get(list) is some(:list(_))
+  claim @leads.get(result) == @copied.rules().lead(list)
 
   @whole.lead(@parts.origins[list])
 }
@@ -72,7 +72,7 @@ pub fn Excerpt.new(whole: Layout, roots: [Id]) -> Excerpt {
 
   parts = Selection.new(whole.find_inside(roots))
   leads = whole.find_leads(parts)
-  Excerpt { whole, layout: whole.only(parts, leads), parts, leads }
+  Excerpt { whole, copied: whole.only(parts, leads), parts, leads }
 }
 
 fn Layout.find_inside(self, roots: [Id]) -> List<Bool> {

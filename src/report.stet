@@ -104,9 +104,9 @@ pub fn describe_suggestions(layout: Layout, lists: [Id], suggestions: Map<Id, Su
     list = layout.list(id)
     if suggestions.get(list.lead) is some(Suggestion { fit, too_long }) {
       advice = where_to_set(layout, list) + warn_of(too_long)
-      cells.push([own_limit(list), "{fit.limit}", "{fit.largest}", advice])
+      cells.push([describe_limit(list), "{fit.limit}", "{fit.largest}", advice])
     } else {
-      cells.push([own_limit(list), "-", "-", "{list.place}: not even 0 fits"])
+      cells.push([describe_limit(list), "-", "-", "{list.place}: not even 0 fits"])
     }
   }
 
@@ -118,7 +118,7 @@ pub fn describe_plan(layout: Layout, lists: [Id], plan: Plan) -> Text {
   var cells: List<List<Text>> = [["now", "limit", "list"]]
   for id in lists {
     list = layout.list(id)
-    cells.push([own_limit(list), "{plan.limits[list.lead]}", where_to_set(layout, list)])
+    cells.push([describe_limit(list), "{plan.limits[list.lead]}", where_to_set(layout, list)])
   }
 
   "\nWith all of these limits together, it's at most {bytes(plan.largest)}:\n"
@@ -141,7 +141,7 @@ fn warn_of(too_long: [Definition]) -> Text {
   }
 }
 
-fn own_limit(list: Items) -> Text {
+fn describe_limit(list: Items) -> Text {
   if list.limit is some(limit) { "{limit}" } else { "none" }
 }
 

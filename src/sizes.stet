@@ -50,18 +50,18 @@ pub fn Sizes.new(take layout: Layout) -> Sizes {
 // Returns the sizes of an excerpt of this layout. They're only measured again for a new grain.
 pub fn Sizes.only(self, excerpt: Excerpt) -> Sizes {
   proved require @layout == excerpt.whole
-  claim result.layout == excerpt.layout
+  claim result.layout == excerpt.copied
   claim never panics except ["deep recursion"]
 
-  if excerpt.layout.grain != @layout.grain { return Sizes.new(excerpt.layout) }
+  if excerpt.copied.grain != @layout.grain { return Sizes.new(excerpt.copied) }
   profiles = excerpt.parts.origins.map(id => @profiles[id])
   prove every id in 0..profiles.size {
-    is_measured(excerpt.layout.parts, @layout.grain, profiles, id)
+    is_measured(excerpt.copied.parts, @layout.grain, profiles, id)
   } by {
     copy_is_measured(self, excerpt, profiles, id)
   }
 
-  Sizes { layout: excerpt.layout, profiles }
+  Sizes { layout: excerpt.copied, profiles }
 }
 
 // Changes a list's limit, and measures again just the lists that share it and the parts that hold

@@ -104,26 +104,25 @@ fn first_items(
   claim if result is some(firsts) { are_first_items(excerpt.whole, lists, firsts, root, buffer) }
   claim never panics except ["deep recursion"]
 
-  layout = excerpt.whole
-  var limits = Map.of(lists, list => (layout.lead(list), Count(0)))
+  var limits = Map.of(lists, list => (excerpt.whole.lead(list), Count(0)))
   var trial = Trial.with_limits(excerpt, limits)
   prove rules.with_limits(limits) == cut_to(rules, lists, 0)
   if trial.largest(root) > buffer { return none }
   for done, list in order {
     invariant trial.excerpt == excerpt and trial.rules == rules.with_limits(limits)
     invariant rules.with_limits(limits).all_fit(root, buffer)
-    invariant every id: Id { limits.has(id) == layout.is_lead_of(id, lists) }
+    invariant every id: Id { limits.has(id) == excerpt.whole.is_lead_of(id, lists) }
     invariant every id, limit in limits { limit <= min(own_limit(rules, id), 1) }
     invariant every i in done..order.size { limits[order[i]] == 0 }
     invariant every i in 0..done {
-      has_item_if_room(layout, lists, limits, root, order[i], buffer)
+      has_item_if_room(excerpt.whole, lists, limits, root, order[i], buffer)
     }
 
     prove rules.is_lead(list)
-    if layout.list(list).limit == 0 { continue }
+    if excerpt.whole.list(list).limit == 0 { continue }
     spec before = limits
     prove every id, limit in before {
-      limit == 0 or not turns.is_inside(layout, lists, id, list)
+      limit == 0 or not turns.is_inside(excerpt.whole, lists, id, list)
     } by {
       prove order.has(id)
     }
@@ -134,9 +133,9 @@ fn first_items(
     limits[list] = fit.limit
     proof one_limit_changes(rules, before, limits, list, fit.limit)
     prove every i in 0..=done {
-      has_item_if_room(layout, lists, limits, root, order[i], buffer)
+      has_item_if_room(excerpt.whole, lists, limits, root, order[i], buffer)
     } by {
-      no_room_appears(layout, lists, before, limits, root, order[i], list, fit, buffer)
+      no_room_appears(excerpt.whole, lists, before, limits, root, order[i], list, fit, buffer)
     }
   }
 

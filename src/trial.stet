@@ -37,13 +37,13 @@ pub fn Trial.with_limits(excerpt: Excerpt, limits: Map<Id, Count>) -> Trial {
 
   moved = by_new_leads(excerpt, limits)
   proof moved_limits_agree(excerpt, limits, moved)
-  var layout = copy excerpt.layout
-  layout.set_limits(moved)
-  Trial { excerpt, rules: proof_only(rules.with_limits(limits)), sizes: Sizes.new(layout) }
+  var copied = copy excerpt.copied
+  copied.set_limits(moved)
+  Trial { excerpt, rules: proof_only(rules.with_limits(limits)), sizes: Sizes.new(copied) }
 }
 
 fn by_new_leads(excerpt: Excerpt, limits: Map<Id, Count>) -> Map<Id, Count> {
-  claim are_moved(excerpt, limits, result)
+  claim are_same_limits(excerpt, limits, result)
 
   var moved = Map<Id, Count>()
   for lead, list in excerpt.leads {

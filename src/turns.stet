@@ -17,7 +17,7 @@ pub fn order(excerpt: Excerpt, lists: [Id]) -> List<Id> {
   // Each turn goes through all of a layout's parts, so they're taken in the excerpt.
   moved = lists.map(list => excerpt.parts.position(list))
   proof lists_move(excerpt, lists, moved)
-  turns = order_in(excerpt.layout, moved)
+  turns = order_in(excerpt.copied, moved)
   leads = turns.map(lead => excerpt.old_lead(lead))
   prove are_same_leads(excerpt, leads, turns)
   prove every id: Id { leads.has(id) == excerpt.whole.is_lead_of(id, lists) } by {

@@ -42,12 +42,14 @@ pub spec fn Row.is_true_of(self, message: [Bool]) -> Bool {
       and @size == prefix.size_of(number)
       and has_bits(message, prefix.bits_of(number), @offset)
     :group => true
-    :same_as(from) => from + @size <= @offset and is_copy(message, from, @offset, @size)
-    :repeats(from) => (from < @offset or @size == 0) and is_copy(message, from, @offset, @size)
+    :same_as(from) => from + @size <= @offset and are_same_bits(message, from, @offset, @size)
+    :repeats(from) =>
+      (from < @offset or @size == 0) and are_same_bits(message, from, @offset, @size)
   }
 }
 
-pub spec fn is_copy(message: [Bool], from: Int, to: Int, size: Int) -> Bool {
+// Whether the `size` bits at `to` are the same as those at `from`, which may overlap them.
+pub spec fn are_same_bits(message: [Bool], from: Int, to: Int, size: Int) -> Bool {
   0 <= from <= to
     and to + size <= message.size
     and every at in to..to + size { message[at] == message[at - (to - from)] }
@@ -112,7 +114,7 @@ fn Walker.part(edit self, id: Id, name: Name, at: Offset, depth: Size) -> Offset
   if @sizes.layout.parts[id] is :field(_) | :padding(_) {
     @add(Row { ..row, content: :zeros })
   } else if @listed.get(key) is some(earlier) {
-    proof part_is_copy(@sizes, @message.bits, id, earlier, at)
+    proof part_has_same_bits(@sizes, @message.bits, id, earlier, at)
     @add(Row { ..row, content: :same_as(earlier) })
   } else {
     @add(row)

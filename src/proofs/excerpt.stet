@@ -36,19 +36,21 @@ spec fn Layout.are_leads(self, kept: Selection, leads: Map<Id, Id>, count: Int) 
 
 // Whether some rules are to others as the whole layout's are to the excerpt's. They may have other
 // limits than those do.
-pub spec fn Excerpt.relates(self, whole: Rules, few: Rules) -> Bool {
-  are_copies(whole, few, @parts, @leads)
+pub spec fn Excerpt.relates(self, whole: Rules, copied: Rules) -> Bool {
+  are_copies(whole, copied, @parts, @leads)
 }
 
-spec fn are_copies(whole: Rules, few: Rules, kept: Selection, leads: Map<Id, Id>) -> Bool {
+spec fn are_copies(whole: Rules, copied: Rules, kept: Selection, leads: Map<Id, Id>) -> Bool {
   kept.positions.size == whole.parts.size
-    and kept.origins.size == few.parts.size
-    and whole.is_copied(few, kept.positions)
+    and kept.origins.size == copied.parts.size
+    and whole.is_copied(copied, kept.positions)
     and (every position, id in kept.origins {
-      if whole.parts.get(id) is some(:list(items)) { leads.get(items.lead) == few.lead(position) }
+      if whole.parts.get(id) is some(:list(items)) {
+        leads.get(items.lead) == copied.lead(position)
+      }
     })
     and every position, id in kept.origins {
-      if whole.defines(id) { few.defines(position) }
+      if whole.defines(id) { copied.defines(position) }
     }
 }
 
@@ -81,7 +83,7 @@ spec fn members_move_to(members: [Member], others: [Member], kept: Selection) ->
 }
 
 // Whether this is the part that's moved to a position.
-spec fn Layout.is_moved(
+spec fn Layout.has_moved_part(
   self,
   kept: Selection,
   homes: Selection,
@@ -103,7 +105,8 @@ proof fn moved_part_is_sound(
   part: Part,
   can_end: List<Bool>,
 ) {
-  require whole.is_moved(kept, homes, leads, position, part), can_end.size == kept.origins.size
+  require whole.has_moved_part(kept, homes, leads, position, part),
+    can_end.size == kept.origins.size
   require every at, id in kept.origins { whole.can_end.get(id) == can_end[at] }
   claim part.can_be_at(position) and can_end[position] == part.can_end(can_end)
 }
@@ -118,7 +121,7 @@ proof fn moved_part_is_at_home(
   new_homes: List<Size>,
   definitions: List<Definition>,
 ) {
-  require whole.is_moved(kept, homes, leads, position, part)
+  require whole.has_moved_part(kept, homes, leads, position, part)
   require new_homes.size == kept.origins.size, definitions.size == homes.origins.size
   require every at, id in kept.origins {
     whole.homes.get(id) is some(home) and is_pair(homes.positions, home, new_homes[at])
@@ -143,7 +146,7 @@ proof fn moved_list_agrees(
   require position < parts.size,
     parts.size == kept.origins.size,
     whole.are_leads(kept, leads, parts.size)
-  require every at, part in parts { whole.is_moved(kept, homes, leads, at, part) }
+  require every at, part in parts { whole.has_moved_part(kept, homes, leads, at, part) }
   claim parts[position].agrees_with_lead(position, parts)
 }
 
@@ -154,10 +157,10 @@ proof fn children_alike(excerpt: Excerpt, id: Id, position: Id) {
   }
 
   claim every its, inner in excerpt.parts.origins {
-    excerpt.whole.parts[id].has_child(inner) == excerpt.layout.parts[position].has_child(its)
+    excerpt.whole.parts[id].has_child(inner) == excerpt.copied.parts[position].has_child(its)
   }
 
-  prove excerpt.whole.rules().is_copy(excerpt.layout.rules(), excerpt.parts.positions, id, position)
+  prove excerpt.whole.rules().is_copy(excerpt.copied.rules(), excerpt.parts.positions, id, position)
 }
 
 pub proof fn used_is_kept(excerpt: Excerpt, root: Id, id: Id) {
@@ -184,18 +187,18 @@ pub proof fn holds_alike(excerpt: Excerpt, outer: Id, inner: Id) {
   decreases outer - inner
 
   claim whole.holds(outer, inner)
-    == (kept.has(inner) and excerpt.layout.holds(kept.position(outer), kept.position(inner)))
+    == (kept.has(inner) and excerpt.copied.holds(kept.position(outer), kept.position(inner)))
 
   prove every parent in inner + 1..outer {
     whole.holds(outer, parent)
-      == (kept.has(parent) and excerpt.layout.holds(kept.position(outer), kept.position(parent)))
+      == (kept.has(parent) and excerpt.copied.holds(kept.position(outer), kept.position(parent)))
   } by {
     holds_alike(excerpt, outer, parent)
   }
 
   prove every position, parent in kept.origins {
     whole.parts[parent].has_child(inner)
-      == (kept.has(inner) and excerpt.layout.parts[position].has_child(kept.position(inner)))
+      == (kept.has(inner) and excerpt.copied.parts[position].has_child(kept.position(inner)))
   } by {
     children_alike(excerpt, parent, position)
   }

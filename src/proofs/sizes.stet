@@ -52,7 +52,7 @@ proof fn same_members_reach(
 
 proof fn copy_is_measured(whole: Sizes, excerpt: Excerpt, profiles: List<Profile>, position: Id) {
   spec grain = whole.layout.grain
-  spec parts = excerpt.layout.parts
+  spec parts = excerpt.copied.parts
 
   require whole.layout == excerpt.whole, position < profiles.size, profiles.size == parts.size
   require every at, id in excerpt.parts.origins { agree(whole.profiles, profiles, id, at) }
@@ -61,7 +61,7 @@ proof fn copy_is_measured(whole: Sizes, excerpt: Excerpt, profiles: List<Profile
 
   id = excerpt.parts.origins[position]
   (part, twin) = (whole.layout.parts[id], parts[position])
-  prove whole.layout.rules().is_copy(excerpt.layout.rules(), excerpt.parts.positions, id, position)
+  prove whole.layout.rules().is_copy(excerpt.copied.rules(), excerpt.parts.positions, id, position)
   prove is_measured(whole.layout.parts, grain, whole.profiles, id)
   prove every at in 0..=bit_ceiling {
     part_reach(part, grain, whole.profiles, at) == part_reach(twin, grain, profiles, at)

@@ -2,14 +2,14 @@
 // can be undone.
 part of trial
 
-spec fn has_leads(excerpt: Excerpt, few: Rules) -> Bool {
-  every _, lead in excerpt.leads { few.is_lead(lead) }
+spec fn has_leads(excerpt: Excerpt, copied: Rules) -> Bool {
+  every _, lead in excerpt.leads { copied.is_lead(lead) }
 }
 
-proof fn can_have_there(excerpt: Excerpt, whole: Rules, few: Rules, lead: Id, limit: Count?) {
-  require excerpt.relates(whole, few), has_leads(excerpt, few)
+proof fn can_have_there(excerpt: Excerpt, whole: Rules, copied: Rules, lead: Id, limit: Count?) {
+  require excerpt.relates(whole, copied), has_leads(excerpt, copied)
   require whole.is_lead(lead), whole.can_have(lead, limit)
-  claim if excerpt.leads.get(lead) is some(list) { few.can_have(list, limit) }
+  claim if excerpt.leads.get(lead) is some(list) { copied.can_have(list, limit) }
 }
 
 // Whether the rules differ in nothing but their lists' limits.
@@ -28,19 +28,22 @@ spec fn limit_at(rules: Rules, id: Int) -> Count? {
 proof fn limits_change_alike(
   excerpt: Excerpt,
   whole: Rules,
-  few: Rules,
+  copied: Rules,
   new_whole: Rules,
-  new_few: Rules,
+  new_copied: Rules,
 ) {
-  require excerpt.relates(whole, few), is_relimited(whole, new_whole), is_relimited(few, new_few)
+  require excerpt.relates(whole, copied),
+    is_relimited(whole, new_whole),
+    is_relimited(copied, new_copied)
   require every position, id in excerpt.parts.origins {
-    limit_at(new_whole, id) == limit_at(new_few, position)
+    limit_at(new_whole, id) == limit_at(new_copied, position)
   }
 
-  claim excerpt.relates(new_whole, new_few)
+  claim excerpt.relates(new_whole, new_copied)
 }
 
-spec fn are_moved(excerpt: Excerpt, limits: Map<Id, Count>, moved: Map<Id, Count>) -> Bool {
+// Whether these are the same limits, by their leads in the whole layout and in the excerpt.
+spec fn are_same_limits(excerpt: Excerpt, limits: Map<Id, Count>, moved: Map<Id, Count>) -> Bool {
   (every lead, list in excerpt.leads { moved.get(list) == limits.get(lead) })
     and every list, _ in moved {
       any lead, _ in limits { excerpt.leads.get(lead) == list }
@@ -49,27 +52,27 @@ spec fn are_moved(excerpt: Excerpt, limits: Map<Id, Count>, moved: Map<Id, Count
 
 proof fn moved_limits_agree(excerpt: Excerpt, limits: Map<Id, Count>, moved: Map<Id, Count>) {
   spec whole = excerpt.whole.rules()
-  spec few = excerpt.layout.rules()
+  spec copied = excerpt.copied.rules()
 
-  require are_moved(excerpt, limits, moved)
+  require are_same_limits(excerpt, limits, moved)
   require every lead, limit in limits { whole.is_lead(lead) and whole.can_have(lead, limit) }
 
-  claim every list, limit in moved { few.can_have(list, limit) }
-  claim excerpt.relates(whole.with_limits(limits), few.with_limits(moved))
+  claim every list, limit in moved { copied.can_have(list, limit) }
+  claim excerpt.relates(whole.with_limits(limits), copied.with_limits(moved))
 
   prove every lead, limit in limits {
-    if excerpt.leads.get(lead) is some(list) { few.can_have(list, limit) }
+    if excerpt.leads.get(lead) is some(list) { copied.can_have(list, limit) }
   } by {
-    can_have_there(excerpt, whole, few, lead, limit)
+    can_have_there(excerpt, whole, copied, lead, limit)
   }
 
   prove every position, id in excerpt.parts.origins {
-    limit_at(whole.with_limits(limits), id) == limit_at(few.with_limits(moved), position)
+    limit_at(whole.with_limits(limits), id) == limit_at(copied.with_limits(moved), position)
   } by {
-    prove whole.is_copy(few, excerpt.parts.positions, id, position)
+    prove whole.is_copy(copied, excerpt.parts.positions, id, position)
   }
 
-  limits_change_alike(excerpt, whole, few, whole.with_limits(limits), few.with_limits(moved))
+  limits_change_alike(excerpt, whole, copied, whole.with_limits(limits), copied.with_limits(moved))
 }
 
 pub proof fn last_limit_counts(rules: Rules, list: Id, first: Count?, last: Count?) {

@@ -109,21 +109,22 @@ proof fn next_is_outside(
 }
 
 // Whether these are the same lists, in the whole layout and in the excerpt.
-spec fn are_moved(excerpt: Excerpt, lists: [Id], moved: [Id]) -> Bool {
-  moved.size == lists.size and every i in 0..lists.size { is_moved(excerpt, lists[i], moved[i]) }
+spec fn are_same_lists(excerpt: Excerpt, lists: [Id], moved: [Id]) -> Bool {
+  moved.size == lists.size
+    and every i in 0..lists.size { is_same_list(excerpt, lists[i], moved[i]) }
 }
 
-spec fn is_moved(excerpt: Excerpt, list: Id, its: Id) -> Bool {
+spec fn is_same_list(excerpt: Excerpt, list: Id, its: Id) -> Bool {
   excerpt.parts.origins.get(its) == list
     and excerpt.whole.parts.get(list) is some(:list(items))
-    and excerpt.layout.parts.get(its) is some(:list(others))
+    and excerpt.copied.parts.get(its) is some(:list(others))
     and excerpt.leads.get(items.lead) == others.lead
 }
 
 proof fn lists_move(excerpt: Excerpt, lists: [Id], moved: [Id]) {
   require are_lists(excerpt.whole, lists), moved.size == lists.size
   require every i in 0..lists.size { excerpt.parts.origins.get(moved[i]) == lists[i] }
-  claim are_moved(excerpt, lists, moved) and are_lists(excerpt.layout, moved)
+  claim are_same_lists(excerpt, lists, moved) and are_lists(excerpt.copied, moved)
 }
 
 // Whether these are the same leads, in the whole layout and in the excerpt.
@@ -139,22 +140,22 @@ proof fn lead_carries_over(
   leads: [Id],
   id: Id,
 ) {
-  require are_moved(excerpt, lists, moved), are_same_leads(excerpt, leads, turns)
-  require every lead: Id { turns.has(lead) == excerpt.layout.is_lead_of(lead, moved) }
+  require are_same_lists(excerpt, lists, moved), are_same_leads(excerpt, leads, turns)
+  require every lead: Id { turns.has(lead) == excerpt.copied.is_lead_of(lead, moved) }
   claim leads.has(id) == excerpt.whole.is_lead_of(id, lists)
 
   if excerpt.leads.get(id) is some(lead) { prove leads.has(id) == turns.has(lead) }
 }
 
 proof fn order_carries_over(excerpt: Excerpt, lists: [Id], moved: [Id], turns: [Id], leads: [Id]) {
-  require are_moved(excerpt, lists, moved), are_same_leads(excerpt, leads, turns)
-  claim if is_outer_first(excerpt.layout, moved, turns) {
+  require are_same_lists(excerpt, lists, moved), are_same_leads(excerpt, leads, turns)
+  claim if is_outer_first(excerpt.copied, moved, turns) {
     is_outer_first(excerpt.whole, lists, leads)
   }
 
   prove every later in 0..turns.size, earlier in 0..later {
     not is_inside(excerpt.whole, lists, leads[earlier], leads[later])
-      or is_inside(excerpt.layout, moved, turns[earlier], turns[later])
+      or is_inside(excerpt.copied, moved, turns[earlier], turns[later])
   } by {
     inside_carries_over(
       excerpt,
@@ -177,20 +178,20 @@ proof fn inside_carries_over(
   new_inner: Id,
   new_outer: Id,
 ) {
-  require are_moved(excerpt, lists, moved)
+  require are_same_lists(excerpt, lists, moved)
   require excerpt.leads.get(inner) == new_inner, excerpt.leads.get(outer) == new_outer
   claim if is_inside(excerpt.whole, lists, inner, outer) {
-    is_inside(excerpt.layout, moved, new_inner, new_outer)
+    is_inside(excerpt.copied, moved, new_inner, new_outer)
   }
 
   prove every list in lists, its in moved {
-    if is_moved(excerpt, list, its) {
+    if is_same_list(excerpt, list, its) {
       lead_holds(excerpt.whole, lists, outer, list)
-        == lead_holds(excerpt.layout, moved, new_outer, its)
+        == lead_holds(excerpt.copied, moved, new_outer, its)
     }
   } by {
     prove every other in lists {
-      excerpt.whole.holds(other, list) == excerpt.layout.holds(excerpt.parts.position(other), its)
+      excerpt.whole.holds(other, list) == excerpt.copied.holds(excerpt.parts.position(other), its)
     } by {
       holds_alike(excerpt, other, list)
     }
@@ -198,8 +199,8 @@ proof fn inside_carries_over(
 
   prove every tangle: [Id] {
     if (every its in tangle { moved.has(its) })
-        and excerpt.layout.is_lead_of(new_outer, tangle)
-        and is_deadlock(excerpt.layout, tangle) {
+        and excerpt.copied.is_lead_of(new_outer, tangle)
+        and is_deadlock(excerpt.copied, tangle) {
       is_tangled(excerpt.whole, lists, outer)
     }
   } by {
@@ -224,15 +225,15 @@ proof fn tangle_carries_over(
 ) {
   require origins.size == tangle.size
   require every i in 0..tangle.size {
-    lists.has(origins[i]) and is_moved(excerpt, origins[i], tangle[i])
+    lists.has(origins[i]) and is_same_list(excerpt, origins[i], tangle[i])
   }
 
-  require excerpt.leads.get(lead) == new_lead, excerpt.layout.is_lead_of(new_lead, tangle)
-  require is_deadlock(excerpt.layout, tangle)
+  require excerpt.leads.get(lead) == new_lead, excerpt.copied.is_lead_of(new_lead, tangle)
+  require is_deadlock(excerpt.copied, tangle)
   claim is_tangled(excerpt.whole, lists, lead)
 
   prove every i in 0..tangle.size, j in 0..tangle.size {
-    excerpt.whole.holds(origins[i], origins[j]) == excerpt.layout.holds(tangle[i], tangle[j])
+    excerpt.whole.holds(origins[i], origins[j]) == excerpt.copied.holds(tangle[i], tangle[j])
   } by {
     holds_alike(excerpt, origins[i], origins[j])
   }

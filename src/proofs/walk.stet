@@ -52,11 +52,11 @@ proof fn both_appear(message: [Bool], first: [Bool], second: [Bool], at: Int) {
   claim has_bits(message, first, at) and has_bits(message, second, at + first.size)
 }
 
-proof fn part_is_copy(sizes: Sizes, message: [Bool], id: Id, early: Int, late: Int) {
+proof fn part_has_same_bits(sizes: Sizes, message: [Bool], id: Id, early: Int, late: Int) {
   require is_found(sizes, message, id, early), is_found(sizes, message, id, late)
   require in_step(early, late, cycle_of(sizes.profiles, id))
   claim part_bits(sizes, id, early, 0).size == part_bits(sizes, id, late, 0).size
-  claim is_copy(message, early, late, part_bits(sizes, id, late, 0).size)
+  claim are_same_bits(message, early, late, part_bits(sizes, id, late, 0).size)
 
   same_position_same_bits(sizes, id, early, late)
 }
@@ -127,11 +127,11 @@ proof fn rest_are_copies(
   require any earlier in 0..index { from == item_start(sizes, list, item, earlier, start) }
   require from % cycle == at % cycle
 
-  claim size >= 0 and (from < at or size == 0) and is_copy(message, from, at, size)
+  claim size >= 0 and (from < at or size == 0) and are_same_bits(message, from, at, size)
 
   prove every earlier in 0..index {
     if from == item_start(sizes, list, item, earlier, start) {
-      size >= 0 and (from < at or size == 0) and is_copy(message, from, at, size)
+      size >= 0 and (from < at or size == 0) and are_same_bits(message, from, at, size)
     }
   } by {
     items_are_in_order(sizes, list, item, earlier, index, start)
@@ -160,7 +160,7 @@ proof fn items_go_around(
   require are_found(sizes, message, list, item, count, start), in_step(from, at, cycle)
 
   claim item_start(sizes, list, item, early + more, start) == from + size
-  claim size >= 0 and (from < at or size == 0) and is_copy(message, from, at, size)
+  claim size >= 0 and (from < at or size == 0) and are_same_bits(message, from, at, size)
 
   item_appears(sizes, message, list, item, count, late, start)
   if more > 0 {
@@ -168,7 +168,7 @@ proof fn items_go_around(
     done = item_start(sizes, list, item, late + more - 1, start) - at
     item_appears(sizes, message, list, item, count, early + more - 1, start)
     item_appears(sizes, message, list, item, count, late + more - 1, start)
-    part_is_copy(sizes, message, item, from + done, at + done)
+    part_has_same_bits(sizes, message, item, from + done, at + done)
     items_are_in_order(sizes, list, item, early + more, late + more - 1, start)
   }
 }
