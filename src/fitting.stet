@@ -84,12 +84,12 @@ pub spec fn is_tight(
   rules: Rules,
   limits: Map<Id, Count>,
   root: Id,
-  list: Id,
+  lead: Id,
   buffer: Int,
 ) -> Bool {
-  limits.get(list) is some(limit)
-    and (limit >= own_limit(rules, list)
-      or not fits_with(rules.with_limits(limits), root, list, limit + 1, buffer))
+  limits.get(lead) is some(limit)
+    and (limit >= own_limit(rules, lead)
+      or not fits_with(rules.with_limits(limits), root, lead, limit + 1, buffer))
 }
 
 // Whether a list isn't cut to 0, or else not even a bare item would fit.
@@ -98,22 +98,22 @@ pub spec fn has_item_if_room(
   lists: [Id],
   limits: Map<Id, Count>,
   root: Id,
-  list: Id,
+  lead: Id,
   buffer: Int,
 ) -> Bool {
-  limits.get(list) != 0
-    or own_limit(layout.rules(), list) == 0
-    or not with_bare_item(layout, lists, limits, list).all_fit(root, buffer)
+  limits.get(lead) != 0
+    or own_limit(layout.rules(), lead) == 0
+    or not with_bare_item(layout, lists, limits, lead).all_fit(root, buffer)
 }
 
-// The rules with one item for this list, none for those inside it, and at most one for the others.
-pub spec fn with_bare_item(layout: Layout, lists: [Id], limits: Map<Id, Count>, list: Id) -> Rules {
+// The rules with one item for this lead, none for those inside it, and at most one for the others.
+pub spec fn with_bare_item(layout: Layout, lists: [Id], limits: Map<Id, Count>, lead: Id) -> Rules {
   parts = range_list(0, layout.parts.size).map(id => {
     part = layout.parts[id]
-    lead = layout.rules().lead(id)
-    if limits.get(lead) is some(limit) {
-      is_emptied = turns.is_inside(layout, lists, lead, list)
-      limited(part, if lead == list { 1 } else if is_emptied { 0 } else { min(limit, 1) })
+    its_lead = layout.rules().lead(id)
+    if limits.get(its_lead) is some(limit) {
+      is_emptied = turns.is_inside(layout, lists, its_lead, lead)
+      limited(part, if its_lead == lead { 1 } else if is_emptied { 0 } else { min(limit, 1) })
     } else {
       part
     }

@@ -31,55 +31,56 @@ pub fn lists_in_use(layout: Layout, root: Id) -> List<Id> {
   layout.parts_in_use(root).filter(id => layout.parts[id] is :list(_))
 }
 
-// Changes a list's limit from `own` to the highest up to `most` that fits.
+// Changes a lead's limit from `now` to the highest up to `most` that fits. If not even 0 does, it
+// leaves it at 0 and returns none.
 pub fn set_highest(
   edit trial: Trial,
   root: Id,
-  list: Id,
-  own: Count?,
+  lead: Id,
+  now: Count?,
   most: Count,
   buffer: Buffer,
 ) -> Fit? {
   spec given = old trial.rules
-  proved require trial.excerpt.defines(root), given.is_lead(list), given.can_have(list, most)
-  proved require given.with_limit(list, own) == given
+  proved require trial.excerpt.defines(root), given.is_lead(lead), given.can_have(lead, most)
+  proved require given.with_limit(lead, now) == given
   claim trial.excerpt == old trial.excerpt
-  claim trial.rules == given.with_limit(list, result?.limit else 0)
+  claim trial.rules == given.with_limit(lead, result?.limit else 0)
   claim if result is some(fit) {
     fit.largest <= buffer and trial.rules.has_maximum(root, fit.largest)
   }
 
-  claim is_highest_up_to(result, given, root, list, most, buffer)
+  claim is_highest_up_to(result, given, root, lead, most, buffer)
   claim never panics except ["deep recursion"]
 
-  own_size = trial.largest(root)
-  start = if own is some(now) and now <= most and own_size <= buffer { now } else { 0 }
-  spec var latest = own
+  size_now = trial.largest(root)
+  start = if now is some(present) and present <= most and size_now <= buffer { present } else { 0 }
+  spec var latest = now
   var search = Search.new(start, most)
   while search.guess() is some(guess) {
-    invariant trial.excerpt == old trial.excerpt and trial.rules == given.with_limit(list, latest)
+    invariant trial.excerpt == old trial.excerpt and trial.rules == given.with_limit(lead, latest)
     invariant search.low <= search.high <= most
-    invariant search.low == 0 or given.with_limit(list, search.low).all_fit(root, buffer)
+    invariant search.low == 0 or given.with_limit(lead, search.low).all_fit(root, buffer)
     invariant search.high == most
-      or not given.with_limit(list, search.high + 1).all_fit(root, buffer)
+      or not given.with_limit(lead, search.high + 1).all_fit(root, buffer)
 
-    proof last_limit_counts(given, list, latest, guess)
+    proof last_limit_counts(given, lead, latest, guess)
     spec latest = guess
-    trial.set_limit(list, guess)
+    trial.set_limit(lead, guess)
     size = trial.largest(root)
     is_first_raise = search.low == start
     search.narrow(guess, size <= buffer)
 
     // A list that grew at no cost may be inside an empty one, where it takes no room.
-    if is_first_raise and size == own_size { search.try_high_next() }
+    if is_first_raise and size == size_now { search.try_high_next() }
   }
 
   limit = search.low
-  proof last_limit_counts(given, list, latest, limit)
-  trial.set_limit(list, limit)
-  prove trial.rules == given.with_limit(list, limit)
+  proof last_limit_counts(given, lead, latest, limit)
+  trial.set_limit(lead, limit)
+  prove trial.rules == given.with_limit(lead, limit)
   largest = trial.largest(root)
   found: Fit? = if largest <= buffer { Fit { limit, largest } } else { none }
-  proof search_finds_highest(found, given, root, list, limit, most, buffer)
+  proof search_finds_highest(found, given, root, lead, limit, most, buffer)
   found
 }

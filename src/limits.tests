@@ -188,17 +188,17 @@ fn check_together(model: Model, buffer: Buffer) {
 
   expect found.largest <= buffer
     and found.limits.keys() == Set.of(lists.map(list => layout.lead(list))).keys()
-  changes = found.limits.map((list, limit) => (list, min(Int(limit), max_modeled_limit)))
+  changes = found.limits.map((lead, limit) => (lead, min(Int(limit), max_modeled_limit)))
   longest = longest_with(model, layout, changes)
   expect longest <= found.largest
   if found.limits.any((_, limit) => limit > max_modeled_limit) { return }
 
   expect longest == found.largest
-  for (list, limit) in changes {
-    own = layout.list(list).limit else ceiling
+  for (lead, limit) in changes {
+    own = layout.list(lead).limit else ceiling
     expect limit <= own
     if limit < own {
-      expect longest_with(model, layout, changes + [(list, limit + 1)]) > buffer
+      expect longest_with(model, layout, changes + [(lead, limit + 1)]) > buffer
     }
   }
 }

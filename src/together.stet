@@ -36,8 +36,8 @@ pub fn find(layout: Layout, root: Id, lists: [Id], buffer: Buffer) -> Plan? {
 
   // No limit is raised, and one that's lowered couldn't be any higher beside the others.
   claim if result is some(plan) {
-    every list, limit in plan.limits {
-      limit <= own_limit(rules, list) and is_tight(rules, plan.limits, root, list, buffer)
+    every lead, limit in plan.limits {
+      limit <= own_limit(rules, lead) and is_tight(rules, plan.limits, root, lead, buffer)
     }
   }
 
@@ -53,23 +53,23 @@ pub fn find(layout: Layout, root: Id, lists: [Id], buffer: Buffer) -> Plan? {
   // A list is cut to 0 only if one item wouldn't fit, even with the lists inside it empty and the
   // others cut to one item each. With more in the others it would fit still less.
   claim if result is some(plan) {
-    every list, _ in plan.limits {
-      has_item_if_room(layout, lists, plan.limits, root, list, buffer)
+    every lead, _ in plan.limits {
+      has_item_if_room(layout, lists, plan.limits, root, lead, buffer)
     }
   }
 
   // No list is cut below a length that all of them could have had.
   claim every length: Count {
     if result is some(plan) and cut_to(rules, lists, length).all_fit(root, buffer) {
-      every list, limit in plan.limits { limit >= min(own_limit(rules, list), length) }
+      every lead, limit in plan.limits { limit >= min(own_limit(rules, lead), length) }
     }
   }
 
   // The same goes for the lists that get any items, with the others empty.
   claim every length: Count {
     if result is some(plan) and evened(rules, plan.limits, length).all_fit(root, buffer) {
-      every list, limit in plan.limits {
-        limit == 0 or limit >= min(own_limit(rules, list), length)
+      every lead, limit in plan.limits {
+        limit == 0 or limit >= min(own_limit(rules, lead), length)
       }
     }
   }
@@ -108,7 +108,7 @@ fn first_items(
   var trial = Trial.with_limits(excerpt, limits)
   prove rules.with_limits(limits) == cut_to(rules, lists, 0)
   if trial.largest(root) > buffer { return none }
-  for done, list in order {
+  for done, lead in order {
     invariant trial.excerpt == excerpt and trial.rules == rules.with_limits(limits)
     invariant rules.with_limits(limits).all_fit(root, buffer)
     invariant every id: Id { limits.has(id) == excerpt.whole.is_lead_of(id, lists) }
@@ -118,24 +118,24 @@ fn first_items(
       has_item_if_room(excerpt.whole, lists, limits, root, order[i], buffer)
     }
 
-    prove rules.is_lead(list)
-    if excerpt.whole.list(list).limit == 0 { continue }
+    prove rules.is_lead(lead)
+    if excerpt.whole.list(lead).limit == 0 { continue }
     spec before = limits
     prove every id, limit in before {
-      limit == 0 or not turns.is_inside(excerpt.whole, lists, id, list)
+      limit == 0 or not turns.is_inside(excerpt.whole, lists, id, lead)
     } by {
       prove order.has(id)
     }
 
-    proof one_limit_changes(rules, before, before, list, 0)
-    prove fits_with(trial.rules, root, list, 0, buffer)
-    fit = set_highest(edit trial, root, list, 0, 1, buffer) else panic("it fits while it's empty")
-    limits[list] = fit.limit
-    proof one_limit_changes(rules, before, limits, list, fit.limit)
+    proof one_limit_changes(rules, before, before, lead, 0)
+    prove fits_with(trial.rules, root, lead, 0, buffer)
+    fit = set_highest(edit trial, root, lead, 0, 1, buffer) else panic("it fits while it's empty")
+    limits[lead] = fit.limit
+    proof one_limit_changes(rules, before, limits, lead, fit.limit)
     prove every i in 0..=done {
       has_item_if_room(excerpt.whole, lists, limits, root, order[i], buffer)
     } by {
-      no_room_appears(excerpt.whole, lists, before, limits, root, order[i], list, fit, buffer)
+      no_room_appears(excerpt.whole, lists, before, limits, root, order[i], lead, fit, buffer)
     }
   }
 
@@ -180,11 +180,9 @@ fn capped(layout: Layout, firsts: Map<Id, Count>, cap: Count) -> Map<Id, Count> 
 
   claim rules.with_limits(result) == evened(rules, firsts, cap)
 
-  Map.of(firsts.keys(), list => {
-    (
-      list,
-      Count(if firsts[list] == 0 { 0 } else { min(layout.list(list).limit else ceiling, cap) }),
-    )
+  Map.of(firsts.keys(), lead => {
+    own = layout.list(lead).limit else ceiling
+    (lead, Count(if firsts[lead] == 0 { 0 } else { min(own, cap) }))
   })
 }
 
@@ -212,7 +210,7 @@ fn give_room_back(
 
   var limits = capped(excerpt.whole, firsts, cap), trial = Trial.with_limits(excerpt, limits)
   var largest = trial.largest(root)
-  for done, list in order {
+  for done, lead in order {
     invariant trial.excerpt == excerpt and trial.rules == rules.with_limits(limits)
     invariant largest <= buffer and trial.rules.has_maximum(root, largest)
     invariant is_from_cap(rules, limits, firsts, cap)
@@ -221,23 +219,23 @@ fn give_room_back(
     }
 
     // There's no more room now for a list that didn't get a first item.
-    prove rules.is_lead(list)
-    own = excerpt.whole.list(list).limit else ceiling
-    if firsts[list] == 0 or own <= cap { continue }
+    prove rules.is_lead(lead)
+    own = excerpt.whole.list(lead).limit else ceiling
+    if firsts[lead] == 0 or own <= cap { continue }
     spec before = limits
-    proof one_limit_changes(rules, before, before, list, before[list])
-    prove fits_with(trial.rules, root, list, before[list], buffer)
-    fit = set_highest(edit trial, root, list, limits[list], own, buffer)
+    proof one_limit_changes(rules, before, before, lead, before[lead])
+    prove fits_with(trial.rules, root, lead, before[lead], buffer)
+    fit = set_highest(edit trial, root, lead, limits[lead], own, buffer)
       else panic("it fits at the cap")
-    prove before[list] <= fit.limit
-    limits[list] = fit.limit
+    prove before[lead] <= fit.limit
+    limits[lead] = fit.limit
     largest = fit.largest
-    proof one_limit_changes(rules, before, limits, list, fit.limit)
+    proof one_limit_changes(rules, before, limits, lead, fit.limit)
     prove every i in 0..=done {
       firsts[order[i]] == 0 or is_tight(rules, limits, root, order[i], buffer)
     } by {
       if firsts[order[i]] > 0 {
-        stays_tight(rules, before, limits, root, order[i], list, fit, buffer)
+        stays_tight(rules, before, limits, root, order[i], lead, fit, buffer)
       }
     }
   }

@@ -46,7 +46,7 @@ fn by_new_leads(excerpt: Excerpt, limits: Map<Id, Count>) -> Map<Id, Count> {
   claim are_same_limits(excerpt, limits, result)
 
   var moved = Map<Id, Count>()
-  for lead, list in excerpt.leads {
+  for lead, new_lead in excerpt.leads {
     invariant every each, its in excerpt.leads {
       moved.get(its) == if _rest.has(each) { none } else { limits.get(each) }
     }
@@ -55,7 +55,7 @@ fn by_new_leads(excerpt: Excerpt, limits: Map<Id, Count>) -> Map<Id, Count> {
       any each, _ in limits { excerpt.leads.get(each) == its }
     }
 
-    if limits.get(lead) is some(limit) { moved[list] = limit }
+    if limits.get(lead) is some(limit) { moved[new_lead] = limit }
   }
 
   moved
@@ -68,7 +68,7 @@ pub fn Trial.set_limit(edit self, lead: Id, limit: Count?) {
 
   spec before = @sizes.layout.rules()
   proof can_have_there(@excerpt, @rules, before, lead, limit)
-  if @excerpt.leads.get(lead) is some(list) { @sizes.set_limit(list, limit) }
+  if @excerpt.leads.get(lead) is some(new_lead) { @sizes.set_limit(new_lead, limit) }
   proof limits_change_alike(
     @excerpt,
     @rules,

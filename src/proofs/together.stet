@@ -18,13 +18,13 @@ proof fn stays_tight(
   before: Map<Id, Count>,
   after: Map<Id, Count>,
   root: Id,
-  list: Id,
+  lead: Id,
   raised: Id,
   fit: Fit,
   buffer: Int,
 ) {
   require rules.is_lead(raised),
-    rules.is_lead(list),
+    rules.is_lead(lead),
     before.has(raised),
     before[raised] <= fit.limit
   require after.get(raised) == fit.limit
@@ -37,13 +37,13 @@ proof fn stays_tight(
     own_limit(rules, raised),
     buffer,
   )
-  require list == raised or is_tight(rules, before, root, list, buffer)
-  claim is_tight(rules, after, root, list, buffer)
+  require lead == raised or is_tight(rules, before, root, lead, buffer)
+  claim is_tight(rules, after, root, lead, buffer)
 
-  if after.get(list) is some(limit) and limit < own_limit(rules, list) {
+  if after.get(lead) is some(limit) and limit < own_limit(rules, lead) {
     lower_limits_fit(
-      rules.with_limits(before).with_limit(list, limit + 1),
-      rules.with_limits(after).with_limit(list, limit + 1),
+      rules.with_limits(before).with_limit(lead, limit + 1),
+      rules.with_limits(after).with_limit(lead, limit + 1),
       root,
       buffer,
     )
@@ -57,7 +57,7 @@ proof fn no_room_appears(
   before: Map<Id, Count>,
   after: Map<Id, Count>,
   root: Id,
-  list: Id,
+  lead: Id,
   raised: Id,
   fit: Fit,
   buffer: Int,
@@ -65,7 +65,7 @@ proof fn no_room_appears(
   spec rules = layout.rules()
 
   require rules.is_lead(raised),
-    rules.is_lead(list),
+    rules.is_lead(lead),
     before.has(raised),
     before[raised] <= fit.limit
   require after.get(raised) == fit.limit
@@ -73,16 +73,16 @@ proof fn no_room_appears(
   require is_highest_up_to(fit, rules.with_limits(before), root, raised, 1, buffer)
   require every _, limit in before { limit <= 1 }
   require every id, limit in before { limit == 0 or not turns.is_inside(layout, lists, id, raised) }
-  require list == raised or has_item_if_room(layout, lists, before, root, list, buffer)
+  require lead == raised or has_item_if_room(layout, lists, before, root, lead, buffer)
 
-  claim has_item_if_room(layout, lists, after, root, list, buffer)
+  claim has_item_if_room(layout, lists, after, root, lead, buffer)
 
-  bare = with_bare_item(layout, lists, after, list)
-  if list != raised {
-    lower_limits_fit(with_bare_item(layout, lists, before, list), bare, root, buffer)
-  } else if fit.limit == 0 and own_limit(rules, list) > 0 {
-    prove not fits_with(rules.with_limits(before), root, list, 1, buffer)
-    lower_limits_fit(rules.with_limits(before).with_limit(list, 1), bare, root, buffer)
+  bare = with_bare_item(layout, lists, after, lead)
+  if lead != raised {
+    lower_limits_fit(with_bare_item(layout, lists, before, lead), bare, root, buffer)
+  } else if fit.limit == 0 and own_limit(rules, lead) > 0 {
+    prove not fits_with(rules.with_limits(before), root, lead, 1, buffer)
+    lower_limits_fit(rules.with_limits(before).with_limit(lead, 1), bare, root, buffer)
   }
 }
 
@@ -133,21 +133,21 @@ proof fn first_items_decide(
   require are_first_items(layout, lists, firsts, root, buffer),
     is_from_cap(rules, limits, firsts, 1)
 
-  claim every list, _ in limits { has_item_if_room(layout, lists, limits, root, list, buffer) } by {
+  claim every lead, _ in limits { has_item_if_room(layout, lists, limits, root, lead, buffer) } by {
     lower_limits_fit(
-      with_bare_item(layout, lists, firsts, list),
-      with_bare_item(layout, lists, limits, list),
+      with_bare_item(layout, lists, firsts, lead),
+      with_bare_item(layout, lists, limits, lead),
       root,
       buffer,
     )
   }
 
-  claim every list, first in firsts {
-    first > 0 or is_tight(rules, limits, root, list, buffer)
+  claim every lead, first in firsts {
+    first > 0 or is_tight(rules, limits, root, lead, buffer)
   } by {
     lower_limits_fit(
-      with_bare_item(layout, lists, firsts, list),
-      rules.with_limits(limits).with_limit(list, 1),
+      with_bare_item(layout, lists, firsts, lead),
+      rules.with_limits(limits).with_limit(lead, 1),
       root,
       buffer,
     )
@@ -165,13 +165,13 @@ proof fn first_items_decide(
     lower_limits_fit(evened(rules, firsts, length), cut_to(rules, lists, length), root, buffer)
   }
 
-  claim every list, first in firsts, length in 1..=ceiling {
+  claim every lead, first in firsts, length in 1..=ceiling {
     if cut_to(rules, lists, length).all_fit(root, buffer) {
-      first > 0 or own_limit(rules, list) == 0
+      first > 0 or own_limit(rules, lead) == 0
     }
   } by {
     lower_limits_fit(
-      with_bare_item(layout, lists, firsts, list),
+      with_bare_item(layout, lists, firsts, lead),
       cut_to(rules, lists, length),
       root,
       buffer,
@@ -193,10 +193,10 @@ proof fn one_limit_changes(
   rules: Rules,
   before: Map<Id, Count>,
   after: Map<Id, Count>,
-  list: Id,
+  lead: Id,
   limit: Count,
 ) {
-  require rules.is_lead(list)
-  require after.get(list) == limit, every id: Id { id == list or after.get(id) == before.get(id) }
-  claim rules.with_limits(before).with_limit(list, limit) == rules.with_limits(after)
+  require rules.is_lead(lead)
+  require after.get(lead) == limit, every id: Id { id == lead or after.get(id) == before.get(id) }
+  claim rules.with_limits(before).with_limit(lead, limit) == rules.with_limits(after)
 }

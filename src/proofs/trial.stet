@@ -9,7 +9,7 @@ spec fn has_leads(excerpt: Excerpt, copied: Rules) -> Bool {
 proof fn can_have_there(excerpt: Excerpt, whole: Rules, copied: Rules, lead: Id, limit: Count?) {
   require excerpt.relates(whole, copied), has_leads(excerpt, copied)
   require whole.is_lead(lead), whole.can_have(lead, limit)
-  claim if excerpt.leads.get(lead) is some(list) { copied.can_have(list, limit) }
+  claim if excerpt.leads.get(lead) is some(new_lead) { copied.can_have(new_lead, limit) }
 }
 
 // Whether the rules differ in nothing but their lists' limits.
@@ -44,9 +44,9 @@ proof fn limits_change_alike(
 
 // Whether these are the same limits, by their leads in the whole layout and in the excerpt.
 spec fn are_same_limits(excerpt: Excerpt, limits: Map<Id, Count>, moved: Map<Id, Count>) -> Bool {
-  (every lead, list in excerpt.leads { moved.get(list) == limits.get(lead) })
-    and every list, _ in moved {
-      any lead, _ in limits { excerpt.leads.get(lead) == list }
+  (every lead, new_lead in excerpt.leads { moved.get(new_lead) == limits.get(lead) })
+    and every new_lead, _ in moved {
+      any lead, _ in limits { excerpt.leads.get(lead) == new_lead }
     }
 }
 
@@ -57,11 +57,11 @@ proof fn moved_limits_agree(excerpt: Excerpt, limits: Map<Id, Count>, moved: Map
   require are_same_limits(excerpt, limits, moved)
   require every lead, limit in limits { whole.is_lead(lead) and whole.can_have(lead, limit) }
 
-  claim every list, limit in moved { copied.can_have(list, limit) }
+  claim every new_lead, limit in moved { copied.can_have(new_lead, limit) }
   claim excerpt.relates(whole.with_limits(limits), copied.with_limits(moved))
 
   prove every lead, limit in limits {
-    if excerpt.leads.get(lead) is some(list) { copied.can_have(list, limit) }
+    if excerpt.leads.get(lead) is some(new_lead) { copied.can_have(new_lead, limit) }
   } by {
     can_have_there(excerpt, whole, copied, lead, limit)
   }
