@@ -1,5 +1,5 @@
 // Finds the first table: how high each limit can be, if no other changes.
-import ./fitting { are_overflows, is_highest_countable, is_list, is_true_fit }
+import ./fitting { are_overflows, is_highest_countable, is_true_fit }
 import ./layout { Excerpt, Id }
 import ./limits { Buffer, Fit, Suggestion, set_highest, shared_limits_agree }
 import ./overflows
@@ -10,7 +10,7 @@ import ./trial { Trial, own_limit_changes_nothing }
 // Returns a suggestion for each of the lists' leads, leaving out any for which not even 0 fits.
 pub fn find(sizes: Sizes, root: Id, lists: [Id], buffer: Buffer) -> Map<Id, Suggestion> {
   spec rules = sizes.layout.rules()
-  proved require rules.defines(root), every list in lists { is_list(rules, list) }
+  proved require rules.defines(root), every list in lists { sizes.layout.is_list(list) }
 
   // With a suggested limit, every valid message fits, and the longest is of the size that's given.
   claim every list in lists {

@@ -57,7 +57,7 @@ pub spec fn Excerpt.defines(self, root: Id) -> Bool {
 
 // Returns the lead in the whole layout of one of the excerpt's lists.
 pub fn Excerpt.old_lead(self, list: Id) -> Id {
-  proved require @copied.parts.get(list) is some(:list(_))
+  proved require @copied.is_list(list)
   claim @leads.get(result) == @copied.rules().lead(list)
 
   @whole.lead(@parts.origins[list])

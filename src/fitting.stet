@@ -5,8 +5,6 @@ import ./message { Rules, limited }
 import ./profile { Count, ceiling }
 import ./turns
 
-pub spec fn is_list(rules: Rules, id: Id) -> Bool { rules.parts.get(id) is some(:list(_)) }
-
 // A list's limit as it was written. No suggestion is above the ceiling, even if it has none.
 pub spec fn own_limit(rules: Rules, list: Id) -> Count {
   if rules.parts.get(list) is some(:list(items)) { items.limit else ceiling } else { ceiling }

@@ -131,6 +131,8 @@ fn is_top(id: Id, homes: [Size], definitions: [Definition]) -> Bool {
   id < homes.size and homes[id] < definitions.size and definitions[homes[id]].part == id
 }
 
+pub fn Layout.is_list(self, id: Id) -> Bool { @parts.get(id) is some(:list(_)) }
+
 pub fn Layout.list(self, id: Id) -> read Items {
   :list(items) = @parts[id] else panic("the part is a list")
   items
@@ -146,7 +148,7 @@ pub spec fn Layout.is_lead_of(self, id: Int, lists: [Id]) -> Bool {
 
 // Returns the lists that share this one's limit, including itself.
 fn Layout.sharing(self, list: Id) -> List<Id> {
-  proved require @parts.get(list) is some(:list(_))
+  proved require @is_list(list)
   claim every id: Id {
     result.has(id) == (@parts.get(id) is some(:list(items)) and items.lead == @rules().lead(list))
   }
@@ -188,7 +190,7 @@ pub fn Layout.capacities(self) -> List<Count> {
 
 // Changes a list's limit, and so that of each list that shares it.
 pub fn Layout.set_limit(edit self, list: Id, limit: Count?) {
-  proved require @parts.get(list) is some(:list(_)) and @rules().can_have(list, limit)
+  proved require @is_list(list) and @rules().can_have(list, limit)
   claim @rules() == (old self).rules().with_limit(list, limit) and @cycle == old @cycle
   claim @grain == old @grain
 

@@ -22,13 +22,13 @@ pub data Suggestion { fit: Fit, too_long: List<Definition> }
 pub fn lists_in_use(layout: Layout, root: Id) -> List<Id> {
   require root < layout.parts.size
   claim every id: Id {
-    result.has(id) == (layout.uses(root, id) and layout.parts[id] is :list(_))
+    result.has(id) == (layout.uses(root, id) and layout.is_list(id))
   }
 
   claim never panics
   claim terminates
 
-  layout.parts_in_use(root).filter(id => layout.parts[id] is :list(_))
+  layout.parts_in_use(root).filter(id => layout.is_list(id))
 }
 
 // Changes a lead's limit from `now` to the highest up to `most` that fits. If not even 0 does, it

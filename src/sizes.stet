@@ -67,7 +67,7 @@ pub fn Sizes.only(self, excerpt: Excerpt) -> Sizes {
 // Changes a list's limit, and measures again just the lists that share it and the parts that hold
 // them.
 pub fn Sizes.set_limit(edit self, list: Id, limit: Count?) {
-  proved require @layout.parts.get(list) is some(:list(_)) and @layout.rules().can_have(list, limit)
+  proved require @layout.is_list(list) and @layout.rules().can_have(list, limit)
   claim @layout.rules() == (old @layout).rules().with_limit(list, limit)
   claim never panics except ["deep recursion"]
 

@@ -2,7 +2,7 @@
 part proofs/together
 
 import ./fitting {
-  cut_to, evened, fits_with, has_item_if_room, is_highest_up_to, is_list, is_tight, own_limit,
+  cut_to, evened, fits_with, has_item_if_room, is_highest_up_to, is_tight, own_limit,
   with_bare_item,
 }
 import ./layout { Excerpt, Id, Layout, used_is_kept }
@@ -20,7 +20,7 @@ pub data Plan { limits: Map<Id, Count>, largest: ByteCount }
 // takes three steps, which follow it in this file.
 pub fn find(layout: Layout, root: Id, lists: [Id], buffer: Buffer) -> Plan? {
   spec rules = layout.rules()
-  proved require rules.defines(root), every list in lists { is_list(rules, list) }
+  proved require rules.defines(root), every list in lists { layout.is_list(list) }
   proved require every list in lists { layout.uses(root, list) }
 
   // With all of the suggested limits, every valid message fits.
@@ -97,7 +97,7 @@ fn first_items(
   buffer: Buffer,
 ) -> Map<Id, Count>? {
   spec rules = excerpt.whole.rules()
-  proved require excerpt.defines(root), every list in lists { is_list(rules, list) }
+  proved require excerpt.defines(root), every list in lists { excerpt.whole.is_list(list) }
   proved require every id: Id { order.has(id) == excerpt.whole.is_lead_of(id, lists) }
   proved require turns.is_outer_first(excerpt.whole, lists, order)
   claim (result is none) == not cut_to(rules, lists, 0).all_fit(root, buffer)

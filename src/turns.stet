@@ -8,7 +8,7 @@ import ./layout { Excerpt, Id, Layout, holds_alike, mark }
 // no waiting list holds, and the lists that share its limit go with it. So it's passed over
 // while one of them is inside a waiting list with another limit, unless all would be passed over.
 pub fn order(excerpt: Excerpt, lists: [Id]) -> List<Id> {
-  proved require are_lists(excerpt.whole, lists), every list in lists { excerpt.parts.has(list) }
+  proved require every list in lists { excerpt.whole.is_list(list) and excerpt.parts.has(list) }
   claim every id: Id { result.has(id) == excerpt.whole.is_lead_of(id, lists) }
   claim is_outer_first(excerpt.whole, lists, result)
   claim never panics
@@ -29,7 +29,7 @@ pub fn order(excerpt: Excerpt, lists: [Id]) -> List<Id> {
 }
 
 fn order_in(layout: Layout, lists: [Id]) -> List<Id> {
-  proved require are_lists(layout, lists)
+  proved require every list in lists { layout.is_list(list) }
   claim every id: Id { result.has(id) == layout.is_lead_of(id, lists) }
   claim is_outer_first(layout, lists, result)
   claim never panics
@@ -67,7 +67,7 @@ fn order_in(layout: Layout, lists: [Id]) -> List<Id> {
 
 // Returns the list whose turn it is.
 fn next_turn(layout: Layout, waiting: [Id]) -> Id {
-  proved require are_lists(layout, waiting), waiting.size > 0
+  proved require every list in waiting { layout.is_list(list) }, waiting.size > 0
   claim waiting.has(result) and is_outermost(layout, waiting, result)
   claim not is_held(layout, waiting, layout.rules().lead(result)) or is_deadlock(layout, waiting)
   claim never panics
@@ -100,7 +100,7 @@ fn Holders.joined(self, others: Holders) -> Holders {
 
 // Returns a list by part, in which each waiting list has its holders.
 fn find_holders(layout: Layout, waiting: [Id]) -> List<Holders> {
-  proved require are_lists(layout, waiting), waiting.size > 0
+  proved require every list in waiting { layout.is_list(list) }, waiting.size > 0
   claim result.size == layout.parts.size
   claim every list in waiting { are_holders(result[list], layout, waiting, list, 0) }
   claim never panics
@@ -116,7 +116,7 @@ fn find_holders(layout: Layout, waiting: [Id]) -> List<Holders> {
     }
 
     spec before = holders
-    prove if is_waiting[id] { layout.parts[id] is :list(_) }
+    prove if is_waiting[id] { layout.is_list(id) }
     around = if is_waiting[id] { holders[id].joined(:only(layout.lead(id))) } else { holders[id] }
     if around is not :nobody { pass_down(edit holders, layout.parts[id].children(), around) }
 
@@ -149,7 +149,7 @@ fn pass_down(edit holders: [Holders], ids: [Id], around: Holders) {
 
 // Marks the lead of each waiting list that's inside a waiting list with another limit.
 fn find_held(layout: Layout, waiting: [Id], holders: [Holders]) -> List<Bool> {
-  proved require are_lists(layout, waiting), holders.size == layout.parts.size
+  proved require every list in waiting { layout.is_list(list) }, holders.size == layout.parts.size
   proved require every list in waiting { are_holders(holders[list], layout, waiting, list, 0) }
   claim result.size == layout.parts.size
   claim every lead in 0..result.size { result[lead] == is_held(layout, waiting, lead) }
@@ -226,8 +226,4 @@ spec fn is_held_list(layout: Layout, lists: [Id], list: Id, lead: Int) -> Bool {
 
 spec fn is_outermost(layout: Layout, lists: [Id], list: Id) -> Bool {
   every outer in lists { not layout.holds(outer, list) }
-}
-
-spec fn are_lists(layout: Layout, ids: [Id]) -> Bool {
-  every id in ids { layout.parts.get(id) is some(:list(_)) }
 }

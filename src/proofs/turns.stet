@@ -34,7 +34,7 @@ proof fn holders_pass_down(
   before: Holders,
   after: Holders,
 ) {
-  require are_lists(layout, waiting), id < layout.parts.size
+  require every list in waiting { layout.is_list(list) }, id < layout.parts.size
   require are_holders(above, layout, waiting, id, id + 1),
     are_holders(before, layout, waiting, inner, id + 1)
   require around == if waiting.has(id) { above.joined(:only(layout.lead(id))) } else { above }
@@ -56,7 +56,7 @@ proof fn some_list_is_outermost(layout: Layout, lists: [Id]) {
 
 // A limit that isn't held has a list that's outermost.
 proof fn all_are_held(layout: Layout, lists: [Id]) {
-  require are_lists(layout, lists)
+  require every list in lists { layout.is_list(list) }
   require every list in lists {
     not is_outermost(layout, lists, list) or is_held(layout, lists, layout.rules().lead(list))
   }
@@ -69,7 +69,7 @@ proof fn all_are_held(layout: Layout, lists: [Id]) {
 }
 
 proof fn held_outward(layout: Layout, lists: [Id], inner: Id) {
-  require are_lists(layout, lists), lists.has(inner)
+  require every list in lists { layout.is_list(list) }, lists.has(inner)
   require every list in lists {
     not is_outermost(layout, lists, list) or is_held(layout, lists, layout.rules().lead(list))
   }
@@ -122,9 +122,10 @@ spec fn is_same_list(excerpt: Excerpt, list: Id, its: Id) -> Bool {
 }
 
 proof fn lists_move(excerpt: Excerpt, lists: [Id], moved: [Id]) {
-  require are_lists(excerpt.whole, lists), moved.size == lists.size
+  require every list in lists { excerpt.whole.is_list(list) }, moved.size == lists.size
   require every i in 0..lists.size { excerpt.parts.origins.get(moved[i]) == lists[i] }
-  claim are_same_lists(excerpt, lists, moved) and are_lists(excerpt.copied, moved)
+  claim are_same_lists(excerpt, lists, moved)
+  claim every list in moved { excerpt.copied.is_list(list) }
 }
 
 // Whether these are the same leads, in the whole layout and in the excerpt.
