@@ -1,10 +1,9 @@
+import ./helpers { measured }
 import ./model { Model }
-import ./parser
 
 fn bound_of(text: Str) -> Bound {
-  sizes = Sizes.new(parser.parse(text))
-  message = sizes.layout.definitions.last() else panic("a layout has a definition")
-  find(sizes, message.part)
+  (sizes, root) = measured(text)
+  find(sizes, root)
 }
 
 test "a layout is unbounded just when its messages can always be longer" (seed: u64) {

@@ -1,10 +1,9 @@
+import ./helpers { measured }
 import ./model { Model }
-import ./parser
 
 fn example_of(text: Str) -> List<u8> {
-  sizes = Sizes.new(parser.parse(text))
-  message = sizes.layout.definitions.last() else panic("a layout has a definition")
-  build(sizes, message.part)
+  (sizes, root) = measured(text)
+  build(sizes, root)
 }
 
 test "the example is valid, and as long as any message" (seed: u64, may_be_endless: Bool) {

@@ -1,16 +1,9 @@
 // Tests both tables of limits, before they're put into words.
 import ./alone
-import ./model { Model }
-import ./parser
+import ./helpers { all_lists, edited, measured, number_of }
+import ./model { Model, max_modeled_limit }
 import ./profile { ceiling }
-import ./sizes { Sizes }
 import ./together
-
-fn measured(text: Str) -> (Sizes, Id) {
-  layout = parser.parse(text)
-  message = layout.definitions.last() else panic("a layout has a definition")
-  (Sizes.new(layout), message.part)
-}
 
 fn each_alone(text: Str, buffer: Buffer) -> List<Fit?> {
   (sizes, root) = measured(text)
@@ -25,28 +18,9 @@ fn plan(text: Str, buffer: Buffer) -> (List<Count>, ByteCount)? {
   (found.limits.values(), found.largest)
 }
 
-// Returns every list, in the order of the model's numbers.
-fn all_lists(layout: Layout) -> List<Id> {
-  List.filled_by(layout.parts.size, id => Id(id)).filter(id => layout.parts[id] is :list(_))
-}
-
-fn number_of(layout: Layout, list: Id) -> Int {
-  all_lists(layout).find(list) else panic("the part is a list")
-}
-
-// Returns the model's longest message, once these lists' limits have been edited in turn.
 fn longest_with(model: Model, layout: Layout, changes: [(Id, Int)]) -> Int {
-  var limits: List<Int?> =
-    all_lists(layout).map(id => layout.list(id).limit.map(limit => Int(limit)))
-  for (list, limit) in changes {
-    for number in model.sharing(number_of(layout, list)) { limits[number] = limit }
-  }
-
-  model.with_limits(limits).longest() else ceiling
+  edited(model, layout, changes).longest() else ceiling
 }
-
-// The model follows every count, so it can't try the limits of a list whose items take no room.
-const max_modeled_limit = 200
 
 type SmallBuffer = Int where 0 <= it <= 120
 

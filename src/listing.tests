@@ -1,13 +1,7 @@
 import ./example
+import ./helpers { measured }
 import ./model { Model }
 import ./packing { Packer }
-import ./parser
-
-fn measured(text: Str) -> (Sizes, Id) {
-  layout = parser.parse(text)
-  message = layout.definitions.last() else panic("a layout has a definition")
-  (Sizes.new(layout), message.part)
-}
 
 fn short_listing(sizes: Sizes, root: Id) -> List<Row> {
   rows(sizes, root) else panic("the listing isn't too long")

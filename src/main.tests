@@ -3,7 +3,8 @@ import server/scenarios {
   CommandResult, check_all_or_nothing, read_file, read_file_bytes, run_command, start_command,
   write_file,
 }
-import ./model { Model, read_bits, read_number }
+import ./helpers { edited }
+import ./model { Model, max_modeled_limit, read_bits, read_number }
 
 const ring = `
   Beat = { gap: u16, quality: u8 }  # one heartbeat
@@ -1310,8 +1311,8 @@ test "a printed limit fits once its name's line is edited" (seed: u64, leeway: L
   with_tool(() => {
     stdout = run_command("- -b {buffer}", input: model.source()).stdout
     for row in table_below(stdout, "The highest limit") {
-      edited = with_name_set(model.source(), row) else continue
-      again = run_command("- -b {buffer}", input: edited)
+      changed = with_name_set(model.source(), row) else continue
+      again = run_command("- -b {buffer}", input: changed)
       expect again.exit_code == 0 and number_in(again.stdout, 4) == number_in(row, 2)
     }
   })
@@ -1323,9 +1324,6 @@ fn longest_of_each(model: Model) -> List<Int?> {
     Model { ..model, definitions: copy model.definitions[..index + 1] }.longest()
   })
 }
-
-// The model follows every count, so it can't try the limits of a list whose items take no room.
-const max_modeled_limit = 200
 
 test "a row names just the types that fit now, and wouldn't with its limit" (
   seed: u64,
@@ -1339,20 +1337,14 @@ test "a row names just the types that fit now, and wouldn't with its limit" (
   before = longest_of_each(model)
   buffer = max(min(before.filter_map(size => size).max() else 0, 150) + leeway, 0)
   layout = parser.parse(model.source())
-  ids = List.filled_by(layout.parts.size, id => Id(id)).filter(id => layout.parts[id] is :list(_))
   lists = limits.lists_in_use(layout, layout.definitions[measured].part)
   with_tool(() => {
     stdout = run_command("- -b {buffer} -m D{measured}", input: model.source()).stdout
     for index, row in table_below(stdout, "The highest limit") {
       limit = number_in(row, 1) else continue
       if limit > max_modeled_limit { continue }
-      var edited = model.lists().sorted_by(list => list.number).map(list => list.limit)
-      for number in model.sharing(ids.find(lists[index]) else panic("it's a list")) {
-        edited[number] = limit
-      }
-
       var names = List<Text>()
-      for number, size in longest_of_each(model.with_limits(edited)) {
+      for number, size in longest_of_each(edited(model, layout, [(lists[index], limit)])) {
         if (before[number] else buffer + 1) <= buffer < (size else buffer + 1) {
           names.push("D{number}")
         }

@@ -25,6 +25,9 @@ pub data Model {
   names: Map<Int, Text> = Map(),
 }
 
+// The model follows every count, so it can't try the limits of a list whose items take no room.
+pub const max_modeled_limit = 200
+
 // A multiple of every alignment that's drawn, in bits.
 const cycle = 8 * 48
 

@@ -1,10 +1,10 @@
+import ./helpers { all_lists, measured }
 import ./model { Model }
 import ./parser
 
 fn largest(text: Str) -> Int {
-  sizes = Sizes.new(parser.parse(text))
-  message = sizes.layout.definitions.last() else panic("a layout has a definition")
-  sizes.largest(message.part)
+  (sizes, root) = measured(text)
+  sizes.largest(root)
 }
 
 test "the maximum is that of all the valid messages" (seed: u64, may_be_endless: Bool) {
@@ -80,8 +80,7 @@ test "a definition that's used 2^59 times is measured once" {
 test "changing limits gives what measuring afresh does" (seed: u64, changes: List<(u8, u8)>) {
   model = Model.random(seed, may_be_endless: true)
   var sizes = Sizes.new(parser.parse(each(model, model.with_names(seed)).source()))
-  ids = List.filled_by(sizes.layout.parts.size, id => id)
-  lists = ids.filter(id => sizes.layout.parts[id] is :list(_))
+  lists = all_lists(sizes.layout)
   if lists.is_empty() { return }
   for (pick, limit) in changes {
     list = lists[Int(pick) % lists.size]
@@ -89,7 +88,7 @@ test "changing limits gives what measuring afresh does" (seed: u64, changes: Lis
   }
 
   afresh = Sizes.new(sizes.layout)
-  for id in ids {
+  for id in 0..sizes.layout.parts.size {
     for at in 0..8 * 48 { expect sizes.end(id, at) == afresh.end(id, at) }
   }
 }
