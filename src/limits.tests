@@ -184,29 +184,15 @@ test "room is shared as in the model, and no list is cut to 0 if a bare item wou
   spare: SpareRoom,
 ) {
   set_time_limit(120s)
-  model = Model.nested(seed)
-  (sizes, root) = measured(model.source())
-  layout = sizes.layout
-  lists = lists_in_use(layout, root)
-  buffer = longest_with(model, layout, lists.map(list => (list, 0))) + spare
-  found = together.find(layout, root, lists, buffer) else panic("empty lists fit")
-
-  ids = all_lists(layout)
-  changes = found.limits.map((list, limit) => (list, Int(limit)))
-  for list in model.lists() {
-    if found.limits.get(ids[list.number]) == 0 and list.limit != 0 {
-      bare_item = list.held.map(inner => (ids[inner], 0)) + [(ids[list.number], 1)]
-      expect longest_with(model, layout, changes + bare_item) > buffer
-    }
-  }
-
-  expected = model.share_room(lists.filter_map(list => ids.find(list)), buffer)
-  for index, list in lists { expect expected[index] == found.limits[list] }
+  check_shared_room(Model.nested(seed), spare)
 }
 
 test "room is shared among names as in the model" (seed: u64, spare: SpareRoom) {
   set_time_limit(120s)
-  model = Model.nested(seed).with_names(seed)
+  check_shared_room(Model.nested(seed).with_names(seed), spare)
+}
+
+fn check_shared_room(model: Model, spare: SpareRoom) {
   (sizes, root) = measured(model.source())
   layout = sizes.layout
   lists = lists_in_use(layout, root)
@@ -214,6 +200,20 @@ test "room is shared among names as in the model" (seed: u64, spare: SpareRoom) 
   found = together.find(layout, root, lists, buffer) else panic("empty lists fit")
   expected = model.share_room(lists.map(list => number_of(layout, list)), buffer)
   for index, list in lists { expect expected[index] == found.limits[layout.lead(list)] }
+
+  // Names can hold each other in a ring, and less is promised of those.
+  if model.names.is_empty() { check_bare_items(model, layout, found.limits, buffer) }
+}
+
+fn check_bare_items(model: Model, layout: Layout, limits: Map<Id, Count>, buffer: Buffer) {
+  ids = all_lists(layout)
+  changes = limits.map((lead, limit) => (lead, Int(limit)))
+  for list in model.lists() {
+    if limits.get(ids[list.number]) == 0 and list.limit != 0 {
+      bare_item = list.held.map(inner => (ids[inner], 0)) + [(ids[list.number], 1)]
+      expect longest_with(model, layout, changes + bare_item) > buffer
+    }
+  }
 }
 
 test "lists share the room, and a short one keeps its limit" {
