@@ -3,10 +3,8 @@ import server/scenarios {
   CommandResult, check_all_or_nothing, read_file, read_file_bytes, run_command, start_command,
   write_file,
 }
-import ./helpers { edited }
-import ./model { Model, max_modeled_limit, read_bits, read_number }
 
-const ring = `
+pub const ring = `
   Beat = { gap: u16, quality: u8 }  # one heartbeat
   Report = {
     kind: u8
@@ -16,15 +14,15 @@ const ring = `
   }
   `
 
-fn with_tool(scene: fn()) {
+pub fn with_tool(scene: fn()) {
   scenarios.run(main, autostart: false, files: [("ring", ring)], scene)
 }
 
-fn refusal(message: Str) -> CommandResult {
+pub fn refusal(message: Str) -> CommandResult {
   CommandResult { exit_code: 2, stderr: "largest: {message}\n" }
 }
 
-const ring_report = `
+pub const ring_report = `
   Report is at most 30 bytes.
 
   A message of that size:
@@ -1175,183 +1173,5 @@ test "a definition that always holds itself is refused, and not called unbounded
   with_tool(() => {
     expect run_command("-", input: "Byte = u8\nChain = \{ value: Byte, next: array 1 of Chain }\n")
       == refusal("-:2:1: Chain always holds another Chain, so no message can end")
-  })
-}
-
-// Returns the rows of the table that's printed below a heading, if there is one.
-fn table_below(stdout: Str, heading: Str) -> List<Text> {
-  lines = stdout.lines()
-  at = lines.find_where(line => line.starts_with(heading)) else return []
-  rows = lines[at + 2..]
-  rows[..rows.find_where(row => row.is_empty()) else rows.size].map(row => "{row}")
-}
-
-fn number_in(row: Str, column: Int) -> Int? { (try row.words().get(column)).to_int() }
-
-fn indent_of(row: Str) -> Int? { row.bytes.find_where(c => c.is_letter() or c == '[') }
-
-// Returns the bits in an offset or a size, which is written in bytes or as bytes:bits.
-fn bits_in(row: Str, column: Int) -> Int {
-  word = row.words().get(column) else panic("the row has that column")
-  (bytes, bits) = word.cut(':')
-  8 * (bytes.to_int() else panic("it's a number"))
-    + ((bits else "0").to_int() else panic("so is it"))
-}
-
-// Reads the listing as a person would, and checks all that it says against the message.
-fn check_listing(rows: [Text], message: [u8], is_in_bits: Bool) {
-  expect is_in_bits == rows.any(row => bits_in(row, 0) % 8 != 0 or bits_in(row, 1) % 8 != 0)
-  fill = 8 * message.size - bits_in(rows[0], 1)
-  expect 0 <= fill < 8 and rows[rows.size - 1].ends_with(" 0:{fill}  fill") == (fill > 0)
-
-  bits = List.filled_by(8 * message.size, at => read_bits(message, at, 1))
-  var at = 0
-  for index, row in rows {
-    expect bits_in(row, 0) == at
-    if rows.get(index + 1) is some(next) and (indent_of(next) else 0) > (indent_of(row) else 0) {
-      continue
-    }
-
-    size = bits_in(row, 1)
-    last_column = row.words().count() - 1
-    if row.contains(" = ") {
-      // The row doesn't say whether its number is a varint.
-      number = number_in(row, last_column)
-      expect (size <= 32 and read_number(size, message, at) == number)
-        or (size % 8 == 0 and read_number(0, message, at) == number)
-    } else if row.contains("at offset") {
-      from = bits_in(row, last_column)
-      expect from < at and bits[at..at + size] == bits[from..from + size]
-      amount = if is_in_bits { "{at - from} bit" } else { "{(at - from) / 8} byte" }
-      if row.contains("repeating") { expect row.contains(" the {amount}") }
-    } else {
-      expect bits[at..at + size].all(bit => bit == 0)
-    }
-
-    at += size
-  }
-
-  expect at == bits.size
-}
-
-test "what's printed is the saved message, which is valid and a longest one" (
-  seed: u64,
-  is_wide: Bool,
-) with scenarios {
-  model = if is_wide { Model.wide(seed) } else { Model.random(seed) }
-  with_tool(() => {
-    outcome = run_command("- --save out", input: model.source())
-    message = read_file_bytes("out") else panic("the example was saved")
-    expect outcome.exit_code == 0 and model.accepts(message) and message.size == model.longest()
-    expect number_in(outcome.stdout, 4) == message.size
-    rows = table_below(outcome.stdout, "A message of that size")
-    check_listing(rows, message, outcome.stdout.contains("(bytes:bits):\n"))
-  })
-}
-
-type Shortfall = Int where 1 <= it <= 40
-
-// Every list of a wide layout is in use, so the tables have a row for each, in the model's order.
-test "printed limits fit once they're copied into the layout" (seed: u64, shortfall: Shortfall)
-    with scenarios {
-  model = Model.wide(seed)
-  buffer = max((model.longest() else panic("a wide layout is bounded")) - shortfall, 0)
-  with_tool(() => {
-    stdout = run_command("- -b {buffer}", input: model.source()).stdout
-    alone = table_below(stdout, "The highest limit")
-    for index, row in alone {
-      limit = number_in(row, 1) else continue
-      var changed = alone.map(each => number_in(each, 0))
-      changed[index] = limit
-      again = run_command("- -b {buffer}", input: model.with_limits(changed).source())
-      expect again.exit_code == 0 and number_in(again.stdout, 4) == number_in(row, 2)
-    }
-
-    together = table_below(stdout, "With all of these").map(row => number_in(row, 1))
-    if not together.is_empty() {
-      size = model.with_limits(together).longest() else panic("every list has a limit")
-      expect size <= buffer and stdout.contains("together, it's at most {size} byte")
-    }
-  })
-}
-
-test "naming limits changes neither what's printed about a message nor what's saved" (seed: u64)
-    with scenarios {
-  named = Model.random(seed, may_be_endless: true).with_names(seed)
-
-  // Blank lines stand in for the names, so that each list is on the same line.
-  blank_lines = "\n".repeat(Set.of(named.names.values()).size)
-  in_digits = blank_lines + Model { ..named, names: Map() }.source()
-  with_tool(() => {
-    outcome = run_command("- --save out", input: named.source())
-    saved = read_file_bytes("out")
-    write_file("out", "an earlier example")
-    expect outcome.exit_code != 2 and outcome == run_command("- --save out", input: in_digits)
-    expect saved is none or saved == read_file_bytes("out")
-  })
-}
-
-// Follows a row's advice as a person would, and returns none if it has no name to set.
-fn with_name_set(source: Str, row: Str) -> Text? {
-  advice = try row.cut_text(": set ").1
-  (name, some(rest)) = advice.cut_text(" (line ") else panic("the name has a line")
-  line = rest.cut(')').0.to_int() else panic("that's a number")
-  var lines = source.lines().map(each => "{each}")
-  expect lines[line - 1] == "{name} = {number_in(row, 0) else panic("a name has a number")}"
-  lines[line - 1] = "{name} = {number_in(row, 1) else panic("the row has a limit")}"
-  lines.join("\n")
-}
-
-type Leeway = Int where -20 <= it <= 40
-
-test "a printed limit fits once its name's line is edited" (seed: u64, leeway: Leeway)
-    with scenarios {
-  model = Model.random(seed).with_names(seed)
-  buffer = max((model.longest() else panic("the layout is bounded")) + leeway, 0)
-  with_tool(() => {
-    stdout = run_command("- -b {buffer}", input: model.source()).stdout
-    for row in table_below(stdout, "The highest limit") {
-      changed = with_name_set(model.source(), row) else continue
-      again = run_command("- -b {buffer}", input: changed)
-      expect again.exit_code == 0 and number_in(again.stdout, 4) == number_in(row, 2)
-    }
-  })
-}
-
-// Returns the bytes in the longest message of each definition, or none if it has no maximum.
-fn longest_of_each(model: Model) -> List<Int?> {
-  List.filled_by(model.definitions.size, index => {
-    Model { ..model, definitions: copy model.definitions[..index + 1] }.longest()
-  })
-}
-
-test "a row names just the types that fit now, and wouldn't with its limit" (
-  seed: u64,
-  pick: u8,
-  has_names: Bool,
-  leeway: Leeway,
-) with scenarios {
-  set_time_limit(120s)
-  model = if has_names { Model.nested(seed).with_names(seed) } else { Model.nested(seed) }
-  measured = Int(pick) % model.definitions.size
-  before = longest_of_each(model)
-  buffer = max(min(before.filter_map(size => size).max() else 0, 150) + leeway, 0)
-  layout = parser.parse(model.source())
-  lists = limits.lists_in_use(layout, layout.definitions[measured].part)
-  with_tool(() => {
-    stdout = run_command("- -b {buffer} -m D{measured}", input: model.source()).stdout
-    for index, row in table_below(stdout, "The highest limit") {
-      limit = number_in(row, 1) else continue
-      if limit > max_modeled_limit { continue }
-      var names = List<Text>()
-      for number, size in longest_of_each(edited(model, layout, [(lists[index], limit)])) {
-        if (before[number] else buffer + 1) <= buffer < (size else buffer + 1) {
-          names.push("D{number}")
-        }
-      }
-
-      expect row.cut_text("; too high for ").1.map(found => "{found}")
-        == if names.is_empty() { none } else { names.join(", ") }
-    }
   })
 }
