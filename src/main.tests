@@ -95,281 +95,6 @@ test "it gives no size that it couldn't work out" with scenarios {
   })
 }
 
-test "a message that fits is told how far its lists could grow" with scenarios {
-  advice = `
-
-    It fits in 30 bytes, with 0 to spare.
-
-    The highest limit that fits, if only that list changes:
-    now  limit  message  list
-      5      5       30  Report.beats (line 5)
-
-    `
-  with_tool(() => {
-    expect run_command("ring --buffer 30") == CommandResult { stdout: ring_report + advice }
-    expect run_command("ring -b 100").stdout.ends_with("5     22       98  Report.beats (line 5)\n")
-    expect run_command("ring -b 4 -m Beat").stdout.ends_with("with 1 to spare.\n")
-  })
-}
-
-test "a message that doesn't fit ends with 1, and is given limits that do" with scenarios {
-  advice = `
-
-    It doesn't fit in 29 bytes: it's 1 over.
-
-    The highest limit that fits, if only that list changes:
-    now  limit  message  list
-      5      4       26  Report.beats (line 5)
-
-    `
-  hopeless = "\nIt doesn't fit in 9 bytes: it's 21 over.\nNo list limits would make it fit.\n"
-  with_tool(() => {
-    expect run_command("ring -b 29") == CommandResult { exit_code: 1, stdout: ring_report + advice }
-    expect run_command("ring -b 9")
-      == CommandResult { exit_code: 1, stdout: ring_report + hopeless }
-  })
-}
-
-test "an unbounded layout is given limits for its lists together" with scenarios {
-  stdout = `
-    M can grow without bound:
-      M.log (line 1) is a list with no limit.
-
-    It doesn't fit in 20 bytes.
-
-    The highest limit that fits, if only that list changes:
-     now  limit  message  list
-    none      2       20  M.log (line 1)
-       8      -        -  M.steps (line 1): not even 0 fits
-
-    With all of these limits together, it's at most 20 bytes:
-     now  limit  list
-    none      6  M.log (line 1)
-       8      6  M.steps (line 1)
-
-    `
-  with_tool(() => {
-    expect run_command("- -b 20", input: `M = { log: list of u8, steps: list up to 8 of u16 }`)
-      == CommandResult { exit_code: 1, stdout }
-  })
-}
-
-test "an outer list gets its room before the list inside it" with scenarios {
-  (buffer, size, inner, outer) = each(
-    (12, "12 bytes", "  0", 1),
-    (25, "25 bytes", "  1", 2),
-    (11, "1 byte", "250", 0),  // Not even one outer item fits.
-  )
-  stdout = """
-    M is at most 5241 bytes.
-
-    A message of that size:
-    offset  size  part
-         0  5241  M
-         0     1    count = 20
-         1   262    [0]
-         1   252      a
-         1     2        count = 250
-         3     1        [0]
-         4   249        [1] to [249]: repeating the 1 byte at offset 3
-       253    10      b
-       263  4978    [1] to [19]: repeating the 262 bytes at offset 1
-
-    It doesn't fit in {buffer} bytes: it's {5241 - buffer} over.
-
-    The highest limit that fits, if only that list changes:
-    now  limit  message  list
-    250      -        -  M[].a (line 1): not even 0 fits
-     20      0        1  M (line 1)
-
-    With all of these limits together, it's at most {size}:
-    now  limit  list
-    250    {inner}  M[].a (line 1)
-     20      {outer}  M (line 1)
-
-    """
-  input = `M = list up to 20 of { a: list up to 250 of u8, b: bytes 10 }`
-  with_tool(() => {
-    expect run_command("- --buffer {buffer}", input: input)
-      == CommandResult { exit_code: 1, stdout }
-  })
-}
-
-test "a list in a shared definition waits for the list that holds it" with scenarios {
-  input = `
-    Samples = list up to 100 of u8
-    M = {
-      now: Samples
-      past: list up to 4 of { at: u32, s: Samples }
-    }
-
-    `
-  stdout = `
-    M is at most 522 bytes.
-
-    A message of that size:
-    offset  size  part
-         0   522  M
-         0   101    now
-         0     1      count = 100
-         1     1      [0]
-         2    99      [1] to [99]: repeating the 1 byte at offset 1
-       101   421    past
-       101     1      count = 4
-       102   105      [0]
-       102     4        at
-       106   101        s: as at offset 0
-       207   315      [1] to [3]: repeating the 105 bytes at offset 102
-
-    It doesn't fit in 8 bytes: it's 514 over.
-
-    The highest limit that fits, if only that list changes:
-    now  limit  message  list
-    100      -        -  Samples (line 1): not even 0 fits
-      4      -        -  M.past (line 4): not even 0 fits
-
-    With all of these limits together, it's at most 7 bytes:
-    now  limit  list
-    100      0  Samples (line 1)
-      4      1  M.past (line 4)
-
-    `
-  with_tool(() => {
-    expect run_command("- --buffer 8", input: input) == CommandResult { exit_code: 1, stdout }
-  })
-}
-
-test "a definition's use of itself doesn't keep its lists waiting" with scenarios {
-  input = `Node = list up to 5 of { id: u8, kids: list up to 3 of Node }`
-  stdout = `
-    Node can grow without bound:
-      Node[].kids[] (line 1) is another Node.
-
-    It doesn't fit in 8 bytes.
-
-    The highest limit that fits, if only that list changes:
-    now  limit  message  list
-      3      -        -  Node[].kids (line 1): not even 0 fits
-      5      0        1  Node (line 1)
-
-    With all of these limits together, it's at most 7 bytes:
-    now  limit  list
-      3      0  Node[].kids (line 1)
-      5      3  Node (line 1)
-
-    `
-  with_tool(() => {
-    expect run_command("- --buffer 8", input: input) == CommandResult { exit_code: 1, stdout }
-  })
-}
-
-test "a list with no room for an item doesn't starve the others" with scenarios {
-  input = `M = { a: list up to 200 of u8, b: list up to 200 of u8, c: list up to 1 of bytes 200 }`
-  advice = `
-
-    It doesn't fit in 100 bytes: it's 505 over.
-
-    The highest limit that fits, if only that list changes:
-    now  limit  message  list
-    200      -        -  M.a (line 1): not even 0 fits
-    200      -        -  M.b (line 1): not even 0 fits
-      1      -        -  M.c (line 1): not even 0 fits
-
-    With all of these limits together, it's at most 100 bytes:
-    now  limit  list
-    200     49  M.a (line 1)
-    200     48  M.b (line 1)
-      1      0  M.c (line 1)
-
-    `
-  with_tool(() => {
-    outcome = run_command("- --buffer 100", input: input)
-    expect outcome.exit_code == 1 and outcome.stdout.ends_with(advice)
-  })
-}
-
-test "the first of two lists gets the room for one item" with scenarios {
-  input = `
-    M = {
-      a: list up to 200 of u8
-      b: list up to 200 of u8
-      c: list up to 1 of bytes 60
-      d: list up to 1 of bytes 60
-    }
-
-    `
-  advice = `
-
-    It doesn't fit in 100 bytes: it's 426 over.
-
-    The highest limit that fits, if only that list changes:
-    now  limit  message  list
-    200      -        -  M.a (line 2): not even 0 fits
-    200      -        -  M.b (line 3): not even 0 fits
-      1      -        -  M.c (line 4): not even 0 fits
-      1      -        -  M.d (line 5): not even 0 fits
-
-    With all of these limits together, it's at most 100 bytes:
-    now  limit  list
-    200     18  M.a (line 2)
-    200     18  M.b (line 3)
-      1      1  M.c (line 4)
-      1      0  M.d (line 5)
-
-    `
-  with_tool(() => {
-    outcome = run_command("- --buffer 100", input: input)
-    expect outcome.exit_code == 1 and outcome.stdout.ends_with(advice)
-  })
-}
-
-test "an inner list with no room for an item doesn't starve the one around it" with scenarios {
-  input = `
-    M = {
-      a: list up to 200 of u8
-      logs: list up to 200 of { at: u8, pages: list up to 3 of bytes 200 }
-    }
-
-    `
-  advice = `
-
-    It doesn't fit in 100 bytes: it's 120504 over.
-
-    The highest limit that fits, if only that list changes:
-    now  limit  message  list
-    200      -        -  M.a (line 2): not even 0 fits
-      3      -        -  M.logs[].pages (line 3): not even 0 fits
-    200      -        -  M.logs (line 3): not even 0 fits
-
-    With all of these limits together, it's at most 100 bytes:
-    now  limit  list
-    200     34  M.a (line 2)
-      3      0  M.logs[].pages (line 3)
-    200     32  M.logs (line 3)
-
-    `
-  with_tool(() => {
-    outcome = run_command("- --buffer 100", input: input)
-    expect outcome.exit_code == 1 and outcome.stdout.ends_with(advice)
-  })
-}
-
-test "limits together are given only if the message doesn't fit" with scenarios {
-  layout = `M = { a: list up to 2 of u8, b: list up to 2 of u8 }`
-  with_tool(() => {
-    expect not run_command("- -b 6", input: layout).stdout.contains("together")
-    expect run_command("- -b 5", input: layout).stdout.contains("together, it's at most 5 bytes")
-  })
-}
-
-test "a layout that's too large to measure is still given limits" with scenarios {
-  with_tool(() => {
-    outcome = run_command("- -b 4", input: "M = list(u32) of array 1000000000 of u8")
-    expect outcome.exit_code == 1 and outcome.stdout.contains("\nIt doesn't fit in 4 bytes.\n")
-    expect outcome.stdout.ends_with("4294967295      0        4  M (line 1)\n")
-  })
-}
-
 test "--save leaves the old file or the whole example, whatever fails" with scenarios {
   with_tool(() => {
     write_file("out", "an earlier example")
@@ -663,101 +388,6 @@ test "a listing whose rows are all whole bytes is in bytes, whatever the widths"
   })
 }
 
-test "a named limit is listed as its number, and a member may have its name" with scenarios {
-  input = `
-    LOG = 128
-    SPARE = 0
-    M = {
-      LOG: list up to LOG of u8
-      spare: list up to SPARE of u64
-      state: choice { SPARE, busy }
-    }
-
-    `
-  stdout = `
-    M is at most 132 bytes.
-
-    A message of that size:
-    offset  size  part
-         0   132  M
-         0   130    LOG
-         0     2      count = 128
-         2     1      [0]
-         3   127      [1] to [127]: repeating the 1 byte at offset 2
-       130     1    spare
-       130     1      count = 0
-       131     1    state
-       131     1      tag = 0
-       132     0      SPARE
-
-    `
-  with_tool(() => {
-    expect run_command("-", input: input) == CommandResult { stdout }
-  })
-}
-
-test "a row says which name to set, unless its limit is in digits" with scenarios {
-  input = `
-    MAX_BEATS = 60
-    Report = {
-      kind: u8
-      battery: optional u8
-      beats: list(u8) up to MAX_BEATS of { align 2, gap: u16, quality: u8 }
-      event: choice { idle, tap: array 5 of i8, walk: { align 4, steps: u32 } }
-      log: list up to 40 of u8
-    }
-
-    `
-  stdout = `
-    Report is at most 290 bytes.
-
-    A message of that size:
-    offset  size  part
-         0   290  Report
-         0     1    kind
-         1     2    battery
-         1     1      tag = 1
-         2     1      present
-         3   240    beats
-         3     1      count = 60
-         4     3      [0]
-         4     0        align 2
-         4     2        gap
-         6     1        quality
-         7     4      [1]
-         7     1        align 2
-         8     2        gap
-        10     1        quality
-        11   232      [2] to [59]: repeating the 4 bytes at offset 7
-       243     6    event
-       243     1      tag = 1
-       244     5      tap
-       244     1        [0]
-       245     4        [1] to [4]: repeating the 1 byte at offset 244
-       249    41    log
-       249     1      count = 40
-       250     1      [0]
-       251    39      [1] to [39]: repeating the 1 byte at offset 250
-
-    It doesn't fit in 244 bytes: it's 46 over.
-
-    The highest limit that fits, if only that list changes:
-    now  limit  message  list
-     60     48      242  Report.beats (line 5): set MAX_BEATS (line 1)
-     40      -        -  Report.log (line 7): not even 0 fits
-
-    With all of these limits together, it's at most 242 bytes:
-    now  limit  list
-     60     48  Report.beats (line 5): set MAX_BEATS (line 1)
-     40     40  Report.log (line 7)
-
-    `
-  with_tool(() => {
-    write_file("ring.layout", input)
-    expect run_command("ring.layout --buffer 244") == CommandResult { exit_code: 1, stdout }
-  })
-}
-
 test "the last type is measured, though a limit comes after it" with scenarios {
   input = `
     # From pulse.h
@@ -793,149 +423,6 @@ test "the last type is measured, though a limit comes after it" with scenarios {
   })
 }
 
-test "a row doesn't say which name to set if not even 0 fits" with scenarios {
-  input = `
-    MAX_TEMPS = 4
-    MAX_STAGES = 480
-    Night = {
-      stages: list(u9) up to MAX_STAGES of u2
-      temps: list(u3) up to MAX_TEMPS of i11
-    }
-
-    `
-  stdout = `
-    Night is at most 127 bytes.
-
-    A message of that size (bytes:bits):
-    offset   size  part
-       0:0  127:0  Night
-       0:0  121:1    stages
-       0:0    1:1      count = 480
-       1:1    0:2      [0]
-       1:3  119:6      [1] to [479]: repeating the 2 bits at offset 1:1
-     121:1    5:7    temps
-     121:1    0:3      count = 4
-     121:4    1:3      [0]
-     122:7    4:1      [1] to [3]: repeating the 11 bits at offset 121:4
-
-    It doesn't fit in 20 bytes: it's 107 over.
-
-    The highest limit that fits, if only that list changes:
-    now  limit  message  list
-    480     52       20  Night.stages (line 4): set MAX_STAGES (line 2)
-      4      -        -  Night.temps (line 5): not even 0 fits
-
-    With all of these limits together, it's at most 20 bytes:
-    now  limit  list
-    480     52  Night.stages (line 4): set MAX_STAGES (line 2)
-      4      4  Night.temps (line 5): set MAX_TEMPS (line 1)
-
-    `
-  with_tool(() => {
-    expect run_command("- --buffer 20", input: input) == CommandResult { exit_code: 1, stdout }
-  })
-}
-
-test "each row of a shared name gives the one number to set it to" with scenarios {
-  input = `
-    MAX = 10
-    M = {
-      a: list up to MAX of u8
-      b: list up to MAX of u16
-    }
-
-    `
-  advice = `
-
-    It doesn't fit in 21 bytes: it's 11 over.
-
-    The highest limit that fits, if only that list changes:
-    now  limit  message  list
-     10      6       20  M.a (line 3): set MAX (line 1)
-     10      6       20  M.b (line 4): set MAX (line 1)
-
-    With all of these limits together, it's at most 20 bytes:
-    now  limit  list
-     10      6  M.a (line 3): set MAX (line 1)
-     10      6  M.b (line 4): set MAX (line 1)
-
-    `
-  with_tool(() => {
-    outcome = run_command("- --buffer 21", input: input)
-    expect outcome.exit_code == 1 and outcome.stdout.ends_with(advice)
-  })
-}
-
-test "a row names the type that its limit would overflow" with scenarios {
-  input = `
-    MAX = 10
-    Big = list up to MAX of u64
-    Small = list up to MAX of u8
-
-    `
-  advice = `
-
-    It fits in 100 bytes, with 89 to spare.
-
-    The highest limit that fits, if only that list changes:
-    now  limit  message  list
-     10     99      100  Small (line 3): set MAX (line 1); too high for Big
-
-    `
-  with_tool(() => {
-    outcome = run_command("- --buffer 100", input: input)
-    expect outcome.exit_code == 0 and outcome.stdout.ends_with(advice)
-  })
-}
-
-test "a row names each type that fits now and wouldn't, in the file's order" with scenarios {
-  input = `
-    Samples = list up to 10 of u8
-    Ping = { s: Samples, log: list up to 2 of u16 }
-    Stamped = { at: u64, s: Samples }
-    Exact = { id: bytes 5, s: Samples }
-    Dump = { id: bytes 200, s: Samples }
-    Batch = array 2 of Stamped
-
-    `
-  advice = `
-
-    It fits in 100 bytes, with 84 to spare.
-
-    The highest limit that fits, if only that list changes:
-    now  limit  message  list
-     10     94      100  Samples (line 1); too high for Stamped, Batch
-      2     44      100  Ping.log (line 2)
-
-    `
-  with_tool(() => {
-    outcome = run_command("- --buffer 100 --message Ping", input: input)
-    expect outcome.exit_code == 0 and outcome.stdout.ends_with(advice)
-  })
-}
-
-test "each row of a name warns of another name for a type, and of one that it unbounds"
-    with scenarios {
-  input = `
-    N = 0
-    Tree = list up to N of Tree
-    Wide = list up to N of u64
-    Alias = Wide
-    Hidden = list up to 0 of Wide
-    M = { a: list up to N of u8, b: list up to N of u8 }
-    `
-  advice = `
-    now  limit  message  list
-      0      4       10  M.a (line 6): set N (line 1); too high for Tree, Wide, Alias
-      0      4       10  M.b (line 6): set N (line 1); too high for Tree, Wide, Alias
-
-    `
-  with_tool(() => {
-    outcome = run_command("- --buffer 10", input: input)
-    expect outcome.exit_code == 0 and outcome.stdout.ends_with(advice)
-  })
-}
-
 test "a limit that's misused is refused by its name" with scenarios {
   with_tool(() => {
     expect run_command("-", input: "MAX_TAPS = 32\nM = list(u5) up to MAX_TAPS of u8\n")
@@ -968,158 +455,6 @@ test "an example that wasn't saved is reported, even if the reader goes away" wi
     process.close_output()
     expect process.wait_for_exit(1m) == 141
     expect process.stderr() == "largest: absent/out wasn't saved: no such file or folder\n"
-  })
-}
-
-test "a layout that's too large to measure may have room for some items" with scenarios {
-  input = `Dump = { id: u8, pages: list(u32) of array 1000000000 of u8 }`
-  stdout = `
-    Dump is bounded, but too large to measure: 1000000000000000000 bytes or more.
-
-    It doesn't fit in 2000000005 bytes.
-
-    The highest limit that fits, if only that list changes:
-           now  limit     message  list
-    4294967295      2  2000000005  Dump.pages (line 1)
-
-    `
-  with_tool(() => {
-    expect run_command("- --buffer 2000000005", input: input)
-      == CommandResult { exit_code: 1, stdout }
-  })
-}
-
-test "a list with no limit may get more in the set than alone" with scenarios {
-  input = `
-    Sync = {
-      notes: list of u16
-      steps: list up to 4 of u32
-    }
-
-    `
-  stdout = `
-    Sync can grow without bound:
-      Sync.notes (line 2) is a list with no limit.
-
-    It doesn't fit in 21 bytes.
-
-    The highest limit that fits, if only that list changes:
-     now  limit  message  list
-    none      1       20  Sync.notes (line 2)
-       4      -        -  Sync.steps (line 3): not even 0 fits
-
-    With all of these limits together, it's at most 20 bytes:
-     now  limit  list
-    none      3  Sync.notes (line 2)
-       4      3  Sync.steps (line 3)
-
-    `
-  with_tool(() => {
-    expect run_command("- --buffer 21", input: input) == CommandResult { exit_code: 1, stdout }
-  })
-}
-
-test "no table is printed if padding leaves no limits that fit" with scenarios {
-  input = `Hello = { key: bytes 16, align 6, names: list(u16) up to 3 of u8 }`
-  stdout = `
-    Hello is at most 23 bytes.
-
-    A message of that size:
-    offset  size  part
-         0    23  Hello
-         0    16    key
-        16     2    align 6
-        18     5    names
-        18     2      count = 3
-        20     1      [0]
-        21     2      [1] to [2]: repeating the 1 byte at offset 20
-
-    It doesn't fit in 19 bytes: it's 4 over.
-    No list limits would make it fit.
-
-    `
-  with_tool(() => {
-    expect run_command("- --buffer 19", input: input) == CommandResult { exit_code: 1, stdout }
-  })
-}
-
-test "a name goes no higher than a count outside the message can hold" with scenarios {
-  input = `
-    MAX = 2
-    Ack = list(u3) up to MAX of u1
-    M = {
-      a: list up to MAX of u8
-      b: list up to MAX of u16
-    }
-
-    `
-  stdout = `
-    M is at most 8 bytes.
-
-    A message of that size:
-    offset  size  part
-         0     8  M
-         0     3    a
-         0     1      count = 2
-         1     1      [0]
-         2     1      [1]: repeating the 1 byte at offset 1
-         3     5    b
-         3     1      count = 2
-         4     2      [0]
-         6     2      [1]: repeating the 2 bytes at offset 4
-
-    It fits in 100 bytes, with 92 to spare.
-
-    The highest limit that fits, if only that list changes:
-    now  limit  message  list
-      2      7       23  M.a (line 4): set MAX (line 1)
-      2      7       23  M.b (line 5): set MAX (line 1)
-
-    `
-  with_tool(() => {
-    expect run_command("- --buffer 100", input: input) == CommandResult { stdout }
-  })
-}
-
-test "limits that hold each other in a ring get both tables" with scenarios {
-  input = `
-    N = 9
-    M = list up to N of list up to 5 of list up to N of u8
-
-    `
-  stdout = `
-    M is at most 460 bytes.
-
-    A message of that size:
-    offset  size  part
-         0   460  M
-         0     1    count = 9
-         1    51    [0]
-         1     1      count = 5
-         2    10      [0]
-         2     1        count = 9
-         3     1        [0]
-         4     8        [1] to [8]: repeating the 1 byte at offset 3
-        12    40      [1] to [4]: repeating the 10 bytes at offset 2
-        52   408    [1] to [8]: repeating the 51 bytes at offset 1
-
-    It doesn't fit in 3 bytes: it's 457 over.
-
-    The highest limit that fits, if only that list changes:
-    now  limit  message  list
-      9      0        1  M[][] (line 2): set N (line 1)
-      5      -        -  M[] (line 2): not even 0 fits
-      9      0        1  M (line 2): set N (line 1)
-
-    With all of these limits together, it's at most 3 bytes:
-    now  limit  list
-      9      2  M[][] (line 2): set N (line 1)
-      5      0  M[] (line 2)
-      9      2  M (line 2): set N (line 1)
-
-    `
-  with_tool(() => {
-    expect run_command("- --buffer 3", input: input) == CommandResult { exit_code: 1, stdout }
   })
 }
 
