@@ -1,62 +1,46 @@
 #!/bin/sh
 # Runs the built program on layouts at each of its limits. Each takes a few seconds at most.
-set -eu
-
-# Runs the program, and checks its exit code and that it printed a line.
-check() {
-  expected_code=$1
-  line=$2
-  shift 2
-  code=0
-  "$PROGRAM" "$@" > out || code=$?
-  if [ "$code" != "$expected_code" ] || ! grep -qF -- "$line" out; then
-    echo "$*: expected exit code $expected_code and '$line', but got $code: $(head -n 3 out)"
-    exit 1
-  fi
-}
-
-# Prints a text many times, with its number in place of any %d.
-repeat() { awk -v n="$1" -v text="$2" 'BEGIN { for (i = 0; i < n; i++) printf text "\n", i }'; }
+. "$(dirname "$0")/helpers.sh"
 
 { echo 'M = {'; repeat 100000 'f%d: u24, align 4'; echo '}'; } > wide
-check 0 'M is at most 400000 bytes.' wide
+expect_report 0 'M is at most 400000 bytes.' wide
 
 # A list of n items takes 4n + 4 bytes with its padding, so 24 items each fill the buffer.
 { echo 'M = {'; repeat 1000 'f%d: list(u16) up to 100 of { align 4, x: u24 }, align 4'; echo '}'; } > lists
-check 1 "together, it's at most 100000 bytes" lists --buffer 100000
-test "$(grep -c '^100  *24  M.f' out)" = 1000
+expect_report 1 "together, it's at most 100000 bytes" lists --buffer 100000
+expect_lines 1000 '^100  *24  M.f'
 
 # One more list, with no room for an item, takes only the 4 bytes of its count.
 sed '$s/}/last: list(u32) up to 1 of bytes 100000 }/' lists > one_too_long
-check 1 "together, it's at most 100004 bytes" one_too_long --buffer 100004
-test "$(grep -c '^100  *24  M.f' out)" = 1000
+expect_report 1 "together, it's at most 100004 bytes" one_too_long --buffer 100004
+expect_lines 1000 '^100  *24  M.f'
 
 # The same lists with one name for their limits, and then with a name each.
 { echo 'MAX = 100'; sed 's/up to 100/up to MAX/' lists; } > one_name
-check 1 "together, it's at most 100000 bytes" one_name --buffer 100000
-test "$(grep -c '^100  *24 .*: set MAX (line 1)$' out)" = 2000
+expect_report 1 "together, it's at most 100000 bytes" one_name --buffer 100000
+expect_lines 2000 '^100  *24 .*: set MAX (line 1)$'
 
 { repeat 1000 'MAX_f%d = 100'; sed 's/^\(f[0-9]*\)\(.*up to \)100/\1\2MAX_\1/' lists; } > many_names
-check 1 "together, it's at most 100000 bytes" many_names --buffer 100000
-test "$(grep -c '^100  *24  M.f.*: set MAX_f' out)" = 1000
+expect_report 1 "together, it's at most 100000 bytes" many_names --buffer 100000
+expect_lines 1000 '^100  *24  M.f.*: set MAX_f'
 
 echo 'M = list up to 1000000000000 of choice { a: bytes 5, b: { align 65536, x: u8 } }' > cycle
-check 1 'M is at most 65536000000000001 bytes.' cycle --buffer 1000000000000
-grep -q ' 15258789 ' out
+expect_report 1 'M is at most 65536000000000001 bytes.' cycle --buffer 1000000000000
+expect_text stdout ' 15258789 '
 
 echo 'M = list up to 1000000000000 of choice(u1) { a: u5, b: { align 65536, x: u1 } }' > bit_cycle
-check 1 'M is at most 65536000000000001 bytes.' bit_cycle --buffer 1000000000000
-grep -q ' 15258789 ' out
+expect_report 1 'M is at most 65536000000000001 bytes.' bit_cycle --buffer 1000000000000
+expect_text stdout ' 15258789 '
 
 { echo 'M ='; repeat 999 'list(u8) up to 1 of'; echo 'u8'; } > deep
-check 1 'M is at most 1000 bytes.' deep --buffer 500 --save message
-test "$(wc -c < message)" -eq 1000
+expect_report 1 'M is at most 1000 bytes.' deep --buffer 500 --save message
+expect_size message 1000
 
 # The outer 499 lists get an item each and the next gets 0, so the others can have any limit.
 { echo 'M ='; repeat 999 'list of'; echo 'u8'; } > deep_unlimited
-(ulimit -t 20; check 1 "together, it's at most 500 bytes" deep_unlimited --buffer 500)
-test "$(grep -c '^none  1000000000000000000  M' out)" = 499
-test "$(grep -c '^none  *1  M' out)" = 499
+within 20 expect_report 1 "together, it's at most 500 bytes" deep_unlimited --buffer 500
+expect_lines 499 '^none  1000000000000000000  M'
+expect_lines 499 '^none  *1  M'
 
 # Each name holds each of the others, so they go from the outermost in. The last has no room for an
 # item, and the one before it gets the byte that's left.
@@ -64,40 +48,37 @@ test "$(grep -c '^none  *1  M' out)" = 499
   repeat 499 'N%d = 1000000000000000000'
   echo 'M ='; repeat 499 'list up to N%d of'; repeat 499 'list up to N%d of'; echo 'u8'
 } > ring_of_names
-(ulimit -t 20; check 1 "together, it's at most 500 bytes" ring_of_names --buffer 500)
+within 20 expect_report 1 "together, it's at most 500 bytes" ring_of_names --buffer 500
 for row in '1  M (line 501): set N0 (line 1)' '2  M.*: set N497 (line 498)' '0  M.*: set N498 (line 499)'; do
-  grep -q " $row$" out
+  grep -q " $row$" stdout
 done
 
 echo 'M = list(u32) up to 20000000 of optional u8' > tagged
-check 0 'M is at most 40000004 bytes.' tagged --save message
-test "$(wc -c < message)" -eq 40000004
+expect_report 0 'M is at most 40000004 bytes.' tagged --save message
+expect_size message 40000004
 
 echo 'M = list(u32) up to 268435455 of u32' > gibibyte
-check 0 'M is at most 1073741824 bytes.' gibibyte --save /dev/null
+expect_report 0 'M is at most 1073741824 bytes.' gibibyte --save /dev/null
 
 # Saves a message of this size, with a limit of 20 s of CPU time.
-check_saving() (
-  ulimit -t 20
-  check 0 "M is at most $2 bytes." "$1" --save /dev/null
-)
+expect_quick_save() { within 20 expect_report 0 "M is at most $2 bytes." "$1" --save /dev/null; }
 
 { echo 'M = list(u32) up to 1000000000 of choice(u8) {'; repeat 256 'a%d'; echo '}'; } > billion
-check_saving billion 1000000004
+expect_quick_save billion 1000000004
 
 echo 'M = list(u30) up to 1000000000 of optional(u1) {}' > billion_bits
-check_saving billion_bits 125000004
+expect_quick_save billion_bits 125000004
 
 # Each copy starts on a different bit than its original, and the last byte is the last that's saved.
 echo 'M = { a: u3, b: array 1227133512 of optional(u1) u6 }' > shifted
-check_saving shifted 1073741824
+expect_quick_save shifted 1073741824
 
 {
   echo 'D0 = optional(u1) u6'
   for n in $(seq 30); do echo "D$n = { a: D$((n - 1)), b: D$((n - 1)) }"; done
   echo 'M = D30'
 } > shifted_definitions
-check_saving shifted_definitions 939524096
+expect_quick_save shifted_definitions 939524096
 
 # The time goes by the bytes that are saved, however an item is repeated, and whatever is in it.
 { echo 'D0 = choice(u8) {'; repeat 256 'a%d'; echo '}'; } > many_alternatives
@@ -112,7 +93,7 @@ for item in many_alternatives many_fields many_levels; do
     echo 'M = D27'
   } > $item.definitions
 
-  for layout in $item.*; do check_saving $layout 134217728; done
+  for layout in $item.*; do expect_quick_save $layout 134217728; done
 done
 
 too_long='A message of that size is too long to list: over 1000000 rows.'
@@ -123,11 +104,11 @@ Entry = choice(u1) { data: bytes 4096, skip: { align 4096 } }
 Block = list(u16) of Entry
 Log = list(u16) of Block
 END
-(ulimit -t 10; check 0 'Log is at most 17592186163201 bytes.' log)
-printf 'Log is at most 17592186163201 bytes.\n\n%s\n' "$too_long" | cmp - out
+within 10 expect_report 0 'Log is at most 17592186163201 bytes.' log
+printf 'Log is at most 17592186163201 bytes.\n\n%s\n' "$too_long" | cmp - stdout
 
-(ulimit -t 10; check 1 "$too_long" log --buffer 1000000)
-cmp - out <<END
+within 10 expect_report 1 "$too_long" log --buffer 1000000
+cmp - stdout <<END
 Log is at most 17592186163201 bytes.
 
 $too_long
@@ -148,12 +129,12 @@ END
 # Whatever makes a listing long, it's whole up to a million rows, and left out beyond that. The
 # first row and the fill count too.
 { echo 'M = {'; repeat 999999 'f%d: u8'; echo '}'; } > million
-check 0 'M is at most 999999 bytes.' million
-test "$(wc -l < out)" -eq 1000004
+expect_report 0 'M is at most 999999 bytes.' million
+expect_lines 1000004 '^'
 for change in 's/^f0: u8/f0: u7/' 's/^f0: u8/f0: { x: u8 }/'; do
   sed "$change" million > over_a_million
-  check 0 "$too_long" over_a_million
-  test "$(wc -l < out)" -eq 3
+  expect_report 0 "$too_long" over_a_million
+  expect_lines 3 '^'
 done
 
 # An entry is a bit longer than its cycle, so that each starts at a new position.
@@ -165,11 +146,11 @@ entry='Entry = choice(u1) { data: bytes 512, skip: { align 512 } }'
 
 # The example is saved all the same, in little more time than its bytes take.
 for case in arrays:513149763 lists_of_lists:513151767 entries:513149763 empty_fields:2048500; do
-  (ulimit -t 20; check 0 "$too_long" "${case%:*}" --save message)
-  printf 'M is at most %s bytes.\n\n%s\n' "${case#*:}" "$too_long" | cmp - out
-  test "$(wc -c < message)" -eq "${case#*:}"
+  within 20 expect_report 0 "$too_long" "${case%:*}" --save message
+  printf 'M is at most %s bytes.\n\n%s\n' "${case#*:}" "$too_long" | cmp - stdout
+  expect_size message "${case#*:}"
 done
 
 # A listing that's nearly too long, and nested nearly as deep as can be, comes to two gigabytes.
 { echo "$entry Row = array 990 of Entry M ="; repeat 990 'array 1 of'; echo 'array 990 of Row'; } > indented
-test "$(ulimit -t 30; "$PROGRAM" indented | wc -l)" -eq 990278
+test "$(within 30 "$PROGRAM" indented | wc -l)" -eq 990278

@@ -1,30 +1,14 @@
 #!/bin/sh
 # Tests the output and exit codes of the built program, $PROGRAM. It runs in an empty folder.
-set -eu
-
-# Runs a command, saves what it prints in the files out and err, and checks its exit code.
-expect_exit() {
-  expected_code=$1
-  shift
-  code=0
-  "$@" > out 2> err || code=$?
-  if [ "$code" != "$expected_code" ]; then
-    echo "$*: expected exit code $expected_code, but got $code: $(cat err)"
-    exit 1
-  fi
-}
-
-expect_text() {
-  grep -qF -- "$2" "$1" || { echo "expected '$2' in $1, but got: $(cat "$1")"; exit 1; }
-}
+. "$(dirname "$0")/helpers.sh"
 
 echo 'M = { kind: u8, align 4, samples: list(u16) up to 10 of i16 }' > layout
 expect_exit 0 "$PROGRAM" layout
-expect_text out 'M is at most 26 bytes.'
+expect_text stdout 'M is at most 26 bytes.'
 
 echo 'M = list of u8' > endless
 expect_exit 1 "$PROGRAM" - < endless
-expect_text out 'M can grow without bound'
+expect_text stdout 'M can grow without bound'
 
 # The layout is never overwritten, however it's read and whatever name it goes by.
 by_name() { "$PROGRAM" layout "$@"; }
@@ -39,60 +23,57 @@ ln layout hard
 for way in by_name by_link redirected piped by_named_pipe; do
   for name in layout symbolic hard; do
     expect_exit 3 "$way" --save "$name"
-    expect_text err 'that file is the layout'
+    expect_text stderr 'that file is the layout'
     cmp "$name" original
   done
 
   # Another file is replaced, even if it's just as long.
   tr M N < layout > other
   expect_exit 0 "$way" --save other
-  test "$(wc -c < other)" -eq 26
+  expect_size other 26
 done
 
-# Saving doesn't replace the file that the report goes to.
+# Saving doesn't replace the file that the report goes to, which is `log` here.
+replacing() { "$PROGRAM" layout --save "$1" > log; }
+appending() { "$PROGRAM" layout --save "$1" >> log; }
+appending_by_link() { "$PROGRAM" layout --save "$1" >> log_symbolic; }
+
 "$PROGRAM" layout > report
-expect_exit 3 "$PROGRAM" layout --save out
-expect_text err "out wasn't saved: the report goes to that file"
-cmp out report
+expect_exit 3 replacing log
+expect_text stderr "log wasn't saved: the report goes to that file"
+cmp log report
 
 # However the report reaches a file, and whatever name is given to --save, the file keeps what it
 # held and gets the whole report. A name for the stream itself puts the example in between.
 "$PROGRAM" layout --save example > /dev/null
 echo 'an earlier report' > earlier
-ln out out_hard
-ln -s out out_symbolic
-ln -s out_symbolic out_twice
+ln log log_hard
+ln -s log log_symbolic
+ln -s log_symbolic log_twice
 ln -s . here
 ln -s /dev/stdout stream
-replacing() { "$PROGRAM" layout --save "$1" > out; }
-appending() { "$PROGRAM" layout --save "$1" >> out; }
-appending_by_link() { "$PROGRAM" layout --save "$1" >> out_symbolic; }
 
-# Saves to a name in each of those ways, and checks the exit code and what comes before the report.
-check_output() {
+# Takes a name for --save, an exit code, and a file with what has to come just before the report.
+expect_whole_report() {
   for way in replacing: appending:earlier appending_by_link:earlier; do
-    cat earlier > out
-    code=0
-    "${way%:*}" "$1" 2> err || code=$?
-    if [ "$code" != "$2" ] || ! cat ${way#*:} "$3" report | cmp -s - out; then
-      echo "$way --save $1: expected exit code $2 and the whole report, but got $code: $(cat err)"
-      exit 1
-    fi
+    cat earlier > log
+    expect_exit "$2" "${way%:*}" "$1"
+    cat ${way#*:} "$3" report | cmp -s - log || fail "$way --save $1: expected the whole report"
   done
 }
 
-for name in out ./out "$PWD/out" here/out out_hard out_symbolic out_twice; do
-  check_output "$name" 3 /dev/null
-  expect_text err 'the report goes to that file'
+for name in log ./log "$PWD/log" here/log log_hard log_symbolic log_twice; do
+  expect_whole_report "$name" 3 /dev/null
+  expect_text stderr 'the report goes to that file'
 done
 
 for name in /dev/stdout /dev/fd/1 stream; do
-  check_output "$name" 0 example
+  expect_whole_report "$name" 0 example
   "$PROGRAM" layout --save "$name" | cat > through_pipe
   cat example report | cmp - through_pipe
 done
 
-for name in /dev/null /dev/stderr other absent_so_far; do check_output "$name" 0 /dev/null; done
+for name in /dev/null /dev/stderr other absent_so_far; do expect_whole_report "$name" 0 /dev/null; done
 "$PROGRAM" layout --save /dev/null > /dev/null
 
 # Whatever keeps the example from being saved is reported, whatever becomes of the report.
@@ -109,12 +90,12 @@ echo 'M = bytes 1073741825' > huge
 for arguments in 'endless -s new' 'huge -s new' 'layout -s layout' 'layout -s absent/new'; do
   for way in to_file:3 to_full_disk:3 to_nothing:3 to_closed_pipe:141; do
     expect_exit "${way#*:}" "${way%:*}" $arguments
-    expect_text err "wasn't saved"
+    expect_text stderr "wasn't saved"
   done
 done
 
 expect_exit 2 "$PROGRAM" missing
-expect_text err 'no such file or folder'
+expect_text stderr 'no such file or folder'
 
 expect_exit 0 "$PROGRAM" --help
-expect_text out usage
+expect_text stdout usage
