@@ -4,7 +4,7 @@ part proofs/overflows
 import ./fitting { are_overflows, would_overflow }
 import ./layout { Definition, Excerpt, Id, Layout, Part }
 import ./limits { Buffer, Fit, Suggestion }
-import ./message { copies_fit_alike }
+import ./message { Rules, copies_fit_alike }
 import ./profile { Count }
 import ./sizes { Sizes }
 import ./trial { Trial }
@@ -21,8 +21,7 @@ pub fn add_warnings(sizes: Sizes, fits: Map<Id, Fit>, buffer: Buffer) -> Map<Id,
   claim never panics except ["deep recursion"]
   claim terminates
 
-  leads = Set.of(fits.keys())
-  types = at_risk(sizes, leads, buffer)
+  types = at_risk(sizes, Set.of(fits.keys()), buffer)
   excerpt = Excerpt.new(sizes.layout, types.map(each => each.part))
   var trial = Trial.new(excerpt, sizes), suggestions = Map<Id, Suggestion>()
   for lead, fit in fits {
@@ -37,16 +36,7 @@ pub fn add_warnings(sizes: Sizes, fits: Map<Id, Fit>, buffer: Buffer) -> Map<Id,
 
     trial.set_limit(lead, fit.limit)
     too_long = types.filter(each => trial.largest(each.part) > buffer)
-    prove leads.has(lead)
-    prove every each in rules.definitions {
-      if would_overflow(rules, each.part, lead, fit.limit, buffer) { types.has(each) }
-    }
-
-    prove every each in types {
-      too_long.has(each) == would_overflow(rules, each.part, lead, fit.limit, buffer)
-    }
-
-    prove are_overflows(too_long, rules, lead, fit.limit, buffer)
+    proof none_is_missed(rules, types, too_long, lead, fit.limit, buffer)
     trial.restore_limit(lead)
     suggestions[lead] = Suggestion { fit, too_long }
   }

@@ -91,8 +91,6 @@ pub fn Trial.restore_limit(edit self, lead: Id) {
   proof own_limit_changes_nothing(@excerpt.whole, lead, own)
   prove every tried: Count {
     written.with_limit(lead, tried).with_limit(lead, own) == written
-  } by {
-    last_limit_counts(written, lead, tried, own)
   }
 
   @set_limit(lead, own)

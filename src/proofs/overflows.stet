@@ -53,3 +53,28 @@ proof fn others_stay(
 
   copies_fit_alike(rules, rules.with_limit(lead, limit), positions, root, root)
 }
+
+// So it's enough to try the types that are at risk.
+proof fn none_is_missed(
+  rules: Rules,
+  types: [Definition],
+  too_long: [Definition],
+  lead: Id,
+  limit: Count,
+  buffer: Int,
+) {
+  require every each in types {
+    rules.definitions.has(each) and rules.all_fit(each.part, buffer)
+  }
+
+  require every each in rules.definitions {
+    if would_overflow(rules, each.part, lead, limit, buffer) { types.has(each) }
+  }
+
+  require every each in too_long { types.has(each) }
+  require every each in types {
+    too_long.has(each) == not rules.with_limit(lead, limit).all_fit(each.part, buffer)
+  }
+
+  claim are_overflows(too_long, rules, lead, limit, buffer)
+}
