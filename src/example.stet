@@ -35,7 +35,8 @@ Builder is Follower {
   spec fn starts(self, message: [Bool]) -> Bool { has_bits(message, @out.bits(), 0) }
   spec fn end(self) -> Int { @out.size }
 
-  fn add(edit self, take row: Row, message: ProofOnly<Bits>) {
+  // This and Walker.add are inline, since a call for each row makes a long walk 5% slower.
+  inline fn add(edit self, take row: Row, message: ProofOnly<Bits>) {
     match row.content {
       :zeros => @out.add_zeros(row.size)
       :number(prefix, number) => prefix.put(edit @out, number)

@@ -232,7 +232,7 @@ fn Walker.items(
   }
 }
 
-fn Walker.add(edit self, take row: Row) {
+inline fn Walker.add(edit self, take row: Row) {
   proved require @is_at(row.offset), row.is_true_of(@message.bits)
   claim if succeeds { @follows(old self, row.leaves_off()) }
 
