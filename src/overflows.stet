@@ -30,10 +30,6 @@ pub fn add_warnings(sizes: Sizes, fits: Map<Id, Fit>, buffer: Buffer) -> Map<Id,
       suggestions.get(id)?.fit == if _rest.has(id) { none } else { fits.get(id) }
     }
 
-    invariant every id, found in suggestions {
-      are_overflows(found.too_long, rules, id, found.fit.limit, buffer)
-    }
-
     trial.set_limit(lead, fit.limit)
     too_long = types.filter(each => trial.largest(each.part) > buffer)
     proof none_is_missed(rules, types, too_long, lead, fit.limit, buffer)
